@@ -1,0 +1,68 @@
+// Works out who counted for a motion. A trustee counts only if the record shows it for certain.
+import time { Date }
+import ./meeting { Break, Meeting, Motion, Trustee, Vote }
+import ./promises { held_office, is_eligible, misses, was_in_the_room }
+import ./when { Minute }
+
+pub type Office = in_office | not_yet_appointed | term_ended | unknown
+
+// Times are only kept to the minute. So someone who came or went in the minute of a vote is in the
+// doorway: nobody can say from the record which side of the door they were on.
+pub type Presence =
+  | in_the_room
+  | stayed_away
+  | not_yet_arrived
+  | stepped_out
+  | gone_home
+  | in_the_doorway
+  | unknown
+
+// Where one trustee stood when one motion was put to the vote.
+pub data Seat {
+  trustee: Trustee,
+  office: Office,
+  presence: Presence,
+  is_interested: Bool,
+  // This is the vote that was entered, whether or not it may be counted.
+  vote: Vote?,
+}
+
+pub fn Seat.counts(self) -> Bool {
+  @office == :in_office and @presence == :in_the_room and not @is_interested
+}
+
+pub fn seat_of(meeting: Meeting, motion: Motion, trustee: Trustee) -> Seat {
+  claim result.counts() == is_eligible(meeting, motion, trustee)
+  claim (result.office == :in_office) == held_office(meeting, trustee)
+  claim result.trustee == trustee and result.vote == motion.votes.get(trustee.id)
+
+  Seat {
+    trustee,
+    office: office_on(meeting.date, trustee),
+    presence: presence_at(motion.voted_at, trustee),
+    is_interested: motion.interests.has(trustee.id),
+    vote: motion.votes.get(trustee.id),
+  }
+}
+
+pub fn office_on(date: Date?, trustee: Trustee) -> Office {
+  day = date else return :unknown
+  start = trustee.term_start else return :unknown
+  if day < start { return :not_yet_appointed }
+  if trustee.term_end is some(end) and end < day { return :term_ended }
+  :in_office
+}
+
+fn presence_at(time: Minute?, trustee: Trustee) -> Presence {
+  attendance = trustee.attendance else return :unknown
+  if attendance != :present { return :stayed_away }
+  minute = time else return :unknown
+
+  if trustee.arrived is some(arrived) and minute < arrived { return :not_yet_arrived }
+  if trustee.left is some(left) and left < minute { return :gone_home }
+  if trustee.breaks.any(spell => spell.surrounds(minute)) { return :stepped_out }
+  if trustee.breaks.any(spell => not spell.is_complete()) { return :unknown }
+  if trustee.arrived == minute or trustee.left == minute { return :in_the_doorway }
+  if trustee.breaks.any(spell => spell.touches(minute)) { return :in_the_doorway }
+  :in_the_room
+}
