@@ -1,6 +1,7 @@
 // What the secretary enters. Any of it may be blank or wrong while she works, so these types accept
 // whatever she types, and the other rules decide what can be relied on.
 import time { Date }
+import ./constitution { Constitution, Majority }
 import ./when { Minute }
 
 pub type TrusteeId = distinct Int
@@ -8,6 +9,13 @@ pub type MotionId = distinct Int
 
 pub type Attendance = present | apologies | absent
 pub type Vote = in_favour | against | abstained
+
+// A vote is entered name by name, or else as the totals of a show of hands or a ballot.
+pub type Method = by_name | by_totals
+
+pub type Hands = Int where 0 <= it <= 9999, "Enter a whole number from 0 to 9999."
+
+pub data Totals { in_favour: Hands = 0, against: Hands = 0, abstained: Hands = 0 }
 
 // A spell out of the room, in the middle of the meeting.
 pub data Break { went_out: Minute? = none, came_back: Minute? = none }
@@ -29,10 +37,16 @@ pub data Motion {
   key id: MotionId,
   title: Text = "",
   wording: Text = "",
+  proposer: TrusteeId? = none,
+  seconder: TrusteeId? = none,
   voted_at: Minute? = none,
+  majority: Majority = :simple,
   // Who has a personal interest in this motion, and what it is.
   interests: Map<TrusteeId, Text> = Map(),
+  // Only the chosen method's entries are read. The other's are kept, in case she switches back.
+  method: Method = :by_name,
   votes: Map<TrusteeId, Vote> = Map(),
+  totals: Totals = Totals {},
 }
 
 pub data Meeting {
@@ -43,6 +57,7 @@ pub data Meeting {
   closed: Minute? = none,
   chair: TrusteeId? = none,
   secretary: Text = "",
+  constitution: Constitution = Constitution {},
   trustees: List<Trustee> = [],
   motions: List<Motion> = [],
 }

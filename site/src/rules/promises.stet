@@ -1,6 +1,6 @@
-// What it means for a trustee to count, in the plainest terms. The claims in the other files are
+// What it means for a trustee to count, and for a motion to pass. The claims in the other files are
 // stated in these terms. The page never runs them, and they share no code with what it does run.
-import ./meeting { Break, Meeting, Motion, Trustee }
+import ./meeting { Break, Meeting, Motion, Trustee, Vote }
 
 pub spec fn held_office(meeting: Meeting, trustee: Trustee) -> Bool {
   day = meeting.date else return false
@@ -27,4 +27,45 @@ pub spec fn is_eligible(meeting: Meeting, motion: Motion, trustee: Trustee) -> B
   held_office(meeting, trustee)
     and was_in_the_room(trustee, motion)
     and not motion.interests.has(trustee.id)
+}
+
+pub spec fn eligible_present(meeting: Meeting, motion: Motion) -> Int {
+  meeting.trustees.count(it => is_eligible(meeting, motion, it))
+}
+
+pub spec fn has_quorum(meeting: Meeting, motion: Motion) -> Bool {
+  serving = meeting.trustees.count(it => held_office(meeting, it))
+  meeting.constitution.is_quorum(eligible_present(meeting, motion), serving)
+}
+
+pub spec fn votes_of(meeting: Meeting, motion: Motion, vote: Vote) -> Int {
+  if motion.method == :by_name {
+    return meeting.trustees.count(
+      it => is_eligible(meeting, motion, it) and motion.votes.get(it.id) == vote
+    )
+  }
+
+  match vote {
+    :in_favour => motion.totals.in_favour
+    :against => motion.totals.against
+    :abstained => motion.totals.abstained
+  }
+}
+
+pub spec fn votes_add_up(meeting: Meeting, motion: Motion) -> Bool {
+  votes_of(meeting, motion, :in_favour)
+      + votes_of(meeting, motion, :against)
+      + votes_of(meeting, motion, :abstained)
+    == eligible_present(meeting, motion)
+}
+
+pub spec fn has_majority(meeting: Meeting, motion: Motion) -> Bool {
+  in_favour = votes_of(meeting, motion, :in_favour)
+  voters = if meeting.constitution.counts_abstentions {
+    eligible_present(meeting, motion)
+  } else {
+    in_favour + votes_of(meeting, motion, :against)
+  }
+
+  motion.majority.is_won_by(in_favour, voters)
 }
