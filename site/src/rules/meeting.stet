@@ -1,6 +1,7 @@
 // What the secretary enters. Any of it may be blank or wrong while she works, so these types accept
 // whatever she types, and the other rules decide what can be relied on.
 import time { Date }
+import unicode
 import ./constitution { Constitution, Majority }
 import ./when { Minute }
 
@@ -71,3 +72,14 @@ pub fn Break.surrounds(self, minute: Minute) -> Bool {
 }
 
 pub fn Break.touches(self, minute: Minute) -> Bool { @went_out == minute or @came_back == minute }
+
+pub fn Meeting.trustee(self, id: TrusteeId) -> edit Trustee? {
+  @trustees.first_where(it => it.id == id)
+}
+
+pub fn Trustee.shown_name(self) -> Str {
+  if is_empty_entry(@name) { "Unnamed trustee" } else { unicode.trim(@name) }
+}
+
+// Unlike `is_blank`, this sees through spaces that were pasted from a word processor.
+pub fn is_empty_entry(text: Str) -> Bool { unicode.trim(text).is_empty() }

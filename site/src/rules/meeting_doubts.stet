@@ -1,0 +1,180 @@
+// Doubts about the meeting as a whole, and about its trustees. Any one of them holds up every
+// motion.
+import time { Date }
+import unicode
+import ./field { Doubt, Field, MeetingEntry }
+import ./meeting { Break, Meeting, Trustee, is_empty_entry }
+import ./seats { office_on }
+import ./when { Minute, date_text, time_text }
+
+// A term that seems to be longer than this has a slip in its year, such as 0026 for 2026.
+const longest_term_in_years = 100
+
+pub fn meeting_doubts(meeting: Meeting, today: Date) -> List<Doubt> {
+  blank_entries(meeting)
+    + conflicts(meeting, today)
+    + meeting.trustees.flat_map(trustee => trustee_doubts(meeting, trustee))
+}
+
+fn blank_entries(meeting: Meeting) -> List<Doubt> {
+  rules = meeting.constitution
+  needed: List<(MeetingEntry, Bool, Str)> = [
+    (:church, is_empty_entry(meeting.church), "The church isn’t named."),
+    (:place, is_empty_entry(meeting.place), "The meeting has no place."),
+    (:date, meeting.date is none, "The meeting has no date."),
+    (:opened, meeting.opened is none, "There’s no opening time."),
+    (:closed, meeting.closed is none, "There’s no closing time."),
+    (:secretary, is_empty_entry(meeting.secretary), "The secretary isn’t named."),
+    (:source, is_empty_entry(rules.source), "The rules have no source."),
+    (:minimum, (rules.minimum else 0) < 1, "The quorum needs a number, of at least 1."),
+    (:new_trustee, meeting.trustees.is_empty(), "No trustees are listed."),
+  ]
+
+  needed.filter_map(((entry, is_blank, text)) => if is_blank {
+    Doubt(text, :meeting(entry))
+  } else {
+    none
+  })
+}
+
+fn conflicts(meeting: Meeting, today: Date) -> List<Doubt> {
+  var doubts = List<Doubt>()
+  if meeting.date is some(date) and today < date {
+    doubts.push(
+      Doubt("The meeting is dated {date_text(date)}, which hasn’t come yet.", :meeting(:date))
+    )
+  }
+
+  if is_before(meeting.closed, meeting.opened) {
+    doubts.push(
+      Doubt("The meeting closes before it opens.", :meeting(:closed), other: :meeting(:opened))
+    )
+  }
+
+  if meeting.chair is some(id)
+      and meeting.trustee(id) is some(chair)
+      and chair.attendance is some(:apologies | :absent) {
+    text = "{chair.shown_name()} is in the chair, but is marked as away."
+    doubts.push(Doubt(text, :meeting(:chair), other: :trustee(id, :attendance)))
+  }
+
+  doubts
+}
+
+fn trustee_doubts(meeting: Meeting, trustee: Trustee) -> List<Doubt> {
+  [name_doubt(meeting, trustee), term_doubt(meeting.date, trustee)].filter_map(it => it)
+    + attendance_doubts(meeting, trustee)
+}
+
+// Someone who's listed twice would be counted twice.
+fn name_doubt(meeting: Meeting, trustee: Trustee) -> Doubt? {
+  field = Field.trustee(trustee.id, :name)
+  if is_empty_entry(trustee.name) { return Doubt("A trustee has no name.", field) }
+
+  first = try meeting.trustees.first_where(it => name_key(it.name) == name_key(trustee.name))
+  if first.id == trustee.id { return none }
+  Doubt("{trustee.shown_name()} is listed twice.", field, other: :trustee(first.id, :name))
+}
+
+fn name_key(name: Str) -> Text { unicode.name_key(name.words().list().join(" ")) }
+
+fn term_doubt(date: Date?, trustee: Trustee) -> Doubt? {
+  name = trustee.shown_name()
+  start_field = Field.trustee(trustee.id, :term_start)
+  start = trustee.term_start else return Doubt("{name}’s term has no start.", start_field)
+  if trustee.term_end is some(end) and end < start {
+    return Doubt(
+      "{name}’s term ends before it starts.",
+      :trustee(trustee.id, :term_end),
+      other: start_field,
+    )
+  }
+
+  if (try date).year - start.year <= longest_term_in_years { return none }
+  Doubt("{name}’s term starts in the year {start.year}.", start_field, other: :meeting(:date))
+}
+
+fn attendance_doubts(meeting: Meeting, trustee: Trustee) -> List<Doubt> {
+  if trustee.attendance == :present { return movement_doubts(meeting, trustee) }
+  if trustee.attendance is not none { return [] }
+  if office_on(meeting.date, trustee) is :not_yet_appointed | :term_ended { return [] }
+  [
+    Doubt(
+      "{trustee.shown_name()} isn’t marked as present or away.",
+      :trustee(trustee.id, :attendance),
+    ),
+  ]
+}
+
+fn movement_doubts(meeting: Meeting, trustee: Trustee) -> List<Doubt> {
+  name = trustee.shown_name()
+  (arrived, left) = (Field.trustee(trustee.id, :arrived), Field.trustee(trustee.id, :left))
+  var doubts = outside_meeting(meeting, "{name} arrives", trustee.arrived, arrived)
+    + outside_meeting(meeting, "{name} leaves", trustee.left, left)
+  if is_before(trustee.left, trustee.arrived) {
+    doubts.push(Doubt("{name} leaves before arriving.", left, other: arrived))
+  }
+
+  for index, _ in trustee.breaks { doubts.append(break_doubts(meeting, trustee, index)) }
+  doubts
+}
+
+fn break_doubts(meeting: Meeting, trustee: Trustee, index: Size) -> List<Doubt> {
+  (name, id, spell) = (trustee.shown_name(), trustee.id, trustee.breaks[index])
+  (out, back) = (Field.spell(id, index, :went_out), Field.spell(id, index, :came_back))
+  if spell.went_out is none {
+    return [Doubt("{name} steps out, but no time is given.", out)]
+  }
+
+  if spell.came_back is none {
+    return [Doubt("{name} steps out, but has no time of return.", back)]
+  }
+
+  if not spell.is_complete() {
+    return [Doubt("{name} comes back before stepping out.", back, other: out)]
+  }
+
+  if is_before(spell.went_out, trustee.arrived) {
+    return [Doubt("{name} steps out before arriving.", out, other: :trustee(id, :arrived))]
+  }
+
+  if is_before(trustee.left, spell.came_back) {
+    return [Doubt("{name} comes back after leaving for good.", back, other: :trustee(id, :left))]
+  }
+
+  outside_meeting(meeting, "{name} steps out", spell.went_out, out)
+    + outside_meeting(meeting, "{name} comes back", spell.came_back, back)
+}
+
+// A time outside the meeting is most often am in place of pm, which would change who counts.
+pub fn outside_meeting(meeting: Meeting, event: Str, time: Minute?, field: Field) -> List<Doubt> {
+  minute = time else return []
+
+  // If the meeting's own times are backwards, that's the doubt to settle first.
+  if is_before(meeting.closed, meeting.opened) { return [] }
+  if is_before(minute, meeting.opened) {
+    return [
+      Doubt(
+        "{event} at {time_text(minute)}, before the meeting opens.",
+        field,
+        other: :meeting(:opened),
+      ),
+    ]
+  }
+
+  if is_before(meeting.closed, minute) {
+    return [
+      Doubt(
+        "{event} at {time_text(minute)}, after the meeting closes.",
+        field,
+        other: :meeting(:closed),
+      ),
+    ]
+  }
+
+  []
+}
+
+fn is_before(first: Minute?, second: Minute?) -> Bool {
+  first is some(earlier) and second is some(later) and earlier < later
+}
