@@ -31,6 +31,21 @@ pub fn Seat.counts(self) -> Bool {
   @office == :in_office and @presence == :in_the_room and not @is_interested
 }
 
+// The one reason to give for a seat, where there may be several.
+pub type Standing = counts | out_of_office | interested | absent | uncertain
+
+pub fn Seat.standing(self) -> Standing {
+  claim (result == :counts) == @counts()
+
+  if @counts() { return :counts }
+  if @office is :not_yet_appointed | :term_ended { return :out_of_office }
+  if @is_interested { return :interested }
+  if @presence is :stayed_away | :not_yet_arrived | :stepped_out | :gone_home { return :absent }
+  :uncertain
+}
+
+pub fn Seat.is_ruled_out(self) -> Bool { @standing() is :out_of_office | :interested | :absent }
+
 pub fn seat_of(meeting: Meeting, motion: Motion, trustee: Trustee) -> Seat {
   claim result.counts() == is_eligible(meeting, motion, trustee)
   claim (result.office == :in_office) == held_office(meeting, trustee)

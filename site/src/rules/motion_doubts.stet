@@ -1,0 +1,111 @@
+// Doubts about one motion. They hold up that motion, and no other.
+import ./count { Count }
+import ./field { Doubt, Field, MotionEntry }
+import ./meeting { Meeting, Motion, TrusteeId, is_empty_entry }
+import ./meeting_doubts { outside_meeting }
+import ./reasons { cause, doorway_move, reason }
+import ./seats { Seat }
+
+pub fn motion_doubts(meeting: Meeting, motion: Motion, count: Count) -> List<Doubt> {
+  claim if result.is_empty() and count.is_quorate() { count.adds_up() }
+
+  var doubts = blank_entries(motion)
+  doubts.append(
+    outside_meeting(meeting, "The vote is", motion.voted_at, :motion(motion.id, :voted_at))
+  )
+  doubts.append(mover_doubts(motion, count.seats))
+  doubts.append(count.seats.flat_map(seat => seat_doubts(meeting, motion, seat)))
+  if sum_doubt(motion, count) is some(doubt) { doubts.push(doubt) }
+  doubts
+}
+
+fn blank_entries(motion: Motion) -> List<Doubt> {
+  needed: List<(MotionEntry, Bool, Str)> = [
+    (:title, is_empty_entry(motion.title), "The motion has no title."),
+    (:wording, is_empty_entry(motion.wording), "The motion has no wording."),
+    (:voted_at, motion.voted_at is none, "The vote has no time."),
+  ]
+
+  needed.filter_map(((entry, is_blank, text)) => if is_blank {
+    Doubt(text, :motion(motion.id, entry))
+  } else {
+    none
+  })
+}
+
+// Not every church has proposers and seconders, so these may be left blank.
+fn mover_doubts(motion: Motion, seats: [Seat]) -> List<Doubt> {
+  (proposer, seconder) = (Field.motion(motion.id, :proposer), Field.motion(motion.id, :seconder))
+  if motion.proposer is not none and motion.proposer == motion.seconder {
+    return [Doubt("The same trustee proposes and seconds the motion.", seconder, other: proposer)]
+  }
+
+  var doubts = List<Doubt>()
+  for seat in seats {
+    if not seat.is_ruled_out() { continue }
+    id = seat.trustee.id
+    if motion.proposer == id {
+      doubts.push(conflict(seat, motion, "proposed the motion", proposer))
+    }
+
+    if motion.seconder == id {
+      doubts.push(conflict(seat, motion, "seconded the motion", seconder))
+    }
+  }
+
+  doubts
+}
+
+fn conflict(seat: Seat, motion: Motion, deed: Str, field: Field) -> Doubt {
+  text = "{seat.trustee.shown_name()} {deed}, but {reason(seat, motion)}."
+  Doubt(text, field, other: cause(seat, motion))
+}
+
+fn seat_doubts(meeting: Meeting, motion: Motion, seat: Seat) -> List<Doubt> {
+  (name, id) = (seat.trustee.shown_name(), seat.trustee.id)
+  must_withdraw = seat.is_interested and meeting.constitution.requires_withdrawal
+  interest = Field.seat(motion.id, id, :interest)
+
+  var doubts = List<Doubt>()
+  if motion.interests.get(id) is some(nature) and is_empty_entry(nature) {
+    doubts.push(Doubt("{name}’s interest isn’t described.", interest))
+  }
+
+  if must_withdraw and seat.presence == :in_the_room {
+    text = "{name} had a personal interest and stayed in the room, which the rules forbid."
+    doubts.push(Doubt(text, interest, other: :trustee(id, :attendance)))
+  }
+
+  if seat.presence == :in_the_doorway and (must_withdraw or not seat.is_ruled_out()) {
+    (move, field) = doorway_move(seat.trustee, motion)
+    text = "{name} {move} in the very minute of the vote. Which came first?"
+    doubts.push(Doubt(text, field, other: :motion(motion.id, :voted_at)))
+  }
+
+  if motion.method == :by_name and seat.vote is not none and seat.is_ruled_out() {
+    doubts.push(conflict(seat, motion, "has a vote entered", :seat(motion.id, id, :vote)))
+  }
+
+  doubts
+}
+
+// Without a quorum there may have been no vote at all, so too few votes are then no surprise.
+fn sum_doubt(motion: Motion, count: Count) -> Doubt? {
+  total = count.tally.total()
+  if count.adds_up() or (total < count.eligible and not count.is_quorate()) { return none }
+
+  silent = count.seats.filter(seat => seat.counts() and seat.vote is none)
+  if motion.method == :by_name and silent.first() is some(first) {
+    others = if silent.size > 1 {
+      " or {(silent.size - 1).with_noun("other", "others")}"
+    } else {
+      ""
+    }
+
+    text = "No vote is entered for {first.trustee.shown_name()}{others}."
+    return Doubt(text, :seat(motion.id, first.trustee.id, :vote))
+  }
+
+  present = count.eligible.with_noun("eligible trustee was", "eligible trustees were")
+  Doubt("The votes add up to {total}, but {present} present.", :motion(motion.id, :in_favour))
+}

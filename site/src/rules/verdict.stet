@@ -1,0 +1,67 @@
+// Decides what became of each motion.
+import time { Date }
+import ./count { Count, count_motion }
+import ./field { Doubt }
+import ./meeting { Meeting, Motion }
+import ./meeting_doubts { meeting_doubts }
+import ./motion_doubts { motion_doubts }
+import ./promises { has_majority, has_quorum, votes_add_up, votes_of }
+
+pub table Outcome | label: Str {
+  carried         | "Carried"
+  lost            | "Lost"
+  no_quorum       | "No quorum"
+  in_doubt        | "In doubt"
+}
+
+pub data Verdict {
+  // The motion's place on the agenda, from 1.
+  number: Int,
+  motion: Motion,
+  count: Count,
+  // These are the motion's own. It's also in doubt while the meeting has any.
+  doubts: List<Doubt>,
+  outcome: Outcome,
+}
+
+pub fn judge(meeting: Meeting, index: Size, today: Date) -> Verdict {
+  require index < meeting.motions.size
+  spec moved = meeting.motions[index]
+  claim result.motion == moved and result.number == index + 1
+  claim result.count == count_motion(meeting, moved)
+
+  // A motion is held up by a doubt that's on the list, and by nothing else.
+  claim (result.outcome == :in_doubt)
+    == (result.doubts.size + meeting_doubts(meeting, today).size > 0)
+  claim match result.outcome {
+    :carried => has_quorum(meeting, moved) and has_majority(meeting, moved)
+    :lost => has_quorum(meeting, moved) and not has_majority(meeting, moved)
+    :no_quorum => not has_quorum(meeting, moved)
+    :in_doubt => true
+  }
+
+  claim if result.outcome is :carried | :lost { votes_add_up(meeting, moved) }
+
+  // Whatever rules are entered, a minority can't bind the church.
+  claim if result.outcome == :carried {
+    votes_of(meeting, moved, :in_favour) > votes_of(meeting, moved, :against)
+  }
+
+  motion = meeting.motions[index]
+  count = count_motion(meeting, motion)
+  doubts = motion_doubts(meeting, motion, count)
+  is_clear = doubts.is_empty() and meeting_doubts(meeting, today).is_empty()
+  outcome = outcome_of(is_clear, count.is_quorate(), count.has_majority())
+  Verdict { number: index + 1, motion, count, doubts, outcome }
+}
+
+table outcome_of(is_clear: Bool, is_quorate: Bool, is_won: Bool) -> Outcome {
+  false | _     | _     => :in_doubt
+  true  | false | _     => :no_quorum
+  true  | true  | false => :lost
+  true  | true  | true  => :carried
+}
+
+pub fn judge_all(meeting: Meeting, today: Date) -> List<Verdict> {
+  List.filled_by(meeting.motions.size, index => judge(meeting, index, today))
+}

@@ -1,0 +1,109 @@
+import ./example { arthur, david, grace, hall_meeting, helen, joan, pm, ruth, samuel, thomas }
+import ./field { Field }
+import ./meeting { MotionId, Totals }
+
+const today = Date { year: 2027, month: 1, day: 8 }
+const sale = MotionId(2)
+
+fn outcomes(meeting: Meeting) -> List<Outcome> { judge_all(meeting, today).map(it => it.outcome) }
+
+// The doubts that one change brings to the sale of the hall.
+fn sale_doubts(change: fn(edit Motion)) -> List<Doubt> {
+  var meeting = hall_meeting()
+  change(edit meeting.motions[1])
+  judge(meeting, 1, today).doubts
+}
+
+test "the example's motions end in every way" {
+  expect outcomes(hall_meeting()) == [:carried, :carried, :lost, :in_doubt, :no_quorum]
+}
+
+test "a doubt about the meeting holds up every motion" {
+  expect outcomes(Meeting { ..hall_meeting(), church: "" }).all(it => it == :in_doubt)
+}
+
+test "leaving in the minute of a vote is a doubt, which a minute either way settles" {
+  var meeting = hall_meeting()
+  expect judge(meeting, 3, today).doubts == [
+    Doubt(
+      "Grace Adeyemi left in the very minute of the vote. Which came first?",
+      :trustee(grace, :left),
+      other: :motion(MotionId(4), :voted_at),
+    ),
+  ]
+
+  meeting.trustees[4].left = pm(8, 29)
+  expect outcomes(meeting)[3] == :carried
+
+  meeting.trustees[4].left = pm(8, 27)
+  expect judge(meeting, 3, today).doubts == [
+    Doubt(
+      "Grace Adeyemi has a vote entered, but had left at 8:27 pm.",
+      :seat(MotionId(4), grace, :vote),
+      other: :trustee(grace, :left),
+    ),
+  ]
+}
+
+test "a vote from someone who doesn't count is queried, along with the reason" {
+  expect sale_doubts(it => it.votes[arthur] = :against) == [
+    Doubt(
+      "Arthur Penrose has a vote entered, but had left office on 30 September 2026.",
+      :seat(sale, arthur, :vote),
+      other: :trustee(arthur, :term_end),
+    ),
+  ]
+  expect sale_doubts(it => it.votes[helen] = :abstained).map(it => it.other)
+    == [Field.seat(sale, helen, :interest)]
+  expect sale_doubts(it => it.votes[joan] = :in_favour).map(it => it.other)
+    == [Field.trustee(joan, :attendance)]
+}
+
+test "votes that don't add up are queried" {
+  expect sale_doubts(it => it.votes.retain((id, _) => id != ruth))
+    == [Doubt("No vote is entered for Ruth Calloway.", :seat(sale, ruth, :vote))]
+  expect sale_doubts(it => it.votes = Map()).map(it => it.text)
+    == ["No vote is entered for Margaret Okafor or 5 others."]
+
+  hands = each(5, 7)
+  expect sale_doubts(it => (it.method, it.totals) = (:by_totals, Totals { in_favour: hands })) == [
+    Doubt(
+      "The votes add up to {hands}, but 6 eligible trustees were present.",
+      :motion(sale, :in_favour),
+    ),
+  ]
+}
+
+test "a motion with no quorum needs no votes" {
+  var meeting = hall_meeting()
+  meeting.motions[4].votes = Map()
+  expect outcomes(meeting)[4] == :no_quorum
+}
+
+test "a proposer and a seconder have to be two trustees who count" {
+  expect sale_doubts(it => it.seconder = it.proposer).map(it => it.field)
+    == [Field.motion(sale, :seconder)]
+  expect sale_doubts(it => it.proposer = helen).map(it => it.text)
+    == ["Helen Marsh proposed the motion, but had a personal interest, and had left the room."]
+  expect sale_doubts(it => it.seconder = joan).map(it => it.text)
+    == ["Joan Whitlock seconded the motion, but was absent, and sent apologies."]
+  expect sale_doubts(it => (it.proposer, it.seconder) = (none, none)).is_empty()
+}
+
+test "an interested trustee may stay in the room only if the rules allow it" {
+  var meeting = hall_meeting()
+  meeting.trustees[2].breaks = []
+  expect judge(meeting, 1, today).doubts.map(it => it.text)
+    == ["Helen Marsh had a personal interest and stayed in the room, which the rules forbid."]
+
+  meeting.constitution.requires_withdrawal = false
+  verdict = judge(meeting, 1, today)
+  expect verdict.outcome == :carried and verdict.count.eligible == 6
+}
+
+test "blank entries in a motion are queried" {
+  expect sale_doubts(it => it.interests[helen] = " ").map(it => it.field)
+    == [Field.seat(sale, helen, :interest)]
+  expect sale_doubts(it => (it.title, it.wording, it.voted_at) = ("", "", none)).map(it => it.field)
+    == [Field.motion(sale, :title), :motion(sale, :wording), :motion(sale, :voted_at)]
+}
