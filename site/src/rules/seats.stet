@@ -32,7 +32,13 @@ pub fn Seat.counts(self) -> Bool {
 }
 
 // The one reason to give for a seat, where there may be several.
-pub type Standing = counts | out_of_office | interested | absent | uncertain
+pub table Standing | label: Str {
+  counts           | "Counts"
+  absent           | "Not in the room"
+  interested       | "Interested"
+  out_of_office    | "Out of office"
+  uncertain        | "Uncertain"
+}
 
 pub fn Seat.standing(self) -> Standing {
   claim (result == :counts) == @counts()
