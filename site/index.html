@@ -1,9 +1,10 @@
 <!doctype html>
-<html lang="en">
+<html lang="en-GB">
 <head>
   <meta charset="utf-8">
   <meta name="viewport" content="width=device-width, initial-scale=1">
   <title>Trustees’ Resolution Record</title>
+  <link rel="icon" href="window.svg">
   %SCRIPTS%
   %STYLES%
 </head>

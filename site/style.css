@@ -10,7 +10,7 @@
   --in-room: light-dark(#ddd3f2, #453768);
 }
 
-body { background: var(--desk) }
+html, body { background: var(--desk) }
 h1, h2, h3 { font-family: var(--font-heading); letter-spacing: 0 }
 h2 { font-size: 1.35rem }
 
@@ -28,4 +28,21 @@ h2 { font-size: 1.35rem }
 .medal {
   display: inline-grid; place-items: center; flex: none; width: 1.65rem; height: 1.65rem; border-radius: 50%;
   border: 1.5px solid var(--tone); background: var(--tone-soft); color: var(--tone); font: 700 .85rem/1 var(--font-sans);
+}
+
+.entries { display: grid; grid-template-columns: repeat(4, minmax(0, 1fr)); gap: .9rem 1rem; align-items: start }
+.entries .half { grid-column: span 2 }
+.entries .whole { grid-column: 1 / -1 }
+.entry, .entries > label { display: grid; grid-template-columns: minmax(0, 1fr); gap: .3rem }
+.entries :is(input, select, textarea) { width: 100%; max-width: none }
+input.blank:not(:focus) { color: var(--muted-foreground) }
+.doubted { border-color: var(--warning-mark); background-color: var(--warning-soft) }
+.notes { color: var(--warning); font-size: .82rem; line-height: 1.3; white-space: normal }
+.notes:empty { display: none }
+.notes p { margin: .15rem 0 0 }
+.worked { margin: 0; padding: .7rem .9rem; border-radius: .5rem; background: var(--selected) }
+
+@media (max-width: 40rem) {
+  .panel { padding: 1rem .85rem }
+  .entries { grid-template-columns: repeat(2, minmax(0, 1fr)) }
 }

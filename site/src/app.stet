@@ -1,19 +1,47 @@
-import time
+// The page's frame: the masthead, the tabs, and whichever part of the record is showing.
+import site
+import widgets/tabs
 import widgets/tooltips
-import ./parts/timeline_chart { TimelineChart }
-import ./rules/example { hall_meeting }
-import ./rules/verdict { judge_all }
+import ./desk
+import ./navigation { Part }
+import ./screens/details { Details }
+import ./screens/overview { Overview }
+
+const config = site.Config { base: "./", language: "en-GB" }
 
 view Page() {
-  var meeting = hall_meeting()
-  var today = time.date(Clock.now())
-
-  <main class="flow">
-    <h1>{@meeting.church}</h1>
-    <section class="panel">
-      <h2>"Who was in the room"</h2>
-      <TimelineChart meeting={@meeting} verdicts={judge_all(@meeting, @today)}/>
-    </section>
+  <div class="page">
+    <Masthead/>
+    <main>
+      <tabs.Tabs
+        id="parts"
+        aria-label="Parts of the record"
+        items={Part.all}
+        selected={navigation.part}
+        on.select={navigation.show(value)}
+      >
+        view label(part) { {part.label} }
+      </tabs.Tabs>
+      <div class="workspace">
+        <tabs.Panel id="parts" class="part">
+          match navigation.part {
+            :overview => <Overview/>
+            :details => <Details/>
+          }
+        </tabs.Panel>
+      </div>
+    </main>
     <tooltips.Tooltips/>
-  </main>
+  </div>
+}
+
+view Masthead() {
+  <header class="masthead dark">
+    <img src="window.svg" alt="" width="44" height="72"/>
+    <hgroup>
+      <p class="eyebrow">"Trustees’ Resolution Record"</p>
+      <h1>{desk.meeting.shown_church()}</h1>
+      <p>{desk.meeting.dateline()}</p>
+    </hgroup>
+  </header>
 }

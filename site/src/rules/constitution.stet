@@ -66,6 +66,13 @@ pub fn Constitution.quorum(self, in_office: Size) -> Int? {
   max(minimum, share.fewest_of(in_office))
 }
 
+// The quorum rule in words. It's none until the rule has its number.
+pub fn Constitution.quorum_rule(self) -> Text? {
+  fixed = (try @minimum).with_noun("trustee", "trustees")
+  share = @share else return fixed
+  "{fixed} or {share.words} of those in office, whichever is more"
+}
+
 pub spec fn Constitution.is_quorum(self, eligible: Int, in_office: Int) -> Bool {
   minimum = @minimum else return false
   1 <= minimum <= eligible and (if @share is some(share) { reaches(eligible, in_office, share) })

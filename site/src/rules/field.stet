@@ -1,30 +1,43 @@
 // Every entry on the form has a name here, so that a doubt can't be raised without saying where.
-import ./meeting { MotionId, TrusteeId }
+import ./meeting { Meeting, MotionId, TrusteeId }
 
-pub type MeetingEntry =
-  | church
-  | place
-  | date
-  | opened
-  | closed
-  | chair
-  | secretary
-  | source
-  | minimum
-  | new_trustee
+pub table MeetingEntry | label: Str {
+  church               | "Church"
+  place                | "Place"
+  date                 | "Date"
+  opened               | "Opened at"
+  closed               | "Closed at"
+  chair                | "In the chair"
+  secretary            | "Secretary"
+  source               | "Where the rules are written"
+  minimum              | "Fewest who may decide"
+  new_trustee          | "Add a trustee"
+}
 
-pub type TrusteeEntry = name | term_start | term_end | attendance | arrived | left
-pub type BreakEntry = went_out | came_back
+pub table TrusteeEntry | label: Str {
+  name                 | "name"
+  term_start           | "first day in office"
+  term_end             | "last day in office"
+  attendance           | "attendance"
+  arrived              | "arrived at"
+  left                 | "left at"
+}
 
-pub type MotionEntry =
-  | title
-  | wording
-  | proposer
-  | seconder
-  | voted_at
-  | in_favour
-  | against
-  | abstained
+pub table BreakEntry | label: Str {
+  went_out           | "stepped out at"
+  came_back          | "came back at"
+}
+
+pub table MotionEntry | label: Str {
+  title               | "Title"
+  wording             | "Exact wording"
+  proposer            | "Proposed by"
+  seconder            | "Seconded by"
+  voted_at            | "Time of the vote"
+  in_favour           | "Votes for"
+  against             | "Votes against"
+  abstained           | "Abstentions"
+}
 
 pub type SeatEntry = interest | vote
 
@@ -34,6 +47,27 @@ pub type Field =
   | spell(TrusteeId, Size, BreakEntry)
   | motion(MotionId, MotionEntry)
   | seat(MotionId, TrusteeId, SeatEntry)
+
+pub fn Field.id(self) -> HtmlName {
+  match self {
+    :meeting(entry) => "meeting-{entry.name}"
+    :trustee(id, entry) => "trustee-{Int(id)}-{entry.name}"
+    :spell(id, index, entry) => "break-{Int(id)}-{index}-{entry.name}"
+    :motion(id, entry) => "motion-{Int(id)}-{entry.name}"
+    :seat(motion, id, entry) => "seat-{Int(motion)}-{Int(id)}-{entry.name}"
+  }
+}
+
+pub fn Field.label(self, meeting: Meeting) -> Text {
+  match self {
+    :meeting(entry) => entry.label
+    :trustee(id, entry) => "{meeting.name_of(id)}: {entry.label}"
+    :spell(id, 0, entry) => "{meeting.name_of(id)}: {entry.label}"
+    :spell(id, index, entry) => "{meeting.name_of(id)}: {entry.label} (break {index + 1})"
+    :motion(_, entry) => entry.label
+    :seat(_, id, entry) => "{meeting.name_of(id)}: {entry.name}"
+  }
+}
 
 // Something that a careful reader would query. Where two entries disagree, either may be the wrong
 // one, so the doubt names both.

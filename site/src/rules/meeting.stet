@@ -1,9 +1,10 @@
 // What the secretary enters. Any of it may be blank or wrong while she works, so these types accept
 // whatever she types, and the other rules decide what can be relied on.
+import json { Json }
 import time { Date }
 import unicode
 import ./constitution { Constitution, Majority }
-import ./when { Minute }
+import ./when { Minute, date_text }
 
 pub type TrusteeId = distinct Int
 pub type MotionId = distinct Int
@@ -63,6 +64,8 @@ pub data Meeting {
   motions: List<Motion> = [],
 }
 
+pub Meeting is Json
+
 pub fn Break.is_complete(self) -> Bool {
   @went_out is some(went_out) and @came_back is some(came_back) and went_out <= came_back
 }
@@ -75,6 +78,20 @@ pub fn Break.touches(self, minute: Minute) -> Bool { @went_out == minute or @cam
 
 pub fn Meeting.trustee(self, id: TrusteeId) -> edit Trustee? {
   @trustees.first_where(it => it.id == id)
+}
+
+pub fn Meeting.name_of(self, id: TrusteeId) -> Text {
+  trustee = @trustee(id) else return "A removed trustee"
+  trustee.shown_name()
+}
+
+pub fn Meeting.dateline(self) -> Text {
+  day = @date.map(it => date_text(it)) else "No date yet"
+  if is_empty_entry(@place) { day } else { "{day} · {unicode.trim(@place)}" }
+}
+
+pub fn Meeting.shown_church(self) -> Str {
+  if is_empty_entry(@church) { "A new record" } else { unicode.trim(@church) }
 }
 
 pub fn Trustee.shown_name(self) -> Str {

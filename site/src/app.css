@@ -1,0 +1,10 @@
+.page { --gutter: max(1rem, 50vw - 41rem, 2vw) }
+main { display: grid; grid-template-columns: minmax(0, 1fr); gap: 1rem; padding: .4rem var(--gutter) 4rem }
+
+.masthead { display: flex; flex-wrap: wrap; align-items: center; gap: .6rem 1.1rem; padding: 1rem var(--gutter); background: var(--plum); color: #fff }
+.masthead hgroup { flex: 1 1 14rem; min-width: 0; display: grid; gap: 0 }
+.masthead h1 { font-size: clamp(1.25rem, 3.4vw, 1.75rem); line-height: 1.2; overflow-wrap: anywhere }
+.masthead p { margin: 0; color: #cfc5e6; font-size: .9rem }
+.masthead .eyebrow { color: var(--gold); font-size: .72rem; font-weight: 600; letter-spacing: .12em; text-transform: uppercase }
+
+.part { display: grid; grid-template-columns: minmax(0, 1fr); gap: 1rem; margin: 0; padding: 0 }

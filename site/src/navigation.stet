@@ -1,0 +1,10 @@
+// Which part of the record is showing.
+
+pub table Part | label: Str {
+  overview     | "Overview"
+  details      | "Meeting & rules"
+}
+
+pub var part = Part.overview
+
+pub fn show(next: Part) { @part = next }

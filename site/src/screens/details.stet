@@ -1,0 +1,149 @@
+// The meeting's particulars, and the church's own rules.
+import ../desk
+import ../parts/entries { DateEntry, Labelled, TextEntry, TimeEntry, TrusteePicker, is_doubted }
+import ../rules/constitution { Constitution, Share }
+import ../rules/field { Field }
+import ../rules/meeting { Meeting }
+import ../rules/seats { office_on }
+
+pub view Details() {
+  <Particulars meeting={desk.meeting}/>
+  <section class="panel">
+    <hgroup>
+      <h2>"The church’s rules"</h2>
+      <p>"Copy these from the trust deed or constitution. Nothing is assumed about the quorum."</p>
+    </hgroup>
+    <QuorumRule rules={desk.meeting.constitution}/>
+    <VotingRules rules={desk.meeting.constitution}/>
+  </section>
+}
+
+view Particulars(meeting: Meeting) {
+  <section class="panel">
+    <h2>"The meeting"</h2>
+    <div class="entries">
+      <Labelled field={:meeting(:church)} class="half">
+        <TextEntry
+          field={:meeting(:church)}
+          text={meeting.church}
+          on.change={desk.change(it => it.church = value)}
+        />
+      </Labelled>
+      <Labelled field={:meeting(:place)} class="half">
+        <TextEntry
+          field={:meeting(:place)}
+          text={meeting.place}
+          on.change={desk.change(it => it.place = value)}
+        />
+      </Labelled>
+      <Labelled field={:meeting(:date)} class="half">
+        <DateEntry
+          field={:meeting(:date)}
+          date={meeting.date}
+          on.change={desk.change(it => it.date = value)}
+        />
+      </Labelled>
+      <Labelled field={:meeting(:opened)}>
+        <TimeEntry
+          field={:meeting(:opened)}
+          minute={meeting.opened}
+          on.change={desk.change(it => it.opened = value)}
+        />
+      </Labelled>
+      <Labelled field={:meeting(:closed)}>
+        <TimeEntry
+          field={:meeting(:closed)}
+          minute={meeting.closed}
+          on.change={desk.change(it => it.closed = value)}
+        />
+      </Labelled>
+      <Labelled field={:meeting(:secretary)} class="half">
+        <TextEntry
+          field={:meeting(:secretary)}
+          text={meeting.secretary}
+          on.change={desk.change(it => it.secretary = value)}
+        />
+      </Labelled>
+      <Labelled
+        field={:meeting(:chair)}
+        class="half"
+        hint="Choose from the trustees, once they’re listed."
+      >
+        <TrusteePicker
+          field={:meeting(:chair)}
+          chosen={meeting.chair}
+          nobody="Not recorded, or not a trustee"
+          on.change={desk.change(it => it.chair = value)}
+        />
+      </Labelled>
+    </div>
+  </section>
+}
+
+view QuorumRule(rules: Constitution) {
+  minimum = Field.meeting(:minimum)
+
+  <div class="entries">
+    <Labelled
+      field={:meeting(:source)}
+      class="whole"
+      hint="Each extract cites this, as in “Under clause 14 of the Trust Deed…”."
+    >
+      <TextEntry
+        field={:meeting(:source)}
+        text={rules.source}
+        on.change={desk.change(it => it.constitution.source = value)}
+      />
+    </Labelled>
+    <Labelled field={minimum} class="half">
+      <input
+        id={minimum.id()}
+        inputmode="numeric"
+        aria-describedby="notes-{minimum.id()}"
+        class.doubted={is_doubted(minimum)}
+        value={rules.minimum}
+        on.change={desk.change(it => it.constitution.minimum = value)}
+      />
+    </Labelled>
+    <label class="half">
+      "Or this share, if that’s more"
+      <select value={rules.share} on.change={desk.change(it => it.constitution.share = value)}>
+        <option value="">"No share: just the fixed number"</option>
+        for share in Share.all {
+          <option value={share.name}>"{share.words} of those in office"</option>
+        }
+      </select>
+    </label>
+  </div>
+  <QuorumSum meeting={desk.meeting}/>
+}
+
+view QuorumSum(meeting: Meeting) {
+  in_office = meeting.trustees.count(it => office_on(meeting.date, it) == :in_office)
+  quorum = meeting.constitution.quorum(in_office) else return
+
+  <p class="worked" role="status">
+    "With {in_office.with_noun("trustee", "trustees")} in office on the day, "
+    <b>"the quorum is {quorum}"</b>
+    ". Fractions of a trustee are rounded up."
+  </p>
+}
+
+view VotingRules(rules: Constitution) {
+  <label>
+    <input
+      type="checkbox"
+      checked={rules.requires_withdrawal}
+      on.change={desk.change(it => it.constitution.requires_withdrawal = checked)}
+    />
+    "An interested trustee must leave the room for the vote"
+  </label>
+  <label>
+    <input
+      type="checkbox"
+      checked={rules.counts_abstentions}
+      on.change={desk.change(it => it.constitution.counts_abstentions = checked)}
+    />
+    "A majority is of all eligible trustees present, including those who abstain"
+  </label>
+}
