@@ -46,3 +46,11 @@ input.blank:not(:focus) { color: var(--muted-foreground) }
   .panel { padding: 1rem .85rem }
   .entries { grid-template-columns: repeat(2, minmax(0, 1fr)) }
 }
+
+.panel > header { display: flex; flex-wrap: wrap; align-items: start; justify-content: space-between; gap: .6rem 1rem }
+.roll td { padding-block: .35rem }
+.roll { --background: var(--card) }
+/* A doubt wraps under its field, and never widens the column. */
+.roll .notes { contain: inline-size; min-width: 9rem }
+.roll input:not([type]) { width: 100% }
+.panel h2 { margin: 0 }

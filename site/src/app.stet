@@ -4,6 +4,8 @@ import widgets/tabs
 import widgets/tooltips
 import ./desk
 import ./navigation { Part }
+import ./screens/attendance { AttendanceSheet }
+import ./screens/trustees { Trustees }
 import ./screens/details { Details }
 import ./screens/overview { Overview }
 
@@ -27,6 +29,8 @@ view Page() {
           match navigation.part {
             :overview => <Overview/>
             :details => <Details/>
+            :trustees => <Trustees/>
+            :attendance => <AttendanceSheet/>
           }
         </tabs.Panel>
       </div>

@@ -3,7 +3,7 @@ import locale
 import storage
 import time { Date }
 import ./rules/example { hall_meeting }
-import ./rules/meeting { Meeting }
+import ./rules/meeting { Meeting, Trustee, TrusteeId }
 import ./rules/meeting_doubts { meeting_doubts }
 import ./rules/verdict { judge_all }
 
@@ -17,6 +17,11 @@ pub live general_doubts = meeting_doubts(@meeting, @today)
 pub live doubts = @general_doubts + @verdicts.flat_map(verdict => verdict.doubts)
 
 pub fn change(make_change: pure fn(edit Meeting)) { @store.change(make_change) }
+
+// This does nothing if another tab has just removed the trustee.
+pub fn change_trustee(id: TrusteeId, make_change: pure fn(edit Trustee)) {
+  change(meeting => if edit meeting.trustee(id) is some(trustee) { make_change(edit trustee) })
+}
 
 // A record that's begun the night before a meeting may still be open the next day.
 task follow_the_calendar {

@@ -3,6 +3,8 @@
 pub table Part | label: Str {
   overview     | "Overview"
   details      | "Meeting & rules"
+  trustees     | "Trustees"
+  attendance   | "Attendance"
 }
 
 pub var part = Part.overview

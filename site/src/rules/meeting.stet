@@ -1,5 +1,6 @@
 // What the secretary enters. Any of it may be blank or wrong while she works, so these types accept
 // whatever she types, and the other rules decide what can be relied on.
+import fields
 import json { Json }
 import time { Date }
 import unicode
@@ -9,7 +10,12 @@ import ./when { Minute, date_text }
 pub type TrusteeId = distinct Int
 pub type MotionId = distinct Int
 
-pub type Attendance = present | apologies | absent
+pub table Attendance | label: Str {
+  present            | "Present"
+  apologies          | "Apologies"
+  absent             | "Absent"
+}
+
 pub type Vote = in_favour | against | abstained
 
 // A vote is entered name by name, or else as the totals of a show of hands or a ballot.
@@ -65,6 +71,7 @@ pub data Meeting {
 }
 
 pub Meeting is Json
+pub Trustee is fields.Fields
 
 pub fn Break.is_complete(self) -> Bool {
   @went_out is some(went_out) and @came_back is some(came_back) and went_out <= came_back

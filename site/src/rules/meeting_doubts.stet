@@ -94,10 +94,14 @@ fn term_doubt(date: Date?, trustee: Trustee) -> Doubt? {
   Doubt("{name}’s term starts in the year {start.year}.", start_field, other: :meeting(:date))
 }
 
+// Someone who's out of office isn't expected, so needn't be marked as away.
+pub fn is_unmarked(date: Date?, trustee: Trustee) -> Bool {
+  trustee.attendance is none and office_on(date, trustee) is :in_office | :unknown
+}
+
 fn attendance_doubts(meeting: Meeting, trustee: Trustee) -> List<Doubt> {
   if trustee.attendance == :present { return movement_doubts(meeting, trustee) }
-  if trustee.attendance is not none { return [] }
-  if office_on(meeting.date, trustee) is :not_yet_appointed | :term_ended { return [] }
+  if not is_unmarked(meeting.date, trustee) { return [] }
   [
     Doubt(
       "{trustee.shown_name()} isn’t marked as present or away.",

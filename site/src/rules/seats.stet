@@ -4,7 +4,12 @@ import ./meeting { Break, Meeting, Motion, Trustee, Vote }
 import ./promises { held_office, is_eligible, misses, was_in_the_room }
 import ./when { Minute }
 
-pub type Office = in_office | not_yet_appointed | term_ended | unknown
+pub table Office    | label: Str {
+  in_office         | "In office"
+  not_yet_appointed | "Not yet in office"
+  term_ended        | "Term ended"
+  unknown           | "Not known"
+}
 
 // Times are only kept to the minute. So someone who came or went in the minute of a vote is in the
 // doorway: nobody can say from the record which side of the door they were on.

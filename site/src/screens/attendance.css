@@ -1,0 +1,3 @@
+.breaks { display: grid; justify-items: start; gap: .25rem }
+.break { display: flex; flex-wrap: wrap; align-items: center; gap: .3rem }
+.breaks > button { color: var(--muted-foreground) }

@@ -1,0 +1,139 @@
+// Who came, and when each of them arrived, stepped out and left.
+import icons { Icon }
+import ../desk
+import ../parts/entries { Notes, TimeEntry, is_doubted }
+import ../parts/timeline_chart { TimelineChart }
+import ../parts/trustee_table { TrusteeTable, column }
+import ../rules/edits
+import ../rules/field { Field }
+import ../rules/meeting { Attendance, Break, Trustee }
+import ../rules/meeting_doubts { is_unmarked }
+
+pub view AttendanceSheet() {
+  live columns = [
+    column("name", "Trustee"),
+    column("came", "Attendance"),
+    column("in", "Arrived late"),
+    column("out", "Left early"),
+    column("away", "Stepped out"),
+  ]
+
+  <section class="panel">
+    <header>
+      <hgroup>
+        <h2>"Arrivals and departures"</h2>
+        <p>"Leave the times blank for anyone who was there from the opening to the close."</p>
+      </hgroup>
+      if desk.meeting.trustees.any(it => is_unmarked(desk.meeting.date, it)) {
+        <button on.click={desk.change(it => edits.mark_the_rest_present(edit it))}>
+          "Mark the rest present"
+        </button>
+      }
+    </header>
+    <TrusteeTable
+      label="Attendance"
+      trustees={desk.meeting.trustees}
+      columns={@columns}
+      cell={Cell}
+    />
+  </section>
+  <section class="panel">
+    <h2>"Who was in the room"</h2>
+    <TimelineChart meeting={desk.meeting} verdicts={desk.verdicts}/>
+  </section>
+}
+
+view Cell(trustee: Trustee, name: Text) {
+  id = trustee.id
+
+  match name {
+    "name" => <b>{trustee.shown_name()}</b>
+    "came" => <Mark trustee={trustee}/>
+    _ if trustee.attendance != :present => {}
+    "in" => {
+      field = Field.trustee(id, :arrived)
+      <TimeEntry
+        field={field}
+        minute={trustee.arrived}
+        on.change={desk.change_trustee(id, it => it.arrived = value)}
+      />
+      <Notes field={field}/>
+    }
+    "out" => {
+      field = Field.trustee(id, :left)
+      <TimeEntry
+        field={field}
+        minute={trustee.left}
+        on.change={desk.change_trustee(id, it => it.left = value)}
+      />
+      <Notes field={field}/>
+    }
+    else => <Breaks trustee={trustee}/>
+  }
+}
+
+view Mark(trustee: Trustee) {
+  field = Field.trustee(trustee.id, :attendance)
+
+  <select
+    id={field.id()}
+    aria-label={field.label(desk.meeting)}
+    aria-describedby="notes-{field.id()}"
+    class.doubted={is_doubted(field)}
+    value={trustee.attendance}
+    on.change={desk.change_trustee(trustee.id, it => it.attendance = value)}
+  >
+    <option value="">"Not marked"</option>
+    for choice in Attendance.all { <option value={choice.name}>{choice.label}</option> }
+  </select>
+  <Notes field={field}/>
+}
+
+view Breaks(trustee: Trustee) {
+  fn add() {
+    first_field = Field.spell(trustee.id, trustee.breaks.size, :went_out)
+    desk.change_trustee(trustee.id, it => it.breaks.push(Break {}))
+    Window.focus("{first_field.id()}")
+  }
+
+  <div class="breaks">
+    for index, spell in trustee.breaks key index {
+      <BreakTimes trustee={trustee} index={index} spell={spell}/>
+    }
+    <button
+      class="ghost small"
+      aria-label="Add a break for {trustee.shown_name()}"
+      on.click={add()}
+    >
+      <Icon name={icons.door_open}/>"Add a break"
+    </button>
+  </div>
+}
+
+view BreakTimes(trustee: Trustee, index: Size, spell: Break) {
+  id = trustee.id
+  (out, back) = (Field.spell(id, index, :went_out), Field.spell(id, index, :came_back))
+
+  <div class="break">
+    <TimeEntry
+      field={out}
+      minute={spell.went_out}
+      on.change={desk.change_trustee(id, it => it.breaks[index].went_out = value)}
+    />
+    <span class="muted">"to"</span>
+    <TimeEntry
+      field={back}
+      minute={spell.came_back}
+      on.change={desk.change_trustee(id, it => it.breaks[index].came_back = value)}
+    />
+    <button
+      class="ghost icon small"
+      aria-label="Remove break {index + 1} for {trustee.shown_name()}"
+      on.click={desk.change_trustee(id, it => _ = it.breaks.remove(index))}
+    >
+      <Icon name={icons.x}/>
+    </button>
+  </div>
+  <Notes field={out}/>
+  <Notes field={back}/>
+}

@@ -1,0 +1,113 @@
+// The register of trustees, with their terms of office.
+import icons { Icon }
+import unicode
+import extra/data_table
+import ../desk
+import ../parts/entries { DateEntry, Labelled, Notes, TextEntry }
+import ../parts/trustee_table { TrusteeTable, column }
+import ../rules/edits
+import ../rules/field { Field }
+import ../rules/meeting { Trustee, is_empty_entry }
+import ../rules/seats { office_on }
+
+pub view Trustees() {
+  live columns = [
+    column("name", "Name"),
+    column("start", "First day in office"),
+    column("end", "Last day, if any"),
+    column("office", "On the day"),
+    data_table.actions_column("Remove"),
+  ]
+
+  <section class="panel">
+    <hgroup>
+      <h2>"Trustees and their terms"</h2>
+      <p>
+        "List every trustee, whether or not they came. A term includes its first and last days."
+      </p>
+    </hgroup>
+    <TrusteeTable label="Trustees" trustees={desk.meeting.trustees} columns={@columns} cell={Cell}/>
+    <NewTrustee/>
+  </section>
+}
+
+view Cell(trustee: Trustee, name: Text) {
+  id = trustee.id
+
+  match name {
+    "name" => {
+      field = Field.trustee(id, :name)
+      <TextEntry
+        field={field}
+        text={trustee.name}
+        on.change={desk.change_trustee(id, it => it.name = value)}
+      />
+      <Notes field={field}/>
+    }
+    "start" => {
+      field = Field.trustee(id, :term_start)
+      <DateEntry
+        field={field}
+        date={trustee.term_start}
+        on.change={desk.change_trustee(id, it => it.term_start = value)}
+      />
+      <Notes field={field}/>
+    }
+    "end" => {
+      field = Field.trustee(id, :term_end)
+      <DateEntry
+        field={field}
+        date={trustee.term_end}
+        on.change={desk.change_trustee(id, it => it.term_end = value)}
+      />
+      <Notes field={field}/>
+    }
+    "office" => {
+      office = office_on(desk.meeting.date, trustee)
+      <span class="badge" class.success={office == :in_office} class.warning={office == :unknown}>
+        {office.label}
+      </span>
+    }
+    else => <RemoveButton trustee={trustee}/>
+  }
+}
+
+view RemoveButton(trustee: Trustee) {
+  id = trustee.id
+
+  <button
+    class="ghost icon"
+    aria-label="Remove {trustee.shown_name()}"
+    on.click={desk.change(it => edits.remove_trustee(edit it, id))}
+  >
+    <Icon name={icons.trash_2}/>
+  </button>
+}
+
+view NewTrustee() {
+  var name = ""
+
+  fn add() {
+    if is_empty_entry(@name) { return }
+    typed = Text(unicode.trim(@name))
+    desk.change(it => edits.add_trustee(edit it, typed))
+    @name = ""
+    Window.focus("{Field.meeting(:new_trustee).id()}")
+  }
+
+  <form on.submit={add()}>
+    <Labelled field={:meeting(:new_trustee)}>
+      <div class="row">
+        <TextEntry
+          field={:meeting(:new_trustee)}
+          text={@name}
+          placeholder="Full name"
+          on.change={@name = value}
+        />
+        <button class="primary" disabled={is_empty_entry(@name)}>
+          <Icon name={icons.plus}/>"Add"
+        </button>
+      </div>
+    </Labelled>
+  </form>
+}

@@ -1,0 +1,37 @@
+import test_tabs { css, open_tab }
+
+with test_tabs
+
+test "a term's dates decide whether someone was in office, and so whether they count" {
+  tab = open_tab("/")
+  tab.click("Trustees")
+  expect tab.texts(css(".roll .badge:not(.success)")) == ["Term ended"]
+
+  tab.type("Arthur Penrose: last day in office", "2026-11-17")
+  tab.type("David Pryce: first day in office", "2026-11-18")
+  tab.type("Ruth Calloway: first day in office", "")
+  tab.press("tab")
+  expect tab.texts(css(".roll .badge:not(.success)")) == ["Not yet in office", "Not known"]
+
+  tab.click("Overview")
+  expect tab.texts(css(".total")) == ["5", "5", "6", "5", "4"]
+}
+
+test "a new trustee inherits nothing from one who was removed" {
+  tab = open_tab("/")
+  tab.click("Trustees")
+  for name in ["Joan Whitlock", "Arthur Penrose", "Ruth Calloway", "Samuel Ito"] {
+    tab.click("Remove {name}")
+  }
+
+  tab.type("Add a trustee", "  ")
+  expect tab.is_disabled("Add")
+  tab.type("Add a trustee", "Nia Reed")
+  tab.click("Add")
+  expect tab.value("Add a trustee") == "" and tab.is_focused("Add a trustee")
+  expect tab.texts(css(".roll .notes p")) == ["Nia Reed’s term has no start."]
+
+  // She has been given Samuel's id, and he had an interest in the last motion.
+  tab.click("Overview")
+  expect tab.count(css(".lanes .mark.interested")) == 1
+}
