@@ -49,8 +49,13 @@ input.blank:not(:focus) { color: var(--muted-foreground) }
 
 .panel > header { display: flex; flex-wrap: wrap; align-items: start; justify-content: space-between; gap: .6rem 1rem }
 .roll td { padding-block: .35rem }
-.roll { --background: var(--card) }
+.roll { --row-background: var(--card) }
+.roll :is(table, tr, th, td) { background: var(--card) }
 /* A doubt wraps under its field, and never widens the column. */
 .roll .notes { contain: inline-size; min-width: 9rem }
 .roll input:not([type]) { width: 100% }
 .panel h2 { margin: 0 }
+
+.in_favour { --vote: var(--success) }
+.against { --vote: var(--destructive) }
+.abstained { --vote: var(--muted-foreground) }

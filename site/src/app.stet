@@ -6,6 +6,7 @@ import ./desk
 import ./navigation { Part }
 import ./screens/attendance { AttendanceSheet }
 import ./screens/trustees { Trustees }
+import ./screens/motions { Motions }
 import ./screens/details { Details }
 import ./screens/overview { Overview }
 
@@ -31,6 +32,7 @@ view Page() {
             :details => <Details/>
             :trustees => <Trustees/>
             :attendance => <AttendanceSheet/>
+            :motions => <Motions/>
           }
         </tabs.Panel>
       </div>

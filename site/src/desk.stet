@@ -3,7 +3,7 @@ import locale
 import storage
 import time { Date }
 import ./rules/example { hall_meeting }
-import ./rules/meeting { Meeting, Trustee, TrusteeId }
+import ./rules/meeting { Meeting, Motion, MotionId, Trustee, TrusteeId }
 import ./rules/meeting_doubts { meeting_doubts }
 import ./rules/verdict { judge_all }
 
@@ -21,6 +21,12 @@ pub fn change(make_change: pure fn(edit Meeting)) { @store.change(make_change) }
 // This does nothing if another tab has just removed the trustee.
 pub fn change_trustee(id: TrusteeId, make_change: pure fn(edit Trustee)) {
   change(meeting => if edit meeting.trustee(id) is some(trustee) { make_change(edit trustee) })
+}
+
+pub fn change_motion(id: MotionId, make_change: pure fn(edit Motion)) {
+  change(meeting => if edit meeting.motions.first_where(it => it.id == id) is some(motion) {
+    make_change(edit motion)
+  })
 }
 
 // A record that's begun the night before a meeting may still be open the next day.

@@ -16,10 +16,17 @@ pub table Attendance | label: Str {
   absent             | "Absent"
 }
 
-pub type Vote = in_favour | against | abstained
+pub table Vote | label: Str {
+  in_favour    | "For"
+  against      | "Against"
+  abstained    | "Abstained"
+}
 
 // A vote is entered name by name, or else as the totals of a show of hands or a ballot.
-pub type Method = by_name | by_totals
+pub table Method | label: Str {
+  by_name        | "By name"
+  by_totals      | "Totals only"
+}
 
 pub type Hands = Int where 0 <= it <= 9999, "Enter a whole number from 0 to 9999."
 
@@ -99,6 +106,18 @@ pub fn Meeting.dateline(self) -> Text {
 
 pub fn Meeting.shown_church(self) -> Str {
   if is_empty_entry(@church) { "A new record" } else { unicode.trim(@church) }
+}
+
+pub fn Motion.set_vote(edit self, id: TrusteeId, vote: Vote?) {
+  if vote is some(cast) { @votes[id] = cast } else { _ = @votes.swap_remove(id) }
+}
+
+pub fn Motion.set_interest(edit self, id: TrusteeId, is_interested: Bool) {
+  if is_interested { @interests[id] = "" } else { _ = @interests.swap_remove(id) }
+}
+
+pub fn Motion.shown_title(self) -> Str {
+  if is_empty_entry(@title) { "Untitled motion" } else { unicode.trim(@title) }
 }
 
 pub fn Trustee.shown_name(self) -> Str {

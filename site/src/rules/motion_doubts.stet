@@ -94,7 +94,7 @@ fn sum_doubt(motion: Motion, count: Count) -> Doubt? {
   total = count.tally.total()
   if count.adds_up() or (total < count.eligible and not count.is_quorate()) { return none }
 
-  silent = count.seats.filter(seat => seat.counts() and seat.vote is none)
+  silent = count.seats.filter(seat => seat.is_yet_to_vote())
   if motion.method == :by_name and silent.first() is some(first) {
     others = if silent.size > 1 {
       " or {(silent.size - 1).with_noun("other", "others")}"

@@ -57,6 +57,8 @@ pub fn Seat.standing(self) -> Standing {
 
 pub fn Seat.is_ruled_out(self) -> Bool { @standing() is :out_of_office | :interested | :absent }
 
+pub fn Seat.is_yet_to_vote(self) -> Bool { @counts() and @vote is none }
+
 pub fn seat_of(meeting: Meeting, motion: Motion, trustee: Trustee) -> Seat {
   claim result.counts() == is_eligible(meeting, motion, trustee)
   claim (result.office == :in_office) == held_office(meeting, trustee)

@@ -1,0 +1,8 @@
+.agenda { display: grid; grid-template-columns: repeat(auto-fill, minmax(15rem, 1fr)); gap: .4rem }
+.agenda :global(li:has([aria-pressed=true])) { border-color: var(--primary-text); background: var(--selected) }
+.item { display: flex; align-items: center; justify-content: start; gap: .6rem; flex: 1; width: 100%; min-width: 0; padding-inline: 0; background: none; text-align: start }
+.agenda :global(li > *:not(button)) { min-width: 0 }
+.item > span { display: grid; grid-template-columns: minmax(0, 1fr); min-width: 0; line-height: 1.3 }
+.item .title { overflow: hidden; text-overflow: ellipsis; white-space: nowrap; font-weight: 600 }
+.item small { color: var(--tone) }
+textarea { min-height: 4rem; font: 1.05rem/1.45 var(--font-heading) }

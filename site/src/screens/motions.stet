@@ -1,0 +1,155 @@
+// The agenda, and the form for whichever motion is open.
+import icons { Icon }
+import extra/sortable { Sortable }
+import ../desk
+import ../navigation
+import ../parts/entries { Labelled, TextEntry, TimeEntry, TrusteePicker, is_doubted }
+import ../rules/constitution { Majority }
+import ../rules/edits
+import ../rules/field { Field, MotionEntry }
+import ../rules/meeting { Motion, MotionId }
+import ../rules/verdict { Verdict }
+import ./votes { Votes }
+
+pub view Motions() {
+  live open =
+    desk.verdicts.first_where(it => it.motion.id == navigation.motion) else desk.verdicts.first()
+
+  <section class="panel">
+    <header>
+      <h2>"Motions"</h2>
+      <button class="primary" on.click={add_motion()}>
+        <Icon name={icons.plus}/>"Add a motion"
+      </button>
+    </header>
+    if @open is some(verdict) {
+      <Agenda open={verdict.motion.id}/>
+    } else {
+      <p class="empty">"Add each motion that was put to the meeting."</p>
+    }
+  </section>
+  if @open is some(verdict) {
+    <MotionForm key={verdict.motion.id} number={verdict.number} motion={verdict.motion}/>
+    <Votes key={verdict.motion.id} verdict={verdict}/>
+  }
+}
+
+fn add_motion() {
+  desk.change(it => edits.add_motion(edit it))
+  added = desk.meeting.motions.last() else return
+  navigation.show_motion(added.id)
+  Window.focus("{Field.motion(added.id, :title).id()}")
+}
+
+view Agenda(open: MotionId) {
+  fn reorder(move: sortable.Move<MotionId>) {
+    // With none chosen the first is open, and a move mustn't swap it for another.
+    navigation.show_motion(open)
+    desk.change(it => move.apply(edit it.motions, motion => motion.id))
+  }
+
+  <Sortable
+    items={desk.verdicts}
+    id={verdict => verdict.motion.id}
+    name={verdict => verdict.motion.shown_title()}
+    label="Agenda"
+    flow={:across}
+    by_handle_only={true}
+    class="agenda"
+    on.move={reorder(value)}
+  >
+    view row(verdict) {
+      <AgendaItem verdict={verdict} is_open={verdict.motion.id == open}/>
+    }
+  </Sortable>
+}
+
+view AgendaItem(verdict: Verdict, is_open: Bool) {
+  <button
+    class="plain item {verdict.outcome.name}"
+    aria-label="Open motion {verdict.number}"
+    aria-pressed={is_open}
+    on.click={navigation.show_motion(verdict.motion.id)}
+  >
+    <b class="medal">"{verdict.number}"</b>
+    <span>
+      <span class="title">{verdict.motion.shown_title()}</span>
+      <small>{verdict.outcome.label}</small>
+    </span>
+  </button>
+}
+
+view MotionForm(number: Int, motion: Motion) {
+  id = motion.id
+
+  fn at(entry: MotionEntry) -> Field { :motion(motion.id, entry) }
+
+  <section class="panel">
+    <header>
+      <h2>"Motion {number}"</h2>
+      <button
+        class="ghost small"
+        on.click={desk.change(it => it.motions.retain(other => other.id != id))}
+      >
+        <Icon name={icons.trash_2}/>"Remove this motion"
+      </button>
+    </header>
+    <div class="entries">
+      <Labelled field={at(:title)} class="half">
+        <TextEntry
+          field={at(:title)}
+          text={motion.title}
+          on.change={desk.change_motion(id, it => it.title = value)}
+        />
+      </Labelled>
+      <Labelled field={at(:voted_at)}>
+        <TimeEntry
+          field={at(:voted_at)}
+          minute={motion.voted_at}
+          on.change={desk.change_motion(id, it => it.voted_at = value)}
+        />
+      </Labelled>
+      <label>
+        "Majority needed"
+        <select
+          value={motion.majority}
+          on.change={desk.change_motion(id, it => it.majority = value)}
+        >
+          for majority in Majority.all { <option value={majority.name}>{majority.label}</option> }
+        </select>
+      </label>
+      <Wording motion={motion}/>
+      <Labelled field={at(:proposer)} class="half">
+        <TrusteePicker
+          field={at(:proposer)}
+          chosen={motion.proposer}
+          nobody="Not recorded"
+          on.change={desk.change_motion(id, it => it.proposer = value)}
+        />
+      </Labelled>
+      <Labelled field={at(:seconder)} class="half">
+        <TrusteePicker
+          field={at(:seconder)}
+          chosen={motion.seconder}
+          nobody="Not recorded"
+          on.change={desk.change_motion(id, it => it.seconder = value)}
+        />
+      </Labelled>
+    </div>
+  </section>
+}
+
+view Wording(motion: Motion) {
+  field = Field.motion(motion.id, :wording)
+
+  <Labelled field={field} class="whole">
+    <textarea
+      id={field.id()}
+      aria-describedby="notes-{field.id()}"
+      class.doubted={is_doubted(field)}
+      placeholder="That the…"
+      value={motion.wording}
+      on.input={desk.change_motion(motion.id, it => it.wording = value)}
+    ></textarea>
+  </Labelled>
+}

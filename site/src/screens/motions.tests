@@ -1,0 +1,81 @@
+import test_tabs { BrowserTab, css, open_tab }
+
+with test_tabs
+
+fn open_motion(number: Int) -> BrowserTab {
+  tab = open_tab("/")
+  tab.click("Motions")
+  tab.click("Open motion {number}")
+  tab
+}
+
+fn outcomes(tab: BrowserTab) -> List<Text> { tab.texts(css(".agenda .item small")) }
+
+test "the roll says who counted for the sale, and why the others didn't" {
+  tab = open_motion(2)
+  expect outcomes(tab) == ["Carried", "Carried", "Lost", "In doubt", "No quorum"]
+  expect tab.count(css(".who .success")) == 6
+  expect tab.texts(css(".who .muted")) == [
+    "Doesn’t count: had a personal interest, and had left the room",
+    "Doesn’t count: had left office on 30 September 2026",
+    "Doesn’t count: was absent, and sent apologies",
+  ]
+  expect tab.texts(css(".vote [aria-pressed=true]"))
+    == ["For", "For", "For", "Against", "For", "Abstained"]
+}
+
+test "changing a vote changes the outcome, and pressing it again takes it back" {
+  tab = open_motion(2)
+  tab.click("Thomas Bell: Against")
+  expect outcomes(tab)[1] == "Lost"  // Three out of five isn't two thirds.
+  tab.type("Majority needed", "More than half")
+  expect outcomes(tab)[1] == "Carried"
+  tab.click("Thomas Bell: Against")
+  expect outcomes(tab)[1] == "In doubt" and tab.is_visible("No vote is entered for Thomas Bell.")
+}
+
+test "an interest that comes to light puts a vote in doubt until it's struck out" {
+  tab = open_tab("/")
+  tab.click("Meeting & rules")
+  tab.click("An interested trustee must leave the room for the vote")
+  tab.click("Motions")
+  tab.click("Open motion 3")
+  tab.click("David Pryce has an interest")
+  expect tab.is_focused("David Pryce: interest")
+  tab.type("David Pryce: interest", "He is a town councillor")
+  expect outcomes(tab)[2] == "In doubt"
+  tab.click("Strike out this vote (Against)")
+  expect outcomes(tab)[2] == "Carried"
+
+  tab.click("David Pryce has an interest")
+  expect tab.is_visible("No vote is entered for David Pryce.")
+}
+
+test "totals have to add up to those who counted" {
+  tab = open_motion(1)
+  tab.type("Votes against", "1")
+  tab.press("enter")
+  expect tab.is_visible("The votes add up to 7, but 6 eligible trustees were present.")
+  tab.type("Votes for", "3")
+  tab.type("Abstentions", "2")
+  tab.press("enter")
+  expect outcomes(tab)[0] == "Carried"
+  tab.click("By name")
+  expect outcomes(tab)[0] == "In doubt"
+}
+
+test "a motion is added, voted on and removed" {
+  tab = open_motion(1)
+  tab.click("Add a motion")
+  expect tab.is_focused("Title")
+  tab.type("Title", "Thank the surveyor")
+  tab.type("Exact wording", "That the surveyor be thanked.")
+  tab.type("Time of the vote", "20:00")
+  tab.click("Grace Adeyemi: Abstained")
+  tab.click("The rest voted for")
+  expect tab.count(css(".vote .in_favour[aria-pressed=true]")) == 6
+  expect outcomes(tab)[5] == "Carried"
+
+  for _ in 0..6 { tab.click("Remove this motion") }
+  expect tab.is_visible("Add each motion that was put to the meeting.")
+}
