@@ -59,3 +59,11 @@ input.blank:not(:focus) { color: var(--muted-foreground) }
 .in_favour { --vote: var(--success) }
 .against { --vote: var(--destructive) }
 .abstained { --vote: var(--muted-foreground) }
+
+/* A field that a doubt's link leads to should land clear of the window's edge. */
+input, select, textarea, [tabindex], button { scroll-margin-block: 6rem }
+
+/* Beside the list of doubts, a table only colours the field. Screen readers still get the words. */
+@media (min-width: 74.01rem) {
+  .roll .notes { position: absolute; min-width: 0; width: 1px; height: 1px; overflow: hidden; clip-path: inset(50%) }
+}

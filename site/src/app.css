@@ -8,3 +8,9 @@ main { display: grid; grid-template-columns: minmax(0, 1fr); gap: 1rem; padding:
 .masthead .eyebrow { color: var(--gold); font-size: .72rem; font-weight: 600; letter-spacing: .12em; text-transform: uppercase }
 
 .part { display: grid; grid-template-columns: minmax(0, 1fr); gap: 1rem; margin: 0; padding: 0 }
+.workspace { display: grid; grid-template-columns: minmax(0, 1fr) 18rem; gap: 1rem; align-items: start }
+.pending { min-width: 1.2rem; padding: 0 .3rem; border-radius: 1rem; background: var(--gold); color: #2b1d00; font-size: .75rem; font-weight: 700; line-height: 1.2rem; text-align: center }
+
+@media (max-width: 74rem) {
+  .workspace { grid-template-columns: minmax(0, 1fr) }
+}

@@ -4,6 +4,7 @@ import widgets/tabs
 import widgets/tooltips
 import ./desk
 import ./navigation { Part }
+import ./parts/doubt_list { DoubtList }
 import ./screens/attendance { AttendanceSheet }
 import ./screens/trustees { Trustees }
 import ./screens/motions { Motions }
@@ -23,7 +24,7 @@ view Page() {
         selected={navigation.part}
         on.select={navigation.show(value)}
       >
-        view label(part) { {part.label} }
+        view label(part) { <TabLabel part={part}/> }
       </tabs.Tabs>
       <div class="workspace">
         <tabs.Panel id="parts" class="part">
@@ -35,6 +36,7 @@ view Page() {
             :motions => <Motions/>
           }
         </tabs.Panel>
+        <DoubtList/>
       </div>
     </main>
     <tooltips.Tooltips/>
@@ -50,4 +52,11 @@ view Masthead() {
       <p>{desk.meeting.dateline()}</p>
     </hgroup>
   </header>
+}
+
+view TabLabel(part: Part) {
+  doubts = desk.doubts.count(doubt => navigation.part_with(doubt.field) == part)
+
+  {part.label}
+  if doubts > 0 { <span class="pending" aria-hidden="true">"{doubts}"</span> }
 }

@@ -1,4 +1,5 @@
-// Which part of the record is showing.
+// Which part of the record is showing, and how to get to any field.
+import ./rules/field { Field }
 import ./rules/meeting { MotionId }
 
 pub table Part | label: Str {
@@ -15,3 +16,23 @@ pub var motion: MotionId? = none
 pub fn show(next: Part) { @part = next }
 
 pub fn show_motion(id: MotionId) { (@part, @motion) = (:motions, id) }
+
+pub fn part_with(field: Field) -> Part {
+  match field {
+    :meeting(:new_trustee) | :trustee(_, :name | :term_start | :term_end) => :trustees
+    :meeting(_) => :details
+    :trustee(_, _) | :spell(_, _, _) => :attendance
+    :motion(_, _) | :seat(_, _, _) => :motions
+  }
+}
+
+pub fn go_to(field: Field) {
+  match field {
+    :motion(id, _) | :seat(id, _, _) => show_motion(id)
+    else => show(part_with(field))
+  }
+
+  focus(field)
+}
+
+pub fn focus(field: Field) { Window.focus("{field.id()}") }

@@ -78,7 +78,8 @@ fn seat_doubts(meeting: Meeting, motion: Motion, seat: Seat) -> List<Doubt> {
 
   if seat.presence == :in_the_doorway and (must_withdraw or not seat.is_ruled_out()) {
     (move, field) = doorway_move(seat.trustee, motion)
-    text = "{name} {move} in the very minute of the vote. Which came first?"
+    text =
+      "{name} {move} in the very minute of the vote on “{motion.shown_title()}”. Which came first?"
     doubts.push(Doubt(text, field, other: :motion(motion.id, :voted_at)))
   }
 

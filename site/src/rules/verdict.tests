@@ -26,7 +26,7 @@ test "leaving in the minute of a vote is a doubt, which a minute either way sett
   var meeting = hall_meeting()
   expect judge(meeting, 3, today).doubts == [
     Doubt(
-      "Grace Adeyemi left in the very minute of the vote. Which came first?",
+      "Grace Adeyemi left in the very minute of the vote on “Instruct solicitors”. Which came first?",
       :trustee(grace, :left),
       other: :motion(MotionId(4), :voted_at),
     ),

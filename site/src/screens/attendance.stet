@@ -1,6 +1,7 @@
 // Who came, and when each of them arrived, stepped out and left.
 import icons { Icon }
 import ../desk
+import ../navigation
 import ../parts/entries { Notes, TimeEntry, is_doubted }
 import ../parts/timeline_chart { TimelineChart }
 import ../parts/trustee_table { TrusteeTable, column }
@@ -93,7 +94,7 @@ view Breaks(trustee: Trustee) {
   fn add() {
     first_field = Field.spell(trustee.id, trustee.breaks.size, :went_out)
     desk.change_trustee(trustee.id, it => it.breaks.push(Break {}))
-    Window.focus("{first_field.id()}")
+    navigation.focus(first_field)
   }
 
   <div class="breaks">

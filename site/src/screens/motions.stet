@@ -38,7 +38,7 @@ fn add_motion() {
   desk.change(it => edits.add_motion(edit it))
   added = desk.meeting.motions.last() else return
   navigation.show_motion(added.id)
-  Window.focus("{Field.motion(added.id, :title).id()}")
+  navigation.focus(:motion(added.id, :title))
 }
 
 view Agenda(open: MotionId) {

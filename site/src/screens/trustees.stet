@@ -3,6 +3,7 @@ import icons { Icon }
 import unicode
 import extra/data_table
 import ../desk
+import ../navigation
 import ../parts/entries { DateEntry, Labelled, Notes, TextEntry }
 import ../parts/trustee_table { TrusteeTable, column }
 import ../rules/edits
@@ -92,7 +93,7 @@ view NewTrustee() {
     typed = Text(unicode.trim(@name))
     desk.change(it => edits.add_trustee(edit it, typed))
     @name = ""
-    Window.focus("{Field.meeting(:new_trustee).id()}")
+    navigation.focus(:meeting(:new_trustee))
   }
 
   <form on.submit={add()}>

@@ -1,6 +1,7 @@
 // A motion's roll: who had an interest, who counted, and how they voted.
 import extra/data_table { Column }
 import ../desk
+import ../navigation
 import ../parts/entries { Labelled, Notes, TextEntry, is_doubted }
 import ../parts/trustee_table { TrusteeTable, column }
 import ../rules/edits
@@ -113,9 +114,7 @@ view Interest(motion: Motion, seat: Seat) {
   fn declare(is_interested: Bool) {
     holder = seat.trustee.id
     desk.change_motion(motion.id, it => it.set_interest(holder, is_interested))
-    if is_interested {
-      Window.focus("{Field.seat(motion.id, holder, :interest).id()}")
-    }
+    if is_interested { navigation.focus(:seat(motion.id, holder, :interest)) }
   }
 
   <div class="interest">

@@ -1,0 +1,54 @@
+// Every doubt in the record, each with a link to the field that would settle it.
+import icons { Icon }
+import ../desk
+import ../navigation
+import ../rules/field { Doubt, Field }
+
+pub view DoubtList() {
+  live count = desk.doubts.size
+
+  <aside class="panel doubts" class.settled={@count == 0} aria-label="Doubts">
+    <h2 aria-live="polite">
+      <Icon name={if @count == 0 { icons.badge_check } else { icons.circle_question_mark }}/>
+      if @count == 0 { "No doubts" } else { "{@count.with_noun("doubt", "doubts")} to settle" }
+    </h2>
+    if @count == 0 {
+      <p class="muted">"The entries are complete, and they agree with one another."</p>
+    } else {
+      <div class="groups">
+        <Group heading="Holding up every motion" doubts={desk.general_doubts}/>
+        for verdict in desk.verdicts key verdict.motion.id {
+          <Group
+            heading="Motion {verdict.number}: {verdict.motion.shown_title()}"
+            doubts={verdict.doubts}
+          />
+        }
+      </div>
+    }
+  </aside>
+}
+
+view Group(heading: Str, doubts: [Doubt]) {
+  if doubts.is_empty() { return }
+
+  <h3>{heading}</h3>
+  <ul>
+    for index, doubt in doubts key index {
+      <li>
+        <p>{doubt.text}</p>
+        <FieldLink field={doubt.field}/>
+        if doubt.other is some(other) { <FieldLink field={other}/> }
+      </li>
+    }
+  </ul>
+}
+
+view FieldLink(field: Field) {
+  <a
+    href="#{field.id()}"
+    aria-label="Go to {field.label(desk.meeting)}"
+    on.click.prevent={navigation.go_to(field)}
+  >
+    <Icon name={icons.corner_down_right}/>{field.label(desk.meeting)}
+  </a>
+}
