@@ -67,3 +67,8 @@ input, select, textarea, [tabindex], button { scroll-margin-block: 6rem }
 @media (min-width: 74.01rem) {
   .roll .notes { position: absolute; min-width: 0; width: 1px; height: 1px; overflow: hidden; clip-path: inset(50%) }
 }
+
+.stamp {
+  display: inline-block; padding: .05rem .5rem; border: 1.5px solid var(--tone); border-radius: .3rem; white-space: nowrap;
+  background: var(--tone-soft); color: var(--tone); font: 700 .75rem/1.6 var(--font-sans); letter-spacing: .08em; text-transform: uppercase;
+}

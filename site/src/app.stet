@@ -44,7 +44,7 @@ view Page() {
 }
 
 view Masthead() {
-  <header class="masthead dark">
+  <header id="masthead" class="masthead dark">
     <img src="window.svg" alt="" width="44" height="72"/>
     <hgroup>
       <p class="eyebrow">"Trustees’ Resolution Record"</p>

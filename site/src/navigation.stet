@@ -17,6 +17,17 @@ pub fn show(next: Part) { @part = next }
 
 pub fn show_motion(id: MotionId) { (@part, @motion) = (:motions, id) }
 
+// These two are for a link far down one part, which should land at the top of another.
+pub fn jump_to(next: Part) {
+  show(next)
+  Window.scroll_into_view("masthead")
+}
+
+pub fn jump_to_motion(id: MotionId) {
+  @motion = id
+  jump_to(:motions)
+}
+
 pub fn part_with(field: Field) -> Part {
   match field {
     :meeting(:new_trustee) | :trustee(_, :name | :term_start | :term_end) => :trustees

@@ -6,3 +6,13 @@
 .item .title { overflow: hidden; text-overflow: ellipsis; white-space: nowrap; font-weight: 600 }
 .item small { color: var(--tone) }
 textarea { min-height: 4rem; font: 1.05rem/1.45 var(--font-heading) }
+
+.panel.workings { grid-template-columns: 12rem minmax(0, 1fr); gap: 1.6rem; align-items: center }
+.workings h2 { color: var(--tone); font-size: 1.6rem }
+.workings .stack { --gap: .6rem; align-items: start; justify-items: start }
+.workings p { margin: 0 }
+
+@media (max-width: 40rem) {
+  .panel.workings { grid-template-columns: minmax(0, 1fr) }
+  .workings :global(.round) { max-width: 12rem; margin-inline: auto }
+}

@@ -4,9 +4,12 @@ import extra/sortable { Sortable }
 import ../desk
 import ../navigation
 import ../parts/entries { Labelled, TextEntry, TimeEntry, TrusteePicker, is_doubted }
+import ../parts/finding_list { FindingList }
+import ../parts/round_table { RoundTable }
 import ../rules/constitution { Majority }
 import ../rules/edits
 import ../rules/field { Field, MotionEntry }
+import ../rules/findings { summary }
 import ../rules/meeting { Motion, MotionId }
 import ../rules/verdict { Verdict }
 import ./votes { Votes }
@@ -31,6 +34,7 @@ pub view Motions() {
   if @open is some(verdict) {
     <MotionForm key={verdict.motion.id} number={verdict.number} motion={verdict.motion}/>
     <Votes key={verdict.motion.id} verdict={verdict}/>
+    <Workings verdict={verdict}/>
   }
 }
 
@@ -152,4 +156,19 @@ view Wording(motion: Motion) {
       on.input={desk.change_motion(motion.id, it => it.wording = value)}
     ></textarea>
   </Labelled>
+}
+
+view Workings(verdict: Verdict) {
+  <section class="panel workings {verdict.outcome.name}" aria-label="Outcome">
+    <RoundTable verdict={verdict}/>
+    <div class="stack">
+      <h2 aria-live="polite">{verdict.outcome.label}</h2>
+      <FindingList rules={desk.meeting.constitution} verdict={verdict}/>
+      match verdict.outcome {
+        :carried => {}
+        :lost | :no_quorum => <p class="muted">"The motion failed, so it has no extract."</p>
+        :in_doubt => <p class="muted">"{summary(verdict)} It has no extract yet."</p>
+      }
+    </div>
+  </section>
 }

@@ -79,3 +79,25 @@ test "a motion is added, voted on and removed" {
   for _ in 0..6 { tab.click("Remove this motion") }
   expect tab.is_visible("Add each motion that was put to the meeting.")
 }
+
+test "the workings give the quorum, the sum and the majority" {
+  tab = open_motion(2)
+  expect tab.texts(css(".findings .yes")) == [
+    "Quorum. 6 of the 8 trustees in office counted, and the quorum is 5.",
+    "Votes. 4 for, 1 against and 1 abstaining make 6, the number who counted.",
+    "Majority. It needed 4 in favour, being at least two thirds of the votes for and against (5), and had 4.",
+  ]
+  expect tab.texts(css(".chair.in_favour")) == ["MO", "DP", "TB", "SI"]
+  expect tab.texts(css(".chair.against")) == ["GA"]
+    and tab.texts(css(".chair.interested")) == ["HM"]
+
+  tab.click("Open motion 3")
+  expect tab.texts(css(".findings .no")) == [
+    "Majority. It needed 4 in favour, being more than half of the votes for and against (6), and had 3.",
+  ]
+  tab.click("Open motion 4")
+  expect tab.count(css(".findings .open")) == 3
+  tab.click("Open motion 5")
+  expect tab.texts(css(".findings li"))
+    == ["Quorum. 4 of the 8 trustees in office counted, but the quorum is 5."]
+}

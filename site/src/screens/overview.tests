@@ -10,3 +10,28 @@ test "the chart shows who counted at each vote" {
   expect tab.attribute(css(".lanes .mark.uncertain"), "aria-label")
     == "Motion 4: Grace Adeyemi left in the very minute of the vote."
 }
+
+test "the bars are drawn from each trustee's own times" {
+  tab = open_tab("/")
+
+  // The track is twelve columns wide: seven for the two hours, and one for each vote. Thomas came
+  // after 24 minutes and one vote, and Grace left after 88 minutes and three and a half votes.
+  expect tab.attribute(css(".lane:nth-child(5) .stretch"), "style") == "left: 20%; right: 0%;"
+  expect tab.attribute(css(".lane:nth-child(6) .stretch"), "style") == "left: 0%; right: 28.1%;"
+}
+
+test "each motion has its outcome, and opens from its title" {
+  tab = open_tab("/")
+  expect tab.texts(css(".score")) == ["2 of 5 motions carried"]
+  expect tab.texts(css(".outcomes .figure")) == ["6", "6", "7", "6", "4"]
+  expect tab.texts(css(".outcomes p")) == [
+    "6 for, 0 against and 0 abstaining.",
+    "4 for, 1 against and 1 abstaining.",
+    "3 for, 3 against and 1 abstaining.",
+    "Waiting on 1 doubt of its own.",
+    "4 of the 8 trustees in office counted, but the quorum is 5.",
+  ]
+
+  tab.click("Lease the car park")
+  expect tab.value("Title") == "Lease the car park"
+}
