@@ -72,3 +72,26 @@ input, select, textarea, [tabindex], button { scroll-margin-block: 6rem }
   display: inline-block; padding: .05rem .5rem; border: 1.5px solid var(--tone); border-radius: .3rem; white-space: nowrap;
   background: var(--tone-soft); color: var(--tone); font: 700 .75rem/1.6 var(--font-sans); letter-spacing: .08em; text-transform: uppercase;
 }
+
+/* A document looks like paper on the screen, and is all that's printed. */
+.paper {
+  position: relative; padding: clamp(2.8rem, 6vw, 3.6rem) clamp(1.1rem, 7vw, 5.5rem); border-radius: .2rem;
+  background: #fffefb; color: #1c1a17; box-shadow: 0 1px 2px #0002, 0 8px 24px #0001;
+  font: 1.05rem/1.45 var(--font-heading); overflow-wrap: anywhere;
+}
+.paper > header { margin-bottom: 1.4em; padding-bottom: 1em; border-bottom: 3px double #222; text-align: center }
+.paper h2 { margin: 0 0 .3em; font-size: 1.6em }
+.paper h3 { margin: 1.2em 0 .4em; font-size: 1.2em; break-after: avoid }
+.paper p { max-width: none; margin: .35em 0 }
+.paper .kind { font-variant: small-caps; letter-spacing: .05em }
+.paper blockquote { margin: .5em 0 1em; padding: .2em 0 .2em 1.1em; border-left: 3px solid #553a8a; color: inherit; font-size: 1.08em; white-space: pre-line }
+.paper ol { margin: 0 0 1.1em; padding-left: 1.5em }
+.paper li { margin: .4em 0 }
+
+@media print {
+  @page { margin: 18mm 20mm }
+  html, body { background: none }
+  .screen-only, [role=tablist] { display: none !important }
+  .paper { padding: 0; background: none; box-shadow: none; font-size: 11pt }
+  .paper + .paper { break-before: page }
+}

@@ -14,3 +14,8 @@ main { display: grid; grid-template-columns: minmax(0, 1fr); gap: 1rem; padding:
 @media (max-width: 74rem) {
   .workspace { grid-template-columns: minmax(0, 1fr) }
 }
+
+@media print {
+  main, .workspace, .part { display: block; padding: 0 }
+  .masthead { display: none }
+}

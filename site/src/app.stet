@@ -1,12 +1,14 @@
 // The page's frame: the masthead, the tabs, and whichever part of the record is showing.
 import site
 import widgets/tabs
+import widgets/toasts
 import widgets/tooltips
 import ./desk
 import ./navigation { Part }
 import ./parts/doubt_list { DoubtList }
 import ./screens/attendance { AttendanceSheet }
 import ./screens/trustees { Trustees }
+import ./screens/extracts { Extracts }
 import ./screens/motions { Motions }
 import ./screens/details { Details }
 import ./screens/overview { Overview }
@@ -34,11 +36,13 @@ view Page() {
             :trustees => <Trustees/>
             :attendance => <AttendanceSheet/>
             :motions => <Motions/>
+            :extracts => <Extracts/>
           }
         </tabs.Panel>
         <DoubtList/>
       </div>
     </main>
+    <toasts.ToastList/>
     <tooltips.Tooltips/>
   </div>
 }

@@ -3,6 +3,7 @@ import locale
 import storage
 import time { Date }
 import ./rules/example { hall_meeting }
+import ./rules/extract { issue_all }
 import ./rules/meeting { Meeting, Motion, MotionId, Trustee, TrusteeId }
 import ./rules/meeting_doubts { meeting_doubts }
 import ./rules/verdict { judge_all }
@@ -13,6 +14,7 @@ pub var today = local_today()
 
 pub live meeting = @store.value
 pub live verdicts = judge_all(@meeting, @today)
+pub live extracts = issue_all(@meeting, @today)
 pub live general_doubts = meeting_doubts(@meeting, @today)
 pub live doubts = @general_doubts + @verdicts.flat_map(verdict => verdict.doubts)
 

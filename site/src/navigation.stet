@@ -8,6 +8,7 @@ pub table Part | label: Str {
   trustees     | "Trustees"
   attendance   | "Attendance"
   motions      | "Motions"
+  extracts     | "Extracts"
 }
 
 pub var part = Part.overview

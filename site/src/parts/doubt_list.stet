@@ -7,7 +7,7 @@ import ../rules/field { Doubt, Field }
 pub view DoubtList() {
   live count = desk.doubts.size
 
-  <aside class="panel doubts" class.settled={@count == 0} aria-label="Doubts">
+  <aside class="panel doubts screen-only" class.settled={@count == 0} aria-label="Doubts">
     <h2 aria-live="polite">
       <Icon name={if @count == 0 { icons.badge_check } else { icons.circle_question_mark }}/>
       if @count == 0 { "No doubts" } else { "{@count.with_noun("doubt", "doubts")} to settle" }

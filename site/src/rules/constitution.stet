@@ -70,7 +70,7 @@ pub fn Constitution.quorum(self, in_office: Size) -> Int? {
 pub fn Constitution.quorum_rule(self) -> Text? {
   fixed = (try @minimum).with_noun("trustee", "trustees")
   share = @share else return fixed
-  "{fixed} or {share.words} of those in office, whichever is more"
+  "{fixed} or {share.words} of those in office, whichever is greater"
 }
 
 pub spec fn Constitution.is_quorum(self, eligible: Int, in_office: Int) -> Bool {

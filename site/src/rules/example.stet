@@ -17,7 +17,7 @@ pub const joan = TrusteeId(9)
 pub fn hall_meeting() -> Meeting {
   Meeting {
     church: "St Aldhelm’s Free Church, Marlbrook",
-    place: "The vestry, Chapel Lane",
+    place: "The Vestry, Chapel Lane",
     date: Date { year: 2026, month: 11, day: 17 },
     opened: pm(7, 0),
     closed: pm(9, 0),

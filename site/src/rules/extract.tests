@@ -1,5 +1,4 @@
 import ./any_meeting { Person, Sketch, today }
-import ./constitution { Share }
 import ./example { hall_meeting }
 import ./verdict { Outcome, judge_all }
 

@@ -1,4 +1,5 @@
 // Puts into words why a trustee didn't count, and finds the entry that says so.
+import unicode
 import ./field { Field }
 import ./meeting { Motion, Trustee }
 import ./seats { Seat }
@@ -18,6 +19,13 @@ pub fn reason(seat: Seat, motion: Motion) -> Text {
     :uncertain if seat.office == :unknown => "may not have been in office"
     :absent | :uncertain => absence_reason(seat, motion)
   }
+}
+
+// A whole sentence for the record, which also discloses any interest.
+pub fn exclusion(seat: Seat, motion: Motion) -> Text {
+  sentence = "{seat.trustee.shown_name()} {reason(seat, motion)}."
+  nature = motion.interests.get(seat.trustee.id) else return sentence
+  "{sentence} The interest declared was: “{unicode.trim(nature)}”."
 }
 
 fn office_reason(seat: Seat) -> Text {

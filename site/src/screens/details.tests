@@ -23,7 +23,7 @@ test "moving the date changes who was in office" {
   tab.type("Date", "2026-09-30")
   tab.press("enter")
   expect tab.has_text(css(".worked"), "With 9 trustees in office")
-  expect tab.is_visible("30 September 2026 · The vestry, Chapel Lane")
+  expect tab.is_visible("30 September 2026 · The Vestry, Chapel Lane")
 }
 
 test "a doubt shows beside its field until it's settled" {

@@ -165,7 +165,7 @@ view Workings(verdict: Verdict) {
       <h2 aria-live="polite">{verdict.outcome.label}</h2>
       <FindingList rules={desk.meeting.constitution} verdict={verdict}/>
       match verdict.outcome {
-        :carried => {}
+        :carried => <button on.click={navigation.jump_to(:extracts)}>"See the extracts"</button>
         :lost | :no_quorum => <p class="muted">"The motion failed, so it has no extract."</p>
         :in_doubt => <p class="muted">"{summary(verdict)} It has no extract yet."</p>
       }

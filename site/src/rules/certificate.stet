@@ -1,0 +1,132 @@
+// The words of an extract. The paper and the copied text are both made from these.
+import codec
+import sha256
+import unicode
+import ./extract { Extract }
+import ./findings { majority_rule, tally_text }
+import ./meeting { Meeting, Motion, Vote }
+import ./reasons { exclusion }
+import ./seats { Seat }
+import ./when { date_text, time_text }
+
+pub const heading = "Extract from the record of a meeting of the trustees"
+
+pub const attestation =
+  "We certify that this is a true extract, and that the resolution was duly passed."
+
+// `name` is none where it's left for the person who signs to write in.
+pub data Signer { key role: Text, name: Text? }
+
+pub type Certificate {
+  pub readonly church: Text,
+  pub readonly occasion: Text,
+  pub readonly title: Text,
+  pub readonly wording: Text,
+  pub readonly clauses: List<Text>,
+  pub readonly signers: List<Signer>,
+}
+
+pub fn certify(extract: Extract) -> Certificate {
+  (meeting, motion) = (extract.meeting, extract.motion)
+  day = date_text(meeting.date else panic("a carried motion has no date"))
+  clauses: List<Text?> = [
+    quorum_clause(extract),
+    counted_clause(extract),
+    left_out_clause(extract),
+    movers_clause(meeting, motion),
+    vote_clause(extract),
+    roll_call(motion, extract.counted),
+  ]
+
+  Certificate {
+    church: meeting.shown_church(),
+    occasion: "Held on {day} at {unicode.trim(meeting.place)}",
+    title: "Resolution {extract.number}: {motion.shown_title()}",
+    wording: unicode.trim(motion.wording),
+    clauses: clauses.filter_map(it => it),
+    signers: [
+      witness(extract),
+      Signer { role: "Secretary", name: unicode.trim(meeting.secretary) },
+    ],
+  }
+}
+
+fn quorum_clause(extract: Extract) -> Text {
+  rules = extract.meeting.constitution
+  rule = rules.quorum_rule() else panic("a carried motion has no quorum rule")
+  in_office = extract.in_office.with_noun("trustee", "trustees")
+  "Under {unicode.trim(rules.source)}, the quorum is {rule}. With {in_office} in office, it was {extract.quorum}."
+}
+
+fn counted_clause(extract: Extract) -> Text {
+  time = time_text(extract.motion.voted_at else panic("a carried motion has no time"))
+  counted = extract.counted.size.with_noun("trustee was", "trustees were")
+  "At the vote, at {time}, {counted} in office, in the room and free of any declared interest: {names(extract.counted)}."
+}
+
+fn left_out_clause(extract: Extract) -> Text? {
+  if extract.left_out.is_empty() { return none }
+  reasons = extract.left_out.map(seat => exclusion(seat, extract.motion)).join(" ")
+  "The others were not counted, in the quorum or in the vote. {reasons}"
+}
+
+pub fn movers_clause(meeting: Meeting, motion: Motion) -> Text? {
+  match (motion.proposer, motion.seconder) {
+    (some(first), some(second)) =>
+      "Proposed by {meeting.name_of(first)} and seconded by {meeting.name_of(second)}."
+    (some(first), none) => "Proposed by {meeting.name_of(first)}."
+    (none, some(second)) => "Seconded by {meeting.name_of(second)}."
+    (none, none) => none
+  }
+}
+
+fn vote_clause(extract: Extract) -> Text {
+  rule = majority_rule(extract.meeting.constitution, extract.motion.majority)
+  "The resolution needed {rule}, and was carried with {tally_text(extract.tally)}."
+}
+
+// Who voted each way. This is none if no names were taken.
+pub fn roll_call(motion: Motion, seats: [Seat]) -> Text? {
+  if motion.method != :by_name { return none }
+  var sides = List<Text>()
+  for vote in Vote.all {
+    voters = seats.filter(seat => seat.counts() and seat.vote == vote)
+    if not voters.is_empty() { sides.push("{vote.label}: {names(voters)}.") }
+  }
+
+  if sides.is_empty() { none } else { sides.join(" ") }
+}
+
+// A chair who was out of the room, or had an interest, isn't the one to vouch for the vote.
+fn witness(extract: Extract) -> Signer {
+  chair = extract.counted.first_where(seat => seat.trustee.id == extract.meeting.chair)
+    else return Signer { role: "A trustee who was counted", name: none }
+  Signer { role: "Chair of the meeting", name: chair.trustee.shown_name() }
+}
+
+pub fn names(seats: [Seat]) -> Text {
+  all = seats.map(seat => Text(seat.trustee.shown_name()))
+  if all.size < 2 { return all.join("") }
+  "{all[..all.size - 1].join(", ")} and {all[all.size - 1]}"
+}
+
+fn Certificate.body(self) -> Text {
+  var lines: List<Text> = [@church, heading, @occasion, @title, "It was resolved:", @wording]
+  for index, clause in @clauses { lines.push("{index + 1}. {clause}") }
+  lines.push(attestation)
+  for signer in @signers {
+    lines.push(
+      "Signed: ____________  Date: ________\n{signer.name else "Name: ____________"}, {signer.role}"
+    )
+  }
+
+  lines.join("\n\n")
+}
+
+// A digest of the extract's words, which tells whether a signed paper still matches the record.
+pub fn Certificate.reference(self) -> Text {
+  digest = sha256.sha256(@body())
+  [0, 2, 4].map(at => codec.hex(digest[at..at + 2]).upper_ascii()).join("-")
+}
+
+pub fn Certificate.plain_text(self) -> Text { "{@body()}\n\nReference {@reference()}\n" }

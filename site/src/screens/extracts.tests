@@ -1,0 +1,88 @@
+import test_tabs { BrowserTab, css, open_tab }
+import ../rules/example { hall_meeting, helen }
+import ../rules/meeting { Meeting }
+import ../saved { open_on }
+
+with test_tabs
+
+fn titles(tab: BrowserTab) -> List<Text> { tab.texts(css(".paper h3")) }
+
+fn reference(tab: BrowserTab) -> Text { tab.texts(css(".paper footer b"))[1] }
+
+test "only the motions that were carried have extracts" {
+  tab = open_tab("/")
+  tab.click("Extracts")
+  expect titles(tab)
+    == ["Resolution 1: Accept the surveyor’s report", "Resolution 2: Sell the church hall"]
+  expect tab.count(css(".withheld li")) == 3
+}
+
+test "the extract for the sale says who counted, who didn't and how they voted" {
+  tab = open_tab("/")
+  tab.click("Extracts")
+  tab.type("Extracts to show and print", "Resolution 2")
+  clauses = tab.texts(css(".paper li"))
+  expect clauses == [
+    "Under clause 14 of the Trust Deed of 1923, the quorum is 4 trustees or more than half of those in office, whichever is greater. With 8 trustees in office, it was 5.",
+    "At the vote, at 7:48 pm, 6 trustees were in office, in the room and free of any declared interest: Margaret Okafor, David Pryce, Thomas Bell, Grace Adeyemi, Samuel Ito and Ruth Calloway.",
+    "The others were not counted, in the quorum or in the vote. Helen Marsh had a personal interest, and had left the room. The interest declared was: “Her brother is a director of the buyer”. Arthur Penrose had left office on 30 September 2026. Joan Whitlock was absent, and sent apologies.",
+    "Proposed by Margaret Okafor and seconded by Thomas Bell.",
+    "The resolution needed at least two thirds of the votes for and against, and was carried with 4 for, 1 against and 1 abstaining.",
+    "For: Margaret Okafor, David Pryce, Thomas Bell and Samuel Ito. Against: Grace Adeyemi. Abstained: Ruth Calloway.",
+  ]
+  expect tab.texts(css(".paper blockquote")) == [hall_meeting().motions[1].wording]
+  expect tab.texts(css(".signature b")) == ["Margaret Okafor", "Miriam Lowe"]
+
+  tab.click("Copy resolution 2")
+  copied = tab.copied() else ""
+  expect (clauses + tab.texts(css(".paper :is(h2, h3, blockquote, footer b)"))).all(
+    it => copied.contains(it)
+  )
+}
+
+test "a changed vote changes the reference, or withdraws the extract" {
+  tab = open_tab("/")
+  tab.click("Extracts")
+  before = reference(tab)
+  tab.click("Motions")
+  tab.click("Open motion 2")
+  tab.click("Ruth Calloway: Against")
+  tab.click("See the extracts")
+  expect reference(tab) != before
+
+  tab.click("Motions")
+  tab.click("Samuel Ito: Against")
+  tab.click("Extracts")
+  expect titles(tab) == ["Resolution 1: Accept the surveyor’s report"]
+}
+
+test "a chair with an interest isn't asked to sign for that motion" {
+  tab = open_on(Meeting { ..hall_meeting(), chair: helen })
+  tab.click("Extracts")
+  expect tab.texts(css(".signature b")) == ["Helen Marsh", "Miriam Lowe", "Miriam Lowe"]
+  expect tab.is_visible("A trustee who was counted (sign, and print your name)")
+}
+
+test "names that were entered before a switch to totals stay out of the extract" {
+  var meeting = hall_meeting()
+  meeting.motions[0].votes[helen] = :against
+  tab = open_on(meeting)
+  tab.click("Extracts")
+  expect tab.count(css(".paper li"), showing: "Against:") == 1
+}
+
+test "a doubt about the meeting leaves nothing to print" {
+  tab = open_on(Meeting { ..hall_meeting(), secretary: "" })
+  tab.click("Extracts")
+  expect titles(tab).is_empty() and tab.is_visible("0 extracts ready to sign")
+  expect not tab.is_visible("Print")
+}
+
+test "a printout has the extracts and nothing else" {
+  tab = open_tab("/")
+  tab.click("Extracts")
+  expect tab.is_visible("Print")
+  tab.set_printing(true)
+  expect tab.screen().trim() == "at /\n{tab.texts(css(".paper")).join("\n")}"
+  expect titles(tab).size == 2 and not tab.screen().contains("Motion 4")
+}
