@@ -86,7 +86,7 @@ input, select, textarea, [tabindex], button { scroll-margin-block: 6rem }
 .paper .kind { font-variant: small-caps; letter-spacing: .05em }
 .paper blockquote { margin: .5em 0 1em; padding: .2em 0 .2em 1.1em; border-left: 3px solid #553a8a; color: inherit; font-size: 1.08em; white-space: pre-line }
 .paper ol { margin: 0 0 1.1em; padding-left: 1.5em }
-.paper li { margin: .4em 0 }
+.paper ol li { margin: .4em 0 }
 
 @media print {
   @page { margin: 18mm 20mm }

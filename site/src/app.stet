@@ -9,6 +9,7 @@ import ./parts/doubt_list { DoubtList }
 import ./screens/attendance { AttendanceSheet }
 import ./screens/trustees { Trustees }
 import ./screens/extracts { Extracts }
+import ./screens/full_record { FullRecord }
 import ./screens/motions { Motions }
 import ./screens/details { Details }
 import ./screens/overview { Overview }
@@ -37,6 +38,7 @@ view Page() {
             :attendance => <AttendanceSheet/>
             :motions => <Motions/>
             :extracts => <Extracts/>
+            :record => <FullRecord/>
           }
         </tabs.Panel>
         <DoubtList/>

@@ -9,6 +9,7 @@ pub table Part | label: Str {
   attendance   | "Attendance"
   motions      | "Motions"
   extracts     | "Extracts"
+  record       | "Full record"
 }
 
 pub var part = Part.overview

@@ -1,4 +1,4 @@
-.timeline { margin: 0; --name-width: 10.5rem; --least-column: 2.3rem; print-color-adjust: exact }
+.timeline { margin: 0; --name-width: 10.5rem; --least-column: 2rem; print-color-adjust: exact }
 .scroller { overflow-x: auto }
 .lanes { min-width: calc(var(--name-width) + var(--columns) * var(--least-column)) }
 .lane { display: grid; grid-template-columns: var(--name-width) 1fr; align-items: center }
@@ -46,4 +46,9 @@ figcaption span { display: inline-flex; align-items: center; gap: .4rem }
   .head small { display: none }
   .head .medal { scale: .8 }
   .heads .track { height: 1.9rem }
+}
+
+@media print {
+  .lanes { min-width: 0 }
+  .scroller { overflow: visible }
 }

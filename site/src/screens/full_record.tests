@@ -1,0 +1,52 @@
+import test_tabs { css, open_tab }
+import ../rules/example { hall_meeting, pm }
+import ../saved { open_on }
+
+with test_tabs
+
+test "the record has every trustee and every motion, and owns up to its doubts" {
+  tab = open_tab("/")
+  tab.click("Full record")
+  expect tab.texts(css(".draft")) == ["Draft: 1 doubt to settle"]
+  expect tab.texts(css(".minute .stamp")) == ["Carried", "Carried", "Lost", "In doubt", "No quorum"]
+  expect tab.count(css(".in_doubt .query")) == 1
+  expect tab.texts(css(".roll td:nth-child(3)")) == [
+    "Present throughout",
+    "Present throughout",
+    "Present; out from 7:30 pm to 7:56 pm",
+    "Present; arrived at 7:24 pm",
+    "Present; left at 8:28 pm",
+    "Present; out from 8:39 pm to 8:54 pm",
+    "Present; left at 8:37 pm",
+    "Present throughout",
+    "Apologies",
+  ]
+  expect tab.texts(css(".roll td:nth-child(2)"))[..2]
+    == ["From 1 April 2022 to 31 March 2028", "From 1 September 2019"]
+  expect tab.texts(css(".no_quorum .counted"))
+    == ["Counted: Margaret Okafor, David Pryce, Helen Marsh and Thomas Bell."]
+  expect tab.has_text(
+    css(".no_quorum .left-out"),
+    "Grace Adeyemi had left at 8:28 pm. Samuel Ito had a personal interest",
+  )
+  expect tab.texts(css(".particulars")) == [
+    "The meeting opened at 7:00 pm and closed at 9:00 pm. Margaret Okafor was in the chair. Miriam Lowe kept the record.",
+  ]
+}
+
+test "a record with no doubts is no longer a draft, and states the rules that were used" {
+  var meeting = hall_meeting()
+  meeting.trustees[4].left = pm(8, 30)
+  tab = open_on(meeting)
+  tab.click("Meeting & rules")
+  tab.click("A majority is of all eligible trustees present, including those who abstain")
+  tab.click("Full record")
+  expect tab.count(css(".draft, .query")) == 0
+  expect tab.has_text(
+    css(".rules"),
+    "leave the room for the vote. A majority is of all the eligible trustees present.",
+  )
+  expect tab.is_visible(
+    "Majority. It needed 4 in favour, being at least two thirds of the eligible trustees present (6), and had 4."
+  )
+}
