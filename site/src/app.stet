@@ -1,11 +1,13 @@
 // The page's frame: the masthead, the tabs, and whichever part of the record is showing.
 import site
+import widgets/dialog
 import widgets/tabs
 import widgets/toasts
 import widgets/tooltips
 import ./desk
 import ./navigation { Part }
 import ./parts/doubt_list { DoubtList }
+import ./parts/meeting_menu { MeetingMenu, Notices }
 import ./screens/attendance { AttendanceSheet }
 import ./screens/trustees { Trustees }
 import ./screens/extracts { Extracts }
@@ -16,10 +18,14 @@ import ./screens/overview { Overview }
 
 const config = site.Config { base: "./", language: "en-GB" }
 
+// A meeting is never deleted without a yes.
+claim before desk.delete_meeting(_) { dialog.confirm returned true }
+
 view Page() {
   <div class="page">
     <Masthead/>
     <main>
+      <Notices/>
       <tabs.Tabs
         id="parts"
         aria-label="Parts of the record"
@@ -29,7 +35,7 @@ view Page() {
       >
         view label(part) { <TabLabel part={part}/> }
       </tabs.Tabs>
-      <div class="workspace">
+      <div class="workspace" key={desk.open.id}>
         <tabs.Panel id="parts" class="part">
           match navigation.part {
             :overview => <Overview/>
@@ -44,6 +50,7 @@ view Page() {
         <DoubtList/>
       </div>
     </main>
+    <dialog.ConfirmDialog/>
     <toasts.ToastList/>
     <tooltips.Tooltips/>
   </div>
@@ -57,6 +64,7 @@ view Masthead() {
       <h1>{desk.meeting.shown_church()}</h1>
       <p>{desk.meeting.dateline()}</p>
     </hgroup>
+    <div class="row"><MeetingMenu/></div>
   </header>
 }
 

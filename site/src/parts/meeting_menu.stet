@@ -1,0 +1,84 @@
+// Starting, choosing and deleting meetings.
+import icons { Icon }
+import widgets/dialog
+import widgets/menus
+import ../desk
+import ../navigation
+import ../rules/book { Filed, meeting_after }
+import ../rules/example { hall_meeting }
+import ../rules/field { Field }
+import ../rules/meeting { Meeting }
+import ../rules/when { date_text }
+
+pub view MeetingMenu() {
+  <menus.Menu>
+    view label() { <Icon name={icons.book_open}/> "Meetings" }
+    for filed in desk.book.filed.reversed() {
+      <menus.RadioItem checked={filed.id == desk.open.id} on.click={desk.turn_to(filed.id)}>
+        {describe(filed)}
+      </menus.RadioItem>
+    }
+    <hr/>
+    if not desk.open.is_example {
+      <menus.MenuItem on.click={start(meeting_after(desk.meeting), :meeting(:date))}>
+        "Next meeting of these trustees"
+      </menus.MenuItem>
+    }
+    <menus.MenuItem on.click={start_blank()}>"New blank record"</menus.MenuItem>
+    if not desk.book.filed.any(it => it.is_example) {
+      <menus.MenuItem on.click={show_example()}>"Show the example"</menus.MenuItem>
+    }
+    <hr/>
+    <menus.MenuItem class="danger" on.click={ask_to_delete(desk.open)}>
+      "Delete this meeting…"
+    </menus.MenuItem>
+  </menus.Menu>
+}
+
+pub view Notices() {
+  if desk.is_unreadable {
+    <p class="alert danger screen-only" role="alert">
+      "The meetings saved in this browser couldn’t be read. If you have a copy in a file, open it from the Meetings menu."
+    </p>
+  }
+  if desk.open.is_example {
+    <div class="welcome screen-only">
+      <p>
+        <b>"Will the trustees’ decisions stand? "</b>
+        "This checks the quorum motion by motion, and draws up extracts for signing. Try it on this made-up meeting. Nothing leaves your browser."
+      </p>
+      <button class="primary" on.click={start_blank()}>"Start your own record"</button>
+    </div>
+  }
+}
+
+fn describe(filed: Filed) -> Text {
+  name = if filed.is_example { "Example" } else { filed.meeting.shown_church() }
+  "{name}, {filed.meeting.date.map(it => date_text(it)) else "no date yet"}"
+}
+
+fn start(meeting: Meeting, first_field: Field) {
+  desk.file_meeting(meeting)
+  navigation.go_to(first_field)
+}
+
+fn start_blank() { start(Meeting {}, :meeting(:church)) }
+
+fn show_example() {
+  desk.file_meeting(hall_meeting(), is_example: true)
+  navigation.show(:overview)
+}
+
+action ask_to_delete(filed: Filed) {
+  skip if running
+
+  detail = "“{describe(filed)}” will be erased from this browser. That can’t be undone."
+  if await dialog.confirm(
+    "Delete this meeting?",
+    detail: detail,
+    accept: "Delete",
+    is_destructive: true,
+  ) {
+    desk.delete_meeting(filed.id)
+  }
+}

@@ -1,0 +1,68 @@
+import test_tabs { BrowserTab, css, open_tab, role }
+import ../rules/example { hall_meeting }
+import ../saved { open_on }
+
+with test_tabs
+
+fn choose(tab: BrowserTab, item: Str) {
+  tab.click("Meetings")
+  tab.click(item)
+}
+
+fn heading(tab: BrowserTab) -> Text { tab.texts(css("h1")).join("") }
+
+test "a record of one's own goes beside the example, and is the one that reopens" {
+  tab = open_tab("/")
+  tab.click("Start your own record")
+  expect tab.is_focused(css("#meeting-church")) and not tab.is_visible("Start your own record")
+  tab.type("Church", "Zion Chapel")
+  tab.reload()
+  expect heading(tab) == "Zion Chapel"
+  choose(tab, "Example, 17 November 2026")
+  expect tab.texts(css(".score")) == ["2 of 5 motions carried"]
+}
+
+test "the next meeting keeps the rules and the serving trustees, but no attendance or motions" {
+  tab = open_on(hall_meeting())
+  choose(tab, "Next meeting of these trustees")
+  expect tab.value("Date") == "" and tab.value("Fewest who may decide") == "4"
+  tab.click("Attendance")
+  expect tab.count(css(".roll select.doubted")) == 8
+  tab.click("Mark the rest present")
+  expect tab.value("Thomas Bell: arrived at") == "" and tab.count(css(".break")) == 0
+  tab.click("Motions")
+  expect tab.is_visible("Add each motion that was put to the meeting.")
+}
+
+test "a meeting is deleted only after a yes, and the last leaves a blank record" {
+  tab = open_tab("/")
+  choose(tab, "Delete this meeting…")
+  tab.press("escape")
+  expect heading(tab) == "St Aldhelm’s Free Church, Marlbrook"
+  choose(tab, "Delete this meeting…")
+  tab.click(role(:button, "Delete"))
+  expect heading(tab) == "A new record"
+  choose(tab, "Show the example")
+  expect tab.texts(css(".score")) == ["2 of 5 motions carried"]
+}
+
+test "two tabs keep their own places, and each other's work" {
+  (first, second) = (open_tab("/"), open_tab("/"))
+  second.click("Start your own record")
+  first.click("Meeting & rules")
+  first.type("Secretary", "Ann Other")
+  second.type("Church", "Zion Chapel")
+  first.type("Place", "The hall")
+  expect heading(first) == "St Aldhelm’s Free Church, Marlbrook"
+    and heading(second) == "Zion Chapel"
+
+  choose(second, "Example, 17 November 2026")
+  expect second.value("Secretary") == "Ann Other" and second.value("Place") == "The hall"
+}
+
+test "saved text that can't be read is reported" {
+  tab = open_tab("/")
+  tab.store(:unsent, "minute-book", `{"filed":[],"next_id":1}`)
+  tab.reload()
+  expect tab.has_text(css(".alert"), "couldn’t be read")
+}
