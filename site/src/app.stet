@@ -1,6 +1,8 @@
 // The page's frame: the masthead, the tabs, and whichever part of the record is showing.
+import icons { Icon }
 import site
 import widgets/dialog
+import widgets/shortcuts { Command }
 import widgets/tabs
 import widgets/toasts
 import widgets/tooltips
@@ -21,8 +23,25 @@ const config = site.Config { base: "./", language: "en-GB" }
 // A meeting is never deleted without a yes.
 claim before desk.delete_meeting(_) { dialog.confirm returned true }
 
+type Shortcut = undo | redo
+
+const commands: List<Command<Shortcut>> = [
+  Command { id: :undo, label: "Undo", keys: "mod+z" },
+  Command { id: :redo, label: "Redo", keys: "mod+shift+z" },
+]
+
 view Page() {
-  <div class="page">
+  var listener = shortcuts.Listener()
+
+  fn press(key: KeyEvent) {
+    shortcut = @listener.press(key, commands) else return
+    match shortcut {
+      :undo => desk.undo()
+      :redo => desk.redo()
+    }
+  }
+
+  <div class="page" on.keydown={press(event)}>
     <Masthead/>
     <main>
       <Notices/>
@@ -64,7 +83,27 @@ view Masthead() {
       <h1>{desk.meeting.shown_church()}</h1>
       <p>{desk.meeting.dateline()}</p>
     </hgroup>
-    <div class="row"><MeetingMenu/></div>
+    <div class="row">
+      <button
+        class="ghost icon"
+        aria-label="Undo"
+        data-tip="Undo"
+        disabled={not desk.can_undo}
+        on.click={desk.undo()}
+      >
+        <Icon name={icons.undo_2}/>
+      </button>
+      <button
+        class="ghost icon"
+        aria-label="Redo"
+        data-tip="Redo"
+        disabled={not desk.can_redo}
+        on.click={desk.redo()}
+      >
+        <Icon name={icons.redo_2}/>
+      </button>
+      <MeetingMenu/>
+    </div>
   </header>
 }
 

@@ -2,18 +2,29 @@
 import locale
 import storage
 import time { Date }
+import extra/undo { History }
+import ./navigation { Part }
+import ./rules/field { Field }
 import ./rules/book { first_book }
 import ./rules/extract { issue_all }
 import ./rules/meeting { Meeting, Motion, MotionId, Trustee, TrusteeId }
 import ./rules/meeting_doubts { meeting_doubts }
 import ./rules/verdict { judge_all }
 
-live store = storage.slot("minute-book", first_book(), area: :unsent)
+live store =
+  storage.slot("minute-book", first_book(), area: :unsent, on.outside_change: forget_history())
 
 // Each tab keeps its own place in the book.
 live bookmark = storage.slot("open-meeting", 0, area: :tab, shows_notice: false)
 
 pub var today = local_today()
+
+// A step remembers where its change was made, so that Undo can show what it has taken back.
+data Step { meeting: Meeting, part: Part, motion: MotionId? }
+
+var history = History<Step>.new(max_steps: 200)
+var typing: Field? = none
+var last_typed: Field? = none
 
 pub live book = @store.value
 pub live is_unreadable = @store.is_unreadable
@@ -24,7 +35,51 @@ pub live extracts = issue_all(@meeting, @today)
 pub live general_doubts = meeting_doubts(@meeting, @today)
 pub live doubts = @general_doubts + @verdicts.flat_map(verdict => verdict.doubts)
 
+pub live can_undo = @history.can_undo()
+pub live can_redo = @history.can_redo()
+
 pub fn change(make_change: pure fn(edit Meeting)) {
+  before = here()
+  save(make_change)
+  if @meeting == before.meeting { return }
+  if @typing is none or @typing != @last_typed { @history.record(before) }
+  @last_typed = @typing
+}
+
+// A run of keystrokes in one field is undone as one step.
+pub fn type_in(field: Field, make_change: fn()) {
+  @typing = field
+  make_change()
+  @typing = none
+}
+
+pub fn undo() {
+  var step = here()
+  if @history.undo(edit step) { return_to(step) }
+}
+
+pub fn redo() {
+  var step = here()
+  if @history.redo(edit step) { return_to(step) }
+}
+
+fn here() -> Step {
+  Step { meeting: @meeting, part: navigation.part, motion: navigation.motion }
+}
+
+fn return_to(step: Step) {
+  save(it => it = step.meeting)
+  @last_typed = none
+  navigation.return_to(step.part, step.motion)
+}
+
+// Old steps would overwrite another tab's work, or put one meeting's entries in another.
+fn forget_history() {
+  @history.clear()
+  @last_typed = none
+}
+
+fn save(make_change: pure fn(edit Meeting)) {
   id = @open.id
   @store.change(book => if edit book.filed.first_where(it => it.id == id) is some(filed) {
     make_change(edit filed.meeting)
@@ -55,6 +110,7 @@ task keep_place {
   restart on @open.id
 
   @bookmark.set(@open.id)
+  forget_history()
 }
 
 // A record that's begun the night before a meeting may still be open the next day.

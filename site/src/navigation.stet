@@ -19,6 +19,8 @@ pub fn show(next: Part) { @part = next }
 
 pub fn show_motion(id: MotionId) { (@part, @motion) = (:motions, id) }
 
+pub fn return_to(earlier: Part, open: MotionId?) { (@part, @motion) = (earlier, open) }
+
 // These two are for a link far down one part, which should land at the top of another.
 pub fn jump_to(next: Part) {
   show(next)

@@ -34,7 +34,7 @@ pub view TextEntry(field: Field, text: Str, on.change: Text, ...input) {
     class.doubted={is_doubted(field)}
     autocomplete="off"
     value={text}
-    on.input={on.change(value)}
+    on.input={desk.type_in(field, () => on.change(value))}
     ...
   />
 }
@@ -49,7 +49,7 @@ pub view DateEntry(field: Field, date: Date?, on.change: Date?) {
     class.doubted={is_doubted(field)}
     class.blank={date is none}
     value={date}
-    on.change={on.change(value)}
+    on.change={desk.type_in(field, () => on.change(value))}
   />
 }
 
@@ -64,7 +64,7 @@ pub view TimeEntry(field: Field, minute: Minute?, on.change: Minute?) {
     class.doubted={is_doubted(field)}
     class.blank={minute is none}
     value={@clock}
-    on.change={on.change(value.map(it => minute_of(it)))}
+    on.change={desk.type_in(field, () => on.change(value.map(it => minute_of(it))))}
   />
 }
 

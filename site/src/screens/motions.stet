@@ -1,6 +1,7 @@
 // The agenda, and the form for whichever motion is open.
 import icons { Icon }
 import extra/sortable { Sortable }
+import widgets/toasts
 import ../desk
 import ../navigation
 import ../parts/entries { Labelled, TextEntry, TimeEntry, TrusteePicker, is_doubted }
@@ -43,6 +44,11 @@ fn add_motion() {
   added = desk.meeting.motions.last() else return
   navigation.show_motion(added.id)
   navigation.focus(:motion(added.id, :title))
+}
+
+fn remove_motion(motion: Motion) {
+  desk.change(it => it.motions.retain(other => other.id != motion.id))
+  toasts.show("Removed “{motion.shown_title()}”. Undo brings it back.")
 }
 
 view Agenda(open: MotionId) {
@@ -91,10 +97,7 @@ view MotionForm(number: Int, motion: Motion) {
   <section class="panel">
     <header>
       <h2>"Motion {number}"</h2>
-      <button
-        class="ghost small"
-        on.click={desk.change(it => it.motions.retain(other => other.id != id))}
-      >
+      <button class="ghost small" on.click={remove_motion(motion)}>
         <Icon name={icons.trash_2}/>"Remove this motion"
       </button>
     </header>
@@ -153,7 +156,7 @@ view Wording(motion: Motion) {
       class.doubted={is_doubted(field)}
       placeholder="That the…"
       value={motion.wording}
-      on.input={desk.change_motion(motion.id, it => it.wording = value)}
+      on.input={desk.type_in(field, () => desk.change_motion(motion.id, it => it.wording = value))}
     ></textarea>
   </Labelled>
 }

@@ -2,6 +2,7 @@
 import icons { Icon }
 import unicode
 import extra/data_table
+import widgets/toasts
 import ../desk
 import ../navigation
 import ../parts/entries { DateEntry, Labelled, Notes, TextEntry }
@@ -73,14 +74,15 @@ view Cell(trustee: Trustee, name: Text) {
   }
 }
 
-view RemoveButton(trustee: Trustee) {
-  id = trustee.id
+fn remove(trustee: Trustee) {
+  desk.change(it => edits.remove_trustee(edit it, trustee.id))
+  toasts.show(
+    "Removed {trustee.shown_name()}, with any votes and interests. Undo brings them back."
+  )
+}
 
-  <button
-    class="ghost icon"
-    aria-label="Remove {trustee.shown_name()}"
-    on.click={desk.change(it => edits.remove_trustee(edit it, id))}
-  >
+view RemoveButton(trustee: Trustee) {
+  <button class="ghost icon" aria-label="Remove {trustee.shown_name()}" on.click={remove(trustee)}>
     <Icon name={icons.trash_2}/>
   </button>
 }

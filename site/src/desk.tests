@@ -1,0 +1,51 @@
+import test_tabs { css, open_tab }
+
+with test_tabs
+
+test "Undo brings back a trustee with their votes, and shows where" {
+  tab = open_tab("/")
+  expect tab.is_disabled("Undo")
+  tab.click("Trustees")
+  tab.click("Remove Samuel Ito")
+  tab.click("Overview")
+  expect tab.texts(css(".total")) == ["5", "5", "6", "5", "4"]
+
+  tab.click("Undo")
+  expect tab.value("Samuel Ito: name") == "Samuel Ito"
+  tab.click("Overview")
+  expect tab.texts(css(".outcomes p"))[1] == "4 for, 1 against and 1 abstaining."
+  tab.click("Redo")
+  expect tab.texts(css(".total")) == ["5", "5", "6", "5", "4"]
+}
+
+test "typing in one field is one step, and each vote is a step of its own" {
+  tab = open_tab("/")
+  tab.click("Lease the car park")
+  for title in ["L", "Le", "Let"] { tab.type("Title", title) }
+  tab.click("David Pryce: For")
+  tab.click("Ruth Calloway: For")
+  tab.press("ctrl+z")
+  expect tab.count(css(".chair.in_favour")) == 4
+  tab.click("Undo")
+  expect tab.count(css(".chair.in_favour")) == 3 and tab.value("Title") == "Let"
+  tab.click("Undo")
+  expect tab.value("Title") == "Lease the car park" and tab.is_disabled("Undo")
+}
+
+test "Undo never reaches into another meeting" {
+  tab = open_tab("/")
+  tab.click("Trustees")
+  tab.click("Remove Samuel Ito")
+  tab.click("Start your own record")
+  expect tab.is_disabled("Undo")
+}
+
+test "Undo never overwrites another tab's work" {
+  (first, second) = (open_tab("/"), open_tab("/"))
+  first.click("Trustees")
+  first.click("Remove Samuel Ito")
+  expect not first.is_disabled("Undo")
+  second.click("Meeting & rules")
+  second.type("Secretary", "Ann Other")
+  expect first.is_disabled("Undo")
+}
