@@ -9,6 +9,7 @@ import widgets/tooltips
 import ./desk
 import ./navigation { Part }
 import ./parts/doubt_list { DoubtList }
+import ./parts/file_buttons { FileButtons }
 import ./parts/meeting_menu { MeetingMenu, Notices }
 import ./screens/attendance { AttendanceSheet }
 import ./screens/trustees { Trustees }
@@ -102,6 +103,7 @@ view Masthead() {
       >
         <Icon name={icons.redo_2}/>
       </button>
+      <FileButtons/>
       <MeetingMenu/>
     </div>
   </header>

@@ -38,7 +38,7 @@ pub view MeetingMenu() {
 pub view Notices() {
   if desk.is_unreadable {
     <p class="alert danger screen-only" role="alert">
-      "The meetings saved in this browser couldn’t be read. If you have a copy in a file, open it from the Meetings menu."
+      "The meetings saved in this browser couldn’t be read. If you have a copy in a file, use “Open a copy”."
     </p>
   }
   if desk.open.is_example {
