@@ -36,7 +36,9 @@ h2 { font-size: 1.35rem }
 .entry, .entries > label { display: grid; grid-template-columns: minmax(0, 1fr); gap: .3rem }
 .entries :is(input, select, textarea) { width: 100%; max-width: none }
 input.blank:not(:focus) { color: var(--muted-foreground) }
-.doubted { border-color: var(--warning-mark); background-color: var(--warning-soft) }
+input:invalid:not(:focus) { border-color: var(--destructive); background-color: var(--destructive-soft) }
+.doubted { border-color: var(--warning-mark); box-shadow: inset 4px 0 0 var(--gold) }
+.roll .doubted { background-color: var(--warning-soft) }
 .notes { color: var(--warning); font-size: .82rem; line-height: 1.3; white-space: normal }
 .notes:empty { display: none }
 .notes p { margin: .15rem 0 0 }
@@ -44,6 +46,7 @@ input.blank:not(:focus) { color: var(--muted-foreground) }
 
 @media (max-width: 40rem) {
   .panel { padding: 1rem .85rem }
+  [role=tablist] { flex-wrap: wrap; row-gap: 0 }
   .entries { grid-template-columns: repeat(2, minmax(0, 1fr)) }
 }
 

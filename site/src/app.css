@@ -2,12 +2,14 @@
 main { display: grid; grid-template-columns: minmax(0, 1fr); gap: 1rem; padding: .4rem var(--gutter) 4rem }
 
 .masthead { display: flex; flex-wrap: wrap; align-items: center; gap: .6rem 1.1rem; padding: 1rem var(--gutter); background: var(--plum); color: #fff }
+.masthead .row { --secondary: #ffffff1f; --accent: #ffffff30; --popover: #3a2c59; --border: #ffffff26; --gap: .3rem }
 .masthead hgroup { flex: 1 1 14rem; min-width: 0; display: grid; gap: 0 }
 .masthead h1 { font-size: clamp(1.25rem, 3.4vw, 1.75rem); line-height: 1.2; overflow-wrap: anywhere }
 .masthead p { margin: 0; color: #cfc5e6; font-size: .9rem }
 .masthead .eyebrow { color: var(--gold); font-size: .72rem; font-weight: 600; letter-spacing: .12em; text-transform: uppercase }
 
 .part { display: grid; grid-template-columns: minmax(0, 1fr); gap: 1rem; margin: 0; padding: 0 }
+.onward { justify-self: end }
 .workspace { display: grid; grid-template-columns: minmax(0, 1fr) 18rem; gap: 1rem; align-items: start }
 .pending { min-width: 1.2rem; padding: 0 .3rem; border-radius: 1rem; background: var(--gold); color: #2b1d00; font-size: .75rem; font-weight: 700; line-height: 1.2rem; text-align: center }
 

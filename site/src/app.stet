@@ -66,6 +66,7 @@ view Page() {
             :extracts => <Extracts/>
             :record => <FullRecord/>
           }
+          <Onward/>
         </tabs.Panel>
         <DoubtList/>
       </div>
@@ -107,6 +108,14 @@ view Masthead() {
       <MeetingMenu/>
     </div>
   </header>
+}
+
+view Onward() {
+  next = Part.all.get(Int(navigation.part) + 1) else return
+
+  <button class="onward screen-only" on.click={navigation.jump_to(next)}>
+    "Next: {next.label}"<Icon name={icons.arrow_right}/>
+  </button>
 }
 
 view TabLabel(part: Part) {

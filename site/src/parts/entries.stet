@@ -73,6 +73,7 @@ pub view TrusteePicker(field: Field, chosen: TrusteeId?, nobody: Str, on.change:
 
   <select
     id={field.id()}
+    aria-label={field.label(desk.meeting)}
     aria-describedby="notes-{field.id()}"
     class.doubted={is_doubted(field)}
     value={@number}

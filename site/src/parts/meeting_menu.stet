@@ -45,7 +45,7 @@ pub view Notices() {
     <div class="welcome screen-only">
       <p>
         <b>"Will the trustees’ decisions stand? "</b>
-        "This checks the quorum motion by motion, and draws up extracts for signing. Try it on this made-up meeting. Nothing leaves your browser."
+        "This page checks the quorum for each motion, and draws up extracts to sign. Try it on this made-up meeting."
       </p>
       <button class="primary" on.click={start_blank()}>"Start your own record"</button>
     </div>

@@ -31,7 +31,7 @@
 .mark.uncertain::before { content: "?"; font: 700 .8rem/1 var(--font-sans) }
 
 .totals { margin-top: .3rem; border-top: 1px solid var(--border); padding-top: .3rem; font-weight: 600 }
-.totals .muted { font-weight: 400 }
+.totals .muted { font-weight: 400; white-space: nowrap }
 .total { translate: -50% 0; padding: 0 .45rem; border-radius: .4rem; font: 700 1.1rem/1.9rem var(--font-heading) }
 .total.short { background: var(--destructive-soft); color: var(--destructive) }
 
@@ -42,7 +42,8 @@ figcaption span { display: inline-flex; align-items: center; gap: .4rem }
 @media (max-width: 40rem) {
   .timeline { --name-width: 6.6rem; --least-column: 1.1rem }
   .who { font-size: .78rem; padding-right: .3rem }
-  .heads .who, .totals .who { white-space: normal }
+  .heads .who { visibility: hidden }
+  .totals .who { white-space: normal }
   .head small { display: none }
   .head .medal { scale: .8 }
   .heads .track { height: 1.9rem }

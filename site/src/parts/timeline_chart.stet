@@ -83,8 +83,8 @@ view Totals(scale: Scale, timed: [Verdict]) {
   if timed.first() is some(first) {
     <div class="lane totals">
       <div class="who">
-        "Counted"
-        if first.count.quorum is some(quorum) { <span class="muted">" (quorum {quorum})"</span> }
+        "Counted "
+        if first.count.quorum is some(quorum) { <span class="muted">"(quorum {quorum})"</span> }
       </div>
       <div class="track">
         for rank, verdict in timed key verdict.motion.id {

@@ -102,7 +102,7 @@ view QuorumRule(rules: Constitution) {
         aria-describedby="notes-{minimum.id()}"
         class.doubted={is_doubted(minimum)}
         value={rules.minimum}
-        on.change={desk.change(it => it.constitution.minimum = value)}
+        on.input={desk.type_in(minimum, () => desk.change(it => it.constitution.minimum = value))}
       />
     </Labelled>
     <label class="half">

@@ -1,7 +1,8 @@
 .withheld { display: grid; gap: .5rem; margin: 0; padding: 0; list-style: none }
 .withheld li { display: grid; grid-template-columns: 6.4rem minmax(0, 1fr); gap: .7rem; align-items: baseline; margin: 0 }
 .withheld .stamp { text-align: center }
-.withheld button { white-space: normal; text-align: start }
+.why { display: flex; flex-wrap: wrap; align-items: baseline; column-gap: .7rem }
+.withheld button { flex: 0 1 auto; max-width: 100%; white-space: normal; text-align: start }
 
 .copy { position: absolute; top: .6rem; right: .6rem; font-family: var(--font-sans) }
 .signing { break-inside: avoid }

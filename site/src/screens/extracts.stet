@@ -61,11 +61,11 @@ view Chooser(chosen: MotionId?, on.change: MotionId?) {
 view Withheld(verdict: Verdict) {
   <li class="{verdict.outcome.name}">
     <span class="stamp">{verdict.outcome.label}</span>
-    <span>
+    <span class="why">
       <button class="link" on.click={navigation.jump_to_motion(verdict.motion.id)}>
         "Motion {verdict.number}: {verdict.motion.shown_title()}"
       </button>
-      <span class="muted">" · {summary(verdict)}"</span>
+      <span class="muted">{summary(verdict)}</span>
     </span>
   </li>
 }

@@ -101,3 +101,13 @@ test "the workings give the quorum, the sum and the majority" {
   expect tab.texts(css(".findings li"))
     == ["Quorum. 4 of the 8 trustees in office counted, but the quorum is 5."]
 }
+
+test "moving a motion down the agenda renumbers it, and keeps it open" {
+  tab = open_tab("/")
+  tab.click("Motions")
+  tab.focus("Move Accept the surveyor’s report")
+  for key in ["space", "right", "right", "space"] { tab.press(key) }
+  expect tab.texts(css(".agenda .title"))[..3]
+    == ["Sell the church hall", "Lease the car park", "Accept the surveyor’s report"]
+  expect tab.is_visible("Motion 3") and tab.value("Title") == "Accept the surveyor’s report"
+}

@@ -91,7 +91,7 @@ view Total(field: Field, hands: Hands, on.change: Hands) {
       aria-describedby="notes-{field.id()}"
       class.doubted={is_doubted(field)}
       value={hands}
-      on.change={on.change(value)}
+      on.input={desk.type_in(field, () => on.change(value))}
     />
   </Labelled>
 }

@@ -1,0 +1,69 @@
+import test_tabs { BrowserTab, css, open_tab, role }
+import ./rules/example { hall_meeting }
+import ./rules/meeting { Meeting }
+import ./saved { open_on }
+
+with test_tabs
+
+fn fill(tab: BrowserTab, entries: [(Str, Str)]) {
+  for (label, text) in entries { tab.type(role(:field, label), text) }
+}
+
+test "a secretary goes from a blank record to an extract" {
+  tab = open_tab("/")
+  tab.click("Start your own record")
+  fill(tab, [
+    ("Church", "Zion Chapel"),
+    ("Place", "the schoolroom"),
+    ("Date", "2027-01-05"),
+    ("Opened at", "10:00"),
+    ("Closed at", "12:30"),
+    ("Secretary", "Eve Lamb"),
+    ("Where the rules are written", "rule 9"),
+    ("Fewest who may decide", "2"),
+  ])
+
+  tab.click("Next: Trustees")
+  for name in ["Ann", "Ben", "Cy"] {
+    tab.type("Add a trustee", name)
+    tab.press("enter")
+    tab.type("{name}: first day in office", "2025-01-01")
+  }
+
+  tab.click("Next: Attendance")
+  tab.click("Mark the rest present")
+  tab.click("Next: Motions")
+  tab.click("Add a motion")
+  fill(tab, [
+    ("Title", "Sell the hall"), ("Exact wording", "That it be sold."),
+    ("Time of the vote", "12:05"),
+  ])
+  tab.click("Cy has an interest")
+  tab.type("Cy: interest", "He is the buyer")
+  tab.click("The rest voted for")
+  tab.click("Next: Extracts")
+
+  expect tab.texts(css(".paper li")) == [
+    "Under rule 9, the quorum is 2 trustees. With 3 trustees in office, it was 2.",
+    "At the vote, at 12:05 pm, 2 trustees were in office, in the room and free of any declared interest: Ann and Ben.",
+    "The others were not counted, in the quorum or in the vote. Cy had a personal interest, and stayed in the room. The interest declared was: “He is the buyer”.",
+    "The resolution needed more than half of the votes for and against, and was carried with 2 for, 0 against and 0 abstaining.",
+    "For: Ann and Ben.",
+  ]
+}
+
+test "every part fits a phone, whether it's full or empty" {
+  tab = open_on(each(hall_meeting(), Meeting {}))
+  tab.resize(360, 740)
+  for part in Part.all {
+    tab.click(role(:tab, part.label))
+    expect not tab.overflows_horizontally(css("html"))
+  }
+}
+
+test "nothing that's clicked or typed breaks the page" {
+  set_time_limit(3m)
+  tab = open_tab("/")
+  tab.click(role(:tab, each("Meeting & rules", "Trustees", "Attendance", "Motions")))
+  tab.run_random_steps(60)
+}
