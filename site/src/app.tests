@@ -1,6 +1,6 @@
 import test_tabs { BrowserTab, css, open_tab, role }
-import ./rules/example { hall_meeting }
-import ./rules/meeting { Meeting }
+import ./rules/example { hall_meeting, pm }
+import ./rules/meeting { Meeting, Motion, MotionId, Totals, Trustee, TrusteeId }
 import ./saved { open_on }
 
 with test_tabs
@@ -66,4 +66,32 @@ test "nothing that's clicked or typed breaks the page" {
   tab = open_tab("/")
   tab.click(role(:tab, each("Meeting & rules", "Trustees", "Attendance", "Motions")))
   tab.run_random_steps(60)
+}
+
+// Forty trustees, of whom one more has gone home at each of thirty votes, two minutes apart.
+fn large_meeting() -> Meeting {
+  var meeting = hall_meeting()
+  (first_trustee, first_motion) = (meeting.trustees[0], meeting.motions[0])
+  meeting.trustees = List.filled_by(40, at => Trustee {
+    ..first_trustee,
+    id: TrusteeId(at + 1),
+    name: "Trustee Number {at + 1}",
+    left: pm(8, 19) - 2 * at,
+  })
+
+  meeting.motions = List.filled_by(30, at => Motion {
+    ..first_motion,
+    id: MotionId(at + 1),
+    voted_at: pm(7, 2) + 2 * at,
+    totals: Totals { in_favour: 39 - at },
+  })
+
+  meeting
+}
+
+test "a large meeting loses its quorum at the right vote, and lists every trustee" {
+  tab = open_on(large_meeting())
+  expect tab.texts(css(".score")) == ["19 of 30 motions carried"]
+  tab.click("Trustees")
+  expect tab.count(css(".roll .badge")) == 40
 }

@@ -2,7 +2,7 @@
 .scroller { overflow-x: auto }
 .lanes { min-width: calc(var(--name-width) + var(--columns) * var(--least-column)) }
 .lane { display: grid; grid-template-columns: var(--name-width) 1fr; align-items: center }
-.who { padding-right: .75rem; overflow: hidden; text-overflow: ellipsis; white-space: nowrap; font-size: .9rem }
+.who { position: sticky; left: 0; z-index: 1; align-self: stretch; align-content: center; background: var(--card); padding-right: .75rem; overflow: hidden; text-overflow: ellipsis; white-space: nowrap; font-size: .9rem }
 .track { position: relative; height: 1.9rem }
 .track > * { position: absolute }
 

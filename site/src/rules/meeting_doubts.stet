@@ -3,7 +3,7 @@
 import time { Date }
 import unicode
 import ./field { Doubt, Field, MeetingEntry }
-import ./meeting { Break, Meeting, Trustee, is_empty_entry }
+import ./meeting { Meeting, Trustee, TrusteeId, is_empty_entry }
 import ./seats { office_on }
 import ./when { Minute, date_text, time_text }
 
@@ -11,9 +11,16 @@ import ./when { Minute, date_text, time_text }
 const longest_term_in_years = 100
 
 pub fn meeting_doubts(meeting: Meeting, today: Date) -> List<Doubt> {
-  blank_entries(meeting)
-    + conflicts(meeting, today)
-    + meeting.trustees.flat_map(trustee => trustee_doubts(meeting, trustee))
+  var doubts = blank_entries(meeting) + conflicts(meeting, today)
+  var first_named = Map<Text, TrusteeId>()
+  for trustee in meeting.trustees {
+    namesake = first_named.get_or_insert(name_key(trustee.name), trustee.id)
+    if name_doubt(trustee, namesake) is some(doubt) { doubts.push(doubt) }
+    if term_doubt(meeting.date, trustee) is some(doubt) { doubts.push(doubt) }
+    doubts.append(attendance_doubts(meeting, trustee))
+  }
+
+  doubts
 }
 
 fn blank_entries(meeting: Meeting) -> List<Doubt> {
@@ -61,19 +68,13 @@ fn conflicts(meeting: Meeting, today: Date) -> List<Doubt> {
   doubts
 }
 
-fn trustee_doubts(meeting: Meeting, trustee: Trustee) -> List<Doubt> {
-  [name_doubt(meeting, trustee), term_doubt(meeting.date, trustee)].filter_map(it => it)
-    + attendance_doubts(meeting, trustee)
-}
-
-// Someone who's listed twice would be counted twice.
-fn name_doubt(meeting: Meeting, trustee: Trustee) -> Doubt? {
+// Someone who's listed twice would be counted twice. `namesake` is the first to have this name.
+fn name_doubt(trustee: Trustee, namesake: TrusteeId) -> Doubt? {
   field = Field.trustee(trustee.id, :name)
   if is_empty_entry(trustee.name) { return Doubt("A trustee has no name.", field) }
 
-  first = try meeting.trustees.first_where(it => name_key(it.name) == name_key(trustee.name))
-  if first.id == trustee.id { return none }
-  Doubt("{trustee.shown_name()} is listed twice.", field, other: :trustee(first.id, :name))
+  if namesake == trustee.id { return none }
+  Doubt("{trustee.shown_name()} is listed twice.", field, other: :trustee(namesake, :name))
 }
 
 fn name_key(name: Str) -> Text { unicode.name_key(name.words().list().join(" ")) }
