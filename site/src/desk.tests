@@ -1,4 +1,4 @@
-import test_tabs { css, open_tab }
+import test_tabs { css, open_tab, role, wait }
 
 with test_tabs
 
@@ -48,4 +48,23 @@ test "Undo never overwrites another tab's work" {
   second.click("Meeting & rules")
   second.type("Secretary", "Ann Other")
   expect first.is_disabled("Undo")
+}
+
+test "a change that the browser can't save is reported" {
+  tab = open_tab("/")
+  tab.click("Trustees")
+  expect tab.texts(role(:alert)).join("").is_empty()
+  tab.set_storage_full(true)
+  tab.type("David Pryce: name", "David Price")
+  expect tab.texts(role(:alert)).join("").contains("save")
+}
+
+test "a meeting that's dated tomorrow has its extracts once the day comes" {
+  tab = open_tab("/")
+  tab.click("Meeting & rules")
+  tab.type("Date", "{time.date(Clock.now() + 24h)}")
+  tab.click("Overview")
+  expect tab.texts(css(".score")) == ["0 of 5 motions carried"]
+  wait(25h)
+  expect tab.texts(css(".score")) == ["2 of 5 motions carried"]
 }

@@ -99,33 +99,41 @@ view QuorumRule(rules: Constitution) {
       <input
         id={minimum.id()}
         inputmode="numeric"
+        aria-label={minimum.label(desk.meeting)}
         aria-describedby="notes-{minimum.id()}"
         class.doubted={is_doubted(minimum)}
         value={rules.minimum}
-        on.input={desk.type_in(minimum, () => desk.change(it => it.constitution.minimum = value))}
+        on.change={desk.change(it => it.constitution.minimum = value)}
       />
     </Labelled>
-    <label class="half">
-      "Or this share, if that’s more"
-      <select value={rules.share} on.change={desk.change(it => it.constitution.share = value)}>
+    <div class="entry half">
+      <label for="share">"Or this share, if that’s more"</label>
+      <select
+        id="share"
+        value={rules.share}
+        on.change={desk.change(it => it.constitution.share = value)}
+      >
         <option value="">"No share: just the fixed number"</option>
         for share in Share.all {
           <option value={share.name}>"{share.words} of those in office"</option>
         }
       </select>
-    </label>
+      <small class="muted">"Fractions of a trustee are rounded up."</small>
+    </div>
   </div>
   <QuorumSum meeting={desk.meeting}/>
 }
 
 view QuorumSum(meeting: Meeting) {
   in_office = meeting.trustees.count(it => office_on(meeting.date, it) == :in_office)
-  quorum = meeting.constitution.quorum(in_office) else return
 
   <p class="worked" role="status">
-    "With {in_office.with_noun("trustee", "trustees")} in office on the day, "
-    <b>"the quorum is {quorum}"</b>
-    ". Fractions of a trustee are rounded up."
+    if meeting.constitution.quorum(in_office) is some(quorum) {
+      "With {in_office.with_noun("trustee", "trustees")} in office on the day, "
+      <b>"the quorum is {quorum}"</b> "."
+    } else {
+      "The quorum will be worked out here. If the rules give only a share, enter 1 as the fewest."
+    }
   </p>
 }
 

@@ -152,6 +152,7 @@ view Wording(motion: Motion) {
   <Labelled field={field} class="whole">
     <textarea
       id={field.id()}
+      aria-label={field.label(desk.meeting)}
       aria-describedby="notes-{field.id()}"
       class.doubted={is_doubted(field)}
       placeholder="That the…"

@@ -88,10 +88,11 @@ view Total(field: Field, hands: Hands, on.change: Hands) {
     <input
       id={field.id()}
       inputmode="numeric"
+      aria-label={field.label(desk.meeting)}
       aria-describedby="notes-{field.id()}"
       class.doubted={is_doubted(field)}
       value={hands}
-      on.input={desk.type_in(field, () => on.change(value))}
+      on.change={on.change(value)}
     />
   </Labelled>
 }
