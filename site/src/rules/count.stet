@@ -28,6 +28,7 @@ pub fn count_motion(meeting: Meeting, motion: Motion) -> Count {
   claim result.seats == meeting.trustees.map(it => seat_of(meeting, motion, it))
   claim result.in_office == meeting.trustees.count(it => held_office(meeting, it))
   claim result.eligible == promises.eligible_present(meeting, motion)
+  claim result.quorum == meeting.constitution.quorum(result.in_office)
   claim result.is_quorate() == promises.has_quorum(meeting, motion)
   claim result.tally.in_favour == votes_of(meeting, motion, :in_favour)
   claim result.tally.against == votes_of(meeting, motion, :against)

@@ -3,7 +3,7 @@
 import time { Date }
 import ./count { Tally }
 import ./meeting { Meeting, Motion }
-import ./promises { eligible_present, has_majority, has_quorum, is_eligible, votes_of }
+import ./promises { eligible_present, has_majority, has_quorum, held_office, is_eligible, votes_of }
 import ./seats { Seat }
 import ./verdict { judge }
 
@@ -24,6 +24,10 @@ pub type Extract {
   claim every seat in @left_out { not is_eligible(@meeting, @motion, seat.trustee) }
   claim @counted.size == eligible_present(@meeting, @motion)
   claim @counted.size + @left_out.size == @meeting.trustees.size
+  // The quorum that's stated is the fewest that the church's rule allows.
+  claim @in_office == @meeting.trustees.count(it => held_office(@meeting, it))
+  claim @meeting.constitution.is_quorum(@quorum, @in_office)
+  claim not @meeting.constitution.is_quorum(@quorum - 1, @in_office)
   // The votes are the ones that were entered, and add up exactly to those counted.
   claim @tally.in_favour == votes_of(@meeting, @motion, :in_favour)
   claim @tally.against == votes_of(@meeting, @motion, :against)

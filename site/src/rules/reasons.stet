@@ -25,7 +25,8 @@ pub fn reason(seat: Seat, motion: Motion) -> Text {
 pub fn exclusion(seat: Seat, motion: Motion) -> Text {
   sentence = "{seat.trustee.shown_name()} {reason(seat, motion)}."
   nature = motion.interests.get(seat.trustee.id) else return sentence
-  "{sentence} The interest declared was: “{unicode.trim(nature)}”."
+  words = unicode.trim(nature)
+  "{sentence} The interest declared was: “{words.strip_suffix(".") else words}”."
 }
 
 fn office_reason(seat: Seat) -> Text {
