@@ -107,3 +107,27 @@ test "blank entries in a motion are queried" {
   expect sale_doubts(it => (it.title, it.wording, it.voted_at) = ("", "", none)).map(it => it.field)
     == [Field.motion(sale, :title), :motion(sale, :wording), :motion(sale, :voted_at)]
 }
+
+test "an interested trustee who came or went in the minute of the vote may not have withdrawn" {
+  var meeting = hall_meeting()
+  meeting.motions[1].voted_at = pm(7, 30)
+  expect judge(meeting, 1, today).doubts.map(it => it.field) == [Field.spell(helen, 0, :went_out)]
+  meeting.motions[1].voted_at = pm(7, 56)
+  expect judge(meeting, 1, today).doubts.map(it => it.field) == [Field.spell(helen, 0, :came_back)]
+
+  meeting.constitution.requires_withdrawal = false
+  expect outcomes(meeting)[1] == :carried
+}
+
+test "a vote has to fall within the meeting" {
+  var meeting = hall_meeting()
+  meeting.motions[0].voted_at = 7 * 60 + 15
+  expect judge(meeting, 0, today).doubts.map(it => it.text)
+    == ["The vote is at 7:15 am, before the meeting opens."]
+}
+
+test "votes by name raise no doubts once the totals are used in their place" {
+  var meeting = hall_meeting()
+  meeting.motions[0].votes[arthur] = :against
+  expect outcomes(meeting)[0] == :carried
+}

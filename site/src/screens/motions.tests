@@ -111,3 +111,9 @@ test "moving a motion down the agenda renumbers it, and keeps it open" {
     == ["Sell the church hall", "Lease the car park", "Accept the surveyor’s report"]
   expect tab.is_visible("Motion 3") and tab.value("Title") == "Accept the surveyor’s report"
 }
+
+test "the table shows nobody's vote when only totals were taken" {
+  tab = open_motion(2)
+  tab.click("Totals only")
+  expect tab.count(css(".chair.counts")) == 6 and tab.count(css(".chair.in_favour")) == 0
+}

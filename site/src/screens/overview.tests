@@ -1,4 +1,6 @@
 import test_tabs { css, open_tab }
+import ../rules/example { hall_meeting }
+import ../saved { open_on }
 
 with test_tabs
 
@@ -34,4 +36,13 @@ test "each motion has its outcome, and opens from its title" {
 
   tab.click("Lease the car park")
   expect tab.value("Title") == "Lease the car park"
+}
+
+test "the chart follows the order of the votes, and not of the agenda" {
+  var meeting = hall_meeting()
+  meeting.motions.reverse()
+  tab = open_on(meeting)
+  expect tab.texts(css(".head .medal"))
+    == ["Motion 5", "Motion 4", "Motion 3", "Motion 2", "Motion 1"]
+  expect tab.texts(css(".total")) == ["6", "6", "7", "6", "4"]
 }
