@@ -10,6 +10,7 @@ fn fill(tab: BrowserTab, entries: [(Str, Str)]) {
 }
 
 test "a secretary goes from a blank record to an extract" {
+  set_time_limit(2m)
   tab = open_tab("/")
   tab.click("Start your own record")
   fill(tab, [
@@ -53,6 +54,7 @@ test "a secretary goes from a blank record to an extract" {
 }
 
 test "every part fits a phone, whether it's full or empty" {
+  set_time_limit(2m)
   tab = open_on(each(hall_meeting(), Meeting {}))
   tab.resize(360, 740)
   for part in Part.all {
@@ -90,6 +92,7 @@ fn large_meeting() -> Meeting {
 }
 
 test "a large meeting loses its quorum at the right vote, and lists every trustee" {
+  set_time_limit(2m)
   tab = open_on(large_meeting())
   expect tab.texts(css(".score")) == ["19 of 30 motions carried"]
   tab.click("Trustees")

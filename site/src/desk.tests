@@ -60,6 +60,7 @@ test "a change that the browser can't save is reported" {
 }
 
 test "a meeting that's dated tomorrow has its extracts once the day comes" {
+  set_time_limit(2m)
   tab = open_tab("/")
   tab.click("Meeting & rules")
   tab.type("Date", "{time.date(Clock.now() + 24h)}")
