@@ -30,6 +30,8 @@ h2 { font-size: 1.35rem }
   border: 1.5px solid var(--tone); background: var(--tone-soft); color: var(--tone); font: 700 .85rem/1 var(--font-sans);
 }
 
+[role=tab] { position: relative }
+
 .entries { display: grid; grid-template-columns: repeat(4, minmax(0, 1fr)); gap: .9rem 1rem; align-items: start }
 .entries .half { grid-column: span 2 }
 .entries .whole { grid-column: 1 / -1 }

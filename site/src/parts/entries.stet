@@ -1,9 +1,11 @@
 // The form's controls. Each takes its id and its label from its Field, which is how a doubt finds
 // it.
+import browser
 import time { Date, TimeOfDay }
 import ../desk
 import ../rules/field { Doubt, Field }
 import ../rules/meeting { TrusteeId }
+import ../rules/reading { Reading, reading_of }
 import ../rules/when { Minute, clock_of, minute_of }
 
 fn doubts_at(field: Field) -> List<Doubt> { desk.doubts.filter(doubt => doubt.field == field) }
@@ -39,7 +41,9 @@ pub view TextEntry(field: Field, text: Str, on.change: Text, ...input) {
   />
 }
 
-pub view DateEntry(field: Field, date: Date?, on.change: Date?) {
+pub view DateEntry(field: Field, date: Date?, on.change: Reading<Date>) {
+  fn enter(reading: Reading<Date>) { desk.type_in(field, () => on.change(reading)) }
+
   <input
     type="date"
     max="9999-12-31"
@@ -49,12 +53,16 @@ pub view DateEntry(field: Field, date: Date?, on.change: Date?) {
     class.doubted={is_doubted(field)}
     class.blank={date is none}
     value={date}
-    on.change={desk.type_in(field, () => on.change(value))}
+    on.change={enter(reading_of(value))}
+    on.blur={if is_turned_down(field) { enter(:unread) }}
+    on.keyup.enter={if is_turned_down(field) { enter(:unread) }}
   />
 }
 
-pub view TimeEntry(field: Field, minute: Minute?, on.change: Minute?) {
+pub view TimeEntry(field: Field, minute: Minute?, on.change: Reading<Minute>) {
   live clock: TimeOfDay? = minute.map(it => clock_of(it))
+
+  fn enter(reading: Reading<Minute>) { desk.type_in(field, () => on.change(reading)) }
 
   <input
     type="time"
@@ -64,8 +72,37 @@ pub view TimeEntry(field: Field, minute: Minute?, on.change: Minute?) {
     class.doubted={is_doubted(field)}
     class.blank={minute is none}
     value={@clock}
-    on.change={desk.type_in(field, () => on.change(value.map(it => minute_of(it))))}
+    on.change={enter(reading_of(value.map(it => minute_of(it))))}
+    on.blur={if is_turned_down(field) { enter(:unread) }}
+    on.keyup.enter={if is_turned_down(field) { enter(:unread) }}
   />
+}
+
+// A box's `on.change` never hears of text that doesn't read, so the box has to be asked.
+fn is_turned_down(field: Field) -> Bool {
+  not Window.find("#{field.id()}:invalid", "id").is_empty()
+}
+
+// An unread entry looks blank once its text has gone, so it takes a button to say that it is.
+pub view LeaveBlank(field: Field, is_unread: Bool, on.click) {
+  // The box's value is none before and after, so nothing else would clear what's half typed in it.
+  task clear_box {
+    restart on is_unread
+
+    if is_unread or not is_turned_down(field) { return }
+    box = document.get_element_by_id("{field.id()}")?.as<HTMLInputElement>() else return
+    box.value = ""
+  }
+
+  if is_unread {
+    <button
+      class="ghost small"
+      aria-label="Leave it blank ({field.label(desk.meeting)})"
+      on.click={on.click()}
+    >
+      "Leave it blank"
+    </button>
+  }
 }
 
 pub view TrusteePicker(field: Field, chosen: TrusteeId?, nobody: Str, on.change: TrusteeId?) {

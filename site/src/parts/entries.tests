@@ -1,16 +1,52 @@
 // These press the keys one at a time, since a date or a time passes through many half-typed states.
-import test_tabs { BrowserTab, css, open_tab }
+import test_tabs { BrowserTab, css, open_tab, role }
+import ../rules/constitution { Constitution }
+import ../rules/example { hall_meeting, pm }
+import ../rules/meeting { Meeting, Motion, Totals }
+import ../saved { open_on }
 
 with test_tabs
 
 fn press_keys(part: Str, field: Str, keys: Str) -> BrowserTab {
   tab = open_tab("/")
-  tab.click(part)
-  tab.focus(field)
-  for key in keys.words() { tab.press(key) }
+  press_in(tab, part, field, keys)
   tab.click(css("h1"))
   tab
 }
+
+fn press_in(tab: BrowserTab, part: Str, field: Str, keys: Str) {
+  tab.click(role(:tab, part))
+  tab.focus(role(:field, field))
+  for key in keys.words() { tab.press(key) }
+}
+
+// Three trustees and a quorum of three, so that the one motion stands only if David counts.
+fn open_bare_quorum() -> BrowserTab {
+  hall = hall_meeting()
+  tab = open_on(Meeting {
+    ..hall,
+    constitution: Constitution { source: "the deed", minimum: 3 },
+    trustees: hall.trustees[..3].list(),
+    motions: [
+      Motion {
+        ..hall.motions[0],
+        seconder: none,
+        voted_at: pm(8, 0),
+        totals: Totals { in_favour: 3 },
+      },
+    ],
+  })
+
+  expect extracts(tab) == 1
+  tab
+}
+
+fn extracts(tab: BrowserTab) -> Int {
+  tab.click(role(:tab, "Extracts"))
+  tab.count(css(".paper"))
+}
+
+fn first_doubt(tab: BrowserTab) -> Text { tab.texts(css(".doubts li p")).first() else "No doubts" }
 
 test "a time that's typed key by key is one step to undo" {
   tab = press_keys("Attendance", "Ruth Calloway: left at", "0 8 0 5")
@@ -23,6 +59,8 @@ test "a departure that's left half typed is pointed out" {
   tab = press_keys("Attendance", "David Pryce: left at", "0 8")
   expect tab.count(css("input:invalid")) == 1
   expect tab.screen().contains("David Pryce: left at: ")
+  expect tab.texts(css(".total")) == ["5", "5", "6", "5", "3"]
+  expect extracts(tab) == 0
 }
 
 test "a date that's rubbed out a piece at a time is cleared in the record" {
@@ -32,4 +70,78 @@ test "a date that's rubbed out a piece at a time is cleared in the record" {
     "backspace right backspace right backspace",
   )
   expect tab.count(css(".roll .badge.success")) == 9
+}
+
+test "an entry that's turned down isn't taken for a blank, even after a reload" {
+  set_time_limit(2m)
+  (part, field, keys, entry) = each(
+    ("Attendance", "left at", "0 7 3 0", "time of leaving"),
+    ("Attendance", "arrived at", "0 8 3 0", "time of arrival"),
+    ("Trustees", "last day in office", "0 9 3 1 2 0 2 6", "last day in office"),
+    ("Trustees", "last day in office", "0 9 3 0 2 6", "last day in office"),
+  )
+
+  tab = open_bare_quorum()
+  press_in(tab, part, "David Pryce: {field}", keys)
+  expect extracts(tab) == 0
+  tab.reload()
+  expect first_doubt(tab) == "David Pryce’s {entry} couldn’t be read."
+  expect tab.texts(css(".total")) == ["2"] and tab.texts(css(".outcomes .stamp")) == ["In doubt"]
+
+  // The box is empty by now, and passing through it settles nothing.
+  tab.click("Go to David Pryce: {field}")
+  expect tab.is_focused("David Pryce: {field}")
+  expect extracts(tab) == 0
+
+  tab.click(role(:tab, part))
+  tab.click("Leave it blank (David Pryce: {field})")
+  expect extracts(tab) == 1
+}
+
+test "a departure with no am or pm is a doubt at Enter, until it's finished" {
+  tab = open_bare_quorum()
+  press_in(tab, "Attendance", "David Pryce: left at", "0 8 3 0 enter")
+  expect first_doubt(tab) == "David Pryce’s time of leaving couldn’t be read."
+  tab.press("p")
+  expect first_doubt(tab) == "No doubts" and tab.value("David Pryce: left at") == "20:30"
+}
+
+test "taking back an unread entry clears what was half typed" {
+  tab = open_bare_quorum()
+  press_in(tab, "Attendance", "David Pryce: left at", "0 7 3 0")
+  tab.click(css("h1"))
+  expect tab.count(css("input:invalid")) == 1
+  tab.click(each("Undo", "Leave it blank (David Pryce: left at)"))
+  expect tab.count(css("input:invalid")) == 0 and first_doubt(tab) == "No doubts"
+}
+
+// Typing 09 30 26 over a date stores 30 September of the old year on the way.
+test "an entry that's turned down doesn't leave an earlier value to be relied on" {
+  set_time_limit(2m)
+  (part, field, keys, doubt) = each(
+    (
+      "Trustees",
+      "Helen Marsh: last day in office",
+      "0 9 3 0 2 6",
+      "Helen Marsh’s last day in office couldn’t be read.",
+    ),
+    (
+      "Trustees",
+      "Helen Marsh: first day in office",
+      "1 2 0 1 2 6",
+      "Helen Marsh’s term has no start.",
+    ),
+    (
+      "Attendance",
+      "Helen Marsh: came back at",
+      "backspace",
+      "Helen Marsh steps out, but has no time of return.",
+    ),
+    ("Meeting & rules", "Date", "1 1 3 1", "The meeting has no date."),
+    ("Motions", "Time of the vote", "backspace", "The vote has no time."),
+  )
+
+  tab = open_bare_quorum()
+  press_in(tab, part, field, keys)
+  expect extracts(tab) == 0 and first_doubt(tab) == doubt
 }

@@ -66,3 +66,15 @@ test "saved text that can't be read is reported" {
   tab.reload()
   expect tab.has_text(css(".alert"), "couldn’t be read")
 }
+
+test "a last day that couldn't be read is still a doubt at the next meeting, but a departure isn't" {
+  var meeting = hall_meeting()
+  meeting.trustees[1].enter_term_end(:unread)
+  meeting.trustees[1].enter_departure(:unread)
+  tab = open_on(meeting)
+  choose(tab, "Next meeting of these trustees")
+  tab.click("Attendance")
+  tab.click("Mark the rest present")
+  expect tab.texts(css(".doubts li p")).filter(it => it.contains("David"))
+    == ["David Pryce’s last day in office couldn’t be read."]
+}

@@ -1,7 +1,7 @@
 // The minute book, which holds every meeting that's been recorded in this browser.
 import json { Json }
 import ./example { hall_meeting }
-import ./meeting { Meeting, Trustee }
+import ./meeting { Limit, Meeting, Trustee }
 import ./seats { office_on }
 
 pub data Filed { key id: Int, meeting: Meeting, is_example: Bool = false }
@@ -47,6 +47,7 @@ pub fn meeting_after(last: Meeting) -> Meeting {
       name: it.name,
       term_start: it.term_start,
       term_end: it.term_end,
+      unread: if it.unread.has(:term_end) { Set.of([Limit.term_end]) } else { Set() },
     }),
   }
 }

@@ -5,6 +5,7 @@ import json { Json }
 import time { Date }
 import unicode
 import ./constitution { Constitution, Majority }
+import ./reading { Reading }
 import ./when { Minute, date_text }
 
 pub type TrusteeId = distinct Int
@@ -35,6 +36,9 @@ pub data Totals { in_favour: Hands = 0, against: Hands = 0, abstained: Hands = 0
 // A spell out of the room, in the middle of the meeting.
 pub data Break { went_out: Minute? = none, came_back: Minute? = none }
 
+// The entries that limit when a trustee counts, and that set no limit if they're blank.
+pub type Limit = term_end | arrived | left
+
 pub data Trustee {
   key id: TrusteeId,
   name: Text = "",
@@ -46,6 +50,8 @@ pub data Trustee {
   arrived: Minute? = none,
   left: Minute? = none,
   breaks: List<Break> = [],
+  // Where something was typed that the form turned down. These are none, but not known to be blank.
+  unread: Set<Limit> = Set(),
 }
 
 pub data Motion {
@@ -89,6 +95,31 @@ pub fn Break.surrounds(self, minute: Minute) -> Bool {
 }
 
 pub fn Break.touches(self, minute: Minute) -> Bool { @went_out == minute or @came_back == minute }
+
+pub fn Trustee.enter_term_end(edit self, reading: Reading<Date>) {
+  claim @term_end == reading.value() and @unread.has(:term_end) == (reading is :unread)
+
+  @term_end = reading.value()
+  mark(edit @unread, :term_end, reading is :unread)
+}
+
+pub fn Trustee.enter_arrival(edit self, reading: Reading<Minute>) {
+  claim @arrived == reading.value() and @unread.has(:arrived) == (reading is :unread)
+
+  @arrived = reading.value()
+  mark(edit @unread, :arrived, reading is :unread)
+}
+
+pub fn Trustee.enter_departure(edit self, reading: Reading<Minute>) {
+  claim @left == reading.value() and @unread.has(:left) == (reading is :unread)
+
+  @left = reading.value()
+  mark(edit @unread, :left, reading is :unread)
+}
+
+fn mark(edit unread: Set<Limit>, entry: Limit, is_unread: Bool) {
+  if is_unread { _ = unread.add(entry) } else { _ = unread.swap_remove(entry) }
+}
 
 pub fn Meeting.trustee(self, id: TrusteeId) -> edit Trustee? {
   @trustees.first_where(it => it.id == id)

@@ -83,6 +83,10 @@ fn term_doubt(date: Date?, trustee: Trustee) -> Doubt? {
   name = trustee.shown_name()
   start_field = Field.trustee(trustee.id, :term_start)
   start = trustee.term_start else return Doubt("{name}’s term has no start.", start_field)
+  if trustee.unread.has(:term_end) {
+    return Doubt("{name}’s last day in office couldn’t be read.", :trustee(trustee.id, :term_end))
+  }
+
   if trustee.term_end is some(end) and end < start {
     return Doubt(
       "{name}’s term ends before it starts.",
@@ -116,6 +120,14 @@ fn movement_doubts(meeting: Meeting, trustee: Trustee) -> List<Doubt> {
   (arrived, left) = (Field.trustee(trustee.id, :arrived), Field.trustee(trustee.id, :left))
   var doubts = outside_meeting(meeting, "{name} arrives", trustee.arrived, arrived)
     + outside_meeting(meeting, "{name} leaves", trustee.left, left)
+  if trustee.unread.has(:arrived) {
+    doubts.push(Doubt("{name}’s time of arrival couldn’t be read.", arrived))
+  }
+
+  if trustee.unread.has(:left) {
+    doubts.push(Doubt("{name}’s time of leaving couldn’t be read.", left))
+  }
+
   if is_before(trustee.left, trustee.arrived) {
     doubts.push(Doubt("{name} leaves before arriving.", left, other: arrived))
   }

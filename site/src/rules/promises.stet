@@ -5,7 +5,7 @@ import ./meeting { Break, Meeting, Motion, Trustee, Vote }
 pub spec fn held_office(meeting: Meeting, trustee: Trustee) -> Bool {
   day = meeting.date else return false
   first_day = trustee.term_start else return false
-  first_day <= day and day <= (trustee.term_end else day)
+  first_day <= day and day <= (trustee.term_end else day) and not trustee.unread.has(:term_end)
 }
 
 // A break is only known to miss a minute if it began after it or ended before it, and is complete.
@@ -18,6 +18,8 @@ pub spec fn misses(spell: Break, minute: Int) -> Bool {
 pub spec fn was_in_the_room(trustee: Trustee, motion: Motion) -> Bool {
   vote = motion.voted_at else return false
   trustee.attendance == :present
+    and not trustee.unread.has(:arrived)
+    and not trustee.unread.has(:left)
     and (if trustee.arrived is some(arrived) { arrived < vote })
     and (if trustee.left is some(left) { vote < left })
     and (every spell in trustee.breaks { misses(spell, vote) })

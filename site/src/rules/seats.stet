@@ -77,6 +77,7 @@ pub fn office_on(date: Date?, trustee: Trustee) -> Office {
   day = date else return :unknown
   start = trustee.term_start else return :unknown
   if day < start { return :not_yet_appointed }
+  if trustee.unread.has(:term_end) { return :unknown }
   if trustee.term_end is some(end) and end < day { return :term_ended }
   :in_office
 }
@@ -85,6 +86,7 @@ fn presence_at(time: Minute?, trustee: Trustee) -> Presence {
   attendance = trustee.attendance else return :unknown
   if attendance != :present { return :stayed_away }
   minute = time else return :unknown
+  if trustee.unread.has(:arrived) or trustee.unread.has(:left) { return :unknown }
 
   if trustee.arrived is some(arrived) and minute < arrived { return :not_yet_arrived }
   if trustee.left is some(left) and left < minute { return :gone_home }

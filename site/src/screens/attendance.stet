@@ -2,7 +2,7 @@
 import icons { Icon }
 import ../desk
 import ../navigation
-import ../parts/entries { Notes, TimeEntry, is_doubted }
+import ../parts/entries { LeaveBlank, Notes, TimeEntry, is_doubted }
 import ../parts/timeline_chart { TimelineChart }
 import ../parts/trustee_table { TrusteeTable, column }
 import ../rules/edits
@@ -56,18 +56,28 @@ view Cell(trustee: Trustee, name: Text) {
       <TimeEntry
         field={field}
         minute={trustee.arrived}
-        on.change={desk.change_trustee(id, it => it.arrived = value)}
+        on.change={desk.change_trustee(id, it => it.enter_arrival(value))}
       />
       <Notes field={field}/>
+      <LeaveBlank
+        field={field}
+        is_unread={trustee.unread.has(:arrived)}
+        on.click={desk.change_trustee(id, it => it.enter_arrival(:blank))}
+      />
     }
     "out" => {
       field = Field.trustee(id, :left)
       <TimeEntry
         field={field}
         minute={trustee.left}
-        on.change={desk.change_trustee(id, it => it.left = value)}
+        on.change={desk.change_trustee(id, it => it.enter_departure(value))}
       />
       <Notes field={field}/>
+      <LeaveBlank
+        field={field}
+        is_unread={trustee.unread.has(:left)}
+        on.click={desk.change_trustee(id, it => it.enter_departure(:blank))}
+      />
     }
     else => <Breaks trustee={trustee}/>
   }
@@ -119,13 +129,13 @@ view BreakTimes(trustee: Trustee, index: Size, spell: Break) {
     <TimeEntry
       field={out}
       minute={spell.went_out}
-      on.change={desk.change_trustee(id, it => it.breaks[index].went_out = value)}
+      on.change={desk.change_trustee(id, it => it.breaks[index].went_out = value.value())}
     />
     <span class="muted">"to"</span>
     <TimeEntry
       field={back}
       minute={spell.came_back}
-      on.change={desk.change_trustee(id, it => it.breaks[index].came_back = value)}
+      on.change={desk.change_trustee(id, it => it.breaks[index].came_back = value.value())}
     />
     <button
       class="ghost icon small"

@@ -40,21 +40,21 @@ view Particulars(meeting: Meeting) {
         <DateEntry
           field={:meeting(:date)}
           date={meeting.date}
-          on.change={desk.change(it => it.date = value)}
+          on.change={desk.change(it => it.date = value.value())}
         />
       </Labelled>
       <Labelled field={:meeting(:opened)}>
         <TimeEntry
           field={:meeting(:opened)}
           minute={meeting.opened}
-          on.change={desk.change(it => it.opened = value)}
+          on.change={desk.change(it => it.opened = value.value())}
         />
       </Labelled>
       <Labelled field={:meeting(:closed)}>
         <TimeEntry
           field={:meeting(:closed)}
           minute={meeting.closed}
-          on.change={desk.change(it => it.closed = value)}
+          on.change={desk.change(it => it.closed = value.value())}
         />
       </Labelled>
       <Labelled field={:meeting(:secretary)} class="half">

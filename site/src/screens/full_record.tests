@@ -50,3 +50,16 @@ test "a record with no doubts is no longer a draft, and states the rules that we
     "Majority. It needed 4 in favour, being at least two thirds of the eligible trustees present (6), and had 4."
   )
 }
+
+test "the register doesn't pass off an unread entry as a blank" {
+  var meeting = hall_meeting()
+  meeting.trustees[1].enter_term_end(:unread)
+  meeting.trustees[1].enter_arrival(:unread)
+  meeting.trustees[1].enter_departure(:unread)
+  tab = open_on(meeting)
+  tab.click("Full record")
+  expect tab.texts(css(".roll td:nth-child(2)"))[1]
+    == "From 1 September 2019 to a date that couldn’t be read"
+  expect tab.texts(css(".roll td:nth-child(3)"))[1]
+    == "Present; arrived at a time that couldn’t be read; left at a time that couldn’t be read"
+}

@@ -113,7 +113,7 @@ view MotionForm(number: Int, motion: Motion) {
         <TimeEntry
           field={at(:voted_at)}
           minute={motion.voted_at}
-          on.change={desk.change_motion(id, it => it.voted_at = value)}
+          on.change={desk.change_motion(id, it => it.voted_at = value.value())}
         />
       </Labelled>
       <label>

@@ -5,7 +5,7 @@ import extra/data_table
 import widgets/toasts
 import ../desk
 import ../navigation
-import ../parts/entries { DateEntry, Labelled, Notes, TextEntry }
+import ../parts/entries { DateEntry, Labelled, LeaveBlank, Notes, TextEntry }
 import ../parts/trustee_table { TrusteeTable, column }
 import ../rules/edits
 import ../rules/field { Field }
@@ -51,7 +51,7 @@ view Cell(trustee: Trustee, name: Text) {
       <DateEntry
         field={field}
         date={trustee.term_start}
-        on.change={desk.change_trustee(id, it => it.term_start = value)}
+        on.change={desk.change_trustee(id, it => it.term_start = value.value())}
       />
       <Notes field={field}/>
     }
@@ -60,9 +60,14 @@ view Cell(trustee: Trustee, name: Text) {
       <DateEntry
         field={field}
         date={trustee.term_end}
-        on.change={desk.change_trustee(id, it => it.term_end = value)}
+        on.change={desk.change_trustee(id, it => it.enter_term_end(value))}
       />
       <Notes field={field}/>
+      <LeaveBlank
+        field={field}
+        is_unread={trustee.unread.has(:term_end)}
+        on.click={desk.change_trustee(id, it => it.enter_term_end(:blank))}
+      />
     }
     "office" => {
       office = office_on(desk.meeting.date, trustee)
