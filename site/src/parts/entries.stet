@@ -78,6 +78,20 @@ pub view TimeEntry(field: Field, minute: Minute?, on.change: Reading<Minute>) {
   />
 }
 
+pub view NumberEntry(field: Field, number: Int?, on.change: Reading<Int>) {
+  <input
+    id={field.id()}
+    inputmode="numeric"
+    aria-label={field.label(desk.meeting)}
+    aria-describedby="notes-{field.id()}"
+    class.doubted={is_doubted(field)}
+    value={number}
+    on.change={on.change(reading_of(value))}
+    on.blur={if is_turned_down(field) { on.change(:unread) }}
+    on.keyup.enter={if is_turned_down(field) { on.change(:unread) }}
+  />
+}
+
 // A box's `on.change` never hears of text that doesn't read, so the box has to be asked.
 fn is_turned_down(field: Field) -> Bool {
   not Window.find("#{field.id()}:invalid", "id").is_empty()

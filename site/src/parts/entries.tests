@@ -145,3 +145,37 @@ test "an entry that's turned down doesn't leave an earlier value to be relied on
   press_in(tab, part, field, keys)
   expect extracts(tab) == 0 and first_doubt(tab) == doubt
 }
+
+test "a total that's turned down holds up its motion, though the others add up" {
+  tab = open_bare_quorum()
+  tab.click("Motions")
+  tab.type("Votes against", each("two", "1.5", "-1", "10000"))
+  expect extracts(tab) == 0
+  tab.reload()
+  expect first_doubt(tab) == "The number of votes against couldn’t be read."
+
+  tab.click("Go to Votes against")
+  expect tab.is_focused("Votes against") and tab.value("Votes against") == ""
+  tab.type("Votes against", "0")
+  expect extracts(tab) == 1
+}
+
+test "a total that's rubbed out is 0, and not what it was before" {
+  tab = open_bare_quorum()
+  tab.click("Motions")
+  tab.type("Votes for", "")
+  expect extracts(tab) == 0
+  expect first_doubt(tab) == "The votes add up to 0, but 3 eligible trustees were present."
+}
+
+test "a quorum that's turned down doesn't leave the old one in force" {
+  tab = open_bare_quorum()
+  tab.click("Meeting & rules")
+  tab.type("Fewest who may decide", "four")
+  if each(true, false) {
+    tab.press("enter")
+    expect first_doubt(tab) == "The quorum needs a number, of at least 1."
+  }
+
+  expect extracts(tab) == 0
+}

@@ -1,5 +1,5 @@
 // Every entry on the form has a name here, so that a doubt can't be raised without saying where.
-import ./meeting { Meeting, MotionId, TrusteeId }
+import ./meeting { Meeting, MotionId, TrusteeId, Vote }
 
 pub table MeetingEntry | label: Str {
   church               | "Church"
@@ -37,6 +37,12 @@ pub table MotionEntry | label: Str {
   in_favour           | "Votes for"
   against             | "Votes against"
   abstained           | "Abstentions"
+}
+
+pub table total_entry(vote: Vote) -> MotionEntry {
+  :in_favour => :in_favour
+  :against   => :against
+  :abstained => :abstained
 }
 
 pub type SeatEntry = interest | vote

@@ -31,7 +31,13 @@ pub table Method | label: Str {
 
 pub type Hands = Int where 0 <= it <= 9999, "Enter a whole number from 0 to 9999."
 
-pub data Totals { in_favour: Hands = 0, against: Hands = 0, abstained: Hands = 0 }
+pub data Totals {
+  in_favour: Hands = 0,
+  against: Hands = 0,
+  abstained: Hands = 0,
+  // Where something was typed that the form turned down. These are 0, but not known to be.
+  unread: Set<Vote> = Set(),
+}
 
 // A spell out of the room, in the middle of the meeting.
 pub data Break { went_out: Minute? = none, came_back: Minute? = none }
@@ -117,7 +123,43 @@ pub fn Trustee.enter_departure(edit self, reading: Reading<Minute>) {
   mark(edit @unread, :left, reading is :unread)
 }
 
-fn mark(edit unread: Set<Limit>, entry: Limit, is_unread: Bool) {
+pub fn Totals.of(self, vote: Vote) -> Hands {
+  match vote {
+    :in_favour => @in_favour
+    :against => @against
+    :abstained => @abstained
+  }
+}
+
+pub fn Totals.enter(edit self, vote: Vote, reading: Reading<Int>) {
+  claim match reading {
+    :blank => @of(vote) == 0 and not @unread.has(vote)
+    :given(number) if 0 <= number <= 9999 => @of(vote) == number and not @unread.has(vote)
+    else => @unread.has(vote)
+  }
+
+  claim every other: Vote {
+    other == vote or (@of(other) == old @of(other) and @unread.has(other) == old @unread.has(other))
+  }
+
+  hands: Hands? = match reading {
+    :blank => 0
+    :unread => none
+    :given(number) => Hands.of(number)
+  }
+
+  match vote {
+    :in_favour => @in_favour = hands else 0
+    :against => @against = hands else 0
+    :abstained => @abstained = hands else 0
+  }
+
+  mark(edit @unread, vote, hands is none)
+}
+
+fn mark<T: Key + Copy>(edit unread: Set<T>, entry: T, is_unread: Bool) {
+  from entry
+
   if is_unread { _ = unread.add(entry) } else { _ = unread.swap_remove(entry) }
 }
 

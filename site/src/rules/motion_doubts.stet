@@ -1,7 +1,7 @@
 // Doubts about one motion. They hold up that motion, and no other.
 import ./count { Count }
-import ./field { Doubt, Field, MotionEntry }
-import ./meeting { Meeting, Motion, TrusteeId, is_empty_entry }
+import ./field { Doubt, Field, MotionEntry, total_entry }
+import ./meeting { Meeting, Motion, Vote, is_empty_entry }
 import ./meeting_doubts { outside_meeting }
 import ./reasons { cause, doorway_move, reason }
 import ./seats { Seat }
@@ -15,6 +15,7 @@ pub fn motion_doubts(meeting: Meeting, motion: Motion, count: Count) -> List<Dou
   )
   doubts.append(mover_doubts(motion, count.seats))
   doubts.append(count.seats.flat_map(seat => seat_doubts(meeting, motion, seat)))
+  doubts.append(unread_totals(motion))
   if sum_doubt(motion, count) is some(doubt) { doubts.push(doubt) }
   doubts
 }
@@ -88,6 +89,14 @@ fn seat_doubts(meeting: Meeting, motion: Motion, seat: Seat) -> List<Doubt> {
   }
 
   doubts
+}
+
+fn unread_totals(motion: Motion) -> List<Doubt> {
+  if motion.method != :by_totals { return [] }
+  Vote.all.filter(vote => motion.totals.unread.has(vote)).map(vote => {
+    entry = total_entry(vote)
+    Doubt("The number of {entry.label.lower_ascii()} couldn’t be read.", :motion(motion.id, entry))
+  })
 }
 
 // Without a quorum there may have been no vote at all, so too few votes are then no surprise.

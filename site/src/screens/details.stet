@@ -1,6 +1,6 @@
 // The meeting's particulars, and the church's own rules.
 import ../desk
-import ../parts/entries { DateEntry, Labelled, TextEntry, TimeEntry, TrusteePicker, is_doubted }
+import ../parts/entries { DateEntry, Labelled, NumberEntry, TextEntry, TimeEntry, TrusteePicker }
 import ../rules/constitution { Constitution, Share }
 import ../rules/field { Field }
 import ../rules/meeting { Meeting }
@@ -96,14 +96,10 @@ view QuorumRule(rules: Constitution) {
       />
     </Labelled>
     <Labelled field={minimum} class="half">
-      <input
-        id={minimum.id()}
-        inputmode="numeric"
-        aria-label={minimum.label(desk.meeting)}
-        aria-describedby="notes-{minimum.id()}"
-        class.doubted={is_doubted(minimum)}
-        value={rules.minimum}
-        on.change={desk.change(it => it.constitution.minimum = value)}
+      <NumberEntry
+        field={minimum}
+        number={rules.minimum}
+        on.change={desk.change(it => it.constitution.minimum = value.value())}
       />
     </Labelled>
     <div class="entry half">

@@ -2,11 +2,11 @@
 import extra/data_table { Column }
 import ../desk
 import ../navigation
-import ../parts/entries { Labelled, Notes, TextEntry, is_doubted }
+import ../parts/entries { Labelled, Notes, NumberEntry, TextEntry, is_doubted }
 import ../parts/trustee_table { TrusteeTable, column }
 import ../rules/edits
-import ../rules/field { Field }
-import ../rules/meeting { Hands, Method, Motion, Vote }
+import ../rules/field { Field, total_entry }
+import ../rules/meeting { Method, Motion, Vote }
 import ../rules/reasons { reason }
 import ../rules/seats { Seat }
 import ../rules/verdict { Verdict }
@@ -59,40 +59,25 @@ view Tools(verdict: Verdict) {
 }
 
 view TotalsForm(motion: Motion) {
-  (id, totals) = (motion.id, motion.totals)
-
   <p class="muted">
     "For a show of hands or a ballot. Count only the trustees who are marked below as counting."
   </p>
   <div class="entries">
-    <Total
-      field={:motion(id, :in_favour)}
-      hands={totals.in_favour}
-      on.change={desk.change_motion(id, it => it.totals.in_favour = value)}
-    />
-    <Total
-      field={:motion(id, :against)}
-      hands={totals.against}
-      on.change={desk.change_motion(id, it => it.totals.against = value)}
-    />
-    <Total
-      field={:motion(id, :abstained)}
-      hands={totals.abstained}
-      on.change={desk.change_motion(id, it => it.totals.abstained = value)}
-    />
+    for vote in Vote.all { <Total motion={motion} vote={vote}/> }
   </div>
 }
 
-view Total(field: Field, hands: Hands, on.change: Hands) {
+view Total(motion: Motion, vote: Vote) {
+  field = Field.motion(motion.id, total_entry(vote))
+
+  // An unread total shows nothing, so that typing 0 is a change and settles it.
+  shown: Int? = if motion.totals.unread.has(vote) { none } else { motion.totals.of(vote) }
+
   <Labelled field={field}>
-    <input
-      id={field.id()}
-      inputmode="numeric"
-      aria-label={field.label(desk.meeting)}
-      aria-describedby="notes-{field.id()}"
-      class.doubted={is_doubted(field)}
-      value={hands}
-      on.change={on.change(value)}
+    <NumberEntry
+      field={field}
+      number={shown}
+      on.change={desk.change_motion(motion.id, it => it.totals.enter(vote, value))}
     />
   </Labelled>
 }
