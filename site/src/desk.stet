@@ -6,8 +6,9 @@ import extra/undo { History }
 import ./navigation { Part }
 import ./rules/field { Field }
 import ./rules/book { first_book }
+import ./rules/edits
 import ./rules/extract { issue_all }
-import ./rules/meeting { Meeting, Motion, MotionId, Trustee, TrusteeId }
+import ./rules/meeting { Meeting, Motion, MotionId, Numbered, Trustee, TrusteeId }
 import ./rules/meeting_doubts { meeting_doubts }
 import ./rules/verdict { judge_all }
 
@@ -38,7 +39,7 @@ pub live doubts = @general_doubts + @verdicts.flat_map(verdict => verdict.doubts
 pub live can_undo = @history.can_undo()
 pub live can_redo = @history.can_redo()
 
-pub fn change(make_change: pure fn(edit Meeting)) {
+pub fn change(make_change: pure fn(edit Numbered)) {
   before = here()
   save(make_change)
   if @meeting == before.meeting { return }
@@ -79,27 +80,22 @@ fn forget_history() {
   @last_typed = none
 }
 
-fn save(make_change: pure fn(edit Meeting)) {
+fn save(make_change: pure fn(edit Numbered)) {
   id = @open.id
-  @store.change(book => if edit book.filed.first_where(it => it.id == id) is some(filed) {
-    make_change(edit filed.meeting)
-  })
+  @store.change(book => book.change(id, make_change))
 }
 
-// This does nothing if another tab has just removed the trustee.
 pub fn change_trustee(id: TrusteeId, make_change: pure fn(edit Trustee)) {
-  change(meeting => if edit meeting.trustee(id) is some(trustee) { make_change(edit trustee) })
+  change(meeting => edits.change_trustee(edit meeting, id, make_change))
 }
 
 pub fn change_motion(id: MotionId, make_change: pure fn(edit Motion)) {
-  change(meeting => if edit meeting.motions.first_where(it => it.id == id) is some(motion) {
-    make_change(edit motion)
-  })
+  change(meeting => edits.change_motion(edit meeting, id, make_change))
 }
 
 pub fn turn_to(id: Int) { @bookmark.set(id) }
 
-pub fn file_meeting(meeting: Meeting, is_example: Bool = false) {
+pub fn file_meeting(meeting: Numbered, is_example: Bool = false) {
   turn_to(@store.change(book => book.add(meeting, is_example: is_example)))
 }
 

@@ -7,7 +7,7 @@ import ../navigation
 import ../rules/book { Filed, meeting_after }
 import ../rules/example { hall_meeting }
 import ../rules/field { Field }
-import ../rules/meeting { Meeting }
+import ../rules/meeting { Meeting, Numbered }
 import ../rules/when { date_text }
 
 pub view MeetingMenu() {
@@ -57,7 +57,7 @@ fn describe(filed: Filed) -> Text {
   "{name}, {filed.meeting.date.map(it => date_text(it)) else "no date yet"}"
 }
 
-fn start(meeting: Meeting, first_field: Field) {
+fn start(meeting: Numbered, first_field: Field) {
   desk.file_meeting(meeting)
   navigation.go_to(first_field)
 }

@@ -78,3 +78,16 @@ test "a last day that couldn't be read is still a doubt at the next meeting, but
   expect tab.texts(css(".doubts li p")).filter(it => it.contains("David"))
     == ["David Pryce’s last day in office couldn’t be read."]
 }
+
+test "a saved book in which two trustees share an id is reported, and isn't used" {
+  (second_id, alerts) = each((2, 0), (1, 1))
+  trustees = `[{"id":1},{"id":` + "{second_id}" + `}]`
+  tab = open_tab("/")
+  tab.store(
+    :unsent,
+    "minute-book",
+    `{"filed":[{"id":1,"meeting":{"trustees":` + trustees + `}}],"next_id":2}`,
+  )
+  tab.reload()
+  expect tab.count(css(".alert")) == alerts
+}

@@ -1,18 +1,27 @@
 // The minute book, which holds every meeting that's been recorded in this browser.
 import json { Json }
 import ./example { hall_meeting }
-import ./meeting { Limit, Meeting, Trustee }
+import ./meeting { Limit, Meeting, Numbered, Trustee }
 import ./seats { office_on }
 
 pub data Filed { key id: Int, meeting: Meeting, is_example: Bool = false }
 
 // There's always a meeting to show.
-pub data Book { filed: List<Filed>, next_id: Int } where not filed.is_empty()
+pub type Book { pub readonly filed: List<Filed>, next_id: Int } where not filed.is_empty()
+  // Whatever the form does, no trustee in the book shares an id, and so a vote, with another.
+  claim @filed.all(it => it.meeting.has_distinct_ids())
+  // A change or a deletion finds its meeting by id, and mustn't reach a second one.
+  // allow(slow-guard): a church has a few meetings a year.
+  claim every later in 0..@filed.size {
+    every earlier in 0..later { @filed[earlier].id != @filed[later].id }
+  }
+  claim @filed.all(it => it.id < @next_id)
 
 pub Book is Json
 
 pub fn first_book() -> Book {
-  Book { filed: [Filed { id: 1, meeting: hall_meeting(), is_example: true }], next_id: 2 }
+  meeting: Numbered = hall_meeting()
+  Book { filed: [Filed { id: 1, meeting, is_example: true }], next_id: 2 }
 }
 
 // The meeting with this id, or the newest if there's no such meeting any more.
@@ -20,14 +29,28 @@ pub fn Book.open_at(self, id: Int) -> Filed {
   @filed.first_where(it => it.id == id) else @filed[@filed.size - 1]
 }
 
-pub fn Book.add(edit self, take meeting: Meeting, is_example: Bool = false) -> Int {
+pub fn Book.add(edit self, take meeting: Numbered, is_example: Bool = false) -> Int {
+  claim @filed == old @filed + [Filed { id: result, meeting: old meeting, is_example }]
+
   id = @next_id
   @filed.push(Filed { id, meeting, is_example })
   @next_id += 1
   id
 }
 
+// This does nothing if another tab has just deleted the meeting.
+pub fn Book.change(edit self, id: Int, make_change: pure fn(edit Numbered)) {
+  claim every other in old @filed { other.id == id or @filed.has(other) }
+
+  index = @filed.find_where(it => it.id == id) else return
+  var changed: Numbered = copy @filed[index].meeting
+  make_change(edit changed)
+  @filed[index].meeting = changed
+}
+
 pub fn Book.remove(edit self, id: Int) {
+  claim every other in old @filed { @filed.has(other) == (other.id != id) }
+
   if @filed.all(it => it.id == id) { _ = @add(Meeting {}) }
   @filed.retain(it => it.id != id)
 }
@@ -35,6 +58,8 @@ pub fn Book.remove(edit self, id: Int) {
 // The next meeting has the same church, rules and trustees, but nothing of what happened at this
 // one.
 pub fn meeting_after(last: Meeting) -> Meeting {
+  claim if last.has_distinct_ids() { result.has_distinct_ids() }
+
   serving = last.trustees.filter(it => office_on(last.date, it) != :term_ended)
 
   Meeting {

@@ -1,15 +1,42 @@
-// The changes to a meeting that touch more than one entry.
-import ./meeting { Meeting, Motion, MotionId, Trustee, TrusteeId }
+// The changes to a meeting that touch more than one entry, or could upset its ids. The next line
+// has each of them proved to keep the ids distinct, where other code may be checked as it runs.
+must only panic explicitly
+
+import extra/sortable
+import ./meeting { Meeting, Motion, MotionId, Numbered, Trustee, TrusteeId }
 import ./meeting_doubts { is_unmarked }
 import ./seats { seat_of }
 
-pub fn add_trustee(edit meeting: Meeting, name: Str) {
+spec fn mentions(meeting: Meeting, id: TrusteeId) -> Bool {
+  meeting.chair == id or any motion in meeting.motions {
+    motion.votes.has(id)
+      or motion.interests.has(id)
+      or motion.proposer == id
+      or motion.seconder == id
+  }
+}
+
+pub fn add_trustee(edit meeting: Numbered, name: Str) {
+  claim meeting.trustees.size == old meeting.trustees.size + 1
+  claim meeting.trustees[..old meeting.trustees.size] == old meeting.trustees
+
   highest = meeting.trustees.map(it => Int(it.id)).max() else 0
-  meeting.trustees.push(Trustee { id: TrusteeId(highest + 1), name })
+  meeting.trustees.push(Trustee { id: TrusteeId(after(highest)), name })
+}
+
+// This does nothing if another tab has just removed the trustee. No change can alter their id.
+pub fn change_trustee(edit meeting: Numbered, id: TrusteeId, make_change: pure fn(edit Trustee)) {
+  index = meeting.trustees.find_where(it => it.id == id) else return
+  var changed = copy meeting.trustees[index]
+  make_change(edit changed)
+  meeting.trustees[index] = Trustee { ..changed, id }
 }
 
 // Nothing of theirs may stay behind, or the next trustee to be given this id would inherit it.
-pub fn remove_trustee(edit meeting: Meeting, id: TrusteeId) {
+pub fn remove_trustee(edit meeting: Numbered, id: TrusteeId) {
+  claim meeting.trustees == (old meeting.trustees).filter(it => it.id != id)
+  claim not mentions(meeting, id)
+
   meeting.trustees.retain(trustee => trustee.id != id)
   if meeting.chair == id { meeting.chair = none }
   for edit motion in meeting.motions {
@@ -20,23 +47,42 @@ pub fn remove_trustee(edit meeting: Meeting, id: TrusteeId) {
   }
 }
 
-pub fn mark_the_rest_present(edit meeting: Meeting) {
+pub fn mark_the_rest_present(edit meeting: Numbered) {
   date = meeting.date
   for edit trustee in meeting.trustees {
     if is_unmarked(date, trustee) { trustee.attendance = :present }
   }
 }
 
-pub fn add_motion(edit meeting: Meeting) {
+pub fn add_motion(edit meeting: Numbered) {
   highest = meeting.motions.map(it => Int(it.id)).max() else 0
-  meeting.motions.push(Motion { id: MotionId(highest + 1) })
+  meeting.motions.push(Motion { id: MotionId(after(highest)) })
+}
+
+pub fn change_motion(edit meeting: Numbered, id: MotionId, make_change: pure fn(edit Motion)) {
+  index = meeting.motions.find_where(it => it.id == id) else return
+  var changed = copy meeting.motions[index]
+  make_change(edit changed)
+  meeting.motions[index] = Motion { ..changed, id }
+}
+
+pub fn move_motion(edit meeting: Numbered, move: sortable.Move<MotionId>) {
+  claim is_permutation(meeting.motions, old meeting.motions)
+
+  move.apply(edit meeting.motions, motion => motion.id)
+}
+
+pub fn remove_motion(edit meeting: Numbered, id: MotionId) {
+  meeting.motions.retain(motion => motion.id != id)
 }
 
 // Enters a vote in favour for everyone who counts and has no vote yet.
-pub fn enter_the_rest_in_favour(edit meeting: Meeting, id: MotionId) {
+pub fn enter_the_rest_in_favour(edit meeting: Numbered, id: MotionId) {
   index = meeting.motions.find_where(it => it.id == id) else return
   seats = meeting.trustees.map(it => seat_of(meeting, meeting.motions[index], it))
   for seat in seats {
     if seat.is_yet_to_vote() { meeting.motions[index].votes[seat.trustee.id] = :in_favour }
   }
 }
+
+fn after(id: Int) -> Int { id.checked_add(1) else panic("the ids have run out") }

@@ -4,7 +4,7 @@ import ./record_file
 test "removing a trustee leaves no mention of them, and nobody else's vote is touched" {
   before = hall_meeting()
   id = before.trustees[each(0..9)].id
-  var meeting = hall_meeting()
+  var meeting: Numbered = hall_meeting()
   remove_trustee(edit meeting, id)
 
   // A file is refused if it mentions anyone who isn't listed.

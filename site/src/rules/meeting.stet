@@ -89,6 +89,9 @@ pub data Meeting {
   motions: List<Motion> = [],
 }
 
+// Two trustees with one id would share one vote. So only this kind of meeting is filed or changed.
+pub type Numbered = Meeting where it.has_distinct_ids()
+
 pub Meeting is Json
 pub Trustee is fields.Fields
 
@@ -163,7 +166,14 @@ fn mark<T: Key + Copy>(edit unread: Set<T>, entry: T, is_unread: Bool) {
   if is_unread { _ = unread.add(entry) } else { _ = unread.swap_remove(entry) }
 }
 
-pub fn Meeting.trustee(self, id: TrusteeId) -> edit Trustee? {
+pub fn Meeting.has_distinct_ids(self) -> Bool {
+  claim result == (@trustees.all_distinct(it => it.id) and @motions.all_distinct(it => it.id))
+
+  Set.of(@trustees.map(it => it.id)).size == @trustees.size
+    and Set.of(@motions.map(it => it.id)).size == @motions.size
+}
+
+pub fn Meeting.trustee(self, id: TrusteeId) -> read Trustee? {
   @trustees.first_where(it => it.id == id)
 }
 

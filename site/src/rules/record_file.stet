@@ -1,6 +1,6 @@
 // A meeting as a file, to keep as a backup or to send to someone else.
 import json { Json }
-import ./meeting { Meeting, Motion, TrusteeId }
+import ./meeting { Meeting, Motion, Numbered, TrusteeId }
 
 const kind = "trustees-resolution-record"
 
@@ -10,17 +10,16 @@ RecordFile is Json { is_saved = true }
 
 pub fn write(meeting: Meeting) -> Text { json.pretty(json.encode(RecordFile { kind, meeting })) }
 
-pub fn read(text: Str) -> Meeting? {
+pub fn read(text: Str) -> Numbered? {
   file = try json.try_decode<RecordFile>(text)
-  if file.kind == kind and hangs_together(file.meeting) { file.meeting } else { none }
+  if file.kind == kind and hangs_together(file.meeting) { Numbered.of(file.meeting) } else { none }
 }
 
 pub fn name_for(meeting: Meeting) -> Text {
   "trustees-meeting-{meeting.date.map(it => "{it}") else "undated"}.json"
 }
 
-// The form keeps these rules by itself, but a file may have been edited by hand. Two trustees with
-// one id would share one vote.
+// The form keeps these rules by itself, but a file may have been edited by hand.
 fn hangs_together(meeting: Meeting) -> Bool {
   ids = meeting.trustees.map(it => it.id)
   are_usable(ids.map(id => Int(id)))
@@ -29,9 +28,7 @@ fn hangs_together(meeting: Meeting) -> Bool {
     and meeting.motions.all(motion => mentioned_in(motion).all(id => ids.has(id)))
 }
 
-fn are_usable(ids: [Int]) -> Bool {
-  Set.of(ids).size == ids.size and ids.all(id => 1 <= id <= 1_000_000_000)
-}
+fn are_usable(ids: [Int]) -> Bool { ids.all(id => 1 <= id <= 1_000_000_000) }
 
 fn mentioned_in(motion: Motion) -> List<TrusteeId> {
   [motion.proposer, motion.seconder].filter_map(it => it)

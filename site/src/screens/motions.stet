@@ -47,7 +47,7 @@ fn add_motion() {
 }
 
 fn remove_motion(motion: Motion) {
-  desk.change(it => it.motions.retain(other => other.id != motion.id))
+  desk.change(it => edits.remove_motion(edit it, motion.id))
   toasts.show("Removed “{motion.shown_title()}”. Undo brings it back.")
 }
 
@@ -55,7 +55,7 @@ view Agenda(open: MotionId) {
   fn reorder(move: sortable.Move<MotionId>) {
     // With none chosen the first is open, and a move mustn't swap it for another.
     navigation.show_motion(open)
-    desk.change(it => move.apply(edit it.motions, motion => motion.id))
+    desk.change(it => edits.move_motion(edit it, move))
   }
 
   <Sortable
