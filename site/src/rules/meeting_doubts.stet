@@ -5,6 +5,7 @@ import unicode
 import ./field { Doubt, Field, MeetingEntry }
 import ./meeting { Meeting, Trustee, TrusteeId, is_empty_entry }
 import ./seats { office_on }
+import ./settled { is_during }
 import ./when { Minute, date_text, time_text }
 
 // A term that seems to be longer than this has a slip in its year, such as 0026 for 2026.
@@ -165,6 +166,8 @@ fn break_doubts(meeting: Meeting, trustee: Trustee, index: Size) -> List<Doubt> 
 
 // A time outside the meeting is most often am in place of pm, which would change who counts.
 pub fn outside_meeting(meeting: Meeting, event: Str, time: Minute?, field: Field) -> List<Doubt> {
+  claim result.is_empty() == is_during(meeting, time)
+
   minute = time else return []
 
   // If the meeting's own times are backwards, that's the doubt to settle first.

@@ -1,12 +1,15 @@
 // Doubts about one motion. They hold up that motion, and no other.
-import ./count { Count }
+import ./count { Count, count_motion }
 import ./field { Doubt, Field, MotionEntry, total_entry }
 import ./meeting { Meeting, Motion, Vote, is_empty_entry }
 import ./meeting_doubts { outside_meeting }
 import ./reasons { cause, doorway_move, reason }
-import ./seats { Seat }
+import ./seats { Seat, seat_of }
+import ./settled { motion_is_settled, seat_is_settled }
 
 pub fn motion_doubts(meeting: Meeting, motion: Motion, count: Count) -> List<Doubt> {
+  proved require count == count_motion(meeting, motion)
+  claim result.is_empty() == motion_is_settled(meeting, motion)
   claim if result.is_empty() and count.is_quorate() { count.adds_up() }
 
   var doubts = blank_entries(motion)
@@ -36,6 +39,13 @@ fn blank_entries(motion: Motion) -> List<Doubt> {
 
 // Not every church has proposers and seconders, so these may be left blank.
 fn mover_doubts(motion: Motion, seats: [Seat]) -> List<Doubt> {
+  claim result.is_empty()
+    == ((motion.proposer is none or motion.proposer != motion.seconder) and every seat in seats {
+      if motion.proposer == seat.trustee.id or motion.seconder == seat.trustee.id {
+        not seat.is_ruled_out()
+      }
+    })
+
   (proposer, seconder) = (Field.motion(motion.id, :proposer), Field.motion(motion.id, :seconder))
   if motion.proposer is not none and motion.proposer == motion.seconder {
     return [Doubt("The same trustee proposes and seconds the motion.", seconder, other: proposer)]
@@ -63,6 +73,10 @@ fn conflict(seat: Seat, motion: Motion, deed: Str, field: Field) -> Doubt {
 }
 
 fn seat_doubts(meeting: Meeting, motion: Motion, seat: Seat) -> List<Doubt> {
+  claim if seat == seat_of(meeting, motion, seat.trustee) {
+    result.is_empty() == seat_is_settled(meeting, motion, seat.trustee)
+  }
+
   (name, id) = (seat.trustee.shown_name(), seat.trustee.id)
   must_withdraw = seat.is_interested and meeting.constitution.requires_withdrawal
   interest = Field.seat(motion.id, id, :interest)

@@ -2,6 +2,7 @@
 import time { Date }
 import ./meeting { Break, Meeting, Motion, Trustee, Vote }
 import ./promises { held_office, is_eligible, misses, was_in_the_room }
+import ./settled { is_barred, was_at_the_door }
 import ./when { Minute }
 
 pub table Office    | label: Str {
@@ -62,6 +63,9 @@ pub fn Seat.is_yet_to_vote(self) -> Bool { @counts() and @vote is none }
 pub fn seat_of(meeting: Meeting, motion: Motion, trustee: Trustee) -> Seat {
   claim result.counts() == is_eligible(meeting, motion, trustee)
   claim (result.office == :in_office) == held_office(meeting, trustee)
+  claim (result.presence == :in_the_room) == was_in_the_room(trustee, motion)
+  claim (result.presence == :in_the_doorway) == was_at_the_door(trustee, motion)
+  claim result.is_ruled_out() == is_barred(meeting, motion, trustee)
   claim result.trustee == trustee and result.vote == motion.votes.get(trustee.id)
 
   Seat {

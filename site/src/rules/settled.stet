@@ -1,0 +1,110 @@
+// What a record has to show before anything is decided from it, as README.md lists it. The doubts
+// are proved to be raised exactly when one of these is false. The page never runs them.
+import ./meeting { Break, Meeting, Motion, Trustee, TrusteeId, Vote, is_empty_entry }
+import ./promises {
+  eligible_present, has_quorum, is_eligible, votes_add_up, votes_of, was_in_the_room,
+}
+
+pub spec fn was_out_of_office(meeting: Meeting, trustee: Trustee) -> Bool {
+  day = meeting.date else return false
+  first_day = trustee.term_start else return false
+  day < first_day or (not trustee.unread.has(:term_end) and (trustee.term_end else day) < day)
+}
+
+// The times of someone who came to the meeting are all there to be read.
+spec fn has_times(trustee: Trustee) -> Bool {
+  trustee.attendance == :present
+    and not trustee.unread.has(:arrived)
+    and not trustee.unread.has(:left)
+}
+
+// This isn't just the opposite of `was_in_the_room`, since a record may show neither.
+pub spec fn was_away(trustee: Trustee, motion: Motion) -> Bool {
+  if trustee.attendance is some(:apologies | :absent) { return true }
+  vote = motion.voted_at else return false
+  has_times(trustee)
+    and (vote < (trustee.arrived else vote)
+      or (trustee.left else vote) < vote
+      or any spell in trustee.breaks {
+        (spell.went_out else vote) < vote < (spell.came_back else vote)
+      })
+}
+
+spec fn is_whole(spell: Break) -> Bool {
+  spell.went_out is some(went_out) and spell.came_back is some(came_back) and went_out <= came_back
+}
+
+// They came or went in the very minute of the vote, and nothing else shows that they were away.
+pub spec fn was_at_the_door(trustee: Trustee, motion: Motion) -> Bool {
+  vote = motion.voted_at else return false
+  has_times(trustee)
+    and not was_away(trustee, motion)
+    and (every spell in trustee.breaks { is_whole(spell) })
+    and (trustee.arrived == vote
+      or trustee.left == vote
+      or any spell in trustee.breaks { spell.went_out == vote or spell.came_back == vote })
+}
+
+// A blank time, or a meeting whose own times are backwards, is a doubt of another kind.
+pub spec fn is_during(meeting: Meeting, time: Int?) -> Bool {
+  minute = time else return true
+  is_backwards =
+    meeting.opened is some(opened) and meeting.closed is some(closed) and closed < opened
+  is_backwards or (meeting.opened else minute) <= minute <= (meeting.closed else minute)
+}
+
+pub spec fn is_barred(meeting: Meeting, motion: Motion, trustee: Trustee) -> Bool {
+  was_out_of_office(meeting, trustee)
+    or motion.interests.has(trustee.id)
+    or was_away(trustee, motion)
+}
+
+pub spec fn movers_are_settled(meeting: Meeting, motion: Motion) -> Bool {
+  (motion.proposer is none or motion.proposer != motion.seconder)
+    and every trustee in meeting.trustees {
+      if motion.proposer == trustee.id or motion.seconder == trustee.id {
+        not is_barred(meeting, motion, trustee)
+      }
+    }
+}
+
+pub spec fn seat_is_settled(meeting: Meeting, motion: Motion, trustee: Trustee) -> Bool {
+  id = trustee.id
+  has_vote = motion.method == :by_name and motion.votes.has(id)
+  must_leave = motion.interests.has(id) and meeting.constitution.requires_withdrawal
+
+  (if is_barred(meeting, motion, trustee) {
+    not has_vote
+  } else {
+    not was_at_the_door(trustee, motion)
+  })
+    and (if must_leave {
+      not was_in_the_room(trustee, motion) and not was_at_the_door(trustee, motion)
+    })
+    and (if motion.interests.get(id) is some(nature) { not is_empty_entry(nature) })
+}
+
+// Without a quorum there may have been no vote, so there may be too few votes, but never too many.
+pub spec fn sum_is_settled(meeting: Meeting, motion: Motion) -> Bool {
+  total = votes_of(meeting, motion, :in_favour)
+    + votes_of(meeting, motion, :against)
+    + votes_of(meeting, motion, :abstained)
+  if has_quorum(meeting, motion) {
+    votes_add_up(meeting, motion)
+  } else {
+    total <= eligible_present(meeting, motion)
+  }
+}
+
+pub spec fn motion_is_settled(meeting: Meeting, motion: Motion) -> Bool {
+  not is_empty_entry(motion.title)
+    and not is_empty_entry(motion.wording)
+    and motion.voted_at is some(vote)
+    and is_during(meeting, vote)
+    and movers_are_settled(meeting, motion)
+    and (every trustee in meeting.trustees { seat_is_settled(meeting, motion, trustee) })
+    and (if motion.method == :by_totals {
+      every way: Vote { not motion.totals.unread.has(way) }
+    })
+    and sum_is_settled(meeting, motion)
+}
