@@ -209,3 +209,6 @@ pub fn Trustee.shown_name(self) -> Str {
 
 // Unlike `is_blank`, this sees through spaces that were pasted from a word processor.
 pub fn is_empty_entry(text: Str) -> Bool { unicode.trim(text).is_empty() }
+
+// Names that differ only in their case or spacing have the same key.
+pub fn name_key(name: Str) -> Text { unicode.name_key(name.words().list().join(" ")) }

@@ -1,21 +1,29 @@
 // Doubts about the meeting as a whole, and about its trustees. Any one of them holds up every
 // motion.
 import time { Date }
-import unicode
 import ./field { Doubt, Field, MeetingEntry }
-import ./meeting { Meeting, Trustee, TrusteeId, is_empty_entry }
+import ./meeting { Meeting, Trustee, TrusteeId, is_empty_entry, name_key }
 import ./seats { office_on }
-import ./settled { is_during }
+import ./settled {
+  attendance_is_settled, break_is_settled, details_are_settled, is_during, meeting_is_settled,
+  term_is_settled, times_are_settled,
+}
 import ./when { Minute, date_text, time_text }
 
 // A term that seems to be longer than this has a slip in its year, such as 0026 for 2026.
 const longest_term_in_years = 100
 
 pub fn meeting_doubts(meeting: Meeting, today: Date) -> List<Doubt> {
+  claim result.is_empty() == meeting_is_settled(meeting, today)
+
   var doubts = blank_entries(meeting) + conflicts(meeting, today)
-  var first_named = Map<Text, TrusteeId>()
-  for trustee in meeting.trustees {
-    namesake = first_named.get_or_insert(name_key(trustee.name), trustee.id)
+  names = meeting.trustees.map(it => name_key(it.name))
+  for index, trustee in meeting.trustees {
+    invariant doubts.is_empty()
+      == (details_are_settled(meeting, today)
+        and every at in 0..index { settled.trustee_is_settled(meeting, at) })
+
+    namesake = names[..index].find(names[index]).map(at => meeting.trustees[at].id)
     if name_doubt(trustee, namesake) is some(doubt) { doubts.push(doubt) }
     if term_doubt(meeting.date, trustee) is some(doubt) { doubts.push(doubt) }
     doubts.append(attendance_doubts(meeting, trustee))
@@ -69,18 +77,18 @@ fn conflicts(meeting: Meeting, today: Date) -> List<Doubt> {
   doubts
 }
 
-// Someone who's listed twice would be counted twice. `namesake` is the first to have this name.
-fn name_doubt(trustee: Trustee, namesake: TrusteeId) -> Doubt? {
+// Someone who's listed twice would be counted twice. `namesake` is an earlier one of this name.
+fn name_doubt(trustee: Trustee, namesake: TrusteeId?) -> Doubt? {
   field = Field.trustee(trustee.id, :name)
   if is_empty_entry(trustee.name) { return Doubt("A trustee has no name.", field) }
 
-  if namesake == trustee.id { return none }
-  Doubt("{trustee.shown_name()} is listed twice.", field, other: :trustee(namesake, :name))
+  first = try namesake
+  Doubt("{trustee.shown_name()} is listed twice.", field, other: :trustee(first, :name))
 }
 
-fn name_key(name: Str) -> Text { unicode.name_key(name.words().list().join(" ")) }
-
 fn term_doubt(date: Date?, trustee: Trustee) -> Doubt? {
+  claim (result is none) == term_is_settled(date, trustee)
+
   name = trustee.shown_name()
   start_field = Field.trustee(trustee.id, :term_start)
   start = trustee.term_start else return Doubt("{name}’s term has no start.", start_field)
@@ -106,6 +114,8 @@ pub fn is_unmarked(date: Date?, trustee: Trustee) -> Bool {
 }
 
 fn attendance_doubts(meeting: Meeting, trustee: Trustee) -> List<Doubt> {
+  claim result.is_empty() == attendance_is_settled(meeting, trustee)
+
   if trustee.attendance == :present { return movement_doubts(meeting, trustee) }
   if not is_unmarked(meeting.date, trustee) { return [] }
   [
@@ -117,6 +127,8 @@ fn attendance_doubts(meeting: Meeting, trustee: Trustee) -> List<Doubt> {
 }
 
 fn movement_doubts(meeting: Meeting, trustee: Trustee) -> List<Doubt> {
+  claim result.is_empty() == times_are_settled(meeting, trustee)
+
   name = trustee.shown_name()
   (arrived, left) = (Field.trustee(trustee.id, :arrived), Field.trustee(trustee.id, :left))
   var doubts = outside_meeting(meeting, "{name} arrives", trustee.arrived, arrived)
@@ -138,6 +150,8 @@ fn movement_doubts(meeting: Meeting, trustee: Trustee) -> List<Doubt> {
 }
 
 fn break_doubts(meeting: Meeting, trustee: Trustee, index: Size) -> List<Doubt> {
+  claim result.is_empty() == break_is_settled(meeting, trustee, trustee.breaks[index])
+
   (name, id, spell) = (trustee.shown_name(), trustee.id, trustee.breaks[index])
   (out, back) = (Field.spell(id, index, :went_out), Field.spell(id, index, :came_back))
   if spell.went_out is none {

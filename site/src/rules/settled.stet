@@ -1,6 +1,7 @@
 // What a record has to show before anything is decided from it, as README.md lists it. The doubts
 // are proved to be raised exactly when one of these is false. The page never runs them.
-import ./meeting { Break, Meeting, Motion, Trustee, TrusteeId, Vote, is_empty_entry }
+import time { Date }
+import ./meeting { Break, Meeting, Motion, Trustee, Vote, is_empty_entry, name_key }
 import ./promises {
   eligible_present, has_quorum, is_eligible, votes_add_up, votes_of, was_in_the_room,
 }
@@ -53,6 +54,73 @@ pub spec fn is_during(meeting: Meeting, time: Int?) -> Bool {
   is_backwards or (meeting.opened else minute) <= minute <= (meeting.closed else minute)
 }
 
+spec fn are_in_order(first: Int?, second: Int?) -> Bool {
+  if first is some(earlier) and second is some(later) { earlier <= later }
+}
+
+pub spec fn details_are_settled(meeting: Meeting, today: Date) -> Bool {
+  rules = meeting.constitution
+  not is_empty_entry(meeting.church)
+    and not is_empty_entry(meeting.place)
+    and not is_empty_entry(meeting.secretary)
+    and not is_empty_entry(rules.source)
+    and (rules.minimum else 0) >= 1
+    and (meeting.date is some(date) and date <= today)
+    and (meeting.opened is some(opened) and meeting.closed is some(closed) and opened <= closed)
+    and meeting.trustees.size > 0
+    and (if meeting.chair is some(id) and meeting.trustee(id) is some(chair) {
+      chair.attendance is none | some(:present)
+    })
+}
+
+pub spec fn term_is_settled(date: Date?, trustee: Trustee) -> Bool {
+  first_day = trustee.term_start else return false
+  not trustee.unread.has(:term_end)
+    and first_day <= (trustee.term_end else first_day)
+    and (if date is some(day) { day.year - first_day.year <= 100 })
+}
+
+pub spec fn break_is_settled(meeting: Meeting, trustee: Trustee, spell: Break) -> Bool {
+  is_whole(spell)
+    and are_in_order(trustee.arrived, spell.went_out)
+    and are_in_order(spell.came_back, trustee.left)
+    and is_during(meeting, spell.went_out)
+    and is_during(meeting, spell.came_back)
+}
+
+pub spec fn times_are_settled(meeting: Meeting, trustee: Trustee) -> Bool {
+  not trustee.unread.has(:arrived)
+    and not trustee.unread.has(:left)
+    and are_in_order(trustee.arrived, trustee.left)
+    and is_during(meeting, trustee.arrived)
+    and is_during(meeting, trustee.left)
+    and every spell in trustee.breaks { break_is_settled(meeting, trustee, spell) }
+}
+
+pub spec fn attendance_is_settled(meeting: Meeting, trustee: Trustee) -> Bool {
+  match trustee.attendance {
+    none => was_out_of_office(meeting, trustee)
+    some(:present) => times_are_settled(meeting, trustee)
+    some(:apologies | :absent) => true
+  }
+}
+
+pub spec fn trustee_is_settled(meeting: Meeting, index: Int) -> Bool {
+  trustee = meeting.trustees.get(index) else return false
+  not is_empty_entry(trustee.name)
+    and (every earlier in 0..index {
+      name_key(meeting.trustees[earlier].name) != name_key(trustee.name)
+    })
+    and term_is_settled(meeting.date, trustee)
+    and attendance_is_settled(meeting, trustee)
+}
+
+pub spec fn meeting_is_settled(meeting: Meeting, today: Date) -> Bool {
+  opaque
+  details_are_settled(meeting, today)
+    and every index in 0..meeting.trustees.size { trustee_is_settled(meeting, index) }
+}
+
 pub spec fn is_barred(meeting: Meeting, motion: Motion, trustee: Trustee) -> Bool {
   was_out_of_office(meeting, trustee)
     or motion.interests.has(trustee.id)
@@ -97,6 +165,7 @@ pub spec fn sum_is_settled(meeting: Meeting, motion: Motion) -> Bool {
 }
 
 pub spec fn motion_is_settled(meeting: Meeting, motion: Motion) -> Bool {
+  opaque
   not is_empty_entry(motion.title)
     and not is_empty_entry(motion.wording)
     and motion.voted_at is some(vote)

@@ -6,7 +6,7 @@ import ./meeting { Meeting, Motion }
 import ./meeting_doubts { meeting_doubts }
 import ./motion_doubts { motion_doubts }
 import ./promises { has_majority, has_quorum, votes_add_up, votes_of }
-import ./settled { motion_is_settled }
+import ./settled { meeting_is_settled, motion_is_settled }
 
 pub table Outcome | label: Str {
   carried         | "Carried"
@@ -35,6 +35,8 @@ pub fn judge(meeting: Meeting, index: Size, today: Date) -> Verdict {
   claim (result.outcome == :in_doubt)
     == (result.doubts.size + meeting_doubts(meeting, today).size > 0)
   claim result.doubts.is_empty() == motion_is_settled(meeting, moved)
+  claim (result.outcome != :in_doubt)
+    == (meeting_is_settled(meeting, today) and motion_is_settled(meeting, moved))
   claim match result.outcome {
     :carried => has_quorum(meeting, moved) and has_majority(meeting, moved)
     :lost => has_quorum(meeting, moved) and not has_majority(meeting, moved)
