@@ -25,7 +25,7 @@ pub fn Count.adds_up(self) -> Bool { @tally.total() == @eligible }
 pub fn Count.has_majority(self) -> Bool { @tally.in_favour >= @votes_needed }
 
 pub fn count_motion(meeting: Meeting, motion: Motion) -> Count {
-  claim result.seats == meeting.trustees.map(it => seat_of(meeting, motion, it))
+  claim identical(result.seats, meeting.trustees.map(it => seat_of(meeting, motion, it)))
   claim result.in_office == meeting.trustees.count(it => held_office(meeting, it))
   claim result.eligible == promises.eligible_present(meeting, motion)
   claim result.quorum == meeting.constitution.quorum(result.in_office)

@@ -1,14 +1,16 @@
 // Doubts about one motion. They hold up that motion, and no other.
 import ./count { Count, count_motion }
 import ./field { Doubt, Field, MotionEntry, total_entry }
-import ./meeting { Meeting, Motion, Vote, is_empty_entry }
+import ./meeting { Meeting, Motion, TrusteeId, Vote, is_empty_entry }
 import ./meeting_doubts { outside_meeting }
 import ./reasons { cause, doorway_move, reason }
 import ./seats { Seat, seat_of }
-import ./settled { motion_is_settled, seat_is_settled }
+import ./settled {
+  is_blank_or_listed, motion_is_settled, movers_are_settled, seat_is_settled, totals_were_read,
+}
 
 pub fn motion_doubts(meeting: Meeting, motion: Motion, count: Count) -> List<Doubt> {
-  proved require count == count_motion(meeting, motion)
+  proved require identical(count, count_motion(meeting, motion))
   claim result.is_empty() == motion_is_settled(meeting, motion)
   claim if result.is_empty() and count.is_quorate() { count.adds_up() }
 
@@ -16,7 +18,9 @@ pub fn motion_doubts(meeting: Meeting, motion: Motion, count: Count) -> List<Dou
   doubts.append(
     outside_meeting(meeting, "The vote is", motion.voted_at, :motion(motion.id, :voted_at))
   )
-  doubts.append(mover_doubts(motion, count.seats))
+  doubts.append(mover_doubts(meeting, motion, count.seats))
+  doubts.append(unlisted_mover(meeting, motion.proposer, :motion(motion.id, :proposer)))
+  doubts.append(unlisted_mover(meeting, motion.seconder, :motion(motion.id, :seconder)))
   doubts.append(count.seats.flat_map(seat => seat_doubts(meeting, motion, seat)))
   doubts.append(unread_totals(motion))
   if sum_doubt(motion, count) is some(doubt) { doubts.push(doubt) }
@@ -38,13 +42,9 @@ fn blank_entries(motion: Motion) -> List<Doubt> {
 }
 
 // Not every church has proposers and seconders, so these may be left blank.
-fn mover_doubts(motion: Motion, seats: [Seat]) -> List<Doubt> {
-  claim result.is_empty()
-    == ((motion.proposer is none or motion.proposer != motion.seconder) and every seat in seats {
-      if motion.proposer == seat.trustee.id or motion.seconder == seat.trustee.id {
-        not seat.is_ruled_out()
-      }
-    })
+fn mover_doubts(meeting: Meeting, motion: Motion, seats: [Seat]) -> List<Doubt> {
+  proved require identical(seats, meeting.trustees.map(it => seat_of(meeting, motion, it)))
+  claim result.is_empty() == movers_are_settled(meeting, motion)
 
   (proposer, seconder) = (Field.motion(motion.id, :proposer), Field.motion(motion.id, :seconder))
   if motion.proposer is not none and motion.proposer == motion.seconder {
@@ -67,13 +67,22 @@ fn mover_doubts(motion: Motion, seats: [Seat]) -> List<Doubt> {
   doubts
 }
 
+// One tab may name a trustee just as another tab removes them.
+fn unlisted_mover(meeting: Meeting, mover: TrusteeId?, field: Field) -> List<Doubt> {
+  claim result.is_empty() == is_blank_or_listed(meeting, mover)
+
+  id = mover else return []
+  if meeting.trustee(id) is not none { return [] }
+  [Doubt("The motion was proposed or seconded by someone who isn’t listed.", field)]
+}
+
 fn conflict(seat: Seat, motion: Motion, deed: Str, field: Field) -> Doubt {
   text = "{seat.trustee.shown_name()} {deed}, but {reason(seat, motion)}."
   Doubt(text, field, other: cause(seat, motion))
 }
 
 fn seat_doubts(meeting: Meeting, motion: Motion, seat: Seat) -> List<Doubt> {
-  claim if seat == seat_of(meeting, motion, seat.trustee) {
+  claim if identical(seat, seat_of(meeting, motion, seat.trustee)) {
     result.is_empty() == seat_is_settled(meeting, motion, seat.trustee)
   }
 
@@ -106,6 +115,8 @@ fn seat_doubts(meeting: Meeting, motion: Motion, seat: Seat) -> List<Doubt> {
 }
 
 fn unread_totals(motion: Motion) -> List<Doubt> {
+  claim result.is_empty() == totals_were_read(motion)
+
   if motion.method != :by_totals { return [] }
   Vote.all.filter(vote => motion.totals.unread.has(vote)).map(vote => {
     entry = total_entry(vote)
@@ -115,6 +126,9 @@ fn unread_totals(motion: Motion) -> List<Doubt> {
 
 // Without a quorum there may have been no vote at all, so too few votes are then no surprise.
 fn sum_doubt(motion: Motion, count: Count) -> Doubt? {
+  claim (result is none)
+    == if count.is_quorate() { count.adds_up() } else { count.tally.total() <= count.eligible }
+
   total = count.tally.total()
   if count.adds_up() or (total < count.eligible and not count.is_quorate()) { return none }
 

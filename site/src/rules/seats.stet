@@ -66,7 +66,7 @@ pub fn seat_of(meeting: Meeting, motion: Motion, trustee: Trustee) -> Seat {
   claim (result.presence == :in_the_room) == was_in_the_room(trustee, motion)
   claim (result.presence == :in_the_doorway) == was_at_the_door(trustee, motion)
   claim result.is_ruled_out() == is_barred(meeting, motion, trustee)
-  claim result.trustee == trustee and result.vote == motion.votes.get(trustee.id)
+  claim identical(result.trustee, trustee) and result.vote == motion.votes.get(trustee.id)
 
   Seat {
     trustee,

@@ -1,7 +1,7 @@
 // What a record has to show before anything is decided from it, as README.md lists it. The doubts
 // are proved to be raised exactly when one of these is false. The page never runs them.
 import time { Date }
-import ./meeting { Break, Meeting, Motion, Trustee, Vote, is_empty_entry, name_key }
+import ./meeting { Break, Meeting, Motion, Trustee, TrusteeId, Vote, is_empty_entry, name_key }
 import ./promises {
   eligible_present, has_quorum, is_eligible, votes_add_up, votes_of, was_in_the_room,
 }
@@ -127,7 +127,12 @@ pub spec fn is_barred(meeting: Meeting, motion: Motion, trustee: Trustee) -> Boo
     or was_away(trustee, motion)
 }
 
+pub spec fn is_blank_or_listed(meeting: Meeting, mover: TrusteeId?) -> Bool {
+  mover is none or any trustee in meeting.trustees { trustee.id == mover }
+}
+
 pub spec fn movers_are_settled(meeting: Meeting, motion: Motion) -> Bool {
+  opaque
   (motion.proposer is none or motion.proposer != motion.seconder)
     and every trustee in meeting.trustees {
       if motion.proposer == trustee.id or motion.seconder == trustee.id {
@@ -137,6 +142,7 @@ pub spec fn movers_are_settled(meeting: Meeting, motion: Motion) -> Bool {
 }
 
 pub spec fn seat_is_settled(meeting: Meeting, motion: Motion, trustee: Trustee) -> Bool {
+  opaque
   id = trustee.id
   has_vote = motion.method == :by_name and motion.votes.has(id)
   must_leave = motion.interests.has(id) and meeting.constitution.requires_withdrawal
@@ -150,6 +156,12 @@ pub spec fn seat_is_settled(meeting: Meeting, motion: Motion, trustee: Trustee) 
       not was_in_the_room(trustee, motion) and not was_at_the_door(trustee, motion)
     })
     and (if motion.interests.get(id) is some(nature) { not is_empty_entry(nature) })
+}
+
+pub spec fn totals_were_read(motion: Motion) -> Bool {
+  if motion.method == :by_totals {
+    every vote: Vote { not motion.totals.unread.has(vote) }
+  }
 }
 
 // Without a quorum there may have been no vote, so there may be too few votes, but never too many.
@@ -170,10 +182,10 @@ pub spec fn motion_is_settled(meeting: Meeting, motion: Motion) -> Bool {
     and not is_empty_entry(motion.wording)
     and motion.voted_at is some(vote)
     and is_during(meeting, vote)
+    and is_blank_or_listed(meeting, motion.proposer)
+    and is_blank_or_listed(meeting, motion.seconder)
     and movers_are_settled(meeting, motion)
     and (every trustee in meeting.trustees { seat_is_settled(meeting, motion, trustee) })
-    and (if motion.method == :by_totals {
-      every way: Vote { not motion.totals.unread.has(way) }
-    })
+    and totals_were_read(motion)
     and sum_is_settled(meeting, motion)
 }

@@ -1,6 +1,6 @@
 import ./example { arthur, david, grace, hall_meeting, helen, joan, pm, ruth, samuel, thomas }
 import ./field { Field }
-import ./meeting { MotionId, Totals }
+import ./meeting { MotionId, Totals, TrusteeId }
 
 const today = Date { year: 2027, month: 1, day: 8 }
 const sale = MotionId(2)
@@ -88,6 +88,12 @@ test "a proposer and a seconder have to be two trustees who count" {
   expect sale_doubts(it => it.seconder = joan).map(it => it.text)
     == ["Joan Whitlock seconded the motion, but was absent, and sent apologies."]
   expect sale_doubts(it => (it.proposer, it.seconder) = (none, none)).is_empty()
+}
+
+test "a proposer or a seconder who is no longer listed is queried" {
+  text = "The motion was proposed or seconded by someone who isn’t listed."
+  expect sale_doubts(it => it.proposer = TrusteeId(10)) == [Doubt(text, :motion(sale, :proposer))]
+  expect sale_doubts(it => it.seconder = TrusteeId(10)) == [Doubt(text, :motion(sale, :seconder))]
 }
 
 test "an interested trustee may stay in the room only if the rules allow it" {

@@ -1,0 +1,73 @@
+// What would make a lawyer throw the record out. These are stated from the entries and the outcome
+// alone, so they would catch a slip that the doubts and settled.stet had in common.
+import time { Date }
+import ./meeting { Meeting, Motion, Trustee, TrusteeId, Vote }
+import ./promises { held_office, is_eligible }
+import ./settled { was_away }
+import ./verdict { judge }
+
+spec fn came_or_went_at_the_vote(trustee: Trustee, motion: Motion) -> Bool {
+  vote = motion.voted_at
+  trustee.arrived == vote
+    or trustee.left == vote
+    or any spell in trustee.breaks { spell.went_out == vote or spell.came_back == vote }
+}
+
+spec fn names_one_who_counts(meeting: Meeting, motion: Motion, mover: TrusteeId?) -> Bool {
+  mover is none or any trustee in meeting.trustees {
+    trustee.id == mover and is_eligible(meeting, motion, trustee)
+  }
+}
+
+pub proof fn nothing_is_decided_on_a_guess(meeting: Meeting, index: Size, today: Date) {
+  require index < meeting.motions.size
+  require judge(meeting, index, today).outcome != :in_doubt
+
+  spec motion = meeting.motions[index]
+
+  // No entry that the form turned down is taken for a blank.
+  claim every trustee in meeting.trustees {
+    not trustee.unread.has(:term_end)
+      and if trustee.attendance == :present {
+        not trustee.unread.has(:arrived) and not trustee.unread.has(:left)
+      }
+  }
+
+  claim if motion.method == :by_totals {
+    every vote: Vote { not motion.totals.unread.has(vote) }
+  }
+
+  // A trustee with a right to vote is left out only if they were certainly away.
+  claim every trustee in meeting.trustees {
+    if held_office(meeting, trustee) and not motion.interests.has(trustee.id) {
+      is_eligible(meeting, motion, trustee) != was_away(trustee, motion)
+        and if came_or_went_at_the_vote(trustee, motion) { was_away(trustee, motion) }
+    }
+  }
+
+  // An interested trustee who had to leave the room had certainly left it.
+  claim every trustee in meeting.trustees {
+    if meeting.constitution.requires_withdrawal
+        and motion.interests.has(trustee.id)
+        and trustee.attendance == :present {
+      was_away(trustee, motion)
+    }
+  }
+
+  // Nobody who doesn't count has a vote entered, or proposed or seconded the motion.
+  claim every trustee in meeting.trustees {
+    if motion.method == :by_name and motion.votes.has(trustee.id) {
+      is_eligible(meeting, motion, trustee)
+    }
+  }
+
+  claim names_one_who_counts(meeting, motion, motion.proposer)
+  claim names_one_who_counts(meeting, motion, motion.seconder)
+
+  // The vote was taken while the meeting was open, on a day that has come.
+  claim meeting.date is some(day) and day <= today
+  claim meeting.opened is some(opened)
+    and meeting.closed is some(closed)
+    and motion.voted_at is some(vote)
+    and opened <= vote <= closed
+}
