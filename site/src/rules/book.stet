@@ -59,6 +59,14 @@ pub fn Book.remove(edit self, id: Int) {
 // one.
 pub fn meeting_after(last: Meeting) -> Meeting {
   claim if last.has_distinct_ids() { result.has_distinct_ids() }
+  claim result.motions.is_empty() and result.date is none
+  claim every trustee in result.trustees {
+    trustee.attendance is none and any earlier in last.trustees {
+      (earlier.name, earlier.term_start, earlier.term_end)
+          == (trustee.name, trustee.term_start, trustee.term_end)
+        and earlier.unread.has(:term_end) == trustee.unread.has(:term_end)
+    }
+  }
 
   serving = last.trustees.filter(it => office_on(last.date, it) != :term_ended)
 

@@ -5,6 +5,7 @@ import unicode
 import ./extract { Extract }
 import ./findings { majority_rule, tally_text }
 import ./meeting { Meeting, Motion, Vote }
+import ./promises { votes_of }
 import ./reasons { exclusion }
 import ./seats { Seat }
 import ./when { date_text, time_text }
@@ -27,6 +28,11 @@ pub type Certificate {
 }
 
 pub fn certify(extract: Extract) -> Certificate {
+  // The number, the title and the words that are certified all belong to the same motion.
+  spec numbered = extract.meeting.motions[extract.number - 1]
+  claim result.title == "Resolution {extract.number}: {numbered.shown_title()}"
+  claim result.wording == unicode.trim(numbered.wording)
+
   (meeting, motion) = (extract.meeting, extract.motion)
   day = date_text(meeting.date else panic("a carried motion has no date"))
   clauses: List<Text?> = [
@@ -81,6 +87,11 @@ pub fn movers_clause(meeting: Meeting, motion: Motion) -> Text? {
 }
 
 fn vote_clause(extract: Extract) -> Text {
+  spec in_favour = votes_of(extract.meeting, extract.motion, :in_favour)
+  spec against = votes_of(extract.meeting, extract.motion, :against)
+  spec abstained = votes_of(extract.meeting, extract.motion, :abstained)
+  claim result.ends_with("{in_favour} for, {against} against and {abstained} abstaining.")
+
   rule = majority_rule(extract.meeting.constitution, extract.motion.majority)
   "The resolution needed {rule}, and was carried with {tally_text(extract.tally)}."
 }

@@ -5,6 +5,7 @@ import ./count { Tally }
 import ./meeting { Meeting, Motion }
 import ./promises { eligible_present, has_majority, has_quorum, held_office, is_eligible, votes_of }
 import ./seats { Seat }
+import ./settled { motion_is_settled }
 import ./verdict { judge }
 
 pub type Extract {
@@ -17,13 +18,28 @@ pub type Extract {
   pub readonly quorum: Int,
   pub readonly tally: Tally,
 }
-  // No extract is issued for a motion that failed.
+  // Its number is its motion's place on the agenda.
+  claim 1 <= @number <= @meeting.motions.size and identical(@motion, @meeting.motions[@number - 1])
+  // No extract is issued for a motion that failed, or that has a doubt.
+  claim motion_is_settled(@meeting, @motion)
   claim has_quorum(@meeting, @motion) and has_majority(@meeting, @motion)
   // Nobody who was absent, out of office or interested is counted, and nobody else is left out.
   claim every seat in @counted { is_eligible(@meeting, @motion, seat.trustee) }
   claim every seat in @left_out { not is_eligible(@meeting, @motion, seat.trustee) }
   claim @counted.size == eligible_present(@meeting, @motion)
   claim @counted.size + @left_out.size == @meeting.trustees.size
+  // Each trustee is named once, on one list or the other, with the vote that was entered for them.
+  claim identical(
+    @counted.map(it => it.trustee),
+    @meeting.trustees.filter(it => is_eligible(@meeting, @motion, it)),
+  )
+  claim identical(
+    @left_out.map(it => it.trustee),
+    @meeting.trustees.filter(it => not is_eligible(@meeting, @motion, it)),
+  )
+  claim every seat in @counted {
+    seat.counts() and seat.vote == @motion.votes.get(seat.trustee.id)
+  }
   // The quorum that's stated is the fewest that the church's rule allows.
   claim @in_office == @meeting.trustees.count(it => held_office(@meeting, it))
   claim @meeting.constitution.is_quorum(@quorum, @in_office)
@@ -31,6 +47,7 @@ pub type Extract {
   // The votes are the ones that were entered, and add up exactly to those counted.
   claim @tally.in_favour == votes_of(@meeting, @motion, :in_favour)
   claim @tally.against == votes_of(@meeting, @motion, :against)
+  claim @tally.abstained == votes_of(@meeting, @motion, :abstained)
   claim @tally.in_favour + @tally.against + @tally.abstained == @counted.size
   // Whatever rules are entered, nobody is asked to sign for an empty room or a minority.
   claim @counted.size >= @quorum >= 1 and @tally.in_favour > @tally.against
@@ -41,6 +58,8 @@ pub fn issue(meeting: Meeting, index: Size, today: Date) -> Extract? {
   claim if result is some(extract) {
     extract.meeting == meeting and extract.motion == meeting.motions[index]
   }
+
+  claim if result is some(extract) { extract.number == index + 1 }
 
   verdict = judge(meeting, index, today)
   if verdict.outcome != :carried { return none }
@@ -59,5 +78,23 @@ pub fn issue(meeting: Meeting, index: Size, today: Date) -> Extract? {
 }
 
 pub fn issue_all(meeting: Meeting, today: Date) -> List<Extract> {
-  List.filled_by(meeting.motions.size, index => issue(meeting, index, today)).filter_map(it => it)
+  // Every motion that's carried has one extract, in the order of the agenda, and no other has any.
+  claim every extract in result { identical(extract.meeting, meeting) }
+  claim result.map(it => it.number) == carried_among(meeting, meeting.motions.size, today)
+
+  var extracts = List<Extract>()
+  for index in 0..meeting.motions.size {
+    invariant extracts.map(it => it.number) == carried_among(meeting, index, today)
+
+    if issue(meeting, index, today) is some(extract) { extracts.push(extract) }
+  }
+
+  extracts
+}
+
+// The numbers of the motions that were carried, among the first few on the agenda.
+spec fn carried_among(meeting: Meeting, first: Int, today: Date) -> [Int] {
+  if not (1 <= first <= meeting.motions.size) { return [] }
+  earlier = carried_among(meeting, first - 1, today)
+  if judge(meeting, first - 1, today).outcome == :carried { earlier + [first] } else { earlier }
 }

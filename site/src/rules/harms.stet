@@ -1,6 +1,7 @@
 // What would make a lawyer throw the record out. These are stated from the entries and the outcome
 // alone, so they would catch a slip that the doubts and settled.stet had in common.
 import time { Date }
+import ./extract { Extract }
 import ./meeting { Meeting, Motion, Trustee, TrusteeId, Vote }
 import ./promises { held_office, is_eligible }
 import ./settled { was_away }
@@ -70,4 +71,10 @@ pub proof fn nothing_is_decided_on_a_guess(meeting: Meeting, index: Size, today:
     and meeting.closed is some(closed)
     and motion.voted_at is some(vote)
     and opened <= vote <= closed
+}
+
+// The minute book only holds meetings whose ids are distinct.
+pub proof fn nobody_is_counted_twice(extract: Extract) {
+  require extract.meeting.has_distinct_ids()
+  claim extract.counted.map(it => it.trustee).all_distinct(it => it.id)
 }

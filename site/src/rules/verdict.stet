@@ -28,8 +28,8 @@ pub data Verdict {
 pub fn judge(meeting: Meeting, index: Size, today: Date) -> Verdict {
   require index < meeting.motions.size
   spec moved = meeting.motions[index]
-  claim result.motion == moved and result.number == index + 1
-  claim result.count == count_motion(meeting, moved)
+  claim identical(result.motion, moved) and result.number == index + 1
+  claim identical(result.count, count_motion(meeting, moved))
 
   // A motion is held up by a doubt that's on the list, and by nothing else.
   claim (result.outcome == :in_doubt)
@@ -67,5 +67,8 @@ table outcome_of(is_clear: Bool, is_quorate: Bool, is_won: Bool) -> Outcome {
 }
 
 pub fn judge_all(meeting: Meeting, today: Date) -> List<Verdict> {
+  claim result.size == meeting.motions.size
+  claim every index in 0..result.size { identical(result[index], judge(meeting, index, today)) }
+
   List.filled_by(meeting.motions.size, index => judge(meeting, index, today))
 }
