@@ -1,91 +1,125 @@
 // Builds meetings from generated values. Everything comes from a few choices, so that terms, times
 // and votes often collide, and most meetings are complete enough to be decided.
+import random { Rng }
 import time { Date }
 import ./constitution { Constitution, Majority, Share }
 import ./example { hall_meeting, pm }
-import ./meeting {
-  Attendance, Break, Meeting, Method, Motion, MotionId, Totals, Trustee, TrusteeId, Vote,
-}
+import ./meeting { Break, Meeting, Method, Motion, MotionId, Totals, Trustee, TrusteeId, Vote }
 
 pub const today = Date { year: 2027, month: 1, day: 8 }
+pub const first_names: List<Text> = ["Ann", "Ben", "Cy", "Dee", "Eve", "Fay"]
 
 pub type Term = running | first_day | last_day | starts_tomorrow | ended_yesterday
-pub type Moves = stays | away | arrives(Tick) | leaves(Tick) | steps_out(Tick, Tick)
-pub type Tick = Int where 0 <= it <= 9
-
-pub data Person { term: Term, moves: Moves, stake: Tick, vote: Vote }
-
-// Interests are kept rare, or few meetings would have a quorum.
-pub fn Person.is_interested(self) -> Bool { @stake > 7 }
-
+pub type Tick = Int where 0 <= it <= 19
+pub type Place = Int where 0 <= it <= 5
 pub type Minimum = Int where 1 <= it <= 3
+pub type Crossings = List<Tick> where it.size <= 6
+
+// Each crossing takes someone through the door, into the room or out of it.
+pub data Person { term: Term, starts_outside: Bool, crossings: Crossings }
+
+// What a secretary may get wrong in entering the votes.
+pub type Slip =
+  | careful
+  | extra_name(Place)
+  | missed_name(Place)
+  | extra_hand(Vote)
+  | missed_hand(Vote)
+
+pub data Item {
+  vote_at: Tick,
+  majority: Majority,
+  method: Method,
+  interested: Set<Place>,
+  votes: [Vote; 6],
+  proposer: Place?,
+  seconder: Place?,
+  slip: Slip,
+}
 
 pub data Sketch {
   people: [Person; 6],
-  vote_at: Tick,
+  items: [Item; 3],
+  chair: Place?,
   minimum: Minimum,
   share: Share?,
-  majority: Majority,
-  method: Method,
   counts_abstentions: Bool,
+  requires_withdrawal: Bool,
 }
 
-// The minutes that someone spent wholly in the room.
-pub fn Person.minutes_inside(self) -> List<Int> {
-  List.filled_by(10, tick => Int(tick)).filter(tick => match @moves {
-    :stays => true
-    :away => false
-    :arrives(at) => tick > at
-    :leaves(at) => tick < at
-    :steps_out(a, b) => tick < min(a, b) or tick > max(a, b)
-  })
+// Ids run backwards, so that one can't be mistaken for a place in a list.
+pub fn trustee_id(place: Int) -> TrusteeId { TrusteeId(20 - place) }
+
+pub fn motion_id(index: Int) -> MotionId { MotionId(9 - index) }
+
+pub fn Person.serves(self) -> Bool { @term is :running | :first_day | :last_day }
+
+pub fn Person.stays_away(self) -> Bool { @starts_outside and @crossings.is_empty() }
+
+pub fn Person.is_inside(self, tick: Int) -> Bool {
+  not @crossings.has(tick) and (@crossings.count(it => it < tick) % 2 == 1) == @starts_outside
 }
 
-pub fn Sketch.may_vote(self, person: Person) -> Bool {
-  person.term is :running | :first_day | :last_day
-    and person.minutes_inside().has(@vote_at)
-    and not person.is_interested()
+pub fn Sketch.may_vote(self, item: Item, place: Int) -> Bool {
+  person = @people[place]
+  person.serves() and person.is_inside(item.vote_at) and not item.interested.has(place)
 }
 
-pub fn Sketch.votes(self, vote: Vote) -> Int {
-  @people.count(it => @may_vote(it) and it.vote == vote)
+pub fn Sketch.has_name_entered(self, item: Item, place: Int) -> Bool {
+  item.slip == :extra_name(place) or (@may_vote(item, place) and item.slip != :missed_name(place))
 }
 
-// The meeting as a careful secretary would enter it, with a vote from just those who may vote.
+pub fn Sketch.hands_entered(self, item: Item, vote: Vote) -> Int {
+  hands = places().count(place => @may_vote(item, place) and item.votes[place] == vote)
+  if item.slip == :extra_hand(vote) { return hands + 1 }
+  if item.slip == :missed_hand(vote) { max(0, hands - 1) } else { hands }
+}
+
+pub fn places() -> List<Int> { [0, 1, 2, 3, 4, 5] }
+
 pub fn Sketch.meeting(self) -> Meeting {
+  Meeting {
+    ..hall_meeting(),
+    chair: @chair.map(it => trustee_id(it)),
+    constitution: Constitution {
+      source: "the deed",
+      minimum: @minimum,
+      share: @share,
+      counts_abstentions: @counts_abstentions,
+      requires_withdrawal: @requires_withdrawal,
+    },
+    trustees: places().map(place => @people[place].trustee(place)),
+    motions: List.filled_by(@items.size, index => @motion(index)),
+  }
+}
+
+fn Sketch.motion(self, index: Int) -> Motion {
+  item = @items[index]
   var motion = Motion {
-    id: MotionId(1),
-    title: "Sell",
-    wording: "That it be sold.",
-    voted_at: pm(7, @vote_at),
-    majority: @majority,
-    method: @method,
+    id: motion_id(index),
+    title: "Sell lot {index}",
+    wording: "That lot {index} be sold.",
+    proposer: item.proposer.map(it => trustee_id(it)),
+    seconder: item.seconder.map(it => trustee_id(it)),
+    voted_at: pm(7, item.vote_at),
+    majority: item.majority,
+    method: item.method,
     totals: Totals {
-      in_favour: @votes(:in_favour),
-      against: @votes(:against),
-      abstained: @votes(:abstained),
+      in_favour: @hands_entered(item, :in_favour),
+      against: @hands_entered(item, :against),
+      abstained: @hands_entered(item, :abstained),
     },
   }
 
-  var trustees = List<Trustee>()
-  for index, person in @people {
-    trustee = person.trustee(TrusteeId(index + 1))
-    if person.is_interested() { motion.interests[trustee.id] = "Owns shares" }
-    if @may_vote(person) { motion.votes[trustee.id] = person.vote }
-    trustees.push(trustee)
+  for place in places() {
+    if item.interested.has(place) { motion.interests[trustee_id(place)] = "Owns shares" }
+    if @has_name_entered(item, place) { motion.votes[trustee_id(place)] = item.votes[place] }
   }
 
-  constitution = Constitution {
-    source: "the deed",
-    minimum: @minimum,
-    share: @share,
-    counts_abstentions: @counts_abstentions,
-  }
-
-  Meeting { ..hall_meeting(), chair: none, constitution, trustees, motions: [motion] }
+  motion
 }
 
-fn Person.trustee(self, id: TrusteeId) -> Trustee {
+fn Person.trustee(self, place: Int) -> Trustee {
   (start, end) = match @term {
     :running => ("2020-12-31", "")
     :first_day => ("2026-11-17", "2027-01-01")
@@ -95,21 +129,76 @@ fn Person.trustee(self, id: TrusteeId) -> Trustee {
   }
 
   var trustee = Trustee {
-    id,
-    name: "Trustee {Int(id)}",
+    id: trustee_id(place),
+    name: first_names[place],
     term_start: Date.parse(start),
     term_end: Date.parse(end),
-    attendance: :present,
+    attendance: if @stays_away() { :absent } else { :present },
   }
 
-  match @moves {
-    :stays => {}
-    :away => trustee.attendance = :absent
-    :arrives(at) => trustee.arrived = pm(7, at)
-    :leaves(at) => trustee.left = pm(7, at)
-    :steps_out(a, b) =>
-      trustee.breaks = [Break { went_out: pm(7, min(a, b)), came_back: pm(7, max(a, b)) }]
+  // The breaks are entered last first, since nothing may rely on their order.
+  var times = @crossings.sorted().map(tick => pm(7, tick))
+  if @starts_outside and not times.is_empty() { trustee.arrived = times.remove(0) }
+  if times.size % 2 == 1 { trustee.left = times.pop() }
+  for at in 0..times.size by 2 {
+    trustee.breaks.insert(0, Break { went_out: times[at], came_back: times[at + 1] })
   }
 
   trustee
+}
+
+// Stet's own sketches lean to the extremes, and most are in doubt. These keep slips rare, so that
+// many motions are carried, and many have just one thing wrong.
+pub fn likely_sketch(seed: Int) -> Sketch {
+  var rng = random.new(seed)
+  var sketch = Sketch {
+    people: [likely_person(edit rng); 6],
+    items: [likely_item(edit rng); 3],
+    chair: maybe_place(edit rng, 0.7),
+    minimum: rng.between(1, 3),
+    share: if rng.chance(0.5) { rng.choice(Share.all) } else { none },
+    counts_abstentions: rng.chance(0.5),
+    requires_withdrawal: rng.chance(0.5),
+  }
+
+  for edit person in sketch.people { person = likely_person(edit rng) }
+  for edit item in sketch.items { item = likely_item(edit rng) }
+  sketch
+}
+
+fn likely_person(edit rng: Rng) -> Person {
+  moves = if rng.chance(0.5) { 0 } else { rng.between(1, 5) }
+  Person {
+    term: if rng.chance(0.6) { :running } else { Term.all[rng.below(5)] },
+    starts_outside: rng.chance(0.15),
+    crossings: List.filled_by(moves, _ => Tick(rng.below(20))),
+  }
+}
+
+fn likely_item(edit rng: Rng) -> Item {
+  var votes = [Vote.in_favour; 6]
+  for edit vote in votes {
+    if rng.chance(0.4) { vote = Vote.all[rng.below(3)] }
+  }
+
+  Item {
+    vote_at: rng.below(20),
+    majority: Majority.all[rng.below(4)],
+    method: Method.all[rng.below(2)],
+    interested: Set.of(places().filter(_ => rng.chance(0.1)).map(it => Place(it))),
+    votes,
+    proposer: maybe_place(edit rng, 0.4),
+    seconder: maybe_place(edit rng, 0.3),
+    slip: match rng.below(12) {
+      0 => :extra_name(rng.below(6))
+      1 => :missed_name(rng.below(6))
+      2 => :extra_hand(Vote.all[rng.below(3)])
+      3 => :missed_hand(Vote.all[rng.below(3)])
+      else => :careful
+    },
+  }
+}
+
+fn maybe_place(edit rng: Rng, chance: F64) -> Place? {
+  if rng.chance(chance) { Place(rng.below(6)) } else { none }
 }

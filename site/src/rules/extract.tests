@@ -1,5 +1,8 @@
-import ./any_meeting { Person, Sketch, today }
+import ./any_meeting { Sketch, likely_sketch, motion_id, places, today, trustee_id }
 import ./example { hall_meeting }
+import ./field { Doubt }
+import ./meeting { MotionId, TrusteeId }
+import ./plain_model { Query }
 import ./verdict { Outcome, judge_all }
 
 test "the example has extracts for just the two motions that were carried" {
@@ -9,48 +12,63 @@ test "the example has extracts for just the two motions that were carried" {
     == ["Helen Marsh", "Arthur Penrose", "Joan Whitlock"]
 }
 
-// A slow and separate reading of the rules, which works in twelfths and shares no code with them.
-fn expected_outcome(sketch: Sketch) -> Outcome {
-  serving = sketch.people.filter(it => it.term is :running | :first_day | :last_day)
-  if serving.any(it => not it.is_interested() and is_at_the_door(it, sketch.vote_at)) {
-    return :in_doubt
-  }
-
-  eligible = sketch.people.count(it => sketch.may_vote(it))
-  if eligible < sketch.minimum { return :no_quorum }
-  if sketch.share is some(share) and not is_share(eligible, serving.size, share.name) {
-    return :no_quorum
-  }
-
-  in_favour = sketch.votes(:in_favour)
-  voters = if sketch.counts_abstentions { eligible } else { eligible - sketch.votes(:abstained) }
-  if in_favour > 0 and is_share(in_favour, voters, sketch.majority.name) { :carried } else { :lost }
-}
-
-fn is_at_the_door(person: Person, tick: Int) -> Bool {
-  match person.moves {
-    :stays | :away => false
-    :arrives(at) | :leaves(at) => at == tick
-    :steps_out(a, b) => a == tick or b == tick
+// A doubt is known by the fields that it links to.
+fn query_of(doubt: Doubt) -> Query {
+  match (doubt.field, doubt.other) {
+    (:motion(_, :seconder), some(:motion(_, :proposer))) => :same_movers
+    (:motion(_, :proposer), _) => :proposer
+    (:motion(_, :seconder), _) => :seconder
+    (:seat(_, id, :interest), _) => :stayed(place_of(id))
+    (:trustee(id, :arrived | :left) | :spell(id, _, _), _) => :at_the_door(place_of(id))
+    (:seat(_, id, :vote), some(_)) => :stray_vote(place_of(id))
+    (:seat(_, id, :vote), none) => :no_vote(place_of(id))
+    (:motion(_, :in_favour), _) => :sum
+    else => panic("the model doesn't know this doubt")
   }
 }
 
-fn is_share(part: Int, whole: Int, name: Str) -> Bool {
-  12 * part >= match name {
-    "one_third" => 4 * whole
-    "half" => 6 * whole
-    "over_half" | "simple" => 6 * whole + 1
-    "two_thirds" => 8 * whole
-    "three_quarters" => 9 * whole
-    else => 12 * whole
-  }
+fn place_of(id: TrusteeId) -> Int {
+  places().find_where(it => trustee_id(it) == id) else panic("no such trustee")
 }
 
-test "verdicts and extracts agree with a plain model" (sketch: Sketch) {
+fn compare_with_model(sketch: Sketch) {
   meeting = sketch.meeting()
-  expected = expected_outcome(sketch)
-  expect judge(meeting, 0, today).outcome == expected
-  expect (issue(meeting, 0, today) is not none) == (expected == :carried)
+  var carried = List<(Int, MotionId)>()
+  verdicts = judge_all(meeting, today)
+  for index, item in sketch.items {
+    (found, expected) =
+      (verdicts[index].doubts.map(it => query_of(it)), plain_model.queries(sketch, item))
+    expect found.size == expected.size and Set.of(found) == Set.of(expected)
+    expect verdicts[index].outcome == plain_model.outcome(sketch, item)
+    if verdicts[index].outcome == :carried { carried.push((index + 1, motion_id(index))) }
+  }
+
+  expect issue_all(meeting, today).map(it => (it.number, it.motion.id)) == carried
+}
+
+test "doubts, verdicts and extracts agree with a plain model" (sketch: Sketch, seed: Int) {
+  compare_with_model(sketch)
+  compare_with_model(likely_sketch(seed))
+}
+
+test "they agree on meetings that end in every way, and in which each doubt comes alone" {
+  var outcomes = List<Outcome>(), lone_doubts = List<Query>()
+  for seed in 0..2000 {
+    sketch = likely_sketch(seed)
+    compare_with_model(sketch)
+    for item in sketch.items {
+      outcomes.push(plain_model.outcome(sketch, item))
+      if plain_model.queries(sketch, item) is [query] { lone_doubts.push(query) }
+    }
+  }
+
+  expect Outcome.all.all(outcome => outcomes.count(it => it == outcome) >= 100)
+  expect [Query.same_movers, :proposer, :seconder, :sum].all(it => lone_doubts.has(it))
+  for place in places() {
+    expect [Query.stayed(place), :at_the_door(place), :stray_vote(place), :no_vote(place)].all(
+      it => lone_doubts.has(it)
+    )
+  }
 }
 
 test "entries that make no sense are judged without a panic, and get no extract" (
