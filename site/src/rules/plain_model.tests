@@ -102,3 +102,122 @@ fn is_share(part: Int, whole: Int, name: Str) -> Bool {
     else => 12 * whole
   }
 }
+
+// The numbered clauses of a carried motion's extract.
+pub fn clauses(sketch: Sketch, item: Item) -> List<Text> {
+  counted = voters(sketch, item)
+  were = if counted.size == 1 { "was" } else { "were" }
+  share = sketch.share.map(
+    it => " or {share_words(it.name)} of those in office, whichever is greater"
+  ) else ""
+  serving = sketch.people.count(it => it.serves())
+  var found: List<Text> = [
+    "Under the deed, the quorum is {trustees(sketch.minimum)}{share}. With {trustees(serving)} in office, it was {quorum(sketch)}.",
+    "At the vote, at {clock(item.vote_at)}, {trustees(counted.size)} {were} in office, in the room and free of any declared interest: {listed(counted)}.",
+  ]
+
+  others = places()
+    .filter(it => not counted.has(it))
+    .map(place => "{first_names[place]} {why_not(sketch, item, place)}")
+  if not others.is_empty() {
+    found.push("The others were not counted, in the quorum or in the vote. {others.join(" ")}")
+  }
+
+  match (item.proposer, item.seconder) {
+    (some(a), some(b)) =>
+      found.push("Proposed by {first_names[a]} and seconded by {first_names[b]}.")
+    (some(a), none) => found.push("Proposed by {first_names[a]}.")
+    (none, some(b)) => found.push("Seconded by {first_names[b]}.")
+    (none, none) => {}
+  }
+
+  sides = [Vote.in_favour, :against, :abstained].map(
+    vote => counted.filter(place => item.votes[place] == vote)
+  )
+  whole = if sketch.counts_abstentions {
+    "the eligible trustees present"
+  } else {
+    "the votes for and against"
+  }
+
+  found.push(
+    "The resolution needed {share_words(item.majority.name)} of {whole}, and was carried with {sides[0].size} for, {sides[1].size} against and {sides[2].size} abstaining."
+  )
+
+  if item.method == :by_name {
+    var roll = List<Text>()
+    for at, label in ["For", "Against", "Abstained"] {
+      if not sides[at].is_empty() { roll.push("{label}: {listed(sides[at])}.") }
+    }
+
+    found.push(roll.join(" "))
+  }
+
+  found
+}
+
+// The names that are printed under the signatures.
+pub fn signers(sketch: Sketch, item: Item) -> List<Text> {
+  if sketch.chair is some(place) and sketch.may_vote(item, place) {
+    [first_names[place], "Miriam Lowe"]
+  } else {
+    ["Miriam Lowe"]
+  }
+}
+
+fn why_not(sketch: Sketch, item: Item, place: Int) -> Text {
+  person = sketch.people[place]
+  is_interested = item.interested.has(place)
+  declared = if is_interested { " The interest declared was: “Owns shares”." } else { "" }
+  if person.term == :starts_tomorrow { return "wasn’t in office until 18 November 2026.{declared}" }
+  if person.term == :ended_yesterday { return "had left office on 16 November 2026.{declared}" }
+
+  went = person.crossings.filter(it => it < item.vote_at).max()
+  came = person.crossings.filter(it => it > item.vote_at).min()
+  if is_interested {
+    if person.crossings.has(item.vote_at) { return "had a personal interest.{declared}" }
+    doing = if person.is_inside(item.vote_at) {
+      "stayed in the room"
+    } else if went is none {
+      "wasn’t there"
+    } else {
+      "had left the room"
+    }
+
+    return "had a personal interest, and {doing}.{declared}"
+  }
+
+  match (went, came) {
+    (none, none) => "was absent."
+    (none, some(back)) => "didn’t arrive until {clock(back)}."
+    (some(out), none) => "had left at {clock(out)}."
+    (some(out), some(back)) => "was out of the room from {clock(out)} to {clock(back)}."
+  }
+}
+
+fn listed(people: [Int]) -> Text {
+  var text = ""
+  for at, place in people {
+    if at > 0 {
+      text.add(if at == people.size - 1 { " and " } else { ", " })
+    }
+
+    text.add(first_names[place])
+  }
+
+  text
+}
+
+fn share_words(name: Str) -> Text {
+  match name {
+    "over_half" | "simple" => "more than half"
+    "whole" | "unanimous" => "all"
+    else => "at least {name.replace("_", " ")}"
+  }
+}
+
+fn trustees(count: Int) -> Text {
+  if count == 1 { "1 trustee" } else { "{count} trustees" }
+}
+
+fn clock(tick: Int) -> Text { "7:{tick.zero_pad(2)} pm" }

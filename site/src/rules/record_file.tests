@@ -8,6 +8,13 @@ test "a meeting reads back as it was written" (sketch: Sketch) {
   expect read(write(sketch.meeting())) == sketch.meeting()
 }
 
+test "an entry that couldn't be read is still unread in a copy" {
+  var meeting = hall_meeting()
+  meeting.trustees[0].enter_departure(:unread)
+  meeting.motions[0].totals.enter(:against, :unread)
+  expect meeting != hall_meeting() and read(write(meeting)) == meeting
+}
+
 test "a file whose ids have been tampered with is refused" {
   var meeting = hall_meeting()
   match each(0..4) {

@@ -1,6 +1,8 @@
 import test_tabs { BrowserTab, css, open_tab }
+import ../rules/any_meeting { likely_sketch }
 import ../rules/example { hall_meeting, helen }
 import ../rules/meeting { Meeting }
+import ../rules/plain_model
 import ../saved { open_on }
 
 with test_tabs
@@ -85,4 +87,25 @@ test "a printout has the extracts and nothing else" {
   tab.set_printing(true)
   expect tab.screen().trim() == "at /\n{tab.texts(css(".paper")).join("\n")}"
   expect titles(tab).size == 2 and not tab.screen().contains("Motion 4")
+}
+
+test "the papers for generated meetings read as a plain model says" {
+  set_time_limit(2m)
+  var printed = 0
+  for seed in 0..25 {
+    sketch = likely_sketch(seed)
+    carried = [0, 1, 2].filter(it => plain_model.outcome(sketch, sketch.items[it]) == :carried)
+    items = carried.map(it => sketch.items[it])
+    tab = open_on(sketch.meeting())
+    tab.click("Extracts")
+    expect titles(tab) == carried.map(it => "Resolution {it + 1}: Sell lot {it}")
+    expect tab.texts(css(".paper blockquote")) == carried.map(it => "That lot {it} be sold.")
+    expect tab.texts(css(".paper li")) == items.flat_map(it => plain_model.clauses(sketch, it))
+    expect tab.texts(css(".signature b")) == items.flat_map(it => plain_model.signers(sketch, it))
+    expect tab.count(css(".withheld li")) == 3 - carried.size
+    printed += carried.size
+    tab.close()
+  }
+
+  expect printed >= 10
 }

@@ -1,0 +1,45 @@
+import ./any_meeting { Sketch, likely_sketch, today }
+import ./example
+import ./extract { issue_all }
+import ./plain_model
+
+// Returns how many extracts there were.
+fn compare_with_model(sketch: Sketch) -> Int {
+  extracts = issue_all(sketch.meeting(), today)
+  for extract in extracts {
+    index = extract.number - 1
+    (paper, item) = (certify(extract), sketch.items[index])
+    expect paper.title == "Resolution {index + 1}: Sell lot {index}"
+    expect paper.wording == "That lot {index} be sold."
+    expect paper.church == "St Aldhelm’s Free Church, Marlbrook"
+    expect paper.occasion == "Held on 17 November 2026 at The Vestry, Chapel Lane"
+    expect paper.clauses == plain_model.clauses(sketch, item)
+    expect paper.signers.filter_map(it => it.name) == plain_model.signers(sketch, item)
+  }
+
+  extracts.size
+}
+
+test "every name and figure on an extract agrees with a plain model" (seed: Int) {
+  _ = compare_with_model(likely_sketch(seed))
+}
+
+test "they agree on over a thousand extracts" {
+  expect List.filled_by(3000, seed => compare_with_model(likely_sketch(seed))).sum() > 1000
+}
+
+test "the copied text and the reference cover every part of an extract" {
+  paper = certify(issue_all(example.hall_meeting(), today)[1])
+  var changed = copy paper
+  match each(0..7) {
+    0 => changed.church += "s"
+    1 => changed.occasion += "s"
+    2 => changed.title += "s"
+    3 => changed.wording += "s"
+    4 => changed.clauses[each(0..6)] += "s"
+    5 => changed.signers[each(0, 1)].name = none
+    else => changed.signers[each(0, 1)].role += "s"
+  }
+
+  expect changed.reference() != paper.reference() and changed.body() != paper.body()
+}
