@@ -41,6 +41,8 @@ pub view TextEntry(field: Field, text: Str, on.change: Text, ...input) {
   />
 }
 
+// Enter can send a change from an empty box, which mustn't turn an unread entry into a blank one.
+// So these three pass on only a value that differs.
 pub view DateEntry(field: Field, date: Date?, on.change: Reading<Date>) {
   fn enter(reading: Reading<Date>) { desk.type_in(field, () => on.change(reading)) }
 
@@ -53,7 +55,7 @@ pub view DateEntry(field: Field, date: Date?, on.change: Reading<Date>) {
     class.doubted={is_doubted(field)}
     class.blank={date is none}
     value={date}
-    on.change={enter(reading_of(value))}
+    on.change={if value != date { enter(reading_of(value)) }}
     on.blur={if is_turned_down(field) { enter(:unread) }}
     on.keyup.enter={if is_turned_down(field) { enter(:unread) }}
   />
@@ -72,7 +74,7 @@ pub view TimeEntry(field: Field, minute: Minute?, on.change: Reading<Minute>) {
     class.doubted={is_doubted(field)}
     class.blank={minute is none}
     value={@clock}
-    on.change={enter(reading_of(value.map(it => minute_of(it))))}
+    on.change={if value != @clock { enter(reading_of(value.map(it => minute_of(it)))) }}
     on.blur={if is_turned_down(field) { enter(:unread) }}
     on.keyup.enter={if is_turned_down(field) { enter(:unread) }}
   />
@@ -86,7 +88,7 @@ pub view NumberEntry(field: Field, number: Int?, on.change: Reading<Int>) {
     aria-describedby="notes-{field.id()}"
     class.doubted={is_doubted(field)}
     value={number}
-    on.change={on.change(reading_of(value))}
+    on.change={if value != number { on.change(reading_of(value)) }}
     on.blur={if is_turned_down(field) { on.change(:unread) }}
     on.keyup.enter={if is_turned_down(field) { on.change(:unread) }}
   />

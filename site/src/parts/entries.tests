@@ -156,6 +156,9 @@ test "a total that's turned down holds up its motion, though the others add up" 
 
   tab.click("Go to Votes against")
   expect tab.is_focused("Votes against") and tab.value("Votes against") == ""
+  tab.type("Votes against", "")
+  tab.press("enter")
+  expect first_doubt(tab) == "The number of votes against couldn’t be read."
   tab.type("Votes against", "0")
   expect extracts(tab) == 1
 }
@@ -178,4 +181,17 @@ test "a quorum that's turned down doesn't leave the old one in force" {
   }
 
   expect extracts(tab) == 0
+}
+
+test "an entry that's spoiled stays unread, however the box is left" {
+  set_time_limit(3m)
+  (part, field, keys) = each(
+    ("Attendance", "Ruth Calloway: left at", "backspace"),
+    ("Trustees", "Arthur Penrose: last day in office", "right 3 1"),
+    ("Trustees", "Arthur Penrose: last day in office", "right right 2 6"),
+  )
+
+  tab = open_tab("/")
+  press_in(tab, part, field, "{keys} {each("enter", "enter enter", "tab tab tab tab")}")
+  expect extracts(tab) == 0 and first_doubt(tab).ends_with("couldn’t be read.")
 }
