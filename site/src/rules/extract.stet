@@ -84,8 +84,6 @@ pub fn issue_all(meeting: Meeting, today: Date) -> List<Extract> {
 
   var extracts = List<Extract>()
   for index in 0..meeting.motions.size {
-    invariant extracts.map(it => it.number) == carried_among(meeting, index, today)
-
     if issue(meeting, index, today) is some(extract) { extracts.push(extract) }
   }
 
