@@ -35,6 +35,7 @@ The brief left these open, and this is what the page does:
 - Each motion has its own majority: more than half, two thirds, three quarters or unanimous. The church's rules say whether abstentions are part of the number that it's measured against. A tie is lost, and there's no casting vote, since that would break rule 2.
 - A vote that's entered for someone who doesn't count is never tallied, and is a doubt until it's struck out. A proposer and a seconder are optional, but if they're named they have to count at the vote.
 - If the rules say that an interested trustee must leave the room, and one stayed, the motion remains in doubt.
+- An entry that the form turns down, such as a time with no am or pm, or 31 September, is a doubt from the moment that you leave its box or press Enter. An arrival, a departure or a last day stays in doubt until it's typed again or you press **Leave it blank**, and a total until it's typed again. Any other date, time or number is cleared, and so is missing. A total that's rubbed out is 0.
 - A doubt about the meeting or a trustee's entries holds up every motion. That includes a date in the future, and a name that's listed twice.
 - A chair who didn't count for a motion isn't named as a signer of its extract.
 - A meeting opens and closes on the same day.
@@ -43,22 +44,58 @@ The page checks what it's told, and isn't legal advice. It can't know of an unde
 
 ## What's proved
 
-These hold for every record that could be entered. They're stated against the plain definitions in `site/src/rules/promises.stet` and the spec functions in `constitution.stet`.
+These hold for every record that could be entered. They're stated against the plain definitions in `site/src/rules/promises.stet` and `settled.stet`, and the spec functions in `constitution.stet`.
+
+**Counting**
 
 - A trustee counts exactly when the entries show them in office, in the room and without a declared interest.
 - The quorum, and the number of votes needed, are the smallest that meet the church's rule.
 - A vote by name is tallied only if its trustee counts.
 - A carried motion had a quorum, votes that add up, its majority, and more for it than against. A lost one had a quorum and votes that add up, but not its majority. One with "no quorum" had none.
-- A motion is in doubt exactly when there's a doubt about it or about the meeting. Which doubts are raised is only tested.
-- An extract is made exactly when its motion is carried. It counts every eligible trustee and nobody else, holds the church's quorum, and has votes that add up. Putting that into words on the paper is only tested.
-- The page's function for deleting a meeting is called only after a yes.
+
+**Doubts**
+
+- A motion is in doubt exactly when there's a doubt about it or about the meeting, and there is one exactly when the entries break a rule in `settled.stet`. So a complete and consistent record is always decided.
+- Apart from that list, `harms.stet` proves that no motion is decided while:
+  - a trustee who might have counted came or went in the very minute of the vote;
+  - an interested trustee who came to the meeting, and had to leave, isn't certain to have been out of the room;
+  - a vote by name is entered for a listed trustee who doesn't count;
+  - its proposer or seconder doesn't count, or isn't listed;
+  - a last day, a present trustee's arrival or departure, or a total that's in use is marked as unread;
+  - the vote falls outside the meeting, or the meeting's day hasn't come.
+
+**Extracts**
+
+- The list of verdicts has one for each motion. The list of extracts has one for each carried motion and no other, in the agenda's order.
+- An extract's number, title and wording are all those of its own motion.
+- It holds every eligible trustee as counted and all the others as left out, the church's quorum, and the votes that were entered, which add up. The sentence that gives the votes has those three figures.
+
+**Changes**
+
+- No two trustees of a meeting in the minute book share an id, so nobody is counted twice or shares a vote. Nor do two motions, or two meetings.
+- Adding, changing and removing a trustee or a motion, and moving a motion, keep the ids distinct. Removing a trustee leaves no vote, interest or role of theirs behind.
+- Changing or deleting one meeting leaves the others as they were. The page's function for deleting one is called only after a yes.
+- Each trustee of the next meeting has the term that they had at the last, even if its end is unread, and no attendance.
+
+**Where the proofs stop**
+
+- They start from what's in the record. Getting what's typed into it, which includes noticing that the browser turned an entry down, is only tested. So is handing the open meeting and today's date to the rules.
+- They say whether there's a doubt, and not how it's worded or which field it links to.
+- The claims share the code's tests for whether a text is blank and whether two names are the same, and its trimming of a title or a wording. Those are only tested.
+- They end before anything is drawn. An extract's other sentences, with its names and its quorum, are only tested.
+
+## What's checked as it runs
+
+- A file, or the book saved in the browser, is refused if it repeats an id. A file is also refused if it mentions a trustee who isn't listed.
+- Where a meeting is filed, brought back by Undo or changed outside `edits.stet`, its ids are checked as that happens, unless the compiler can see that they're untouched. A change that repeated one would be stopped, and not saved.
 
 ## What's only tested
 
-- Which doubts are raised, their words, and that their links put the focus on the right fields.
-- All that's drawn or printed: the chart, the round tables, the extracts and the full record. Page tests read these back, and compare them with answers worked out by hand.
-- That the forms store what's typed, and saving, files, Undo, two tabs at once and a phone's width.
-- Verdicts are also compared with a separate, plain model on generated meetings.
+- Verdicts, the doubts that are raised, and every name and figure on an extract are compared with a separate, plain model on thousands of generated meetings. Those have three motions, a chair, movers, interests, trustees who come and go several times, and slips in the votes. A few are also read back from the page.
+- The doubts' words, and that their links put the focus on the right fields.
+- The chart, the round tables and the full record. Page tests read these back, and compare them with answers worked out by hand.
+- That the forms store what's typed, and raise a doubt for what they turn down. Dates and times are typed key by key in Chromium.
+- Saving, files, Undo, two tabs at once and a phone's width.
 
 Printing was tried with print styles in Chromium, and not on paper. No screen reader has been tried.
 

@@ -1,5 +1,5 @@
-// What would make a lawyer throw the record out. These are stated from the entries and the outcome
-// alone, so they would catch a slip that the doubts and settled.stet had in common.
+// What would make a lawyer throw the record out. These don't ask what's settled, so they would
+// catch a rule that was dropped from both the doubts and settled.stet.
 import time { Date }
 import ./extract { Extract }
 import ./meeting { Meeting, Motion, Trustee, TrusteeId, Vote }
