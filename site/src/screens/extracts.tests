@@ -109,3 +109,11 @@ test "the papers for generated meetings read as a plain model says" {
 
   expect printed >= 10
 }
+
+test "a resolution whose wording can't be seen has no extract" {
+  tab = open_tab("/")
+  tab.click("Motions")
+  tab.type("Exact wording", "\u{200b}")
+  tab.click("Extracts")
+  expect titles(tab) == ["Resolution 2: Sell the church hall"]
+}

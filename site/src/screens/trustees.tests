@@ -35,3 +35,11 @@ test "a new trustee inherits nothing from one who was removed" {
   tab.click("Overview")
   expect tab.count(css(".lanes .mark.interested")) == 1
 }
+
+test "a name that's pasted with a no-break space is still listed twice" {
+  tab = open_tab("/")
+  tab.click("Trustees")
+  tab.type("David Pryce: name", "Margaret\u{a0}Okafor")
+  tab.click("Extracts")
+  expect tab.count(css(".paper")) == 0 and tab.has_text(css(".doubts"), "is listed twice.")
+}
