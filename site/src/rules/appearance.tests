@@ -1,0 +1,69 @@
+// A reader judges an entry by how it looks, so what can't be seen mustn't change a verdict. The
+// claims can't say so, since they share the code's idea of a blank and of the same name.
+import unicode
+import ./any_meeting { today }
+import ./example { hall_meeting, helen }
+import ./meeting { Meeting }
+import ./verdict { judge }
+
+fn characters(property: Str) -> List<Char> {
+  ranges = unicode.property_ranges(property) else panic("Unicode has no such property")
+  var found = List<Char>()
+  for at in 0..ranges.size by 2 {
+    for code in ranges[at]..=ranges[at + 1] { found.push(Char(u32(code))) }
+  }
+
+  found
+}
+
+fn is_sale_carried(meeting: Meeting) -> Bool { judge(meeting, 1, today).outcome == :carried }
+
+fn are_two_people(first: Str, second: Str) -> Bool {
+  var meeting = hall_meeting()
+  (meeting.trustees[0].name, meeting.trustees[1].name) = (first, second)
+  is_sale_carried(meeting)
+}
+
+test "names that look the same are never counted as two people" {
+  for space in characters("White_Space") {
+    expect not are_two_people("Ann Lee", "{space}Ann{space}{space}Lee{space}")
+  }
+
+  for unseen in characters("Default_Ignorable_Code_Point") {
+    expect not are_two_people("Ann Lée", "{unseen}A{unseen}nn {unseen} Le{unseen}\u{301}e {unseen}")
+  }
+}
+
+test "nor are names whose apostrophe or hyphen was restyled by a word processor" {
+  expect not are_two_people("Ann O'Shea", "Ann O{each("’", "‘", "ʼ")}Shea")
+  expect not are_two_people("Ann Lee-Fox", "Ann Lee{each("\u{2010}", "\u{2011}", "–")}Fox")
+}
+
+test "names that look different are two people" {
+  expect are_two_people("Ann Lee", each("Anne Lee", "An Nlee", "Ann Lée", "Ann Lee Jr", "安"))
+}
+
+test "an entry that has to be filled in needs something that can be seen" {
+  set_time_limit(2m)
+  entry = each(0..8)
+  expect is_sale_carried(with_entry(entry, "\u{200b}安"))
+  for unseen in characters("White_Space") + characters("Default_Ignorable_Code_Point") {
+    expect not is_sale_carried(with_entry(entry, "{unseen} {unseen}"))
+  }
+}
+
+fn with_entry(entry: Int, text: Str) -> Meeting {
+  var meeting = hall_meeting()
+  match entry {
+    0 => meeting.church = text
+    1 => meeting.place = text
+    2 => meeting.secretary = text
+    3 => meeting.constitution.source = text
+    4 => meeting.trustees[0].name = text
+    5 => meeting.motions[1].title = text
+    6 => meeting.motions[1].wording = text
+    else => meeting.motions[1].interests[helen] = text
+  }
+
+  meeting
+}
