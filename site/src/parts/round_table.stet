@@ -1,4 +1,5 @@
 // Draws the trustees round a table, as they were at one vote.
+import unicode
 import ../rules/meeting { Motion, Vote }
 import ../rules/reasons { reason }
 import ../rules/seats { Seat }
@@ -54,7 +55,7 @@ pub view ChairKey() {
 }
 
 fn initials(name: Str) -> Text {
-  words = name.words().list()
+  words = unicode.words(name)
   var letters = ""
   for index, word in words {
     if index != 0 and index != words.size - 1 { continue }
@@ -69,3 +70,4 @@ fn initials(name: Str) -> Text {
 
 expect initials("Mary Anne Évans") == "MÉ"
 expect initials("Dunstan") == "D"
+expect initials("Ann\u{a0}Lee") == "AL"

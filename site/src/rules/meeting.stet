@@ -207,8 +207,26 @@ pub fn Trustee.shown_name(self) -> Str {
   if is_empty_entry(@name) { "Unnamed trustee" } else { unicode.trim(@name) }
 }
 
-// Unlike `is_blank`, this sees through spaces that were pasted from a word processor.
-pub fn is_empty_entry(text: Str) -> Bool { unicode.trim(text).is_empty() }
+// Unlike `is_blank`, this sees through the spaces and invisible marks that come with pasted text.
+pub fn is_empty_entry(text: Str) -> Bool {
+  for letter in text.chars {
+    if not letter.is_space() and not unicode.is_default_ignorable(letter) { return false }
+  }
 
-// Names that differ only in their case or spacing have the same key.
-pub fn name_key(name: Str) -> Text { unicode.name_key(name.words().list().join(" ")) }
+  true
+}
+
+// Names that a reader would take for the same, whatever their case or spacing, have the same key.
+pub fn name_key(name: Str) -> Text {
+  var plain = ""
+  for letter in name.chars {
+    match letter {
+      '‘' | '’' | 'ʼ' => plain.push('\'')
+      '\u{2010}'..='\u{2014}' => plain.push('-')
+      _ if unicode.is_default_ignorable(letter) => {}
+      else => plain.push_char(letter)
+    }
+  }
+
+  unicode.name_key(unicode.words(plain).join(" "))
+}
