@@ -195,3 +195,11 @@ test "an entry that's spoiled stays unread, however the box is left" {
   press_in(tab, part, field, "{keys} {each("enter", "enter enter", "tab tab tab tab")}")
   expect extracts(tab) == 0 and first_doubt(tab).ends_with("couldn’t be read.")
 }
+
+test "a departure that's half typed when the page is reloaded isn't taken for a blank" {
+  tab = open_bare_quorum()
+  press_in(tab, "Attendance", "David Pryce: left at", "0 7 3 0")
+  tab.reload()
+  expect extracts(tab) == 0
+    and first_doubt(tab) == "David Pryce’s time of leaving couldn’t be read."
+}
