@@ -203,3 +203,38 @@ test "a departure that's half typed when the page is reloaded isn't taken for a 
   expect extracts(tab) == 0
     and first_doubt(tab) == "David Pryce’s time of leaving couldn’t be read."
 }
+
+// Every kind of box, with text that reads, that doesn't, and that passes through a good value.
+test "leaving the page records just what leaving the box would have" {
+  set_time_limit(5m)
+  (part, field, keys) = each(
+    ("Meeting & rules", "Church", "x"),
+    ("Meeting & rules", "Date", "1 1 3 1"),
+    ("Meeting & rules", "Fewest who may decide", "ctrl+a 4"),
+    ("Meeting & rules", "Fewest who may decide", "x"),
+    ("Trustees", "David Pryce: last day in office", "0 9 3 0"),
+    ("Trustees", "Helen Marsh: last day in office", "0 9 3 0 2 6"),
+    ("Attendance", "David Pryce: arrived at", "0 8 3 0"),
+    ("Attendance", "Helen Marsh: came back at", "backspace"),
+    ("Attendance", "Helen Marsh: came back at", "backspace right backspace right backspace"),
+    ("Motions", "Votes against", "ctrl+a 2"),
+    ("Motions", "Votes against", "x"),
+  )
+
+  tab = open_bare_quorum()
+  untouched = saved_book(tab)
+  press_in(tab, part, field, keys)
+  tab.click(css("h1"))
+  expected = saved_book(tab)
+  expect expected != untouched
+
+  tab.store(:unsent, "minute-book", untouched)
+  tab.reload()
+  press_in(tab, part, field, keys)
+  tab.reload()
+  expect saved_book(tab) == expected
+}
+
+fn saved_book(tab: BrowserTab) -> Text {
+  tab.stored(:unsent, "minute-book") else panic("nothing is saved")
+}
