@@ -46,6 +46,10 @@ pub view TextEntry(field: Field, text: Str, on.change: Text, ...input) {
 pub view DateEntry(field: Field, date: Date?, on.change: Reading<Date>) {
   fn enter(reading: Reading<Date>) { desk.type_in(field, () => on.change(reading)) }
 
+  fn check() {
+    if is_turned_down(field) { enter(:unread) }
+  }
+
   <input
     type="date"
     max="9999-12-31"
@@ -56,8 +60,9 @@ pub view DateEntry(field: Field, date: Date?, on.change: Reading<Date>) {
     class.blank={date is none}
     value={date}
     on.change={if value != date { enter(reading_of(value)) }}
-    on.blur={if is_turned_down(field) { enter(:unread) }}
-    on.keyup.enter={if is_turned_down(field) { enter(:unread) }}
+    on.blur={check()}
+    on.keyup.enter={check()}
+    on.mount={window.on_pagehide(_ => check())}
   />
 }
 
@@ -65,6 +70,10 @@ pub view TimeEntry(field: Field, minute: Minute?, on.change: Reading<Minute>) {
   live clock: TimeOfDay? = minute.map(it => clock_of(it))
 
   fn enter(reading: Reading<Minute>) { desk.type_in(field, () => on.change(reading)) }
+
+  fn check() {
+    if is_turned_down(field) { enter(:unread) }
+  }
 
   <input
     type="time"
@@ -75,12 +84,23 @@ pub view TimeEntry(field: Field, minute: Minute?, on.change: Reading<Minute>) {
     class.blank={minute is none}
     value={@clock}
     on.change={if value != @clock { enter(reading_of(value.map(it => minute_of(it)))) }}
-    on.blur={if is_turned_down(field) { enter(:unread) }}
-    on.keyup.enter={if is_turned_down(field) { enter(:unread) }}
+    on.blur={check()}
+    on.keyup.enter={check()}
+    on.mount={window.on_pagehide(_ => check())}
   />
 }
 
 pub view NumberEntry(field: Field, number: Int?, on.change: Reading<Int>) {
+  fn check() {
+    if is_turned_down(field) { on.change(:unread) }
+  }
+
+  // Unlike a date or a time, a number isn't sent at each key.
+  fn leave(box: HTMLElement) {
+    check()
+    box.blur()
+  }
+
   <input
     id={field.id()}
     inputmode="numeric"
@@ -89,12 +109,14 @@ pub view NumberEntry(field: Field, number: Int?, on.change: Reading<Int>) {
     class.doubted={is_doubted(field)}
     value={number}
     on.change={if value != number { on.change(reading_of(value)) }}
-    on.blur={if is_turned_down(field) { on.change(:unread) }}
-    on.keyup.enter={if is_turned_down(field) { on.change(:unread) }}
+    on.blur={check()}
+    on.keyup.enter={check()}
+    on.mount={window.on_pagehide(_ => leave(element))}
   />
 }
 
-// A box's `on.change` never hears of text that doesn't read, so the box has to be asked.
+// A box's `on.change` never hears of text that doesn't read, so the box has to be asked. That's
+// done as the page goes too, since a box gets no `on.blur` when the page is reloaded or closed.
 fn is_turned_down(field: Field) -> Bool {
   not Window.find("#{field.id()}:invalid", "id").is_empty()
 }
