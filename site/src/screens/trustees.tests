@@ -43,3 +43,19 @@ test "a name that's pasted with a no-break space is still listed twice" {
   tab.click("Extracts")
   expect tab.count(css(".paper")) == 0 and tab.has_text(css(".doubts"), "is listed twice.")
 }
+
+// With Joan left out there are seven in office, and the last motion would have its quorum.
+test "a trustee who was typed in, but never added, isn't forgotten" {
+  tab = open_tab("/")
+  tab.click("Trustees")
+  tab.click("Remove Joan Whitlock")
+  tab.type("Add a trustee", "Joan Whitlock")
+  tab.click("Next: Attendance")
+  tab.click("Extracts")
+  expect tab.count(css(".paper")) == 0
+
+  tab.click("Go to Add a trustee")
+  expect tab.is_focused("Add a trustee") and tab.value("Add a trustee") == "Joan Whitlock"
+  tab.press("enter")
+  expect tab.value("Add a trustee") == "" and tab.value("Joan Whitlock: name") == "Joan Whitlock"
+}
