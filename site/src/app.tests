@@ -98,3 +98,42 @@ test "a large meeting loses its quorum at the right vote, and lists every truste
   tab.click("Trustees")
   expect tab.count(css(".roll .badge")) == 40
 }
+
+// The boxes are found on the page, so that one that's added later is tried too.
+fn text_box_ids(tab: BrowserTab) -> List<Text> {
+  var ids = List<Text>()
+  for piece in tab.screen().split('<') {
+    label = piece.cut_text(`: "`).0
+    if label.contains("\n") { continue }
+    box = css(":is(input:not([type]), textarea)[aria-label=\"{label}\"]")
+    if tab.count(box) == 1 {
+      ids.push(tab.attribute(box, "id") else panic("a box has no id"))
+    }
+  }
+
+  expect ids.size == tab.count(css("input:not([type]), textarea"))
+  ids
+}
+
+test "whatever is typed in a text box is still there after a reload" {
+  set_time_limit(2m)
+  var meeting = hall_meeting()
+  meeting.motions[0].interests[meeting.trustees[0].id] = "Owns shares"
+  tab = open_on(meeting)
+  var tried = 0
+  for part in Part.all {
+    tab.click(role(:tab, part.label))
+    ids = text_box_ids(tab)
+    for index, id in ids { tab.type(css("#{id}"), "{100 + index}") }
+    tab.click(css("h1"))
+    tab.reload()
+    tab.click(role(:tab, part.label))
+    for index, id in ids {
+      expect (id, tab.value(css("#{id}"))) == (id, "{100 + index}")
+    }
+
+    tried += ids.size
+  }
+
+  expect tried >= 20
+}
