@@ -75,6 +75,7 @@ pub fn meeting_after(last: Meeting) -> Meeting {
     place: last.place,
     secretary: last.secretary,
     constitution: last.constitution,
+    new_trustee: last.new_trustee,
     trustees: serving.map(it => Trustee {
       id: it.id,
       name: it.name,

@@ -86,6 +86,8 @@ pub data Meeting {
   secretary: Text = "",
   constitution: Constitution = Constitution {},
   trustees: List<Trustee> = [],
+  // A name that's typed but not yet added. It's a doubt, as a missing trustee can lower the quorum.
+  new_trustee: Text = "",
   motions: List<Motion> = [],
 }
 

@@ -44,9 +44,10 @@ fn blank_entries(meeting: Meeting) -> List<Doubt> {
     (:source, is_empty_entry(rules.source), "The rules have no source."),
     (:minimum, (rules.minimum else 0) < 1, "The quorum needs a number, of at least 1."),
     (:new_trustee, meeting.trustees.is_empty(), "No trustees are listed."),
+    (:new_trustee, not is_empty_entry(meeting.new_trustee), "A name is waiting to be added."),
   ]
 
-  needed.filter_map(((entry, is_blank, text)) => if is_blank {
+  needed.filter_map(((entry, is_missing, text)) => if is_missing {
     Doubt(text, :meeting(entry))
   } else {
     none

@@ -68,6 +68,7 @@ pub spec fn details_are_settled(meeting: Meeting, today: Date) -> Bool {
     and (meeting.date is some(date) and date <= today)
     and (meeting.opened is some(opened) and meeting.closed is some(closed) and opened <= closed)
     and meeting.trustees.size > 0
+    and is_empty_entry(meeting.new_trustee)
     and (if meeting.chair is some(id) and meeting.trustee(id) is some(chair) {
       chair.attendance is none | some(:present)
     })

@@ -93,13 +93,16 @@ view RemoveButton(trustee: Trustee) {
 }
 
 view NewTrustee() {
-  var name = ""
+  live name = desk.meeting.new_trustee
 
   fn add() {
     if is_empty_entry(@name) { return }
     typed = Text(unicode.trim(@name))
-    desk.change(it => edits.add_trustee(edit it, typed))
-    @name = ""
+    desk.change(it => {
+      edits.add_trustee(edit it, typed)
+      it.new_trustee = ""
+    })
+
     navigation.focus(:meeting(:new_trustee))
   }
 
@@ -110,7 +113,7 @@ view NewTrustee() {
           field={:meeting(:new_trustee)}
           text={@name}
           placeholder="Full name"
-          on.change={@name = value}
+          on.change={desk.change(it => it.new_trustee = value)}
         />
         <button class="primary" disabled={is_empty_entry(@name)}>
           <Icon name={icons.plus}/>"Add"
