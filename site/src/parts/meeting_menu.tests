@@ -1,4 +1,5 @@
 import test_tabs { BrowserTab, css, open_tab, role }
+import time
 import ../rules/example { hall_meeting }
 import ../saved { open_on }
 
@@ -90,4 +91,18 @@ test "a saved book in which two trustees share an id is reported, and isn't used
   )
   tab.reload()
   expect tab.count(css(".alert")) == alerts
+}
+
+test "a slip in a date doesn't drop a serving trustee from the next meeting" {
+  var meeting = hall_meeting()
+  if each(true, false) {
+    meeting.trustees[0].term_end = time.Date.parse("2018-03-31")
+  } else {
+    meeting.date = time.Date.parse("2062-11-17")
+  }
+
+  tab = open_on(meeting)
+  choose(tab, "Next meeting of these trustees")
+  tab.click("Trustees")
+  expect tab.is_visible("Remove Margaret Okafor")
 }
