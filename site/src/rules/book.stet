@@ -1,5 +1,6 @@
 // The minute book, which holds every meeting that's been recorded in this browser.
 import json { Json }
+import time { Date }
 import ./example { hall_meeting }
 import ./meeting { Limit, Meeting, Numbered, Trustee }
 import ./seats { office_on }
@@ -57,7 +58,7 @@ pub fn Book.remove(edit self, id: Int) {
 
 // The next meeting has the same church, rules and trustees, but nothing of what happened at this
 // one.
-pub fn meeting_after(last: Meeting) -> Meeting {
+pub fn meeting_after(last: Meeting, today: Date) -> Meeting {
   claim if last.has_distinct_ids() { result.has_distinct_ids() }
   claim result.motions.is_empty() and result.date is none
   claim every trustee in result.trustees {
@@ -66,6 +67,15 @@ pub fn meeting_after(last: Meeting) -> Meeting {
           == (trustee.name, trustee.term_start, trustee.term_end)
         and earlier.unread.has(:term_end) == trustee.unread.has(:term_end)
     }
+  }
+
+  // A trustee who was wrongly left out would lower the quorum, with nothing to show for it.
+  claim every earlier in last.trustees {
+    result.trustees.any(it => it.id == earlier.id)
+      or (last.date is some(day)
+        and earlier.term_start is some(start)
+        and earlier.term_end is some(end)
+        and start <= end < day <= today)
   }
 
   serving = last.trustees.filter(it => office_on(last.date, it) != :term_ended)
