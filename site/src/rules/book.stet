@@ -78,7 +78,7 @@ pub fn meeting_after(last: Meeting, today: Date) -> Meeting {
         and start <= end < day <= today)
   }
 
-  serving = last.trustees.filter(it => office_on(last.date, it) != :term_ended)
+  serving = last.trustees.filter(it => not has_retired(last.date, it, today))
 
   Meeting {
     church: last.church,
@@ -94,4 +94,11 @@ pub fn meeting_after(last: Meeting, today: Date) -> Meeting {
       unread: if it.unread.has(:term_end) { Set.of([Limit.term_end]) } else { Set() },
     }),
   }
+}
+
+// A date that's in doubt may be a slip, so it takes nobody off the list.
+fn has_retired(date: Date?, trustee: Trustee, today: Date) -> Bool {
+  (some(day), some(start), some(end)) = (date, trustee.term_start, trustee.term_end)
+    else return false
+  office_on(day, trustee) == :term_ended and start <= end and day <= today
 }
