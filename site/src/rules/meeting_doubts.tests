@@ -1,4 +1,5 @@
 import ./example { arthur, david, hall_meeting, helen, joan, pm, thomas }
+import ./meeting { Break }
 
 const today = Date { year: 2026, month: 11, day: 17 }
 
@@ -72,4 +73,10 @@ test "slips in stepping out" {
     == [("Helen Marsh comes back after leaving for good.", back)]
   expect after(it => it.trustees[2].breaks[0].went_out = 450)
     == [("Helen Marsh steps out at 7:30 am, before the meeting opens.", out)]
+}
+
+test "someone can't step out while they're already out of the room" {
+  again = Break { went_out: pm(7, 40), came_back: pm(8, 45) }
+  expect after(it => it.trustees[2].breaks.push(again))
+    == [("Helen Marsh has two breaks that overlap.", :spell(helen, 1, :went_out))]
 }
