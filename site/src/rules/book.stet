@@ -98,7 +98,7 @@ pub fn meeting_after(last: Meeting, today: Date) -> Meeting {
 
 // A date that's in doubt may be a slip, so it takes nobody off the list.
 fn has_retired(date: Date?, trustee: Trustee, today: Date) -> Bool {
-  (some(day), some(start), some(end)) = (date, trustee.term_start, trustee.term_end)
-    else return false
+  (some(day), some(start), some(end)) =
+    (date, trustee.term_start, trustee.term_end) else return false
   office_on(day, trustee) == :term_ended and start <= end and day <= today
 }

@@ -2,7 +2,7 @@
 // catch a rule that was dropped from both the doubts and settled.stet.
 import time { Date }
 import ./extract { Extract }
-import ./meeting { Meeting, Motion, Trustee, TrusteeId, Vote }
+import ./meeting { Break, Meeting, Motion, Trustee, TrusteeId, Vote }
 import ./promises { held_office, is_eligible }
 import ./settled { was_away }
 import ./verdict { judge }
@@ -71,6 +71,30 @@ pub proof fn nothing_is_decided_on_a_guess(meeting: Meeting, index: Size, today:
     and meeting.closed is some(closed)
     and motion.voted_at is some(vote)
     and opened <= vote <= closed
+}
+
+// Each trustee's comings and goings are ones that a person could have made.
+pub proof fn nobody_is_in_two_places(meeting: Meeting, index: Size, today: Date, trustee: Trustee) {
+  require index < meeting.motions.size
+  require judge(meeting, index, today).outcome != :in_doubt
+  require meeting.trustees.has(trustee) and trustee.attendance == :present
+
+  claim every spell in trustee.breaks {
+    spell.went_out is some(out)
+      and spell.came_back is some(back)
+      and (trustee.arrived else out) <= out <= back <= (trustee.left else back)
+  }
+
+  claim every later in 0..trustee.breaks.size {
+    every earlier in 0..later {
+      is_back_for(trustee.breaks[earlier], trustee.breaks[later])
+        or is_back_for(trustee.breaks[later], trustee.breaks[earlier])
+    }
+  }
+}
+
+spec fn is_back_for(first: Break, next: Break) -> Bool {
+  first.came_back is some(back) and next.went_out is some(out) and back <= out
 }
 
 // The minute book only holds meetings whose ids are distinct.
