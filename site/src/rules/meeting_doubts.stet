@@ -5,8 +5,8 @@ import ./field { Doubt, Field, MeetingEntry }
 import ./meeting { Meeting, Trustee, TrusteeId, is_empty_entry, name_key }
 import ./seats { office_on }
 import ./settled {
-  attendance_is_settled, break_is_settled, details_are_settled, is_during, meeting_is_settled,
-  term_is_settled, times_are_settled,
+  attendance_is_settled, break_is_settled, breaks_are_apart, details_are_settled, is_during,
+  meeting_is_settled, term_is_settled, times_are_settled,
 }
 import ./when { Minute, date_text, time_text }
 
@@ -147,7 +147,26 @@ fn movement_doubts(meeting: Meeting, trustee: Trustee) -> List<Doubt> {
   }
 
   for index, _ in trustee.breaks { doubts.append(break_doubts(meeting, trustee, index)) }
+  if overlap_doubt(trustee) is some(doubt) { doubts.push(doubt) }
   doubts
+}
+
+// Breaks may be entered in any order, and one may begin in the minute that another ends.
+fn overlap_doubt(trustee: Trustee) -> Doubt? {
+  claim (result is none) == breaks_are_apart(trustee)
+
+  for index, spell in trustee.breaks {
+    earlier = trustee.breaks[..index].find_where(
+      it => is_before(spell.went_out, it.came_back) and is_before(it.went_out, spell.came_back)
+    ) else continue
+    return Doubt(
+      "{trustee.shown_name()} has two breaks that overlap.",
+      :spell(trustee.id, index, :went_out),
+      other: :spell(trustee.id, earlier, :went_out),
+    )
+  }
+
+  none
 }
 
 fn break_doubts(meeting: Meeting, trustee: Trustee, index: Size) -> List<Doubt> {

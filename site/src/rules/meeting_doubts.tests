@@ -79,4 +79,10 @@ test "someone can't step out while they're already out of the room" {
   again = Break { went_out: pm(7, 40), came_back: pm(8, 45) }
   expect after(it => it.trustees[2].breaks.push(again))
     == [("Helen Marsh has two breaks that overlap.", :spell(helen, 1, :went_out))]
+
+  adjoining = each((pm(7, 56), pm(8, 0)), (pm(7, 20), pm(7, 30)))
+  expect after(it => it.trustees[2].breaks.push(Break {
+    went_out: adjoining.0,
+    came_back: adjoining.1,
+  })).is_empty()
 }

@@ -95,7 +95,17 @@ pub spec fn times_are_settled(meeting: Meeting, trustee: Trustee) -> Bool {
     and are_in_order(trustee.arrived, trustee.left)
     and is_during(meeting, trustee.arrived)
     and is_during(meeting, trustee.left)
-    and every spell in trustee.breaks { break_is_settled(meeting, trustee, spell) }
+    and (every spell in trustee.breaks { break_is_settled(meeting, trustee, spell) })
+    and breaks_are_apart(trustee)
+}
+
+pub spec fn breaks_are_apart(trustee: Trustee) -> Bool {
+  every later in 0..trustee.breaks.size {
+    every earlier in 0..later {
+      are_in_order(trustee.breaks[earlier].came_back, trustee.breaks[later].went_out)
+        or are_in_order(trustee.breaks[later].came_back, trustee.breaks[earlier].went_out)
+    }
+  }
 }
 
 pub spec fn attendance_is_settled(meeting: Meeting, trustee: Trustee) -> Bool {
