@@ -1,4 +1,5 @@
 import test_tabs { css, open_tab, role, wait }
+import ./rules/record_file
 
 with test_tabs
 
@@ -68,4 +69,24 @@ test "a meeting that's dated tomorrow has its extracts once the day comes" {
   expect tab.texts(css(".score")) == ["0 of 5 motions carried"]
   wait(25h)
   expect tab.texts(css(".score")) == ["2 of 5 motions carried"]
+}
+
+test "an entry for a trustee whom another tab has just removed leaves nothing behind" {
+  (first, second) = (open_tab("/"), open_tab("/", browser: "other"))
+  first.click("Motions")
+  second.click("Trustees")
+  second.click("Remove Joan Whitlock")
+  first.store(:unsent, "minute-book", second.stored(:unsent, "minute-book"), is_heard: false)
+  first.type("Proposed by", "Joan Whitlock")
+
+  first.click("Save a copy")
+  expect record_file.read(first.downloads()[0].text()) is not none
+
+  // She's given Joan's id.
+  first.click("Trustees")
+  first.type("Add a trustee", "Nia Reed")
+  first.press("enter")
+  first.click("Full record")
+  expect first.has_text(css(".paper"), "Proposed by Margaret Okafor")
+  expect not first.has_text(css(".paper"), "Proposed by Nia Reed")
 }
