@@ -1,6 +1,7 @@
 // The minute book, which holds every meeting that's been recorded in this browser.
 import json { Json }
 import time { Date }
+import ./edits { mentions_only_listed }
 import ./example { hall_meeting }
 import ./meeting { Limit, Meeting, Numbered, Trustee }
 import ./seats { office_on }
@@ -42,6 +43,10 @@ pub fn Book.add(edit self, take meeting: Numbered, is_example: Bool = false) -> 
 // This does nothing if another tab has just deleted the meeting.
 pub fn Book.change(edit self, id: Int, make_change: pure fn(edit Numbered)) {
   claim every other in old @filed { other.id == id or @filed.has(other) }
+
+  // Whatever the change, nothing is left for a later trustee to inherit, or that would spoil a
+  // copy.
+  claim every filed in @filed { filed.id != id or mentions_only_listed(filed.meeting) }
 
   index = @filed.find_where(it => it.id == id) else return
   var changed: Numbered = copy @filed[index].meeting

@@ -7,6 +7,12 @@ import ./meeting { Meeting, Motion, MotionId, Numbered, Trustee, TrusteeId }
 import ./meeting_doubts { is_unmarked }
 import ./seats { seat_of }
 
+pub spec fn mentions_only_listed(meeting: Meeting) -> Bool {
+  every id: TrusteeId {
+    if mentions(meeting, id) { meeting.trustees.any(it => it.id == id) }
+  }
+}
+
 spec fn mentions(meeting: Meeting, id: TrusteeId) -> Bool {
   meeting.chair == id or any motion in meeting.motions {
     motion.votes.has(id)
