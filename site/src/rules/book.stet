@@ -1,7 +1,7 @@
 // The minute book, which holds every meeting that's been recorded in this browser.
 import json { Json }
 import time { Date }
-import ./edits { mentions_only_listed }
+import ./edits { forget_unlisted, mentions_only_listed }
 import ./example { hall_meeting }
 import ./meeting { Limit, Meeting, Numbered, Trustee }
 import ./seats { office_on }
@@ -51,6 +51,9 @@ pub fn Book.change(edit self, id: Int, make_change: pure fn(edit Numbered)) {
   index = @filed.find_where(it => it.id == id) else return
   var changed: Numbered = copy @filed[index].meeting
   make_change(edit changed)
+
+  // This tab may have named a trustee just as another removed them.
+  forget_unlisted(edit changed)
   @filed[index].meeting = changed
 }
 

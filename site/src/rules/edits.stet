@@ -22,6 +22,22 @@ spec fn mentions(meeting: Meeting, id: TrusteeId) -> Bool {
   }
 }
 
+// Those who are still listed have the votes, the interests and the roles that they had before.
+spec fn spares_the_listed(before: Meeting, now: Meeting) -> Bool {
+  now.motions.size == before.motions.size and every trustee in now.trustees {
+    (now.chair == trustee.id) == (before.chair == trustee.id) and every at in 0..now.motions.size {
+      has_same_part(trustee.id, before.motions[at], now.motions[at])
+    }
+  }
+}
+
+spec fn has_same_part(id: TrusteeId, before: Motion, now: Motion) -> Bool {
+  now.votes.get(id) == before.votes.get(id)
+    and now.interests.get(id) == before.interests.get(id)
+    and (now.proposer == id) == (before.proposer == id)
+    and (now.seconder == id) == (before.seconder == id)
+}
+
 pub fn add_trustee(edit meeting: Numbered, name: Str) {
   claim meeting.trustees.size == old meeting.trustees.size + 1
   claim meeting.trustees[..old meeting.trustees.size] == old meeting.trustees
@@ -42,15 +58,29 @@ pub fn change_trustee(edit meeting: Numbered, id: TrusteeId, make_change: pure f
 pub fn remove_trustee(edit meeting: Numbered, id: TrusteeId) {
   claim meeting.trustees == (old meeting.trustees).filter(it => it.id != id)
   claim not mentions(meeting, id)
+  claim spares_the_listed(old meeting, meeting)
 
   meeting.trustees.retain(trustee => trustee.id != id)
-  if meeting.chair == id { meeting.chair = none }
+  forget_unlisted(edit meeting)
+}
+
+pub fn forget_unlisted(edit meeting: Numbered) {
+  claim mentions_only_listed(meeting)
+  claim identical(meeting.trustees, old meeting.trustees)
+  claim spares_the_listed(old meeting, meeting)
+
+  listed = meeting.trustees.map(it => it.id)
+  meeting.chair = if_listed(meeting.chair, listed)
   for edit motion in meeting.motions {
-    motion.set_vote(id, none)
-    motion.set_interest(id, false)
-    if motion.proposer == id { motion.proposer = none }
-    if motion.seconder == id { motion.seconder = none }
+    motion.votes.retain((id, _) => listed.has(id))
+    motion.interests.retain((id, _) => listed.has(id))
+    motion.proposer = if_listed(motion.proposer, listed)
+    motion.seconder = if_listed(motion.seconder, listed)
   }
+}
+
+fn if_listed(named: TrusteeId?, listed: [TrusteeId]) -> TrusteeId? {
+  if listed.has(try named) { named } else { none }
 }
 
 pub fn mark_the_rest_present(edit meeting: Numbered) {

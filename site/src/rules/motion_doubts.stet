@@ -67,7 +67,7 @@ fn mover_doubts(meeting: Meeting, motion: Motion, seats: [Seat]) -> List<Doubt> 
   doubts
 }
 
-// One tab may name a trustee just as another tab removes them.
+// The form never leaves such a name, but the saved book may have been edited by hand.
 fn unlisted_mover(meeting: Meeting, mover: TrusteeId?, field: Field) -> List<Doubt> {
   claim result.is_empty() == is_blank_or_listed(meeting, mover)
 
