@@ -1,4 +1,6 @@
 import test_tabs { css, open_tab }
+import ../rules/example { hall_meeting }
+import ../saved { open_on }
 
 with test_tabs
 
@@ -45,4 +47,12 @@ test "marking the rest present leaves alone those who are marked, or out of offi
     name => tab.value("{name}: attendance")
   ) == ["present", "", "apologies"]
   expect not tab.is_visible("Mark the rest present")
+}
+
+test "the chart doesn't show someone as there throughout when their departure couldn't be read" {
+  var meeting = hall_meeting()
+  meeting.trustees = meeting.trustees[..1].list()
+  expect open_on(meeting).count(css(".stretch")) == 1
+  meeting.trustees[0].enter_departure(:unread)
+  expect open_on(meeting).count(css(".stretch")) == 0
 }
