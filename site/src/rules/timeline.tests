@@ -1,4 +1,5 @@
-import ./meeting { Break, TrusteeId }
+import ./meeting { Attendance, Break, Limit, Motion, MotionId, TrusteeId }
+import ./seats { seat_of }
 
 // Seventy minutes and three votes make ten columns, so a minute is 1% and a vote is 10%.
 const scale = Scale { start: 0, end: 70, votes: [10, 30, 30] }
@@ -27,3 +28,30 @@ test "a stay is cut by its breaks, even if they overlap or are out of order" {
 }
 
 expect scale_of(Meeting { opened: 600 }) is none
+
+type Tick = Int where 1 <= it <= 9
+type Spells = List<(Tick?, Tick?)> where it.size <= 2
+
+test "a trustee is drawn in the room just when a vote would find them there" (
+  attendance: Attendance?,
+  arrived: Tick?,
+  left: Tick?,
+  spells: Spells,
+  unread: Limit?,
+) {
+  trustee = Trustee {
+    id: TrusteeId(1),
+    attendance: each(attendance, :present),
+    arrived,
+    left,
+    breaks: spells.map(((went_out, came_back)) => Break { went_out, came_back }),
+    unread: Set.of([unread].filter_map(it => it)),
+  }
+
+  for minute in 1..=9 {
+    at = scale.position(minute)
+    seat = seat_of(Meeting {}, Motion { id: MotionId(1), voted_at: minute }, trustee)
+    expect scale.stretches(trustee).any(((from, to)) => from < at < to)
+      == (seat.presence == :in_the_room)
+  }
+}
