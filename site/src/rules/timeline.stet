@@ -37,12 +37,15 @@ fn Scale.across(self, minute: Minute, columns_passed: F64) -> F64 {
 pub fn Scale.stretches(self, trustee: Trustee) -> List<(F64, F64)> {
   if trustee.attendance != :present { return [] }
 
+  // With a time that's unread or missing, no stretch is certain.
+  if trustee.unread.has(:arrived) or trustee.unread.has(:left) { return [] }
+
   last = trustee.left.map(it => @position(it)) else 100.0
   var from = trustee.arrived.map(it => @position(it)) else 0.0
   var stretches = List<(F64, F64)>()
   for spell in trustee.breaks.sorted_by(it => it.went_out else 0) {
-    if not spell.is_complete() { continue }
-    (some(went_out), some(came_back)) = (spell.went_out, spell.came_back) else continue
+    (some(went_out), some(came_back)) = (spell.went_out, spell.came_back) else return []
+    if came_back < went_out { return [] }
     stretches.push((from, min(last, @position(went_out))))
     from = max(from, @position(came_back))
   }
