@@ -90,3 +90,14 @@ test "an entry for a trustee whom another tab has just removed leaves nothing be
   expect first.has_text(css(".paper"), "Proposed by Margaret Okafor")
   expect not first.has_text(css(".paper"), "Proposed by Nia Reed")
 }
+
+test "Undo brings back a wording that was overwritten on a later visit" {
+  tab = open_tab("/")
+  tab.click("Motions")
+  tab.type("Exact wording", "That the report be noted.")
+  tab.click("Extracts")
+  tab.click("Motions")
+  tab.type("Exact wording", "x")
+  tab.click("Undo")
+  expect tab.value("Exact wording") == "That the report be noted."
+}
