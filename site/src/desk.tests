@@ -101,3 +101,28 @@ test "Undo brings back a wording that was overwritten on a later visit" {
   tab.click("Undo")
   expect tab.value("Exact wording") == "That the report be noted."
 }
+
+test "each visit to a box is one step, whatever kind of box it is" {
+  set_time_limit(2m)
+  (part, field, first, second) = each(
+    ("Meeting & rules", "Church", "Zion", "Bethel"),
+    ("Meeting & rules", "Date", "2026-11-18", "2026-11-19"),
+    ("Meeting & rules", "Fewest who may decide", "5", "6"),
+    ("Attendance", "David Pryce: left at", "20:30", "20:40"),
+    ("Motions", "Exact wording", "That it be noted.", "x"),
+  )
+
+  tab = open_tab("/")
+  tab.click(role(:tab, part))
+  box = role(:field, field)
+  untouched = tab.value(box)
+  for text in [first, second] {
+    tab.type(box, text)
+    tab.click(css("h1"))
+  }
+
+  tab.click("Undo")
+  expect tab.value(box) == first
+  tab.click("Undo")
+  expect tab.value(box) == untouched and tab.is_disabled("Undo")
+}
