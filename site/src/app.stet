@@ -42,7 +42,7 @@ view Page() {
     }
   }
 
-  <div class="page" on.keydown={press(event)}>
+  <div class="page" on.keydown={press(event)} on.focusout={desk.end_typing()}>
     <Masthead/>
     <main>
       <Notices/>

@@ -54,6 +54,9 @@ pub fn type_in(field: Field, make_change: fn()) {
   @typing = none
 }
 
+// The run ends when the field is left, or a later slip there would be undone along with it.
+pub fn end_typing() { @last_typed = none }
+
 pub fn undo() {
   var step = here()
   if @history.undo(edit step) { return_to(step) }

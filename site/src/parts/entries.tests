@@ -238,3 +238,11 @@ test "leaving the page records just what leaving the box would have" {
 fn saved_book(tab: BrowserTab) -> Text {
   tab.stored(:unsent, "minute-book") else panic("nothing is saved")
 }
+
+test "Undo never stops at a date that was only passed through on the way to a spoiled one" {
+  field = "Helen Marsh: last day in office"
+  tab = press_keys("Trustees", field, "0 9 tab shift+tab 3 0 2 6")
+  expect first_doubt(tab) == "Helen Marsh’s last day in office couldn’t be read."
+  tab.click("Undo")
+  expect tab.value(field) == "2027-03-31" and tab.is_disabled("Undo")
+}
