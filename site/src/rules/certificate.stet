@@ -90,7 +90,7 @@ fn vote_clause(extract: Extract) -> Text {
   spec in_favour = votes_of(extract.meeting, extract.motion, :in_favour)
   spec against = votes_of(extract.meeting, extract.motion, :against)
   spec abstained = votes_of(extract.meeting, extract.motion, :abstained)
-  claim result.ends_with("{in_favour} for, {against} against and {abstained} abstaining.")
+  claim result.ends_with(" with {in_favour} for, {against} against and {abstained} abstaining.")
 
   rule = majority_rule(extract.meeting.constitution, extract.motion.majority)
   "The resolution needed {rule}, and was carried with {tally_text(extract.tally)}."

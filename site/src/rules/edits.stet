@@ -48,6 +48,11 @@ pub fn add_trustee(edit meeting: Numbered, name: Str) {
 
 // This does nothing if another tab has just removed the trustee. No change can alter their id.
 pub fn change_trustee(edit meeting: Numbered, id: TrusteeId, make_change: pure fn(edit Trustee)) {
+  claim meeting.trustees.size == old meeting.trustees.size
+  claim every at, other in old meeting.trustees {
+    other.id == id or identical(meeting.trustees[at], other)
+  }
+
   index = meeting.trustees.find_where(it => it.id == id) else return
   var changed = copy meeting.trustees[index]
   make_change(edit changed)
@@ -96,6 +101,11 @@ pub fn add_motion(edit meeting: Numbered) {
 }
 
 pub fn change_motion(edit meeting: Numbered, id: MotionId, make_change: pure fn(edit Motion)) {
+  claim meeting.motions.size == old meeting.motions.size
+  claim every at, other in old meeting.motions {
+    other.id == id or identical(meeting.motions[at], other)
+  }
+
   index = meeting.motions.find_where(it => it.id == id) else return
   var changed = copy meeting.motions[index]
   make_change(edit changed)
@@ -109,6 +119,8 @@ pub fn move_motion(edit meeting: Numbered, move: sortable.Move<MotionId>) {
 }
 
 pub fn remove_motion(edit meeting: Numbered, id: MotionId) {
+  claim identical(meeting.motions, (old meeting.motions).filter(it => it.id != id))
+
   meeting.motions.retain(motion => motion.id != id)
 }
 
