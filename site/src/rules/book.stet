@@ -44,8 +44,7 @@ pub fn Book.add(edit self, take meeting: Numbered, is_example: Bool = false) -> 
 pub fn Book.change(edit self, id: Int, make_change: pure fn(edit Numbered)) {
   claim every other in old @filed { other.id == id or @filed.has(other) }
 
-  // Whatever the change, nothing is left for a later trustee to inherit, or that would spoil a
-  // copy.
+  // No change leaves an entry that a later trustee would inherit, or that would spoil a copy.
   claim every filed in @filed { filed.id != id or mentions_only_listed(filed.meeting) }
 
   index = @filed.find_where(it => it.id == id) else return

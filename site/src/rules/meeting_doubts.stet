@@ -16,7 +16,7 @@ const longest_term_in_years = 100
 pub fn meeting_doubts(meeting: Meeting, today: Date) -> List<Doubt> {
   claim result.is_empty() == meeting_is_settled(meeting, today)
 
-  var doubts = blank_entries(meeting) + conflicts(meeting, today)
+  var doubts = missing_entries(meeting) + conflicts(meeting, today)
   names = meeting.trustees.map(it => name_key(it.name))
   for index, trustee in meeting.trustees {
     invariant doubts.is_empty()
@@ -32,7 +32,7 @@ pub fn meeting_doubts(meeting: Meeting, today: Date) -> List<Doubt> {
   doubts
 }
 
-fn blank_entries(meeting: Meeting) -> List<Doubt> {
+fn missing_entries(meeting: Meeting) -> List<Doubt> {
   rules = meeting.constitution
   needed: List<(MeetingEntry, Bool, Str)> = [
     (:church, is_empty_entry(meeting.church), "The church isn’t named."),
