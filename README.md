@@ -4,6 +4,21 @@ A web page for a church's secretary. It checks, motion by motion, whether enough
 
 It's written in Stet, whose pages are experimental. It has been tried only in Chromium.
 
+## Questions for the owner
+
+The brief doesn't settle these, and each could put a wrong or a weak paper in front of the lawyer. Each says what the page does today, and then the alternative.
+
+1. **Should "unanimous" allow abstentions?** Unless the church's rules count them, 1 for and 5 abstaining carries a unanimous motion, and the extract gives those figures. It could need everyone who counts.
+2. **May the secretary sign if she has an interest, or is also the chair?** Her name is free text, so she always signs, and one person can be both signers. The page could raise a doubt, or ask for another signer.
+3. **Should a breach of procedure be recordable?** If an interested trustee really did vote, or stayed when they had to leave, or the proposer left before the vote, the motion is in doubt until that entry is changed. That invites tidying the record. The breach could be printed, with an outcome of its own.
+4. **May an extract be issued before the time of its vote?** Only the day is checked, so a record of this evening's meeting has extracts this morning. The clock could be checked too.
+5. **Does someone who's appointed or retires at the meeting count for all of it?** They do, since terms go by whole days. A term could have a time.
+6. **Must the chair be in office?** One who's out of office raises no doubt, even with no attendance marked, though they never count or sign as chair. That could be a doubt.
+7. **Should totals be allowed when someone who doesn't count is in the room?** They are, if they add up, and nothing shows whose hands went up. Such a motion could need names.
+8. **Should one damaged meeting hide the rest?** If the saved book can't be read, the page says so and shows the example. The next change replaces the book, and the old text is then only in the browser's storage, under `minute-book.unread`. The page could offer that as a download, or save each meeting by itself.
+9. **Should the example become a real record when it's typed over?** It stays "Example" in the menu and when it's deleted, and has no next meeting. It could be renamed at the first change, or be read-only.
+10. **Will an earlier version ever be put back?** One that predates the unread marks, or the name that's waiting to be added, drops them and so their doubts. If so, such records would have to be refused.
+
 ## Using it
 
 The first visit shows a made-up meeting about selling a church hall, with one doubt left to settle. Press **Start your own record**, and go through the tabs:
@@ -14,7 +29,7 @@ The first visit shows a made-up meeting about selling a church hall, with one do
 4. **Motions:** the wording, the time of the vote, any personal interests, and the votes, by name or as totals.
 5. **Extracts** and **Full record:** the papers to print. The record has the motions that failed too.
 
-Anything that's missing or contradictory is listed as a *doubt*, with a link to its field. Changes are saved as you go, and can be undone. The **Meetings** menu starts the next meeting with the same trustees and rules. Clearing the browser's data erases every meeting, so use **Save a copy** for a backup.
+Anything that's missing or contradictory is listed as a *doubt*, with a link to its field. Changes are saved as you go, and can be undone, one visit to a box at a time. The **Meetings** menu starts the next meeting with the same rules and trustees, apart from those whose terms had certainly ended. Clearing the browser's data erases every meeting, so use **Save a copy** for a backup.
 
     stet run --watch    # serves it at http://127.0.0.1:8080 (needs Node 22.15 or later)
     stet prove          # proves the claims
@@ -35,9 +50,10 @@ The brief left these open, and this is what the page does:
 - Each motion has its own majority: more than half, two thirds, three quarters or unanimous. The church's rules say whether abstentions are part of the number that it's measured against. A tie is lost, and there's no casting vote, since that would break rule 2.
 - A vote that's entered for someone who doesn't count is never tallied, and is a doubt until it's struck out. A proposer and a seconder are optional, but if they're named they have to count at the vote.
 - If the rules say that an interested trustee must leave the room, and one stayed, the motion remains in doubt.
-- An entry that the form turns down, such as a time with no am or pm, or 31 September, is a doubt from the moment that you leave its box or press Enter. An arrival, a departure or a last day stays in doubt until it's typed again or you press **Leave it blank**, and a total until it's typed again. Any other date, time or number is cleared, and so is missing. A total that's rubbed out is 0.
-- A doubt about the meeting or a trustee's entries holds up every motion. That includes a date in the future, and a name that's listed twice.
-- A chair who didn't count for a motion isn't named as a signer of its extract.
+- An entry that the form turns down, such as a time with no am or pm, or 31 September, is a doubt from the moment that you leave its box, press Enter, or reload or close the page. An arrival, a departure or a last day stays in doubt until it's typed again or you press **Leave it blank**, and a total until it's typed again. Any other date, time or number is cleared, and so is missing. A total that's rubbed out is 0.
+- A doubt about the meeting or a trustee's entries holds up every motion. That includes a date in the future, two breaks that overlap, a name that's typed but not yet added, and a name that's listed twice.
+- Names are the same if they differ only in case, spacing, invisible marks, or the style of an apostrophe or a hyphen. An entry with nothing visible in it is blank.
+- A chair who didn't count for a motion isn't asked to sign its extract as chair.
 - A meeting opens and closes on the same day.
 
 The page checks what it's told, and isn't legal advice. It can't know of an undeclared interest, of one person listed under two spellings, or of whose hands went up when only totals are entered. It doesn't check notice of the meeting, or any consent that a sale needs. An extract's reference is a digest of its words, for comparing a paper with the record, and isn't a signature.
@@ -62,6 +78,7 @@ These hold for every record that could be entered. They're stated against the pl
   - a vote by name is entered for a listed trustee who doesn't count;
   - its proposer or seconder doesn't count, or isn't listed;
   - a last day, a present trustee's arrival or departure, or a total that's in use is marked as unread;
+  - a present trustee has a break that lacks a time, overlaps another, or falls outside their stay;
   - the vote falls outside the meeting, or the meeting's day hasn't come.
 
 **Extracts**
@@ -73,16 +90,19 @@ These hold for every record that could be entered. They're stated against the pl
 **Changes**
 
 - No two trustees of a meeting in the minute book share an id, so nobody is counted twice or shares a vote. Nor do two motions, or two meetings.
-- Adding, changing and removing a trustee or a motion, and moving a motion, keep the ids distinct. Removing a trustee leaves no vote, interest or role of theirs behind.
+- Adding, changing and removing a trustee or a motion, and moving a motion, keep the ids distinct. Changing one trustee, or changing or removing one motion, leaves the others as they were.
+- Removing a trustee leaves no vote, interest or role of theirs behind, and keeps everyone else's.
+- After any change, a meeting mentions only trustees who are listed, even if another tab had just removed one.
 - Changing or deleting one meeting leaves the others as they were. The page's function for deleting one is called only after a yes.
-- Each trustee of the next meeting has the term that they had at the last, even if its end is unread, and no attendance.
+- Each trustee of the next meeting has the term that they had at the last, even if its end is unread, and no attendance. Nobody is left out unless their term ended before the last meeting, and that meeting's day has come.
 
 **Where the proofs stop**
 
 - They start from what's in the record. Getting what's typed into it, which includes noticing that the browser turned an entry down, is only tested. So is handing the open meeting and today's date to the rules.
+- The claims on changes mostly say what's left alone. That a change is made at all, and what **Mark the rest present** and **The rest voted for** enter, are only tested.
 - They say whether there's a doubt, and not how it's worded or which field it links to.
 - The claims share the code's tests for whether a text is blank and whether two names are the same, and its trimming of a title or a wording. Those are only tested.
-- They end before anything is drawn. An extract's other sentences, with its names and its quorum, are only tested.
+- They end before anything is drawn. An extract's other sentences, with its names and its quorum, are only tested, and so is putting its sentences together.
 
 ## What's checked as it runs
 
@@ -93,8 +113,9 @@ These hold for every record that could be entered. They're stated against the pl
 
 - Verdicts, the doubts that are raised, and every name and figure on an extract are compared with a separate, plain model on thousands of generated meetings. Those have three motions, a chair, movers, interests, trustees who come and go several times, and slips in the votes. A few are also read back from the page.
 - The doubts' words, and that their links put the focus on the right fields.
-- The chart, the round tables and the full record. Page tests read these back, and compare them with answers worked out by hand.
-- That the forms store what's typed, and raise a doubt for what they turn down. Dates and times are typed key by key in Chromium.
+- The chart, the round tables and the full record. Page tests read these back, and compare them with answers worked out by hand. The chart's bars are also compared with who a vote would find in the room.
+- Blank entries and repeated names, with every space and invisible mark in Unicode.
+- That the forms store what's typed, and raise a doubt for what they turn down. Dates and times are typed key by key in Chromium, and the page is reloaded partway through. If the browser crashes while a date, a time or a number is being typed, the last value that was saved stands, with no doubt. That may be one that the typing only passed through.
 - Saving, files, Undo, two tabs at once and a phone's width.
 
 Printing was tried with print styles in Chromium, and not on paper. No screen reader has been tried.
