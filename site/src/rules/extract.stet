@@ -65,6 +65,13 @@ pub fn issue(meeting: Meeting, index: Size, today: Date) -> Extract? {
   if verdict.outcome != :carried { return none }
 
   count = verdict.count
+
+  // These steps only make the proof of the two lists quicker.
+  prove identical(count.seats.map(it => it.trustee), meeting.trustees)
+  prove every seat in count.seats {
+    seat.counts() == is_eligible(meeting, verdict.motion, seat.trustee)
+  }
+
   Extract {
     meeting,
     motion: verdict.motion,
