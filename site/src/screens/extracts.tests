@@ -1,8 +1,9 @@
 import test_tabs { BrowserTab, css, open_tab }
 import ../rules/any_meeting { likely_sketch }
-import ../rules/example { hall_meeting, helen }
-import ../rules/meeting { Meeting }
+import ../rules/example { hall_meeting, helen, pm }
+import ../rules/meeting { Meeting, Totals }
 import ../rules/plain_model
+import ../rules/small_meeting { sale_to_bo, small_meeting }
 import ../saved { open_on }
 
 with test_tabs
@@ -116,4 +117,36 @@ test "a resolution whose wording can't be seen has no extract" {
   tab.type("Exact wording", "\u{200b}")
   tab.click("Extracts")
   expect titles(tab) == ["Resolution 2: Sell the church hall"]
+}
+
+fn open_extracts(meeting: Meeting) -> BrowserTab {
+  tab = open_on(meeting)
+  tab.click("Extracts")
+  tab
+}
+
+test "a unanimous motion is lost if anyone abstains" {
+  var meeting = small_meeting()
+  in_favour = each(1, 5)
+  meeting.motions[0].majority = :unanimous
+  meeting.motions[0].totals = Totals { in_favour, abstained: 6 - in_favour }
+  tab = open_extracts(meeting)
+  expect titles(tab).is_empty() and tab.texts(css(".withheld .stamp")) == ["Lost"]
+}
+
+test "a unanimous motion needs no vote from a trustee who doesn't count" {
+  var meeting = small_meeting()
+  in_favour = each(5, 6)
+  if in_favour == 5 { meeting.motions = [sale_to_bo(1, pm(8, 0))] }
+  meeting.motions[0].majority = :unanimous
+  expect open_extracts(meeting).is_visible(
+    "The resolution needed all of the eligible trustees present, and was carried with {in_favour} for, 0 against and 0 abstaining."
+  )
+}
+
+test "abstentions are still left out of the other majorities" {
+  var meeting = small_meeting()
+  meeting.motions[0].majority = :two_thirds
+  meeting.motions[0].totals = Totals { in_favour: 2, against: 1, abstained: 3 }
+  expect titles(open_extracts(meeting)) == ["Resolution 1: Sell the hall"]
 }
