@@ -3,7 +3,7 @@
 import time { Date }
 import ./extract { Extract }
 import ./meeting { Break, Meeting, Motion, Trustee, TrusteeId, Vote }
-import ./promises { held_office, is_eligible }
+import ./promises { eligible_present, held_office, is_eligible, votes_of }
 import ./settled { was_away }
 import ./verdict { judge }
 
@@ -95,6 +95,15 @@ pub proof fn nobody_is_in_two_places(meeting: Meeting, index: Size, today: Date,
 
 spec fn is_back_for(first: Break, next: Break) -> Bool {
   first.came_back is some(back) and next.went_out is some(out) and back <= out
+}
+
+// This holds whatever the church's rule on abstentions.
+pub proof fn unanimous_means_everyone(meeting: Meeting, index: Size, today: Date) {
+  require index < meeting.motions.size and meeting.motions[index].majority == :unanimous
+  require judge(meeting, index, today).outcome == :carried
+
+  spec motion = meeting.motions[index]
+  claim votes_of(meeting, motion, :in_favour) == eligible_present(meeting, motion)
 }
 
 // The minute book only holds meetings whose ids are distinct.
