@@ -8,7 +8,6 @@ It's written in Stet, whose pages are experimental. It has been tried only in Ch
 
 The brief doesn't settle these, and each could put a wrong or a weak paper in front of the lawyer. Each says what the page does today, and then the alternative.
 
-1. **Should "unanimous" allow abstentions?** Unless the church's rules count them, 1 for and 5 abstaining carries a unanimous motion, and the extract gives those figures. It could need everyone who counts.
 2. **May the secretary sign if she has an interest, or is also the chair?** Her name is free text, so she always signs, and one person can be both signers. The page could raise a doubt, or ask for another signer.
 3. **Should a breach of procedure be recordable?** If an interested trustee really did vote, or stayed when they had to leave, or the proposer left before the vote, the motion is in doubt until that entry is changed. That invites tidying the record. The breach could be printed, with an outcome of its own.
 4. **May an extract be issued before the time of its vote?** Only the day is checked, so a record of this evening's meeting has extracts this morning. The clock could be checked too.
@@ -41,13 +40,14 @@ Anything that's missing or contradictory is listed as a *doubt*, with a link to 
 1. A trustee who was absent, out of office or personally interested never counts toward that motion's quorum.
 2. A motion is declared carried or lost only if its votes for, votes against and abstentions add up exactly to the eligible people present. Until they do, it's in doubt, unless it had no quorum anyway.
 3. No extract is issued for a motion that failed, or for one that's in doubt.
+4. A unanimous motion is carried only if everyone who counted voted for it.
 
 The brief left these open, and this is what the page does:
 
 - The quorum is the greater of a fixed number and an optional share of the trustees in office, rounded up. Interested trustees are among those in office, so an interest never lowers the quorum.
 - A term includes the whole of its first and last days. Each trustee has one term, so enter the one that matters for this meeting.
 - Presence is judged at the minute of the vote. Someone who came or went in that very minute isn't counted, and the motion is in doubt until the times show which came first.
-- Each motion has its own majority: more than half, two thirds, three quarters or unanimous. The church's rules say whether abstentions are part of the number that it's measured against. A tie is lost, and there's no casting vote, since that would break rule 2.
+- Each motion has its own majority: more than half, two thirds, three quarters or unanimous. A unanimous motion needs a vote for it from every trustee who counts, so one abstention loses it. For the others, the church's rules say whether abstentions are part of the number that it's measured against. A tie is lost, and there's no casting vote, since that would break rule 2.
 - A vote that's entered for someone who doesn't count is never tallied, and is a doubt until it's struck out. A proposer and a seconder are optional, but if they're named they have to count at the vote.
 - If the rules say that an interested trustee must leave the room, and one stayed, the motion remains in doubt.
 - An entry that the form turns down, such as a time with no am or pm, or 31 September, is a doubt from the moment that you leave its box, press Enter, or reload or close the page. An arrival, a departure or a last day stays in doubt until it's typed again or you press **Leave it blank**, and a total until it's typed again. Any other date, time or number is cleared, and so is missing. A total that's rubbed out is 0.
@@ -68,6 +68,7 @@ These hold for every record that could be entered. They're stated against the pl
 - The quorum, and the number of votes needed, are the smallest that meet the church's rule.
 - A vote by name is tallied only if its trustee counts.
 - A carried motion had a quorum, votes that add up, its majority, and more for it than against. A lost one had a quorum and votes that add up, but not its majority. One with "no quorum" had none.
+- A unanimous motion that's carried had as many votes for it as there were trustees who counted.
 
 **Doubts**
 

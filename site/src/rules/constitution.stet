@@ -23,9 +23,16 @@ pub data Constitution {
   // The quorum is the greater of a fixed number and a share of the trustees in office.
   minimum: Int? = none,
   share: Share? = none,
-  // Whether a majority is of everyone who counts, or just of those who vote for or against.
+  // This has no bearing on a unanimous motion, so ask `is_of_everyone`.
   counts_abstentions: Bool = false,
   requires_withdrawal: Bool = false,
+}
+
+pub const unanimity_rule = "A unanimous motion needs a vote for it from every trustee who counts."
+
+// Whether a majority is of everyone who counts, or just of those who vote for or against.
+pub fn Constitution.is_of_everyone(self, majority: Majority) -> Bool {
+  @counts_abstentions or majority == :unanimous
 }
 
 spec fn reaches(part: Int, whole: Int, share: Share) -> Bool {

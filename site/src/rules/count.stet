@@ -40,7 +40,7 @@ pub fn count_motion(meeting: Meeting, motion: Motion) -> Count {
   eligible = seats.count(seat => seat.counts())
   tally = tally_of(motion, seats)
   cast = tally.in_favour + tally.against
-  voters = if meeting.constitution.counts_abstentions { eligible } else { cast }
+  voters = if meeting.constitution.is_of_everyone(motion.majority) { eligible } else { cast }
 
   Count {
     seats,

@@ -51,7 +51,7 @@ fn majority_sum(rules: Constitution, majority: Majority, count: Count) -> Text {
 }
 
 pub fn majority_rule(rules: Constitution, majority: Majority) -> Text {
-  voters = if rules.counts_abstentions {
+  voters = if rules.is_of_everyone(majority) {
     "the eligible trustees present"
   } else {
     "the votes for and against"

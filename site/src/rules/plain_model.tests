@@ -65,6 +65,8 @@ pub fn outcome(sketch: Sketch, item: Item) -> Outcome {
   if counted < quorum(sketch) { return :no_quorum }
 
   in_favour = tally(sketch, item, :in_favour)
+  if item.majority == :unanimous and in_favour < counted { return :lost }
+
   whole = if sketch.counts_abstentions {
     counted
   } else {
@@ -134,7 +136,7 @@ pub fn clauses(sketch: Sketch, item: Item) -> List<Text> {
   sides = [Vote.in_favour, :against, :abstained].map(
     vote => counted.filter(place => item.votes[place] == vote)
   )
-  whole = if sketch.counts_abstentions {
+  whole = if sketch.counts_abstentions or item.majority == :unanimous {
     "the eligible trustees present"
   } else {
     "the votes for and against"

@@ -63,7 +63,7 @@ pub spec fn votes_add_up(meeting: Meeting, motion: Motion) -> Bool {
 
 pub spec fn has_majority(meeting: Meeting, motion: Motion) -> Bool {
   in_favour = votes_of(meeting, motion, :in_favour)
-  voters = if meeting.constitution.counts_abstentions {
+  voters = if meeting.constitution.counts_abstentions or motion.majority == :unanimous {
     eligible_present(meeting, motion)
   } else {
     in_favour + votes_of(meeting, motion, :against)

@@ -1,7 +1,7 @@
 // The meeting's particulars, and the church's own rules.
 import ../desk
 import ../parts/entries { DateEntry, Labelled, NumberEntry, TextEntry, TimeEntry, TrusteePicker }
-import ../rules/constitution { Constitution, Share }
+import ../rules/constitution { Constitution, Share, unanimity_rule }
 import ../rules/field { Field }
 import ../rules/meeting { Meeting }
 import ../rules/seats { office_on }
@@ -150,4 +150,5 @@ view VotingRules(rules: Constitution) {
     />
     "A majority is of all eligible trustees present, including those who abstain"
   </label>
+  <small class="muted">"{unanimity_rule} That’s so whether or not this is ticked."</small>
 }

@@ -5,7 +5,7 @@ import ../parts/finding_list { FindingList }
 import ../parts/timeline_chart { TimelineChart }
 import ../parts/trustee_table { TrusteeTable, column }
 import ../rules/certificate { movers_clause, names, roll_call }
-import ../rules/constitution { Constitution }
+import ../rules/constitution { Constitution, unanimity_rule }
 import ../rules/field { Doubt }
 import ../rules/meeting { Meeting, is_empty_entry }
 import ../rules/reasons { exclusion }
@@ -66,10 +66,11 @@ view Rules(rules: Constitution) {
     "A trustee who is absent, out of office or personally interested doesn’t count towards it. "
     if rules.requires_withdrawal { "An interested trustee must leave the room for the vote. " }
     if rules.counts_abstentions {
-      "A majority is of all the eligible trustees present."
+      "A majority is of all the eligible trustees present. "
     } else {
-      "Abstentions are left out of a majority."
+      "Abstentions are left out of a majority, unless the motion has to be unanimous. "
     }
+    {unanimity_rule}
   </p>
 }
 

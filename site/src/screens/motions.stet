@@ -7,7 +7,7 @@ import ../navigation
 import ../parts/entries { Labelled, TextEntry, TimeEntry, TrusteePicker, is_doubted }
 import ../parts/finding_list { FindingList }
 import ../parts/round_table { RoundTable }
-import ../rules/constitution { Majority }
+import ../rules/constitution { Majority, unanimity_rule }
 import ../rules/edits
 import ../rules/field { Field, MotionEntry }
 import ../rules/findings { summary }
@@ -125,6 +125,7 @@ view MotionForm(number: Int, motion: Motion) {
           for majority in Majority.all { <option value={majority.name}>{majority.label}</option> }
         </select>
       </label>
+      if motion.majority == :unanimous { <small class="muted whole">{unanimity_rule}</small> }
       <Wording motion={motion}/>
       <Labelled field={at(:proposer)} class="half">
         <TrusteePicker

@@ -117,3 +117,20 @@ test "the table shows nobody's vote when only totals were taken" {
   tab.click("Totals only")
   expect tab.count(css(".chair.counts")) == 6 and tab.count(css(".chair.in_favour")) == 0
 }
+
+test "wherever a unanimous majority is described, it's of everyone who counts" {
+  rule = "A unanimous motion needs a vote for it from every trustee who counts."
+  tab = open_motion(2)
+  expect not tab.is_visible(rule)
+  tab.type("Majority needed", "Unanimous")
+  tab.click("Grace Adeyemi: For")
+  expect tab.is_visible(rule)
+  expect tab.texts(css(".findings .no")) == [
+    "Majority. It needed 6 in favour, being all of the eligible trustees present (6), and had 5.",
+  ]
+
+  tab.click("Meeting & rules")
+  expect tab.has_text(css(".part"), rule)
+  tab.click("Full record")
+  expect tab.has_text(css(".rules"), "unless the motion has to be unanimous. {rule}")
+}
