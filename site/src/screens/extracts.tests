@@ -1,9 +1,9 @@
 import test_tabs { BrowserTab, css, open_tab }
 import ../rules/any_meeting { likely_sketch }
 import ../rules/example { hall_meeting, helen, pm }
-import ../rules/meeting { Meeting, Totals }
+import ../rules/meeting { Meeting, Motion, Totals }
 import ../rules/plain_model
-import ../rules/small_meeting { sale_to_bo, small_meeting }
+import ../rules/small_meeting { sale, sale_to_bo, small_meeting }
 import ../saved { open_on }
 
 with test_tabs
@@ -149,4 +149,35 @@ test "abstentions are still left out of the other majorities" {
   meeting.motions[0].majority = :two_thirds
   meeting.motions[0].totals = Totals { in_favour: 2, against: 1, abstained: 3 }
   expect titles(open_extracts(meeting)) == ["Resolution 1: Sell the hall"]
+}
+
+const another = "Another person who was at the meeting and has no interest in this resolution"
+
+fn signers(tab: BrowserTab) -> List<Text> { tab.texts(css(".signature div:first-child")) }
+
+test "a secretary who signs as chair doesn't sign again" {
+  var meeting = Meeting { ..small_meeting(), secretary: "ANN" }
+  expect signers(open_extracts(meeting))
+    == ["Ann, Chair of the meeting", "{another} (sign, and print your name)"]
+
+  meeting.trustees[0].left = pm(7, 30)
+  meeting.motions[0].totals.in_favour = 5
+  expect signers(open_extracts(meeting))
+    == ["A trustee who was counted (sign, and print your name)", "ANN, Secretary"]
+}
+
+test "a secretary doesn't certify her own sale, on paper or in the copied text" {
+  motions: List<Motion> = [sale_to_bo(1, pm(8, 0)), sale(2, pm(8, 30))]
+  tab = open_extracts(Meeting { ..small_meeting(), secretary: "Bo", motions })
+  expect tab.is_visible("No doubts")
+  expect signers(tab) == [
+    "Ann, Chair of the meeting", "{another} (sign, and print your name)",
+    "Ann, Chair of the meeting", "Bo, Secretary",
+  ]
+
+  tab.click("Copy resolution 1")
+  copied = tab.copied() else ""
+  expect copied.contains("Name: ____________, {another}") and not copied.contains("Secretary")
+  tab.click("Copy resolution 2")
+  expect (tab.copied() else "").contains("Bo, Secretary")
 }
