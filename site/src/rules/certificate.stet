@@ -4,8 +4,8 @@ import sha256
 import unicode
 import ./extract { Extract }
 import ./findings { majority_rule, tally_text }
-import ./meeting { Meeting, Motion, Vote }
-import ./promises { votes_of }
+import ./meeting { Meeting, Motion, Vote, name_key }
+import ./promises { is_eligible, votes_of }
 import ./reasons { exclusion }
 import ./seats { Seat }
 import ./when { date_text, time_text }
@@ -27,11 +27,29 @@ pub type Certificate {
   pub readonly signers: List<Signer>,
 }
 
+// The name is that of a trustee who counted, or else isn't that of any who declared an interest.
+spec fn is_disinterested(meeting: Meeting, motion: Motion, name: Str) -> Bool {
+  (any trustee in meeting.trustees { trustee.shown_name() == name and is_eligible(meeting, motion, trustee) })
+    or every trustee in meeting.trustees {
+      if motion.interests.has(trustee.id) { name_key(trustee.shown_name()) != name_key(name) }
+    }
+}
+
 pub fn certify(extract: Extract) -> Certificate {
   // The number, the title and the words that are certified all belong to the same motion.
   spec numbered = extract.meeting.motions[extract.number - 1]
   claim result.title == "Resolution {extract.number}: {numbered.shown_title()}"
   claim result.wording == unicode.trim(numbered.wording)
+
+  // Two people sign, and nobody who's named has declared an interest in the resolution.
+  claim result.signers.size == 2
+  claim if result.signers[0].name is some(first) and result.signers[1].name is some(second) {
+    name_key(first) != name_key(second)
+  }
+
+  claim every signer in result.signers {
+    if signer.name is some(name) { is_disinterested(extract.meeting, numbered, name) }
+  }
 
   (meeting, motion) = (extract.meeting, extract.motion)
   day = date_text(meeting.date else panic("a carried motion has no date"))
