@@ -41,6 +41,8 @@ pub data Sketch {
   people: [Person; 6],
   items: [Item; 3],
   chair: Place?,
+  // This is none if she isn't a trustee.
+  secretary: Place?,
   minimum: Minimum,
   share: Share?,
   counts_abstentions: Bool,
@@ -75,12 +77,17 @@ pub fn Sketch.hands_entered(self, item: Item, vote: Vote) -> Int {
   if item.slip == :missed_hand(vote) { max(0, hands - 1) } else { hands }
 }
 
+pub fn Sketch.secretary_name(self) -> Text {
+  @secretary.map(place => first_names[place].upper_ascii()) else "Miriam Lowe"
+}
+
 pub fn places() -> List<Int> { [0, 1, 2, 3, 4, 5] }
 
 pub fn Sketch.meeting(self) -> Meeting {
   Meeting {
     ..hall_meeting(),
     chair: @chair.map(it => trustee_id(it)),
+    secretary: " {@secretary_name()} ",
     constitution: Constitution {
       source: "the deed",
       minimum: @minimum,
@@ -155,6 +162,7 @@ pub fn likely_sketch(seed: Int) -> Sketch {
     people: [likely_person(edit rng); 6],
     items: [likely_item(edit rng); 3],
     chair: maybe_place(edit rng, 0.7),
+    secretary: maybe_place(edit rng, 0.7),
     minimum: rng.between(1, 3),
     share: if rng.chance(0.5) { rng.choice(Share.all) } else { none },
     counts_abstentions: rng.chance(0.5),

@@ -29,7 +29,9 @@ pub type Certificate {
 
 // The name is that of a trustee who counted, or else isn't that of any who declared an interest.
 spec fn is_disinterested(meeting: Meeting, motion: Motion, name: Str) -> Bool {
-  (any trustee in meeting.trustees { trustee.shown_name() == name and is_eligible(meeting, motion, trustee) })
+  (any trustee in meeting.trustees {
+    trustee.shown_name() == name and is_eligible(meeting, motion, trustee)
+  })
     or every trustee in meeting.trustees {
       if motion.interests.has(trustee.id) { name_key(trustee.shown_name()) != name_key(name) }
     }
@@ -68,10 +70,7 @@ pub fn certify(extract: Extract) -> Certificate {
     title: "Resolution {extract.number}: {motion.shown_title()}",
     wording: unicode.trim(motion.wording),
     clauses: clauses.filter_map(it => it),
-    signers: [
-      witness(extract),
-      Signer { role: "Secretary", name: unicode.trim(meeting.secretary) },
-    ],
+    signers: [witness(extract), second_signer(extract)],
   }
 }
 
@@ -131,6 +130,23 @@ fn witness(extract: Extract) -> Signer {
   chair = extract.counted.first_where(seat => seat.trustee.id == extract.meeting.chair)
     else return Signer { role: "A trustee who was counted", name: none }
   Signer { role: "Chair of the meeting", name: chair.trustee.shown_name() }
+}
+
+// The secretary is known only by her name. She can't sign twice, or for a motion that she has an
+// interest in.
+fn second_signer(extract: Extract) -> Signer {
+  secretary = unicode.trim(extract.meeting.secretary)
+  her_key = name_key(secretary)
+  has_signed = witness(extract).name is some(chair) and name_key(chair) == her_key
+  is_interested = extract.meeting.trustees.any(
+    it => extract.motion.interests.has(it.id) and name_key(it.shown_name()) == her_key
+  )
+
+  if not has_signed and not is_interested { return Signer { role: "Secretary", name: secretary } }
+  Signer {
+    role: "Another person who was at the meeting and has no interest in this resolution",
+    name: none,
+  }
 }
 
 pub fn names(seats: [Seat]) -> Text {

@@ -43,3 +43,15 @@ test "the copied text and the reference cover every part of an extract" {
 
   expect changed.reference() != paper.reference() and changed.body() != paper.body()
 }
+
+test "the secretary is recognised as a name that's listed twice would be" {
+  (secretary, is_named) = each(
+    ("margaret\u{a0} OKAFOR\u{200b}", false),
+    (" helen  marsh", false),
+    ("David Pryce", true),
+    ("Mrs H. Marsh", true),
+  )
+
+  paper = certify(issue_all(Meeting { ..example.hall_meeting(), secretary }, today)[1])
+  expect (paper.signers[1].name is not none) == is_named
+}

@@ -160,11 +160,14 @@ pub fn clauses(sketch: Sketch, item: Item) -> List<Text> {
 
 // The names that are printed under the signatures.
 pub fn signers(sketch: Sketch, item: Item) -> List<Text> {
+  var named = List<Text>(), barred = copy item.interested
   if sketch.chair is some(place) and sketch.may_vote(item, place) {
-    [first_names[place], "Miriam Lowe"]
-  } else {
-    ["Miriam Lowe"]
+    named.push(first_names[place])
+    _ = barred.add(place)
   }
+
+  if not (sketch.secretary is some(place) and barred.has(place)) { named.push(sketch.secretary_name()) }
+  named
 }
 
 fn why_not(sketch: Sketch, item: Item, place: Int) -> Text {
