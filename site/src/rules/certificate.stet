@@ -127,8 +127,11 @@ pub fn roll_call(motion: Motion, seats: [Seat]) -> Text? {
 
 // A chair who was out of the room, or had an interest, isn't the one to vouch for the vote.
 fn witness(extract: Extract) -> Signer {
+  claim if result.name is some(name) { is_disinterested(extract.meeting, extract.motion, name) }
+
   chair = extract.counted.first_where(seat => seat.trustee.id == extract.meeting.chair)
     else return Signer { role: "A trustee who was counted", name: none }
+  prove extract.counted.map(it => it.trustee).has(chair.trustee)
   Signer { role: "Chair of the meeting", name: chair.trustee.shown_name() }
 }
 
