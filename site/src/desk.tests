@@ -1,5 +1,9 @@
-import test_tabs { css, open_tab, role, wait }
+import clock { FakeClock }
+import test_tabs { BrowserTab, css, open_tab, role, wait }
+import ./rules/example { pm }
 import ./rules/record_file
+import ./rules/small_meeting { sale, small_meeting }
+import ./saved { open_on }
 
 with test_tabs
 
@@ -125,4 +129,39 @@ test "each visit to a box is one step, whatever kind of box it is" {
   expect tab.value(box) == first
   tab.click("Undo")
   expect tab.value(box) == untouched and tab.is_disabled("Undo")
+}
+
+fn clock_at(moment: Str) -> FakeClock {
+  FakeClock { ms: (time.parse(moment) else panic("that isn't a moment")).ms() }
+}
+
+fn open_two_votes(zone: Str = "UTC") -> BrowserTab {
+  motions: List<Motion> = [sale(1, pm(8, 0)), sale(2, pm(8, 30))]
+  tab = open_on(Meeting { ..small_meeting(), motions }, zone: zone)
+  tab.click("Extracts")
+  tab
+}
+
+test "a vote is in doubt until its minute comes by the device's clock, with no reload" {
+  (zone, offset) = each(("UTC", "Z"), ("America/Los_Angeles", "-08:00"), ("Asia/Kolkata", "+05:30"))
+  with Clock = clock_at("2026-11-17T20:29:40{offset}") {
+    tab = open_two_votes(zone: zone)
+    expect tab.texts(css(".paper h3")) == ["Resolution 1: Sell the hall"]
+    expect tab.texts(css(".doubts :is(h3, p)")) == [
+      "Motion 2: Sell the hall",
+      "The vote is at 8:30 pm on 17 November 2026, which hasn’t come yet.",
+    ]
+    tab.click("Go to Time of the vote")
+    expect tab.is_focused(css("#motion-2-voted_at"))
+
+    tab.click("Extracts")
+    wait(21s)
+    expect tab.count(css(".paper")) == 2 and tab.is_visible("No doubts")
+  }
+}
+
+test "a vote in the current minute is no doubt, and nor is a closing time that's still to come" {
+  with Clock = clock_at("2026-11-17T20:30:00Z") {
+    expect open_two_votes().count(css(".paper")) == 2
+  }
 }
