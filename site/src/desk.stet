@@ -1,7 +1,7 @@
 // The meeting that's open, and all that follows from it. Every change to it goes through `change`.
 import locale
 import storage
-import time { Date }
+import time
 import extra/undo { History }
 import ./navigation { Part }
 import ./rules/field { Field }
@@ -11,6 +11,7 @@ import ./rules/extract { issue_all }
 import ./rules/meeting { Meeting, Motion, MotionId, Numbered, Trustee, TrusteeId }
 import ./rules/meeting_doubts { meeting_doubts }
 import ./rules/verdict { judge_all }
+import ./rules/when { Now, minute_of }
 
 live store =
   storage.slot("minute-book", first_book(), area: :unsent, on.outside_change: forget_history())
@@ -18,7 +19,7 @@ live store =
 // Each tab keeps its own place in the book.
 live bookmark = storage.slot("open-meeting", 0, area: :tab, shows_notice: false)
 
-pub var today = local_today()
+pub var now = read_clock()
 
 // A step remembers where its change was made, so that Undo can show what it has taken back.
 data Step { meeting: Meeting, part: Part, motion: MotionId? }
@@ -31,9 +32,9 @@ pub live book = @store.value
 pub live is_unreadable = @store.is_unreadable
 pub live open = @book.open_at(@bookmark.value)
 pub live meeting = @open.meeting
-pub live verdicts = judge_all(@meeting, @today)
-pub live extracts = issue_all(@meeting, @today)
-pub live general_doubts = meeting_doubts(@meeting, @today)
+pub live verdicts = judge_all(@meeting, @now)
+pub live extracts = issue_all(@meeting, @now)
+pub live general_doubts = meeting_doubts(@meeting, @now.day)
 pub live doubts = @general_doubts + @verdicts.flat_map(verdict => verdict.doubts)
 
 pub live can_undo = @history.can_undo()
@@ -116,10 +117,12 @@ task keep_place {
 task follow_the_calendar {
   loop {
     await sleep(1m)
-    @today = local_today()
+    @now = read_clock()
   }
 }
 
-fn local_today() -> Date {
-  locale.local_date(Clock.now()) else panic("the clock is out of range")
+fn read_clock() -> Now {
+  moment = Clock.now()
+  local = moment + (locale.utc_offset(moment) else panic("the device has no time zone"))
+  Now { day: time.date(local), minute: minute_of(time.time_of_day(local)) }
 }

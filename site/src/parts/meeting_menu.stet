@@ -20,7 +20,7 @@ pub view MeetingMenu() {
     }
     <hr/>
     if not desk.open.is_example {
-      <menus.MenuItem on.click={start(meeting_after(desk.meeting, desk.today), :meeting(:date))}>
+      <menus.MenuItem on.click={start(meeting_after(desk.meeting, desk.now.day), :meeting(:date))}>
         "Next meeting of these trustees"
       </menus.MenuItem>
     }

@@ -5,8 +5,9 @@ import time { Date }
 import ./constitution { Constitution, Majority, Share }
 import ./example { hall_meeting, pm }
 import ./meeting { Break, Meeting, Method, Motion, MotionId, Totals, Trustee, TrusteeId, Vote }
+import ./when { Now }
 
-pub const today = Date { year: 2027, month: 1, day: 8 }
+pub const weeks_later = Now { day: Date { year: 2027, month: 1, day: 8 }, minute: 0 }
 pub const first_names: List<Text> = ["Ann", "Ben", "Cy", "Dee", "Eve", "Fay"]
 
 pub type Term = running | first_day | last_day | starts_tomorrow | ended_yesterday

@@ -1,7 +1,7 @@
 // A reader judges an entry by how it looks, so what can't be seen mustn't change a verdict. The
 // claims can't say so, since they share the code's idea of a blank and of the same name.
 import unicode
-import ./any_meeting { today }
+import ./any_meeting { weeks_later }
 import ./example { hall_meeting, helen }
 import ./meeting { Meeting }
 import ./verdict { judge }
@@ -16,7 +16,7 @@ fn characters(property: Str) -> List<Char> {
   found
 }
 
-fn is_sale_carried(meeting: Meeting) -> Bool { judge(meeting, 1, today).outcome == :carried }
+fn is_sale_carried(meeting: Meeting) -> Bool { judge(meeting, 1, weeks_later).outcome == :carried }
 
 fn are_two_people(first: Str, second: Str) -> Bool {
   var meeting = hall_meeting()

@@ -1,11 +1,11 @@
-import ./any_meeting { Sketch, likely_sketch, today }
+import ./any_meeting { Sketch, likely_sketch, weeks_later }
 import ./example
 import ./extract { issue_all }
 import ./plain_model
 
 // Returns how many extracts there were.
 fn compare_with_model(sketch: Sketch) -> Int {
-  extracts = issue_all(sketch.meeting(), today)
+  extracts = issue_all(sketch.meeting(), weeks_later)
   for extract in extracts {
     index = extract.number - 1
     (paper, item) = (certify(extract), sketch.items[index])
@@ -29,7 +29,7 @@ test "they agree on over a thousand extracts" {
 }
 
 test "the copied text and the reference cover every part of an extract" {
-  paper = certify(issue_all(example.hall_meeting(), today)[1])
+  paper = certify(issue_all(example.hall_meeting(), weeks_later)[1])
   var changed = copy paper
   match each(0..7) {
     0 => changed.church += "s"
@@ -52,6 +52,6 @@ test "the secretary is recognised as a name that's listed twice would be" {
     ("Mrs H. Marsh", true),
   )
 
-  paper = certify(issue_all(Meeting { ..example.hall_meeting(), secretary }, today)[1])
+  paper = certify(issue_all(Meeting { ..example.hall_meeting(), secretary }, weeks_later)[1])
   expect (paper.signers[1].name is not none) == is_named
 }

@@ -1,12 +1,12 @@
 // An extract certifies one resolution. Only `issue` can make one, so these claims hold for every
 // extract that the page is given to draw.
-import time { Date }
 import ./count { Tally }
 import ./meeting { Meeting, Motion }
 import ./promises { eligible_present, has_majority, has_quorum, held_office, is_eligible, votes_of }
 import ./seats { Seat }
 import ./settled { motion_is_settled }
 import ./verdict { judge }
+import ./when { Now }
 
 pub type Extract {
   pub readonly meeting: Meeting,
@@ -52,16 +52,16 @@ pub type Extract {
   // Whatever rules are entered, nobody is asked to sign for an empty room or a minority.
   claim @counted.size >= @quorum >= 1 and @tally.in_favour > @tally.against
 
-pub fn issue(meeting: Meeting, index: Size, today: Date) -> Extract? {
+pub fn issue(meeting: Meeting, index: Size, now: Now) -> Extract? {
   require index < meeting.motions.size
-  claim (result is not none) == (judge(meeting, index, today).outcome == :carried)
+  claim (result is not none) == (judge(meeting, index, now).outcome == :carried)
   claim if result is some(extract) {
     extract.meeting == meeting and extract.motion == meeting.motions[index]
   }
 
   claim if result is some(extract) { extract.number == index + 1 }
 
-  verdict = judge(meeting, index, today)
+  verdict = judge(meeting, index, now)
   if verdict.outcome != :carried { return none }
 
   count = verdict.count
@@ -84,22 +84,22 @@ pub fn issue(meeting: Meeting, index: Size, today: Date) -> Extract? {
   }
 }
 
-pub fn issue_all(meeting: Meeting, today: Date) -> List<Extract> {
+pub fn issue_all(meeting: Meeting, now: Now) -> List<Extract> {
   // Every motion that's carried has one extract, in the order of the agenda, and no other has any.
   claim every extract in result { identical(extract.meeting, meeting) }
-  claim result.map(it => it.number) == carried_among(meeting, meeting.motions.size, today)
+  claim result.map(it => it.number) == carried_among(meeting, meeting.motions.size, now)
 
   var extracts = List<Extract>()
   for index in 0..meeting.motions.size {
-    if issue(meeting, index, today) is some(extract) { extracts.push(extract) }
+    if issue(meeting, index, now) is some(extract) { extracts.push(extract) }
   }
 
   extracts
 }
 
 // The numbers of the motions that were carried, among the first few on the agenda.
-spec fn carried_among(meeting: Meeting, first: Int, today: Date) -> [Int] {
+spec fn carried_among(meeting: Meeting, first: Int, now: Now) -> [Int] {
   if not (1 <= first <= meeting.motions.size) { return [] }
-  earlier = carried_among(meeting, first - 1, today)
-  if judge(meeting, first - 1, today).outcome == :carried { earlier + [first] } else { earlier }
+  earlier = carried_among(meeting, first - 1, now)
+  if judge(meeting, first - 1, now).outcome == :carried { earlier + [first] } else { earlier }
 }

@@ -1,4 +1,4 @@
-import ./any_meeting { Sketch, likely_sketch, motion_id, places, today, trustee_id }
+import ./any_meeting { Sketch, likely_sketch, motion_id, places, weeks_later, trustee_id }
 import ./example { hall_meeting }
 import ./field { Doubt }
 import ./meeting { MotionId, TrusteeId }
@@ -6,7 +6,7 @@ import ./plain_model { Query }
 import ./verdict { Outcome, judge_all }
 
 test "the example has extracts for just the two motions that were carried" {
-  extracts = issue_all(hall_meeting(), today)
+  extracts = issue_all(hall_meeting(), weeks_later)
   expect extracts.map(it => it.number) == [1, 2]
   expect extracts[1].left_out.map(it => it.trustee.name)
     == ["Helen Marsh", "Arthur Penrose", "Joan Whitlock"]
@@ -34,7 +34,7 @@ fn place_of(id: TrusteeId) -> Int {
 fn compare_with_model(sketch: Sketch) {
   meeting = sketch.meeting()
   var carried = List<(Int, MotionId)>()
-  verdicts = judge_all(meeting, today)
+  verdicts = judge_all(meeting, weeks_later)
   for index, item in sketch.items {
     (found, expected) =
       (verdicts[index].doubts.map(it => query_of(it)), plain_model.queries(sketch, item))
@@ -43,7 +43,7 @@ fn compare_with_model(sketch: Sketch) {
     if verdicts[index].outcome == :carried { carried.push((index + 1, motion_id(index))) }
   }
 
-  expect issue_all(meeting, today).map(it => (it.number, it.motion.id)) == carried
+  expect issue_all(meeting, weeks_later).map(it => (it.number, it.motion.id)) == carried
 }
 
 test "doubts, verdicts and extracts agree with a plain model" (sketch: Sketch, seed: Int) {
@@ -75,6 +75,6 @@ test "entries that make no sense are judged without a panic, and get no extract"
   meeting: Meeting,
 ) {
   unnamed = Meeting { ..meeting, church: "" }
-  expect judge_all(unnamed, today).all(verdict => verdict.outcome == :in_doubt)
-  expect issue_all(unnamed, today).is_empty()
+  expect judge_all(unnamed, weeks_later).all(verdict => verdict.outcome == :in_doubt)
+  expect issue_all(unnamed, weeks_later).is_empty()
 }

@@ -1,11 +1,11 @@
 // What would make a lawyer throw the record out. These don't ask what's settled, so they would
 // catch a rule that was dropped from both the doubts and settled.stet.
-import time { Date }
-import ./extract { Extract }
+import ./extract { Extract, issue }
 import ./meeting { Break, Meeting, Motion, Trustee, TrusteeId, Vote }
 import ./promises { eligible_present, held_office, is_eligible, votes_of }
 import ./settled { was_away }
 import ./verdict { judge }
+import ./when { Now }
 
 spec fn came_or_went_at_the_vote(trustee: Trustee, motion: Motion) -> Bool {
   vote = motion.voted_at
@@ -20,9 +20,9 @@ spec fn names_one_who_counts(meeting: Meeting, motion: Motion, mover: TrusteeId?
   }
 }
 
-pub proof fn nothing_is_decided_on_a_guess(meeting: Meeting, index: Size, today: Date) {
+pub proof fn nothing_is_decided_on_a_guess(meeting: Meeting, index: Size, now: Now) {
   require index < meeting.motions.size
-  require judge(meeting, index, today).outcome != :in_doubt
+  require judge(meeting, index, now).outcome != :in_doubt
 
   spec motion = meeting.motions[index]
 
@@ -66,7 +66,7 @@ pub proof fn nothing_is_decided_on_a_guess(meeting: Meeting, index: Size, today:
   claim names_one_who_counts(meeting, motion, motion.seconder)
 
   // The vote was taken while the meeting was open, on a day that has come.
-  claim meeting.date is some(day) and day <= today
+  claim meeting.date is some(day) and day <= now.day
   claim meeting.opened is some(opened)
     and meeting.closed is some(closed)
     and motion.voted_at is some(vote)
@@ -74,9 +74,9 @@ pub proof fn nothing_is_decided_on_a_guess(meeting: Meeting, index: Size, today:
 }
 
 // Each trustee's comings and goings are ones that a person could have made.
-pub proof fn nobody_is_in_two_places(meeting: Meeting, index: Size, today: Date, trustee: Trustee) {
+pub proof fn nobody_is_in_two_places(meeting: Meeting, index: Size, now: Now, trustee: Trustee) {
   require index < meeting.motions.size
-  require judge(meeting, index, today).outcome != :in_doubt
+  require judge(meeting, index, now).outcome != :in_doubt
   require meeting.trustees.has(trustee) and trustee.attendance == :present
 
   claim every spell in trustee.breaks {
@@ -98,12 +98,21 @@ spec fn is_back_for(first: Break, next: Break) -> Bool {
 }
 
 // This holds whatever the church's rule on abstentions.
-pub proof fn unanimous_means_everyone(meeting: Meeting, index: Size, today: Date) {
+pub proof fn unanimous_means_everyone(meeting: Meeting, index: Size, now: Now) {
   require index < meeting.motions.size and meeting.motions[index].majority == :unanimous
-  require judge(meeting, index, today).outcome == :carried
+  require judge(meeting, index, now).outcome == :carried
 
   spec motion = meeting.motions[index]
   claim votes_of(meeting, motion, :in_favour) == eligible_present(meeting, motion)
+}
+
+pub proof fn no_extract_precedes_its_vote(meeting: Meeting, index: Size, now: Now) {
+  require index < meeting.motions.size
+  require issue(meeting, index, now) is not none
+
+  claim meeting.date is some(day)
+    and meeting.motions[index].voted_at is some(vote)
+    and (day < now.day or (day == now.day and vote <= now.minute))
 }
 
 // The minute book only holds meetings whose ids are distinct.

@@ -166,7 +166,10 @@ pub fn signers(sketch: Sketch, item: Item) -> List<Text> {
     _ = barred.add(place)
   }
 
-  if not (sketch.secretary is some(place) and barred.has(place)) { named.push(sketch.secretary_name()) }
+  if not (sketch.secretary is some(place) and barred.has(place)) {
+    named.push(sketch.secretary_name())
+  }
+
   named
 }
 

@@ -1,5 +1,4 @@
 // Decides what became of each motion.
-import time { Date }
 import ./count { Count, count_motion }
 import ./field { Doubt }
 import ./meeting { Meeting, Motion }
@@ -7,6 +6,7 @@ import ./meeting_doubts { meeting_doubts }
 import ./motion_doubts { motion_doubts }
 import ./promises { has_majority, has_quorum, votes_add_up, votes_of }
 import ./settled { meeting_is_settled, motion_is_settled }
+import ./when { Now }
 
 pub table Outcome | label: Str {
   carried         | "Carried"
@@ -25,7 +25,7 @@ pub data Verdict {
   outcome: Outcome,
 }
 
-pub fn judge(meeting: Meeting, index: Size, today: Date) -> Verdict {
+pub fn judge(meeting: Meeting, index: Size, now: Now) -> Verdict {
   require index < meeting.motions.size
   spec moved = meeting.motions[index]
   claim identical(result.motion, moved) and result.number == index + 1
@@ -33,10 +33,10 @@ pub fn judge(meeting: Meeting, index: Size, today: Date) -> Verdict {
 
   // A motion is held up by a doubt that's on the list, and by nothing else.
   claim (result.outcome == :in_doubt)
-    == (result.doubts.size + meeting_doubts(meeting, today).size > 0)
+    == (result.doubts.size + meeting_doubts(meeting, now.day).size > 0)
   claim result.doubts.is_empty() == motion_is_settled(meeting, moved)
   claim (result.outcome != :in_doubt)
-    == (meeting_is_settled(meeting, today) and motion_is_settled(meeting, moved))
+    == (meeting_is_settled(meeting, now.day) and motion_is_settled(meeting, moved))
   claim match result.outcome {
     :carried => has_quorum(meeting, moved) and has_majority(meeting, moved)
     :lost => has_quorum(meeting, moved) and not has_majority(meeting, moved)
@@ -54,7 +54,7 @@ pub fn judge(meeting: Meeting, index: Size, today: Date) -> Verdict {
   motion = meeting.motions[index]
   count = count_motion(meeting, motion)
   doubts = motion_doubts(meeting, motion, count)
-  is_clear = doubts.is_empty() and meeting_doubts(meeting, today).is_empty()
+  is_clear = doubts.is_empty() and meeting_doubts(meeting, now.day).is_empty()
   outcome = outcome_of(is_clear, count.is_quorate(), count.has_majority())
   Verdict { number: index + 1, motion, count, doubts, outcome }
 }
@@ -66,9 +66,9 @@ table outcome_of(is_clear: Bool, is_quorate: Bool, is_won: Bool) -> Outcome {
   true  | true  | true  => :carried
 }
 
-pub fn judge_all(meeting: Meeting, today: Date) -> List<Verdict> {
+pub fn judge_all(meeting: Meeting, now: Now) -> List<Verdict> {
   claim result.size == meeting.motions.size
-  claim every index in 0..result.size { identical(result[index], judge(meeting, index, today)) }
+  claim every index in 0..result.size { identical(result[index], judge(meeting, index, now)) }
 
-  List.filled_by(meeting.motions.size, index => judge(meeting, index, today))
+  List.filled_by(meeting.motions.size, index => judge(meeting, index, now))
 }

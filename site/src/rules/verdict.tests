@@ -1,17 +1,19 @@
+import ./any_meeting { weeks_later }
 import ./example { arthur, david, grace, hall_meeting, helen, joan, pm, ruth, samuel, thomas }
 import ./field { Field }
 import ./meeting { MotionId, Totals, TrusteeId }
 
-const today = Date { year: 2027, month: 1, day: 8 }
 const sale = MotionId(2)
 
-fn outcomes(meeting: Meeting) -> List<Outcome> { judge_all(meeting, today).map(it => it.outcome) }
+fn outcomes(meeting: Meeting) -> List<Outcome> {
+  judge_all(meeting, weeks_later).map(it => it.outcome)
+}
 
 // The doubts that one change brings to the sale of the hall.
 fn sale_doubts(change: fn(edit Motion)) -> List<Doubt> {
   var meeting = hall_meeting()
   change(edit meeting.motions[1])
-  judge(meeting, 1, today).doubts
+  judge(meeting, 1, weeks_later).doubts
 }
 
 test "the example's motions end in every way" {
@@ -24,7 +26,7 @@ test "a doubt about the meeting holds up every motion" {
 
 test "leaving in the minute of a vote is a doubt, which a minute either way settles" {
   var meeting = hall_meeting()
-  expect judge(meeting, 3, today).doubts == [
+  expect judge(meeting, 3, weeks_later).doubts == [
     Doubt(
       "Grace Adeyemi left in the very minute of the vote on “Instruct solicitors”. Which came first?",
       :trustee(grace, :left),
@@ -36,7 +38,7 @@ test "leaving in the minute of a vote is a doubt, which a minute either way sett
   expect outcomes(meeting)[3] == :carried
 
   meeting.trustees[4].left = pm(8, 27)
-  expect judge(meeting, 3, today).doubts == [
+  expect judge(meeting, 3, weeks_later).doubts == [
     Doubt(
       "Grace Adeyemi has a vote entered, but had left at 8:27 pm.",
       :seat(MotionId(4), grace, :vote),
@@ -99,11 +101,11 @@ test "a proposer or a seconder who is no longer listed is queried" {
 test "an interested trustee may stay in the room only if the rules allow it" {
   var meeting = hall_meeting()
   meeting.trustees[2].breaks = []
-  expect judge(meeting, 1, today).doubts.map(it => it.text)
+  expect judge(meeting, 1, weeks_later).doubts.map(it => it.text)
     == ["Helen Marsh had a personal interest and stayed in the room, which the rules forbid."]
 
   meeting.constitution.requires_withdrawal = false
-  verdict = judge(meeting, 1, today)
+  verdict = judge(meeting, 1, weeks_later)
   expect verdict.outcome == :carried and verdict.count.eligible == 6
 }
 
@@ -117,9 +119,11 @@ test "blank entries in a motion are queried" {
 test "an interested trustee who came or went in the minute of the vote may not have withdrawn" {
   var meeting = hall_meeting()
   meeting.motions[1].voted_at = pm(7, 30)
-  expect judge(meeting, 1, today).doubts.map(it => it.field) == [Field.spell(helen, 0, :went_out)]
+  expect judge(meeting, 1, weeks_later).doubts.map(it => it.field)
+    == [Field.spell(helen, 0, :went_out)]
   meeting.motions[1].voted_at = pm(7, 56)
-  expect judge(meeting, 1, today).doubts.map(it => it.field) == [Field.spell(helen, 0, :came_back)]
+  expect judge(meeting, 1, weeks_later).doubts.map(it => it.field)
+    == [Field.spell(helen, 0, :came_back)]
 
   meeting.constitution.requires_withdrawal = false
   expect outcomes(meeting)[1] == :carried
@@ -128,7 +132,7 @@ test "an interested trustee who came or went in the minute of the vote may not h
 test "a vote has to fall within the meeting" {
   var meeting = hall_meeting()
   meeting.motions[0].voted_at = 7 * 60 + 15
-  expect judge(meeting, 0, today).doubts.map(it => it.text)
+  expect judge(meeting, 0, weeks_later).doubts.map(it => it.text)
     == ["The vote is at 7:15 am, before the meeting opens."]
 }
 

@@ -4,6 +4,9 @@ import time { Date, TimeOfDay }
 // A time on the day of the meeting, in minutes after midnight.
 pub type Minute = Int where 0 <= it < 24 * 60
 
+// What the device's clock shows, in its own time zone.
+pub data Now { day: Date, minute: Minute }
+
 pub fn minute_of(clock: TimeOfDay) -> Minute { clock.hour * 60 + clock.minute }
 
 pub fn clock_of(minute: Minute) -> TimeOfDay {
