@@ -9,7 +9,6 @@ It's written in Stet, whose pages are experimental. It has been tried only in Ch
 The brief doesn't settle these, and each could put a wrong or a weak paper in front of the lawyer. Each says what the page does today, and then the alternative.
 
 3. **Should a breach of procedure be recordable?** If an interested trustee really did vote, or stayed when they had to leave, or the proposer left before the vote, the motion is in doubt until that entry is changed. That invites tidying the record. The breach could be printed, with an outcome of its own.
-4. **May an extract be issued before the time of its vote?** Only the day is checked, so a record of this evening's meeting has extracts this morning. The clock could be checked too.
 5. **Does someone who's appointed or retires at the meeting count for all of it?** They do, since terms go by whole days. A term could have a time.
 6. **Must the chair be in office?** One who's out of office raises no doubt, even with no attendance marked, though they never count or sign as chair. That could be a doubt.
 7. **Should totals be allowed when someone who doesn't count is in the room?** They are, if they add up, and nothing shows whose hands went up. Such a motion could need names.
@@ -41,6 +40,7 @@ Anything that's missing or contradictory is listed as a *doubt*, with a link to 
 3. No extract is issued for a motion that failed, or for one that's in doubt.
 4. A unanimous motion is carried only if everyone who counted voted for it.
 5. No extract names one person as both signers, or names a signer with a declared interest in it.
+6. No extract is issued before the minute of its vote.
 
 The brief left these open, and this is what the page does:
 
@@ -55,6 +55,7 @@ The brief left these open, and this is what the page does:
 - Names are the same if they differ only in case, spacing, invisible marks, or the style of an apostrophe or a hyphen. An entry with nothing visible in it is blank.
 - A chair who didn't count for a motion isn't asked to sign its extract as chair.
 - The secretary isn't named on an extract if she's the chair who signs it, or a trustee with a declared interest in that motion. Her line is left blank for another person, and there's no doubt. She's recognised only by her name, by the rule above, so "Mrs H. Marsh" isn't taken for the trustee "Helen Marsh", and would be named.
+- A vote that's later than the device's clock, in the device's time zone, is a doubt about that motion. It clears by itself as the vote's minute begins. A closing time that's still to come is no doubt.
 - A meeting opens and closes on the same day.
 
 The page checks what it's told, and isn't legal advice. It can't know of an undeclared interest, of one person listed under two spellings, or of whose hands went up when only totals are entered. It doesn't check notice of the meeting, or any consent that a sale needs. An extract's reference is a digest of its words, for comparing a paper with the record, and isn't a signature.
@@ -86,6 +87,7 @@ These hold for every record that could be entered. They're stated against the pl
 **Extracts**
 
 - The list of verdicts has one for each motion. The list of extracts has one for each carried motion and no other, in the agenda's order.
+- None is issued before the minute of its vote.
 - An extract's number, title and wording are all those of its own motion.
 - It holds every eligible trustee as counted and all the others as left out, the church's quorum, and the votes that were entered, which add up. The sentence that gives the votes has those three figures.
 - It has two lines to sign, which never have the same name. A name there is that of a trustee who counted, or else isn't that of any trustee with a declared interest in the motion. That the chair and the secretary are named when they may be is only tested.
@@ -101,7 +103,7 @@ These hold for every record that could be entered. They're stated against the pl
 
 **Where the proofs stop**
 
-- They start from what's in the record. Getting what's typed into it, which includes noticing that the browser turned an entry down, is only tested. So is handing the open meeting and today's date to the rules.
+- They start from what's in the record. Getting what's typed into it, which includes noticing that the browser turned an entry down, is only tested. So is handing the open meeting and the device's date and time to the rules.
 - The claims on changes mostly say what's left alone. That a change is made at all, and what **Mark the rest present** and **The rest voted for** enter, are only tested.
 - They say whether there's a doubt, and not how it's worded or which field it links to.
 - The claims share the code's tests for whether a text is blank and whether two names are the same, and its trimming of a title or a wording. Those are only tested.

@@ -41,6 +41,9 @@ pub live can_undo = @history.can_undo()
 pub live can_redo = @history.can_redo()
 
 pub fn change(make_change: pure fn(edit Numbered)) {
+  // The timer is late if the device has been asleep, and this change may be the time of a vote.
+  @now = read_clock()
+
   before = here()
   save(make_change)
   if @meeting == before.meeting { return }
@@ -113,10 +116,10 @@ task keep_place {
   forget_history()
 }
 
-// A record that's begun the night before a meeting may still be open the next day.
-task follow_the_calendar {
+// This wakes as each minute begins, since a vote in the current minute is no doubt.
+task follow_the_clock {
   loop {
-    await sleep(1m)
+    await sleep(1m - Duration.from_ms(Clock.now().ms().floor_mod(60_000)))
     @now = read_clock()
   }
 }

@@ -64,14 +64,16 @@ test "a change that the browser can't save is reported" {
   expect tab.texts(role(:alert)).join("").contains("save")
 }
 
-test "a meeting that's dated tomorrow has its extracts once the day comes" {
+test "a meeting that's dated tomorrow has its extracts once its votes have been taken" {
   set_time_limit(2m)
   tab = open_tab("/")
   tab.click("Meeting & rules")
   tab.type("Date", "{time.date(Clock.now() + 24h)}")
   tab.click("Overview")
   expect tab.texts(css(".score")) == ["0 of 5 motions carried"]
-  wait(25h)
+  wait(25h)  // It's now 10 am on the day.
+  expect tab.texts(css(".score")) == ["0 of 5 motions carried"]
+  wait(10h)
   expect tab.texts(css(".score")) == ["2 of 5 motions carried"]
 }
 

@@ -1,5 +1,5 @@
 // These press the keys one at a time, since a date or a time passes through many half-typed states.
-import test_tabs { BrowserTab, css, open_tab, role }
+import test_tabs { BrowserTab, css, open_tab, role, wait }
 import ../rules/constitution { Constitution }
 import ../rules/example { hall_meeting, pm }
 import ../rules/meeting { Meeting, Motion, Totals }
@@ -245,4 +245,12 @@ test "Undo never stops at a date that was only passed through on the way to a sp
   expect first_doubt(tab) == "Helen Marsh’s last day in office couldn’t be read."
   tab.click("Undo")
   expect tab.value(field) == "2027-03-31" and tab.is_disabled("Undo")
+}
+
+test "the turn of a minute doesn't disturb a time that's half typed" {
+  tab = open_bare_quorum()
+  press_in(tab, "Attendance", "David Pryce: left at", "0 8")
+  wait(61s)
+  for key in ["3", "0", "p"] { tab.press(key) }
+  expect tab.value("David Pryce: left at") == "20:30"
 }

@@ -17,11 +17,12 @@ pub type Extract {
   pub readonly in_office: Size,
   pub readonly quorum: Int,
   pub readonly tally: Tally,
+  pub readonly issued_at: Now,
 }
   // Its number is its motion's place on the agenda.
   claim 1 <= @number <= @meeting.motions.size and identical(@motion, @meeting.motions[@number - 1])
   // No extract is issued for a motion that failed, or that has a doubt.
-  claim motion_is_settled(@meeting, @motion)
+  claim motion_is_settled(@meeting, @motion, @issued_at)
   claim has_quorum(@meeting, @motion) and has_majority(@meeting, @motion)
   // Nobody who was absent, out of office or interested is counted, and nobody else is left out.
   claim every seat in @counted { is_eligible(@meeting, @motion, seat.trustee) }
@@ -81,6 +82,7 @@ pub fn issue(meeting: Meeting, index: Size, now: Now) -> Extract? {
     in_office: count.in_office,
     quorum: try count.quorum,
     tally: count.tally,
+    issued_at: now,
   }
 }
 

@@ -7,17 +7,20 @@ import ./reasons { cause, doorway_move, reason }
 import ./seats { Seat, seat_of }
 import ./settled {
   is_blank_or_listed, motion_is_settled, movers_are_settled, seat_is_settled, totals_were_read,
+  vote_has_come,
 }
+import ./when { Now, date_text, time_text }
 
-pub fn motion_doubts(meeting: Meeting, motion: Motion, count: Count) -> List<Doubt> {
+pub fn motion_doubts(meeting: Meeting, motion: Motion, count: Count, now: Now) -> List<Doubt> {
   proved require identical(count, count_motion(meeting, motion))
-  claim result.is_empty() == motion_is_settled(meeting, motion)
+  claim result.is_empty() == motion_is_settled(meeting, motion, now)
   claim if result.is_empty() and count.is_quorate() { count.adds_up() }
 
   var doubts = blank_entries(motion)
   doubts.append(
     outside_meeting(meeting, "The vote is", motion.voted_at, :motion(motion.id, :voted_at))
   )
+  doubts.append(future_vote(meeting, motion, now))
   doubts.append(mover_doubts(meeting, motion, count.seats))
   doubts.append(unlisted_mover(meeting, motion.proposer, :motion(motion.id, :proposer)))
   doubts.append(unlisted_mover(meeting, motion.seconder, :motion(motion.id, :seconder)))
@@ -39,6 +42,15 @@ fn blank_entries(motion: Motion) -> List<Doubt> {
   } else {
     none
   })
+}
+
+fn future_vote(meeting: Meeting, motion: Motion, now: Now) -> List<Doubt> {
+  claim result.is_empty() == vote_has_come(meeting, motion, now)
+
+  (some(day), some(vote)) = (meeting.date, motion.voted_at) else return []
+  if day < now.day or (day == now.day and vote <= now.minute) { return [] }
+  text = "The vote is at {time_text(vote)} on {date_text(day)}, which hasn’t come yet."
+  [Doubt(text, :motion(motion.id, :voted_at))]
 }
 
 // Not every church has proposers and seconders, so these may be left blank.

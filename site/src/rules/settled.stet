@@ -5,6 +5,7 @@ import ./meeting { Break, Meeting, Motion, Trustee, TrusteeId, Vote, is_empty_en
 import ./promises {
   eligible_present, has_quorum, is_eligible, votes_add_up, votes_of, was_in_the_room,
 }
+import ./when { Now }
 
 pub spec fn was_out_of_office(meeting: Meeting, trustee: Trustee) -> Bool {
   day = meeting.date else return false
@@ -187,12 +188,20 @@ pub spec fn sum_is_settled(meeting: Meeting, motion: Motion) -> Bool {
   }
 }
 
-pub spec fn motion_is_settled(meeting: Meeting, motion: Motion) -> Bool {
+// A blank date or time is a doubt of another kind.
+pub spec fn vote_has_come(meeting: Meeting, motion: Motion, now: Now) -> Bool {
+  if meeting.date is some(day) and motion.voted_at is some(vote) {
+    day <= now.day and (if day == now.day { vote <= now.minute })
+  }
+}
+
+pub spec fn motion_is_settled(meeting: Meeting, motion: Motion, now: Now) -> Bool {
   opaque
   not is_empty_entry(motion.title)
     and not is_empty_entry(motion.wording)
     and motion.voted_at is some(vote)
     and is_during(meeting, vote)
+    and vote_has_come(meeting, motion, now)
     and is_blank_or_listed(meeting, motion.proposer)
     and is_blank_or_listed(meeting, motion.seconder)
     and movers_are_settled(meeting, motion)

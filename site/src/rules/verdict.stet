@@ -34,9 +34,9 @@ pub fn judge(meeting: Meeting, index: Size, now: Now) -> Verdict {
   // A motion is held up by a doubt that's on the list, and by nothing else.
   claim (result.outcome == :in_doubt)
     == (result.doubts.size + meeting_doubts(meeting, now.day).size > 0)
-  claim result.doubts.is_empty() == motion_is_settled(meeting, moved)
+  claim result.doubts.is_empty() == motion_is_settled(meeting, moved, now)
   claim (result.outcome != :in_doubt)
-    == (meeting_is_settled(meeting, now.day) and motion_is_settled(meeting, moved))
+    == (meeting_is_settled(meeting, now.day) and motion_is_settled(meeting, moved, now))
   claim match result.outcome {
     :carried => has_quorum(meeting, moved) and has_majority(meeting, moved)
     :lost => has_quorum(meeting, moved) and not has_majority(meeting, moved)
@@ -53,7 +53,7 @@ pub fn judge(meeting: Meeting, index: Size, now: Now) -> Verdict {
 
   motion = meeting.motions[index]
   count = count_motion(meeting, motion)
-  doubts = motion_doubts(meeting, motion, count)
+  doubts = motion_doubts(meeting, motion, count, now)
   is_clear = doubts.is_empty() and meeting_doubts(meeting, now.day).is_empty()
   outcome = outcome_of(is_clear, count.is_quorate(), count.has_majority())
   Verdict { number: index + 1, motion, count, doubts, outcome }

@@ -1,3 +1,4 @@
+import time { Date }
 import ./any_meeting { weeks_later }
 import ./example { arthur, david, grace, hall_meeting, helen, joan, pm, ruth, samuel, thomas }
 import ./field { Field }
@@ -140,4 +141,15 @@ test "votes by name raise no doubts once the totals are used in their place" {
   var meeting = hall_meeting()
   meeting.motions[0].votes[arthur] = :against
   expect outcomes(meeting)[0] == :carried
+}
+
+test "a vote is compared with the clock by its day, and then by its minute" {
+  (day, minute, is_to_come) = each(
+    (16, pm(11, 59), true),
+    (17, pm(7, 14), true),
+    (17, pm(7, 15), false),
+    (18, pm(1, 0), false),
+  )
+  now = Now { day: Date { year: 2026, month: 11, day }, minute }
+  expect judge(hall_meeting(), 0, now).doubts.is_empty() != is_to_come
 }
