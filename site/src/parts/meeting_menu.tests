@@ -106,3 +106,45 @@ test "a slip in a date doesn't drop a serving trustee from the next meeting" {
   tab.click("Trustees")
   expect tab.is_visible("Remove Margaret Okafor")
 }
+
+fn is_welcomed(tab: BrowserTab) -> Bool { tab.is_visible("Start your own record") }
+
+test "the example becomes an ordinary record when its church is changed" {
+  tab = open_tab("/")
+  tab.click("Meeting & rules")
+  tab.type("Church", "Zion Chapel")
+  expect not is_welcomed(tab)
+
+  tab.click("Meetings")
+  for item in [
+    "Zion Chapel, 17 November 2026",
+    "Next meeting of these trustees",
+    "Show the example",
+  ] {
+    expect tab.is_visible(item)
+  }
+
+  tab.click("Delete this meeting…")
+  expect tab.has_text(css("dialog"), "“Zion Chapel, 17 November 2026” will be erased")
+  tab.press("escape")
+  tab.click("Undo")
+  expect is_welcomed(tab)
+}
+
+test "settling the example's doubt leaves it the example" {
+  tab = open_tab("/")
+  tab.click("Attendance")
+  tab.type(css("#trustee-5-left"), "20:30")
+  tab.press("enter")
+  expect tab.is_visible("No doubts") and is_welcomed(tab)
+}
+
+test "an example that an earlier version saved is judged by its church's name" {
+  (church, is_example) =
+    each(("Zion Chapel", false), ("", false), ("st aldhelm's Free Church, Marlbrook ", true))
+  filed = `{"id":1,"is_example":true,"meeting":{"church":"` + church + `"}}`
+  tab = open_tab("/")
+  tab.store(:unsent, "minute-book", `{"filed":[` + filed + `],"next_id":2}`)
+  tab.reload()
+  expect is_welcomed(tab) == is_example and tab.count(css(".alert")) == 0
+}
