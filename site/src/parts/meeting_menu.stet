@@ -19,13 +19,13 @@ pub view MeetingMenu() {
       </menus.RadioItem>
     }
     <hr/>
-    if not desk.open.is_example {
+    if not desk.open.is_example() {
       <menus.MenuItem on.click={start(meeting_after(desk.meeting, desk.now.day), :meeting(:date))}>
         "Next meeting of these trustees"
       </menus.MenuItem>
     }
     <menus.MenuItem on.click={start_blank()}>"New blank record"</menus.MenuItem>
-    if not desk.book.filed.any(it => it.is_example) {
+    if not desk.book.filed.any(it => it.is_example()) {
       <menus.MenuItem on.click={show_example()}>"Show the example"</menus.MenuItem>
     }
     <hr/>
@@ -41,7 +41,7 @@ pub view Notices() {
       "The meetings saved in this browser couldn’t be read. If you have a copy in a file, use “Open a copy”."
     </p>
   }
-  if desk.open.is_example {
+  if desk.open.is_example() {
     <div class="welcome screen-only">
       <p>
         <b>"Will the trustees’ decisions stand? "</b>
@@ -53,7 +53,7 @@ pub view Notices() {
 }
 
 fn describe(filed: Filed) -> Text {
-  name = if filed.is_example { "Example" } else { filed.meeting.shown_church() }
+  name = if filed.is_example() { "Example" } else { filed.meeting.shown_church() }
   "{name}, {filed.meeting.date.map(it => date_text(it)) else "no date yet"}"
 }
 

@@ -3,10 +3,18 @@ import json { Json }
 import time { Date }
 import ./edits { forget_unlisted, mentions_only_listed }
 import ./example { hall_meeting }
-import ./meeting { Limit, Meeting, Numbered, Trustee }
+import ./meeting { Limit, Meeting, Numbered, Trustee, name_key }
 import ./seats { office_on }
 
-pub data Filed { key id: Int, meeting: Meeting, is_example: Bool = false }
+pub type Filed { pub key id: Int, pub meeting: Meeting, began_as_example: Bool = false }
+pub Filed is Json { began_as_example as "is_example" }
+
+pub fn Filed.is_example(self) -> Bool {
+  // Another church's record is never passed off as made up.
+  claim if result { name_key(@meeting.church) == name_key(example.church) }
+
+  @began_as_example
+}
 
 // There's always a meeting to show.
 pub type Book { pub readonly filed: List<Filed>, next_id: Int } where not filed.is_empty()
@@ -23,7 +31,7 @@ pub Book is Json
 
 pub fn first_book() -> Book {
   meeting: Numbered = hall_meeting()
-  Book { filed: [Filed { id: 1, meeting, is_example: true }], next_id: 2 }
+  Book { filed: [Filed { id: 1, meeting, began_as_example: true }], next_id: 2 }
 }
 
 // The meeting with this id, or the newest if there's no such meeting any more.
@@ -32,10 +40,11 @@ pub fn Book.open_at(self, id: Int) -> Filed {
 }
 
 pub fn Book.add(edit self, take meeting: Numbered, is_example: Bool = false) -> Int {
-  claim @filed == old @filed + [Filed { id: result, meeting: old meeting, is_example }]
+  claim @filed
+    == old @filed + [Filed { id: result, meeting: old meeting, began_as_example: is_example }]
 
   id = @next_id
-  @filed.push(Filed { id, meeting, is_example })
+  @filed.push(Filed { id, meeting, began_as_example: is_example })
   @next_id += 1
   id
 }

@@ -4,6 +4,8 @@ import ./constitution { Constitution }
 import ./meeting { Break, Meeting, Motion, MotionId, Totals, Trustee, TrusteeId, Vote }
 import ./when { Minute }
 
+pub const church = "St Aldhelm’s Free Church, Marlbrook"
+
 pub const margaret = TrusteeId(1)
 pub const david = TrusteeId(2)
 pub const helen = TrusteeId(3)
@@ -16,7 +18,7 @@ pub const joan = TrusteeId(9)
 
 pub fn hall_meeting() -> Meeting {
   Meeting {
-    church: "St Aldhelm’s Free Church, Marlbrook",
+    church,
     place: "The Vestry, Chapel Lane",
     date: Date { year: 2026, month: 11, day: 17 },
     opened: pm(7, 0),
