@@ -13,7 +13,6 @@ The brief doesn't settle these, and each could put a wrong or a weak paper in fr
 6. **Must the chair be in office?** One who's out of office raises no doubt, even with no attendance marked, though they never count or sign as chair. That could be a doubt.
 7. **Should totals be allowed when someone who doesn't count is in the room?** They are, if they add up, and nothing shows whose hands went up. Such a motion could need names.
 8. **Should one damaged meeting hide the rest?** If the saved book can't be read, the page says so and shows the example. The next change replaces the book, and the old text is then only in the browser's storage, under `minute-book.unread`. The page could offer that as a download, or save each meeting by itself.
-9. **Should the example become a real record when it's typed over?** It stays "Example" in the menu and when it's deleted, and has no next meeting. It could be renamed at the first change, or be read-only.
 10. **Will an earlier version ever be put back?** One that predates the unread marks, or the name that's waiting to be added, drops them and so their doubts. If so, such records would have to be refused.
 
 ## Using it
@@ -57,6 +56,7 @@ The brief left these open, and this is what the page does:
 - The secretary isn't named on an extract if she's the chair who signs it, or a trustee with a declared interest in that motion. Her line is left blank for another person, and there's no doubt. She's recognised only by her name, by the rule above, so "Mrs H. Marsh" isn't taken for the trustee "Helen Marsh", and would be named.
 - A vote that's later than the device's clock, in the device's time zone, is a doubt about that motion. It clears by itself as the vote's minute begins. A closing time that's still to come is no doubt.
 - A meeting opens and closes on the same day.
+- The example is the example only while its church has the same name, by the rule above. With any other name it's an ordinary record. A meeting that didn't begin as the example never becomes it.
 
 The page checks what it's told, and isn't legal advice. It can't know of an undeclared interest, of one person listed under two spellings, or of whose hands went up when only totals are entered. It doesn't check notice of the meeting, or any consent that a sale needs. An extract's reference is a digest of its words, for comparing a paper with the record, and isn't a signature.
 

@@ -13,7 +13,7 @@ pub fn Filed.is_example(self) -> Bool {
   // Another church's record is never passed off as made up.
   claim if result { name_key(@meeting.church) == name_key(example.church) }
 
-  @began_as_example
+  @began_as_example and name_key(@meeting.church) == name_key(example.church)
 }
 
 // There's always a meeting to show.
