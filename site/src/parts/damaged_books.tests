@@ -51,3 +51,37 @@ test "a damaged book can be downloaded until it's discarded" {
   expect offered(tab).is_empty() and tab.texts(css("h1")) == ["Zion Chapel"]
   expect tab.stored(:unsent, "minute-book") == record
 }
+
+type Event = damage(Text) | unheard_damage(Text) | change | reload | discard
+type Events = List<(Bool, Event)> where it.size <= 8
+
+test "every text that couldn't be read is offered in every tab, until it's discarded" (
+  events: Events,
+) {
+  set_time_limit(5m)
+  tabs = [open_tab("/"), open_tab("/")]
+  var kept = Set<Text>()
+  for index, (is_first, event) in events {
+    tab = tabs[if is_first { 0 } else { 1 }]
+    if event is :damage(noise) | :unheard_damage(noise) {
+      text = "{noise} is no book\r\n"
+      tab.store(:unsent, "minute-book", text, is_heard: event is :damage(_))
+      _ = kept.add(text)
+    }
+
+    match event {
+      :change | :unheard_damage(_) => {
+        tab.click(role(:tab, "Meeting & rules"))
+        tab.type(role(:field, "Place"), "Room {index}")
+      }
+      :reload => tab.reload()
+      :discard if offered(tab).first() is some(first) => {
+        discard_first(tab)
+        _ = kept.swap_remove(first)
+      }
+      else => {}
+    }
+
+    for either in tabs { expect offered(either).sorted() == kept.keys().sorted() }
+  }
+}
