@@ -1,6 +1,7 @@
 import test_tabs { BrowserTab, css, open_tab }
 import ../rules/example { arthur, hall_meeting, helen, joan, pm, ruth, samuel, thomas }
 import ../rules/meeting { Break, Meeting, Motion, MotionId }
+import ../rules/small_meeting { sale_to_bo, small_meeting }
 import ../saved { open_on }
 
 with test_tabs
@@ -67,4 +68,27 @@ test "every doubt about a motion leads to its fields" {
   meeting.motions[4].set_interest(samuel, false)
   meeting.motions[4].votes[samuel] = :in_favour
   expect follow_every_link(open_on(meeting)) == 19
+}
+
+const leave_it =
+  "If that is what happened, leave it as it is. This motion gets no extract, and can be put again."
+
+test "a real breach has advice on screen but not in print, and its motion can be put again" {
+  var meeting = small_meeting()
+  meeting.constitution.requires_withdrawal = true
+  meeting.trustees[1].breaks = [Break { went_out: pm(8, 25), came_back: pm(8, 35) }]
+  meeting.motions = [sale_to_bo(1, pm(8, 0)), sale_to_bo(2, pm(8, 30))]
+  stayed = "Bo had a personal interest and stayed in the room, which the rules forbid."
+
+  tab = open_on(meeting)
+  expect tab.texts(css(".outcomes .stamp")) == ["In doubt", "Carried"]
+  expect tab.texts(css(".doubts li p")) == ["{stayed} {leave_it}"]
+  tab.click("Go to Bo: interest")
+  expect tab.texts(css(".notes p")) == ["{stayed} {leave_it}"]
+  tab.click("Extracts")
+  expect tab.texts(css(".paper h3")) == ["Resolution 2: Sell the hall"]
+
+  tab.click("Full record")
+  tab.set_printing(true)
+  expect tab.screen().contains(stayed) and not tab.screen().contains(leave_it)
 }
