@@ -1,6 +1,8 @@
 import test_tabs { BrowserTab, css, open_tab }
+import ../rules/any_meeting { likely_sketch }
 import ../rules/example { arthur, hall_meeting, helen, joan, pm, ruth, samuel, thomas }
 import ../rules/meeting { Break, Meeting, Motion, MotionId }
+import ../rules/plain_model
 import ../rules/small_meeting { sale_to_bo, small_meeting }
 import ../saved { open_on }
 
@@ -91,4 +93,28 @@ test "a real breach has advice on screen but not in print, and its motion can be
   tab.click("Full record")
   tab.set_printing(true)
   expect tab.screen().contains(stayed) and not tab.screen().contains(leave_it)
+}
+
+test "in generated meetings, every breach has that advice, and no other doubt does" {
+  set_time_limit(3m)
+  deeds = [
+    "has a vote entered, but",
+    "which the rules forbid",
+    "proposed the motion, but",
+    "seconded the motion, but",
+  ]
+  var seen = List<Text>()
+  for seed in 0..20 {
+    sketch = likely_sketch(seed)
+    queries = sketch.items.flat_map(item => plain_model.queries(sketch, item))
+    tab = open_on(sketch.meeting())
+    advised = tab.texts(css(".doubts li p")).filter(it => it.ends_with(leave_it))
+    expect advised.size
+      == queries.count(it => it is :stray_vote(_) | :stayed(_) | :proposer | :seconder)
+    expect advised.all(doubt => deeds.any(deed => doubt.contains(deed)))
+    seen.append(advised)
+    tab.close()
+  }
+
+  expect deeds.all(deed => seen.any(doubt => doubt.contains(deed)))
 }
