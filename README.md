@@ -8,7 +8,6 @@ It's written in Stet, whose pages are experimental. It has been tried only in Ch
 
 The brief doesn't settle these, and each could put a wrong or a weak paper in front of the lawyer. Each says what the page does today, and then the alternative.
 
-3. **Should a breach of procedure be recordable?** If an interested trustee really did vote, or stayed when they had to leave, or the proposer left before the vote, the motion is in doubt until that entry is changed. That invites tidying the record. The breach could be printed, with an outcome of its own.
 5. **Does someone who's appointed or retires at the meeting count for all of it?** They do, since terms go by whole days. A term could have a time.
 6. **Must the chair be in office?** One who's out of office raises no doubt, even with no attendance marked, though they never count or sign as chair. That could be a doubt.
 7. **Should totals be allowed when someone who doesn't count is in the room?** They are, if they add up, and nothing shows whose hands went up. Such a motion could need names.
@@ -47,8 +46,9 @@ The brief left these open, and this is what the page does:
 - A term includes the whole of its first and last days. Each trustee has one term, so enter the one that matters for this meeting.
 - Presence is judged at the minute of the vote. Someone who came or went in that very minute isn't counted, and the motion is in doubt until the times show which came first.
 - Each motion has its own majority: more than half, two thirds, three quarters or unanimous. A unanimous motion needs a vote for it from every trustee who counts, so one abstention loses it. For the others, the church's rules say whether abstentions are part of the number that it's measured against. A tie is lost, and there's no casting vote, since that would break rule 2.
-- A vote that's entered for someone who doesn't count is never tallied, and is a doubt until it's struck out. A proposer and a seconder are optional, but if they're named they have to count at the vote.
+- A vote that's entered for someone who doesn't count is never tallied, and is a doubt. A proposer and a seconder are optional, but if they're named they have to count at the vote.
 - If the rules say that an interested trustee must leave the room, and one stayed, the motion remains in doubt.
+- Such a vote, proposer, seconder or stay may be a real breach. So on screen its doubt advises leaving a true entry as it is, and putting the motion again. The printed record gives the doubt without the advice.
 - An entry that the form turns down, such as a time with no am or pm, or 31 September, is a doubt from the moment that you leave its box, press Enter, or reload or close the page. An arrival, a departure or a last day stays in doubt until it's typed again or you press **Leave it blank**, and a total until it's typed again. Any other date, time or number is cleared, and so is missing. A total that's rubbed out is 0.
 - A doubt about the meeting or a trustee's entries holds up every motion. That includes a date in the future, two breaks that overlap, a name that's typed but not yet added, and a name that's listed twice.
 - Names are the same if they differ only in case, spacing, invisible marks, or the style of an apostrophe or a hyphen. An entry with nothing visible in it is blank.

@@ -35,12 +35,17 @@ view Group(heading: Str, doubts: [Doubt]) {
   <ul>
     for index, doubt in doubts key index {
       <li>
-        <p>{doubt.text}</p>
+        <p><DoubtText doubt={doubt}/></p>
         <FieldLink field={doubt.field}/>
         if doubt.other is some(other) { <FieldLink field={other}/> }
       </li>
     }
   </ul>
+}
+
+pub view DoubtText(doubt: Doubt) {
+  {doubt.text}
+  if doubt.advice is some(advice) { " " <i class="screen-only">{advice.words}</i> }
 }
 
 view FieldLink(field: Field) {

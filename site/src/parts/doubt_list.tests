@@ -104,7 +104,7 @@ test "in generated meetings, every breach has that advice, and no other doubt do
     "seconded the motion, but",
   ]
   var seen = List<Text>()
-  for seed in 0..20 {
+  for seed in 0..60 {
     sketch = likely_sketch(seed)
     queries = sketch.items.flat_map(item => plain_model.queries(sketch, item))
     tab = open_on(sketch.meeting())

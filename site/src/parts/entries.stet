@@ -7,6 +7,7 @@ import ../rules/field { Doubt, Field }
 import ../rules/meeting { TrusteeId }
 import ../rules/reading { Reading, reading_of }
 import ../rules/when { Minute, clock_of, minute_of }
+import ./doubt_list { DoubtText }
 
 fn doubts_at(field: Field) -> List<Doubt> { desk.doubts.filter(doubt => doubt.field == field) }
 
@@ -24,7 +25,7 @@ pub view Labelled(field: Field, hint: Str = "", children: view(), ...div) {
 
 pub view Notes(field: Field) {
   <div class="notes" id="notes-{field.id()}">
-    for index, doubt in doubts_at(field) key index { <p>{doubt.text}</p> }
+    for index, doubt in doubts_at(field) key index { <p><DoubtText doubt={doubt}/></p> }
   </div>
 }
 

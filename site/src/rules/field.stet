@@ -75,10 +75,15 @@ pub fn Field.label(self, meeting: Meeting) -> Text {
   }
 }
 
+// What the secretary should do about a doubt. It's for her alone, so it's never printed.
+pub table Advice | words: Str {
+  breach | "If that is what happened, leave it as it is. This motion gets no extract, and can be put again."
+}
+
 // Something that a careful reader would query. Where two entries disagree, either may be the wrong
 // one, so the doubt names both.
-pub data Doubt { text: Text, field: Field, other: Field? = none }
+pub data Doubt { text: Text, field: Field, other: Field? = none, advice: Advice? = none }
 
-pub fn Doubt.new(text: Str, field: Field, other: Field? = none) -> Doubt {
-  Doubt { text, field, other }
+pub fn Doubt.new(text: Str, field: Field, other: Field? = none, advice: Advice? = none) -> Doubt {
+  Doubt { text, field, other, advice }
 }

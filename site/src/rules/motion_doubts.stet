@@ -90,7 +90,7 @@ fn unlisted_mover(meeting: Meeting, mover: TrusteeId?, field: Field) -> List<Dou
 
 fn conflict(seat: Seat, motion: Motion, deed: Str, field: Field) -> Doubt {
   text = "{seat.trustee.shown_name()} {deed}, but {reason(seat, motion)}."
-  Doubt(text, field, other: cause(seat, motion))
+  Doubt(text, field, other: cause(seat, motion), advice: :breach)
 }
 
 fn seat_doubts(meeting: Meeting, motion: Motion, seat: Seat) -> List<Doubt> {
@@ -109,7 +109,7 @@ fn seat_doubts(meeting: Meeting, motion: Motion, seat: Seat) -> List<Doubt> {
 
   if must_withdraw and seat.presence == :in_the_room {
     text = "{name} had a personal interest and stayed in the room, which the rules forbid."
-    doubts.push(Doubt(text, interest, other: :trustee(id, :attendance)))
+    doubts.push(Doubt(text, interest, other: :trustee(id, :attendance), advice: :breach))
   }
 
   if seat.presence == :in_the_doorway and (must_withdraw or not seat.is_ruled_out()) {

@@ -44,6 +44,7 @@ test "leaving in the minute of a vote is a doubt, which a minute either way sett
       "Grace Adeyemi has a vote entered, but had left at 8:27 pm.",
       :seat(MotionId(4), grace, :vote),
       other: :trustee(grace, :left),
+      advice: :breach,
     ),
   ]
 }
@@ -54,6 +55,7 @@ test "a vote from someone who doesn't count is queried, along with the reason" {
       "Arthur Penrose has a vote entered, but had left office on 30 September 2026.",
       :seat(sale, arthur, :vote),
       other: :trustee(arthur, :term_end),
+      advice: :breach,
     ),
   ]
   expect sale_doubts(it => it.votes[helen] = :abstained).map(it => it.other)
