@@ -11,7 +11,6 @@ The brief doesn't settle these, and each could put a wrong or a weak paper in fr
 5. **Does someone who's appointed or retires at the meeting count for all of it?** They do, since terms go by whole days. A term could have a time.
 6. **Must the chair be in office?** One who's out of office raises no doubt, even with no attendance marked, though they never count or sign as chair. That could be a doubt.
 7. **Should totals be allowed when someone who doesn't count is in the room?** They are, if they add up, and nothing shows whose hands went up. Such a motion could need names.
-8. **Should one damaged meeting hide the rest?** If the saved book can't be read, the page says so and shows the example. The next change replaces the book, and the old text is then only in the browser's storage, under `minute-book.unread`. The page could offer that as a download, or save each meeting by itself.
 10. **Will an earlier version ever be put back?** One that predates the unread marks, or the name that's waiting to be added, drops them and so their doubts. If so, such records would have to be refused.
 
 ## Using it
@@ -57,6 +56,7 @@ The brief left these open, and this is what the page does:
 - A vote that's later than the device's clock, in the device's time zone, is a doubt about that motion. It clears by itself as the vote's minute begins. A closing time that's still to come is no doubt.
 - A meeting opens and closes on the same day.
 - The example is the example only while its church has the same name, by the rule above. With any other name it's an ordinary record. A meeting that didn't begin as the example never becomes it.
+- One damaged meeting makes the whole saved book unreadable, and the page then starts afresh with the example. A notice offers the unreadable text as a download, exactly as it was saved, until you discard it and confirm. If that happens again, each text has its own notice.
 
 The page checks what it's told, and isn't legal advice. It can't know of an undeclared interest, of one person listed under two spellings, or of whose hands went up when only totals are entered. It doesn't check notice of the meeting, or any consent that a sale needs. An extract's reference is a digest of its words, for comparing a paper with the record, and isn't a signature.
 
@@ -98,7 +98,7 @@ These hold for every record that could be entered. They're stated against the pl
 - Adding, changing and removing a trustee or a motion, and moving a motion, keep the ids distinct. Changing one trustee, or changing or removing one motion, leaves the others as they were.
 - Removing a trustee leaves no vote, interest or role of theirs behind, and keeps everyone else's.
 - After any change, a meeting mentions only trustees who are listed, even if another tab had just removed one.
-- Changing or deleting one meeting leaves the others as they were. The page's function for deleting one is called only after a yes.
+- Changing or deleting one meeting leaves the others as they were. The page's functions for deleting one, and for discarding an unreadable text, are called only after a yes.
 - Each trustee of the next meeting has the term that they had at the last, even if its end is unread, and no attendance. Nobody is left out unless their term ended before the last meeting, and that meeting's day has come.
 
 **Where the proofs stop**
@@ -121,6 +121,7 @@ These hold for every record that could be entered. They're stated against the pl
 - The chart, the round tables and the full record. Page tests read these back, and compare them with answers worked out by hand. The chart's bars are also compared with who a vote would find in the room.
 - Blank entries and repeated names, with every space and invisible mark in Unicode.
 - That the forms store what's typed, and raise a doubt for what they turn down. Dates and times are typed key by key in Chromium, and the page is reloaded partway through. If the browser crashes while a date, a time or a number is being typed, the last value that was saved stands, with no doubt. That may be one that the typing only passed through.
+- That an unreadable text stays on offer, through generated runs of damage, changes and reloads in two tabs.
 - Saving, files, Undo, two tabs at once and a phone's width.
 
 Printing was tried with print styles in Chromium, and not on paper. No screen reader has been tried.

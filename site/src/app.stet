@@ -8,9 +8,10 @@ import widgets/toasts
 import widgets/tooltips
 import ./desk
 import ./navigation { Part }
+import ./parts/damaged_books { DamagedBooks }
 import ./parts/doubt_list { DoubtList }
 import ./parts/file_buttons { FileButtons }
-import ./parts/meeting_menu { MeetingMenu, Notices }
+import ./parts/meeting_menu { MeetingMenu, Welcome }
 import ./screens/attendance { AttendanceSheet }
 import ./screens/trustees { Trustees }
 import ./screens/extracts { Extracts }
@@ -21,8 +22,9 @@ import ./screens/overview { Overview }
 
 const config = site.Config { base: "./", language: "en-GB" }
 
-// A meeting is never deleted without a yes.
+// A meeting is never deleted without a yes, even one that can't be read.
 claim before desk.delete_meeting(_) { dialog.confirm returned true }
+claim before desk.discard_damaged(_) { dialog.confirm returned true }
 
 type Shortcut = undo | redo
 
@@ -45,7 +47,8 @@ view Page() {
   <div class="page" on.keydown={press(event)} on.focusout={desk.end_typing()}>
     <Masthead/>
     <main>
-      <Notices/>
+      <DamagedBooks/>
+      <Welcome/>
       <tabs.Tabs
         id="parts"
         aria-label="Parts of the record"

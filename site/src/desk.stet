@@ -13,11 +13,17 @@ import ./rules/meeting_doubts { meeting_doubts }
 import ./rules/verdict { judge_all }
 import ./rules/when { Now, minute_of }
 
+const book_key = "minute-book"
+
 live store =
-  storage.slot("minute-book", first_book(), area: :unsent, on.outside_change: forget_history())
+  storage.slot(book_key, first_book(), area: :unsent, on.outside_change: forget_history())
 
 // Each tab keeps its own place in the book.
 live bookmark = storage.slot("open-meeting", 0, area: :tab, shows_notice: false)
+
+// The text of each saved book that couldn't be read.
+pub var damaged: List<Text> = []
+live other_tabs = storage.watch(book_key, on.outside_change: find_damaged())
 
 pub var now = read_clock()
 
@@ -29,7 +35,6 @@ var typing: Field? = none
 var last_typed: Field? = none
 
 pub live book = @store.value
-pub live is_unreadable = @store.is_unreadable
 pub live open = @book.open_at(@bookmark.value)
 pub live meeting = @open.meeting
 pub live verdicts = judge_all(@meeting, @now)
@@ -107,6 +112,37 @@ pub fn file_meeting(meeting: Numbered, is_example: Bool = false) {
 }
 
 pub fn delete_meeting(id: Int) { @store.change(book => book.remove(id)) }
+
+// An unreadable text stays in the book's place until the next save. The slot then sets it aside, as
+// "minute-book.unread", "minute-book.unread.2" and so on.
+fn damaged_keys() -> List<Text> {
+  var keys = Storage.keys(:unsent).filter(it => it.starts_with("{book_key}.unread"))
+  if @store.is_unreadable { keys.push(book_key) }
+  keys
+}
+
+fn find_damaged() {
+  @damaged = Set.of(damaged_keys().filter_map(it => Storage.get(:unsent, it))).keys()
+}
+
+pub fn discard_damaged(text: Str) {
+  shown = copy @book
+  for place in damaged_keys() {
+    if Storage.get(:unsent, place) != text { continue }
+    _ = Storage.set(:unsent, place, none)
+
+    // If there was no room to set the text aside, the changes since then are yet to be saved.
+    if place == book_key { @store.set(shown) }
+  }
+
+  find_damaged()
+}
+
+task look_for_damage {
+  restart on @book, @store.is_unreadable
+
+  find_damaged()
+}
 
 // A tab with no bookmark opens the newest meeting, and mustn't jump when another tab adds one.
 task keep_place {

@@ -22,6 +22,7 @@ fn start_record(tab: BrowserTab) {
 fn offered(tab: BrowserTab) -> List<Text> {
   var found = List<Text>()
   for place in 1..=tab.count(css(".damaged")) {
+    wait(1s)  // A browser drops the eleventh download in a second.
     tab.click(css(".damaged:nth-child({place}) button", text: "Download the text"))
     found.push((tab.downloads().last() else panic("nothing was downloaded")).text())
   }
@@ -60,28 +61,49 @@ test "every text that couldn't be read is offered in every tab, until it's disca
 ) {
   set_time_limit(5m)
   tabs = [open_tab("/"), open_tab("/")]
-  var kept = Set<Text>()
+
+  // Damage overwrites whatever is in the book's place, even if that was damaged too.
+  var in_place: Text? = none, set_aside = List<Text>()
   for index, (is_first, event) in events {
     tab = tabs[if is_first { 0 } else { 1 }]
     if event is :damage(noise) | :unheard_damage(noise) {
       text = "{noise} is no book\r\n"
       tab.store(:unsent, "minute-book", text, is_heard: event is :damage(_))
-      _ = kept.add(text)
+      in_place = text
     }
 
     match event {
       :change | :unheard_damage(_) => {
         tab.click(role(:tab, "Meeting & rules"))
         tab.type(role(:field, "Place"), "Room {index}")
+        if in_place.take() is some(text) { set_aside.push(text) }
       }
       :reload => tab.reload()
       :discard if offered(tab).first() is some(first) => {
         discard_first(tab)
-        _ = kept.swap_remove(first)
+        set_aside.retain(it => it != first)
+        if in_place == first { in_place = none }
       }
       else => {}
     }
 
+    kept = Set.of(set_aside + [in_place].filter_map(it => it))
     for either in tabs { expect offered(either).sorted() == kept.keys().sorted() }
   }
+}
+
+test "discarding a text that there was no room to set aside keeps the new record" {
+  tab = open_damaged()
+  tab.set_storage_full(true)
+  start_record(tab)
+  expect offered(tab) == [damaged_book()]
+
+  tab.set_storage_full(false)
+  discard_first(tab)
+  expect tab.texts(css("h1")) == ["Zion Chapel"]
+
+  // There was no room for the tab's bookmark either, so a reload opens the example.
+  tab.reload()
+  tab.click("Meetings")
+  expect offered(tab).is_empty() and tab.is_visible("Zion Chapel, no date yet")
 }

@@ -35,12 +35,7 @@ pub view MeetingMenu() {
   </menus.Menu>
 }
 
-pub view Notices() {
-  if desk.is_unreadable {
-    <p class="alert danger screen-only" role="alert">
-      "The meetings saved in this browser couldn’t be read. If you have a copy in a file, use “Open a copy”."
-    </p>
-  }
+pub view Welcome() {
   if desk.open.is_example() {
     <div class="welcome screen-only">
       <p>
