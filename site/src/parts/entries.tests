@@ -3,6 +3,7 @@ import test_tabs { BrowserTab, css, open_tab, role, wait }
 import ../rules/constitution { Constitution }
 import ../rules/example { hall_meeting, pm }
 import ../rules/meeting { Meeting, Motion, Totals }
+import ../rules/small_meeting { small_meeting }
 import ../saved { open_on }
 
 with test_tabs
@@ -253,4 +254,21 @@ test "the turn of a minute doesn't disturb a time that's half typed" {
   wait(61s)
   for key in ["3", "0", "p"] { tab.press(key) }
   expect tab.value("David Pryce: left at") == "20:30"
+}
+
+test "the votes aren't said to be wrong until it's known whether Cy had left" {
+  tab = open_on(small_meeting())
+  press_in(tab, "Attendance", "Cy: left at", "0 8 3 0")
+  expect extracts(tab) == 0
+  expect tab.count(css(".doubts li")) == 1 and first_doubt(tab).starts_with("Cy’s time of leaving")
+
+  tab.click("Go to Cy: left at")
+  tab.type(role(:field, "Cy: left at"), "20:30")
+  expect extracts(tab) == 1
+
+  tab.click("Attendance")
+  tab.type(role(:field, "Cy: left at"), "19:30")
+  expect extracts(tab) == 0
+  expect tab.texts(css(".doubts li p"))
+    == ["The votes add up to 6, but 5 eligible trustees were present."]
 }
