@@ -1,8 +1,8 @@
 import time { Date }
-import ./any_meeting { weeks_later }
+import ./any_meeting { likely_sketch, weeks_later }
 import ./example { arthur, david, grace, hall_meeting, helen, joan, pm, ruth, samuel, thomas }
 import ./field { Field }
-import ./meeting { MotionId, Totals, TrusteeId }
+import ./meeting { Break, MotionId, Totals, Trustee, TrusteeId }
 
 const sale = MotionId(2)
 
@@ -154,4 +154,61 @@ test "a vote is compared with the clock by its day, and then by its minute" {
   )
   now = Now { day: Date { year: 2026, month: 11, day }, minute }
   expect judge(hall_meeting(), 0, now).doubts.is_empty() != is_to_come
+}
+
+// Each of these hides whether someone counted, and raises a doubt of its own.
+fn spoil(edit meeting: Meeting, place: Int, slip: Int) {
+  morning = 7 * 60 + 30
+  match slip {
+    0 => meeting.trustees[place].enter_departure(:unread)
+    1 => meeting.trustees[place].enter_arrival(:unread)
+    2 => meeting.trustees[place].enter_term_end(:unread)
+    3 => meeting.trustees[place].term_start = none
+    4 => meeting.trustees[place].term_end = Date.parse("2018-01-01")
+    5 => meeting.trustees[place].attendance = none
+    6 => meeting.trustees[place].breaks.push(Break {})
+    7 => meeting.trustees[place].left = meeting.motions[0].voted_at
+    8 => meeting.trustees[place].left = morning
+    9 => meeting.trustees.push(Trustee { ..meeting.trustees[place], id: TrusteeId(1) })
+    10 => meeting.new_trustee = meeting.trustees.remove(place).name
+    11 => (meeting.chair, meeting.trustees[place].attendance) =
+      (meeting.trustees[place].id, :absent)
+    12 => meeting.date = none
+    13 => meeting.date = Date.parse("2062-11-17")
+    14 => meeting.motions[0].voted_at = none
+    else => meeting.motions[0].voted_at = morning
+  }
+}
+
+fn states_the_number(meeting: Meeting, index: Size) -> Bool {
+  judge(meeting, index, weeks_later).doubts.any(it => it.text.contains("eligible trustee"))
+}
+
+test "totals that are right are never queried for a slip that hides who counted" {
+  set_time_limit(2m)
+  slip = each(0..16)
+  var tried = 0
+  for seed in 0..300 {
+    var meeting = likely_sketch(seed).meeting()
+    meeting.motions[0].method = :by_totals
+    if outcomes(meeting)[0] == :in_doubt { continue }
+    spoil(edit meeting, seed % 6, slip)
+    expect not states_the_number(meeting, 0)
+    tried += 1
+  }
+
+  expect tried >= 50
+}
+
+test "wrong totals are queried at once if the other doubts have no bearing on who counted" {
+  var meeting = hall_meeting()
+  (meeting.motions[1].method, meeting.motions[1].totals) = (:by_totals, Totals { in_favour: 7 })
+  match each(0..4) {
+    0 => meeting.place = ""
+    1 => meeting.trustees[2].enter_departure(:unread)    // Helen has an interest.
+    2 => meeting.trustees[7].enter_departure(:unread)    // Arthur is out of office.
+    else => meeting.trustees[8].enter_term_end(:unread)  // Joan sent apologies.
+  }
+
+  expect states_the_number(meeting, 1)
 }
