@@ -50,6 +50,7 @@ The brief left these open, and this is what the page does:
 - Such a vote, proposer, seconder or stay may be a real breach. So on screen its doubt advises leaving a true entry as it is, and putting the motion again. The printed record gives the doubt without the advice.
 - An entry that the form turns down, such as a time with no am or pm, or 31 September, is a doubt from the moment that you leave its box, press Enter, or reload or close the page. An arrival, a departure or a last day stays in doubt until it's typed again or you press **Leave it blank**, and a total until it's typed again. Any other date, time or number is cleared, and so is missing. A total that's rubbed out is 0.
 - A doubt about the meeting or a trustee's entries holds up every motion. That includes a date in the future, two breaks that overlap, a name that's typed but not yet added, and a name that's listed twice.
+- Totals aren't compared with the number present while another doubt could change that number. That's a doubt about the date, the time of the vote, the chair, a trustee's name, or the term or attendance of someone who might count. The workings and the chart still show the count so far.
 - Names are the same if they differ only in case, spacing, invisible marks, or the style of an apostrophe or a hyphen. An entry with nothing visible in it is blank.
 - A chair who didn't count for a motion isn't asked to sign its extract as chair.
 - The secretary isn't named on an extract if she's the chair who signs it, or a trustee with a declared interest in that motion. Her line is left blank for another person, and there's no doubt. She's recognised only by her name, by the rule above, so "Mrs H. Marsh" isn't taken for the trustee "Helen Marsh", and would be named.
@@ -74,7 +75,7 @@ These hold for every record that could be entered. They're stated against the pl
 
 **Doubts**
 
-- A motion is in doubt exactly when there's a doubt about it or about the meeting, and there is one exactly when the entries break a rule in `settled.stet`. So a complete and consistent record is always decided.
+- A motion is in doubt exactly when there's a doubt about it or about the meeting, and there is one or the other exactly when the entries break a rule in `settled.stet`. So a complete and consistent record is always decided.
 - Apart from that list, `harms.stet` proves that no motion is decided while:
   - a trustee who might have counted came or went in the very minute of the vote;
   - an interested trustee who came to the meeting, and had to leave, isn't certain to have been out of the room;

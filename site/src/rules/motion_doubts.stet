@@ -6,15 +6,19 @@ import ./meeting_doubts { outside_meeting }
 import ./reasons { cause, doorway_move, reason }
 import ./seats { Seat, seat_of }
 import ./settled {
-  is_blank_or_listed, motion_is_settled, movers_are_settled, seat_is_settled, totals_were_read,
+  is_blank_or_listed, motion_is_settled, movers_are_settled, seat_is_settled, sum_is_settled, totals_were_read,
   vote_has_come,
 }
 import ./when { Now, date_text, time_text }
 
-pub fn motion_doubts(meeting: Meeting, motion: Motion, count: Count, now: Now) -> List<Doubt> {
+// `general` has the doubts about the meeting as a whole.
+pub fn motion_doubts(meeting: Meeting, motion: Motion, count: Count, general: [Doubt], now: Now) -> List<Doubt> {
   proved require identical(count, count_motion(meeting, motion))
-  claim result.is_empty() == motion_is_settled(meeting, motion, now)
-  claim if result.is_empty() and count.is_quorate() { count.adds_up() }
+  claim if general.is_empty() or sum_is_settled(meeting, motion) {
+    result.is_empty() == motion_is_settled(meeting, motion, now)
+  }
+
+  claim if general.is_empty() and result.is_empty() and count.is_quorate() { count.adds_up() }
 
   var doubts = blank_entries(motion)
   doubts.append(
@@ -26,7 +30,10 @@ pub fn motion_doubts(meeting: Meeting, motion: Motion, count: Count, now: Now) -
   doubts.append(unlisted_mover(meeting, motion.seconder, :motion(motion.id, :seconder)))
   doubts.append(count.seats.flat_map(seat => seat_doubts(meeting, motion, seat)))
   doubts.append(unread_totals(motion))
-  if sum_doubt(motion, count) is some(doubt) { doubts.push(doubt) }
+
+  is_certain = not general.any(it => could_change_count(it, count.seats))
+    and not doubts.any(it => could_change_count(it, count.seats))
+  if sum_doubt(motion, count, is_certain) is some(doubt) { doubts.push(doubt) }
   doubts
 }
 
@@ -136,10 +143,22 @@ fn unread_totals(motion: Motion) -> List<Doubt> {
   })
 }
 
+// Whether settling this doubt might change how many trustees count.
+fn could_change_count(doubt: Doubt, seats: [Seat]) -> Bool {
+  match doubt.field {
+    :meeting(:date | :chair | :new_trustee) | :motion(_, :voted_at) | :trustee(_, :name) => true
+    :trustee(id, :term_start | :term_end) =>
+      seats.any(it => it.trustee.id == id and not it.is_interested and it.presence != :stayed_away)
+    :trustee(id, _) | :spell(id, _, _) =>
+      seats.any(it => it.trustee.id == id and it.standing() is not :interested | :out_of_office)
+    :meeting(_) | :motion(_, _) | :seat(_, _, _) => false
+  }
+}
+
 // Without a quorum there may have been no vote at all, so too few votes are then no surprise.
-fn sum_doubt(motion: Motion, count: Count) -> Doubt? {
-  claim (result is none)
-    == if count.is_quorate() { count.adds_up() } else { count.tally.total() <= count.eligible }
+fn sum_doubt(motion: Motion, count: Count, is_certain: Bool) -> Doubt? {
+  spec is_right = if count.is_quorate() { count.adds_up() } else { count.tally.total() <= count.eligible }
+  claim if is_certain or is_right { (result is none) == is_right }
 
   total = count.tally.total()
   if count.adds_up() or (total < count.eligible and not count.is_quorate()) { return none }
@@ -155,6 +174,9 @@ fn sum_doubt(motion: Motion, count: Count) -> Doubt? {
     text = "No vote is entered for {first.trustee.shown_name()}{others}."
     return Doubt(text, :seat(motion.id, first.trustee.id, :vote))
   }
+
+  // The totals may well be right, so the doubt about who counted is the one to settle first.
+  if not is_certain { return none }
 
   present = count.eligible.with_noun("eligible trustee was", "eligible trustees were")
   Doubt("The votes add up to {total}, but {present} present.", :motion(motion.id, :in_favour))

@@ -39,16 +39,20 @@ pub fn queries(sketch: Sketch, item: Item) -> List<Query> {
   counted = voters(sketch, item).size
   total = Vote.all.sum(vote => tally(sketch, item, vote))
   if total > counted or (total < counted and counted >= quorum(sketch)) {
-    found.push(
-      if item.method == :by_name and item.slip is :missed_name(place) {
-        :no_vote(place)
-      } else {
-        :sum
-      }
-    )
+    if item.method == :by_name and item.slip is :missed_name(place) {
+      found.push(:no_vote(place))
+    } else if is_known_who_counted(sketch, item) {
+      found.push(:sum)
+    }
   }
 
   found
+}
+
+// Someone who's in the chair, but is marked as away, may have been there after all.
+fn is_known_who_counted(sketch: Sketch, item: Item) -> Bool {
+  if sketch.chair is some(place) and sketch.people[place].stays_away() { return false }
+  places().all(it => is_shut_out(sketch, item, it) or sketch.may_vote(item, it))
 }
 
 fn is_shut_out(sketch: Sketch, item: Item, place: Int) -> Bool {

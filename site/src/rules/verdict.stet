@@ -5,7 +5,7 @@ import ./meeting { Meeting, Motion }
 import ./meeting_doubts { meeting_doubts }
 import ./motion_doubts { motion_doubts }
 import ./promises { has_majority, has_quorum, votes_add_up, votes_of }
-import ./settled { meeting_is_settled, motion_is_settled }
+import ./settled { meeting_is_settled, motion_is_settled, sum_is_settled }
 import ./when { Now }
 
 pub table Outcome | label: Str {
@@ -34,7 +34,12 @@ pub fn judge(meeting: Meeting, index: Size, now: Now) -> Verdict {
   // A motion is held up by a doubt that's on the list, and by nothing else.
   claim (result.outcome == :in_doubt)
     == (result.doubts.size + meeting_doubts(meeting, now.day).size > 0)
-  claim result.doubts.is_empty() == motion_is_settled(meeting, moved, now)
+
+  // A wrong sum is the only doubt that may wait for those about the meeting.
+  claim if meeting_is_settled(meeting, now.day) or sum_is_settled(meeting, moved) {
+    result.doubts.is_empty() == motion_is_settled(meeting, moved, now)
+  }
+
   claim (result.outcome != :in_doubt)
     == (meeting_is_settled(meeting, now.day) and motion_is_settled(meeting, moved, now))
   claim match result.outcome {
@@ -53,8 +58,9 @@ pub fn judge(meeting: Meeting, index: Size, now: Now) -> Verdict {
 
   motion = meeting.motions[index]
   count = count_motion(meeting, motion)
-  doubts = motion_doubts(meeting, motion, count, now)
-  is_clear = doubts.is_empty() and meeting_doubts(meeting, now.day).is_empty()
+  general = meeting_doubts(meeting, now.day)
+  doubts = motion_doubts(meeting, motion, count, general, now)
+  is_clear = doubts.is_empty() and general.is_empty()
   outcome = outcome_of(is_clear, count.is_quorate(), count.has_majority())
   Verdict { number: index + 1, motion, count, doubts, outcome }
 }
