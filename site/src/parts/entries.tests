@@ -8,6 +8,8 @@ import ../saved { open_on }
 
 with test_tabs
 
+const type_a_time = "Type the whole time: the hour, the minutes and any am or pm, as in 8:30 pm."
+
 fn press_keys(part: Str, field: Str, keys: Str) -> BrowserTab {
   tab = open_tab("/")
   press_in(tab, part, field, keys)
@@ -271,4 +273,11 @@ test "the votes aren't said to be wrong until it's known whether Cy had left" {
   expect extracts(tab) == 0
   expect tab.texts(css(".doubts li p"))
     == ["The votes add up to 6, but 5 eligible trustees were present."]
+}
+
+test "a time with no am or pm has a doubt that says what to type" {
+  tab = open_on(small_meeting())
+  press_in(tab, "Attendance", "Cy: left at", "0 8 3 0")
+  tab.click(css("h1"))
+  expect first_doubt(tab) == "Cy’s time of leaving couldn’t be read. {type_a_time}"
 }
