@@ -1,7 +1,7 @@
 import test_tabs { BrowserTab, css, open_tab }
 import ../rules/any_meeting { likely_sketch }
 import ../rules/example { arthur, hall_meeting, helen, joan, pm, ruth, samuel, thomas }
-import ../rules/meeting { Break, Meeting, Motion, MotionId }
+import ../rules/meeting { Break, Limit, Meeting, Motion, MotionId, Vote }
 import ../rules/plain_model
 import ../rules/small_meeting { sale_to_bo, small_meeting }
 import ../saved { open_on }
@@ -117,4 +117,13 @@ test "in generated meetings, every breach has that advice, and no other doubt do
   }
 
   expect deeds.all(deed => seen.any(doubt => doubt.contains(deed)))
+}
+
+test "every kind of entry that can be unread has a doubt that says what to type" {
+  var meeting = small_meeting()
+  meeting.trustees[2].unread = Set.of(Limit.all)
+  meeting.motions[0].totals.unread = Set.of(Vote.all)
+  doubts = open_on(meeting).texts(css(".doubts li p"))
+  expect doubts.size == Limit.all.size + Vote.all.size
+  expect doubts.all(it => it.contains("couldn’t be read. Type "))
 }
