@@ -48,7 +48,7 @@ The brief left these open, and this is what the page does:
 - A vote that's entered for someone who doesn't count is never tallied, and is a doubt. A proposer and a seconder are optional, but if they're named they have to count at the vote.
 - If the rules say that an interested trustee must leave the room, and one stayed, the motion remains in doubt.
 - Such a vote, proposer, seconder or stay may be a real breach. So on screen its doubt advises leaving a true entry as it is, and putting the motion again. The printed record gives the doubt without the advice.
-- An entry that the form turns down, such as a time with no am or pm, or 31 September, is a doubt from the moment that you leave its box, press Enter, or reload or close the page. An arrival, a departure or a last day stays in doubt until it's typed again or you press **Leave it blank**, and a total until it's typed again. Any other date, time or number is cleared, and so is missing. A total that's rubbed out is 0.
+- An entry that the form turns down, such as a time with no am or pm, or 31 September, is a doubt from the moment that you leave its box, press Enter, or reload or close the page. An arrival, a departure or a last day stays in doubt until it's typed again or you press **Leave it blank**, and a total until it's typed again. On screen, those doubts say what to type. Any other date, time or number is cleared, and so is missing. A total that's rubbed out is 0.
 - A doubt about the meeting or a trustee's entries holds up every motion. That includes a date in the future, two breaks that overlap, a name that's typed but not yet added, and a name that's listed twice.
 - Totals aren't compared with the number present while another doubt could change that number. That's a doubt about the date, the time of the vote, the chair, a trustee's name, or the term or attendance of someone who might count. The workings and the chart still show the count so far.
 - Names are the same if they differ only in case, spacing, invisible marks, or the style of an apostrophe or a hyphen. An entry with nothing visible in it is blank.

@@ -10,6 +10,9 @@ with test_tabs
 
 const type_a_time = "Type the whole time: the hour, the minutes and any am or pm, as in 8:30 pm."
 
+const type_a_date =
+  "Type the whole date: a day that the month has, the month and a four-digit year."
+
 fn press_keys(part: Str, field: Str, keys: Str) -> BrowserTab {
   tab = open_tab("/")
   press_in(tab, part, field, keys)
@@ -47,6 +50,10 @@ fn open_bare_quorum() -> BrowserTab {
 fn extracts(tab: BrowserTab) -> Int {
   tab.click(role(:tab, "Extracts"))
   tab.count(css(".paper"))
+}
+
+fn advice_in(part: Str) -> Str {
+  if part == "Trustees" { type_a_date } else { type_a_time }
 }
 
 fn first_doubt(tab: BrowserTab) -> Text { tab.texts(css(".doubts li p")).first() else "No doubts" }
@@ -88,7 +95,7 @@ test "an entry that's turned down isn't taken for a blank, even after a reload" 
   press_in(tab, part, "David Pryce: {field}", keys)
   expect extracts(tab) == 0
   tab.reload()
-  expect first_doubt(tab) == "David Pryce’s {entry} couldn’t be read."
+  expect first_doubt(tab) == "David Pryce’s {entry} couldn’t be read. {advice_in(part)}"
   expect tab.texts(css(".total")) == ["2"] and tab.texts(css(".outcomes .stamp")) == ["In doubt"]
 
   // The box is empty by now, and passing through it settles nothing.
@@ -104,7 +111,7 @@ test "an entry that's turned down isn't taken for a blank, even after a reload" 
 test "a departure with no am or pm is a doubt at Enter, until it's finished" {
   tab = open_bare_quorum()
   press_in(tab, "Attendance", "David Pryce: left at", "0 8 3 0 enter")
-  expect first_doubt(tab) == "David Pryce’s time of leaving couldn’t be read."
+  expect first_doubt(tab) == "David Pryce’s time of leaving couldn’t be read. {type_a_time}"
   tab.press("p")
   expect first_doubt(tab) == "No doubts" and tab.value("David Pryce: left at") == "20:30"
 }
@@ -126,7 +133,7 @@ test "an entry that's turned down doesn't leave an earlier value to be relied on
       "Trustees",
       "Helen Marsh: last day in office",
       "0 9 3 0 2 6",
-      "Helen Marsh’s last day in office couldn’t be read.",
+      "Helen Marsh’s last day in office couldn’t be read. {type_a_date}",
     ),
     (
       "Trustees",
@@ -155,13 +162,15 @@ test "a total that's turned down holds up its motion, though the others add up" 
   tab.type("Votes against", each("two", "1.5", "-1", "10000"))
   expect extracts(tab) == 0
   tab.reload()
-  expect first_doubt(tab) == "The number of votes against couldn’t be read."
+  expect first_doubt(tab)
+    == "The number of votes against couldn’t be read. Type a whole number from 0 to 9999, in digits."
 
   tab.click("Go to Votes against")
   expect tab.is_focused("Votes against") and tab.value("Votes against") == ""
   tab.type("Votes against", "")
   tab.press("enter")
-  expect first_doubt(tab) == "The number of votes against couldn’t be read."
+  expect first_doubt(tab)
+    == "The number of votes against couldn’t be read. Type a whole number from 0 to 9999, in digits."
   tab.type("Votes against", "0")
   expect extracts(tab) == 1
 }
@@ -196,7 +205,7 @@ test "an entry that's spoiled stays unread, however the box is left" {
 
   tab = open_tab("/")
   press_in(tab, part, field, "{keys} {each("enter", "enter enter", "tab tab tab tab")}")
-  expect extracts(tab) == 0 and first_doubt(tab).ends_with("couldn’t be read.")
+  expect extracts(tab) == 0 and first_doubt(tab).ends_with("couldn’t be read. {advice_in(part)}")
 }
 
 test "a departure that's half typed when the page is reloaded isn't taken for a blank" {
@@ -204,7 +213,7 @@ test "a departure that's half typed when the page is reloaded isn't taken for a 
   press_in(tab, "Attendance", "David Pryce: left at", "0 7 3 0")
   tab.reload()
   expect extracts(tab) == 0
-    and first_doubt(tab) == "David Pryce’s time of leaving couldn’t be read."
+    and first_doubt(tab) == "David Pryce’s time of leaving couldn’t be read. {type_a_time}"
 }
 
 // Every kind of box, with text that reads, that doesn't, and that passes through a good value.
@@ -245,7 +254,7 @@ fn saved_book(tab: BrowserTab) -> Text {
 test "Undo never stops at a date that was only passed through on the way to a spoiled one" {
   field = "Helen Marsh: last day in office"
   tab = press_keys("Trustees", field, "0 9 tab shift+tab 3 0 2 6")
-  expect first_doubt(tab) == "Helen Marsh’s last day in office couldn’t be read."
+  expect first_doubt(tab) == "Helen Marsh’s last day in office couldn’t be read. {type_a_date}"
   tab.click("Undo")
   expect tab.value(field) == "2027-03-31" and tab.is_disabled("Undo")
 }

@@ -76,8 +76,9 @@ test "a last day that couldn't be read is still a doubt at the next meeting, but
   choose(tab, "Next meeting of these trustees")
   tab.click("Attendance")
   tab.click("Mark the rest present")
-  expect tab.texts(css(".doubts li p")).filter(it => it.contains("David"))
-    == ["David Pryce’s last day in office couldn’t be read."]
+  expect tab.texts(css(".doubts li p")).filter(it => it.contains("David")) == [
+    "David Pryce’s last day in office couldn’t be read. Type the whole date: a day that the month has, the month and a four-digit year.",
+  ]
 }
 
 test "a saved book in which two trustees share an id is reported, and isn't used" {

@@ -94,7 +94,7 @@ fn term_doubt(date: Date?, trustee: Trustee) -> Doubt? {
   start_field = Field.trustee(trustee.id, :term_start)
   start = trustee.term_start else return Doubt("{name}’s term has no start.", start_field)
   if trustee.unread.has(:term_end) {
-    return Doubt("{name}’s last day in office couldn’t be read.", :trustee(trustee.id, :term_end))
+    return Doubt("{name}’s last day in office couldn’t be read.", :trustee(trustee.id, :term_end), advice: :whole_date)
   }
 
   if trustee.term_end is some(end) and end < start {
@@ -135,11 +135,11 @@ fn movement_doubts(meeting: Meeting, trustee: Trustee) -> List<Doubt> {
   var doubts = outside_meeting(meeting, "{name} arrives", trustee.arrived, arrived)
     + outside_meeting(meeting, "{name} leaves", trustee.left, left)
   if trustee.unread.has(:arrived) {
-    doubts.push(Doubt("{name}’s time of arrival couldn’t be read.", arrived))
+    doubts.push(Doubt("{name}’s time of arrival couldn’t be read.", arrived, advice: :whole_time))
   }
 
   if trustee.unread.has(:left) {
-    doubts.push(Doubt("{name}’s time of leaving couldn’t be read.", left))
+    doubts.push(Doubt("{name}’s time of leaving couldn’t be read.", left, advice: :whole_time))
   }
 
   if is_before(trustee.left, trustee.arrived) {

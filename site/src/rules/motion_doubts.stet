@@ -139,7 +139,7 @@ fn unread_totals(motion: Motion) -> List<Doubt> {
   if motion.method != :by_totals { return [] }
   Vote.all.filter(vote => motion.totals.unread.has(vote)).map(vote => {
     entry = total_entry(vote)
-    Doubt("The number of {entry.label.lower_ascii()} couldn’t be read.", :motion(motion.id, entry))
+    Doubt("The number of {entry.label.lower_ascii()} couldn’t be read.", :motion(motion.id, entry), advice: :whole_number)
   })
 }
 
