@@ -1,4 +1,4 @@
-import test_tabs { BrowserTab, css, open_tab, role }
+import test_tabs { BoundingBox, BrowserTab, css, open_tab, role }
 import ./rules/example { hall_meeting, pm }
 import ./rules/meeting { Meeting, Motion, MotionId, Totals, Trustee, TrusteeId }
 import ./saved { open_on }
@@ -136,4 +136,16 @@ test "whatever is typed in a text box is still there after a reload" {
   }
 
   expect tried >= 20
+}
+
+fn is_within(inner: BoundingBox, outer: BoundingBox) -> Bool {
+  outer.x <= inner.x
+    and inner.x + inner.width <= outer.x + outer.width
+    and outer.y <= inner.y
+    and inner.y + inner.height <= outer.y + outer.height
+}
+
+test "the count of the example's doubt is on the Attendance tab" {
+  tab = open_tab("/")
+  expect is_within(tab.bounding_box(css(".pending")), tab.bounding_box(role(:tab, "Attendance")))
 }
