@@ -149,3 +149,26 @@ test "the count of the example's doubt is on the Attendance tab" {
   tab = open_tab("/")
   expect is_within(tab.bounding_box(css(".pending")), tab.bounding_box(role(:tab, "Attendance")))
 }
+
+test "a count of any size is within its own tab, and moves no tab, at any width" {
+  set_time_limit(2m)
+  var meeting = large_meeting()
+  meeting.place = ""
+  for edit trustee in meeting.trustees { (trustee.term_start, trustee.attendance) = (none, none) }
+  meeting.motions = List.filled_by(34, at => Motion { id: MotionId(at + 1) })
+
+  (width, boxes) = (each(360, 768, 1280), css("[role=tab]"))
+  calm = open_on(Meeting { ..hall_meeting(), motions: [] })
+  calm.resize(width, 800)
+  places = calm.bounding_boxes(boxes).map(it => it.x.round())
+  calm.close()
+
+  tab = open_on(meeting)
+  tab.resize(width, 800)
+  expect tab.texts(css(".pending")) == ["1", "40", "40", "102"]
+  tabs_now = tab.bounding_boxes(boxes)
+  expect tabs_now.map(it => it.x.round()) == places
+  for index, count in tab.bounding_boxes(css(".pending")) {
+    expect is_within(count, tabs_now[index + 1])
+  }
+}
