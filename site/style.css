@@ -30,7 +30,10 @@ h2 { font-size: 1.35rem }
   border: 1.5px solid var(--tone); background: var(--tone-soft); color: var(--tone); font: 700 .85rem/1 var(--font-sans);
 }
 
-[role=tab] { position: relative }
+/* A count fits in its tab's padding, or one that came as a field lost the focus would move the tab being pressed. */
+[role=tablist] { flex-wrap: wrap; gap: .25rem }
+[role=tab] { position: relative; margin-inline: 0; padding-inline: 1.125rem }
+[role=tab]:has(.pending) { padding-inline: .5rem 1.75rem; border-radius: .5rem .5rem 0 0; background: color-mix(in srgb, var(--gold) 25%, transparent) }
 
 .entries { display: grid; grid-template-columns: repeat(4, minmax(0, 1fr)); gap: .9rem 1rem; align-items: start }
 .entries .half { grid-column: span 2 }
@@ -48,7 +51,6 @@ input:invalid:not(:focus) { border-color: var(--destructive); background-color: 
 
 @media (max-width: 40rem) {
   .panel { padding: 1rem .85rem }
-  [role=tablist] { flex-wrap: wrap; row-gap: 0 }
   .entries { grid-template-columns: repeat(2, minmax(0, 1fr)) }
 }
 

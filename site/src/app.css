@@ -11,8 +11,7 @@ main { display: grid; grid-template-columns: minmax(0, 1fr); gap: 1rem; padding:
 .part { display: grid; grid-template-columns: minmax(0, 1fr); gap: 1rem; margin: 0; padding: 0 }
 .onward { justify-self: end }
 .workspace { display: grid; grid-template-columns: minmax(0, 1fr) 18rem; gap: 1rem; align-items: start }
-/* A count takes no room, or one that came as a field lost the focus would move the tab being pressed. */
-.pending { position: absolute; top: 0; inset-inline-start: 100%; min-width: 1.1rem; padding: 0 .2rem; border-radius: 1rem; background: var(--gold); color: #2b1d00; font-size: .75rem; font-weight: 700; line-height: 1.1rem; text-align: center }
+.pending { position: absolute; top: calc(50% - .55rem); inset-inline-end: .9rem; translate: 50%; min-width: 1.1rem; padding: 0 .2rem; border-radius: 1rem; background: var(--gold); color: #2b1d00; font-size: .75rem; font-weight: 700; line-height: 1.1rem; text-align: center }
 
 @media (max-width: 74rem) {
   .workspace { grid-template-columns: minmax(0, 1fr) }
