@@ -4,15 +4,6 @@ A web page for a church's secretary. It checks, motion by motion, whether enough
 
 It's written in Stet, whose pages are experimental. It has been tried only in Chromium.
 
-## Questions for the owner
-
-The brief doesn't settle these, and each could put a wrong or a weak paper in front of the lawyer. Each says what the page does today, and then the alternative.
-
-5. **Does someone who's appointed or retires at the meeting count for all of it?** They do, since terms go by whole days. A term could have a time.
-6. **Must the chair be in office?** One who's out of office raises no doubt, even with no attendance marked, though they never count or sign as chair. That could be a doubt.
-7. **Should totals be allowed when someone who doesn't count is in the room?** They are, if they add up, and nothing shows whose hands went up. Such a motion could need names.
-10. **Will an earlier version ever be put back?** One that predates the unread marks, or the name that's waiting to be added, drops them and so their doubts. If so, such records would have to be refused.
-
 ## Using it
 
 The first visit shows a made-up meeting about selling a church hall, with one doubt left to settle. Press **Start your own record**, and go through the tabs:
@@ -23,7 +14,7 @@ The first visit shows a made-up meeting about selling a church hall, with one do
 4. **Motions:** the wording, the time of the vote, any personal interests, and the votes, by name or as totals.
 5. **Extracts** and **Full record:** the papers to print. The record has the motions that failed too.
 
-Anything that's missing or contradictory is listed as a *doubt*, with a link to its field. Changes are saved as you go, and can be undone, one visit to a box at a time. The **Meetings** menu starts the next meeting with the same rules and trustees, apart from those whose terms had certainly ended. Clearing the browser's data erases every meeting, so use **Save a copy** for a backup.
+Anything that's missing or contradictory is listed as a *doubt*, with a link to its field, and is counted on that field's tab. Changes are saved as you go, and can be undone, one visit to a box at a time. The **Meetings** menu starts the next meeting with the same rules and trustees, apart from those whose terms had certainly ended. Clearing the browser's data erases every meeting, so use **Save a copy** for a backup.
 
     stet run --watch    # serves it at http://127.0.0.1:8080 (needs Node 22.15 or later)
     stet prove          # proves the claims
@@ -39,10 +30,10 @@ Anything that's missing or contradictory is listed as a *doubt*, with a link to 
 5. No extract names one person as both signers, or names a signer with a declared interest in it.
 6. No extract is issued before the minute of its vote.
 
-The brief left these open, and this is what the page does:
+The brief left these open, and the owner has settled them:
 
 - The quorum is the greater of a fixed number and an optional share of the trustees in office, rounded up. Interested trustees are among those in office, so an interest never lowers the quorum.
-- A term includes the whole of its first and last days. Each trustee has one term, so enter the one that matters for this meeting.
+- A term includes the whole of its first and last days, so someone who's appointed or retires at the meeting is in office for all of it. Each trustee has one term, so enter the one that matters for this meeting.
 - Presence is judged at the minute of the vote. Someone who came or went in that very minute isn't counted, and the motion is in doubt until the times show which came first.
 - Each motion has its own majority: more than half, two thirds, three quarters or unanimous. A unanimous motion needs a vote for it from every trustee who counts, so one abstention loses it. For the others, the church's rules say whether abstentions are part of the number that it's measured against. A tie is lost, and there's no casting vote, since that would break rule 2.
 - A vote that's entered for someone who doesn't count is never tallied, and is a doubt. A proposer and a seconder are optional, but if they're named they have to count at the vote.
@@ -52,12 +43,14 @@ The brief left these open, and this is what the page does:
 - A doubt about the meeting or a trustee's entries holds up every motion. That includes a date in the future, two breaks that overlap, a name that's typed but not yet added, and a name that's listed twice.
 - Totals aren't compared with the number present while another doubt could change that number. That's a doubt about the date, the time of the vote, the chair, a trustee's name, or the term or attendance of someone who might count. The workings and the chart still show the count so far.
 - Names are the same if they differ only in case, spacing, invisible marks, or the style of an apostrophe or a hyphen. An entry with nothing visible in it is blank.
-- A chair who didn't count for a motion isn't asked to sign its extract as chair.
+- Totals are always allowed, even when someone who doesn't count is in the room.
+- The chair needn't be in office. A chair who didn't count for a motion isn't asked to sign its extract as chair.
 - The secretary isn't named on an extract if she's the chair who signs it, or a trustee with a declared interest in that motion. Her line is left blank for another person, and there's no doubt. She's recognised only by her name, by the rule above, so "Mrs H. Marsh" isn't taken for the trustee "Helen Marsh", and would be named.
 - A vote that's later than the device's clock, in the device's time zone, is a doubt about that motion. It clears by itself as the vote's minute begins. A closing time that's still to come is no doubt.
 - A meeting opens and closes on the same day.
 - The example is the example only while its church has the same name, by the rule above. With any other name it's an ordinary record. A meeting that didn't begin as the example never becomes it.
 - One damaged meeting makes the whole saved book unreadable, and the page then starts afresh with the example. A notice offers the unreadable text as a download, exactly as it was saved, until you discard it and confirm. If that happens again, each text has its own notice.
+- Records that an earlier version saved still open, and are judged by today's rules. No earlier version will be put back, so none has to read what this one saves.
 
 The page checks what it's told, and isn't legal advice. It can't know of an undeclared interest, of one person listed under two spellings, or of whose hands went up when only totals are entered. It doesn't check notice of the meeting, or any consent that a sale needs. An extract's reference is a digest of its words, for comparing a paper with the record, and isn't a signature.
 
@@ -100,15 +93,16 @@ These hold for every record that could be entered. They're stated against the pl
 - Removing a trustee leaves no vote, interest or role of theirs behind, and keeps everyone else's.
 - After any change, a meeting mentions only trustees who are listed, even if another tab had just removed one.
 - Changing or deleting one meeting leaves the others as they were. The page's functions for deleting one, and for discarding an unreadable text, are called only after a yes.
+- A meeting whose church doesn't have the example's name is never called the example.
 - Each trustee of the next meeting has the term that they had at the last, even if its end is unread, and no attendance. Nobody is left out unless their term ended before the last meeting, and that meeting's day has come.
 
 **Where the proofs stop**
 
 - They start from what's in the record. Getting what's typed into it, which includes noticing that the browser turned an entry down, is only tested. So is handing the open meeting and the device's date and time to the rules.
 - The claims on changes mostly say what's left alone. That a change is made at all, and what **Mark the rest present** and **The rest voted for** enter, are only tested.
-- They say whether there's a doubt, and not how it's worded or which field it links to.
+- They say whether there's a doubt, and not how it's worded, what it advises or which field it links to. Which doubts a wrong sum waits for is only tested.
 - The claims share the code's tests for whether a text is blank and whether two names are the same, and its trimming of a title or a wording. Those are only tested.
-- They end before anything is drawn. An extract's other sentences, with its names and its quorum, are only tested, and so is putting its sentences together.
+- They end before anything is drawn. An extract's other sentences, with its lists of names and its quorum, are only tested, and so is putting its sentences together.
 
 ## What's checked as it runs
 
