@@ -77,10 +77,10 @@ pub fn Field.label(self, meeting: Meeting) -> Text {
 
 // What the secretary should do about a doubt. It's for her alone, so it's never printed.
 pub table Advice | words: Str {
-  breach | "If that is what happened, leave it as it is. This motion gets no extract, and can be put again."
-  whole_time | "Type the whole time: the hour, the minutes and any am or pm, as in 8:30 pm."
-  whole_date | "Type the whole date: a day that the month has, the month and a four-digit year."
-  whole_number | "Type a whole number from 0 to 9999, in digits."
+  breach         | "If that is what happened, leave it as it is. This motion gets no extract, and can be put again."
+  whole_time     | "Type the whole time: the hour, the minutes and any am or pm, as in 8:30 pm."
+  whole_date     | "Type the whole date: a day that the month has, the month and a four-digit year."
+  whole_number   | "Type a whole number from 0 to 9999, in digits."
 }
 
 // Something that a careful reader would query. Where two entries disagree, either may be the wrong

@@ -94,7 +94,11 @@ fn term_doubt(date: Date?, trustee: Trustee) -> Doubt? {
   start_field = Field.trustee(trustee.id, :term_start)
   start = trustee.term_start else return Doubt("{name}’s term has no start.", start_field)
   if trustee.unread.has(:term_end) {
-    return Doubt("{name}’s last day in office couldn’t be read.", :trustee(trustee.id, :term_end), advice: :whole_date)
+    return Doubt(
+      "{name}’s last day in office couldn’t be read.",
+      :trustee(trustee.id, :term_end),
+      advice: :whole_date,
+    )
   }
 
   if trustee.term_end is some(end) and end < start {

@@ -6,13 +6,19 @@ import ./meeting_doubts { outside_meeting }
 import ./reasons { cause, doorway_move, reason }
 import ./seats { Seat, seat_of }
 import ./settled {
-  is_blank_or_listed, motion_is_settled, movers_are_settled, seat_is_settled, sum_is_settled, totals_were_read,
-  vote_has_come,
+  is_blank_or_listed, motion_is_settled, movers_are_settled, seat_is_settled, sum_is_settled,
+  totals_were_read, vote_has_come,
 }
 import ./when { Now, date_text, time_text }
 
 // `general` has the doubts about the meeting as a whole.
-pub fn motion_doubts(meeting: Meeting, motion: Motion, count: Count, general: [Doubt], now: Now) -> List<Doubt> {
+pub fn motion_doubts(
+  meeting: Meeting,
+  motion: Motion,
+  count: Count,
+  general: [Doubt],
+  now: Now,
+) -> List<Doubt> {
   proved require identical(count, count_motion(meeting, motion))
   claim if general.is_empty() or sum_is_settled(meeting, motion) {
     result.is_empty() == motion_is_settled(meeting, motion, now)
@@ -139,7 +145,11 @@ fn unread_totals(motion: Motion) -> List<Doubt> {
   if motion.method != :by_totals { return [] }
   Vote.all.filter(vote => motion.totals.unread.has(vote)).map(vote => {
     entry = total_entry(vote)
-    Doubt("The number of {entry.label.lower_ascii()} couldn’t be read.", :motion(motion.id, entry), advice: :whole_number)
+    Doubt(
+      "The number of {entry.label.lower_ascii()} couldn’t be read.",
+      :motion(motion.id, entry),
+      advice: :whole_number,
+    )
   })
 }
 
@@ -157,7 +167,12 @@ fn could_change_count(doubt: Doubt, seats: [Seat]) -> Bool {
 
 // Without a quorum there may have been no vote at all, so too few votes are then no surprise.
 fn sum_doubt(motion: Motion, count: Count, is_certain: Bool) -> Doubt? {
-  spec is_right = if count.is_quorate() { count.adds_up() } else { count.tally.total() <= count.eligible }
+  spec is_right = if count.is_quorate() {
+    count.adds_up()
+  } else {
+    count.tally.total() <= count.eligible
+  }
+
   claim if is_certain or is_right { (result is none) == is_right }
 
   total = count.tally.total()
