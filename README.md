@@ -29,6 +29,8 @@ Anything that's missing or contradictory is listed as a *doubt*, with a link to 
 4. A unanimous motion is carried only if everyone who counted voted for it.
 5. No extract names one person as both signers, or names a signer with a declared interest in it.
 6. No extract is issued before the minute of its vote.
+7. No motion is carried unless every trustee in office had the notice that it needed, or waived it.
+8. A property motion is carried only if it meets every property rule, and would also have been carried as ordinary business.
 
 The brief left these open, and the owner has settled them:
 
@@ -52,7 +54,32 @@ The brief left these open, and the owner has settled them:
 - One damaged meeting makes the whole saved book unreadable, and the page then starts afresh with the example. A notice offers the unreadable text as a download, exactly as it was saved, until you discard it and confirm. If that happens again, each text has its own notice.
 - Records that an earlier version saved still open, and are judged by today's rules. No earlier version will be put back, so none has to read what this one saves.
 
-The page checks what it's told, and isn't legal advice. It can't know of an undeclared interest, of one person listed under two spellings, or of whose hands went up when only totals are entered. It doesn't check notice of the meeting, or any consent that a sale needs. An extract's reference is a digest of its words, for comparing a paper with the record, and isn't a signature.
+**Property business**
+
+- The rules for property are optional, and need their own source. They're any of a notice period, a quorum (a number, a share of those in office, or the greater of both), a least majority, and a share of all those in office who must vote for the motion. That share includes the absent and the interested, and is rounded up. A source by itself isn't a rule.
+- Once there's any property rule, a motion is in doubt until it's marked as ordinary or property.
+- A property motion must meet the ordinary rules, its own majority and the property rules. Short of either quorum, it has no quorum. Short of any majority or share, it's lost.
+
+**Notice**
+
+- A period is optional, and is 1 to 365 clear days. Those leave out the day of the notice and the day of the meeting, so notice on or after the meeting's day gives none.
+- An ordinary motion needs the ordinary period, if any. If either period is set, a property motion needs the longer, and must have been named in the notice.
+- Everyone in office on the meeting's day is owed notice, even if absent, interested or newly appointed. Nobody else is. Attending isn't a waiver.
+- Each trustee relies on the common date, unless they're entered as having another date, as given none, or as having waived notice. The common date is needed only if someone relies on it. A waiver excuses both lateness and not naming, for that trustee alone.
+- Notice that's short or missing, or didn't name the business, is a doubt. On screen only, it advises leaving a true entry as it is, and putting the motion again at a properly called meeting.
+- Notice never changes who counts, and doesn't hide a wrong sum.
+- An extract cites each rule that applied, and how it was met. It says "duly convened" only if a period applied to its own motion. The full record gives each trustee's notice, or says that notice wasn't checked.
+- The next meeting keeps the rules, but no notice or waiver.
+
+For both, a period, a quorum or a date that the form turns down stays a doubt until it's typed again or you press **Leave it blank**. Each doubt is listed once, and holds up just the motions that depend on its entry, which may be none.
+
+These are my choices, for the owner to confirm:
+
+- With an ordinary period and no property rule, marking a motion is optional. One that is marked as property must still have been named.
+- A trustee who was appointed after the common date is taken to have had notice on it, unless something else is entered for them.
+- With no period at all, any dates and waivers are kept but not read, so they raise no doubt.
+
+The page checks what it's told, and isn't legal advice. It can't know of an undeclared interest, of one person listed under two spellings, or of whose hands went up when only totals are entered. It doesn't check how notice was sent, whether a motion is rightly marked as ordinary, or any consent that a sale needs. An extract's reference is a digest of its words, for comparing a paper with the record, and isn't a signature.
 
 ## What's proved
 
