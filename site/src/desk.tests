@@ -167,3 +167,17 @@ test "a vote in the current minute is no doubt, and nor is a closing time that's
     expect open_two_votes().count(css(".paper")) == 2
   }
 }
+
+// The example, exactly as it was saved before there were rules for notice and property.
+const book_before_notice: Str = embed "book_before_notice.json"
+
+test "a record from before notice was checked has the same verdicts and references" {
+  tab = open_tab("/")
+  tab.store(:unsent, "minute-book", book_before_notice)
+  tab.reload()
+  expect tab.texts(css(".outcomes .stamp"))
+    == ["Carried", "Carried", "Lost", "In doubt", "No quorum"]
+  expect tab.is_visible("1 doubt to settle")
+  tab.click("Extracts")
+  expect tab.texts(css(".paper footer b")) == ["0CF1-D7C8-B7A0", "6A8A-A9E6-E2FB"]
+}
