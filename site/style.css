@@ -32,8 +32,9 @@ h2 { font-size: 1.35rem }
 
 /* A count fits in its tab's padding, or one that came as a field lost the focus would move the tab being pressed. */
 [role=tablist] { flex-wrap: wrap; gap: .25rem }
-[role=tab] { position: relative; margin-inline: 0; padding-inline: 1.125rem }
-[role=tab]:has(.pending) { padding-inline: .5rem 1.75rem; border-radius: .5rem .5rem 0 0; background: color-mix(in srgb, var(--gold) 25%, transparent) }
+[role=tab] { position: relative; margin-inline: 0; padding-inline: 1.125rem; border-radius: .5rem .5rem 0 0 }
+[role=tab]:has(.pending) { padding-inline: .5rem 1.75rem; background: color-mix(in srgb, var(--gold) 15%, transparent) }
+[role=tab][aria-selected=true] { background: light-dark(var(--plum), #ddd3f2); color: light-dark(#fff, var(--plum)) }
 
 .entries { display: grid; grid-template-columns: repeat(4, minmax(0, 1fr)); gap: .9rem 1rem; align-items: start }
 .entries .half { grid-column: span 2 }
