@@ -3,7 +3,7 @@ import codec
 import sha256
 import unicode
 import ./extract { Extract }
-import ./findings { majority_rule, tally_text }
+import ./findings { tally_text }
 import ./meeting { Meeting, Motion, Vote, name_key }
 import ./promises { is_eligible, votes_of }
 import ./reasons { exclusion }
@@ -109,8 +109,7 @@ fn vote_clause(extract: Extract) -> Text {
   spec abstained = votes_of(extract.meeting, extract.motion, :abstained)
   claim result.ends_with(" with {in_favour} for, {against} against and {abstained} abstaining.")
 
-  rule = majority_rule(extract.meeting.constitution, extract.motion.majority)
-  "The resolution needed {rule}, and was carried with {tally_text(extract.tally)}."
+  "The resolution needed {extract.majority.rule()}, and was carried with {tally_text(extract.tally)}."
 }
 
 // Who voted each way. This is none if no names were taken.

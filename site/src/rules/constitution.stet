@@ -1,4 +1,5 @@
 // The church's own rules: how many trustees make a quorum, and how many votes carry a motion.
+import ./reading { Reading }
 
 pub table Share  | words: Str {
   one_third      | "at least one third"
@@ -17,6 +18,24 @@ pub table Majority | label: Str       | share: Share {
   unanimous        | "Unanimous"      | :whole
 }
 
+pub table Business | label: Str {
+  ordinary         | "Ordinary business"
+  property         | "Property business"
+}
+
+pub type Headcount = Int where it >= 1
+
+// What a property motion has to meet, on top of the ordinary rules. Each of these is optional.
+pub data PropertyRules {
+  source: Text = "",
+  // The quorum is the greater of these two.
+  minimum: Reading<Headcount> = :blank,
+  share: Share? = none,
+  majority: Majority? = none,
+  // The share of all those in office who must vote for the motion, whether or not they count.
+  support: Share? = none,
+}
+
 pub data Constitution {
   // Where the rules are written down, such as a clause of the trust deed.
   source: Text = "",
@@ -26,6 +45,19 @@ pub data Constitution {
   // This has no bearing on a unanimous motion, so ask `is_of_everyone`.
   counts_abstentions: Bool = false,
   requires_withdrawal: Bool = false,
+  property: PropertyRules = PropertyRules {},
+}
+
+// An entry that couldn't be read is a rule too, though not a known one.
+pub fn PropertyRules.has_any(self) -> Bool {
+  @has_quorum() or @majority is not none or @support is not none
+}
+
+pub fn PropertyRules.has_quorum(self) -> Bool { @minimum is not :blank or @share is not none }
+
+// The rules that a motion has beyond the ordinary ones. They're empty unless it's about property.
+pub fn Constitution.extra_for(self, business: Business?) -> PropertyRules {
+  if business == :property { @property } else { PropertyRules {} }
 }
 
 pub const unanimity_rule = "A unanimous motion needs a vote for it from every trustee who counts."
@@ -74,15 +106,55 @@ pub fn Constitution.quorum(self, in_office: Size) -> Int? {
 }
 
 // The quorum rule in words. It's none until the rule has its number.
-pub fn Constitution.quorum_rule(self) -> Text? {
-  fixed = (try @minimum).with_noun("trustee", "trustees")
-  share = @share else return fixed
-  "{fixed} or {share.words} of those in office, whichever is greater"
+pub fn Constitution.quorum_rule(self) -> Text? { quorum_words(try @minimum, @share) }
+
+fn quorum_words(minimum: Int, share: Share?) -> Text {
+  fixed = minimum.with_noun("trustee", "trustees")
+  part = share else return fixed
+  "{fixed} or {part.words} of those in office, whichever is greater"
 }
 
 pub spec fn Constitution.is_quorum(self, eligible: Int, in_office: Int) -> Bool {
   minimum = @minimum else return false
   1 <= minimum <= eligible and (if @share is some(share) { reaches(eligible, in_office, share) })
+}
+
+// This is 0 if property has no quorum of its own, and none if its number couldn't be read.
+pub fn PropertyRules.quorum(self, in_office: Size) -> Int? {
+  claim (result is none) == (@minimum is :unread)
+  claim if result is some(quorum) {
+    every eligible: Size { @is_quorum(eligible, in_office) == (eligible >= quorum) }
+  }
+
+  by_share = @share.map(it => it.fewest_of(in_office)) else 0
+  match @minimum {
+    :blank => by_share
+    :unread => none
+    :given(minimum) => max(minimum, by_share)
+  }
+}
+
+pub spec fn PropertyRules.is_quorum(self, eligible: Int, in_office: Int) -> Bool {
+  @minimum is not :unread
+    and (if @minimum is :given(minimum) { eligible >= minimum })
+    and (if @share is some(share) { reaches(eligible, in_office, share) })
+}
+
+// The fewest who meet every quorum that this kind of business has.
+pub fn Constitution.quorum_for(self, business: Business?, in_office: Size) -> Int? {
+  claim if business != :property { result == @quorum(in_office) }
+  claim if business == :property and result is some(quorum) {
+    every eligible: Size {
+      (eligible >= quorum)
+        == (@is_quorum(eligible, in_office) and @property.is_quorum(eligible, in_office))
+    }
+  }
+
+  max(try @quorum(in_office), try @extra_for(business).quorum(in_office))
+}
+
+pub spec fn PropertyRules.is_supported_by(self, votes: Int, in_office: Int) -> Bool {
+  if @support is some(share) { reaches(votes, in_office, share) }
 }
 
 // Even when everyone abstains, a motion needs somebody to be for it.
@@ -110,3 +182,6 @@ expect Constitution { minimum: 2, share: :over_half }.quorum(8) == 5
 expect Constitution { minimum: 0, share: :half }.quorum(8) is none
 expect Majority.all.map(majority => majority.votes_needed(9)) == [5, 6, 7, 9]
 expect Majority.all.map(majority => majority.votes_needed(0)) == [1, 1, 1, 1]
+expect PropertyRules { share: :two_thirds }.quorum(10) == 7
+expect PropertyRules { minimum: :given(8), share: :two_thirds }.quorum(10) == 8
+expect PropertyRules { minimum: :unread, share: :two_thirds }.quorum(10) is none

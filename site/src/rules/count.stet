@@ -1,4 +1,5 @@
 // The arithmetic of one motion: who counts, how many are needed, and how they voted.
+import ./constitution { Constitution, Majority, Share }
 import ./meeting { Meeting, Motion, Vote }
 import ./promises { held_office, votes_of }
 import ./seats { Seat, seat_of }
@@ -7,28 +8,46 @@ pub data Tally { in_favour: Size, against: Size, abstained: Size }
 
 pub fn Tally.total(self) -> Int { @in_favour + @against + @abstained }
 
+// What a share of the votes is measured against.
+pub table Base | words: Str {
+  votes_cast   | "the votes for and against"
+  eligible     | "the eligible trustees present"
+  in_office    | "the trustees in office"
+}
+
+// One rule's demand on a motion: `needed` votes in favour, which is `share` of the `whole`.
+pub data Hurdle { share: Share, base: Base, whole: Size, needed: Int }
+
+pub fn Hurdle.rule(self) -> Text { "{@share.words} of {@base.words}" }
+
 pub data Count {
   seats: List<Seat>,
   in_office: Size,
   eligible: Size,
+  // For a property motion, this is the greater of the two quorums.
   quorum: Int?,
   tally: Tally,
-  // The number that the majority is measured against, and how many of them have to be in favour.
-  voters: Size,
-  votes_needed: Int,
+  majority: Hurdle,
+  // These two come from the rules for property.
+  least_majority: Hurdle?,
+  support: Hurdle?,
+}
+
+pub fn Count.votes_needed(self) -> Int {
+  max(@majority.needed, max(@least_majority?.needed else 0, @support?.needed else 0))
 }
 
 pub fn Count.is_quorate(self) -> Bool { @quorum is some(quorum) and @eligible >= quorum }
 
 pub fn Count.adds_up(self) -> Bool { @tally.total() == @eligible }
 
-pub fn Count.has_majority(self) -> Bool { @tally.in_favour >= @votes_needed }
+pub fn Count.has_majority(self) -> Bool { @tally.in_favour >= @votes_needed() }
 
 pub fn count_motion(meeting: Meeting, motion: Motion) -> Count {
   claim identical(result.seats, meeting.trustees.map(it => seat_of(meeting, motion, it)))
   claim result.in_office == meeting.trustees.count(it => held_office(meeting, it))
   claim result.eligible == promises.eligible_present(meeting, motion)
-  claim result.quorum == meeting.constitution.quorum(result.in_office)
+  claim result.quorum == meeting.constitution.quorum_for(motion.business, result.in_office)
   claim result.is_quorate() == promises.has_quorum(meeting, motion)
   claim result.tally.in_favour == votes_of(meeting, motion, :in_favour)
   claim result.tally.against == votes_of(meeting, motion, :against)
@@ -39,18 +58,35 @@ pub fn count_motion(meeting: Meeting, motion: Motion) -> Count {
   in_office = seats.count(seat => seat.office == :in_office)
   eligible = seats.count(seat => seat.counts())
   tally = tally_of(motion, seats)
-  cast = tally.in_favour + tally.against
-  voters = if meeting.constitution.is_of_everyone(motion.majority) { eligible } else { cast }
+  rules = meeting.constitution
+  extra = rules.extra_for(motion.business)
 
   Count {
     seats,
     in_office,
     eligible,
-    quorum: meeting.constitution.quorum(in_office),
+    quorum: rules.quorum_for(motion.business, in_office),
     tally,
-    voters,
-    votes_needed: motion.majority.votes_needed(voters),
+    majority: majority_hurdle(rules, motion.majority, eligible, tally),
+    least_majority: extra.majority.map(it => majority_hurdle(rules, it, eligible, tally)),
+    support: extra.support.map(share => Hurdle {
+      share,
+      base: :in_office,
+      whole: in_office,
+      needed: share.fewest_of(in_office),
+    }),
   }
+}
+
+fn majority_hurdle(
+  rules: Constitution,
+  majority: Majority,
+  eligible: Size,
+  tally: Tally,
+) -> Hurdle {
+  base: Base = if rules.is_of_everyone(majority) { :eligible } else { :votes_cast }
+  whole = if base == :eligible { eligible } else { tally.in_favour + tally.against }
+  Hurdle { share: majority.share, base, whole, needed: majority.votes_needed(whole) }
 }
 
 fn tally_of(motion: Motion, seats: [Seat]) -> Tally {

@@ -1,6 +1,6 @@
 // An extract certifies one resolution. Only `issue` can make one, so these claims hold for every
 // extract that the page is given to draw.
-import ./count { Tally }
+import ./count { Hurdle, Tally }
 import ./meeting { Meeting, Motion }
 import ./promises { eligible_present, has_majority, has_quorum, held_office, is_eligible, votes_of }
 import ./seats { Seat }
@@ -17,6 +17,7 @@ pub type Extract {
   pub readonly in_office: Size,
   pub readonly quorum: Int,
   pub readonly tally: Tally,
+  pub readonly majority: Hurdle,
   pub readonly issued_at: Now,
 }
   // Its number is its motion's place on the agenda.
@@ -80,8 +81,9 @@ pub fn issue(meeting: Meeting, index: Size, now: Now) -> Extract? {
     counted: count.seats.filter(seat => seat.counts()),
     left_out: count.seats.filter(seat => not seat.counts()),
     in_office: count.in_office,
-    quorum: try count.quorum,
+    quorum: try meeting.constitution.quorum(count.in_office),
     tally: count.tally,
+    majority: count.majority,
     issued_at: now,
   }
 }

@@ -1,6 +1,6 @@
-// The three things that a motion has to show, each worked out in a sentence.
-import ./constitution { Constitution, Majority }
-import ./count { Count, Tally }
+// The things that a motion has to show, each worked out in a sentence.
+import ./constitution { Constitution }
+import ./count { Count, Hurdle, Tally }
 import ./verdict { Verdict }
 
 pub type Answer = yes | no | open
@@ -11,11 +11,21 @@ pub fn findings(rules: Constitution, verdict: Verdict) -> List<Finding> {
 
   // While there's a doubt the figures may still change, so none of them gets a tick or a cross.
   is_settled = verdict.outcome != :in_doubt
-  var found: List<Finding> = [finding("Quorum", is_settled, count.is_quorate(), quorum_sum(count))]
+  quorum = quorum_sum(count) + both_quorums(rules, verdict)
+  var found: List<Finding> = [finding("Quorum", is_settled, count.is_quorate(), quorum)]
   if count.is_quorate() {
-    majority = majority_sum(rules, verdict.motion.majority, count)
     found.push(finding("Votes", is_settled, count.adds_up(), vote_sum(count)))
-    found.push(finding("Majority", is_settled, count.has_majority(), majority))
+    hurdles: List<(Str, Hurdle?)> = [
+      ("Majority", count.majority),
+      ("Majority for property", count.least_majority),
+      ("Support for property", count.support),
+    ]
+
+    for (topic, rule) in hurdles {
+      hurdle = rule else continue
+      is_met = count.tally.in_favour >= hurdle.needed
+      found.push(finding(topic, is_settled, is_met, majority_sum(hurdle, count.tally)))
+    }
   }
 
   found
@@ -32,6 +42,14 @@ fn quorum_sum(count: Count) -> Text {
   "{counted}, {if count.is_quorate() { "and" } else { "but" }} the quorum is {quorum}."
 }
 
+fn both_quorums(rules: Constitution, verdict: Verdict) -> Text {
+  (extra, in_office) = (rules.extra_for(verdict.motion.business), verdict.count.in_office)
+  if not extra.has_quorum() { return "" }
+  (some(ordinary), some(property)) =
+    (rules.quorum(in_office), extra.quorum(in_office)) else return ""
+  " Any business needs {ordinary}, and property business needs {property}."
+}
+
 fn vote_sum(count: Count) -> Text {
   sum = "{tally_text(count.tally)} make {count.tally.total()}"
   if count.adds_up() {
@@ -45,24 +63,16 @@ pub fn tally_text(tally: Tally) -> Text {
   "{tally.in_favour} for, {tally.against} against and {tally.abstained} abstaining"
 }
 
-fn majority_sum(rules: Constitution, majority: Majority, count: Count) -> Text {
-  if count.voters == 0 { return "Nobody voted for or against." }
-  "It needed {count.votes_needed} in favour, being {majority_rule(rules, majority)} ({count.voters}), and had {count.tally.in_favour}."
-}
-
-pub fn majority_rule(rules: Constitution, majority: Majority) -> Text {
-  voters = if rules.is_of_everyone(majority) {
-    "the eligible trustees present"
-  } else {
-    "the votes for and against"
-  }
-
-  "{majority.share.words} of {voters}"
+fn majority_sum(hurdle: Hurdle, tally: Tally) -> Text {
+  if hurdle.whole == 0 { return "Nobody voted for or against." }
+  "It needed {hurdle.needed} in favour, being {hurdle.rule()} ({hurdle.whole}), and had {tally.in_favour}."
 }
 
 // One line on what became of a motion.
 pub fn summary(verdict: Verdict) -> Text {
   match verdict.outcome {
+    :lost if verdict.motion.business == :property =>
+      "{tally_text(verdict.count.tally)}. It needed {verdict.count.votes_needed()} in favour."
     :carried | :lost => "{tally_text(verdict.count.tally)}."
     :no_quorum => quorum_sum(verdict.count)
     :in_doubt if verdict.doubts.is_empty() => "Waiting on the doubts about the meeting."

@@ -4,7 +4,7 @@ import fields
 import json { Json }
 import time { Date }
 import unicode
-import ./constitution { Constitution, Majority }
+import ./constitution { Business, Constitution, Majority }
 import ./reading { Reading }
 import ./when { Minute, date_text }
 
@@ -68,6 +68,7 @@ pub data Motion {
   seconder: TrusteeId? = none,
   voted_at: Minute? = none,
   majority: Majority = :simple,
+  business: Business? = none,
   // Who has a personal interest in this motion, and what it is.
   interests: Map<TrusteeId, Text> = Map(),
   // Only the chosen method's entries are read. The other's are kept, in case she switches back.

@@ -1,5 +1,6 @@
 // What it means for a trustee to count, and for a motion to pass. The claims in the other files are
 // stated in these terms. The page never runs them, and they share no code with what it does run.
+import ./constitution { Majority }
 import ./meeting { Break, Meeting, Motion, Trustee, Vote }
 
 pub spec fn held_office(meeting: Meeting, trustee: Trustee) -> Bool {
@@ -37,7 +38,11 @@ pub spec fn eligible_present(meeting: Meeting, motion: Motion) -> Int {
 
 pub spec fn has_quorum(meeting: Meeting, motion: Motion) -> Bool {
   serving = meeting.trustees.count(it => held_office(meeting, it))
-  meeting.constitution.is_quorum(eligible_present(meeting, motion), serving)
+  eligible = eligible_present(meeting, motion)
+  meeting.constitution.is_quorum(eligible, serving)
+    and if motion.business == :property {
+      meeting.constitution.property.is_quorum(eligible, serving)
+    }
 }
 
 pub spec fn votes_of(meeting: Meeting, motion: Motion, vote: Vote) -> Int {
@@ -62,12 +67,22 @@ pub spec fn votes_add_up(meeting: Meeting, motion: Motion) -> Bool {
 }
 
 pub spec fn has_majority(meeting: Meeting, motion: Motion) -> Bool {
+  property = meeting.constitution.property
+  serving = meeting.trustees.count(it => held_office(meeting, it))
+  wins_by(meeting, motion, motion.majority)
+    and if motion.business == :property {
+      (if property.majority is some(least) { wins_by(meeting, motion, least) })
+        and property.is_supported_by(votes_of(meeting, motion, :in_favour), serving)
+    }
+}
+
+pub spec fn wins_by(meeting: Meeting, motion: Motion, majority: Majority) -> Bool {
   in_favour = votes_of(meeting, motion, :in_favour)
-  voters = if meeting.constitution.counts_abstentions or motion.majority == :unanimous {
+  voters = if meeting.constitution.counts_abstentions or majority == :unanimous {
     eligible_present(meeting, motion)
   } else {
     in_favour + votes_of(meeting, motion, :against)
   }
 
-  motion.majority.is_won_by(in_favour, voters)
+  majority.is_won_by(in_favour, voters)
 }
