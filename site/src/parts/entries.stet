@@ -116,6 +116,20 @@ pub view NumberEntry(field: Field, number: Int?, on.change: Reading<Int>) {
   />
 }
 
+// A number that may be left blank, with its label.
+pub view OptionalNumber(
+  field: Field,
+  number: Int?,
+  is_unread: Bool,
+  hint: Str,
+  on.change: Reading<Int>,
+) {
+  <Labelled field={field} class="half" hint={hint}>
+    <NumberEntry field={field} number={number} on.change={on.change(value)}/>
+    <LeaveBlank field={field} is_unread={is_unread} on.click={on.change(:blank)}/>
+  </Labelled>
+}
+
 // A box's `on.change` never hears of text that doesn't read, so the box has to be asked. That's
 // done as the page goes too, since a box gets no `on.blur` when the page is reloaded or closed.
 fn is_turned_down(field: Field) -> Bool {

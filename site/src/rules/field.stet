@@ -12,6 +12,8 @@ pub table MeetingEntry | label: Str {
   source               | "Where the rules are written"
   minimum              | "Fewest who may decide"
   new_trustee          | "Add a trustee"
+  property_source      | "Where the rules for property are written"
+  property_minimum     | "Fewest who may decide on property"
 }
 
 pub table TrusteeEntry | label: Str {
@@ -31,6 +33,7 @@ pub table BreakEntry | label: Str {
 pub table MotionEntry | label: Str {
   title               | "Title"
   wording             | "Exact wording"
+  business            | "Kind of business"
   proposer            | "Proposed by"
   seconder            | "Seconded by"
   voted_at            | "Time of the vote"

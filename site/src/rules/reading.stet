@@ -11,3 +11,14 @@ pub fn reading_of<T>(take value: T?) -> Reading<T> {
 pub fn Reading.value<T: Copy>(self) -> T? {
   if self is :given(value) { value } else { none }
 }
+
+// A value that `check` refuses is turned down, like text that doesn't read at all.
+pub fn Reading.checked<T, U: Copy>(self, check: fn(T) -> U?) -> Reading<U> {
+  claim (result is :blank) == (self is :blank)
+
+  match self {
+    :blank => :blank
+    :given(value) if check(value) is some(accepted) => :given(accepted)
+    else => :unread
+  }
+}

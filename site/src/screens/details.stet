@@ -5,6 +5,7 @@ import ../rules/constitution { Constitution, Share, unanimity_rule }
 import ../rules/field { Field }
 import ../rules/meeting { Meeting }
 import ../rules/seats { office_on }
+import ./property { PropertyForm }
 
 pub view Details() {
   <Particulars meeting={desk.meeting}/>
@@ -16,6 +17,7 @@ pub view Details() {
     <QuorumRule rules={desk.meeting.constitution}/>
     <VotingRules rules={desk.meeting.constitution}/>
   </section>
+  <PropertyForm rules={desk.meeting.constitution.property}/>
 }
 
 view Particulars(meeting: Meeting) {

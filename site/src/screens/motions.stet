@@ -7,7 +7,7 @@ import ../navigation
 import ../parts/entries { Labelled, TextEntry, TimeEntry, TrusteePicker, is_doubted }
 import ../parts/finding_list { FindingList }
 import ../parts/round_table { RoundTable }
-import ../rules/constitution { Majority, unanimity_rule }
+import ../rules/constitution { Business, Majority, unanimity_rule }
 import ../rules/edits
 import ../rules/field { Field, MotionEntry }
 import ../rules/findings { summary }
@@ -126,6 +126,7 @@ view MotionForm(number: Int, motion: Motion) {
         </select>
       </label>
       if motion.majority == :unanimous { <small class="muted whole">{unanimity_rule}</small> }
+      if desk.meeting.constitution.property.has_any() { <Kind motion={motion}/> }
       <Wording motion={motion}/>
       <Labelled field={at(:proposer)} class="half">
         <TrusteePicker
@@ -145,6 +146,23 @@ view MotionForm(number: Int, motion: Motion) {
       </Labelled>
     </div>
   </section>
+}
+
+view Kind(motion: Motion) {
+  field = Field.motion(motion.id, :business)
+
+  <Labelled field={field} class="half">
+    <select
+      id={field.id()}
+      aria-describedby="notes-{field.id()}"
+      class.doubted={is_doubted(field)}
+      value={motion.business}
+      on.change={desk.change_motion(motion.id, it => it.business = value)}
+    >
+      <option value="">"Not marked"</option>
+      for business in Business.all { <option value={business.name}>{business.label}</option> }
+    </select>
+  </Labelled>
 }
 
 view Wording(motion: Motion) {
