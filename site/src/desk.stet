@@ -8,6 +8,7 @@ import ./rules/field { Field }
 import ./rules/book { first_book }
 import ./rules/edits
 import ./rules/extract { issue_all }
+import ./rules/holds { holds_on }
 import ./rules/meeting { Meeting, Motion, MotionId, Numbered, Trustee, TrusteeId }
 import ./rules/meeting_doubts { meeting_doubts }
 import ./rules/verdict { judge_all }
@@ -40,7 +41,11 @@ pub live meeting = @open.meeting
 pub live verdicts = judge_all(@meeting, @now)
 pub live extracts = issue_all(@meeting, @now)
 pub live general_doubts = meeting_doubts(@meeting, @now.day)
-pub live doubts = @general_doubts + @verdicts.flat_map(verdict => verdict.doubts)
+pub live holds = holds_on(@meeting, @verdicts)
+
+pub live doubts = @general_doubts
+  + @holds.flat_map(hold => hold.doubts)
+  + @verdicts.flat_map(verdict => verdict.doubts)
 
 pub live can_undo = @history.can_undo()
 pub live can_redo = @history.can_redo()

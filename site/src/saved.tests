@@ -1,6 +1,6 @@
-// Opens the page on a meeting of a test's own.
+// Opens the page on a meeting of a test's own, and reads back what became of it.
 import json
-import test_tabs { BrowserTab, open_blank_tab }
+import test_tabs { BrowserTab, css, open_blank_tab, role }
 import ./rules/book { first_book }
 import ./rules/meeting { Meeting }
 
@@ -16,3 +16,11 @@ pub fn open_on(meeting: Meeting, zone: Str = "UTC") -> BrowserTab {
   tab.reload()
   tab
 }
+
+pub fn stamps(tab: BrowserTab) -> List<Text> {
+  tab.click(role(:tab, "Overview"))
+  tab.texts(css(".outcomes .stamp"))
+}
+
+// Each heading in the list of doubts, followed by the doubts under it.
+pub fn doubt_list(tab: BrowserTab) -> List<Text> { tab.texts(css(".doubts :is(h3, li p)")) }

@@ -2,6 +2,7 @@
 import icons { Icon }
 import ../desk
 import ../navigation
+import ../rules/certificate { listed }
 import ../rules/field { Doubt, Field }
 
 pub view DoubtList() {
@@ -17,6 +18,9 @@ pub view DoubtList() {
     } else {
       <div class="groups">
         <Group heading="Holding up every motion" doubts={desk.general_doubts}/>
+        for hold in desk.holds key hold.numbers {
+          <Group heading={holding_up(hold.numbers)} doubts={hold.doubts}/>
+        }
         for verdict in desk.verdicts key verdict.motion.id {
           <Group
             heading="Motion {verdict.number}: {verdict.motion.shown_title()}"
@@ -26,6 +30,14 @@ pub view DoubtList() {
       </div>
     }
   </aside>
+}
+
+fn holding_up(numbers: [Int]) -> Text {
+  match numbers {
+    [] => "Not holding up any motion"
+    [number] => "Holding up motion {number}"
+    else => "Holding up motions {listed(numbers.map(it => "{it}"))}"
+  }
 }
 
 view Group(heading: Str, doubts: [Doubt]) {

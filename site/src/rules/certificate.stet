@@ -151,8 +151,9 @@ fn second_signer(extract: Extract) -> Signer {
   }
 }
 
-pub fn names(seats: [Seat]) -> Text {
-  all = seats.map(seat => Text(seat.trustee.shown_name()))
+pub fn names(seats: [Seat]) -> Text { listed(seats.map(seat => Text(seat.trustee.shown_name()))) }
+
+pub fn listed(all: [Text]) -> Text {
   if all.size < 2 { return all.join("") }
   "{all[..all.size - 1].join(", ")} and {all[all.size - 1]}"
 }

@@ -4,7 +4,7 @@ import ./count { Hurdle, Tally }
 import ./meeting { Meeting, Motion }
 import ./promises { eligible_present, has_majority, has_quorum, held_office, is_eligible, votes_of }
 import ./seats { Seat }
-import ./settled { motion_is_settled }
+import ./settled { business_is_settled, motion_is_settled }
 import ./verdict { judge }
 import ./when { Now }
 
@@ -24,6 +24,7 @@ pub type Extract {
   claim 1 <= @number <= @meeting.motions.size and identical(@motion, @meeting.motions[@number - 1])
   // No extract is issued for a motion that failed, or that has a doubt.
   claim motion_is_settled(@meeting, @motion, @issued_at)
+  claim business_is_settled(@meeting, @motion.business)
   claim has_quorum(@meeting, @motion) and has_majority(@meeting, @motion)
   // Nobody who was absent, out of office or interested is counted, and nobody else is left out.
   claim every seat in @counted { is_eligible(@meeting, @motion, seat.trustee) }

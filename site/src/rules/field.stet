@@ -84,6 +84,7 @@ pub table Advice | words: Str {
   whole_time     | "Type the whole time: the hour, the minutes and any am or pm, as in 8:30 pm."
   whole_date     | "Type the whole date: a day that the month has, the month and a four-digit year."
   whole_number   | "Type a whole number from 0 to 9999, in digits."
+  headcount      | "Type a whole number of at least 1, in digits."
 }
 
 // Something that a careful reader would query. Where two entries disagree, either may be the wrong

@@ -75,7 +75,10 @@ pub fn summary(verdict: Verdict) -> Text {
       "{tally_text(verdict.count.tally)}. It needed {verdict.count.votes_needed()} in favour."
     :carried | :lost => "{tally_text(verdict.count.tally)}."
     :no_quorum => quorum_sum(verdict.count)
-    :in_doubt if verdict.doubts.is_empty() => "Waiting on the doubts about the meeting."
-    :in_doubt => "Waiting on {verdict.doubts.size.with_noun("doubt", "doubts")} of its own."
+    :in_doubt if not verdict.doubts.is_empty() =>
+      "Waiting on {verdict.doubts.size.with_noun("doubt", "doubts")} of its own."
+    :in_doubt if not verdict.shared_doubts.is_empty() =>
+      "Waiting on {verdict.shared_doubts.size.with_noun("doubt", "doubts")} about the rules."
+    :in_doubt => "Waiting on the doubts about the meeting."
   }
 }

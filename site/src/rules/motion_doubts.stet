@@ -6,8 +6,8 @@ import ./meeting_doubts { outside_meeting }
 import ./reasons { cause, doorway_move, reason }
 import ./seats { Seat, seat_of }
 import ./settled {
-  is_blank_or_listed, motion_is_settled, movers_are_settled, seat_is_settled, sum_is_settled,
-  totals_were_read, vote_has_come,
+  is_blank_or_listed, kind_is_settled, motion_is_settled, movers_are_settled, seat_is_settled,
+  sum_is_settled, totals_were_read, vote_has_come,
 }
 import ./when { Now, date_text, time_text }
 
@@ -27,6 +27,7 @@ pub fn motion_doubts(
   claim if general.is_empty() and result.is_empty() and count.is_quorate() { count.adds_up() }
 
   var doubts = blank_entries(motion)
+  if kind_doubt(meeting, motion) is some(doubt) { doubts.push(doubt) }
   doubts.append(
     outside_meeting(meeting, "The vote is", motion.voted_at, :motion(motion.id, :voted_at))
   )
@@ -55,6 +56,17 @@ fn blank_entries(motion: Motion) -> List<Doubt> {
   } else {
     none
   })
+}
+
+fn kind_doubt(meeting: Meeting, motion: Motion) -> Doubt? {
+  claim (result is none) == kind_is_settled(meeting, motion)
+
+  if motion.business is none and meeting.constitution.property.has_any() {
+    text = "The motion isn’t marked as ordinary or property business."
+    return Doubt(text, :motion(motion.id, :business))
+  }
+
+  none
 }
 
 fn future_vote(meeting: Meeting, motion: Motion, now: Now) -> List<Doubt> {

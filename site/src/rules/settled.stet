@@ -1,6 +1,7 @@
 // What a record has to show before anything is decided from it, as README.md lists it. The doubts
 // are proved to be raised exactly when one of these is false. The page never runs them.
 import time { Date }
+import ./constitution { Business, PropertyRules }
 import ./meeting { Break, Meeting, Motion, Trustee, TrusteeId, Vote, is_empty_entry, name_key }
 import ./promises {
   eligible_present, has_quorum, is_eligible, votes_add_up, votes_of, was_in_the_room,
@@ -195,10 +196,26 @@ pub spec fn vote_has_come(meeting: Meeting, motion: Motion, now: Now) -> Bool {
   }
 }
 
+spec fn has_a_rule(rules: PropertyRules) -> Bool { rules != PropertyRules { source: rules.source } }
+
+pub spec fn property_rules_are_settled(rules: PropertyRules) -> Bool {
+  rules.minimum is not :unread and if has_a_rule(rules) { not is_empty_entry(rules.source) }
+}
+
+pub spec fn business_is_settled(meeting: Meeting, business: Business?) -> Bool {
+  opaque
+  if business == :property { property_rules_are_settled(meeting.constitution.property) }
+}
+
+pub spec fn kind_is_settled(meeting: Meeting, motion: Motion) -> Bool {
+  if has_a_rule(meeting.constitution.property) { motion.business is not none }
+}
+
 pub spec fn motion_is_settled(meeting: Meeting, motion: Motion, now: Now) -> Bool {
   opaque
   not is_empty_entry(motion.title)
     and not is_empty_entry(motion.wording)
+    and kind_is_settled(meeting, motion)
     and motion.voted_at is some(vote)
     and is_during(meeting, vote)
     and vote_has_come(meeting, motion, now)

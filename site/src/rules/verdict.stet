@@ -1,11 +1,12 @@
 // Decides what became of each motion.
+import ./business_doubts { business_doubts }
 import ./count { Count, count_motion }
 import ./field { Doubt }
 import ./meeting { Meeting, Motion }
 import ./meeting_doubts { meeting_doubts }
 import ./motion_doubts { motion_doubts }
 import ./promises { has_majority, has_quorum, votes_add_up, votes_of }
-import ./settled { meeting_is_settled, motion_is_settled, sum_is_settled }
+import ./settled { business_is_settled, meeting_is_settled, motion_is_settled, sum_is_settled }
 import ./when { Now }
 
 pub table Outcome | label: Str {
@@ -22,6 +23,8 @@ pub data Verdict {
   count: Count,
   // These are the motion's own. It's also in doubt while the meeting has any.
   doubts: List<Doubt>,
+  // These hold up every motion of its kind.
+  shared_doubts: List<Doubt>,
   outcome: Outcome,
 }
 
@@ -33,7 +36,7 @@ pub fn judge(meeting: Meeting, index: Size, now: Now) -> Verdict {
 
   // A motion is held up by a doubt that's on the list, and by nothing else.
   claim (result.outcome == :in_doubt)
-    == (result.doubts.size + meeting_doubts(meeting, now.day).size > 0)
+    == (result.doubts.size + result.shared_doubts.size + meeting_doubts(meeting, now.day).size > 0)
 
   // A wrong sum is the only doubt that may wait for those about the meeting.
   claim if meeting_is_settled(meeting, now.day) or sum_is_settled(meeting, moved) {
@@ -41,7 +44,9 @@ pub fn judge(meeting: Meeting, index: Size, now: Now) -> Verdict {
   }
 
   claim (result.outcome != :in_doubt)
-    == (meeting_is_settled(meeting, now.day) and motion_is_settled(meeting, moved, now))
+    == (meeting_is_settled(meeting, now.day)
+      and business_is_settled(meeting, moved.business)
+      and motion_is_settled(meeting, moved, now))
   claim match result.outcome {
     :carried => has_quorum(meeting, moved) and has_majority(meeting, moved)
     :lost => has_quorum(meeting, moved) and not has_majority(meeting, moved)
@@ -60,9 +65,10 @@ pub fn judge(meeting: Meeting, index: Size, now: Now) -> Verdict {
   count = count_motion(meeting, motion)
   general = meeting_doubts(meeting, now.day)
   doubts = motion_doubts(meeting, motion, count, general, now)
-  is_clear = doubts.is_empty() and general.is_empty()
+  shared_doubts = business_doubts(meeting, motion.business)
+  is_clear = doubts.is_empty() and shared_doubts.is_empty() and general.is_empty()
   outcome = outcome_of(is_clear, count.is_quorate(), count.has_majority())
-  Verdict { number: index + 1, motion, count, doubts, outcome }
+  Verdict { number: index + 1, motion, count, doubts, shared_doubts, outcome }
 }
 
 table outcome_of(is_clear: Bool, is_quorate: Bool, is_won: Bool) -> Outcome {

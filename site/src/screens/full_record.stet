@@ -39,6 +39,10 @@ pub view FullRecord() {
       }
     </header>
     <Queries doubts={desk.general_doubts}/>
+    // The other holds are given under their motions.
+    if desk.holds.first_where(it => it.numbers.is_empty()) is some(hold) {
+      <Queries doubts={hold.doubts}/>
+    }
     <Particulars meeting={meeting}/>
     <h3>"The rules applied"</h3>
     <Rules rules={meeting.constitution}/>
@@ -118,7 +122,7 @@ view Minute(meeting: Meeting, verdict: Verdict) {
     }
     if verdict.count.is_quorate() and roll_call(motion, seats) is some(roll) { <p>{roll}</p> }
     <FindingList rules={meeting.constitution} verdict={verdict}/>
-    <Queries doubts={verdict.doubts}/>
+    <Queries doubts={verdict.shared_doubts + verdict.doubts}/>
   </section>
 }
 

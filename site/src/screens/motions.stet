@@ -154,6 +154,7 @@ view Kind(motion: Motion) {
   <Labelled field={field} class="half">
     <select
       id={field.id()}
+      aria-label={field.label(desk.meeting)}
       aria-describedby="notes-{field.id()}"
       class.doubted={is_doubted(field)}
       value={motion.business}

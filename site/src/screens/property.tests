@@ -1,8 +1,8 @@
-import test_tabs { BrowserTab, css, role }
+import test_tabs { css, role }
 import ../rules/deed_meeting { deed_meeting, deed_meeting_with }
-import ../rules/meeting { Totals }
+import ../rules/meeting { Motion, MotionId, Totals }
 import ../rules/record_file
-import ../saved { open_on }
+import ../saved { doubt_list, open_on, stamps }
 
 with test_tabs
 
@@ -45,4 +45,60 @@ test "the workings tick or cross each rule by itself" {
   expect tab.texts(css(".findings .no")) == [
     "Support for property. It needed 5 in favour, being more than half of the trustees in office (9), and had 4.",
   ]
+}
+
+test "an unmarked motion is in doubt, with a link to that choice" {
+  tab = open_on(deed_meeting_with(it => it.motions[1].business = none))
+  expect stamps(tab) == ["Carried", "In doubt"]
+  expect doubt_list(tab)
+    == ["Motion 2: Sell the hall", "The motion isn’t marked as ordinary or property business."]
+  tab.click("Go to Kind of business")
+  expect tab.is_focused(css("#motion-2-business.doubted"))
+}
+
+test "rules with no source are one doubt, which holds up just the property motions" {
+  tab = open_on(deed_meeting_with(it => it.motions.push(Motion {
+    ..it.motions[1],
+    id: MotionId(3),
+  })))
+
+  tab.click("Meeting & rules")
+  tab.type("Where the rules for property are written", each("", "\u{200b}"))
+  tab.reload()
+  expect stamps(tab) == ["Carried", "In doubt", "In doubt"] and tab.texts(css(".pending")) == ["1"]
+  expect doubt_list(tab) == ["Holding up motions 2 and 3", "The rules for property have no source."]
+  tab.click("Go to Where the rules for property are written")
+  expect tab.is_focused(css("#meeting-property_source.doubted"))
+  tab.click("Full record")
+  expect tab.count(css(".query")) == 2 and tab.count(css(".minute.in_doubt .query")) == 2
+}
+
+test "such a doubt stands even if there's no property motion" {
+  tab = open_on(
+    deed_meeting_with(
+      it => (it.constitution.property.source, it.motions[1].business) = ("", :ordinary)
+    )
+  )
+  expect stamps(tab) == ["Carried", "Carried"]
+  expect doubt_list(tab) == ["Not holding up any motion", "The rules for property have no source."]
+  tab.click("Full record")
+  expect tab.texts(css(".query")) == ["Doubt: The rules for property have no source."]
+}
+
+test "a quorum for property that's turned down isn't taken for a blank" {
+  label = "Fewest who may decide on property"
+  tab = open_on(deed_meeting())
+  tab.click("Meeting & rules")
+  tab.type(label, each("six", "0", "-1", "2.5"))
+  expect stamps(tab) == ["Carried", "In doubt"]
+  tab.reload()
+  expect doubt_list(tab) == [
+    "Holding up motion 2",
+    "The quorum for property couldn’t be read. Type a whole number of at least 1, in digits.",
+  ]
+
+  tab.click("Go to {label}")
+  expect tab.is_focused(css("#meeting-property_minimum.doubted"))
+  tab.click("Leave it blank ({label})")
+  expect stamps(tab) == ["Carried", "Carried"]
 }

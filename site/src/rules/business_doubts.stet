@@ -1,0 +1,34 @@
+// Doubts about the rules for property. Each holds up the kinds of business that depend on its
+// entry.
+import ./constitution { Business, PropertyRules }
+import ./field { Doubt }
+import ./meeting { Meeting, is_empty_entry }
+import ./settled { business_is_settled, property_rules_are_settled }
+
+// The doubts that hold up every motion of this kind.
+pub fn business_doubts(meeting: Meeting, business: Business?) -> List<Doubt> {
+  claim result.is_empty() == business_is_settled(meeting, business)
+
+  property_doubts(meeting.constitution.extra_for(business))
+}
+
+// The doubts that stand even if no motion depends on them.
+pub fn standing_doubts(meeting: Meeting) -> List<Doubt> {
+  property_doubts(meeting.constitution.property)
+}
+
+fn property_doubts(rules: PropertyRules) -> List<Doubt> {
+  claim result.is_empty() == property_rules_are_settled(rules)
+
+  var doubts = List<Doubt>()
+  if rules.has_any() and is_empty_entry(rules.source) {
+    doubts.push(Doubt("The rules for property have no source.", :meeting(:property_source)))
+  }
+
+  if rules.minimum is :unread {
+    text = "The quorum for property couldn’t be read."
+    doubts.push(Doubt(text, :meeting(:property_minimum), advice: :headcount))
+  }
+
+  doubts
+}
