@@ -77,6 +77,11 @@ pub fn Book.remove(edit self, id: Int) {
 pub fn meeting_after(last: Meeting, today: Date) -> Meeting {
   claim if last.has_distinct_ids() { result.has_distinct_ids() }
   claim result.motions.is_empty() and result.date is none
+  claim identical(result.constitution, last.constitution) and result.notice_date is :blank
+  claim every trustee in result.trustees {
+    trustee.notice == :common and trustee.notice_date is :blank
+  }
+
   claim every trustee in result.trustees {
     trustee.attendance is none and any earlier in last.trustees {
       (earlier.name, earlier.term_start, earlier.term_end)

@@ -1,4 +1,5 @@
-// The church's own rules: how many trustees make a quorum, and how many votes carry a motion.
+// The church's own rules: the notice that's needed, how many trustees make a quorum, and how many
+// votes carry a motion.
 import ./reading { Reading }
 
 pub table Share  | words: Str {
@@ -24,10 +25,12 @@ pub table Business | label: Str {
 }
 
 pub type Headcount = Int where it >= 1
+pub type ClearDays = Int where 1 <= it <= 365
 
 // What a property motion has to meet, on top of the ordinary rules. Each of these is optional.
 pub data PropertyRules {
   source: Text = "",
+  notice: Reading<ClearDays> = :blank,
   // The quorum is the greater of these two.
   minimum: Reading<Headcount> = :blank,
   share: Share? = none,
@@ -45,12 +48,13 @@ pub data Constitution {
   // This has no bearing on a unanimous motion, so ask `is_of_everyone`.
   counts_abstentions: Bool = false,
   requires_withdrawal: Bool = false,
+  notice: Reading<ClearDays> = :blank,
   property: PropertyRules = PropertyRules {},
 }
 
 // An entry that couldn't be read is a rule too, though not a known one.
 pub fn PropertyRules.has_any(self) -> Bool {
-  @has_quorum() or @majority is not none or @support is not none
+  @notice is not :blank or @has_quorum() or @majority is not none or @support is not none
 }
 
 pub fn PropertyRules.has_quorum(self) -> Bool { @minimum is not :blank or @share is not none }
@@ -58,6 +62,19 @@ pub fn PropertyRules.has_quorum(self) -> Bool { @minimum is not :blank or @share
 // The rules that a motion has beyond the ordinary ones. They're empty unless it's about property.
 pub fn Constitution.extra_for(self, business: Business?) -> PropertyRules {
   if business == :property { @property } else { PropertyRules {} }
+}
+
+pub fn Constitution.has_period(self) -> Bool {
+  @notice is not :blank or @property.notice is not :blank
+}
+
+// The notice that this kind of business needs. If it's blank, its notice isn't checked.
+pub fn Constitution.period_for(self, business: Business?) -> Reading<ClearDays> {
+  match (@notice, @extra_for(business).notice) {
+    (:given(ordinary), :given(property)) => :given(max(ordinary, property))
+    (only, :blank) | (:blank, only) => only
+    else => :unread
+  }
 }
 
 pub const unanimity_rule = "A unanimous motion needs a vote for it from every trustee who counts."

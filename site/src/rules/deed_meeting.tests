@@ -5,6 +5,7 @@ import ./any_meeting { weeks_later }
 import ./constitution { Constitution, PropertyRules }
 import ./example { pm }
 import ./meeting { Meeting, Motion, Trustee, TrusteeId }
+import ./reading { Reading }
 import ./small_meeting { sale, small_meeting }
 import ./verdict { Outcome, judge_all }
 
@@ -15,13 +16,16 @@ pub fn deed_meeting() -> Meeting {
     constitution: Constitution {
       source: "rule 9",
       minimum: 3,
+      notice: :given(7),
       property: PropertyRules {
         source: "clause 20",
+        notice: :given(21),
         share: :two_thirds,
         majority: :three_quarters,
         support: :over_half,
       },
     },
+    notice_date: sent_on("2026-10-26"),
     trustees: List.filled_by(names.size, at => Trustee {
       id: TrusteeId(at + 1),
       name: names[at],
@@ -35,9 +39,13 @@ pub fn deed_meeting() -> Meeting {
         wording: "That the accounts be accepted.",
         business: :ordinary,
       },
-      Motion { ..sale(2, pm(8, 0)), business: :property },
+      Motion { ..sale(2, pm(8, 0)), business: :property, was_named_in_notice: true },
     ],
   }
+}
+
+pub fn sent_on(day: Str) -> Reading<Date> {
+  :given(Date.parse(day) else panic("that isn't a date"))
 }
 
 pub fn deed_meeting_with(change: fn(edit Meeting)) -> Meeting {

@@ -14,6 +14,9 @@ pub table MeetingEntry | label: Str {
   new_trustee          | "Add a trustee"
   property_source      | "Where the rules for property are written"
   property_minimum     | "Fewest who may decide on property"
+  period               | "Clear days’ notice"
+  property_period      | "Clear days’ notice for property"
+  notice_date          | "Date of notice"
 }
 
 pub table TrusteeEntry | label: Str {
@@ -23,6 +26,8 @@ pub table TrusteeEntry | label: Str {
   attendance           | "attendance"
   arrived              | "arrived at"
   left                 | "left at"
+  notice               | "notice"
+  notice_date          | "date of notice"
 }
 
 pub table BreakEntry | label: Str {
@@ -34,6 +39,7 @@ pub table MotionEntry | label: Str {
   title               | "Title"
   wording             | "Exact wording"
   business            | "Kind of business"
+  named               | "The notice named this business"
   proposer            | "Proposed by"
   seconder            | "Seconded by"
   voted_at            | "Time of the vote"
@@ -81,10 +87,12 @@ pub fn Field.label(self, meeting: Meeting) -> Text {
 // What the secretary should do about a doubt. It's for her alone, so it's never printed.
 pub table Advice | words: Str {
   breach         | "If that is what happened, leave it as it is. This motion gets no extract, and can be put again."
+  bad_notice     | "If that is what happened, leave it as it is. The motion can be put again at a properly called meeting."
   whole_time     | "Type the whole time: the hour, the minutes and any am or pm, as in 8:30 pm."
   whole_date     | "Type the whole date: a day that the month has, the month and a four-digit year."
   whole_number   | "Type a whole number from 0 to 9999, in digits."
   headcount      | "Type a whole number of at least 1, in digits."
+  clear_days     | "Type a whole number from 1 to 365, in digits."
 }
 
 // Something that a careful reader would query. Where two entries disagree, either may be the wrong

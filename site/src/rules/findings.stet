@@ -77,8 +77,7 @@ pub fn summary(verdict: Verdict) -> Text {
     :no_quorum => quorum_sum(verdict.count)
     :in_doubt if not verdict.doubts.is_empty() =>
       "Waiting on {verdict.doubts.size.with_noun("doubt", "doubts")} of its own."
-    :in_doubt if not verdict.shared_doubts.is_empty() =>
-      "Waiting on {verdict.shared_doubts.size.with_noun("doubt", "doubts")} about the rules."
+    :in_doubt if not verdict.shared_doubts.is_empty() => "Waiting on {verdict.shared_doubts.size.with_noun("doubt", "doubts")} about notice or the rules."
     :in_doubt => "Waiting on the doubts about the meeting."
   }
 }

@@ -17,6 +17,13 @@ pub table Attendance | label: Str {
   absent             | "Absent"
 }
 
+pub table Notice | label: Str {
+  common         | "On the common date"
+  own_date       | "On another date"
+  not_given      | "None was given"
+  waived         | "Waived notice"
+}
+
 pub table Vote | label: Str {
   in_favour    | "For"
   against      | "Against"
@@ -58,6 +65,9 @@ pub data Trustee {
   breaks: List<Break> = [],
   // Where something was typed that the form turned down. These are none, but not known to be blank.
   unread: Set<Limit> = Set(),
+  notice: Notice = :common,
+  // This is read only if they had a date of their own.
+  notice_date: Reading<Date> = :blank,
 }
 
 pub data Motion {
@@ -69,6 +79,7 @@ pub data Motion {
   voted_at: Minute? = none,
   majority: Majority = :simple,
   business: Business? = none,
+  was_named_in_notice: Bool = false,
   // Who has a personal interest in this motion, and what it is.
   interests: Map<TrusteeId, Text> = Map(),
   // Only the chosen method's entries are read. The other's are kept, in case she switches back.
@@ -86,6 +97,7 @@ pub data Meeting {
   chair: TrusteeId? = none,
   secretary: Text = "",
   constitution: Constitution = Constitution {},
+  notice_date: Reading<Date> = :blank,
   trustees: List<Trustee> = [],
   // A name that's typed but not yet added. It's a doubt, as a missing trustee can lower the quorum.
   new_trustee: Text = "",

@@ -3,6 +3,7 @@ import ./count { Count, count_motion }
 import ./field { Doubt, Field, MotionEntry, total_entry }
 import ./meeting { Meeting, Motion, TrusteeId, Vote, is_empty_entry }
 import ./meeting_doubts { outside_meeting }
+import ./notice { relies_on_notice }
 import ./reasons { cause, doorway_move, reason }
 import ./seats { Seat, seat_of }
 import ./settled {
@@ -64,6 +65,14 @@ fn kind_doubt(meeting: Meeting, motion: Motion) -> Doubt? {
   if motion.business is none and meeting.constitution.property.has_any() {
     text = "The motion isn’t marked as ordinary or property business."
     return Doubt(text, :motion(motion.id, :business))
+  }
+
+  if motion.business == :property
+      and not motion.was_named_in_notice
+      and meeting.constitution.has_period()
+      and meeting.trustees.any(it => relies_on_notice(meeting, it)) {
+    text = "The notice didn’t name this property business."
+    return Doubt(text, :motion(motion.id, :named), advice: :bad_notice)
   }
 
   none

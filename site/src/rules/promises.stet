@@ -1,7 +1,8 @@
 // What it means for a trustee to count, and for a motion to pass. The claims in the other files are
 // stated in these terms. The page never runs them, and they share no code with what it does run.
-import ./constitution { Majority }
+import ./constitution { Business, ClearDays, Majority }
 import ./meeting { Break, Meeting, Motion, Trustee, Vote }
+import ./reading { Reading }
 
 pub spec fn held_office(meeting: Meeting, trustee: Trustee) -> Bool {
   day = meeting.date else return false
@@ -85,4 +86,26 @@ pub spec fn wins_by(meeting: Meeting, motion: Motion, majority: Majority) -> Boo
   }
 
   majority.is_won_by(in_favour, voters)
+}
+
+// The period begins on the day after the notice, and has to be over before the meeting's day. One
+// that couldn't be read is a doubt of another kind.
+pub spec fn was_told_in_time(
+  meeting: Meeting,
+  trustee: Trustee,
+  period: Reading<ClearDays>,
+) -> Bool {
+  if period is :blank { return true }
+  told = if trustee.notice == :own_date { trustee.notice_date } else { meeting.notice_date }
+  trustee.notice is :common | :own_date
+    and told is :given(sent)
+    and meeting.date is some(day)
+    and if period is :given(days) { sent.day_number() + days < day.day_number() }
+}
+
+pub spec fn had_notice(meeting: Meeting, business: Business?, trustee: Trustee) -> Bool {
+  was_told_in_time(meeting, trustee, meeting.constitution.notice)
+    and if business == :property {
+      was_told_in_time(meeting, trustee, meeting.constitution.property.notice)
+    }
 }

@@ -4,7 +4,8 @@ import time { Date }
 import ./constitution { Business, PropertyRules }
 import ./meeting { Break, Meeting, Motion, Trustee, TrusteeId, Vote, is_empty_entry, name_key }
 import ./promises {
-  eligible_present, has_quorum, is_eligible, votes_add_up, votes_of, was_in_the_room,
+  eligible_present, had_notice, has_quorum, held_office, is_eligible, votes_add_up, votes_of,
+  was_in_the_room,
 }
 import ./when { Now }
 
@@ -199,16 +200,37 @@ pub spec fn vote_has_come(meeting: Meeting, motion: Motion, now: Now) -> Bool {
 spec fn has_a_rule(rules: PropertyRules) -> Bool { rules != PropertyRules { source: rules.source } }
 
 pub spec fn property_rules_are_settled(rules: PropertyRules) -> Bool {
-  rules.minimum is not :unread and if has_a_rule(rules) { not is_empty_entry(rules.source) }
+  rules.notice is not :unread
+    and rules.minimum is not :unread
+    and if has_a_rule(rules) { not is_empty_entry(rules.source) }
+}
+
+pub spec fn needs_notice(meeting: Meeting, trustee: Trustee) -> Bool {
+  held_office(meeting, trustee) and trustee.notice != :waived
+}
+
+pub spec fn notice_is_settled(meeting: Meeting, business: Business?) -> Bool {
+  every trustee in meeting.trustees {
+    if needs_notice(meeting, trustee) { had_notice(meeting, business, trustee) }
+  }
 }
 
 pub spec fn business_is_settled(meeting: Meeting, business: Business?) -> Bool {
   opaque
-  if business == :property { property_rules_are_settled(meeting.constitution.property) }
+  meeting.constitution.notice is not :unread
+    and notice_is_settled(meeting, business)
+    and if business == :property { property_rules_are_settled(meeting.constitution.property) }
 }
 
 pub spec fn kind_is_settled(meeting: Meeting, motion: Motion) -> Bool {
-  if has_a_rule(meeting.constitution.property) { motion.business is not none }
+  rules = meeting.constitution
+  match motion.business {
+    none => not has_a_rule(rules.property)
+    some(:ordinary) => true
+    some(:property) => motion.was_named_in_notice
+      or (rules.notice is :blank and rules.property.notice is :blank)
+      or every trustee in meeting.trustees { not needs_notice(meeting, trustee) }
+  }
 }
 
 pub spec fn motion_is_settled(meeting: Meeting, motion: Motion, now: Now) -> Bool {

@@ -22,6 +22,13 @@ pub fn time_text(minute: Minute) -> Text {
 
 pub fn date_text(date: Date) -> Text { "{date.day} {time.month_names[date.month - 1]} {date.year}" }
 
+// The whole days between a notice and its meeting. There are none if it came on the day, or later.
+pub fn clear_days(notice: Date, meeting: Date) -> Int {
+  max(0, meeting.day_number() - notice.day_number() - 1)
+}
+
+pub fn days_text(days: Int) -> Text { days.with_noun("clear day", "clear days") }
+
 expect time_text(0) == "12:00 am"
 expect time_text(9 * 60 + 5) == "9:05 am"
 expect time_text(12 * 60) == "12:00 pm"

@@ -25,7 +25,8 @@ test "the deed's rules are entered, and then each motion is marked" {
   tab.type(role(:field, "Kind of business"), "Property business")
 
   tab.click("Save a copy")
-  expect record_file.read(tab.downloads()[0].text()) == deed_meeting()
+  expect record_file.read(tab.downloads()[0].text())
+    == deed_meeting_with(it => it.constitution.property.notice = :blank)
 }
 
 test "the workings tick or cross each rule by itself" {
