@@ -17,6 +17,7 @@ import ./screens/trustees { Trustees }
 import ./screens/extracts { Extracts }
 import ./screens/full_record { FullRecord }
 import ./screens/motions { Motions }
+import ./screens/notices { Notices }
 import ./screens/details { Details }
 import ./screens/overview { Overview }
 
@@ -64,6 +65,7 @@ view Page() {
             :overview => <Overview/>
             :details => <Details/>
             :trustees => <Trustees/>
+            :notice => <Notices meeting={desk.meeting}/>
             :attendance => <AttendanceSheet/>
             :motions => <Motions/>
             :extracts => <Extracts/>

@@ -31,6 +31,7 @@ test "a secretary goes from a blank record to an extract" {
     tab.type("{name}: first day in office", "2025-01-01")
   }
 
+  tab.click("Next: Notice")
   tab.click("Next: Attendance")
   tab.click("Mark the rest present")
   tab.click("Next: Motions")
@@ -168,7 +169,8 @@ test "a count of any size is within its own tab, and moves no tab, at any width"
   expect tab.texts(css(".pending")) == ["1", "40", "40", "102"]
   tabs_now = tab.bounding_boxes(boxes)
   expect tabs_now.map(it => it.x.round()) == places
+  doubted = [Part.details, :trustees, :attendance, :motions]
   for index, count in tab.bounding_boxes(css(".pending")) {
-    expect is_within(count, tabs_now[index + 1])
+    expect is_within(count, tabs_now[Int(doubted[index])])
   }
 }

@@ -6,6 +6,7 @@ pub table Part | label: Str {
   overview     | "Overview"
   details      | "Meeting & rules"
   trustees     | "Trustees"
+  notice       | "Notice"
   attendance   | "Attendance"
   motions      | "Motions"
   extracts     | "Extracts"
@@ -35,6 +36,7 @@ pub fn jump_to_motion(id: MotionId) {
 pub fn part_with(field: Field) -> Part {
   match field {
     :meeting(:new_trustee) | :trustee(_, :name | :term_start | :term_end) => :trustees
+    :meeting(:notice_date) | :trustee(_, :notice | :notice_date) => :notice
     :meeting(_) => :details
     :trustee(_, _) | :spell(_, _, _) => :attendance
     :motion(_, _) | :seat(_, _, _) => :motions

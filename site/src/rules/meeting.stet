@@ -197,6 +197,15 @@ pub fn Meeting.name_of(self, id: TrusteeId) -> Text {
   trustee.shown_name()
 }
 
+// The date that a trustee's notice rests on. It's blank if they had none, or waived it.
+pub fn Meeting.notice_to(self, trustee: Trustee) -> Reading<Date> {
+  match trustee.notice {
+    :common => @notice_date
+    :own_date => trustee.notice_date
+    :not_given | :waived => :blank
+  }
+}
+
 pub fn Meeting.dateline(self) -> Text {
   day = @date.map(it => date_text(it)) else "No date yet"
   if is_empty_entry(@place) { day } else { "{day} · {unicode.trim(@place)}" }

@@ -1,12 +1,28 @@
-// A trustee's term and movements, in the words of the full record.
-import ./meeting { Trustee }
-import ./when { Minute, date_text, time_text }
+// A trustee's term, notice and movements, in the words of the full record.
+import ./meeting { Meeting, Trustee }
+import ./seats { office_on }
+import ./when { Minute, clear_days, date_text, days_text, time_text }
 
 pub fn term_text(trustee: Trustee) -> Text {
   start = trustee.term_start.map(it => date_text(it)) else "a date not entered"
   if trustee.unread.has(:term_end) { return "From {start} to a date that couldn’t be read" }
   end = trustee.term_end else return "From {start}"
   "From {start} to {date_text(end)}"
+}
+
+pub fn notice_text(meeting: Meeting, trustee: Trustee) -> Text {
+  if office_on(meeting.date, trustee) is :not_yet_appointed | :term_ended {
+    return "Not owed notice"
+  }
+
+  if trustee.notice is :not_given | :waived { return trustee.notice.label }
+
+  match (meeting.notice_to(trustee), meeting.date) {
+    (:given(sent), some(day)) => "{date_text(sent)} ({days_text(clear_days(sent, day))})"
+    (:given(sent), none) => date_text(sent)
+    (:unread, _) => "A date that couldn’t be read"
+    (:blank, _) => "No date entered"
+  }
 }
 
 pub fn attendance_text(trustee: Trustee) -> Text {

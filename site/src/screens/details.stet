@@ -1,7 +1,9 @@
 // The meeting's particulars, and the church's own rules.
 import ../desk
-import ../parts/entries { DateEntry, Labelled, NumberEntry, TextEntry, TimeEntry, TrusteePicker }
-import ../rules/constitution { Constitution, Share, unanimity_rule }
+import ../parts/entries {
+  DateEntry, Labelled, NumberEntry, OptionalNumber, TextEntry, TimeEntry, TrusteePicker,
+}
+import ../rules/constitution { ClearDays, Constitution, Share, unanimity_rule }
 import ../rules/field { Field }
 import ../rules/meeting { Meeting }
 import ../rules/seats { office_on }
@@ -16,6 +18,7 @@ pub view Details() {
     </hgroup>
     <QuorumRule rules={desk.meeting.constitution}/>
     <VotingRules rules={desk.meeting.constitution}/>
+    <NoticeRule rules={desk.meeting.constitution}/>
   </section>
   <PropertyForm rules={desk.meeting.constitution.property}/>
 }
@@ -153,4 +156,18 @@ view VotingRules(rules: Constitution) {
     "A majority is of all eligible trustees present, including those who abstain"
   </label>
   <small class="muted">"{unanimity_rule} That’s so whether or not this is ticked."</small>
+}
+
+view NoticeRule(rules: Constitution) {
+  <div class="entries">
+    <OptionalNumber
+      field={:meeting(:period)}
+      number={rules.notice.value()}
+      is_unread={rules.notice is :unread}
+      hint="From 1 to 365, or blank if the rules set no period."
+      on.change={desk.change(
+        it => it.constitution.notice = value.checked(typed => ClearDays.of(typed))
+      )}
+    />
+  </div>
 }

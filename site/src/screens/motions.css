@@ -5,6 +5,7 @@
 .item > span { display: grid; grid-template-columns: minmax(0, 1fr); min-width: 0; line-height: 1.3 }
 .item .title { overflow: hidden; text-overflow: ellipsis; white-space: nowrap; font-weight: 600 }
 .item small { color: var(--tone) }
+.naming { padding-top: 2rem }
 textarea { min-height: 4rem; font: 1.05rem/1.45 var(--font-heading) }
 
 .panel.workings { grid-template-columns: 12rem minmax(0, 1fr); gap: 1.6rem; align-items: center }
@@ -13,6 +14,7 @@ textarea { min-height: 4rem; font: 1.05rem/1.45 var(--font-heading) }
 .workings p { margin: 0 }
 
 @media (max-width: 40rem) {
+  .naming { padding-top: 0 }
   .panel.workings { grid-template-columns: minmax(0, 1fr) }
   .workings :global(.round) { max-width: 12rem; margin-inline: auto }
 }

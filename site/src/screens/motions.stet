@@ -4,7 +4,7 @@ import extra/sortable { Sortable }
 import widgets/toasts
 import ../desk
 import ../navigation
-import ../parts/entries { Labelled, TextEntry, TimeEntry, TrusteePicker, is_doubted }
+import ../parts/entries { Labelled, Notes, TextEntry, TimeEntry, TrusteePicker, is_doubted }
 import ../parts/finding_list { FindingList }
 import ../parts/round_table { RoundTable }
 import ../rules/constitution { Business, Majority, unanimity_rule }
@@ -90,7 +90,7 @@ view AgendaItem(verdict: Verdict, is_open: Bool) {
 }
 
 view MotionForm(number: Int, motion: Motion) {
-  id = motion.id
+  (id, rules) = (motion.id, desk.meeting.constitution)
 
   fn at(entry: MotionEntry) -> Field { :motion(motion.id, entry) }
 
@@ -126,7 +126,8 @@ view MotionForm(number: Int, motion: Motion) {
         </select>
       </label>
       if motion.majority == :unanimous { <small class="muted whole">{unanimity_rule}</small> }
-      if desk.meeting.constitution.property.has_any() { <Kind motion={motion}/> }
+      if rules.property.has_any() or rules.has_period() { <Kind motion={motion}/> }
+      if motion.business == :property and rules.has_period() { <Naming motion={motion}/> }
       <Wording motion={motion}/>
       <Labelled field={at(:proposer)} class="half">
         <TrusteePicker
@@ -164,6 +165,25 @@ view Kind(motion: Motion) {
       for business in Business.all { <option value={business.name}>{business.label}</option> }
     </select>
   </Labelled>
+}
+
+view Naming(motion: Motion) {
+  field = Field.motion(motion.id, :named)
+
+  <div class="entry half naming">
+    <label>
+      <input
+        type="checkbox"
+        id={field.id()}
+        aria-describedby="notes-{field.id()}"
+        class.doubted={is_doubted(field)}
+        checked={motion.was_named_in_notice}
+        on.change={desk.change_motion(motion.id, it => it.was_named_in_notice = checked)}
+      />
+      {field.label(desk.meeting)}
+    </label>
+    <Notes field={field}/>
+  </div>
 }
 
 view Wording(motion: Motion) {

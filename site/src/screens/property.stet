@@ -1,7 +1,7 @@
 // The deed's stricter rules for property business.
 import ../desk
 import ../parts/entries { Labelled, OptionalNumber, TextEntry }
-import ../rules/constitution { Headcount, Majority, PropertyRules, Share }
+import ../rules/constitution { ClearDays, Headcount, Majority, PropertyRules, Share }
 
 fn change(make_change: pure fn(edit PropertyRules)) {
   desk.change(it => make_change(edit it.constitution.property))
@@ -23,6 +23,13 @@ pub view PropertyForm(rules: PropertyRules) {
           on.change={change(it => it.source = value)}
         />
       </Labelled>
+      <OptionalNumber
+        field={:meeting(:property_period)}
+        number={rules.notice.value()}
+        is_unread={rules.notice is :unread}
+        hint="From 1 to 365. A property motion needs the longer of the two periods."
+        on.change={change(it => it.notice = value.checked(typed => ClearDays.of(typed)))}
+      />
       <OptionalNumber
         field={:meeting(:property_minimum)}
         number={rules.minimum.value()}

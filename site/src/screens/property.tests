@@ -8,14 +8,18 @@ with test_tabs
 
 test "the deed's rules are entered, and then each motion is marked" {
   tab = open_on(deed_meeting_with(it => {
-    it.constitution.property = PropertyRules {}
-    for edit motion in it.motions { motion.business = none }
+    (it.constitution.notice, it.constitution.property) = (:blank, PropertyRules {})
+    for edit motion in it.motions {
+      (motion.business, motion.was_named_in_notice) = (none, false)
+    }
   }))
 
   tab.click("Motions")
   expect not tab.is_visible("Kind of business")
   tab.click("Meeting & rules")
   tab.type("Where the rules for property are written", "clause 20")
+  tab.type("Clear days’ notice", "7")
+  tab.type("Clear days’ notice for property", "21")
   tab.type("Or this share for property, if that’s more", "at least two thirds of those in office")
   tab.type("Least majority for property", "Three quarters")
   tab.type("Share who must vote for it", "more than half of those in office")
@@ -23,10 +27,11 @@ test "the deed's rules are entered, and then each motion is marked" {
   tab.type(role(:field, "Kind of business"), "Ordinary business")
   tab.click("Open motion 2")
   tab.type(role(:field, "Kind of business"), "Property business")
+  expect tab.is_visible("1 doubt to settle")
+  tab.click("The notice named this business")
 
   tab.click("Save a copy")
-  expect record_file.read(tab.downloads()[0].text())
-    == deed_meeting_with(it => it.constitution.property.notice = :blank)
+  expect record_file.read(tab.downloads()[0].text()) == deed_meeting()
 }
 
 test "the workings tick or cross each rule by itself" {
