@@ -2,9 +2,11 @@
 import codec
 import sha256
 import unicode
+import ./count { Hurdle }
 import ./extract { Extract }
-import ./findings { tally_text }
+import ./findings { hurdle_text, tally_text }
 import ./meeting { Meeting, Motion, Vote, name_key }
+import ./notice_words { how_notice_was_met, period_text }
 import ./promises { is_eligible, votes_of }
 import ./reasons { exclusion }
 import ./seats { Seat }
@@ -12,8 +14,10 @@ import ./when { date_text, time_text }
 
 pub const heading = "Extract from the record of a meeting of the trustees"
 
-pub const attestation =
+const duly_passed =
   "We certify that this is a true extract, and that the resolution was duly passed."
+
+const duly_convened = "We certify that this is a true extract, that the meeting was duly convened, and that the resolution was duly passed."
 
 // `name` is none where it's left for the person who signs to write in.
 pub data Signer { key role: Text, name: Text? }
@@ -24,6 +28,7 @@ pub type Certificate {
   pub readonly title: Text,
   pub readonly wording: Text,
   pub readonly clauses: List<Text>,
+  pub readonly attestation: Text,
   pub readonly signers: List<Signer>,
 }
 
@@ -43,6 +48,12 @@ pub fn certify(extract: Extract) -> Certificate {
   claim result.title == "Resolution {extract.number}: {numbered.shown_title()}"
   claim result.wording == unicode.trim(numbered.wording)
 
+  // Nobody is asked to certify notice that wasn't checked.
+  spec rules = extract.meeting.constitution
+  spec was_checked = rules.notice is not :blank
+    or (numbered.business == :property and rules.property.notice is not :blank)
+  claim result.attestation == if was_checked { duly_convened } else { duly_passed }
+
   // Two people sign, and nobody who's named has declared an interest in the resolution.
   claim result.signers.size == 2
   claim if result.signers[0].name is some(first) and result.signers[1].name is some(second) {
@@ -55,12 +66,17 @@ pub fn certify(extract: Extract) -> Certificate {
 
   (meeting, motion) = (extract.meeting, extract.motion)
   day = date_text(meeting.date else panic("a carried motion has no date"))
+  notice = notice_clause(meeting, motion)
   clauses: List<Text?> = [
+    notice,
     quorum_clause(extract),
+    property_quorum_clause(extract),
     counted_clause(extract),
     left_out_clause(extract),
     movers_clause(meeting, motion),
     vote_clause(extract),
+    extract.least_majority.map(it => property_vote_clause(extract, it)),
+    extract.support.map(it => property_vote_clause(extract, it)),
     roll_call(motion, extract.counted),
   ]
 
@@ -70,8 +86,23 @@ pub fn certify(extract: Extract) -> Certificate {
     title: "Resolution {extract.number}: {motion.shown_title()}",
     wording: unicode.trim(motion.wording),
     clauses: clauses.filter_map(it => it),
+    attestation: if notice is none { duly_passed } else { duly_convened },
     signers: [witness(extract), second_signer(extract)],
   }
+}
+
+fn notice_clause(meeting: Meeting, motion: Motion) -> Text? {
+  (rules, extra) = (meeting.constitution, meeting.constitution.extra_for(motion.business))
+  var cited = List<Text>()
+  if period_text(rules.notice) is some(period) {
+    cited.push("Under {unicode.trim(rules.source)}, the meeting needed {period}.")
+  }
+
+  if period_text(extra.notice) is some(period) {
+    cited.push("Under {unicode.trim(extra.source)}, property business needed {period}.")
+  }
+
+  if cited.is_empty() { none } else { "{cited.join(" ")} {how_notice_was_met(meeting, motion)}" }
 }
 
 fn quorum_clause(extract: Extract) -> Text {
@@ -79,6 +110,14 @@ fn quorum_clause(extract: Extract) -> Text {
   rule = rules.quorum_rule() else panic("a carried motion has no quorum rule")
   in_office = extract.in_office.with_noun("trustee", "trustees")
   "Under {unicode.trim(rules.source)}, the quorum is {rule}. With {in_office} in office, it was {extract.quorum}."
+}
+
+fn property_quorum_clause(extract: Extract) -> Text? {
+  extra = extract.meeting.constitution.extra_for(extract.motion.business)
+  rule = try extra.quorum_rule()
+  quorum = extra.quorum(extract.in_office) else panic("a carried motion has an unread quorum")
+  in_office = extract.in_office.with_noun("trustee", "trustees")
+  "Under {unicode.trim(extra.source)}, the quorum for property business is {rule}. With {in_office} in office, it was {quorum}."
 }
 
 fn counted_clause(extract: Extract) -> Text {
@@ -110,6 +149,11 @@ fn vote_clause(extract: Extract) -> Text {
   claim result.ends_with(" with {in_favour} for, {against} against and {abstained} abstaining.")
 
   "The resolution needed {extract.majority.rule()}, and was carried with {tally_text(extract.tally)}."
+}
+
+fn property_vote_clause(extract: Extract, hurdle: Hurdle) -> Text {
+  source = unicode.trim(extract.meeting.constitution.property.source)
+  "Under {source}, as property business, it {hurdle_text(hurdle, extract.tally)}."
 }
 
 // Who voted each way. This is none if no names were taken.
@@ -161,7 +205,7 @@ pub fn listed(all: [Text]) -> Text {
 fn Certificate.body(self) -> Text {
   var lines: List<Text> = [@church, heading, @occasion, @title, "It was resolved:", @wording]
   for index, clause in @clauses { lines.push("{index + 1}. {clause}") }
-  lines.push(attestation)
+  lines.push(@attestation)
   for signer in @signers {
     lines.push(
       "Signed: ____________  Date: ________\n{signer.name else "Name: ____________"}, {signer.role}"

@@ -125,6 +125,15 @@ pub fn Constitution.quorum(self, in_office: Size) -> Int? {
 // The quorum rule in words. It's none until the rule has its number.
 pub fn Constitution.quorum_rule(self) -> Text? { quorum_words(try @minimum, @share) }
 
+// This is none if property has no quorum of its own.
+pub fn PropertyRules.quorum_rule(self) -> Text? {
+  match @minimum {
+    :given(minimum) => quorum_words(minimum, @share)
+    :blank => "{(try @share).words} of those in office"
+    :unread => "a number that couldn’t be read"
+  }
+}
+
 fn quorum_words(minimum: Int, share: Share?) -> Text {
   fixed = minimum.with_noun("trustee", "trustees")
   part = share else return fixed

@@ -18,6 +18,8 @@ pub type Extract {
   pub readonly quorum: Int,
   pub readonly tally: Tally,
   pub readonly majority: Hurdle,
+  pub readonly least_majority: Hurdle?,
+  pub readonly support: Hurdle?,
   pub readonly issued_at: Now,
 }
   // Its number is its motion's place on the agenda.
@@ -43,7 +45,7 @@ pub type Extract {
   claim every seat in @counted {
     seat.counts() and seat.vote == @motion.votes.get(seat.trustee.id)
   }
-  // The quorum that's stated is the fewest that the church's rule allows.
+  // The ordinary quorum that's stated is the fewest that the church's rule allows.
   claim @in_office == @meeting.trustees.count(it => held_office(@meeting, it))
   claim @meeting.constitution.is_quorum(@quorum, @in_office)
   claim not @meeting.constitution.is_quorum(@quorum - 1, @in_office)
@@ -85,6 +87,8 @@ pub fn issue(meeting: Meeting, index: Size, now: Now) -> Extract? {
     quorum: try meeting.constitution.quorum(count.in_office),
     tally: count.tally,
     majority: count.majority,
+    least_majority: count.least_majority,
+    support: count.support,
     issued_at: now,
   }
 }

@@ -65,7 +65,11 @@ pub fn tally_text(tally: Tally) -> Text {
 
 fn majority_sum(hurdle: Hurdle, tally: Tally) -> Text {
   if hurdle.whole == 0 { return "Nobody voted for or against." }
-  "It needed {hurdle.needed} in favour, being {hurdle.rule()} ({hurdle.whole}), and had {tally.in_favour}."
+  "It {hurdle_text(hurdle, tally)}."
+}
+
+pub fn hurdle_text(hurdle: Hurdle, tally: Tally) -> Text {
+  "needed {hurdle.needed} in favour, being {hurdle.rule()} ({hurdle.whole}), and had {tally.in_favour}"
 }
 
 // One line on what became of a motion.

@@ -3,7 +3,7 @@ import icons { Icon }
 import widgets/toasts
 import ../desk
 import ../navigation
-import ../rules/certificate { Certificate, Signer, attestation, certify, heading }
+import ../rules/certificate { Certificate, Signer, certify, heading }
 import ../rules/findings { summary }
 import ../rules/meeting { MotionId }
 import ../rules/verdict { Verdict }
@@ -91,7 +91,7 @@ view Paper(certificate: Certificate, number: Int) {
       for index, clause in certificate.clauses key index { <li>{clause}</li> }
     </ol>
     <div class="signing">
-      <p>{attestation}</p>
+      <p>{certificate.attestation}</p>
       for signer in certificate.signers { <Signature signer={signer}/> }
       <footer>
         "Reference "

@@ -1,5 +1,6 @@
 import test_tabs { BrowserTab, css, open_tab }
 import ../rules/any_meeting { likely_sketch }
+import ../rules/deed_meeting { deed_meeting, deed_meeting_with, sent_on }
 import ../rules/example { hall_meeting, helen, pm }
 import ../rules/meeting { Meeting, Motion, Totals }
 import ../rules/plain_model
@@ -180,4 +181,66 @@ test "a secretary doesn't certify her own sale, on paper or in the copied text" 
   expect copied.contains("Name: ____________, {another}") and not copied.contains("Secretary")
   tab.click("Copy resolution 2")
   expect (tab.copied() else "").contains("Bo, Secretary")
+}
+
+fn clauses_of(tab: BrowserTab, number: Int) -> List<Text> {
+  tab.texts(css("article:nth-of-type({number}) li"))
+}
+
+const seven_days = "Under rule 9, the meeting needed notice of 7 clear days."
+const three_weeks = "Under clause 20, property business needed notice of 21 clear days."
+
+test "an extract cites each rule that applied to it and how it was met, as does its copied text" {
+  tab = open_extracts(deed_meeting())
+  given = "Every trustee in office was given notice on 26 October 2026, which left 21 clear days."
+  expect clauses_of(tab, 1)[0] == "{seven_days} {given}"
+  expect not tab.texts(css(".paper"))[0].contains("clause 20")
+  expect clauses_of(tab, 2) == [
+    "{seven_days} {three_weeks} {given} The notice named this property business.",
+    "Under rule 9, the quorum is 3 trustees. With 9 trustees in office, it was 3.",
+    "Under clause 20, the quorum for property business is at least two thirds of those in office. With 9 trustees in office, it was 6.",
+    "At the vote, at 8:00 pm, 6 trustees were in office, in the room and free of any declared interest: Ann, Bo, Cy, Di, Ed and Flo.",
+    "The others were not counted, in the quorum or in the vote. Gus was absent, and sent apologies. Hal was absent, and sent apologies. Ivy was absent, and sent apologies.",
+    "The resolution needed more than half of the votes for and against, and was carried with 6 for, 0 against and 0 abstaining.",
+    "Under clause 20, as property business, it needed 5 in favour, being at least three quarters of the votes for and against (6), and had 6.",
+    "Under clause 20, as property business, it needed 5 in favour, being more than half of the trustees in office (9), and had 6.",
+  ]
+
+  certified = "We certify that this is a true extract, that the meeting was duly convened, and that the resolution was duly passed."
+  expect tab.texts(css(".signing p")) == [certified, certified]
+  for number in [1, 2] {
+    tab.click("Copy resolution {number}")
+    copied = tab.copied() else ""
+    expect copied.contains(certified) and clauses_of(tab, number).all(it => copied.contains(it))
+  }
+}
+
+test "it gives the latest date that was relied on, and who waived" {
+  var meeting = deed_meeting()
+  (meeting.trustees[6].notice, meeting.trustees[6].notice_date) = (:own_date, sent_on("2026-11-09"))
+  expect clauses_of(open_extracts(meeting), 1)[0]
+    == "{seven_days} Every trustee in office was given notice on or before 9 November 2026, which left 7 clear days."
+
+  meeting.trustees[6].notice = :waived
+  waived = "Gus waived notice. Every other trustee in office was given notice on 26 October 2026"
+  expect open_extracts(meeting).count(css(".paper li"), showing: waived) == 2
+}
+
+test "if everyone waived, it doesn't say that notice was given or that it named anything" {
+  var meeting = deed_meeting()
+  for edit trustee in meeting.trustees { trustee.notice = :waived }
+  if each(true, false) {
+    (meeting.notice_date, meeting.motions[1].was_named_in_notice) = (:blank, false)
+  }
+
+  waived = "Every trustee in office waived notice: Ann, Bo, Cy, Di, Ed, Flo, Gus, Hal and Ivy."
+  expect open_extracts(meeting).texts(css(".paper li")).filter(it => it.contains("notice"))
+    == ["{seven_days} {waived}", "{seven_days} {three_weeks} {waived}"]
+}
+
+test "only an extract whose notice was checked says duly convened" {
+  papers =
+    open_extracts(deed_meeting_with(it => it.constitution.notice = :blank)).texts(css(".paper"))
+  expect papers.map(it => it.contains("duly convened")) == [false, true]
+  expect papers.map(it => it.contains("notice")) == [false, true]
 }
