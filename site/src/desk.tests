@@ -180,4 +180,6 @@ test "a record from before notice was checked has the same verdicts and referenc
   expect tab.is_visible("1 doubt to settle")
   tab.click("Extracts")
   expect tab.texts(css(".paper footer b")) == ["0CF1-D7C8-B7A0", "6A8A-A9E6-E2FB"]
+  tab.click("Full record")
+  expect tab.texts(css(".notices")) == ["Notice wasn’t checked."]
 }

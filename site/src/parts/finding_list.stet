@@ -1,12 +1,12 @@
 // A motion's workings, with a tick or a cross for each.
 import icons { Icon }
-import ../rules/constitution { Constitution }
 import ../rules/findings { findings }
+import ../rules/meeting { Meeting }
 import ../rules/verdict { Verdict }
 
-pub view FindingList(rules: Constitution, verdict: Verdict) {
+pub view FindingList(meeting: Meeting, verdict: Verdict) {
   <ul class="findings">
-    for finding in findings(rules, verdict) {
+    for finding in findings(meeting, verdict) {
       <li class="{finding.answer.name}">
         <Icon
           name={match finding.answer {

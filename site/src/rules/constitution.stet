@@ -68,6 +68,9 @@ pub fn Constitution.has_period(self) -> Bool {
   @notice is not :blank or @property.notice is not :blank
 }
 
+// Whether marking a motion as property can make any difference to it.
+pub fn Constitution.tells_business_apart(self) -> Bool { @property.has_any() or @has_period() }
+
 // The notice that this kind of business needs. If it's blank, its notice isn't checked.
 pub fn Constitution.period_for(self, business: Business?) -> Reading<ClearDays> {
   match (@notice, @extra_for(business).notice) {

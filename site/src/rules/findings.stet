@@ -1,18 +1,26 @@
 // The things that a motion has to show, each worked out in a sentence.
 import ./constitution { Constitution }
 import ./count { Count, Hurdle, Tally }
+import ./meeting { Meeting }
+import ./notice_words { how_notice_was_met, period_text }
 import ./verdict { Verdict }
 
 pub type Answer = yes | no | open
 pub data Finding { key topic: Text, answer: Answer, text: Text }
 
-pub fn findings(rules: Constitution, verdict: Verdict) -> List<Finding> {
-  count = verdict.count
+pub fn findings(meeting: Meeting, verdict: Verdict) -> List<Finding> {
+  (rules, count) = (meeting.constitution, verdict.count)
 
   // While there's a doubt the figures may still change, so none of them gets a tick or a cross.
   is_settled = verdict.outcome != :in_doubt
+  var found = List<Finding>()
+  if period_text(rules.period_for(verdict.motion.business)) is some(period) {
+    how = if is_settled { " {how_notice_was_met(meeting, verdict.motion)}" } else { "" }
+    found.push(finding("Notice", is_settled, true, "It needed {period}.{how}"))
+  }
+
   quorum = quorum_sum(count) + both_quorums(rules, verdict)
-  var found: List<Finding> = [finding("Quorum", is_settled, count.is_quorate(), quorum)]
+  found.push(finding("Quorum", is_settled, count.is_quorate(), quorum))
   if count.is_quorate() {
     found.push(finding("Votes", is_settled, count.adds_up(), vote_sum(count)))
     hurdles: List<(Str, Hurdle?)> = [

@@ -5,11 +5,12 @@ import ../parts/finding_list { FindingList }
 import ../parts/timeline_chart { TimelineChart }
 import ../parts/trustee_table { TrusteeTable, column }
 import ../rules/certificate { movers_clause, names, roll_call }
-import ../rules/constitution { Constitution, unanimity_rule }
+import ../rules/constitution { Constitution, PropertyRules, unanimity_rule }
 import ../rules/field { Doubt }
 import ../rules/meeting { Meeting, is_empty_entry }
+import ../rules/notice_words { period_text }
 import ../rules/reasons { exclusion }
-import ../rules/register { attendance_text, term_text, time_or_gap }
+import ../rules/register { attendance_text, notice_text, term_text, time_or_gap }
 import ../rules/seats { office_on }
 import ../rules/verdict { Verdict }
 
@@ -46,6 +47,11 @@ pub view FullRecord() {
     <Particulars meeting={meeting}/>
     <h3>"The rules applied"</h3>
     <Rules rules={meeting.constitution}/>
+    if meeting.constitution.property.has_any() {
+      <RulesForProperty rules={meeting.constitution.property}/>
+    }
+    <h3>"Notice"</h3>
+    <Notices meeting={meeting}/>
     <h3>"The trustees"</h3>
     <Register meeting={meeting}/>
     <div class="chart"><TimelineChart meeting={meeting} verdicts={desk.verdicts}/></div>
@@ -66,6 +72,7 @@ view Particulars(meeting: Meeting) {
 view Rules(rules: Constitution) {
   <p class="rules">
     if not is_empty_entry(rules.source) { "These are taken from {rules.source}. " }
+    if period_text(rules.notice) is some(period) { "A meeting needs {period}. " }
     "The quorum is {rules.quorum_rule() else "not entered"}. "
     "A trustee who is absent, out of office or personally interested doesn’t count towards it. "
     if rules.requires_withdrawal { "An interested trustee must leave the room for the vote. " }
@@ -76,6 +83,37 @@ view Rules(rules: Constitution) {
     }
     {unanimity_rule}
   </p>
+}
+
+view RulesForProperty(rules: PropertyRules) {
+  <p class="property-rules">
+    "Property business has rules of its own as well"
+    if is_empty_entry(rules.source) { "." } else { ", taken from {rules.source}." }
+    if period_text(rules.notice) is some(period) { " It needs {period}." }
+    if rules.quorum_rule() is some(quorum) { " Its quorum is {quorum}." }
+    if rules.majority is some(least) { " Its least majority is {least.label.lower_ascii()}." }
+    if rules.support is some(share) { " It needs the votes of {share.words} of those in office." }
+  </p>
+}
+
+view Notices(meeting: Meeting) {
+  live columns = [column("name", "Trustee"), column("notice", "Notice")]
+
+  rules = meeting.constitution
+  is_for_all = rules.notice is not :blank
+
+  <div class="notices">
+    if is_for_all or (rules.has_period() and meeting.motions.any(it => it.business == :property)) {
+      if not is_for_all { <p>"Notice was checked only for property business."</p> }
+      <TrusteeTable label="Each trustee’s notice" trustees={meeting.trustees} columns={@columns}>
+        view cell(trustee, name) {
+          if name == "name" { {trustee.shown_name()} } else { {notice_text(meeting, trustee)} }
+        }
+      </TrusteeTable>
+    } else {
+      <p>"Notice wasn’t checked."</p>
+    }
+  </div>
 }
 
 view Register(meeting: Meeting) {
@@ -111,6 +149,9 @@ view Minute(meeting: Meeting, verdict: Verdict) {
     </h3>
     <blockquote>{motion.wording}</blockquote>
     <p>
+      if motion.business is some(business) and meeting.constitution.tells_business_apart() {
+        "{business.label}. "
+      }
       if movers_clause(meeting, motion) is some(movers) { "{movers} " }
       "Put to the meeting at {time_or_gap(motion.voted_at)}."
     </p>
@@ -121,7 +162,7 @@ view Minute(meeting: Meeting, verdict: Verdict) {
       <p class="left-out"><b>"Not counted: "</b>{left_out.join(" ")}</p>
     }
     if verdict.count.is_quorate() and roll_call(motion, seats) is some(roll) { <p>{roll}</p> }
-    <FindingList rules={meeting.constitution} verdict={verdict}/>
+    <FindingList meeting={meeting} verdict={verdict}/>
     <Queries doubts={verdict.shared_doubts + verdict.doubts}/>
   </section>
 }

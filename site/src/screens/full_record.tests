@@ -1,4 +1,6 @@
 import test_tabs { css, open_tab }
+import ../rules/constitution { Business }
+import ../rules/deed_meeting { deed_meeting_with, sent_on }
 import ../rules/example { hall_meeting, pm }
 import ../saved { open_on }
 
@@ -62,4 +64,37 @@ test "the register doesn't pass off an unread entry as a blank" {
     == "From 1 September 2019 to a date that couldn’t be read"
   expect tab.texts(css(".roll td:nth-child(3)"))[1]
     == "Present; arrived at a time that couldn’t be read; left at a time that couldn’t be read"
+}
+
+test "the record gives the rules for notice and property, and each trustee's notice" {
+  tab = open_on(deed_meeting_with(it => {
+    it.trustees[3].notice = :own_date
+    (it.trustees[4].notice, it.trustees[4].notice_date) = (:own_date, :unread)
+    (it.trustees[5].notice, it.trustees[5].notice_date) = (:own_date, sent_on("2026-11-15"))
+    (it.trustees[6].notice, it.trustees[7].notice) = (:waived, :not_given)
+    it.trustees[8].term_end = it.trustees[8].term_start
+  }))
+
+  tab.click("Full record")
+  expect tab.has_text(css(".rules"), "A meeting needs notice of 7 clear days.")
+  expect tab.texts(css(".property-rules")) == [
+    "Property business has rules of its own as well, taken from clause 20. It needs notice of 21 clear days. Its quorum is at least two thirds of those in office. Its least majority is three quarters. It needs the votes of more than half of those in office.",
+  ]
+  expect tab.texts(css(".notices td:nth-child(2)"))[2..] == [
+    "26 October 2026 (21 clear days)", "No date entered", "A date that couldn’t be read",
+    "15 November 2026 (1 clear day)", "Waived notice", "None was given", "Not owed notice",
+  ]
+  expect tab.is_visible("Property business. Put to the meeting at 8:00 pm.")
+}
+
+test "a period for property alone doesn't pass as a check of the other motions" {
+  (business, said) = each(
+    (Business.property, "Notice was checked only for property business."),
+    (Business.ordinary, "Notice wasn’t checked."),
+  )
+  tab = open_on(
+    deed_meeting_with(it => (it.constitution.notice, it.motions[1].business) = (:blank, business))
+  )
+  tab.click("Full record")
+  expect tab.texts(css(".notices > p")) == [said]
 }

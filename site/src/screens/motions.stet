@@ -126,7 +126,7 @@ view MotionForm(number: Int, motion: Motion) {
         </select>
       </label>
       if motion.majority == :unanimous { <small class="muted whole">{unanimity_rule}</small> }
-      if rules.property.has_any() or rules.has_period() { <Kind motion={motion}/> }
+      if rules.tells_business_apart() { <Kind motion={motion}/> }
       if motion.business == :property and rules.has_period() { <Naming motion={motion}/> }
       <Wording motion={motion}/>
       <Labelled field={at(:proposer)} class="half">
@@ -207,7 +207,7 @@ view Workings(verdict: Verdict) {
     <RoundTable verdict={verdict}/>
     <div class="stack">
       <h2 aria-live="polite">{verdict.outcome.label}</h2>
-      <FindingList rules={desk.meeting.constitution} verdict={verdict}/>
+      <FindingList meeting={desk.meeting} verdict={verdict}/>
       match verdict.outcome {
         :carried => <button on.click={navigation.jump_to(:extracts)}>"See the extracts"</button>
         :lost | :no_quorum => <p class="muted">"The motion failed, so it has no extract."</p>

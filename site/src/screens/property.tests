@@ -43,6 +43,7 @@ test "the workings tick or cross each rule by itself" {
   expect tab.is_visible("4 for, 0 against and 2 abstaining. It needed 5 in favour.")
   tab.click("Sell the hall")
   expect tab.texts(css(".findings .yes")) == [
+    "Notice. It needed notice of 21 clear days. Every trustee in office was given notice on 26 October 2026, which left 21 clear days. The notice named this property business.",
     "Quorum. 6 of the 9 trustees in office counted, and the quorum is 6. Any business needs 3, and property business needs 6.",
     "Votes. 4 for, 0 against and 2 abstaining make 6, the number who counted.",
     "Majority. It needed 3 in favour, being more than half of the votes for and against (4), and had 4.",
