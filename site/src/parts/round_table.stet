@@ -1,5 +1,6 @@
 // Draws the trustees round a table, as they were at one vote.
 import unicode
+import ../rules/constitution { Constitution }
 import ../rules/meeting { Motion, Vote }
 import ../rules/reasons { reason }
 import ../rules/seats { Seat }
@@ -9,8 +10,10 @@ const full_turn = 6.283185307179586
 const ring_radius = 80.0
 const largest_chair = 17.0
 
-pub view RoundTable(verdict: Verdict) {
+pub view RoundTable(rules: Constitution, verdict: Verdict) {
   count = verdict.count
+  votes = if rules.property.has_any() { count.votes_to_carry() } else { none }
+  lift = if votes is none { 0 } else { 9 }
 
   // Chairs shrink once they would touch.
   radius = min(largest_chair, 0.45 * full_turn * ring_radius / F64(max(1, count.seats.size)))
@@ -22,10 +25,11 @@ pub view RoundTable(verdict: Verdict) {
     aria-label="{count.eligible} counted for motion {verdict.number}"
   >
     <circle class="top" r="56"/>
-    <text class="figure" y="6">"{count.eligible}"</text>
-    <text class="caption" y="28">
+    <text class="figure" y="{6 - lift}">"{count.eligible}"</text>
+    <text class="caption" y="{28 - lift}">
       if count.quorum is some(quorum) { "quorum {quorum}" } else { "counted" }
     </text>
+    if votes is some(needed) { <text class="caption" y="36">"{needed} to carry"</text> }
     for index, seat in count.seats key seat.trustee.id {
       angle = full_turn * F64(index) / F64(count.seats.size)
       <g transform="translate({(ring_radius * angle.sin()).round_to(1)} {(-ring_radius * angle.cos()).round_to(1)}) scale({(radius / largest_chair).round_to(2)})">

@@ -34,6 +34,8 @@
 .totals .muted { font-weight: 400; white-space: nowrap }
 .total { translate: -50% 0; padding: 0 .45rem; border-radius: .4rem; font: 700 1.1rem/1.9rem var(--font-heading) }
 .total.short { background: var(--destructive-soft); color: var(--destructive) }
+.needs .track { height: 1.5rem }
+.need { translate: -50% 0; line-height: 1.5rem }
 
 figcaption { display: flex; flex-wrap: wrap; gap: .3rem 1.1rem; margin-top: .8rem; color: var(--muted-foreground); font-size: .8rem }
 figcaption span { display: inline-flex; align-items: center; gap: .4rem }

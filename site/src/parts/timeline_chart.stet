@@ -10,6 +10,7 @@ pub view TimelineChart(meeting: Meeting, verdicts: [Verdict]) {
   // These are in the same order as the scale's votes.
   live timed =
     verdicts.filter(it => it.motion.voted_at is not none).sorted_by(it => it.motion.voted_at else 0)
+  live do_needs_vary = meeting.constitution.property.has_any()
 
   if scale_of(meeting) is some(scale) and not meeting.trustees.is_empty() {
     <figure class="timeline">
@@ -26,7 +27,15 @@ pub view TimelineChart(meeting: Meeting, verdicts: [Verdict]) {
               is_out_of_office={is_former}
             />
           }
-          <Totals scale={scale} timed={@timed}/>
+          <Totals scale={scale} timed={@timed} has_one_quorum={not @do_needs_vary}/>
+          if @do_needs_vary and not @timed.is_empty() {
+            <Needs scale={scale} label="Quorum" figures={@timed.map(it => it.count.quorum)}/>
+            <Needs
+              scale={scale}
+              label="Votes needed"
+              figures={@timed.map(it => it.count.votes_to_carry())}
+            />
+          }
         </div>
       </div>
       <Legend/>
@@ -79,12 +88,14 @@ view Lane(scale: Scale, timed: [Verdict], index: Size, trustee: Trustee, is_out_
   </div>
 }
 
-view Totals(scale: Scale, timed: [Verdict]) {
+view Totals(scale: Scale, timed: [Verdict], has_one_quorum: Bool) {
   if timed.first() is some(first) {
     <div class="lane totals">
       <div class="who">
         "Counted "
-        if first.count.quorum is some(quorum) { <span class="muted">"(quorum {quorum})"</span> }
+        if has_one_quorum and first.count.quorum is some(quorum) {
+          <span class="muted">"(quorum {quorum})"</span>
+        }
       </div>
       <div class="track">
         for rank, verdict in timed key verdict.motion.id {
@@ -96,6 +107,19 @@ view Totals(scale: Scale, timed: [Verdict]) {
       </div>
     </div>
   }
+}
+
+view Needs(scale: Scale, label: Str, figures: [Int?]) {
+  <div class="lane needs muted">
+    <div class="who">{label}</div>
+    <div class="track">
+      for rank, figure in figures key rank {
+        <span class="need" style.left="{scale.column(rank)}%">
+          if figure is some(number) { "{number}" } else { "–" }
+        </span>
+      }
+    </div>
+  </div>
 }
 
 view Legend() {

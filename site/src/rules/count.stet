@@ -39,6 +39,11 @@ pub fn Count.votes_needed(self) -> Int {
 
 pub fn Count.is_quorate(self) -> Bool { @quorum is some(quorum) and @eligible >= quorum }
 
+// Without a quorum, no number of votes would do.
+pub fn Count.votes_to_carry(self) -> Int? {
+  if @is_quorate() { @votes_needed() } else { none }
+}
+
 pub fn Count.adds_up(self) -> Bool { @tally.total() == @eligible }
 
 pub fn Count.has_majority(self) -> Bool { @tally.in_favour >= @votes_needed() }

@@ -204,7 +204,7 @@ view Wording(motion: Motion) {
 
 view Workings(verdict: Verdict) {
   <section class="panel workings {verdict.outcome.name}" aria-label="Outcome">
-    <RoundTable verdict={verdict}/>
+    <RoundTable rules={desk.meeting.constitution} verdict={verdict}/>
     <div class="stack">
       <h2 aria-live="polite">{verdict.outcome.label}</h2>
       <FindingList meeting={desk.meeting} verdict={verdict}/>

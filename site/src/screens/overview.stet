@@ -35,7 +35,7 @@ view Outcome(verdict: Verdict) {
   motion = verdict.motion
 
   <li class="{verdict.outcome.name}">
-    <RoundTable verdict={verdict}/>
+    <RoundTable rules={desk.meeting.constitution} verdict={verdict}/>
     <div>
       <small class="muted">
         "Motion {verdict.number}" if motion.voted_at is some(minute) { " · {time_text(minute)}" }

@@ -1,5 +1,7 @@
 import test_tabs { css, open_tab }
+import ../rules/deed_meeting { deed_meeting }
 import ../rules/example { hall_meeting }
+import ../rules/small_meeting { bo }
 import ../saved { open_on }
 
 with test_tabs
@@ -45,4 +47,18 @@ test "the chart follows the order of the votes, and not of the agenda" {
   expect tab.texts(css(".head .medal"))
     == ["Motion 5", "Motion 4", "Motion 3", "Motion 2", "Motion 1"]
   expect tab.texts(css(".total")) == ["6", "6", "7", "6", "4"]
+}
+
+test "the chart and the round tables show what each motion needed" {
+  var meeting = deed_meeting()
+  tab = open_on(meeting)
+  expect tab.texts(css(".needs :is(.who, .need)")) == ["Quorum", "3", "6", "Votes needed", "4", "5"]
+  expect tab.texts(css(".caption")) == ["quorum 3", "4 to carry", "quorum 6", "5 to carry"]
+  expect tab.texts(css(".totals .who")) == ["Counted"]
+
+  meeting.motions[1].interests[bo] = "Bo is the buyer"
+  short = open_on(meeting)
+  expect short.texts(css(".need")) == ["3", "6", "4", "–"]
+    and short.texts(css(".total.short")) == ["5"]
+  expect short.texts(css(".caption")) == ["quorum 3", "4 to carry", "quorum 6"]
 }
