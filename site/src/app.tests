@@ -166,7 +166,7 @@ test "a count of any size is within its own tab, and moves no tab, at any width"
 
   tab = open_on(meeting)
   tab.resize(width, 800)
-  expect tab.texts(css(".pending")) == ["1", "40", "40", "102"]
+  expect tab.texts(css(".pending")) == ["1", "40", "40", "136"]
   tabs_now = tab.bounding_boxes(boxes)
   expect tabs_now.map(it => it.x.round()) == places
   doubted = [Part.details, :trustees, :attendance, :motions]

@@ -31,13 +31,14 @@ test "they agree on over a thousand extracts" {
 test "the copied text and the reference cover every part of an extract" {
   paper = certify(issue_all(example.hall_meeting(), weeks_later)[1])
   var changed = copy paper
-  match each(0..7) {
+  match each(0..8) {
     0 => changed.church += "s"
     1 => changed.occasion += "s"
     2 => changed.title += "s"
     3 => changed.wording += "s"
-    4 => changed.clauses[each(0..6)] += "s"
+    4 => changed.clauses[each(0..10)] += "s"
     5 => changed.signers[each(0, 1)].name = none
+    6 => changed.attestation += "s"
     else => changed.signers[each(0, 1)].role += "s"
   }
 

@@ -8,7 +8,8 @@ fn counts(meeting: Meeting) -> List<Count> { meeting.motions.map(it => count_mot
 
 test "the example's motions are counted as they were by hand" {
   found = counts(hall_meeting())
-  expect found.all(it => it.in_office == 8 and it.quorum == 5)
+  expect found.all(it => it.in_office == 8)
+  expect found.filter_map(it => it.quorum) == [5, 6, 6, 5, 5]
   expect found.map(it => it.eligible) == [6, 6, 7, 6, 4]
   expect found.map(it => it.is_quorate()) == [true, true, true, true, false]
   expect found.map(it => it.votes_needed()) == [4, 4, 4, 4, 3]

@@ -1,6 +1,6 @@
 // A made-up meeting, which the page shows on a first visit. Its motions end in every possible way.
 import time { Date }
-import ./constitution { Constitution }
+import ./constitution { Constitution, PropertyRules }
 import ./meeting { Break, Meeting, Motion, MotionId, Totals, Trustee, TrusteeId, Vote }
 import ./when { Minute }
 
@@ -30,7 +30,16 @@ pub fn hall_meeting() -> Meeting {
       minimum: 4,
       share: :over_half,
       requires_withdrawal: true,
+      notice: :given(7),
+      property: PropertyRules {
+        source: "clause 22 of the Trust Deed of 1923",
+        notice: :given(10),
+        share: :two_thirds,
+        majority: :two_thirds,
+        support: :half,
+      },
     },
+    notice_date: :given(Date { year: 2026, month: 11, day: 3 }),
     trustees: trustees(),
     motions: [accept_report(), sell_hall(), lease_car_park(), instruct_solicitors(), mend_roof()],
   }
@@ -57,6 +66,7 @@ fn trustees() -> List<Trustee> {
     Trustee {
       ..attending(joan, "Joan Whitlock", "2024-04-01", "2027-03-31"),
       attendance: :apologies,
+      notice: :waived,
     },
   ]
 }
@@ -79,6 +89,7 @@ fn accept_report() -> Motion {
     proposer: david,
     seconder: ruth,
     voted_at: pm(7, 15),
+    business: :ordinary,
     method: :by_totals,
     totals: Totals { in_favour: 6 },
   }
@@ -92,6 +103,8 @@ fn sell_hall() -> Motion {
     proposer: margaret,
     seconder: thomas,
     voted_at: pm(7, 48),
+    business: :property,
+    was_named_in_notice: true,
     majority: :two_thirds,
     interests: Map.of([helen], id => (id, "Her brother is a director of the buyer")),
     votes: votes([margaret, david, thomas, samuel], against: [grace], abstained: [ruth]),
@@ -106,6 +119,8 @@ fn lease_car_park() -> Motion {
     proposer: thomas,
     seconder: helen,
     voted_at: pm(8, 9),
+    business: :property,
+    was_named_in_notice: true,
     votes: votes([helen, thomas, samuel], against: [david, grace, ruth], abstained: [margaret]),
   }
 }
@@ -119,6 +134,7 @@ fn instruct_solicitors() -> Motion {
     proposer: david,
     seconder: samuel,
     voted_at: pm(8, 28),
+    business: :ordinary,
     votes: votes([margaret, david, helen, thomas, grace, samuel, ruth]),
   }
 }
@@ -131,6 +147,7 @@ fn mend_roof() -> Motion {
     proposer: helen,
     seconder: david,
     voted_at: pm(8, 47),
+    business: :ordinary,
     interests: Map.of([samuel], id => (id, "He is a partner in Ito & Sons")),
     votes: votes([margaret, david, helen, thomas]),
   }

@@ -27,11 +27,15 @@ test "the extract for the sale says who counted, who didn't and how they voted" 
   tab.type("Extracts to show and print", "Resolution 2")
   clauses = tab.texts(css(".paper li"))
   expect clauses == [
+    "Under clause 14 of the Trust Deed of 1923, the meeting needed notice of 7 clear days. Under clause 22 of the Trust Deed of 1923, property business needed notice of 10 clear days. Joan Whitlock waived notice. Every other trustee in office was given notice on 3 November 2026, which left 13 clear days. The notice named this property business.",
     "Under clause 14 of the Trust Deed of 1923, the quorum is 4 trustees or more than half of those in office, whichever is greater. With 8 trustees in office, it was 5.",
+    "Under clause 22 of the Trust Deed of 1923, the quorum for property business is at least two thirds of those in office. With 8 trustees in office, it was 6.",
     "At the vote, at 7:48 pm, 6 trustees were in office, in the room and free of any declared interest: Margaret Okafor, David Pryce, Thomas Bell, Grace Adeyemi, Samuel Ito and Ruth Calloway.",
     "The others were not counted, in the quorum or in the vote. Helen Marsh had a personal interest, and had left the room. The interest declared was: “Her brother is a director of the buyer”. Arthur Penrose had left office on 30 September 2026. Joan Whitlock was absent, and sent apologies.",
     "Proposed by Margaret Okafor and seconded by Thomas Bell.",
     "The resolution needed at least two thirds of the votes for and against, and was carried with 4 for, 1 against and 1 abstaining.",
+    "Under clause 22 of the Trust Deed of 1923, as property business, it needed 4 in favour, being at least two thirds of the votes for and against (5), and had 4.",
+    "Under clause 22 of the Trust Deed of 1923, as property business, it needed 4 in favour, being at least half of the trustees in office (8), and had 4.",
     "For: Margaret Okafor, David Pryce, Thomas Bell and Samuel Ito. Against: Grace Adeyemi. Abstained: Ruth Calloway.",
   ]
   expect tab.texts(css(".paper blockquote")) == [hall_meeting().motions[1].wording]

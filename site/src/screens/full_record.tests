@@ -23,7 +23,7 @@ test "the record has every trustee and every motion, and owns up to its doubts" 
     "Present throughout",
     "Apologies",
   ]
-  expect tab.texts(css(".roll td:nth-child(2)"))[..2]
+  expect tab.texts(css("[aria-label=Trustees] td:nth-child(2)"))[..2]
     == ["From 1 April 2022 to 31 March 2028", "From 1 September 2019"]
   expect tab.texts(css(".no_quorum .counted"))
     == ["Counted: Margaret Okafor, David Pryce, Helen Marsh and Thomas Bell."]
@@ -60,7 +60,7 @@ test "the register doesn't pass off an unread entry as a blank" {
   meeting.trustees[1].enter_departure(:unread)
   tab = open_on(meeting)
   tab.click("Full record")
-  expect tab.texts(css(".roll td:nth-child(2)"))[1]
+  expect tab.texts(css("[aria-label=Trustees] td:nth-child(2)"))[1]
     == "From 1 September 2019 to a date that couldn’t be read"
   expect tab.texts(css(".roll td:nth-child(3)"))[1]
     == "Present; arrived at a time that couldn’t be read; left at a time that couldn’t be read"

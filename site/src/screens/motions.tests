@@ -1,4 +1,4 @@
-import test_tabs { BrowserTab, css, open_tab }
+import test_tabs { BrowserTab, css, open_tab, role }
 
 with test_tabs
 
@@ -29,6 +29,8 @@ test "changing a vote changes the outcome, and pressing it again takes it back" 
   tab.click("Thomas Bell: Against")
   expect outcomes(tab)[1] == "Lost"  // Three out of five isn't two thirds.
   tab.type("Majority needed", "More than half")
+  expect outcomes(tab)[1] == "Lost"  // The deed still asks two thirds for property.
+  tab.type(role(:field, "Kind of business"), "Ordinary business")
   expect outcomes(tab)[1] == "Carried"
   tab.click("Thomas Bell: Against")
   expect outcomes(tab)[1] == "In doubt" and tab.is_visible("No vote is entered for Thomas Bell.")
@@ -40,6 +42,7 @@ test "an interest that comes to light puts a vote in doubt until it's struck out
   tab.click("An interested trustee must leave the room for the vote")
   tab.click("Motions")
   tab.click("Open motion 3")
+  tab.type(role(:field, "Kind of business"), "Ordinary business")
   tab.click("David Pryce has an interest")
   expect tab.is_focused("David Pryce: interest")
   tab.type("David Pryce: interest", "He is a town councillor")
@@ -71,6 +74,7 @@ test "a motion is added, voted on and removed" {
   tab.type("Title", "Thank the surveyor")
   tab.type("Exact wording", "That the surveyor be thanked.")
   tab.type("Time of the vote", "20:00")
+  tab.type(role(:field, "Kind of business"), "Ordinary business")
   tab.click("Grace Adeyemi: Abstained")
   tab.click("The rest voted for")
   expect tab.count(css(".vote .in_favour[aria-pressed=true]")) == 6
@@ -80,12 +84,16 @@ test "a motion is added, voted on and removed" {
   expect tab.is_visible("Add each motion that was put to the meeting.")
 }
 
-test "the workings give the quorum, the sum and the majority" {
+test "the workings give the notice, the quorum, the sum and the majority" {
+  given = "Joan Whitlock waived notice. Every other trustee in office was given notice on 3 November 2026, which left 13 clear days."
   tab = open_motion(2)
   expect tab.texts(css(".findings .yes")) == [
-    "Quorum. 6 of the 8 trustees in office counted, and the quorum is 5.",
+    "Notice. It needed notice of 10 clear days. {given} The notice named this property business.",
+    "Quorum. 6 of the 8 trustees in office counted, and the quorum is 6. Any business needs 5, and property business needs 6.",
     "Votes. 4 for, 1 against and 1 abstaining make 6, the number who counted.",
     "Majority. It needed 4 in favour, being at least two thirds of the votes for and against (5), and had 4.",
+    "Majority for property. It needed 4 in favour, being at least two thirds of the votes for and against (5), and had 4.",
+    "Support for property. It needed 4 in favour, being at least half of the trustees in office (8), and had 4.",
   ]
   expect tab.texts(css(".chair.in_favour")) == ["MO", "DP", "TB", "SI"]
   expect tab.texts(css(".chair.against")) == ["GA"]
@@ -94,12 +102,16 @@ test "the workings give the quorum, the sum and the majority" {
   tab.click("Open motion 3")
   expect tab.texts(css(".findings .no")) == [
     "Majority. It needed 4 in favour, being more than half of the votes for and against (6), and had 3.",
+    "Majority for property. It needed 4 in favour, being at least two thirds of the votes for and against (6), and had 3.",
+    "Support for property. It needed 4 in favour, being at least half of the trustees in office (8), and had 3.",
   ]
   tab.click("Open motion 4")
-  expect tab.count(css(".findings .open")) == 3
+  expect tab.count(css(".findings .open")) == 4
   tab.click("Open motion 5")
-  expect tab.texts(css(".findings li"))
-    == ["Quorum. 4 of the 8 trustees in office counted, but the quorum is 5."]
+  expect tab.texts(css(".findings li")) == [
+    "Notice. It needed notice of 7 clear days. {given}",
+    "Quorum. 4 of the 8 trustees in office counted, but the quorum is 5.",
+  ]
 }
 
 test "moving a motion down the agenda renumbers it, and keeps it open" {

@@ -31,7 +31,7 @@ test "each motion has its outcome, and opens from its title" {
   expect tab.texts(css(".outcomes p")) == [
     "6 for, 0 against and 0 abstaining.",
     "4 for, 1 against and 1 abstaining.",
-    "3 for, 3 against and 1 abstaining.",
+    "3 for, 3 against and 1 abstaining. It needed 4 in favour.",
     "Waiting on 1 doubt of its own.",
     "4 of the 8 trustees in office counted, but the quorum is 5.",
   ]

@@ -50,7 +50,7 @@ test "a trustee who was typed in, but never added, isn't forgotten" {
   tab.click("Trustees")
   tab.click("Remove Joan Whitlock")
   tab.type("Add a trustee", "Joan Whitlock")
-  tab.click("Next: Attendance")
+  tab.click("Next: Notice")
   tab.click("Extracts")
   expect tab.count(css(".paper")) == 0
 
