@@ -41,7 +41,7 @@ h2 { font-size: 1.35rem }
 .entries .whole { grid-column: 1 / -1 }
 .entry, .entries > label { display: grid; grid-template-columns: minmax(0, 1fr); gap: .3rem }
 .entry > button { justify-self: start }
-.entries :is(input, select, textarea) { width: 100%; max-width: none }
+.entries :is(input:not([type=checkbox]), select, textarea) { width: 100%; max-width: none }
 input.blank:not(:focus) { color: var(--muted-foreground) }
 input:invalid:not(:focus) { border-color: var(--destructive); background-color: var(--destructive-soft) }
 .doubted { border-color: var(--warning-mark); box-shadow: inset 4px 0 0 var(--gold) }
