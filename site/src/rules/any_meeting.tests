@@ -2,9 +2,14 @@
 // and votes often collide, and most meetings are complete enough to be decided.
 import random { Rng }
 import time { Date }
-import ./constitution { Constitution, Majority, Share }
+import ./constitution {
+  Business, ClearDays, Constitution, Headcount, Majority, PropertyRules, Share,
+}
 import ./example { hall_meeting, pm }
-import ./meeting { Break, Meeting, Method, Motion, MotionId, Totals, Trustee, TrusteeId, Vote }
+import ./meeting {
+  Break, Meeting, Method, Motion, MotionId, Notice, Totals, Trustee, TrusteeId, Vote,
+}
+import ./reading { Reading }
 import ./when { Now }
 
 pub const weeks_later = Now { day: Date { year: 2027, month: 1, day: 8 }, minute: 0 }
@@ -36,6 +41,26 @@ pub data Item {
   proposer: Place?,
   seconder: Place?,
   slip: Slip,
+  business: Business? = none,
+  is_named: Bool = false,
+}
+
+// A day in November 2026. The meeting is on the 17th.
+pub type Day = Int where 9 <= it <= 18
+pub type Few = Int where 1 <= it <= 5
+
+// The rules for notice and property, and the notice that was given.
+pub data Deed {
+  period: Reading<Few> = :blank,
+  has_source: Bool = false,
+  property_period: Reading<Few> = :blank,
+  minimum: Reading<Few> = :blank,
+  share: Share? = none,
+  majority: Majority? = none,
+  support: Share? = none,
+  sent: Reading<Day> = :blank,
+  notices: [Notice; 6] = [:common; 6],
+  own_days: [Reading<Day>; 6] = [:blank; 6],
 }
 
 pub data Sketch {
@@ -48,6 +73,7 @@ pub data Sketch {
   share: Share?,
   counts_abstentions: Bool,
   requires_withdrawal: Bool,
+  deed: Deed = Deed {},
 }
 
 // Ids run backwards, so that one can't be mistaken for a place in a list.
@@ -95,11 +121,27 @@ pub fn Sketch.meeting(self) -> Meeting {
       share: @share,
       counts_abstentions: @counts_abstentions,
       requires_withdrawal: @requires_withdrawal,
+      notice: @deed.period.checked(it => ClearDays.of(it)),
+      property: PropertyRules {
+        source: if @deed.has_source { " the schedule " } else { "" },
+        notice: @deed.property_period.checked(it => ClearDays.of(it)),
+        minimum: @deed.minimum.checked(it => Headcount.of(it)),
+        share: @deed.share,
+        majority: @deed.majority,
+        support: @deed.support,
+      },
     },
-    trustees: places().map(place => @people[place].trustee(place)),
+    notice_date: in_november(@deed.sent),
+    trustees: places().map(place => Trustee {
+      ..@people[place].trustee(place),
+      notice: @deed.notices[place],
+      notice_date: in_november(@deed.own_days[place]),
+    }),
     motions: List.filled_by(@items.size, index => @motion(index)),
   }
 }
+
+fn in_november(day: Reading<Day>) -> Reading<Date> { day.checked(it => Date.of(2026, 11, it)) }
 
 fn Sketch.motion(self, index: Int) -> Motion {
   item = @items[index]
@@ -111,6 +153,8 @@ fn Sketch.motion(self, index: Int) -> Motion {
     seconder: item.seconder.map(it => trustee_id(it)),
     voted_at: pm(7, item.vote_at),
     majority: item.majority,
+    business: item.business,
+    was_named_in_notice: item.is_named,
     method: item.method,
     totals: Totals {
       in_favour: @hands_entered(item, :in_favour),
@@ -173,6 +217,53 @@ pub fn likely_sketch(seed: Int) -> Sketch {
   for edit person in sketch.people { person = likely_person(edit rng) }
   for edit item in sketch.items { item = likely_item(edit rng) }
   sketch
+}
+
+// The same, with some rules for notice and property.
+pub fn strict_sketch(seed: Int) -> Sketch {
+  var sketch = likely_sketch(seed), rng = random.new(~seed)
+  sketch.deed = Deed {
+    period: maybe_few(edit rng),
+    has_source: rng.chance(0.95),
+    property_period: maybe_few(edit rng),
+    minimum: maybe_few(edit rng),
+    share: if rng.chance(0.4) { rng.choice(Share.all) } else { none },
+    majority: if rng.chance(0.4) { rng.choice(Majority.all) } else { none },
+    support: if rng.chance(0.4) { rng.choice(Share.all) } else { none },
+    sent: likely_day(edit rng),
+  }
+
+  usual: Notice = if rng.chance(0.15) { :waived } else { :common }
+  for place in places() {
+    sketch.deed.notices[place] = if rng.chance(0.85) { usual } else { Notice.all[rng.below(4)] }
+    sketch.deed.own_days[place] = likely_day(edit rng)
+  }
+
+  for edit item in sketch.items {
+    item.business = if rng.chance(0.95) { rng.choice(Business.all) } else { none }
+    item.is_named = rng.chance(0.85)
+  }
+
+  sketch
+}
+
+fn maybe_few(edit rng: Rng) -> Reading<Few> {
+  if rng.chance(0.02) {
+    :unread
+  } else if rng.chance(0.5) {
+    :blank
+  } else {
+    :given(rng.between(1, 5))
+  }
+}
+
+fn likely_day(edit rng: Rng) -> Reading<Day> {
+  match rng.below(20) {
+    0 => :blank
+    1 => :unread
+    2..=5 => :given(rng.between(13, 18))
+    else => :given(rng.between(9, 12))
+  }
 }
 
 fn likely_person(edit rng: Rng) -> Person {

@@ -1,4 +1,4 @@
-import ./any_meeting { Sketch, likely_sketch, weeks_later }
+import ./any_meeting { Sketch, likely_sketch, strict_sketch, weeks_later }
 import ./example
 import ./extract { issue_all }
 import ./plain_model
@@ -14,6 +14,8 @@ fn compare_with_model(sketch: Sketch) -> Int {
     expect paper.church == "St Aldhelm’s Free Church, Marlbrook"
     expect paper.occasion == "Held on 17 November 2026 at The Vestry, Chapel Lane"
     expect paper.clauses == plain_model.clauses(sketch, item)
+    expect paper.attestation.contains("duly convened")
+      == plain_model.is_notice_checked(sketch, item)
     expect paper.signers.filter_map(it => it.name) == plain_model.signers(sketch, item)
   }
 
@@ -22,10 +24,16 @@ fn compare_with_model(sketch: Sketch) -> Int {
 
 test "every name and figure on an extract agrees with a plain model" (seed: Int) {
   _ = compare_with_model(likely_sketch(seed))
+  _ = compare_with_model(strict_sketch(seed))
 }
 
 test "they agree on over a thousand extracts" {
   expect List.filled_by(3000, seed => compare_with_model(likely_sketch(seed))).sum() > 1000
+}
+
+test "and on hundreds under rules for notice and property" {
+  set_time_limit(2m)
+  expect List.filled_by(3000, seed => compare_with_model(strict_sketch(seed))).sum() > 500
 }
 
 test "the copied text and the reference cover every part of an extract" {

@@ -1,4 +1,6 @@
-import ./any_meeting { Sketch, likely_sketch, motion_id, places, weeks_later, trustee_id }
+import ./any_meeting {
+  Deed, Sketch, likely_sketch, motion_id, places, strict_sketch, weeks_later, trustee_id,
+}
 import ./example { hall_meeting }
 import ./field { Doubt }
 import ./meeting { MotionId, TrusteeId }
@@ -23,6 +25,8 @@ fn query_of(doubt: Doubt) -> Query {
     (:seat(_, id, :vote), some(_)) => :stray_vote(place_of(id))
     (:seat(_, id, :vote), none) => :no_vote(place_of(id))
     (:motion(_, :in_favour), _) => :sum
+    (:motion(_, :business), _) => :unmarked
+    (:motion(_, :named), _) => :unnamed
     else => panic("the model doesn't know this doubt")
   }
 }
@@ -48,7 +52,9 @@ fn compare_with_model(sketch: Sketch) {
 
 test "doubts, verdicts and extracts agree with a plain model" (sketch: Sketch, seed: Int) {
   compare_with_model(sketch)
+  compare_with_model(Sketch { ..sketch, deed: Deed {} })
   compare_with_model(likely_sketch(seed))
+  compare_with_model(strict_sketch(seed))
 }
 
 test "they agree on meetings that end in every way, and in which each doubt comes alone" {
@@ -69,6 +75,22 @@ test "they agree on meetings that end in every way, and in which each doubt come
       it => lone_doubts.has(it)
     )
   }
+}
+
+test "they agree where notice or the rules for property turn a carried motion each way" {
+  set_time_limit(2m)
+  var outcomes = List<Outcome>()
+  for seed in 0..3000 {
+    (lax, strict) = (likely_sketch(seed), strict_sketch(seed))
+    compare_with_model(strict)
+    for index, item in lax.items {
+      if plain_model.outcome(lax, item) == :carried {
+        outcomes.push(plain_model.outcome(strict, strict.items[index]))
+      }
+    }
+  }
+
+  expect Outcome.all.all(outcome => outcomes.count(it => it == outcome) >= 50)
 }
 
 test "entries that make no sense are judged without a panic, and get no extract" (

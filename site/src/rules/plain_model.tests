@@ -1,6 +1,7 @@
 // A slow and separate reading of the rules, which works from a sketch and shares no code with them.
-import ./any_meeting { Item, Sketch, first_names, places }
+import ./any_meeting { Few, Item, Sketch, first_names, places }
 import ./meeting { Vote }
+import ./reading { Reading }
 import ./verdict { Outcome }
 
 // The reasons for which a motion can be in doubt. A trustee is named by their place in the list.
@@ -13,9 +14,19 @@ pub type Query =
   | stray_vote(Int)
   | no_vote(Int)
   | sum
+  | unmarked
+  | unnamed
 
 pub fn queries(sketch: Sketch, item: Item) -> List<Query> {
   var found = List<Query>()
+  if item.business is none and has_property_rule(sketch) { found.push(:unmarked) }
+  if item.business == :property
+      and not item.is_named
+      and not periods(sketch, item).is_empty()
+      and not to_be_told(sketch).is_empty() {
+    found.push(:unnamed)
+  }
+
   if item.proposer is not none and item.proposer == item.seconder {
     found.push(:same_movers)
   } else {
@@ -38,7 +49,7 @@ pub fn queries(sketch: Sketch, item: Item) -> List<Query> {
 
   counted = voters(sketch, item).size
   total = Vote.all.sum(vote => tally(sketch, item, vote))
-  if total > counted or (total < counted and counted >= quorum(sketch)) {
+  if total > counted or (total < counted and is_quorate(sketch, item)) {
     if item.method == :by_name and item.slip is :missed_name(place) {
       found.push(:no_vote(place))
     } else if is_known_who_counted(sketch, item) {
@@ -65,19 +76,111 @@ pub fn outcome(sketch: Sketch, item: Item) -> Outcome {
   if sketch.chair is some(place) and sketch.people[place].stays_away() { return :in_doubt }
   if not queries(sketch, item).is_empty() { return :in_doubt }
 
-  counted = voters(sketch, item).size
-  if counted < quorum(sketch) { return :no_quorum }
+  if not are_rules_known(sketch, item) or not was_called(sketch, item) { return :in_doubt }
+  if not is_quorate(sketch, item) { return :no_quorum }
 
   in_favour = tally(sketch, item, :in_favour)
-  if item.majority == :unanimous and in_favour < counted { return :lost }
+  is_won = demands(sketch, item).all(it => is_share(in_favour, it.whole, it.share))
+  if in_favour > 0 and is_won { :carried } else { :lost }
+}
 
-  whole = if sketch.counts_abstentions {
-    counted
-  } else {
-    counted - tally(sketch, item, :abstained)
+data Demand { share: Text, whole: Int, of: Text }
+
+// The shares that have to be in favour, beginning with the motion's own.
+fn demands(sketch: Sketch, item: Item) -> List<Demand> {
+  var found: List<Demand> = [majority(sketch, item, item.majority.name)]
+  if item.business != :property { return found }
+  if sketch.deed.majority is some(least) { found.push(majority(sketch, item, least.name)) }
+  if sketch.deed.support is some(share) {
+    found.push(Demand {
+      share: share.name,
+      whole: in_office(sketch).size,
+      of: "the trustees in office",
+    })
   }
 
-  if in_favour > 0 and is_share(in_favour, whole, item.majority.name) { :carried } else { :lost }
+  found
+}
+
+fn majority(sketch: Sketch, item: Item, share: Str) -> Demand {
+  counted = voters(sketch, item).size
+  if sketch.counts_abstentions or share == "unanimous" {
+    return Demand { share, whole: counted, of: "the eligible trustees present" }
+  }
+
+  Demand {
+    share,
+    whole: counted - tally(sketch, item, :abstained),
+    of: "the votes for and against",
+  }
+}
+
+fn has_property_rule(sketch: Sketch) -> Bool {
+  deed = sketch.deed
+  (deed.property_period, deed.minimum, deed.share, deed.majority, deed.support)
+    is not (:blank, :blank, none, none, none)
+}
+
+fn are_rules_known(sketch: Sketch, item: Item) -> Bool {
+  if periods(sketch, item).any(it => it is :unread) { return false }
+  if item.business != :property or not has_property_rule(sketch) { return true }
+  sketch.deed.has_source and sketch.deed.minimum is not :unread
+}
+
+fn periods(sketch: Sketch, item: Item) -> List<Reading<Few>> {
+  var found: List<Reading<Few>> = [sketch.deed.period]
+  if item.business == :property { found.push(sketch.deed.property_period) }
+  found.filter(it => it is not :blank)
+}
+
+fn in_office(sketch: Sketch) -> List<Int> { places().filter(it => sketch.people[it].serves()) }
+
+fn to_be_told(sketch: Sketch) -> List<Int> {
+  in_office(sketch).filter(it => sketch.deed.notices[it] != :waived)
+}
+
+fn told_on(sketch: Sketch, place: Int) -> Int? {
+  deed = sketch.deed
+  match (deed.notices[place], deed.sent, deed.own_days[place]) {
+    (:common, :given(day), _) | (:own_date, _, :given(day)) => day
+    else => none
+  }
+}
+
+// This counts the days off a calendar.
+fn days_left_by(sent: Int) -> Int {
+  List.filled_by(30, it => it + 1).count(day => sent < day < 17)
+}
+
+fn was_called(sketch: Sketch, item: Item) -> Bool {
+  periods(sketch, item).all(
+    period => to_be_told(sketch).all(
+      place => period is :given(days)
+        and told_on(sketch, place) is some(sent)
+        and days_left_by(sent) >= days
+    )
+  )
+}
+
+fn is_quorate(sketch: Sketch, item: Item) -> Bool {
+  counted = voters(sketch, item).size
+  if item.business == :property
+      and (sketch.deed.minimum is :unread or counted < property_quorum(sketch)) {
+    return false
+  }
+
+  counted >= quorum(sketch)
+}
+
+fn property_quorum(sketch: Sketch) -> Int {
+  by_share = sketch.deed.share.map(it => fewest_for(in_office(sketch).size, it.name)) else 0
+  if sketch.deed.minimum is :given(number) and number > by_share { number } else { by_share }
+}
+
+fn fewest_for(whole: Int, share: Str) -> Int {
+  var part = 0
+  while not is_share(part, whole, share) { part += 1 }
+  part
 }
 
 fn voters(sketch: Sketch, item: Item) -> List<Int> {
@@ -122,6 +225,15 @@ pub fn clauses(sketch: Sketch, item: Item) -> List<Text> {
     "At the vote, at {clock(item.vote_at)}, {trustees(counted.size)} {were} in office, in the room and free of any declared interest: {listed(counted)}.",
   ]
 
+  if item.business == :property and property_quorum_words(sketch) is some(rule) {
+    found.insert(
+      1,
+      "Under the schedule, the quorum for property business is {rule}. With {trustees(serving)} in office, it was {property_quorum(sketch)}.",
+    )
+  }
+
+  if is_notice_checked(sketch, item) { found.insert(0, notice_clause(sketch, item)) }
+
   others = places()
     .filter(it => not counted.has(it))
     .map(place => "{first_names[place]} {why_not(sketch, item, place)}")
@@ -150,6 +262,12 @@ pub fn clauses(sketch: Sketch, item: Item) -> List<Text> {
     "The resolution needed {share_words(item.majority.name)} of {whole}, and was carried with {sides[0].size} for, {sides[1].size} against and {sides[2].size} abstaining."
   )
 
+  for demand in demands(sketch, item)[1..] {
+    found.push(
+      "Under the schedule, as property business, it needed {fewest_for(demand.whole, demand.share)} in favour, being {share_words(demand.share)} of {demand.of} ({demand.whole}), and had {sides[0].size}."
+    )
+  }
+
   if item.method == :by_name {
     var roll = List<Text>()
     for at, label in ["For", "Against", "Abstained"] {
@@ -160,6 +278,53 @@ pub fn clauses(sketch: Sketch, item: Item) -> List<Text> {
   }
 
   found
+}
+
+fn property_quorum_words(sketch: Sketch) -> Text? {
+  match (sketch.deed.minimum, sketch.deed.share) {
+    (:given(number), some(share)) =>
+      "{trustees(number)} or {share_words(share.name)} of those in office, whichever is greater"
+    (:given(number), none) => trustees(number)
+    (_, some(share)) => "{share_words(share.name)} of those in office"
+    (_, none) => none
+  }
+}
+
+pub fn is_notice_checked(sketch: Sketch, item: Item) -> Bool {
+  not periods(sketch, item).is_empty()
+}
+
+fn notice_clause(sketch: Sketch, item: Item) -> Text {
+  var text = ""
+  if sketch.deed.period is :given(days) {
+    text.add("Under the deed, the meeting needed notice of {clear(days)}. ")
+  }
+
+  if item.business == :property and sketch.deed.property_period is :given(days) {
+    text.add("Under the schedule, property business needed notice of {clear(days)}. ")
+  }
+
+  told = to_be_told(sketch)
+  waivers = in_office(sketch).filter(it => not told.has(it))
+  if told.is_empty() {
+    return "{text}Every trustee in office waived notice: {listed(waivers)}."
+  }
+
+  text.add(
+    if waivers.is_empty() { "Every" } else { "{listed(waivers)} waived notice. Every other" }
+  )
+
+  sent = told.filter_map(it => told_on(sketch, it)).sorted()
+  last = sent[sent.size - 1]
+  text.add(" trustee in office was given notice on ")
+  if sent[0] < last { text.add("or before ") }
+  text.add("{last} November 2026, which left {clear(days_left_by(last))}.")
+  if item.business == :property { text.add(" The notice named this property business.") }
+  text
+}
+
+fn clear(days: Int) -> Text {
+  if days == 1 { "1 clear day" } else { "{days} clear days" }
 }
 
 // The names that are printed under the signatures.
