@@ -87,7 +87,7 @@ pub fn Constitution.is_of_everyone(self, majority: Majority) -> Bool {
   @counts_abstentions or majority == :unanimous
 }
 
-spec fn reaches(part: Int, whole: Int, share: Share) -> Bool {
+pub spec fn reaches(part: Int, whole: Int, share: Share) -> Bool {
   match share {
     :one_third => 3 * part >= whole
     :half => 2 * part >= whole

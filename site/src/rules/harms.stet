@@ -1,9 +1,15 @@
 // What would make a lawyer throw the record out. These don't ask what's settled, so they would
 // catch a rule that was dropped from both the doubts and settled.stet.
+import ./constitution { PropertyRules, reaches }
 import ./extract { Extract, issue }
 import ./meeting { Break, Meeting, Motion, Trustee, TrusteeId, Vote }
-import ./promises { eligible_present, held_office, is_eligible, votes_of }
-import ./settled { was_away }
+import ./promises {
+  eligible_present, has_majority, has_quorum, held_office, is_eligible, votes_of, wins_by,
+}
+import ./settled {
+  business_is_settled, meeting_is_settled, motion_is_settled, movers_are_settled, seat_is_settled,
+  was_away,
+}
 import ./verdict { judge }
 import ./when { Now }
 
@@ -104,6 +110,92 @@ pub proof fn unanimous_means_everyone(meeting: Meeting, index: Size, now: Now) {
 
   spec motion = meeting.motions[index]
   claim votes_of(meeting, motion, :in_favour) == eligible_present(meeting, motion)
+}
+
+pub proof fn nobody_is_taken_by_surprise(
+  meeting: Meeting,
+  index: Size,
+  now: Now,
+  trustee: Trustee,
+) {
+  require index < meeting.motions.size
+  require judge(meeting, index, now).outcome != :in_doubt
+  require meeting.trustees.has(trustee) and held_office(meeting, trustee)
+  require trustee.notice != :waived
+
+  spec motion = meeting.motions[index]
+  spec rules = meeting.constitution
+  claim if rules.notice is :given(days) { was_warned(meeting, trustee, days) }
+  claim if motion.business == :property and rules.property.notice is :given(days) {
+    was_warned(meeting, trustee, days)
+  }
+
+  claim if motion.business == :property and not motion.was_named_in_notice {
+    rules.notice is :blank and rules.property.notice is :blank
+  }
+}
+
+spec fn was_warned(meeting: Meeting, trustee: Trustee, days: Int) -> Bool {
+  day = meeting.date else return false
+  match (trustee.notice, meeting.notice_date, trustee.notice_date) {
+    (:common, :given(sent), _) | (:own_date, _, :given(sent)) =>
+      day.day_number() - sent.day_number() - 1 >= days
+    else => false
+  }
+}
+
+pub proof fn no_rule_is_overlooked(meeting: Meeting, index: Size, now: Now) {
+  require index < meeting.motions.size
+  require judge(meeting, index, now).outcome != :in_doubt
+
+  spec business = meeting.motions[index].business
+  spec property = meeting.constitution.property
+  claim meeting.constitution.notice is not :unread
+  claim if business == :property {
+    property.notice is not :unread and property.minimum is not :unread
+  }
+
+  claim if business is none { property == PropertyRules { source: property.source } }
+}
+
+pub proof fn property_meets_the_deed(meeting: Meeting, index: Size, now: Now) {
+  require index < meeting.motions.size and meeting.motions[index].business == :property
+  require judge(meeting, index, now).outcome == :carried
+
+  spec motion = meeting.motions[index]
+  spec rules = meeting.constitution.property
+  spec counted = eligible_present(meeting, motion)
+  spec serving = meeting.trustees.count(it => held_office(meeting, it))
+  claim if rules.minimum is :given(minimum) { counted >= minimum }
+  claim if rules.share is some(share) { reaches(counted, serving, share) }
+  claim if rules.majority is some(least) { wins_by(meeting, motion, least) }
+  claim if rules.support is some(share) {
+    reaches(votes_of(meeting, motion, :in_favour), serving, share)
+  }
+}
+
+// `other` is the same meeting, but with this motion marked as ordinary.
+pub proof fn property_is_never_easier(meeting: Meeting, other: Meeting, index: Size, now: Now) {
+  require index < meeting.motions.size and index < other.motions.size
+  require identical(other, Meeting { ..meeting, motions: other.motions })
+  require identical(other.motions[index], Motion { ..meeting.motions[index], business: :ordinary })
+  require judge(meeting, index, now).outcome == :carried
+
+  claim if judge(other, index, now) returns verdict { verdict.outcome == :carried }
+
+  spec motion = meeting.motions[index]
+  spec ordinary = other.motions[index]
+  prove meeting_is_settled(other, now.day)
+  prove business_is_settled(other, ordinary.business)
+  prove eligible_present(other, ordinary) == eligible_present(meeting, motion)
+  prove every vote: Vote {
+    votes_of(other, ordinary, vote) == votes_of(meeting, motion, vote)
+  }
+
+  prove has_quorum(other, ordinary) and has_majority(other, ordinary)
+  prove movers_are_settled(other, ordinary)
+  prove every trustee in other.trustees { seat_is_settled(other, ordinary, trustee) }
+  prove motion_is_settled(other, ordinary, now)
 }
 
 pub proof fn no_extract_precedes_its_vote(meeting: Meeting, index: Size, now: Now) {

@@ -30,7 +30,10 @@ fn own_sending(trustee: Trustee) -> Sending {
 }
 
 pub fn notice_doubts(meeting: Meeting, business: Business?) -> List<Doubt> {
-  claim result.is_empty() == notice_is_settled(meeting, business)
+  // A period that couldn't be read has a doubt of its own, and nothing is measured against it.
+  claim if meeting.constitution.period_for(business) is not :unread {
+    result.is_empty() == notice_is_settled(meeting, business)
+  }
 
   period = meeting.constitution.period_for(business)
   if period is :blank { return [] }
@@ -69,7 +72,6 @@ fn Sending.doubts(self, day: Date, period: Reading<ClearDays>) -> List<Doubt> {
     ]
   }
 
-  // A period that couldn't be read has a doubt of its own.
   :given(needed) = period else return []
   given = clear_days(sent, day)
   if given >= needed { return [] }

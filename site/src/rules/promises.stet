@@ -88,8 +88,7 @@ pub spec fn wins_by(meeting: Meeting, motion: Motion, majority: Majority) -> Boo
   majority.is_won_by(in_favour, voters)
 }
 
-// The period begins on the day after the notice, and has to be over before the meeting's day. One
-// that couldn't be read is a doubt of another kind.
+// The period begins on the day after the notice, and has to be over before the meeting's day.
 pub spec fn was_told_in_time(
   meeting: Meeting,
   trustee: Trustee,
@@ -100,7 +99,8 @@ pub spec fn was_told_in_time(
   trustee.notice is :common | :own_date
     and told is :given(sent)
     and meeting.date is some(day)
-    and if period is :given(days) { sent.day_number() + days < day.day_number() }
+    and period is :given(days)
+    and sent.day_number() + days < day.day_number()
 }
 
 pub spec fn had_notice(meeting: Meeting, business: Business?, trustee: Trustee) -> Bool {
