@@ -14,12 +14,11 @@ pub spec fn mentions_only_listed(meeting: Meeting) -> Bool {
 }
 
 spec fn mentions(meeting: Meeting, id: TrusteeId) -> Bool {
-  meeting.chair == id or any motion in meeting.motions {
-    motion.votes.has(id)
-      or motion.interests.has(id)
-      or motion.proposer == id
-      or motion.seconder == id
-  }
+  meeting.chair == id or any motion in meeting.motions { has_a_part(id, motion) }
+}
+
+spec fn has_a_part(id: TrusteeId, motion: Motion) -> Bool {
+  motion.votes.has(id) or motion.interests.has(id) or motion.proposer == id or motion.seconder == id
 }
 
 // Those who are still listed have the votes, the interests and the roles that they had before.
@@ -76,7 +75,17 @@ pub fn forget_unlisted(edit meeting: Numbered) {
 
   listed = meeting.trustees.map(it => it.id)
   meeting.chair = if_listed(meeting.chair, listed)
-  for edit motion in meeting.motions {
+  for index, edit motion in meeting.motions {
+    invariant every at in 0..index {
+      every id: TrusteeId {
+        if listed.has(id) {
+          has_same_part(id, (old meeting).motions[at], meeting.motions[at])
+        } else {
+          not has_a_part(id, meeting.motions[at])
+        }
+      }
+    }
+
     motion.votes.retain((id, _) => listed.has(id))
     motion.interests.retain((id, _) => listed.has(id))
     motion.proposer = if_listed(motion.proposer, listed)
