@@ -1,4 +1,5 @@
 import test_tabs { BoundingBox, BrowserTab, css, open_tab, role }
+import ./rules/deed_meeting { sent_on }
 import ./rules/example { hall_meeting, pm }
 import ./rules/meeting { Meeting, Motion, MotionId, Totals, Trustee, TrusteeId }
 import ./saved { open_on }
@@ -98,6 +99,22 @@ test "a large meeting loses its quorum at the right vote, and lists every truste
   expect tab.texts(css(".score")) == ["19 of 30 motions carried"]
   tab.click("Trustees")
   expect tab.count(css(".roll .badge")) == 40
+}
+
+test "in a large meeting, each trustee's short notice is listed once for each period" {
+  set_time_limit(2m)
+  var meeting = large_meeting()
+  for edit trustee in meeting.trustees {
+    (trustee.notice, trustee.notice_date) = (:own_date, sent_on("2026-11-16"))
+  }
+
+  for at in 0..30 by 2 {
+    (meeting.motions[at].business, meeting.motions[at].was_named_in_notice) = (:property, true)
+  }
+
+  tab = open_on(meeting)
+  expect tab.texts(css(".score")) == ["0 of 30 motions carried"]
+  expect tab.texts(css(".pending")) == ["80"] and tab.count(css(".doubts h3")) == 2
 }
 
 // The boxes are found on the page, so that one that's added later is tried too.
