@@ -1,6 +1,6 @@
 # Trustees’ Resolution Record
 
-A web page for a church's secretary. It checks, motion by motion, whether enough eligible trustees were in the room for a decision to stand, and draws up extracts for signing. It has no server, and what's entered stays in the browser.
+A web page for a church's secretary. It checks, motion by motion, whether the meeting was properly called and enough eligible trustees were in the room for a decision to stand, and draws up extracts for signing. It has no server, and what's entered stays in the browser.
 
 It's written in Stet, whose pages are experimental. It has been tried only in Chromium.
 
@@ -8,11 +8,12 @@ It's written in Stet, whose pages are experimental. It has been tried only in Ch
 
 The first visit shows a made-up meeting about selling a church hall, with one doubt left to settle. Press **Start your own record**, and go through the tabs:
 
-1. **Meeting & rules:** the date and times, and the quorum from the trust deed.
+1. **Meeting & rules:** the date and times, and from the trust deed the quorum, any notice period and any rules for property.
 2. **Trustees:** everyone's term of office.
-3. **Attendance:** who came, arrived late, stepped out or left early.
-4. **Motions:** the wording, the time of the vote, any personal interests, and the votes, by name or as totals.
-5. **Extracts** and **Full record:** the papers to print. The record has the motions that failed too.
+3. **Notice:** if there's a period, when notice was given, and who had it on another day, had none or waived it.
+4. **Attendance:** who came, arrived late, stepped out or left early.
+5. **Motions:** the wording, the time of the vote, whether it's property business, any personal interests, and the votes, by name or as totals.
+6. **Extracts** and **Full record:** the papers to print. The record has the motions that failed too.
 
 Anything that's missing or contradictory is listed as a *doubt*, with a link to its field, and is counted on that field's tab. Changes are saved as you go, and can be undone, one visit to a box at a time. The **Meetings** menu starts the next meeting with the same rules and trustees, apart from those whose terms had certainly ended. Clearing the browser's data erases every meeting, so use **Save a copy** for a backup.
 
@@ -41,7 +42,7 @@ The brief left these open, and the owner has settled them:
 - A vote that's entered for someone who doesn't count is never tallied, and is a doubt. A proposer and a seconder are optional, but if they're named they have to count at the vote.
 - If the rules say that an interested trustee must leave the room, and one stayed, the motion remains in doubt.
 - Such a vote, proposer, seconder or stay may be a real breach. So on screen its doubt advises leaving a true entry as it is, and putting the motion again. The printed record gives the doubt without the advice.
-- An entry that the form turns down, such as a time with no am or pm, or 31 September, is a doubt from the moment that you leave its box, press Enter, or reload or close the page. An arrival, a departure or a last day stays in doubt until it's typed again or you press **Leave it blank**, and a total until it's typed again. On screen, those doubts say what to type. Any other date, time or number is cleared, and so is missing. A total that's rubbed out is 0.
+- An entry that the form turns down, such as a time with no am or pm, or 31 September, is a doubt from the moment that you leave its box, press Enter, or reload or close the page. An arrival, a departure or a last day stays in doubt until it's typed again or you press **Leave it blank**, and a total until it's typed again. On screen, those doubts say what to type. The entries for notice and property are covered below. Any other date, time or number is cleared, and so is missing. A total that's rubbed out is 0.
 - A doubt about the meeting or a trustee's entries holds up every motion. That includes a date in the future, two breaks that overlap, a name that's typed but not yet added, and a name that's listed twice.
 - Totals aren't compared with the number present while another doubt could change that number. That's a doubt about the date, the time of the vote, the chair, a trustee's name, or the term or attendance of someone who might count. The workings and the chart still show the count so far.
 - Names are the same if they differ only in case, spacing, invisible marks, or the style of an apostrophe or a hyphen. An entry with nothing visible in it is blank.
@@ -57,7 +58,7 @@ The brief left these open, and the owner has settled them:
 **Property business**
 
 - The rules for property are optional, and need their own source. They're any of a notice period, a quorum (a number, a share of those in office, or the greater of both), a least majority, and a share of all those in office who must vote for the motion. That share includes the absent and the interested, and is rounded up. A source by itself isn't a rule.
-- Once there's any property rule, a motion is in doubt until it's marked as ordinary or property.
+- Once there's any property rule, a motion is in doubt until it's marked as ordinary or property. Meanwhile its workings show what ordinary business needs.
 - A property motion must meet the ordinary rules, its own majority and the property rules. Short of either quorum, it has no quorum. Short of any majority or share, it's lost.
 
 **Notice**
@@ -90,12 +91,13 @@ These hold for every record that could be entered. They're stated against the pl
 - A trustee counts exactly when the entries show them in office, in the room and without a declared interest.
 - The quorum, and the number of votes needed, are the smallest that meet the church's rule.
 - A vote by name is tallied only if its trustee counts.
-- A carried motion had a quorum, votes that add up, its majority, and more for it than against. A lost one had a quorum and votes that add up, but not its majority. One with "no quorum" had none.
+- A carried motion had each quorum, majority and share that applies to it, votes that add up, and more for it than against. A lost one had each quorum and votes that add up, but fell short of a majority or a share. One with "no quorum" fell short of a quorum.
+- A property motion that's carried would also have been carried if it were marked as ordinary.
 - A unanimous motion that's carried had as many votes for it as there were trustees who counted.
 
 **Doubts**
 
-- A motion is in doubt exactly when there's a doubt about it or about the meeting, and there is one or the other exactly when the entries break a rule in `settled.stet`. So a complete and consistent record is always decided.
+- A motion is in doubt exactly when there's a doubt about it, about the notice or the rules for its kind of business, or about the meeting, and there is one exactly when the entries break a rule in `settled.stet`. So a complete and consistent record is always decided.
 - Apart from that list, `harms.stet` proves that no motion is decided while:
   - a trustee who might have counted came or went in the very minute of the vote;
   - an interested trustee who came to the meeting, and had to leave, isn't certain to have been out of the room;
@@ -103,14 +105,19 @@ These hold for every record that could be entered. They're stated against the pl
   - its proposer or seconder doesn't count, or isn't listed;
   - a last day, a present trustee's arrival or departure, or a total that's in use is marked as unread;
   - a present trustee has a break that lacks a time, overlaps another, or falls outside their stay;
-  - the vote falls outside the meeting, or the meeting's day hasn't come.
+  - the vote falls outside the meeting, or the meeting's day hasn't come;
+  - a trustee in office, who didn't waive notice, lacks the clear days of any period that applies to it;
+  - it's property business that wasn't named, there's a period, and a trustee in office didn't waive notice;
+  - a period or a property quorum that applies to it is marked as unread;
+  - it's unmarked, and there's a property rule.
 
 **Extracts**
 
 - The list of verdicts has one for each motion. The list of extracts has one for each carried motion and no other, in the agenda's order.
 - None is issued before the minute of its vote.
 - An extract's number, title and wording are all those of its own motion.
-- It holds every eligible trustee as counted and all the others as left out, the church's quorum, and the votes that were entered, which add up. The sentence that gives the votes has those three figures.
+- It holds every eligible trustee as counted and all the others as left out, the church's ordinary quorum, and the votes that were entered, which add up. The sentence that gives the votes has those three figures.
+- The sentence that's signed says "duly convened" exactly when a notice period applied to its motion.
 - It has two lines to sign, which never have the same name. A name there is that of a trustee who counted, or else isn't that of any trustee with a declared interest in the motion. That the chair and the secretary are named when they may be is only tested.
 
 **Changes**
@@ -121,15 +128,16 @@ These hold for every record that could be entered. They're stated against the pl
 - After any change, a meeting mentions only trustees who are listed, even if another tab had just removed one.
 - Changing or deleting one meeting leaves the others as they were. The page's functions for deleting one, and for discarding an unreadable text, are called only after a yes.
 - A meeting whose church doesn't have the example's name is never called the example.
+- The next meeting has the same rules, and no date of notice or waiver.
 - Each trustee of the next meeting has the term that they had at the last, even if its end is unread, and no attendance. Nobody is left out unless their term ended before the last meeting, and that meeting's day has come.
 
 **Where the proofs stop**
 
 - They start from what's in the record. Getting what's typed into it, which includes noticing that the browser turned an entry down, is only tested. So is handing the open meeting and the device's date and time to the rules.
 - The claims on changes mostly say what's left alone. That a change is made at all, and what **Mark the rest present** and **The rest voted for** enter, are only tested.
-- They say whether there's a doubt, and not how it's worded, what it advises or which field it links to. Which doubts a wrong sum waits for is only tested.
+- They say whether there's a doubt, and not how it's worded, what it advises or which field it links to. Which doubts a wrong sum waits for is only tested. So is listing a doubt that several motions share, or that holds up none.
 - The claims share the code's tests for whether a text is blank and whether two names are the same, and its trimming of a title or a wording. Those are only tested.
-- They end before anything is drawn. An extract's other sentences, with its lists of names and its quorum, are only tested, and so is putting its sentences together.
+- They end before anything is drawn. An extract's other sentences, with its lists of names, its notice, its quorums and the rules for property, are only tested, and so is putting its sentences together.
 
 ## What's checked as it runs
 
@@ -138,7 +146,8 @@ These hold for every record that could be entered. They're stated against the pl
 
 ## What's only tested
 
-- Verdicts, the doubts that are raised, and every name and figure on an extract are compared with a separate, plain model on thousands of generated meetings. Those have three motions, a chair, movers, interests, trustees who come and go several times, and slips in the votes. A few are also read back from the page.
+- Verdicts, the doubts that are raised, and every name and figure on an extract are compared with a separate, plain model on thousands of generated meetings. Those have three motions, a chair, movers, interests, trustees who come and go several times, and slips in the votes. Thousands more have rules for notice and property too, where the model checks which motions a shared doubt holds up, but not its words. A few without those rules are also read back from the page.
+- That the example, as it was saved before notice was checked, keeps its verdicts and references.
 - The doubts' words, and that their links put the focus on the right fields.
 - The chart, the round tables and the full record. Page tests read these back, and compare them with answers worked out by hand. The chart's bars are also compared with who a vote would find in the room.
 - Blank entries and repeated names, with every space and invisible mark in Unicode.
@@ -146,7 +155,7 @@ These hold for every record that could be entered. They're stated against the pl
 - That an unreadable text stays on offer, through generated runs of damage, changes and reloads in two tabs.
 - Saving, files, Undo, two tabs at once and a phone's width.
 
-Printing was tried with print styles in Chromium, and not on paper. No screen reader has been tried.
+Printing was tried with print styles in Chromium, and not on paper. No screen reader has been tried. That the open tab stands out was judged from pictures.
 
 ## The code
 
