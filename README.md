@@ -8,11 +8,11 @@ It's written in Stet, whose pages are experimental. It has been tried only in Ch
 
 The first visit shows a made-up meeting about selling a church hall, with one doubt left to settle. Press **Start your own record**, and go through the tabs:
 
-1. **Meeting & rules:** the date and times, and from the trust deed the quorum, any notice period and any rules for property.
+1. **Meeting & rules:** the date and times, and from the trust deed the quorum, any casting vote, any notice period and any rules for property.
 2. **Trustees:** everyone's term of office.
 3. **Notice:** if there's a period, when notice was given, and who had it on another day, had none or waived it.
 4. **Attendance:** who came, arrived late, stepped out or left early.
-5. **Motions:** the wording, the time of the vote, whether it's property business, any personal interests, and the votes, by name or as totals.
+5. **Motions:** the wording, the time of the vote, whether it's property business, any personal interests, and the votes, by name or as totals. A tie may ask how the chair used the casting vote.
 6. **Extracts** and **Full record:** the papers to print. The record has the motions that failed too.
 
 Anything that's missing or contradictory is listed as a *doubt*, with a link to its field, and is counted on that field's tab. Changes are saved as you go, and can be undone, one visit to a box at a time. The **Meetings** menu starts the next meeting with the same rules and trustees, apart from those whose terms had certainly ended. Clearing the browser's data erases every meeting, so use **Save a copy** for a backup.
@@ -32,13 +32,15 @@ Anything that's missing or contradictory is listed as a *doubt*, with a link to 
 6. No extract is issued before the minute of its vote.
 7. No motion is carried unless every trustee in office had the notice that it needed, or waived it.
 8. A property motion is carried only if it meets every property rule, and would also have been carried as ordinary business.
+9. A casting vote changes nothing unless the rules allow one and the motion was tied.
+10. No motion is carried by the casting vote of a chair who didn't count for it.
 
 The brief left these open, and the owner has settled them:
 
 - The quorum is the greater of a fixed number and an optional share of the trustees in office, rounded up. Interested trustees are among those in office, so an interest never lowers the quorum.
 - A term includes the whole of its first and last days, so someone who's appointed or retires at the meeting is in office for all of it. Each trustee has one term, so enter the one that matters for this meeting.
 - Presence is judged at the minute of the vote. Someone who came or went in that very minute isn't counted, and the motion is in doubt until the times show which came first.
-- Each motion has its own majority: more than half, two thirds, three quarters or unanimous. A unanimous motion needs a vote for it from every trustee who counts, so one abstention loses it. For the others, the church's rules say whether abstentions are part of the number that it's measured against. A tie is lost, and there's no casting vote, since that would break rule 2.
+- Each motion has its own majority: more than half, two thirds, three quarters or unanimous. A unanimous motion needs a vote for it from every trustee who counts, so one abstention loses it. For the others, the church's rules say whether abstentions are part of the number that it's measured against. A tie is lost, unless the chair's casting vote carries it.
 - A vote that's entered for someone who doesn't count is never tallied, and is a doubt. A proposer and a seconder are optional, but if they're named they have to count at the vote.
 - If the rules say that an interested trustee must leave the room, and one stayed, the motion remains in doubt.
 - Such a vote, proposer, seconder or stay may be a real breach. So on screen its doubt advises leaving a true entry as it is, and putting the motion again. The printed record gives the doubt without the advice.
@@ -49,6 +51,7 @@ The brief left these open, and the owner has settled them:
 - Totals are always allowed, even when someone who doesn't count is in the room.
 - The chair needn't be in office. A chair who didn't count for a motion isn't asked to sign its extract as chair.
 - The secretary isn't named on an extract if she's the chair who signs it, or a trustee with a declared interest in that motion. Her line is left blank for another person, and there's no doubt. She's recognised only by her name, by the rule above, so "Mrs H. Marsh" isn't taken for the trustee "Helen Marsh", and would be named.
+- A printed sheet with lines to sign names the church, the meeting's date, and the resolution's number and title. That only repeats the extract's heading, so it isn't repeated in the copied text, and changes no reference.
 - A vote that's later than the device's clock, in the device's time zone, is a doubt about that motion. It clears by itself as the vote's minute begins. A closing time that's still to come is no doubt.
 - A meeting opens and closes on the same day.
 - The example is the example only while its church has the same name, by the rule above. With any other name it's an ordinary record. A meeting that didn't begin as the example never becomes it.
@@ -67,6 +70,9 @@ The brief left these open, and the owner has settled them:
 - An ordinary motion needs the ordinary period, if any. If either period is set, a property motion needs the longer, and must have been named in the notice.
 - Everyone in office on the meeting's day is owed notice, even if absent, interested or newly appointed. Nobody else is. Attending isn't a waiver.
 - Each trustee relies on the common date, unless they're entered as having another date, as given none, or as having waived notice. The common date is needed only if someone relies on it. A waiver excuses both lateness and not naming, for that trustee alone.
+- A trustee whose term began after the common date can't rely on it. That's a doubt until something else is entered for them. A date of their own may be before their term began, and no date of notice has an earliest limit.
+- With an ordinary period and no property rule, marking a motion is optional. One that is marked as property must still have been named.
+- With no period at all, any dates and waivers are kept but not read, so they raise no doubt.
 - Notice that's short or missing, or didn't name the business, is a doubt. On screen only, it advises leaving a true entry as it is, and putting the motion again at a properly called meeting.
 - Notice never changes who counts, and doesn't hide a wrong sum.
 - An extract cites each rule that applied, and how it was met. It says "duly convened" only if a period applied to its own motion. The full record gives each trustee's notice, or says that notice wasn't checked.
@@ -74,11 +80,20 @@ The brief left these open, and the owner has settled them:
 
 For both, a period, a quorum or a date that the form turns down stays a doubt until it's typed again or you press **Leave it blank**. Each doubt is listed once, and holds up just the motions that depend on its entry, which may be none.
 
+**The casting vote**
+
+- The chair has one only if that's ticked in the church's rules. It starts unticked, and the next meeting keeps the tick.
+- A motion is tied when it has a quorum, its own majority is more than half, and its votes for and against are equal, and not 0. Where abstentions are part of the majority, it's tied only if nobody abstained.
+- With the tick, a tied motion is in doubt until it's answered how the chair used the casting vote. "For" carries it, and "against" or "not at all" loses it, however the chair first voted. The casting vote is never added to the totals, so rule 2 stands.
+- If the chair doesn't count for the motion, nothing is asked, and it's lost. If no chair is chosen, it's in doubt.
+- An answer that no longer applies is kept, but isn't read or printed.
+- The overview, the workings and the full record give the answer. An extract says that the casting vote carried the resolution, names the chair, and cites the rules' source.
+
 These are my choices, for the owner to confirm:
 
-- With an ordinary period and no property rule, marking a motion is optional. One that is marked as property must still have been named.
-- A trustee who was appointed after the common date is taken to have had notice on it, unless something else is entered for them.
-- With no period at all, any dates and waivers are kept but not read, so they raise no doubt.
+- Rule 8 outranks "for carries it". A tied property motion is still asked about, but is lost if it's short of a least majority of two thirds or more, or of the share of those in office who must vote for it. The casting vote isn't one more trustee towards that share.
+- If the least majority for property is just more than half, the casting vote meets it, as it meets the motion's own.
+- The answer belongs to the motion, so it stands if another chair is chosen who also counts.
 
 The page checks what it's told, and isn't legal advice. It can't know of an undeclared interest, of one person listed under two spellings, or of whose hands went up when only totals are entered. It doesn't check how notice was sent, whether a motion is rightly marked as ordinary, or any consent that a sale needs. An extract's reference is a digest of its words, for comparing a paper with the record, and isn't a signature.
 
