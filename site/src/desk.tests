@@ -183,3 +183,19 @@ test "a record from before notice was checked has the same verdicts and referenc
   tab.click("Full record")
   expect tab.texts(css(".notices")) == ["Notice wasn’t checked."]
 }
+
+// The example, exactly as it was saved before the chair could have a casting vote.
+const book_before_casting_vote: Str = embed "book_before_casting_vote.json"
+
+test "a record from before the casting vote has the same verdicts and references" {
+  tab = open_tab("/")
+  tab.store(:unsent, "minute-book", book_before_casting_vote)
+  tab.reload()
+  expect tab.texts(css(".outcomes .stamp"))
+    == ["Carried", "Carried", "Lost", "In doubt", "No quorum"]
+  tab.click("Extracts")
+  expect tab.texts(css(".paper footer b")) == ["7260-9C40-5D1E", "899B-7207-14D5"]
+
+  // A book that couldn't be read would give way to the example, which has the same references.
+  expect not tab.is_visible(role(:alert))
+}
