@@ -15,7 +15,7 @@ import ./when { Now }
 pub const weeks_later = Now { day: Date { year: 2027, month: 1, day: 8 }, minute: 0 }
 pub const first_names: List<Text> = ["Ann", "Ben", "Cy", "Dee", "Eve", "Fay"]
 
-pub type Term = running | first_day | last_day | starts_tomorrow | ended_yesterday
+pub type Term = running | last_week | first_day | last_day | starts_tomorrow | ended_yesterday
 pub type Tick = Int where 0 <= it <= 19
 pub type Place = Int where 0 <= it <= 5
 pub type Minimum = Int where 1 <= it <= 3
@@ -81,7 +81,7 @@ pub fn trustee_id(place: Int) -> TrusteeId { TrusteeId(20 - place) }
 
 pub fn motion_id(index: Int) -> MotionId { MotionId(9 - index) }
 
-pub fn Person.serves(self) -> Bool { @term is :running | :first_day | :last_day }
+pub fn Person.serves(self) -> Bool { @term is :running | :last_week | :first_day | :last_day }
 
 pub fn Person.stays_away(self) -> Bool { @starts_outside and @crossings.is_empty() }
 
@@ -174,6 +174,7 @@ fn Sketch.motion(self, index: Int) -> Motion {
 fn Person.trustee(self, place: Int) -> Trustee {
   (start, end) = match @term {
     :running => ("2020-12-31", "")
+    :last_week => ("2026-11-10", "")
     :first_day => ("2026-11-17", "2027-01-01")
     :last_day => ("2020-01-01", "2026-11-17")
     :starts_tomorrow => ("2026-11-18", "")
@@ -269,7 +270,7 @@ fn likely_day(edit rng: Rng) -> Reading<Day> {
 fn likely_person(edit rng: Rng) -> Person {
   moves = if rng.chance(0.5) { 0 } else { rng.between(1, 5) }
   Person {
-    term: if rng.chance(0.6) { :running } else { Term.all[rng.below(5)] },
+    term: if rng.chance(0.6) { :running } else { Term.all[rng.below(Term.all.size)] },
     starts_outside: rng.chance(0.15),
     crossings: List.filled_by(moves, _ => Tick(rng.below(20))),
   }

@@ -88,6 +88,7 @@ pub fn Field.label(self, meeting: Meeting) -> Text {
 pub table Advice | words: Str {
   breach         | "If that is what happened, leave it as it is. This motion gets no extract, and can be put again."
   bad_notice     | "If that is what happened, leave it as it is. The motion can be put again at a properly called meeting."
+  own_notice     | "Enter the date when they had notice, that none was given, or that they waived it."
   whole_time     | "Type the whole time: the hour, the minutes and any am or pm, as in 8:30 pm."
   whole_date     | "Type the whole date: a day that the month has, the month and a four-digit year."
   whole_number   | "Type a whole number from 0 to 9999, in digits."

@@ -133,6 +133,11 @@ pub proof fn nobody_is_taken_by_surprise(
   claim if motion.business == :property and not motion.was_named_in_notice {
     rules.notice is :blank and rules.property.notice is :blank
   }
+
+  // Nobody is taken to have had a notice that went to the trustees before they were one.
+  claim if rules.period_for(motion.business) is not :blank and trustee.notice != :own_date {
+    meeting.notice_date is :given(sent) and trustee.term_start is some(start) and not (sent < start)
+  }
 }
 
 spec fn was_warned(meeting: Meeting, trustee: Trustee, days: Int) -> Bool {

@@ -197,7 +197,15 @@ pub fn Meeting.name_of(self, id: TrusteeId) -> Text {
   trustee.shown_name()
 }
 
-// The date that a trustee's notice rests on. It's blank if they had none, or waived it.
+// Someone whose term began after the common date may never have been sent that notice.
+pub fn Meeting.missed_common_notice(self, trustee: Trustee) -> Bool {
+  trustee.notice == :common
+    and @notice_date is :given(sent)
+    and trustee.term_start is some(start)
+    and sent < start
+}
+
+// The date that's entered for a trustee's notice. It's blank if they had none, or waived it.
 pub fn Meeting.notice_to(self, trustee: Trustee) -> Reading<Date> {
   match trustee.notice {
     :common => @notice_date

@@ -14,6 +14,12 @@ pub fn relies_on_notice(meeting: Meeting, trustee: Trustee) -> Bool {
   office_on(meeting.date, trustee) == :in_office and trustee.notice != :waived
 }
 
+fn relies_on_common_date(meeting: Meeting, trustee: Trustee) -> Bool {
+  relies_on_notice(meeting, trustee)
+    and trustee.notice == :common
+    and not meeting.missed_common_notice(trustee)
+}
+
 // A date of notice, with the words and the field that its doubts use.
 data Sending { date: Reading<Date>, subject: Text, field: Field }
 
@@ -41,19 +47,32 @@ pub fn notice_doubts(meeting: Meeting, business: Business?) -> List<Doubt> {
   // Until there's a date, nobody is known to be in office.
   day = meeting.date else return []
   var doubts = List<Doubt>()
-  if meeting.trustees.any(it => relies_on_notice(meeting, it) and it.notice == :common) {
+  if meeting.trustees.any(it => relies_on_common_date(meeting, it)) {
     doubts.append(common_sending(meeting).doubts(day, period))
   }
 
   doubts + meeting.trustees.flat_map(it => if relies_on_notice(meeting, it) {
-    own_doubts(it, day, period)
+    own_doubts(meeting, it, day, period)
   } else {
     []
   })
 }
 
-fn own_doubts(trustee: Trustee, day: Date, period: Reading<ClearDays>) -> List<Doubt> {
+fn own_doubts(
+  meeting: Meeting,
+  trustee: Trustee,
+  day: Date,
+  period: Reading<ClearDays>,
+) -> List<Doubt> {
   match trustee.notice {
+    :common if meeting.missed_common_notice(trustee) => [
+      Doubt(
+        "{trustee.shown_name()}’s term began after the common date, so they may never have been sent the notice.",
+        :trustee(trustee.id, :notice),
+        other: :trustee(trustee.id, :term_start),
+        advice: :own_notice,
+      ),
+    ]
     :common | :waived => []
     :own_date => own_sending(trustee).doubts(day, period)
     :not_given => {

@@ -2,6 +2,7 @@ import ./any_meeting { weeks_later }
 import ./constitution { PropertyRules }
 import ./deed_meeting { deed_meeting, deed_meeting_with, outcomes_of, sent_on }
 import ./holds { holds_on }
+import ./meeting { Notice }
 import ./small_meeting { bo }
 import ./verdict { Outcome, judge_all }
 
@@ -41,7 +42,13 @@ test "everyone in office is owed notice, whether present, absent, interested or 
   var meeting = deed_meeting()
   meeting.motions[1].interests[bo] = "Bo is the buyer"
   meeting.motions[1].totals.in_favour = 5
-  meeting.trustees[8].term_start = meeting.date
+  meeting.trustees[8] = Trustee {
+    ..meeting.trustees[8],
+    term_start: meeting.date,
+    notice: :own_date,
+    notice_date: meeting.notice_date,
+  }
+
   (place, name) = each((0, "Ann"), (1, "Bo"), (6, "Gus"), (8, "Ivy"))
   meeting.trustees[place].notice = :not_given
   expect outcomes_of(meeting) == [:in_doubt, :in_doubt]
@@ -63,6 +70,43 @@ test "a trustee's own date takes the common date's place, and a waiver excuses i
 
   meeting.trustees[6].notice = :waived
   expect outcomes_of(meeting) == [:carried, :carried]
+}
+
+const new_flo =
+  "Flo’s term began after the common date, so they may never have been sent the notice."
+
+test "a trustee whose term began after the common date can't rely on it" {
+  var meeting = deed_meeting_with(it => it.trustees[5].term_start = Date.of(2026, 10, 26))
+  meeting.motions.truncate(1)
+  expect outcomes_of(meeting) == [:carried]
+
+  meeting.trustees[5].term_start = Date.of(2026, 10, 27)
+  expect outcomes_of(meeting) == [:in_doubt] and holds(meeting) == ["1 {new_flo}"]
+
+  (meeting.trustees[5].notice, meeting.trustees[5].notice_date) = each(
+    (Notice.waived, sent_on("2026-11-16")),
+    (Notice.own_date, sent_on("2026-10-26")),
+    (Notice.own_date, sent_on("2026-11-09")),
+  )
+  expect outcomes_of(meeting) == [:carried] and holds(meeting).is_empty()
+}
+
+test "that holds up only the motions that need notice, and only if they're in office" {
+  var meeting = deed_meeting_with(it => it.trustees[5].term_start = it.date)
+  expect holds(meeting) == ["1 2 {new_flo}"]
+  meeting.constitution.notice = :blank
+  expect holds(meeting) == ["2 {new_flo}"]
+  meeting.constitution.property.notice = :blank
+  expect outcomes_of(meeting) == [:carried, :carried] and holds(meeting).is_empty()
+
+  expect after(it => it.trustees[8].term_start = Date.of(2026, 11, 18)) == [:carried, :carried]
+}
+
+test "a common date that nobody can rely on isn't measured" {
+  var meeting = deed_meeting_with(it => it.notice_date = sent_on("2026-11-15"))
+  for edit trustee in meeting.trustees { trustee.notice = :waived }
+  (meeting.trustees[5].notice, meeting.trustees[5].term_start) = (:common, meeting.date)
+  expect holds(meeting) == ["1 2 {new_flo}"]
 }
 
 test "business that wasn't named needs everyone's waiver, and then no date is needed" {

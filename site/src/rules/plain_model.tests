@@ -1,5 +1,5 @@
 // A slow and separate reading of the rules, which works from a sketch and shares no code with them.
-import ./any_meeting { Few, Item, Sketch, first_names, places }
+import ./any_meeting { Few, Item, Sketch, Term, first_names, places }
 import ./meeting { Vote }
 import ./reading { Reading }
 import ./verdict { Outcome }
@@ -142,8 +142,18 @@ fn to_be_told(sketch: Sketch) -> List<Int> {
 fn told_on(sketch: Sketch, place: Int) -> Int? {
   deed = sketch.deed
   match (deed.notices[place], deed.sent, deed.own_days[place]) {
-    (:common, :given(day), _) | (:own_date, _, :given(day)) => day
+    (:common, :given(day), _) if had_begun(sketch.people[place].term, day) => day
+    (:own_date, _, :given(day)) => day
     else => none
+  }
+}
+
+fn had_begun(term: Term, day: Int) -> Bool {
+  match term {
+    :last_week => day >= 10
+    :first_day => day >= 17
+    :starts_tomorrow => day >= 18
+    :running | :last_day | :ended_yesterday => true
   }
 }
 

@@ -88,7 +88,8 @@ pub spec fn wins_by(meeting: Meeting, motion: Motion, majority: Majority) -> Boo
   majority.is_won_by(in_favour, voters)
 }
 
-// The period begins on the day after the notice, and has to be over before the meeting's day.
+// The period begins on the day after the notice, and has to be over before the meeting's day. The
+// common date serves only for those whose terms had begun by then.
 pub spec fn was_told_in_time(
   meeting: Meeting,
   trustee: Trustee,
@@ -101,6 +102,7 @@ pub spec fn was_told_in_time(
     and meeting.date is some(day)
     and period is :given(days)
     and sent.day_number() + days < day.day_number()
+    and if trustee.notice == :common { trustee.term_start is some(start) and start <= sent }
 }
 
 pub spec fn had_notice(meeting: Meeting, business: Business?, trustee: Trustee) -> Bool {

@@ -16,6 +16,7 @@ pub fn notice_text(meeting: Meeting, trustee: Trustee) -> Text {
   }
 
   if trustee.notice is :not_given | :waived { return trustee.notice.label }
+  if meeting.missed_common_notice(trustee) { return "Not known: appointed after the common date" }
 
   match (meeting.notice_to(trustee), meeting.date) {
     (:given(sent), some(day)) => "{date_text(sent)} ({days_text(clear_days(sent, day))})"

@@ -61,6 +61,25 @@ test "a trustee is entered as having had no notice, another date, and then a wai
   expect stamps(tab) == ["Carried", "Carried"] and tab.is_visible("No doubts")
 }
 
+test "a trustee who was appointed after the common date isn't shown as having had it" {
+  tab = open_on(deed_meeting())
+  tab.click("Trustees")
+  tab.type("Flo: first day in office", "2026-10-27")
+  expect stamps(tab) == ["In doubt", "In doubt"]
+  expect doubt_list(tab) == [
+    "Holding up motions 1 and 2",
+    "Flo’s term began after the common date, so they may never have been sent the notice. Enter the date when they had notice, that none was given, or that they waived it.",
+  ]
+
+  tab.click("Full record")
+  expect tab.texts(css(".notices td:nth-child(2)"))[4..6]
+    == ["26 October 2026 (21 clear days)", "Not known: appointed after the common date"]
+  tab.click("Go to Flo: notice")
+  expect tab.is_focused(css("#trustee-6-notice.doubted"))
+  tab.type("Flo: notice", "Waived notice")
+  expect stamps(tab) == ["Carried", "Carried"]
+}
+
 test "business that wasn't named links to its tick" {
   tab = open_on(deed_meeting_with(it => it.motions[1].was_named_in_notice = false))
   expect doubt_list(tab)
