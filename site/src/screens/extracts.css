@@ -6,6 +6,7 @@
 
 .copy { position: absolute; top: .6rem; right: .6rem; font-family: var(--font-sans) }
 .signing { break-inside: avoid }
+.subject { margin-bottom: .6em; padding-top: .5em; border-top: 1px solid #ccc; font-size: .92em }
 .signature { display: grid; grid-template-columns: minmax(0, 1fr) 24%; gap: 2rem; margin-top: 3.2em; font-size: .92em }
 .signature div { padding-top: .2rem; border-top: 1px solid #222 }
 footer { margin-top: 1.6em; color: #555; font: .75rem var(--font-sans) }

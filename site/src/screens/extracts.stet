@@ -91,6 +91,11 @@ view Paper(certificate: Certificate, number: Int) {
       for index, clause in certificate.clauses key index { <li>{clause}</li> }
     </ol>
     <div class="signing">
+      // This block may be printed on a sheet by itself, so it says again what's being signed.
+      <div class="subject">
+        <div><b>{certificate.title}</b></div>
+        <div>"{certificate.church}. {certificate.occasion}"</div>
+      </div>
       <p>{certificate.attestation}</p>
       for signer in certificate.signers { <Signature signer={signer}/> }
       <footer>

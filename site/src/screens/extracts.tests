@@ -95,6 +95,20 @@ test "a printout has the extracts and nothing else" {
   expect titles(tab).size == 2 and not tab.screen().contains("Motion 4")
 }
 
+// test/sheets.py checks that this block is never split between sheets.
+test "the block that's signed names its resolution, the church and the date" {
+  tab = open_tab("/")
+  tab.click("Extracts")
+  held = "St Aldhelm’s Free Church, Marlbrook. Held on 17 November 2026 at The Vestry, Chapel Lane"
+  expect tab.texts(css(".signing .subject > *")) == [
+    "Resolution 1: Accept the surveyor’s report",
+    held,
+    "Resolution 2: Sell the church hall",
+    held,
+  ]
+  expect tab.texts(css(".paper footer b")) == ["7260-9C40-5D1E", "899B-7207-14D5"]
+}
+
 test "the papers for generated meetings read as a plain model says" {
   set_time_limit(2m)
   var printed = 0
