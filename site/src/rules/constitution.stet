@@ -11,7 +11,7 @@ pub table Share  | words: Str {
   whole          | "all"
 }
 
-// A majority is never as little as half, so a tie is always lost.
+// A majority is never as little as half, so only a casting vote can carry a tie.
 pub table Majority | label: Str       | share: Share {
   simple           | "More than half" | :over_half
   two_thirds       | "Two thirds"     | :two_thirds
@@ -48,6 +48,7 @@ pub data Constitution {
   // This has no bearing on a unanimous motion, so ask `is_of_everyone`.
   counts_abstentions: Bool = false,
   requires_withdrawal: Bool = false,
+  has_casting_vote: Bool = false,
   notice: Reading<ClearDays> = :blank,
   property: PropertyRules = PropertyRules {},
 }

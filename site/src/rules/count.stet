@@ -1,6 +1,6 @@
 // The arithmetic of one motion: who counts, how many are needed, and how they voted.
 import ./constitution { Constitution, Majority, Share }
-import ./meeting { Meeting, Motion, Vote }
+import ./meeting { CastingVote, Meeting, Motion, Vote }
 import ./promises { held_office, votes_of }
 import ./seats { Seat, seat_of }
 
@@ -16,9 +16,23 @@ pub table Base | words: Str {
 }
 
 // One rule's demand on a motion: `needed` votes in favour, which is `share` of the `whole`.
-pub data Hurdle { share: Share, base: Base, whole: Size, needed: Int }
+pub data Hurdle {
+  share: Share,
+  base: Base,
+  whole: Size,
+  needed: Int,
+  // Whether the chair's casting vote makes up the last of them. It's never part of the tally.
+  is_met_by_casting_vote: Bool = false,
+}
 
 pub fn Hurdle.rule(self) -> Text { "{@share.words} of {@base.words}" }
+
+pub fn Hurdle.is_met_by(self, tally: Tally) -> Bool {
+  tally.in_favour >= @needed or @is_met_by_casting_vote
+}
+
+// Where a tie stands, under rules that give the chair a casting vote.
+pub type Tie = no_chair | chair_left_out | put_to_chair(CastingVote?)
 
 pub data Count {
   seats: List<Seat>,
@@ -27,6 +41,8 @@ pub data Count {
   // For a property motion, this is the greater of the two quorums.
   quorum: Int?,
   tally: Tally,
+  // This is none unless the motion is tied and the rules give the chair a casting vote.
+  tie: Tie?,
   majority: Hurdle,
   // These two come from the rules for property.
   least_majority: Hurdle?,
@@ -46,7 +62,11 @@ pub fn Count.votes_to_carry(self) -> Int? {
 
 pub fn Count.adds_up(self) -> Bool { @tally.total() == @eligible }
 
-pub fn Count.has_majority(self) -> Bool { @tally.in_favour >= @votes_needed() }
+pub fn Count.has_majority(self) -> Bool {
+  @majority.is_met_by(@tally)
+    and (@least_majority.map(it => it.is_met_by(@tally)) else true)
+    and (@support.map(it => it.is_met_by(@tally)) else true)
+}
 
 pub fn count_motion(meeting: Meeting, motion: Motion) -> Count {
   claim identical(result.seats, meeting.trustees.map(it => seat_of(meeting, motion, it)))
@@ -58,6 +78,18 @@ pub fn count_motion(meeting: Meeting, motion: Motion) -> Count {
   claim result.tally.against == votes_of(meeting, motion, :against)
   claim result.tally.abstained == votes_of(meeting, motion, :abstained)
   claim result.has_majority() == promises.has_majority(meeting, motion)
+  claim (result.tie is not none)
+    == (meeting.constitution.has_casting_vote and promises.is_tied(meeting, motion))
+  claim if result.tie is some(tie) {
+    match tie {
+      :no_chair => not promises.has_chair(meeting)
+      :chair_left_out => promises.has_chair(meeting) and not promises.chair_counts(meeting, motion)
+      :put_to_chair(answer) =>
+        promises.chair_counts(meeting, motion) and answer == motion.casting_vote
+    }
+  }
+
+  claim result.majority.is_met_by_casting_vote == promises.has_casting_vote_for(meeting, motion)
 
   seats = meeting.trustees.map(trustee => seat_of(meeting, motion, trustee))
   in_office = seats.count(seat => seat.office == :in_office)
@@ -65,15 +97,19 @@ pub fn count_motion(meeting: Meeting, motion: Motion) -> Count {
   tally = tally_of(motion, seats)
   rules = meeting.constitution
   extra = rules.extra_for(motion.business)
+  quorum = rules.quorum_for(motion.business, in_office)
+  is_quorate = quorum is some(fewest) and eligible >= fewest
+  tie = if is_quorate { tie_of(meeting, motion, seats, tally) } else { none }
 
   Count {
     seats,
     in_office,
     eligible,
-    quorum: rules.quorum_for(motion.business, in_office),
+    quorum,
     tally,
-    majority: majority_hurdle(rules, motion.majority, eligible, tally),
-    least_majority: extra.majority.map(it => majority_hurdle(rules, it, eligible, tally)),
+    tie,
+    majority: majority_hurdle(rules, motion.majority, eligible, tally, tie),
+    least_majority: extra.majority.map(it => majority_hurdle(rules, it, eligible, tally, tie)),
     support: extra.support.map(share => Hurdle {
       share,
       base: :in_office,
@@ -83,15 +119,34 @@ pub fn count_motion(meeting: Meeting, motion: Motion) -> Count {
   }
 }
 
+// This is only for a motion that has a quorum.
+fn tie_of(meeting: Meeting, motion: Motion, seats: [Seat], tally: Tally) -> Tie? {
+  rules = meeting.constitution
+  if not rules.has_casting_vote or motion.majority != :simple { return none }
+  if tally.in_favour != tally.against or tally.in_favour == 0 { return none }
+  if rules.counts_abstentions and tally.abstained > 0 { return none }
+
+  if not seats.any(it => it.trustee.id == meeting.chair) { return :no_chair }
+  if not seats.any(it => it.trustee.id == meeting.chair and it.counts()) { return :chair_left_out }
+  :put_to_chair(motion.casting_vote)
+}
+
 fn majority_hurdle(
   rules: Constitution,
   majority: Majority,
   eligible: Size,
   tally: Tally,
+  tie: Tie?,
 ) -> Hurdle {
   base: Base = if rules.is_of_everyone(majority) { :eligible } else { :votes_cast }
   whole = if base == :eligible { eligible } else { tally.in_favour + tally.against }
-  Hurdle { share: majority.share, base, whole, needed: majority.votes_needed(whole) }
+  Hurdle {
+    share: majority.share,
+    base,
+    whole,
+    needed: majority.votes_needed(whole),
+    is_met_by_casting_vote: majority == :simple and tie is some(:put_to_chair(some(:in_favour))),
+  }
 }
 
 fn tally_of(motion: Motion, seats: [Seat]) -> Tally {

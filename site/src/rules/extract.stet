@@ -2,7 +2,10 @@
 // extract that the page is given to draw.
 import ./count { Hurdle, Tally }
 import ./meeting { Meeting, Motion }
-import ./promises { eligible_present, has_majority, has_quorum, held_office, is_eligible, votes_of }
+import ./promises {
+  eligible_present, has_casting_vote_for, has_majority, has_quorum, held_office, is_eligible,
+  votes_of,
+}
 import ./seats { Seat }
 import ./settled { business_is_settled, motion_is_settled }
 import ./verdict { judge }
@@ -55,7 +58,10 @@ pub type Extract {
   claim @tally.abstained == votes_of(@meeting, @motion, :abstained)
   claim @tally.in_favour + @tally.against + @tally.abstained == @counted.size
   // Whatever rules are entered, nobody is asked to sign for an empty room or a minority.
-  claim @counted.size >= @quorum >= 1 and @tally.in_favour > @tally.against
+  claim @counted.size >= @quorum >= 1 and @tally.in_favour >= @tally.against
+  // It rests on the chair's casting vote exactly when the votes were equal.
+  claim @majority.is_met_by_casting_vote == (@tally.in_favour == @tally.against)
+  claim @majority.is_met_by_casting_vote == has_casting_vote_for(@meeting, @motion)
 
 pub fn issue(meeting: Meeting, index: Size, now: Now) -> Extract? {
   require index < meeting.motions.size

@@ -46,6 +46,7 @@ pub table MotionEntry | label: Str {
   in_favour           | "Votes for"
   against             | "Votes against"
   abstained           | "Abstentions"
+  casting_vote        | "How the chair used the casting vote"
 }
 
 pub table total_entry(vote: Vote) -> MotionEntry {

@@ -4,7 +4,8 @@ import ./constitution { PropertyRules, reaches }
 import ./extract { Extract, issue }
 import ./meeting { Break, Meeting, Motion, Trustee, TrusteeId, Vote }
 import ./promises {
-  eligible_present, has_majority, has_quorum, held_office, is_eligible, votes_of, wins_by,
+  eligible_present, has_casting_vote_for, has_majority, has_quorum, held_office, is_eligible,
+  votes_of, wins_by,
 }
 import ./settled {
   business_is_settled, meeting_is_settled, motion_is_settled, movers_are_settled, seat_is_settled,
@@ -173,7 +174,10 @@ pub proof fn property_meets_the_deed(meeting: Meeting, index: Size, now: Now) {
   spec serving = meeting.trustees.count(it => held_office(meeting, it))
   claim if rules.minimum is :given(minimum) { counted >= minimum }
   claim if rules.share is some(share) { reaches(counted, serving, share) }
-  claim if rules.majority is some(least) { wins_by(meeting, motion, least) }
+  claim if rules.majority is some(least) {
+    wins_by(meeting, motion, least) or (least == :simple and has_casting_vote_for(meeting, motion))
+  }
+
   claim if rules.support is some(share) {
     reaches(votes_of(meeting, motion, :in_favour), serving, share)
   }

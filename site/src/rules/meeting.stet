@@ -30,6 +30,12 @@ pub table Vote | label: Str {
   abstained    | "Abstained"
 }
 
+pub table CastingVote | label: Str {
+  in_favour           | "For"
+  against             | "Against"
+  unused              | "Not at all"
+}
+
 // A vote is entered name by name, or else as the totals of a show of hands or a ballot.
 pub table Method | label: Str {
   by_name        | "By name"
@@ -86,6 +92,9 @@ pub data Motion {
   method: Method = :by_name,
   votes: Map<TrusteeId, Vote> = Map(),
   totals: Totals = Totals {},
+  // This is kept whatever else changes, but is read only while there's a tie for the chair to
+  // settle.
+  casting_vote: CastingVote? = none,
 }
 
 pub data Meeting {

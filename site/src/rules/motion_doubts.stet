@@ -8,7 +8,7 @@ import ./reasons { cause, doorway_move, reason }
 import ./seats { Seat, seat_of }
 import ./settled {
   is_blank_or_listed, kind_is_settled, motion_is_settled, movers_are_settled, seat_is_settled,
-  sum_is_settled, totals_were_read, vote_has_come,
+  sum_is_settled, tie_is_settled, totals_were_read, vote_has_come,
 }
 import ./when { Now, date_text, time_text }
 
@@ -42,6 +42,9 @@ pub fn motion_doubts(
   is_certain = not general.any(it => could_change_count(it, count.seats))
     and not doubts.any(it => could_change_count(it, count.seats))
   if sum_doubt(motion, count, is_certain) is some(doubt) { doubts.push(doubt) }
+
+  // This comes last, as a chair who isn't chosen changes no count, and mustn't hide a wrong sum.
+  if tie_doubt(meeting, motion, count) is some(doubt) { doubts.push(doubt) }
   doubts
 }
 
@@ -216,4 +219,21 @@ fn sum_doubt(motion: Motion, count: Count, is_certain: Bool) -> Doubt? {
 
   present = count.eligible.with_noun("eligible trustee was", "eligible trustees were")
   Doubt("The votes add up to {total}, but {present} present.", :motion(motion.id, :in_favour))
+}
+
+fn tie_doubt(meeting: Meeting, motion: Motion, count: Count) -> Doubt? {
+  proved require identical(count, count_motion(meeting, motion))
+  claim (result is none) == tie_is_settled(meeting, motion)
+
+  match try count.tie {
+    :no_chair => Doubt(
+      "The vote on “{motion.shown_title()}” was tied, but no chair is chosen to have the casting vote.",
+      :meeting(:chair),
+    )
+    :put_to_chair(none) => Doubt(
+      "The vote was tied. How did the chair use the casting vote?",
+      :motion(motion.id, :casting_vote),
+    )
+    :put_to_chair(some(_)) | :chair_left_out => none
+  }
 }

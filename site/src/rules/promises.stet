@@ -70,11 +70,17 @@ pub spec fn votes_add_up(meeting: Meeting, motion: Motion) -> Bool {
 pub spec fn has_majority(meeting: Meeting, motion: Motion) -> Bool {
   property = meeting.constitution.property
   serving = meeting.trustees.count(it => held_office(meeting, it))
-  wins_by(meeting, motion, motion.majority)
+  meets(meeting, motion, motion.majority)
     and if motion.business == :property {
-      (if property.majority is some(least) { wins_by(meeting, motion, least) })
+      (if property.majority is some(least) { meets(meeting, motion, least) })
         and property.is_supported_by(votes_of(meeting, motion, :in_favour), serving)
     }
+}
+
+// A casting vote meets "more than half", and no greater majority.
+spec fn meets(meeting: Meeting, motion: Motion, majority: Majority) -> Bool {
+  wins_by(meeting, motion, majority)
+    or (majority == :simple and has_casting_vote_for(meeting, motion))
 }
 
 pub spec fn wins_by(meeting: Meeting, motion: Motion, majority: Majority) -> Bool {
@@ -86,6 +92,31 @@ pub spec fn wins_by(meeting: Meeting, motion: Motion, majority: Majority) -> Boo
   }
 
   majority.is_won_by(in_favour, voters)
+}
+
+pub spec fn is_tied(meeting: Meeting, motion: Motion) -> Bool {
+  has_quorum(meeting, motion)
+    and motion.majority == :simple
+    and votes_of(meeting, motion, :in_favour) == votes_of(meeting, motion, :against)
+    and votes_of(meeting, motion, :in_favour) > 0
+    and if meeting.constitution.counts_abstentions { votes_of(meeting, motion, :abstained) == 0 }
+}
+
+pub spec fn has_chair(meeting: Meeting) -> Bool {
+  any trustee in meeting.trustees { trustee.id == meeting.chair }
+}
+
+pub spec fn chair_counts(meeting: Meeting, motion: Motion) -> Bool {
+  any trustee in meeting.trustees {
+    trustee.id == meeting.chair and is_eligible(meeting, motion, trustee)
+  }
+}
+
+pub spec fn has_casting_vote_for(meeting: Meeting, motion: Motion) -> Bool {
+  meeting.constitution.has_casting_vote
+    and is_tied(meeting, motion)
+    and chair_counts(meeting, motion)
+    and motion.casting_vote == :in_favour
 }
 
 // The period begins on the day after the notice, and has to be over before the meeting's day. The

@@ -4,8 +4,8 @@ import time { Date }
 import ./constitution { Business, PropertyRules }
 import ./meeting { Break, Meeting, Motion, Trustee, TrusteeId, Vote, is_empty_entry, name_key }
 import ./promises {
-  eligible_present, had_notice, has_quorum, held_office, is_eligible, votes_add_up, votes_of,
-  was_in_the_room,
+  chair_counts, eligible_present, had_notice, has_chair, has_quorum, held_office, is_eligible,
+  is_tied, votes_add_up, votes_of, was_in_the_room,
 }
 import ./when { Now }
 
@@ -190,6 +190,13 @@ pub spec fn sum_is_settled(meeting: Meeting, motion: Motion) -> Bool {
   }
 }
 
+pub spec fn tie_is_settled(meeting: Meeting, motion: Motion) -> Bool {
+  opaque
+  if meeting.constitution.has_casting_vote and is_tied(meeting, motion) {
+    has_chair(meeting) and if chair_counts(meeting, motion) { motion.casting_vote is not none }
+  }
+}
+
 // A blank date or time is a doubt of another kind.
 pub spec fn vote_has_come(meeting: Meeting, motion: Motion, now: Now) -> Bool {
   if meeting.date is some(day) and motion.voted_at is some(vote) {
@@ -247,4 +254,5 @@ pub spec fn motion_is_settled(meeting: Meeting, motion: Motion, now: Now) -> Boo
     and (every trustee in meeting.trustees { seat_is_settled(meeting, motion, trustee) })
     and totals_were_read(motion)
     and sum_is_settled(meeting, motion)
+    and tie_is_settled(meeting, motion)
 }

@@ -3,7 +3,7 @@
 import time { Date }
 import ./constitution { Constitution }
 import ./example { pm }
-import ./meeting { Meeting, Motion, MotionId, Totals, Trustee, TrusteeId }
+import ./meeting { CastingVote, Meeting, Motion, MotionId, Totals, Trustee, TrusteeId }
 import ./when { Minute }
 
 pub const ann = TrusteeId(1)
@@ -48,4 +48,13 @@ pub fn sale_to_bo(number: Int, voted_at: Minute) -> Motion {
     interests: Map.of([bo], id => (id, "Bo is the buyer")),
     totals: Totals { in_favour: 5 },
   }
+}
+
+// The chair has a casting vote, and the six are split three and three.
+pub fn tied_meeting(answer: CastingVote? = none) -> Meeting {
+  var meeting = small_meeting()
+  meeting.constitution.has_casting_vote = true
+  meeting.motions[0].totals = Totals { in_favour: 3, against: 3 }
+  meeting.motions[0].casting_vote = answer
+  meeting
 }

@@ -5,7 +5,7 @@ import ./field { Doubt }
 import ./meeting { Meeting, Motion }
 import ./meeting_doubts { meeting_doubts }
 import ./motion_doubts { motion_doubts }
-import ./promises { has_majority, has_quorum, votes_add_up, votes_of }
+import ./promises { has_casting_vote_for, has_majority, has_quorum, votes_add_up, votes_of }
 import ./settled { business_is_settled, meeting_is_settled, motion_is_settled, sum_is_settled }
 import ./when { Now }
 
@@ -56,9 +56,10 @@ pub fn judge(meeting: Meeting, index: Size, now: Now) -> Verdict {
 
   claim if result.outcome is :carried | :lost { votes_add_up(meeting, moved) }
 
-  // Whatever rules are entered, a minority can't bind the church.
+  // Whatever rules are entered, a minority can't bind the church, and a tie needs the chair.
+  spec lead = votes_of(meeting, moved, :in_favour) - votes_of(meeting, moved, :against)
   claim if result.outcome == :carried {
-    votes_of(meeting, moved, :in_favour) > votes_of(meeting, moved, :against)
+    lead > 0 or (lead == 0 and has_casting_vote_for(meeting, moved))
   }
 
   motion = meeting.motions[index]
