@@ -75,6 +75,7 @@ pub fn certify(extract: Extract) -> Certificate {
     left_out_clause(extract),
     movers_clause(meeting, motion),
     vote_clause(extract),
+    casting_vote_clause(extract),
     extract.least_majority.map(it => property_vote_clause(extract, it)),
     extract.support.map(it => property_vote_clause(extract, it)),
     roll_call(motion, extract.counted),
@@ -148,7 +149,17 @@ fn vote_clause(extract: Extract) -> Text {
   spec abstained = votes_of(extract.meeting, extract.motion, :abstained)
   claim result.ends_with(" with {in_favour} for, {against} against and {abstained} abstaining.")
 
-  "The resolution needed {extract.majority.rule()}, and was carried with {tally_text(extract.tally)}."
+  ending = if extract.majority.is_met_by_casting_vote { "tied" } else { "carried" }
+  "The resolution needed {extract.majority.rule()}, and was {ending} with {tally_text(extract.tally)}."
+}
+
+fn casting_vote_clause(extract: Extract) -> Text? {
+  claim (result is not none) == (extract.tally.in_favour == extract.tally.against)
+
+  if not extract.majority.is_met_by_casting_vote { return none }
+  meeting = extract.meeting
+  chair = meeting.name_of(meeting.chair else panic("a casting vote has no chair"))
+  "Under {unicode.trim(meeting.constitution.source)}, the chair has a casting vote. {chair} was in the chair, and {chair}’s casting vote carried the resolution."
 }
 
 fn property_vote_clause(extract: Extract, hurdle: Hurdle) -> Text {

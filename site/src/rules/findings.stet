@@ -1,6 +1,6 @@
 // The things that a motion has to show, each worked out in a sentence.
 import ./constitution { Constitution }
-import ./count { Count, Hurdle, Tally }
+import ./count { Count, Hurdle, Tally, Tie }
 import ./meeting { Meeting }
 import ./notice_words { how_notice_was_met, period_text }
 import ./verdict { Verdict }
@@ -23,6 +23,11 @@ pub fn findings(meeting: Meeting, verdict: Verdict) -> List<Finding> {
   found.push(finding("Quorum", is_settled, count.is_quorate(), quorum))
   if count.is_quorate() {
     found.push(finding("Votes", is_settled, count.adds_up(), vote_sum(count)))
+    if count.tie is some(tie) {
+      is_for = count.majority.is_met_by_casting_vote
+      found.push(finding("Tie", is_settled, is_for, tie_text(tie)))
+    }
+
     hurdles: List<(Str, Hurdle?)> = [
       ("Majority", count.majority),
       ("Majority for property", count.least_majority),
@@ -31,7 +36,7 @@ pub fn findings(meeting: Meeting, verdict: Verdict) -> List<Finding> {
 
     for (topic, rule) in hurdles {
       hurdle = rule else continue
-      is_met = count.tally.in_favour >= hurdle.needed
+      is_met = hurdle.is_met_by(count.tally)
       found.push(finding(topic, is_settled, is_met, majority_sum(hurdle, count.tally)))
     }
   }
@@ -71,22 +76,35 @@ pub fn tally_text(tally: Tally) -> Text {
   "{tally.in_favour} for, {tally.against} against and {tally.abstained} abstaining"
 }
 
+table tie_text(tie: Tie) -> Str {
+  :no_chair => "No chair is chosen to have the casting vote."
+  :chair_left_out => "The chair didn’t count, so had no casting vote."
+  :put_to_chair(none) => "How the chair used the casting vote isn’t entered."
+  :put_to_chair(some(:in_favour)) => "The chair used the casting vote for the motion."
+  :put_to_chair(some(:against)) => "The chair used the casting vote against the motion."
+  :put_to_chair(some(:unused)) => "The chair didn’t use the casting vote."
+}
+
 fn majority_sum(hurdle: Hurdle, tally: Tally) -> Text {
   if hurdle.whole == 0 { return "Nobody voted for or against." }
   "It {hurdle_text(hurdle, tally)}."
 }
 
 pub fn hurdle_text(hurdle: Hurdle, tally: Tally) -> Text {
-  "needed {hurdle.needed} in favour, being {hurdle.rule()} ({hurdle.whole}), and had {tally.in_favour}"
+  casting = if hurdle.is_met_by_casting_vote { " and the chair’s casting vote" } else { "" }
+  "needed {hurdle.needed} in favour, being {hurdle.rule()} ({hurdle.whole}), and had {tally.in_favour}{casting}"
 }
 
 // One line on what became of a motion.
 pub fn summary(verdict: Verdict) -> Text {
+  count = verdict.count
+  tie = count.tie.map(it => " {tie_text(it)}") else ""
+  votes = "{tally_text(count.tally)}.{tie}"
   match verdict.outcome {
-    :lost if verdict.motion.business == :property =>
-      "{tally_text(verdict.count.tally)}. It needed {verdict.count.votes_needed()} in favour."
-    :carried | :lost => "{tally_text(verdict.count.tally)}."
-    :no_quorum => quorum_sum(verdict.count)
+    :lost if count.majority.is_met_by_casting_vote => "{votes} That isn’t enough under the rules for property."
+    :lost if verdict.motion.business == :property => "{votes} It needed {count.votes_needed()} in favour."
+    :carried | :lost => votes
+    :no_quorum => quorum_sum(count)
     :in_doubt if not verdict.doubts.is_empty() =>
       "Waiting on {verdict.doubts.size.with_noun("doubt", "doubts")} of its own."
     :in_doubt if not verdict.shared_doubts.is_empty() => "Waiting on {verdict.shared_doubts.size.with_noun("doubt", "doubts")} about notice or the rules."

@@ -76,6 +76,7 @@ view Rules(rules: Constitution) {
     "The quorum is {rules.quorum_rule() else "not entered"}. "
     "A trustee who is absent, out of office or personally interested doesn’t count towards it. "
     if rules.requires_withdrawal { "An interested trustee must leave the room for the vote. " }
+    if rules.has_casting_vote { "The chair has a casting vote. " }
     if rules.counts_abstentions {
       "A majority is of all the eligible trustees present. "
     } else {
