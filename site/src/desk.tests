@@ -198,4 +198,6 @@ test "a record from before the casting vote has the same verdicts and references
 
   // A book that couldn't be read would give way to the example, which has the same references.
   expect not tab.is_visible(role(:alert))
+  tab.click("Meeting & rules")
+  expect not tab.is_checked("The chair has a casting vote")
 }

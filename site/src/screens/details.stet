@@ -156,6 +156,14 @@ view VotingRules(rules: Constitution) {
     "A majority is of all eligible trustees present, including those who abstain"
   </label>
   <small class="muted">"{unanimity_rule} That’s so whether or not this is ticked."</small>
+  <label>
+    <input
+      type="checkbox"
+      checked={rules.has_casting_vote}
+      on.change={desk.change(it => it.constitution.has_casting_vote = checked)}
+    />
+    "The chair has a casting vote"
+  </label>
 }
 
 view NoticeRule(rules: Constitution) {

@@ -11,7 +11,7 @@ import ../rules/constitution { Business, Majority, unanimity_rule }
 import ../rules/edits
 import ../rules/field { Field, MotionEntry }
 import ../rules/findings { summary }
-import ../rules/meeting { Motion, MotionId }
+import ../rules/meeting { CastingVote, Motion, MotionId }
 import ../rules/verdict { Verdict }
 import ./votes { Votes }
 
@@ -35,6 +35,9 @@ pub view Motions() {
   if @open is some(verdict) {
     <MotionForm key={verdict.motion.id} number={verdict.number} motion={verdict.motion}/>
     <Votes key={verdict.motion.id} verdict={verdict}/>
+    if verdict.count.tie is some(:put_to_chair(_)) {
+      <TieForm key={verdict.motion.id} motion={verdict.motion}/>
+    }
     <Workings verdict={verdict}/>
   }
 }
@@ -200,6 +203,29 @@ view Wording(motion: Motion) {
       on.input={desk.type_in(field, () => desk.change_motion(motion.id, it => it.wording = value))}
     ></textarea>
   </Labelled>
+}
+
+view TieForm(motion: Motion) {
+  field = Field.motion(motion.id, :casting_vote)
+
+  <section class="panel">
+    <h2>"The vote was tied"</h2>
+    <div class="entries">
+      <Labelled field={field} class="half" hint="Leave the casting vote out of the votes above.">
+        <select
+          id={field.id()}
+          aria-label={field.label(desk.meeting)}
+          aria-describedby="notes-{field.id()}"
+          class.doubted={is_doubted(field)}
+          value={motion.casting_vote}
+          on.change={desk.change_motion(motion.id, it => it.casting_vote = value)}
+        >
+          <option value="">"Not answered"</option>
+          for answer in CastingVote.all { <option value={answer.name}>{answer.label}</option> }
+        </select>
+      </Labelled>
+    </div>
+  </section>
 }
 
 view Workings(verdict: Verdict) {
