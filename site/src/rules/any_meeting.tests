@@ -7,7 +7,7 @@ import ./constitution {
 }
 import ./example { hall_meeting, pm }
 import ./meeting {
-  Break, Meeting, Method, Motion, MotionId, Notice, Totals, Trustee, TrusteeId, Vote,
+  Break, CastingVote, Meeting, Method, Motion, MotionId, Notice, Totals, Trustee, TrusteeId, Vote,
 }
 import ./reading { Reading }
 import ./when { Now }
@@ -43,6 +43,7 @@ pub data Item {
   slip: Slip,
   business: Business? = none,
   is_named: Bool = false,
+  casting_vote: CastingVote? = none,
 }
 
 // A day in November 2026. The meeting is on the 17th.
@@ -73,6 +74,7 @@ pub data Sketch {
   share: Share?,
   counts_abstentions: Bool,
   requires_withdrawal: Bool,
+  has_casting_vote: Bool = false,
   deed: Deed = Deed {},
 }
 
@@ -121,6 +123,7 @@ pub fn Sketch.meeting(self) -> Meeting {
       share: @share,
       counts_abstentions: @counts_abstentions,
       requires_withdrawal: @requires_withdrawal,
+      has_casting_vote: @has_casting_vote,
       notice: @deed.period.checked(it => ClearDays.of(it)),
       property: PropertyRules {
         source: if @deed.has_source { " the schedule " } else { "" },
@@ -155,6 +158,7 @@ fn Sketch.motion(self, index: Int) -> Motion {
     majority: item.majority,
     business: item.business,
     was_named_in_notice: item.is_named,
+    casting_vote: item.casting_vote,
     method: item.method,
     totals: Totals {
       in_favour: @hands_entered(item, :in_favour),
@@ -243,6 +247,30 @@ pub fn strict_sketch(seed: Int) -> Sketch {
   for edit item in sketch.items {
     item.business = if rng.chance(0.95) { rng.choice(Business.all) } else { none }
     item.is_named = rng.chance(0.85)
+  }
+
+  sketch
+}
+
+// One of those, with most votes split evenly, and usually with a casting vote.
+pub fn close_sketch(seed: Int) -> Sketch {
+  var rng = random.new(seed ^ 0x5555)
+  var sketch = if rng.chance(0.5) { likely_sketch(seed) } else { strict_sketch(seed) }
+  sketch.has_casting_vote = rng.chance(0.85)
+  for index in 0..sketch.items.size {
+    voters = places().filter(it => sketch.may_vote(sketch.items[index], it))
+    edit item = sketch.items[index]
+    if rng.chance(0.85) { item.majority = :simple }
+    item.casting_vote = if rng.chance(0.5) { :in_favour } else { CastingVote.all.get(rng.below(4)) }
+    if rng.chance(0.15) { continue }
+
+    for place in voters { item.votes[place] = :abstained }
+    for pair in voters.chunks(2) {
+      if pair is [first, second] and rng.chance(0.9) {
+        side = rng.below(2)
+        (item.votes[first], item.votes[second]) = (Vote.all[side], Vote.all[1 - side])
+      }
+    }
   }
 
   sketch

@@ -1,4 +1,4 @@
-import ./any_meeting { Sketch, likely_sketch, strict_sketch, weeks_later }
+import ./any_meeting { Sketch, close_sketch, likely_sketch, strict_sketch, weeks_later }
 import ./example
 import ./extract { issue_all }
 import ./plain_model
@@ -25,6 +25,7 @@ fn compare_with_model(sketch: Sketch) -> Int {
 test "every name and figure on an extract agrees with a plain model" (seed: Int) {
   _ = compare_with_model(likely_sketch(seed))
   _ = compare_with_model(strict_sketch(seed))
+  _ = compare_with_model(close_sketch(seed))
 }
 
 test "they agree on over a thousand extracts" {
@@ -34,6 +35,20 @@ test "they agree on over a thousand extracts" {
 test "and on hundreds under rules for notice and property" {
   set_time_limit(2m)
   expect List.filled_by(3000, seed => compare_with_model(strict_sketch(seed))).sum() > 500
+}
+
+test "and on over a hundred that a casting vote carried" {
+  set_time_limit(2m)
+  var ties = 0
+  for seed in 0..3000 {
+    sketch = close_sketch(seed)
+    _ = compare_with_model(sketch)
+    ties += sketch.items.count(
+      it => plain_model.is_tie(sketch, it) and plain_model.outcome(sketch, it) == :carried
+    )
+  }
+
+  expect ties > 100
 }
 
 test "the copied text and the reference cover every part of an extract" {

@@ -1,5 +1,6 @@
 import ./any_meeting {
-  Deed, Sketch, likely_sketch, motion_id, places, strict_sketch, weeks_later, trustee_id,
+  Deed, Sketch, close_sketch, likely_sketch, motion_id, places, strict_sketch, weeks_later,
+  trustee_id,
 }
 import ./example { hall_meeting }
 import ./field { Doubt }
@@ -27,6 +28,8 @@ fn query_of(doubt: Doubt) -> Query {
     (:motion(_, :in_favour), _) => :sum
     (:motion(_, :business), _) => :unmarked
     (:motion(_, :named), _) => :unnamed
+    (:meeting(:chair), _) => :no_chair
+    (:motion(_, :casting_vote), _) => :unanswered
     else => panic("the model doesn't know this doubt")
   }
 }
@@ -55,6 +58,7 @@ test "doubts, verdicts and extracts agree with a plain model" (sketch: Sketch, s
   compare_with_model(Sketch { ..sketch, deed: Deed {} })
   compare_with_model(likely_sketch(seed))
   compare_with_model(strict_sketch(seed))
+  compare_with_model(close_sketch(seed))
 }
 
 test "they agree on meetings that end in every way, and in which each doubt comes alone" {
@@ -91,6 +95,23 @@ test "they agree where notice or the rules for property turn a carried motion ea
   }
 
   expect Outcome.all.all(outcome => outcomes.count(it => it == outcome) >= 50)
+}
+
+test "they agree on ties that end each way, and in which each of their doubts comes alone" {
+  set_time_limit(2m)
+  var outcomes = List<Outcome>(), lone_doubts = List<Query>()
+  for seed in 0..3000 {
+    sketch = close_sketch(seed)
+    compare_with_model(sketch)
+    for item in sketch.items {
+      if not plain_model.is_tie(sketch, item) { continue }
+      outcomes.push(plain_model.outcome(sketch, item))
+      if plain_model.queries(sketch, item) is [query] { lone_doubts.push(query) }
+    }
+  }
+
+  expect [Outcome.carried, :lost, :in_doubt].all(end => outcomes.count(it => it == end) >= 100)
+  expect lone_doubts.has(:no_chair) and lone_doubts.has(:unanswered)
 }
 
 test "entries that make no sense are judged without a panic, and get no extract" (

@@ -77,12 +77,12 @@ pub fn tally_text(tally: Tally) -> Text {
 }
 
 table tie_text(tie: Tie) -> Str {
-  :no_chair => "No chair is chosen to have the casting vote."
-  :chair_left_out => "The chair didn’t count, so had no casting vote."
-  :put_to_chair(none) => "How the chair used the casting vote isn’t entered."
+  :no_chair                       => "No chair is chosen to have the casting vote."
+  :chair_left_out                 => "The chair didn’t count, so had no casting vote."
+  :put_to_chair(none)             => "How the chair used the casting vote isn’t entered."
   :put_to_chair(some(:in_favour)) => "The chair used the casting vote for the motion."
-  :put_to_chair(some(:against)) => "The chair used the casting vote against the motion."
-  :put_to_chair(some(:unused)) => "The chair didn’t use the casting vote."
+  :put_to_chair(some(:against))   => "The chair used the casting vote against the motion."
+  :put_to_chair(some(:unused))    => "The chair didn’t use the casting vote."
 }
 
 fn majority_sum(hurdle: Hurdle, tally: Tally) -> Text {
@@ -101,8 +101,10 @@ pub fn summary(verdict: Verdict) -> Text {
   tie = count.tie.map(it => " {tie_text(it)}") else ""
   votes = "{tally_text(count.tally)}.{tie}"
   match verdict.outcome {
-    :lost if count.majority.is_met_by_casting_vote => "{votes} That isn’t enough under the rules for property."
-    :lost if verdict.motion.business == :property => "{votes} It needed {count.votes_needed()} in favour."
+    :lost if count.majority.is_met_by_casting_vote =>
+      "{votes} That isn’t enough under the rules for property."
+    :lost if verdict.motion.business == :property =>
+      "{votes} It needed {count.votes_needed()} in favour."
     :carried | :lost => votes
     :no_quorum => quorum_sum(count)
     :in_doubt if not verdict.doubts.is_empty() =>

@@ -16,6 +16,8 @@ pub type Query =
   | sum
   | unmarked
   | unnamed
+  | no_chair
+  | unanswered
 
 pub fn queries(sketch: Sketch, item: Item) -> List<Query> {
   var found = List<Query>()
@@ -57,7 +59,24 @@ pub fn queries(sketch: Sketch, item: Item) -> List<Query> {
     }
   }
 
+  if sketch.has_casting_vote and is_tie(sketch, item) {
+    if sketch.chair is none { found.push(:no_chair) }
+    if caster(sketch, item) is not none and item.casting_vote is none { found.push(:unanswered) }
+  }
+
   found
+}
+
+pub fn is_tie(sketch: Sketch, item: Item) -> Bool {
+  (ayes, noes) = (tally(sketch, item, :in_favour), tally(sketch, item, :against))
+  if sketch.counts_abstentions and tally(sketch, item, :abstained) != 0 { return false }
+  is_quorate(sketch, item) and item.majority == :simple and ayes == noes and noes != 0
+}
+
+// The trustee who has a casting vote on this motion.
+fn caster(sketch: Sketch, item: Item) -> Int? {
+  if not sketch.has_casting_vote or not is_tie(sketch, item) { return none }
+  voters(sketch, item).first_where(it => it == sketch.chair)
 }
 
 // Someone who's in the chair, but is marked as away, may have been there after all.
@@ -80,7 +99,9 @@ pub fn outcome(sketch: Sketch, item: Item) -> Outcome {
   if not is_quorate(sketch, item) { return :no_quorum }
 
   in_favour = tally(sketch, item, :in_favour)
-  is_won = demands(sketch, item).all(it => is_share(in_favour, it.whole, it.share))
+  is_cast_for = caster(sketch, item) is not none and item.casting_vote == :in_favour
+  is_won = demands(sketch, item)
+    .all(it => is_share(in_favour, it.whole, it.share) or (is_cast_for and it.share == "simple"))
   if in_favour > 0 and is_won { :carried } else { :lost }
 }
 
@@ -268,13 +289,22 @@ pub fn clauses(sketch: Sketch, item: Item) -> List<Text> {
     "the votes for and against"
   }
 
+  is_even = sides[0].size == sides[1].size
   found.push(
-    "The resolution needed {share_words(item.majority.name)} of {whole}, and was carried with {sides[0].size} for, {sides[1].size} against and {sides[2].size} abstaining."
+    "The resolution needed {share_words(item.majority.name)} of {whole}, and was {if is_even { "tied" } else { "carried" }} with {sides[0].size} for, {sides[1].size} against and {sides[2].size} abstaining."
   )
 
-  for demand in demands(sketch, item)[1..] {
+  if caster(sketch, item) is some(place) {
+    name = first_names[place]
     found.push(
-      "Under the schedule, as property business, it needed {fewest_for(demand.whole, demand.share)} in favour, being {share_words(demand.share)} of {demand.of} ({demand.whole}), and had {sides[0].size}."
+      "Under the deed, the chair has a casting vote. {name} was in the chair, and {name}’s casting vote carried the resolution."
+    )
+  }
+
+  for demand in demands(sketch, item)[1..] {
+    help = if is_even and demand.share == "simple" { " and the chair’s casting vote" } else { "" }
+    found.push(
+      "Under the schedule, as property business, it needed {fewest_for(demand.whole, demand.share)} in favour, being {share_words(demand.share)} of {demand.of} ({demand.whole}), and had {sides[0].size}{help}."
     )
   }
 
