@@ -1,15 +1,15 @@
 // What would make a lawyer throw the record out. These don't ask what's settled, so they would
 // catch a rule that was dropped from both the doubts and settled.stet.
-import ./constitution { PropertyRules, reaches }
+import ./constitution { Constitution, PropertyRules, reaches }
 import ./extract { Extract, issue }
 import ./meeting { Break, Meeting, Motion, Trustee, TrusteeId, Vote }
 import ./promises {
-  eligible_present, has_casting_vote_for, has_majority, has_quorum, held_office, is_eligible,
-  votes_of, wins_by,
+  chair_counts, eligible_present, is_tied, has_casting_vote_for, has_majority, has_quorum,
+  held_office, is_eligible, votes_of, wins_by,
 }
 import ./settled {
   business_is_settled, meeting_is_settled, motion_is_settled, movers_are_settled, seat_is_settled,
-  was_away,
+  tie_is_settled, was_away,
 }
 import ./verdict { judge }
 import ./when { Now }
@@ -205,6 +205,90 @@ pub proof fn property_is_never_easier(meeting: Meeting, other: Meeting, index: S
   prove movers_are_settled(other, ordinary)
   prove every trustee in other.trustees { seat_is_settled(other, ordinary, trustee) }
   prove motion_is_settled(other, ordinary, now)
+}
+
+// `other` is the same meeting, but without the tick, and with any answer at all for this motion.
+pub proof fn a_casting_vote_changes_only_a_tie(
+  meeting: Meeting,
+  other: Meeting,
+  index: Size,
+  now: Now,
+) {
+  require index < meeting.motions.size and index < other.motions.size
+  require identical(other.constitution, Constitution {
+    ..meeting.constitution,
+    has_casting_vote: false,
+  })
+
+  require identical(other, Meeting {
+    ..meeting,
+    constitution: other.constitution,
+    motions: other.motions,
+  })
+
+  require identical(other.motions[index], Motion {
+    ..meeting.motions[index],
+    casting_vote: other.motions[index].casting_vote,
+  })
+
+  require not (meeting.constitution.has_casting_vote and is_tied(meeting, meeting.motions[index]))
+
+  claim if judge(meeting, index, now) returns verdict and judge(other, index, now) returns without {
+    verdict.outcome == without.outcome
+  }
+
+  spec motion = meeting.motions[index]
+  spec plain = other.motions[index]
+  prove meeting_is_settled(other, now.day) == meeting_is_settled(meeting, now.day)
+  prove business_is_settled(other, plain.business) == business_is_settled(meeting, motion.business)
+  prove eligible_present(other, plain) == eligible_present(meeting, motion)
+  prove every vote: Vote {
+    votes_of(other, plain, vote) == votes_of(meeting, motion, vote)
+  }
+
+  prove has_quorum(other, plain) == has_quorum(meeting, motion)
+  prove has_majority(other, plain) == has_majority(meeting, motion)
+  prove movers_are_settled(other, plain) == movers_are_settled(meeting, motion)
+  prove every trustee in other.trustees {
+    seat_is_settled(other, plain, trustee) == seat_is_settled(meeting, motion, trustee)
+  }
+
+  prove tie_is_settled(other, plain) and tie_is_settled(meeting, motion)
+  prove motion_is_settled(other, plain, now) == motion_is_settled(meeting, motion, now)
+}
+
+// This is about any motion that's carried without more votes for it than against.
+pub proof fn only_a_chair_who_counts_carries_a_tie(meeting: Meeting, index: Size, now: Now) {
+  require index < meeting.motions.size
+  require judge(meeting, index, now).outcome == :carried
+  require votes_of(meeting, meeting.motions[index], :in_favour)
+    <= votes_of(meeting, meeting.motions[index], :against)
+
+  spec motion = meeting.motions[index]
+  claim meeting.constitution.has_casting_vote and motion.casting_vote == :in_favour
+  claim meeting.chair is not none and names_one_who_counts(meeting, motion, meeting.chair)
+  claim motion.majority == :simple
+  claim votes_of(meeting, motion, :in_favour) == votes_of(meeting, motion, :against)
+  claim votes_of(meeting, motion, :in_favour) >= 1
+  claim if meeting.constitution.counts_abstentions { votes_of(meeting, motion, :abstained) == 0 }
+}
+
+// A tie isn't called lost when the chair may have carried it.
+pub proof fn the_chair_is_heard_on_a_tie(meeting: Meeting, index: Size, now: Now) {
+  require index < meeting.motions.size
+  require meeting.constitution.has_casting_vote and is_tied(meeting, meeting.motions[index])
+  require judge(meeting, index, now).outcome == :lost
+
+  spec motion = meeting.motions[index]
+  spec rules = meeting.constitution.property
+  claim meeting.chair is not none
+  claim if chair_counts(meeting, motion) {
+    motion.casting_vote is some(answer)
+      and if answer == :in_favour {
+        motion.business == :property
+          and (rules.majority is not (none | some(:simple)) or rules.support is not none)
+      }
+  }
 }
 
 pub proof fn no_extract_precedes_its_vote(meeting: Meeting, index: Size, now: Now) {
