@@ -117,6 +117,23 @@ test "in a large meeting, each trustee's short notice is listed once for each pe
   expect tab.texts(css(".pending")) == ["80"] and tab.count(css(".doubts h3")) == 2
 }
 
+test "in a large meeting, the chair settles each tie until she has gone home" {
+  set_time_limit(2m)
+  var meeting = large_meeting()
+  (meeting.constitution.has_casting_vote, meeting.chair) = (true, TrusteeId(30))
+  for at, edit motion in meeting.motions {
+    counted = 39 - at
+    motion.totals = Totals { in_favour: counted / 2, against: counted / 2, abstained: counted % 2 }
+    motion.casting_vote = :in_favour
+  }
+
+  // She leaves at 7:21 pm, after the tenth vote.
+  tab = open_on(meeting)
+  expect tab.texts(css(".score")) == ["10 of 30 motions carried"] and tab.is_visible("No doubts")
+  tab.click("Extracts")
+  expect tab.count(css(".paper li"), showing: "Trustee Number 30’s casting vote carried") == 10
+}
+
 // The boxes are found on the page, so that one that's added later is tried too.
 fn text_box_ids(tab: BrowserTab) -> List<Text> {
   var ids = List<Text>()
