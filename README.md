@@ -19,7 +19,7 @@ Anything that's missing or contradictory is listed as a *doubt*, with a link to 
 
     stet run --watch    # serves it at http://127.0.0.1:8080 (needs Node 22.15 or later)
     stet prove          # proves the claims
-    stet test           # runs the tests, some of them in Chromium
+    stet test           # runs the tests, some of them in Chromium; --scripts also prints on A4
     stet release        # writes the site to site/dist
 
 ## The rules that it keeps
@@ -85,9 +85,9 @@ For both, a period, a quorum or a date that the form turns down stays a doubt un
 - The chair has one only if that's ticked in the church's rules. It starts unticked, and the next meeting keeps the tick.
 - A motion is tied when it has a quorum, its own majority is more than half, and its votes for and against are equal, and not 0. Where abstentions are part of the majority, it's tied only if nobody abstained.
 - With the tick, a tied motion is in doubt until it's answered how the chair used the casting vote. "For" carries it, and "against" or "not at all" loses it, however the chair first voted. The casting vote is never added to the totals, so rule 2 stands.
-- If the chair doesn't count for the motion, nothing is asked, and it's lost. If no chair is chosen, it's in doubt.
+- If the chair doesn't count for the motion, nothing is asked, and it's lost. If no chair is chosen, it's in doubt. A chair who isn't a trustee has to be listed, with a term that doesn't cover the meeting, before they can be chosen.
 - An answer that no longer applies is kept, but isn't read or printed.
-- The overview, the workings and the full record give the answer. An extract says that the casting vote carried the resolution, names the chair, and cites the rules' source.
+- The overview, the workings and the full record give the answer. An extract says that the casting vote carried the resolution, names the chair, and cites the rules' source. The number of votes needed is shown as for any other motion, and the workings say when the casting vote made up the last one.
 
 These are my choices, for the owner to confirm:
 
@@ -106,9 +106,15 @@ These hold for every record that could be entered. They're stated against the pl
 - A trustee counts exactly when the entries show them in office, in the room and without a declared interest.
 - The quorum, and the number of votes needed, are the smallest that meet the church's rule.
 - A vote by name is tallied only if its trustee counts.
-- A carried motion had each quorum, majority and share that applies to it, votes that add up, and more for it than against. A lost one had each quorum and votes that add up, but fell short of a majority or a share. One with "no quorum" fell short of a quorum.
+- A carried motion had each quorum, majority and share that applies to it, votes that add up, and more for it than against, except that a casting vote for a tied motion meets a majority of more than half. It meets no other majority or share. A lost one had each quorum and votes that add up, but fell short of a majority or a share. One with "no quorum" fell short of a quorum.
 - A property motion that's carried would also have been carried if it were marked as ordinary.
 - A unanimous motion that's carried had as many votes for it as there were trustees who counted.
+
+**The casting vote**
+
+- Unless there's the tick and the motion is tied, its outcome is what it would be without the tick, whatever answer is kept.
+- A motion that's carried without more for it than against was tied, with the tick, a chair who counted for it, and the answer "for".
+- With the tick, a tied motion isn't decided while no chair is chosen, or while a chair who counts has no answer. If that answer is "for", it's lost only as property business with a greater least majority or a share to meet.
 
 **Doubts**
 
@@ -122,6 +128,7 @@ These hold for every record that could be entered. They're stated against the pl
   - a present trustee has a break that lacks a time, overlaps another, or falls outside their stay;
   - the vote falls outside the meeting, or the meeting's day hasn't come;
   - a trustee in office, who didn't waive notice, lacks the clear days of any period that applies to it;
+  - a period applies to it, and a trustee in office rests on a common date from before their term began;
   - it's property business that wasn't named, there's a period, and a trustee in office didn't waive notice;
   - a period or a property quorum that applies to it is marked as unread;
   - it's unmarked, and there's a property rule.
@@ -132,6 +139,7 @@ These hold for every record that could be entered. They're stated against the pl
 - None is issued before the minute of its vote.
 - An extract's number, title and wording are all those of its own motion.
 - It holds every eligible trustee as counted and all the others as left out, the church's ordinary quorum, and the votes that were entered, which add up. The sentence that gives the votes has those three figures.
+- A sentence on the casting vote is drawn up exactly when the votes for and against were equal. Whom it names and what it cites are only tested.
 - The sentence that's signed says "duly convened" exactly when a notice period applied to its motion.
 - It has two lines to sign, which never have the same name. A name there is that of a trustee who counted, or else isn't that of any trustee with a declared interest in the motion. That the chair and the secretary are named when they may be is only tested.
 
@@ -161,8 +169,10 @@ These hold for every record that could be entered. They're stated against the pl
 
 ## What's only tested
 
-- Verdicts, the doubts that are raised, and every name and figure on an extract are compared with a separate, plain model on thousands of generated meetings. Those have three motions, a chair, movers, interests, trustees who come and go several times, and slips in the votes. Thousands more have rules for notice and property too, where the model checks which motions a shared doubt holds up, but not its words. A few without those rules are also read back from the page.
-- That the example, as it was saved before notice was checked, keeps its verdicts and references.
+- Verdicts, the doubts that are raised, and every name and figure on an extract are compared with a separate, plain model on thousands of generated meetings. Those have three motions, a chair, movers, interests, trustees who come and go several times, and slips in the votes. Thousands more have rules for notice and property too, where the model checks which motions a shared doubt holds up, but not its words. Thousands more are mostly ties, with and without a casting vote. A few without those rules are also read back from the page.
+- That the example, as it was saved before notice was checked and before the casting vote, keeps its verdicts and references.
+- When the casting vote is asked about, and how the overview, the workings and the full record give the answer.
+- That each sheet with lines to sign names the church, the date and the resolution. `test/sheets.py` has Chromium print the example to an A4 PDF, with the sale's wording from 1 to 30 times as long, and reads each sheet back. It needs Python 3.10 or later.
 - The doubts' words, and that their links put the focus on the right fields.
 - The chart, the round tables and the full record. Page tests read these back, and compare them with answers worked out by hand. The chart's bars are also compared with who a vote would find in the room.
 - Blank entries and repeated names, with every space and invisible mark in Unicode.
@@ -170,7 +180,7 @@ These hold for every record that could be entered. They're stated against the pl
 - That an unreadable text stays on offer, through generated runs of damage, changes and reloads in two tabs.
 - Saving, files, Undo, two tabs at once and a phone's width.
 
-Printing was tried with print styles in Chromium, and not on paper. No screen reader has been tried. That the open tab stands out was judged from pictures.
+Printing was tried in Chromium, and not on paper. No screen reader has been tried. That the open tab stands out was judged from pictures.
 
 ## The code
 
