@@ -85,7 +85,7 @@ For both, a period, a quorum or a date that the form turns down stays a doubt un
 - The chair has one only if that's ticked in the church's rules. It starts unticked, and the next meeting keeps the tick.
 - A motion is tied when it has a quorum, its own majority is more than half, and its votes for and against are equal, and not 0. Where abstentions are part of the majority, it's tied only if nobody abstained.
 - With the tick, a tied motion is in doubt until it's answered how the chair used the casting vote. "For" carries it, and "against" or "not at all" loses it, however the chair first voted. The casting vote is never added to the totals, so rule 2 stands.
-- If the chair doesn't count for the motion, nothing is asked, and it's lost. If no chair is chosen, it's in doubt. A chair who isn't a trustee has to be listed, with a term that doesn't cover the meeting, before they can be chosen.
+- If the chair doesn't count for the motion, nothing is asked, and it's lost. If no chair is chosen, it's in doubt.
 - An answer that no longer applies is kept, but isn't read or printed.
 - The overview, the workings and the full record give the answer. An extract says that the casting vote carried the resolution, names the chair, and cites the rules' source. The number of votes needed is shown as for any other motion, and the workings say when the casting vote made up the last one.
 
@@ -94,6 +94,7 @@ These are my choices, for the owner to confirm:
 - Rule 8 outranks "for carries it". A tied property motion is still asked about, but is lost if it's short of a least majority of two thirds or more, or of the share of those in office who must vote for it. The casting vote isn't one more trustee towards that share.
 - If the least majority for property is just more than half, the casting vote meets it, as it meets the motion's own.
 - The answer belongs to the motion, so it stands if another chair is chosen who also counts.
+- The form has one choice for a chair who's "not recorded, or not a trustee". That's taken as no chair chosen, so a tie under an outside chair stays in doubt.
 
 The page checks what it's told, and isn't legal advice. It can't know of an undeclared interest, of one person listed under two spellings, or of whose hands went up when only totals are entered. It doesn't check how notice was sent, whether a motion is rightly marked as ordinary, or any consent that a sale needs. An extract's reference is a digest of its words, for comparing a paper with the record, and isn't a signature.
 
