@@ -100,68 +100,77 @@ The page checks what it's told, and isn't legal advice. It can't know of an unde
 
 ## What's proved
 
-These hold for every record that could be entered. They're stated against the plain definitions in `site/src/rules/promises.stet` and `settled.stet`, and the spec functions in `constitution.stet`.
+These hold for every record that could be entered, within the limits under **Where the proofs stop**. Terms such as "in office" and "a quorum" are defined in `site/src/rules/promises.stet`, `settled.stet` and `constitution.stet`.
 
 **Counting**
 
 - A trustee counts exactly when the entries show them in office, in the room and without a declared interest.
-- The quorum, and the number of votes needed, are the smallest that meet the church's rule.
+- The quorum is the smallest number that meets the church's rules.
+- The votes needed for any one majority or share are the fewest that meet it. The figure that's shown for a motion, which may have several to meet, is only tested.
 - A vote by name is tallied only if its trustee counts.
-- A carried motion had each quorum, majority and share that applies to it, votes that add up, and more for it than against, except that a casting vote for a tied motion meets a majority of more than half. It meets no other majority or share. A lost one had each quorum and votes that add up, but fell short of a majority or a share. One with "no quorum" fell short of a quorum.
+- A carried motion met every quorum, majority and share that applies to it, and its votes add up.
+- A lost motion met every quorum, and its votes add up, but it fell short of a majority or a share.
+- A motion with "no quorum" fell short of a quorum.
 - A property motion that's carried would also have been carried if it were marked as ordinary.
 - A unanimous motion that's carried had as many votes for it as there were trustees who counted.
 
 **The casting vote**
 
-- Unless there's the tick and the motion is tied, its outcome is what it would be without the tick, whatever answer is kept.
-- A motion that's carried without more for it than against was tied, with the tick, a chair who counted for it, and the answer "for".
-- With the tick, a tied motion isn't decided while no chair is chosen, or while a chair who counts has no answer. If that answer is "for", it's lost only as property business with a greater least majority or a share to meet.
+- A casting vote changes no outcome unless the rules allow one and the motion is tied.
+- A carried motion had more votes for it than against, unless it was tied, the rules allow a casting vote, and a chair who counted for it used that vote for it.
+- A casting vote meets a majority of more than half, and no other majority or share. So a tied motion that the chair votes for is lost only if it's property business that needs a greater majority, or a share of those in office.
+- Where the rules allow a casting vote, a tied motion is in doubt until a chair is chosen. If that chair counts, it's also in doubt until it's entered how the vote was used.
 
 **Doubts**
 
-- A motion is in doubt exactly when there's a doubt about it, about the notice or the rules for its kind of business, or about the meeting, and there is one exactly when the entries break a rule in `settled.stet`. So a complete and consistent record is always decided.
-- Apart from that list, `harms.stet` proves that no motion is decided while:
+- A motion is in doubt exactly when a doubt is raised about it, about its notice or rules, or about the meeting.
+- A motion is always decided if its record is complete and consistent, and never otherwise. `settled.stet` lists what that takes.
+- As a separate check on that list, `harms.stet` proves that no motion is decided while:
   - a trustee who might have counted came or went in the very minute of the vote;
   - an interested trustee who came to the meeting, and had to leave, isn't certain to have been out of the room;
   - a vote by name is entered for a listed trustee who doesn't count;
   - its proposer or seconder doesn't count, or isn't listed;
-  - a last day, a present trustee's arrival or departure, or a total that's in use is marked as unread;
+  - a last day, a present trustee's arrival or departure, or a total that's in use couldn't be read;
   - a present trustee has a break that lacks a time, overlaps another, or falls outside their stay;
   - the vote falls outside the meeting, or the meeting's day hasn't come;
   - a trustee in office, who didn't waive notice, lacks the clear days of any period that applies to it;
   - a period applies to it, and a trustee in office rests on a common date from before their term began;
   - it's property business that wasn't named, there's a period, and a trustee in office didn't waive notice;
-  - a period or a property quorum that applies to it is marked as unread;
-  - it's unmarked, and there's a property rule.
+  - a period or a property quorum that applies to it couldn't be read;
+  - it isn't marked as ordinary or property, and there's a property rule.
 
 **Extracts**
 
-- The list of verdicts has one for each motion. The list of extracts has one for each carried motion and no other, in the agenda's order.
+- Each carried motion has one extract, in the agenda's order, and no other motion has any.
 - None is issued before the minute of its vote.
 - An extract's number, title and wording are all those of its own motion.
-- It holds every eligible trustee as counted and all the others as left out, the church's ordinary quorum, and the votes that were entered, which add up. The sentence that gives the votes has those three figures.
+- It's drawn up from the right facts: who counted, who didn't, the ordinary quorum, and the votes that were entered, which add up. Of the sentences that give those facts, only the three figures for the votes are proved.
 - A sentence on the casting vote is drawn up exactly when the votes for and against were equal. Whom it names and what it cites are only tested.
 - The sentence that's signed says "duly convened" exactly when a notice period applied to its motion.
-- It has two lines to sign, which never have the same name. A name there is that of a trustee who counted, or else isn't that of any trustee with a declared interest in the motion. That the chair and the secretary are named when they may be is only tested.
+- It has two lines to sign, which never have the same name. Each name there belongs to a trustee who counted, or else matches no trustee with a declared interest in the motion. That the chair and the secretary are named when they may be is only tested.
 
 **Changes**
 
-- No two trustees of a meeting in the minute book share an id, so nobody is counted twice or shares a vote. Nor do two motions, or two meetings.
-- Adding, changing and removing a trustee or a motion, and moving a motion, keep the ids distinct. Changing one trustee, or changing or removing one motion, leaves the others as they were.
-- Removing a trustee leaves no vote, interest or role of theirs behind, and keeps everyone else's.
+- Each trustee, motion and meeting keeps an id of its own, whatever is added, changed, moved or removed. So no row of the list of trustees is counted twice, or shares a vote with another.
+- Changing one trustee leaves the other trustees as they were.
+- Changing or removing one motion keeps the other motions' votes by name, interests, proposers and seconders. That it keeps their wording, times, totals and casting votes isn't proved.
+- Removing a trustee leaves no vote by name, interest or role of theirs behind, and keeps everyone else's.
 - After any change, a meeting mentions only trustees who are listed, even if another tab had just removed one.
-- Changing or deleting one meeting leaves the others as they were. The page's functions for deleting one, and for discarding an unreadable text, are called only after a yes.
+- Changing or deleting one meeting leaves the others as they were.
+- A meeting is deleted, or an unreadable text discarded, only after a yes. That it's the one you were asked about isn't proved.
 - A meeting whose church doesn't have the example's name is never called the example.
 - The next meeting has the same rules, and no date of notice or waiver.
-- Each trustee of the next meeting has the term that they had at the last, even if its end is unread, and no attendance. Nobody is left out unless their term ended before the last meeting, and that meeting's day has come.
+- Each trustee of the next meeting has the term that they had at the last, even if its last day couldn't be read, and isn't yet marked as present or away. That their old arrivals, departures and breaks are cleared isn't proved.
+- Nobody is left out of the next meeting unless their term ended before the last meeting, and that meeting's day has come.
 
 **Where the proofs stop**
 
 - They start from what's in the record. Getting what's typed into it, which includes noticing that the browser turned an entry down, is only tested. So is handing the open meeting and the device's date and time to the rules.
-- The claims on changes mostly say what's left alone. That a change is made at all, and what **Mark the rest present** and **The rest voted for** enter, are only tested.
-- They say whether there's a doubt, and not how it's worded, what it advises or which field it links to. Which doubts a wrong sum waits for is only tested. So is listing a doubt that several motions share, or that holds up none.
-- The claims share the code's tests for whether a text is blank and whether two names are the same, and its trimming of a title or a wording. Those are only tested.
-- They end before anything is drawn. An extract's other sentences, with its lists of names, its notice, its quorums and the rules for property, are only tested, and so is putting its sentences together.
+- The proofs about changes cover only what's listed above. That a change is made at all, and what **Mark the rest present** and **The rest voted for** enter, are only tested.
+- The proofs say whether there's a doubt, and not how it's worded, what it advises or which field it links to. Which doubts a wrong sum waits for is only tested. So is listing a doubt that several motions share, or that holds up none.
+- Whether two names are the same is only tested, and has a known fault: "H.M. Marsh" isn't matched with "H. M. Marsh" (see REVIEWS.md). A person who's entered in two ways can be counted twice, be named on both lines to sign, or be named to sign despite an interest.
+- Telling that a text is blank, and trimming a title or a wording, are only tested.
+- The proofs end before anything is shown or printed. The rest of an extract is only tested: the church, date and place, the lists of names, the sentences on notice, quorums and property, the reference, and putting them all together.
 
 ## What's checked as it runs
 
