@@ -4,13 +4,14 @@ import test_tabs { BrowserTab, css, open_blank_tab, role }
 import ./rules/book { first_book }
 import ./rules/meeting { Meeting }
 
-pub fn open_on(meeting: Meeting, zone: Str = "UTC") -> BrowserTab {
+pub fn open_on(meeting: Meeting, zone: Str = "UTC", has_touch_screen: Bool = false) -> BrowserTab {
   var book = first_book()
   book.remove(book.filed[0].id)
   book.change(book.filed[0].id, it => it = meeting)
 
   tab = open_blank_tab()
   tab.set_time_zone(zone)
+  if has_touch_screen { tab.add_touch_screen() }
   tab.visit("/")
   tab.store(:unsent, "minute-book", json.encode(book))
   tab.reload()
