@@ -2,7 +2,7 @@ import test_tabs { BoundingBox, BrowserTab, css, open_tab, role }
 import ./rules/deed_meeting { sent_on }
 import ./rules/example { hall_meeting, pm }
 import ./rules/meeting { Meeting, Motion, MotionId, Totals, Trustee, TrusteeId }
-import ./saved { open_on }
+import ./saved { box_ids, open_on }
 
 with test_tabs
 
@@ -134,22 +134,6 @@ test "in a large meeting, the chair settles each tie until she has gone home" {
   expect tab.count(css(".paper li"), showing: "Trustee Number 30’s casting vote carried") == 10
 }
 
-// The boxes are found on the page, so that one that's added later is tried too.
-fn text_box_ids(tab: BrowserTab) -> List<Text> {
-  var ids = List<Text>()
-  for piece in tab.screen().split('<') {
-    label = piece.cut_text(`: "`).0
-    if label.contains("\n") { continue }
-    box = css(":is(input:not([type]), textarea)[aria-label=\"{label}\"]")
-    if tab.count(box) == 1 {
-      ids.push(tab.attribute(box, "id") else panic("a box has no id"))
-    }
-  }
-
-  expect ids.size == tab.count(css("input:not([type]), textarea"))
-  ids
-}
-
 test "whatever is typed in a text box is still there after a reload" {
   set_time_limit(2m)
   var meeting = hall_meeting()
@@ -158,7 +142,7 @@ test "whatever is typed in a text box is still there after a reload" {
   var tried = 0
   for part in Part.all {
     tab.click(role(:tab, part.label))
-    ids = text_box_ids(tab)
+    ids = box_ids(tab, "input:not([type]), textarea")
     for index, id in ids { tab.type(css("#{id}"), "{100 + index}") }
     tab.click(css("h1"))
     tab.reload()

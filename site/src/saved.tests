@@ -25,3 +25,19 @@ pub fn stamps(tab: BrowserTab) -> List<Text> {
 
 // Each heading in the list of doubts, followed by the doubts under it.
 pub fn doubt_list(tab: BrowserTab) -> List<Text> { tab.texts(css(".doubts :is(h3, li p)")) }
+
+// The boxes are found on the page, so that one that's added later is tried too.
+pub fn box_ids(tab: BrowserTab, selector: Str) -> List<Text> {
+  var ids = List<Text>()
+  for piece in tab.screen().split('<') {
+    label = piece.cut_text(`: "`).0
+    if label.contains("\n") { continue }
+    box = css(":is({selector})[aria-label=\"{label}\"]")
+    if tab.count(box) == 1 {
+      ids.push(tab.attribute(box, "id") else panic("a box has no id"))
+    }
+  }
+
+  expect ids.size == tab.count(css(selector))
+  ids
+}
