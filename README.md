@@ -45,6 +45,7 @@ The brief left these open, and the owner has settled them:
 - If the rules say that an interested trustee must leave the room, and one stayed, the motion remains in doubt.
 - Such a vote, proposer, seconder or stay may be a real breach. So on screen its doubt advises leaving a true entry as it is, and putting the motion again. The printed record gives the doubt without the advice.
 - An entry that the form turns down, such as a time with no am or pm, or 31 September, is a doubt from the moment that you leave its box, press Enter, or reload or close the page. An arrival, a departure or a last day stays in doubt until it's typed again or you press **Leave it blank**, and a total until it's typed again. On screen, those doubts say what to type. The entries for notice and property are covered below. Any other date, time or number is cleared, and so is missing. A total that's rubbed out is 0.
+- After typing in any box, one click or tap works on the control that it was aimed at, and keeps what was typed. The entry is saved as the press begins, and its effects are shown once the press has ended.
 - A doubt about the meeting or a trustee's entries holds up every motion. That includes a date in the future, two breaks that overlap, a name that's typed but not yet added, and a name that's listed twice.
 - Totals aren't compared with the number present while another doubt could change that number. That's a doubt about the date, the time of the vote, the chair, a trustee's name, or the term or attendance of someone who might count. The workings and the chart still show the count so far.
 - Names are the same if they differ only in case, spacing, invisible marks, or the style of an apostrophe or a hyphen. An entry with nothing visible in it is blank.
@@ -187,6 +188,7 @@ These hold for every record that could be entered, within the limits under **Whe
 - The chart, the round tables and the full record. Page tests read these back, and compare them with answers worked out by hand. The chart's bars are also compared with who a vote would find in the room.
 - Blank entries and repeated names, with every space and invisible mark in Unicode.
 - That the forms store what's typed, and raise a doubt for what they turn down. Dates and times are typed key by key in Chromium, and the page is reloaded partway through. If the browser crashes while a date, a time or a number is being typed, the last value that was saved stands, with no doubt. That may be one that the typing only passed through.
+- That a click or a tap straight after typing isn't lost. In Chromium, every box is left by a press, and no control may move while the button is down. Touch is emulated, and no real phone has been tried.
 - That an unreadable text stays on offer, through generated runs of damage, changes and reloads in two tabs.
 - Saving, files, Undo, two tabs at once and a phone's width.
 

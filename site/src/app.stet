@@ -45,7 +45,13 @@ view Page() {
     }
   }
 
-  <div class="page" on.keydown={press(event)} on.focusout={desk.end_typing()}>
+  <div
+    class="page"
+    on.keydown={press(event)}
+    on.focusout={desk.end_typing()}
+    on.mount={desk.watch_presses()}
+    class.still={desk.box_being_left is not none}
+  >
     <Masthead/>
     <main>
       <DamagedBooks/>

@@ -1,4 +1,5 @@
 // The meeting that's open, and all that follows from it. Every change to it goes through `change`.
+import browser
 import locale
 import storage
 import time
@@ -35,9 +36,21 @@ var history = History<Step>.new(max_steps: 200)
 var typing: Field? = none
 var last_typed: Field? = none
 
+// A press takes the focus from a box as it begins, and only becomes a click as it ends. The box's
+// entry is recorded at once, but showing its effects would move the control that's being pressed.
+// So the page goes on showing the meeting as it was, until the click is over.
+data Still { meeting: Meeting, box: Field }
+
+var is_pressing = false
+var still: Still? = none
+
 pub live book = @store.value
 pub live open = @book.open_at(@bookmark.value)
-pub live meeting = @open.meeting
+
+// This is what the page shows. Whatever acts on the meeting at a click needs `open.meeting`.
+pub live meeting = @still?.meeting else @open.meeting
+pub live box_being_left = @still?.box
+
 pub live verdicts = judge_all(@meeting, @now)
 pub live extracts = issue_all(@meeting, @now)
 pub live general_doubts = meeting_doubts(@meeting, @now.day)
@@ -56,7 +69,7 @@ pub fn change(make_change: pure fn(edit Numbered)) {
 
   before = here()
   save(make_change)
-  if @meeting == before.meeting { return }
+  if @open.meeting == before.meeting { return }
   if @typing is none or @typing != @last_typed { @history.record(before) }
   @last_typed = @typing
 }
@@ -71,6 +84,13 @@ pub fn type_in(field: Field, make_change: fn()) {
 // The run ends when the field is left, or a later slip there would be undone along with it.
 pub fn end_typing() { @last_typed = none }
 
+// This is for any change that a box may send as it loses the focus.
+pub fn leave_box(box: Field, make_change: fn()) {
+  shown = copy @meeting
+  make_change()
+  if @is_pressing { @still = Still { meeting: shown, box } }
+}
+
 pub fn undo() {
   var step = here()
   if @history.undo(edit step) { return_to(step) }
@@ -82,7 +102,7 @@ pub fn redo() {
 }
 
 fn here() -> Step {
-  Step { meeting: @meeting, part: navigation.part, motion: navigation.motion }
+  Step { meeting: @open.meeting, part: navigation.part, motion: navigation.motion }
 }
 
 fn return_to(step: Step) {
@@ -98,6 +118,7 @@ fn forget_history() {
 }
 
 fn save(make_change: pure fn(edit Numbered)) {
+  @still = none
   id = @open.id
   @store.change(book => book.change(id, make_change))
 }
@@ -110,7 +131,10 @@ pub fn change_motion(id: MotionId, make_change: pure fn(edit Motion)) {
   change(meeting => edits.change_motion(edit meeting, id, make_change))
 }
 
-pub fn turn_to(id: Int) { @bookmark.set(id) }
+pub fn turn_to(id: Int) {
+  @still = none
+  @bookmark.set(id)
+}
 
 pub fn file_meeting(meeting: Numbered, is_example: Bool = false) {
   turn_to(@store.change(book => book.add(meeting, is_example: is_example)))
@@ -155,6 +179,24 @@ task keep_place {
 
   @bookmark.set(@open.id)
   forget_history()
+}
+
+// A tap sends a mouse's events too, and that's when it moves the focus.
+pub fn watch_presses() {
+  window.on_mousedown(_ => @is_pressing = true, capture: true)
+  window.on_mouseup(_ => @is_pressing = false, capture: true)
+
+  // A press that opens a menu of the browser's, or begins a drag, may have no mouseup.
+  window.on_mousemove(event => if event.buttons == 0 { @is_pressing = false }, capture: true)
+  window.on_keydown(_ => @is_pressing = false, capture: true)
+}
+
+task show_what_was_entered {
+  run while @still is not none and not @is_pressing
+
+  // The click comes straight after the mouseup, and before any timer.
+  await sleep(0ms)
+  @still = none
 }
 
 // This wakes as each minute begins, since a vote in the current minute is no doubt.

@@ -42,14 +42,27 @@ pub view TextEntry(field: Field, text: Str, on.change: Text, ...input) {
   />
 }
 
+// What the boxes for a date, a time and a number share. Each may send its entry as it's left.
+helper entry<T: Copy + Owned + Equal>(field: Field, drawn: T?, on.change: Reading<T>) {
+  var sent: T? = none
+
+  // The rest of the page waits for the end of a press, but the box mustn't go back meanwhile.
+  pub live value = if desk.box_being_left == field { @sent } else { drawn }
+
+  pub fn send(reading: Reading<T>) {
+    @sent = reading.value()
+    desk.leave_box(field, () => on.change(reading))
+  }
+
+  pub fn check() {
+    if is_turned_down(field) { send(:unread) }
+  }
+}
+
 // Enter can send a change from an empty box, which mustn't turn an unread entry into a blank one.
 // So these three pass on only a value that differs.
 pub view DateEntry(field: Field, date: Date?, on.change: Reading<Date>) {
-  fn enter(reading: Reading<Date>) { desk.type_in(field, () => on.change(reading)) }
-
-  fn check() {
-    if is_turned_down(field) { enter(:unread) }
-  }
+  live box = entry<Date>(field, date, on.change: desk.type_in(field, () => on.change(value)))
 
   <input
     type="date"
@@ -59,22 +72,17 @@ pub view DateEntry(field: Field, date: Date?, on.change: Reading<Date>) {
     aria-describedby="notes-{field.id()}"
     class.doubted={is_doubted(field)}
     class.blank={date is none}
-    value={date}
-    on.change={if value != date { enter(reading_of(value)) }}
-    on.blur={check()}
-    on.keyup.enter={check()}
-    on.mount={window.on_pagehide(_ => check())}
+    value={@box.value}
+    on.change={if value != @box.value { @box.send(reading_of(value)) }}
+    on.blur={@box.check()}
+    on.keyup.enter={@box.check()}
+    on.mount={window.on_pagehide(_ => @box.check())}
   />
 }
 
 pub view TimeEntry(field: Field, minute: Minute?, on.change: Reading<Minute>) {
-  live clock: TimeOfDay? = minute.map(it => clock_of(it))
-
-  fn enter(reading: Reading<Minute>) { desk.type_in(field, () => on.change(reading)) }
-
-  fn check() {
-    if is_turned_down(field) { enter(:unread) }
-  }
+  live box = entry<Minute>(field, minute, on.change: desk.type_in(field, () => on.change(value)))
+  live clock: TimeOfDay? = @box.value.map(it => clock_of(it))
 
   <input
     type="time"
@@ -84,22 +92,20 @@ pub view TimeEntry(field: Field, minute: Minute?, on.change: Reading<Minute>) {
     class.doubted={is_doubted(field)}
     class.blank={minute is none}
     value={@clock}
-    on.change={if value != @clock { enter(reading_of(value.map(it => minute_of(it)))) }}
-    on.blur={check()}
-    on.keyup.enter={check()}
-    on.mount={window.on_pagehide(_ => check())}
+    on.change={if value != @clock { @box.send(reading_of(value.map(it => minute_of(it)))) }}
+    on.blur={@box.check()}
+    on.keyup.enter={@box.check()}
+    on.mount={window.on_pagehide(_ => @box.check())}
   />
 }
 
 pub view NumberEntry(field: Field, number: Int?, on.change: Reading<Int>) {
-  fn check() {
-    if is_turned_down(field) { on.change(:unread) }
-  }
+  live box = entry<Int>(field, number, on.change: on.change(value))
 
   // Unlike a date or a time, a number isn't sent at each key.
-  fn leave(box: HTMLElement) {
-    check()
-    box.blur()
+  fn leave(input: HTMLElement) {
+    @box.check()
+    input.blur()
   }
 
   <input
@@ -108,10 +114,10 @@ pub view NumberEntry(field: Field, number: Int?, on.change: Reading<Int>) {
     aria-label={field.label(desk.meeting)}
     aria-describedby="notes-{field.id()}"
     class.doubted={is_doubted(field)}
-    value={number}
-    on.change={if value != number { on.change(reading_of(value)) }}
-    on.blur={check()}
-    on.keyup.enter={check()}
+    value={@box.value}
+    on.change={if value != @box.value { @box.send(reading_of(value)) }}
+    on.blur={@box.check()}
+    on.keyup.enter={@box.check()}
     on.mount={window.on_pagehide(_ => leave(element))}
   />
 }
@@ -138,11 +144,13 @@ fn is_turned_down(field: Field) -> Bool {
 
 // An unread entry looks blank once its text has gone, so it takes a button to say that it is.
 pub view LeaveBlank(field: Field, is_unread: Bool, on.click) {
+  live may_be_unread = is_unread or desk.box_being_left == field
+
   // The box's value is none before and after, so nothing else would clear what's half typed in it.
   task clear_box {
-    restart on is_unread
+    restart on @may_be_unread
 
-    if is_unread or not is_turned_down(field) { return }
+    if @may_be_unread or not is_turned_down(field) { return }
     box = document.get_element_by_id("{field.id()}")?.as<HTMLInputElement>() else return
     box.value = ""
   }

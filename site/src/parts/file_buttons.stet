@@ -29,7 +29,8 @@ pub view FileButtons() {
 }
 
 fn save_copy() {
-  Files.download(File([record_file.write(desk.meeting)], record_file.name_for(desk.meeting)))
+  meeting = desk.open.meeting
+  Files.download(File([record_file.write(meeting)], record_file.name_for(meeting)))
 }
 
 // The file becomes a meeting of its own, so opening one never overwrites anything.

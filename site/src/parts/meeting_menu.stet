@@ -20,7 +20,9 @@ pub view MeetingMenu() {
     }
     <hr/>
     if not desk.open.is_example() {
-      <menus.MenuItem on.click={start(meeting_after(desk.meeting, desk.now.day), :meeting(:date))}>
+      <menus.MenuItem
+        on.click={start(meeting_after(desk.open.meeting, desk.now.day), :meeting(:date))}
+      >
         "Next meeting of these trustees"
       </menus.MenuItem>
     }
