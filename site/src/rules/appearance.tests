@@ -4,6 +4,8 @@ import unicode
 import ./any_meeting { weeks_later }
 import ./example { hall_meeting, helen }
 import ./meeting { Meeting }
+import ./meeting_doubts { meeting_doubts }
+import ./small_meeting { small_meeting }
 import ./verdict { judge }
 
 fn characters(property: Str) -> List<Char> {
@@ -39,8 +41,29 @@ test "nor are names whose apostrophe or hyphen was restyled by a word processor"
   expect not are_two_people("Ann Lee-Fox", "Ann Lee{each("\u{2010}", "\u{2011}", "–")}Fox")
 }
 
+test "nor are names whose initials, spaces, hyphen or apostrophe were typed another way" {
+  (first, second) = each(
+    ("A. B. Lee", "A.B. Lee"),
+    ("A. B. Lee", "A B Lee"),
+    ("Jo McDonald", "Jo Mc Donald"),
+    ("Jo Lee-Fox", "Jo Lee - Fox"),
+    ("Jo Lee-Fox", "Jo Lee Fox"),
+    ("Jo O'Neill", "Jo O`Neill"),
+    ("Jo O'Neill", "Jo O´Neill"),
+    ("Jo O'Neill", "Jo O′Neill"),
+    ("Jo O'Neill", "Jo ONeill"),
+  )
+
+  var meeting = small_meeting()
+  (meeting.trustees[1].name, meeting.trustees[2].name) = (first, second)
+  expect meeting_doubts(meeting, weeks_later.day).map(it => it.text)
+    == ["{second} is listed twice."]
+  expect judge(meeting, 0, weeks_later).outcome == :in_doubt
+}
+
 test "names that look different are two people" {
   expect are_two_people("Ann Lee", each("Anne Lee", "An Nlee", "Ann Lée", "Ann Lee Jr", "安"))
+  expect are_two_people("Jo Lee", "Jo Leek") and are_two_people("Jo Lee 1", "Jo Lee 2")
 }
 
 test "an entry that has to be filled in needs something that can be seen" {

@@ -201,6 +201,18 @@ test "a secretary doesn't certify her own sale, on paper or in the copied text" 
   expect (tab.copied() else "").contains("Bo, Secretary")
 }
 
+test "a secretary whose initials are spaced another way doesn't sign twice, or for her own sale" {
+  blank = "{another} (sign, and print your name)"
+  var six = Meeting { ..small_meeting(), secretary: "A.B. Lee" }
+  six.trustees[0].name = "A. B. Lee"
+  expect signers(open_extracts(six)) == ["A. B. Lee, Chair of the meeting", blank]
+
+  var hall = Meeting { ..hall_meeting(), secretary: "H.M. Marsh" }
+  hall.trustees[2].name = "H. M. Marsh"
+  chair = "Margaret Okafor, Chair of the meeting"
+  expect signers(open_extracts(hall)) == [chair, "H.M. Marsh, Secretary", chair, blank]
+}
+
 fn clauses_of(tab: BrowserTab, number: Int) -> List<Text> {
   tab.texts(css("article:nth-of-type({number}) li"))
 }
