@@ -2,7 +2,9 @@
 // claims can't say so, since they share the code's idea of a blank and of the same name.
 import unicode
 import ./any_meeting { weeks_later }
-import ./example { hall_meeting, helen }
+import ./certificate { certify }
+import ./example { hall_meeting, helen, margaret }
+import ./extract { issue }
 import ./meeting { Meeting }
 import ./meeting_doubts { meeting_doubts }
 import ./small_meeting { small_meeting }
@@ -59,6 +61,40 @@ test "nor are names whose initials, spaces, hyphen or apostrophe were typed anot
   expect meeting_doubts(meeting, weeks_later.day).map(it => it.text)
     == ["{second} is listed twice."]
   expect judge(meeting, 0, weeks_later).outcome == :in_doubt
+}
+
+// Whether the two spellings can count twice, sign twice, or get round an interest in the sale.
+fn harms_done(name: Str, respelled: Str) -> List<Bool> {
+  signs_beside = [margaret, helen].map(id => {
+    var meeting = Meeting { ..hall_meeting(), secretary: respelled }
+    meeting.trustees[Int(id) - 1].name = name
+    sale = issue(meeting, 1, weeks_later) else panic("the sale wasn't carried")
+    certify(sale).signers[1].name is not none
+  })
+
+  [are_two_people(name, respelled), signs_beside[0], signs_beside[1]]
+}
+
+// Unicode files these as symbols or letters, but they're typed or pasted for ' and -.
+const lookalikes = "`´\u{ff40}΄᾽᾿῾ʹʻʼʽʾʿˈˊ\u{02cb}\u{02ee}ՙߴߵꞋꞌ˗"
+
+test "no space, invisible mark or punctuation makes another person, wherever it's put" {
+  set_time_limit(2m)
+  kind = each("White_Space", "Default_Ignorable_Code_Point", "Cc", "Cf", "P", "Dash", "lookalikes")
+  marks = if kind == "lookalikes" { lookalikes.chars.list() } else { characters(kind) }
+  for mark in marks {
+    respelled = "{mark}JO{mark}o{mark}{mark}ne{mark}\u{301}il{mark}l{mark}"
+    expect (mark, harms_done("Jo O'Néill", respelled)) == (mark, [false, false, false])
+  }
+}
+
+test "any other letter, digit or accent makes another person" {
+  set_time_limit(2m)
+  for at, letter in characters(each("Lu", "Ll", "Lo", "N", "Mn")) {
+    is_excused = unicode.is_default_ignorable(letter) or lookalikes.contains("{letter}")
+    if is_excused or (at > 200 and at % 97 != 0) { continue }
+    expect (letter, harms_done("Jo Lee", "Jo Lee{letter}")) == (letter, [true, true, true])
+  }
 }
 
 test "names that look different are two people" {
