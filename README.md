@@ -48,7 +48,9 @@ The brief left these open, and the owner has settled them:
 - After typing in any box, one click or tap works on the control that it was aimed at, and keeps what was typed. The entry is saved as the press begins, and its effects are shown once the press has ended.
 - A doubt about the meeting or a trustee's entries holds up every motion. That includes a date in the future, two breaks that overlap, a name that's typed but not yet added, and a name that's listed twice.
 - Totals aren't compared with the number present while another doubt could change that number. That's a doubt about the date, the time of the vote, the chair, a trustee's name, or the term or attendance of someone who might count. The workings and the chart still show the count so far.
-- Names are the same if they differ only in case, spacing, invisible marks, or the style of an apostrophe or a hyphen. An entry with nothing visible in it is blank.
+- Wherever names are compared, case, spaces, invisible marks and punctuation make no difference. Punctuation includes every style of hyphen and apostrophe, with `` ` ``, ´ and ′. So "A. B. Lee" is "AB Lee". Names are printed as they're typed.
+- That rule goes no further. Any other letter, digit, accent or symbol makes another name, so "Ann Lee", "Ann Lée", "A. Lee" and "Mrs Ann Lee" are four people. And two people such as "Jo Ann Lee" and "Joann Lee" are taken for one, until a word or a number is added to tell them apart.
+- An entry with nothing visible in it is blank. One that has only punctuation isn't.
 - Totals are always allowed, even when someone who doesn't count is in the room.
 - The chair needn't be in office. A chair who didn't count for a motion isn't asked to sign its extract as chair.
 - The secretary isn't named on an extract if she's the chair who signs it, or a trustee with a declared interest in that motion. Her line is left blank for another person, and there's no doubt. She's recognised only by her name, by the rule above, so "Mrs H. Marsh" isn't taken for the trustee "Helen Marsh", and would be named.
@@ -169,7 +171,7 @@ These hold for every record that could be entered, within the limits under **Whe
 - They start from what's in the record. Getting what's typed into it, which includes noticing that the browser turned an entry down, is only tested. So is handing the open meeting and the device's date and time to the rules.
 - The proofs about changes cover only what's listed above. That a change is made at all, and what **Mark the rest present** and **The rest voted for** enter, are only tested.
 - The proofs say whether there's a doubt, and not how it's worded, what it advises or which field it links to. Which doubts a wrong sum waits for is only tested. So is listing a doubt that several motions share, or that holds up none.
-- Whether two names are the same is only tested, and has a known fault: "H.M. Marsh" isn't matched with "H. M. Marsh" (see REVIEWS.md). A person who's entered in two ways can be counted twice, be named on both lines to sign, or be named to sign despite an interest.
+- Whether two names are the same is only tested. A person who's entered under two names that the rule doesn't match can be counted twice, be named on both lines to sign, or be named to sign despite an interest.
 - Telling that a text is blank, and trimming a title or a wording, are only tested.
 - The proofs end before anything is shown or printed. The rest of an extract is only tested: the church, date and place, the lists of names, the sentences on notice, quorums and property, the reference, and putting them all together.
 
@@ -186,7 +188,7 @@ These hold for every record that could be entered, within the limits under **Whe
 - That each sheet with lines to sign names the church, the date and the resolution. `test/sheets.py` has Chromium print the example to an A4 PDF, with the sale's wording from 1 to 30 times as long, and reads each sheet back. It needs Python 3.10 or later.
 - The doubts' words, and that their links put the focus on the right fields.
 - The chart, the round tables and the full record. Page tests read these back, and compare them with answers worked out by hand. The chart's bars are also compared with who a vote would find in the room.
-- Blank entries and repeated names, with every space and invisible mark in Unicode.
+- Blank entries and repeated names, with every space and invisible mark in Unicode. Names are tried with all of its punctuation too, for counting twice, signing twice and getting round an interest.
 - That the forms store what's typed, and raise a doubt for what they turn down. Dates and times are typed key by key in Chromium, and the page is reloaded partway through. If the browser crashes while a date, a time or a number is being typed, the last value that was saved stands, with no doubt. That may be one that the typing only passed through.
 - That a click or a tap straight after typing isn't lost. In Chromium, every box is left by a press, and no control may move while the button is down. Touch is emulated, and no real phone has been tried.
 - That an unreadable text stays on offer, through generated runs of damage, changes and reloads in two tabs.

@@ -257,17 +257,28 @@ pub fn is_empty_entry(text: Str) -> Bool {
   true
 }
 
-// Names that a reader would take for the same, whatever their case or spacing, have the same key.
+// Names have the same key if they differ only in case, spaces, invisible marks or punctuation.
 pub fn name_key(name: Str) -> Text {
   var plain = ""
   for letter in name.chars {
-    match letter {
-      '‘' | '’' | 'ʼ' => plain.push('\'')
-      '\u{2010}'..='\u{2014}' => plain.push('-')
-      _ if unicode.is_default_ignorable(letter) => {}
-      else => plain.push_char(letter)
-    }
+    if not is_unseen(letter) and not is_punctuation(letter) { plain.push_char(letter) }
   }
 
-  unicode.name_key(unicode.words(plain).join(" "))
+  unicode.name_key(plain)
+}
+
+fn is_unseen(letter: Char) -> Bool {
+  letter.is_space()
+    or unicode.is_default_ignorable(letter)
+    or unicode.category(letter) is :control | :format
+}
+
+// Unicode files some hyphens and apostrophes as symbols, and even as letters. The modifier symbols
+// are the accents that stand alone, such as ` and ´.
+fn is_punctuation(letter: Char) -> Bool {
+  category = unicode.category(letter)
+  is_minus = letter is '\u{2212}' | '\u{207b}' | '\u{208b}'
+  is_apostrophe = letter is '\u{2b9}'..='\u{2bf}' | '\u{2c8}' | '\u{2ca}' | '\u{2cb}' | '\u{2ee}'
+    | '\u{374}' | '\u{559}' | '\u{7f4}' | '\u{7f5}' | '\u{a78b}' | '\u{a78c}'
+  category.label.starts_with("P") or category == :modifier_symbol or is_minus or is_apostrophe
 }
