@@ -1,4 +1,6 @@
 import test_tabs { css, open_tab }
+import ../rules/small_meeting { small_meeting }
+import ../saved { doubt_list, open_on, stamps }
 
 with test_tabs
 
@@ -58,4 +60,26 @@ test "a trustee who was typed in, but never added, isn't forgotten" {
   expect tab.is_focused("Add a trustee") and tab.value("Add a trustee") == "Joan Whitlock"
   tab.press("enter")
   expect tab.value("Add a trustee") == "" and tab.value("Joan Whitlock: name") == "Joan Whitlock"
+}
+
+test "an absent trustee's first day, typed over a year ahead, is a doubt and makes no quorum" {
+  (first_day, stamp) = each(
+    ("2024-01-01", "No quorum"),
+    ("2042-01-01", "In doubt"),
+    ("2027-11-18", "In doubt"),
+    ("2027-11-17", "Carried"),
+  )
+
+  var meeting = small_meeting()
+  (meeting.constitution.share, meeting.motions[0].totals.in_favour) = (:over_half, 3)
+  for at in 3..6 { meeting.trustees[at].attendance = :absent }
+  tab = open_on(meeting)
+  tab.click("Trustees")
+  tab.type("Flo: first day in office", first_day)
+  expect stamps(tab) == [stamp] and tab.is_visible("No doubts") == (stamp != "In doubt")
+  if stamp != "In doubt" { return }
+
+  expect doubt_list(tab)[0] == "Holding up every motion" and doubt_list(tab).size == 2
+  tab.click("Go to Flo: first day in office")
+  expect tab.is_focused(css("#trustee-6-term_start.doubted"))
 }
