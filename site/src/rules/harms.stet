@@ -80,6 +80,23 @@ pub proof fn nothing_is_decided_on_a_guess(meeting: Meeting, index: Size, now: N
     and opened <= vote <= closed
 }
 
+// Leaving a trustee out of those in office lowers the quorum, so it needs a date that's believable.
+pub proof fn nobody_is_written_out_of_office(
+  meeting: Meeting,
+  index: Size,
+  now: Now,
+  trustee: Trustee,
+) {
+  require index < meeting.motions.size
+  require judge(meeting, index, now).outcome != :in_doubt
+  require meeting.trustees.has(trustee) and not held_office(meeting, trustee)
+
+  claim meeting.date is some(day)
+    and trustee.term_start is some(start)
+    and ((trustee.term_end is some(end) and start <= end < day)
+      or (day < start and start.day_number() <= day.day_number() + 365))
+}
+
 // Each trustee's comings and goings are ones that a person could have made.
 pub proof fn nobody_is_in_two_places(meeting: Meeting, index: Size, now: Now, trustee: Trustee) {
   require index < meeting.motions.size
