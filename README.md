@@ -39,6 +39,7 @@ The brief left these open, and the owner has settled them:
 
 - The quorum is the greater of a fixed number and an optional share of the trustees in office, rounded up. Interested trustees are among those in office, so an interest never lowers the quorum.
 - A term includes the whole of its first and last days, so someone who's appointed or retires at the meeting is in office for all of it. Each trustee has one term, so enter the one that matters for this meeting.
+- A first day more than 365 days after the meeting's date is a doubt about that trustee, as is one more than 100 years before it. A slip that stays within those limits isn't noticed, and nor is a last day that's too early but still follows the first. Either can take a trustee out of office, and so lower the quorum.
 - Presence is judged at the minute of the vote. Someone who came or went in that very minute isn't counted, and the motion is in doubt until the times show which came first.
 - Each motion has its own majority: more than half, two thirds, three quarters or unanimous. A unanimous motion needs a vote for it from every trustee who counts, so one abstention loses it. For the others, the church's rules say whether abstentions are part of the number that it's measured against. A tie is lost, unless the chair's casting vote carries it.
 - A vote that's entered for someone who doesn't count is never tallied, and is a doubt. A proposer and a seconder are optional, but if they're named they have to count at the vote.
@@ -135,6 +136,7 @@ These hold for every record that could be entered, within the limits under **Whe
   - its proposer or seconder doesn't count, or isn't listed;
   - a last day, a present trustee's arrival or departure, or a total that's in use couldn't be read;
   - a present trustee has a break that lacks a time, overlaps another, or falls outside their stay;
+  - a trustee is left out of office by a first day more than 365 days after the meeting;
   - the vote falls outside the meeting, or the meeting's day hasn't come;
   - a trustee in office, who didn't waive notice, lacks the clear days of any period that applies to it;
   - a period applies to it, and a trustee in office rests on a common date from before their term began;

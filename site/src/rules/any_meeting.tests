@@ -15,7 +15,16 @@ import ./when { Now }
 pub const weeks_later = Now { day: Date { year: 2027, month: 1, day: 8 }, minute: 0 }
 pub const first_names: List<Text> = ["Ann", "Ben", "Cy", "Dee", "Eve", "Fay"]
 
-pub type Term = running | last_week | first_day | last_day | starts_tomorrow | ended_yesterday
+pub type Term =
+  | running
+  | last_week
+  | first_day
+  | last_day
+  | starts_tomorrow
+  | ended_yesterday
+  | in_365_days
+  | in_366_days
+
 pub type Tick = Int where 0 <= it <= 19
 pub type Place = Int where 0 <= it <= 5
 pub type Minimum = Int where 1 <= it <= 3
@@ -183,6 +192,8 @@ fn Person.trustee(self, place: Int) -> Trustee {
     :last_day => ("2020-01-01", "2026-11-17")
     :starts_tomorrow => ("2026-11-18", "")
     :ended_yesterday => ("2020-01-01", "2026-11-16")
+    :in_365_days => ("2027-11-17", "")
+    :in_366_days => ("2027-11-18", "")
   }
 
   var trustee = Trustee {
@@ -295,10 +306,12 @@ fn likely_day(edit rng: Rng) -> Reading<Day> {
   }
 }
 
+const near_terms = Term.all.filter(it => it is not :in_365_days | :in_366_days)
+
 fn likely_person(edit rng: Rng) -> Person {
   moves = if rng.chance(0.5) { 0 } else { rng.between(1, 5) }
   Person {
-    term: if rng.chance(0.6) { :running } else { Term.all[rng.below(Term.all.size)] },
+    term: if rng.chance(0.6) { :running } else { near_terms[rng.below(near_terms.size)] },
     starts_outside: rng.chance(0.15),
     crossings: List.filled_by(moves, _ => Tick(rng.below(20))),
   }

@@ -1,5 +1,5 @@
 import ./any_meeting {
-  Deed, Sketch, close_sketch, likely_sketch, motion_id, places, strict_sketch, weeks_later,
+  Deed, Sketch, Term, close_sketch, likely_sketch, motion_id, places, strict_sketch, weeks_later,
   trustee_id,
 }
 import ./example { hall_meeting }
@@ -112,6 +112,19 @@ test "they agree on ties that end each way, and in which each of their doubts co
 
   expect [Outcome.carried, :lost, :in_doubt].all(end => outcomes.count(it => it == end) >= 100)
   expect lone_doubts.has(:no_chair) and lone_doubts.has(:unanswered)
+}
+
+test "they agree on a term that begins a year after the meeting, or a day later than that" {
+  term = each(Term.in_365_days, Term.in_366_days)
+  var decided = 0
+  for seed in 0..300 {
+    var sketch = close_sketch(seed)
+    sketch.people[seed % 6].term = term
+    compare_with_model(sketch)
+    decided += sketch.items.count(it => plain_model.outcome(sketch, it) != :in_doubt)
+  }
+
+  expect if term == :in_365_days { decided >= 100 } else { decided == 0 }
 }
 
 test "entries that make no sense are judged without a panic, and get no extract" (

@@ -13,6 +13,9 @@ import ./when { Minute, date_text, time_text }
 // A term that seems to be longer than this has a slip in its year, such as 0026 for 2026.
 const longest_term_in_years = 100
 
+// So has one that seems to begin later than this, such as 2042 for 2024. It would lower the quorum.
+const most_days_until_term = 365
+
 pub fn meeting_doubts(meeting: Meeting, today: Date) -> List<Doubt> {
   claim result.is_empty() == meeting_is_settled(meeting, today)
 
@@ -98,6 +101,14 @@ fn term_doubt(date: Date?, trustee: Trustee) -> Doubt? {
       "{name}’s last day in office couldn’t be read.",
       :trustee(trustee.id, :term_end),
       advice: :whole_date,
+    )
+  }
+
+  if date is some(day) and start.day_number() - day.day_number() > most_days_until_term {
+    return Doubt(
+      "{name}’s term starts on {date_text(start)}, more than {most_days_until_term} days after the meeting.",
+      start_field,
+      other: :meeting(:date),
     )
   }
 

@@ -39,8 +39,20 @@ test "slips in the register" {
     == [("David Pryce’s term has no start.", :trustee(david, :term_start))]
   expect after(it => it.trustees[1].term_start = Date.parse("0026-12-01"))
     == [("David Pryce’s term starts in the year 26.", :trustee(david, :term_start))]
+  expect after(it => it.trustees[3].term_start = Date.parse("2052-04-01")) == [
+    (
+      "Thomas Bell’s term starts on 1 April 2052, more than 365 days after the meeting.",
+      :trustee(thomas, :term_start),
+    ),
+  ]
   expect after(it => it.trustees[1].term_end = Date.parse("2019-08-31"))
     == [("David Pryce’s term ends before it starts.", :trustee(david, :term_end))]
+}
+
+test "the 365 days are days, and not a year, when they take in 29 February" {
+  (start, is_doubted) = each(("2024-11-16", false), ("2024-11-17", true))
+  trustee = Trustee { id: david, term_start: Date.parse(start) }
+  expect (term_doubt(Date.parse("2023-11-17"), trustee) is not none) == is_doubted
 }
 
 test "attendance is needed for everyone but those out of office" {

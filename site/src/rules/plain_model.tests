@@ -82,6 +82,14 @@ fn caster(sketch: Sketch, item: Item) -> Int? {
 // Someone who's in the chair, but is marked as away, may have been there after all.
 fn is_known_who_counted(sketch: Sketch, item: Item) -> Bool {
   if sketch.chair is some(place) and sketch.people[place].stays_away() { return false }
+
+  // So may someone whose first day is in doubt have been in office.
+  for place, person in sketch.people {
+    if person.term == :in_366_days and not person.stays_away() and not item.interested.has(place) {
+      return false
+    }
+  }
+
   places().all(it => is_shut_out(sketch, item, it) or sketch.may_vote(item, it))
 }
 
@@ -93,6 +101,7 @@ fn is_shut_out(sketch: Sketch, item: Item, place: Int) -> Bool {
 
 pub fn outcome(sketch: Sketch, item: Item) -> Outcome {
   if sketch.chair is some(place) and sketch.people[place].stays_away() { return :in_doubt }
+  if sketch.people.any(it => it.term == :in_366_days) { return :in_doubt }
   if not queries(sketch, item).is_empty() { return :in_doubt }
 
   if not are_rules_known(sketch, item) or not was_called(sketch, item) { return :in_doubt }
@@ -174,6 +183,7 @@ fn had_begun(term: Term, day: Int) -> Bool {
     :last_week => day >= 10
     :first_day => day >= 17
     :starts_tomorrow => day >= 18
+    :in_365_days | :in_366_days => false
     :running | :last_day | :ended_yesterday => true
   }
 }
@@ -387,6 +397,7 @@ fn why_not(sketch: Sketch, item: Item, place: Int) -> Text {
   is_interested = item.interested.has(place)
   declared = if is_interested { " The interest declared was: “Owns shares”." } else { "" }
   if person.term == :starts_tomorrow { return "wasn’t in office until 18 November 2026.{declared}" }
+  if person.term == :in_365_days { return "wasn’t in office until 17 November 2027.{declared}" }
   if person.term == :ended_yesterday { return "had left office on 16 November 2026.{declared}" }
 
   went = person.crossings.filter(it => it < item.vote_at).max()

@@ -81,7 +81,9 @@ pub spec fn term_is_settled(date: Date?, trustee: Trustee) -> Bool {
   first_day = trustee.term_start else return false
   not trustee.unread.has(:term_end)
     and first_day <= (trustee.term_end else first_day)
-    and (if date is some(day) { day.year - first_day.year <= 100 })
+    and (if date is some(day) {
+      day.year - first_day.year <= 100 and first_day.day_number() <= day.day_number() + 365
+    })
 }
 
 pub spec fn break_is_settled(meeting: Meeting, trustee: Trustee, spell: Break) -> Bool {
