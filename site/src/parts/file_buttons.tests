@@ -29,3 +29,22 @@ test "a file that isn't a record changes nothing" {
   expect tab.is_visible("That isn’t a record from this page, or it’s damaged.")
   expect tab.texts(css(".score")) == ["2 of 5 motions carried"]
 }
+
+test "a copy with a misspelt key is refused, and the open meeting is as it was" {
+  (key, misspelt) = each((`"interests"`, `"interest"`), (`"term_end"`, `"term_ends"`))
+  tab = open_tab("/")
+  tab.click("Save a copy")
+  sound = tab.downloads()[0].text()
+  tab.click("Meeting & rules")
+  tab.type("Church", "Zion Chapel")
+  book = tab.stored(:unsent, "minute-book")
+
+  open_file(tab, sound.replace(key, misspelt).bytes)
+  expect tab.is_visible("That isn’t a record from this page, or it’s damaged.")
+  expect tab.stored(:unsent, "minute-book") == book and tab.value("Church") == "Zion Chapel"
+
+  open_file(tab, sound.bytes)
+  expect tab.is_visible("Opened, and added to your meetings.")
+  tab.click("Extracts")
+  expect tab.texts(css(".paper footer b")) == ["7260-9C40-5D1E", "899B-7207-14D5"]
+}
