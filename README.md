@@ -60,6 +60,8 @@ The brief left these open, and the owner has settled them:
 - A meeting opens and closes on the same day.
 - The example is the example only while its church has the same name, by the rule above. With any other name it's an ordinary record. A meeting that didn't begin as the example never becomes it.
 - One damaged meeting makes the whole saved book unreadable, and the page then starts afresh with the example. A notice offers the unreadable text as a download, exactly as it was saved, until you discard it and confirm. If that happens again, each text has its own notice.
+- A copy is refused as damaged if it has, at any depth, a key that no version of the page has saved there, or the same key twice. The open meeting stays as it was.
+- Other damage to a copy can't be noticed if what's left could have been saved: a changed name, date or number, or an interest, a vote or a motion that's gone whole. A key that's left out is taken as blank, or as its first setting, since earlier versions saved fewer. Compare the extracts' references with the papers. The book that's kept in the browser isn't checked for unknown keys.
 - Records that an earlier version saved still open, and are judged by today's rules. No earlier version will be put back, so none has to read what this one saves.
 
 **Property business**
@@ -179,7 +181,7 @@ These hold for every record that could be entered, within the limits under **Whe
 
 ## What's checked as it runs
 
-- A file, or the book saved in the browser, is refused if it repeats an id. A file is also refused if it mentions a trustee who isn't listed.
+- A file, or the book saved in the browser, is refused if it repeats an id. A file is also refused if it mentions a trustee who isn't listed, or has a key that the page doesn't know.
 - Where a meeting is filed, brought back by Undo or changed outside `edits.stet`, its ids are checked as that happens, unless the compiler can see that they're untouched. A change that repeated one would be stopped, and not saved.
 
 ## What's only tested

@@ -11,7 +11,8 @@ RecordFile is Json { is_saved = true }
 pub fn write(meeting: Meeting) -> Text { json.pretty(json.encode(RecordFile { kind, meeting })) }
 
 pub fn read(text: Str) -> Numbered? {
-  file = try json.try_decode<RecordFile>(text)
+  // A misspelt key that was skipped would leave its entry blank. No version has dropped a key.
+  file = json.decode_strict<RecordFile>(text) catch _ { return none }
   if file.kind == kind and hangs_together(file.meeting) { Numbered.of(file.meeting) } else { none }
 }
 
