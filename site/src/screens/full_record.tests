@@ -1,7 +1,10 @@
 import test_tabs { css, open_tab }
+import time { Date }
 import ../rules/constitution { Business }
 import ../rules/deed_meeting { deed_meeting_with, sent_on }
 import ../rules/example { hall_meeting, pm }
+import ../rules/meeting { Totals }
+import ../rules/small_meeting { small_meeting }
 import ../saved { open_on }
 
 with test_tabs
@@ -97,4 +100,17 @@ test "a period for property alone doesn't pass as a check of the other motions" 
   )
   tab.click("Full record")
   expect tab.texts(css(".notices > p")) == [said]
+}
+
+test "with nobody in office, nobody was owed notice, and nobody waived it" {
+  var meeting = small_meeting()
+  (meeting.constitution.notice, meeting.notice_date) = (:given(7), sent_on("2026-10-26"))
+  for edit trustee in meeting.trustees { trustee.term_end = Date.parse("2026-10-31") }
+  meeting.motions[0].totals = Totals {}
+  tab = open_on(meeting)
+  tab.click("Full record")
+  expect tab.texts(css(".minute .stamp")) == ["No quorum"]
+  expect tab.texts(css(".findings li"))[0]
+    == "Notice. It needed notice of 7 clear days. No trustee was in office, so nobody was owed notice."
+  expect not tab.screen().contains("waived")
 }
