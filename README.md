@@ -81,7 +81,7 @@ The brief left these open, and the owner has settled them:
 - With no period at all, any dates and waivers are kept but not read, so they raise no doubt.
 - Notice that's short or missing, or didn't name the business, is a doubt. On screen only, it advises leaving a true entry as it is, and putting the motion again at a properly called meeting.
 - Notice never changes who counts, and doesn't hide a wrong sum.
-- An extract cites each rule that applied, and how it was met. It says "duly convened" only if a period applied to its own motion. The full record gives each trustee's notice, or says that notice wasn't checked.
+- An extract cites each rule that applied, and how it was met. It says "duly convened" only if a period applied to its own motion. The full record gives each trustee's notice, or says that notice wasn't checked. If nobody was in office, it says that nobody was owed notice.
 - The next meeting keeps the rules, but no notice or waiver.
 
 For both, a period, a quorum or a date that the form turns down stays a doubt until it's typed again or you press **Leave it blank**. Each doubt is listed once, and holds up just the motions that depend on its entry, which may be none.

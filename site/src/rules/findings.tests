@@ -1,5 +1,5 @@
 // The workings are given for motions that fail or are in doubt too, which no extract's test sees.
-import ./any_meeting { Sketch, places, strict_sketch, weeks_later }
+import ./any_meeting { places, strict_sketch, weeks_later }
 import ./verdict { judge_all }
 
 test "the workings report just the notice and the waivers of those in office, however few" {
