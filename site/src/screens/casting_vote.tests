@@ -1,4 +1,5 @@
 import test_tabs { BrowserTab, css, open_tab, role }
+import ../navigation { Part }
 import ../rules/constitution { PropertyRules }
 import ../rules/meeting { CastingVote, Meeting, Totals }
 import ../rules/small_meeting { ann, tied_meeting }
@@ -180,4 +181,21 @@ test "the example and a new record have no tick" {
   expect not tab.is_checked(tick)
   tab.click("Start your own record")
   expect not tab.is_checked(tick)
+}
+
+test "nothing speaks of a tie until the votes add up, and an answer is kept meanwhile" {
+  answer: CastingVote? = each(none, CastingVote.in_favour)
+  var meeting = tied_meeting(answer: answer)
+  meeting.motions[0].totals = Totals { in_favour: 2, against: 2 }
+  tab = open_on(meeting)
+  expect tab.texts(css(".doubts li p"))
+    == ["The votes add up to 4, but 6 eligible trustees were present."]
+  for part in Part.all {
+    tab.click(role(:tab, part.label))
+    words = tab.screen().replace(tick, "").lower_ascii().replace(".", " ")
+    expect not words.words().list().any(it => it is "tie" | "tied" | "casting")
+  }
+
+  enter(tab, [("Abstentions", "2")])
+  expect is_asked(tab) and stamps(tab) == [if answer is none { "In doubt" } else { "Carried" }]
 }
