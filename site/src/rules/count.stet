@@ -3,6 +3,7 @@ import ./constitution { Constitution, Majority, Share }
 import ./meeting { CastingVote, Meeting, Motion, Vote }
 import ./promises { held_office, votes_of }
 import ./seats { Seat, seat_of }
+import ./settled
 
 pub data Tally { in_favour: Size, against: Size, abstained: Size }
 
@@ -87,6 +88,11 @@ pub fn count_motion(meeting: Meeting, motion: Motion) -> Count {
       :put_to_chair(answer) =>
         promises.chair_counts(meeting, motion) and answer == motion.casting_vote
     }
+  }
+
+  // All that's said or asked about a tie comes from this, so no vote may be unaccounted for.
+  claim if result.tie is not none {
+    result.tally.total() == result.eligible and settled.totals_were_read(motion)
   }
 
   claim result.majority.is_met_by_casting_vote == promises.has_casting_vote_for(meeting, motion)

@@ -19,7 +19,9 @@ pub fn period_text(period: Reading<ClearDays>) -> Text? {
 pub fn how_notice_was_met(meeting: Meeting, motion: Motion) -> Text {
   day = meeting.date else panic("notice was met for a meeting with no date")
   owed = meeting.trustees.filter(it => office_on(day, it) == :in_office)
-  if owed.is_empty() { return "No trustee was in office, so nobody was owed notice." }
+  if owed.is_empty() {
+    return "No trustee was in office, so nobody was owed notice."
+  }
 
   waivers = owed.filter(it => it.notice == :waived).map(it => Text(it.shown_name()))
   dates = owed.filter_map(it => meeting.notice_to(it).value())
