@@ -89,7 +89,7 @@ For both, a period, a quorum or a date that the form turns down stays a doubt un
 **The casting vote**
 
 - The chair has one only if that's ticked in the church's rules. It starts unticked, and the next meeting keeps the tick.
-- A motion is tied when it has a quorum, its own majority is more than half, and its votes for and against are equal, and not 0. Where abstentions are part of the majority, it's tied only if nobody abstained.
+- A motion is tied when it has a quorum, its votes add up, its own majority is more than half, and its votes for and against are equal, and not 0. Where abstentions are part of the majority, it's tied only if nobody abstained. Until the votes add up, nothing speaks of a tie or asks for the casting vote.
 - With the tick, a tied motion is in doubt until it's answered how the chair used the casting vote. "For" carries it, and "against" or "not at all" loses it, however the chair first voted. The casting vote is never added to the totals, so rule 2 stands.
 - If the chair doesn't count for the motion, nothing is asked, and it's lost. If no chair is chosen, it's in doubt.
 - An answer that no longer applies is kept, but isn't read or printed.
@@ -122,6 +122,7 @@ These hold for every record that could be entered, within the limits under **Whe
 
 **The casting vote**
 
+- No motion is taken as tied while its votes don't add up, or a total that's in use couldn't be read.
 - A casting vote changes no outcome unless the rules allow one and the motion is tied.
 - A carried motion had more votes for it than against, unless it was tied, the rules allow a casting vote, and a chair who counted for it used that vote for it.
 - A casting vote meets a majority of more than half, and no other majority or share. So a tied motion that the chair votes for is lost only if it's property business that needs a greater majority, or a share of those in office.

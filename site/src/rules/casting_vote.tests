@@ -83,15 +83,23 @@ test "a tie is in doubt if no chair is chosen, or the chair isn't listed" {
   expect doubted_fields(Meeting { ..tied_meeting(), chair }) == [Field.meeting(:chair)]
 }
 
-test "neither doubt hides a wrong sum, and the casting vote doesn't make one right" {
+test "neither doubt is raised beside a wrong sum, and the casting vote doesn't make one right" {
   var meeting = tied_meeting()
   meeting.motions[0].totals = Totals { in_favour: 2, against: 2, abstained: 1 }
   sum = Field.motion(MotionId(1), :in_favour)
-  expect doubted_fields(meeting) == [sum, question]
+  expect doubted_fields(meeting) == [sum]
   meeting.motions[0].casting_vote = :in_favour
   expect doubted_fields(meeting) == [sum]
   meeting.chair = none
-  expect doubted_fields(meeting) == [sum, :meeting(:chair)]
+  expect doubted_fields(meeting) == [sum]
+}
+
+test "there's no tie while a vote by name is missing, or a total is unread" {
+  var by_name = tied_meeting(), by_totals = tied_meeting()
+  enter_names(edit by_name, [:against, :against, :in_favour, :in_favour])
+  expect doubted_fields(by_name) == [Field.seat(MotionId(1), TrusteeId(5), :vote)]
+  by_totals.motions[0].totals.enter(:abstained, :unread)
+  expect doubted_fields(by_totals) == [Field.motion(MotionId(1), :abstained)]
 }
 
 test "a casting vote doesn't carry a motion past a stricter rule for property" {

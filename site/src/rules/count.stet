@@ -3,7 +3,6 @@ import ./constitution { Constitution, Majority, Share }
 import ./meeting { CastingVote, Meeting, Motion, Vote }
 import ./promises { held_office, votes_of }
 import ./seats { Seat, seat_of }
-import ./settled
 
 pub data Tally { in_favour: Size, against: Size, abstained: Size }
 
@@ -92,7 +91,7 @@ pub fn count_motion(meeting: Meeting, motion: Motion) -> Count {
 
   // All that's said or asked about a tie comes from this, so no vote may be unaccounted for.
   claim if result.tie is not none {
-    result.tally.total() == result.eligible and settled.totals_were_read(motion)
+    result.tally.total() == result.eligible and promises.totals_were_read(motion)
   }
 
   claim result.majority.is_met_by_casting_vote == promises.has_casting_vote_for(meeting, motion)
@@ -105,7 +104,9 @@ pub fn count_motion(meeting: Meeting, motion: Motion) -> Count {
   extra = rules.extra_for(motion.business)
   quorum = rules.quorum_for(motion.business, in_office)
   is_quorate = quorum is some(fewest) and eligible >= fewest
-  tie = if is_quorate { tie_of(meeting, motion, seats, tally) } else { none }
+  is_tally_known = motion.method == :by_name or Vote.all.all(it => not motion.totals.unread.has(it))
+  is_complete = is_tally_known and tally.total() == eligible
+  tie = if is_quorate and is_complete { tie_of(meeting, motion, seats, tally) } else { none }
 
   Count {
     seats,
@@ -125,7 +126,7 @@ pub fn count_motion(meeting: Meeting, motion: Motion) -> Count {
   }
 }
 
-// This is only for a motion that has a quorum.
+// This is only for a motion that has a quorum, and whose votes add up.
 fn tie_of(meeting: Meeting, motion: Motion, seats: [Seat], tally: Tally) -> Tie? {
   rules = meeting.constitution
   if not rules.has_casting_vote or motion.majority != :simple { return none }

@@ -4,11 +4,12 @@ import ./field { Doubt, Field, MotionEntry, total_entry }
 import ./meeting { Meeting, Motion, TrusteeId, Vote, is_empty_entry }
 import ./meeting_doubts { outside_meeting }
 import ./notice { relies_on_notice }
+import ./promises { totals_were_read }
 import ./reasons { cause, doorway_move, reason }
 import ./seats { Seat, seat_of }
 import ./settled {
   is_blank_or_listed, kind_is_settled, motion_is_settled, movers_are_settled, seat_is_settled,
-  sum_is_settled, tie_is_settled, totals_were_read, vote_has_come,
+  sum_is_settled, tie_is_settled, vote_has_come,
 }
 import ./when { Now, date_text, time_text }
 
@@ -43,7 +44,6 @@ pub fn motion_doubts(
     and not doubts.any(it => could_change_count(it, count.seats))
   if sum_doubt(motion, count, is_certain) is some(doubt) { doubts.push(doubt) }
 
-  // This comes last, as a chair who isn't chosen changes no count, and mustn't hide a wrong sum.
   if tie_doubt(meeting, motion, count) is some(doubt) { doubts.push(doubt) }
   doubts
 }

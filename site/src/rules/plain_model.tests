@@ -69,6 +69,7 @@ pub fn queries(sketch: Sketch, item: Item) -> List<Query> {
 
 pub fn is_tie(sketch: Sketch, item: Item) -> Bool {
   (ayes, noes) = (tally(sketch, item, :in_favour), tally(sketch, item, :against))
+  if ayes + noes + tally(sketch, item, :abstained) != voters(sketch, item).size { return false }
   if sketch.counts_abstentions and tally(sketch, item, :abstained) != 0 { return false }
   is_quorate(sketch, item) and item.majority == :simple and ayes == noes and noes != 0
 }

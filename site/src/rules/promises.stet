@@ -60,6 +60,12 @@ pub spec fn votes_of(meeting: Meeting, motion: Motion, vote: Vote) -> Int {
   }
 }
 
+pub spec fn totals_were_read(motion: Motion) -> Bool {
+  if motion.method == :by_totals {
+    every vote: Vote { not motion.totals.unread.has(vote) }
+  }
+}
+
 pub spec fn votes_add_up(meeting: Meeting, motion: Motion) -> Bool {
   votes_of(meeting, motion, :in_favour)
       + votes_of(meeting, motion, :against)
@@ -96,6 +102,8 @@ pub spec fn wins_by(meeting: Meeting, motion: Motion, majority: Majority) -> Boo
 
 pub spec fn is_tied(meeting: Meeting, motion: Motion) -> Bool {
   has_quorum(meeting, motion)
+    and totals_were_read(motion)
+    and votes_add_up(meeting, motion)
     and motion.majority == :simple
     and votes_of(meeting, motion, :in_favour) == votes_of(meeting, motion, :against)
     and votes_of(meeting, motion, :in_favour) > 0

@@ -2,10 +2,10 @@
 // are proved to be raised exactly when one of these is false. The page never runs them.
 import time { Date }
 import ./constitution { Business, PropertyRules }
-import ./meeting { Break, Meeting, Motion, Trustee, TrusteeId, Vote, is_empty_entry, name_key }
+import ./meeting { Break, Meeting, Motion, Trustee, TrusteeId, is_empty_entry, name_key }
 import ./promises {
   chair_counts, eligible_present, had_notice, has_chair, has_quorum, held_office, is_eligible,
-  is_tied, votes_add_up, votes_of, was_in_the_room,
+  is_tied, totals_were_read, votes_add_up, votes_of, was_in_the_room,
 }
 import ./when { Now }
 
@@ -172,12 +172,6 @@ pub spec fn seat_is_settled(meeting: Meeting, motion: Motion, trustee: Trustee) 
       not was_in_the_room(trustee, motion) and not was_at_the_door(trustee, motion)
     })
     and (if motion.interests.get(id) is some(nature) { not is_empty_entry(nature) })
-}
-
-pub spec fn totals_were_read(motion: Motion) -> Bool {
-  if motion.method == :by_totals {
-    every vote: Vote { not motion.totals.unread.has(vote) }
-  }
 }
 
 // Without a quorum there may have been no vote, so there may be too few votes, but never too many.
