@@ -1,6 +1,7 @@
 // The workings are given for motions that fail or are in doubt too, which no extract's test sees.
-import ./any_meeting { places, strict_sketch, weeks_later }
-import ./verdict { judge_all }
+import ./any_meeting { close_sketch, places, strict_sketch, weeks_later }
+import ./meeting { Totals, Vote }
+import ./verdict { judge, judge_all }
 
 test "the workings report just the notice and the waivers of those in office, however few" {
   var seen = Set<(Bool, Bool)>()
@@ -22,4 +23,28 @@ test "the workings report just the notice and the waivers of those in office, ho
   }
 
   expect seen.size == 4
+}
+
+// All that's worked out and shown about the first motion's votes.
+fn said_of(meeting: Meeting) -> List<Text> {
+  verdict = judge(meeting, 0, weeks_later)
+  verdict.doubts.map(it => it.text)
+    + findings(meeting, verdict).map(it => "{it.topic}. {it.text}")
+    + [summary(verdict), "{verdict.count.votes_to_carry() else 0} to carry"]
+}
+
+// Anything that gave a sum, or compared one, would change with the totals that were read.
+test "while a total is unread, nothing that's said depends on the others" (
+  seed: Int,
+  unread: Vote,
+) {
+  var meeting = close_sketch(seed).meeting()
+  meeting.motions[0].method = :by_totals
+  meeting.motions[0].totals.enter(unread, :unread)
+  said = said_of(meeting)
+  for hands in 0..=7 {
+    meeting.motions[0].totals = Totals { in_favour: hands, against: hands, abstained: hands }
+    meeting.motions[0].totals.enter(unread, :unread)
+    expect said_of(meeting) == said
+  }
 }
