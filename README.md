@@ -52,6 +52,7 @@ The brief left these open, and the owner has settled them:
 - Wherever names are compared, case, spaces, invisible marks and punctuation make no difference. Punctuation includes every style of hyphen and apostrophe, with `` ` ``, ´ and ′. So "A. B. Lee" is "AB Lee". Names are printed as they're typed.
 - That rule goes no further. Any other letter, digit, accent or symbol makes another name, so "Ann Lee", "Ann Lée", "A. Lee" and "Mrs Ann Lee" are four people. And two people such as "Jo Ann Lee" and "Joann Lee" are taken for one, until a word or a number is added to tell them apart.
 - An entry with nothing visible in it is blank. One that has only punctuation isn't.
+- While a total is unread, no sum is given or compared, and no majority or number of votes needed is worked out.
 - Totals are always allowed, even when someone who doesn't count is in the room.
 - The chair needn't be in office. A chair who didn't count for a motion isn't asked to sign its extract as chair.
 - The secretary isn't named on an extract if she's the chair who signs it, or a trustee with a declared interest in that motion. Her line is left blank for another person, and there's no doubt. She's recognised only by her name, by the rule above, so "Mrs H. Marsh" isn't taken for the trustee "Helen Marsh", and would be named.

@@ -41,6 +41,8 @@ pub data Count {
   // For a property motion, this is the greater of the two quorums.
   quorum: Int?,
   tally: Tally,
+  // This is false while a total is unread. The tally then has 0 for it, so no sum can be relied on.
+  is_tally_known: Bool,
   // This is none unless the motion is tied and the rules give the chair a casting vote.
   tie: Tie?,
   majority: Hurdle,
@@ -55,9 +57,9 @@ pub fn Count.votes_needed(self) -> Int {
 
 pub fn Count.is_quorate(self) -> Bool { @quorum is some(quorum) and @eligible >= quorum }
 
-// Without a quorum, no number of votes would do.
+// Without a quorum, no number of votes would do. With one, it may depend on how many were cast.
 pub fn Count.votes_to_carry(self) -> Int? {
-  if @is_quorate() { @votes_needed() } else { none }
+  if @is_quorate() and @is_tally_known { @votes_needed() } else { none }
 }
 
 pub fn Count.adds_up(self) -> Bool { @tally.total() == @eligible }
@@ -77,6 +79,7 @@ pub fn count_motion(meeting: Meeting, motion: Motion) -> Count {
   claim result.tally.in_favour == votes_of(meeting, motion, :in_favour)
   claim result.tally.against == votes_of(meeting, motion, :against)
   claim result.tally.abstained == votes_of(meeting, motion, :abstained)
+  claim result.is_tally_known == promises.totals_were_read(motion)
   claim result.has_majority() == promises.has_majority(meeting, motion)
   claim (result.tie is not none)
     == (meeting.constitution.has_casting_vote and promises.is_tied(meeting, motion))
@@ -114,6 +117,7 @@ pub fn count_motion(meeting: Meeting, motion: Motion) -> Count {
     eligible,
     quorum,
     tally,
+    is_tally_known,
     tie,
     majority: majority_hurdle(rules, motion.majority, eligible, tally, tie),
     least_majority: extra.majority.map(it => majority_hurdle(rules, it, eligible, tally, tie)),

@@ -21,7 +21,9 @@ pub fn findings(meeting: Meeting, verdict: Verdict) -> List<Finding> {
 
   quorum = quorum_sum(count) + both_quorums(rules, verdict)
   found.push(finding("Quorum", is_settled, count.is_quorate(), quorum))
-  if count.is_quorate() {
+  if count.is_quorate() and not count.is_tally_known {
+    found.push(Finding { topic: "Votes", answer: :open, text: "A total couldn’t be read." })
+  } else if count.is_quorate() {
     found.push(finding("Votes", is_settled, count.adds_up(), vote_sum(count)))
     if count.tie is some(tie) {
       is_for = count.majority.is_met_by_casting_vote

@@ -42,7 +42,9 @@ pub fn motion_doubts(
 
   is_certain = not general.any(it => could_change_count(it, count.seats))
     and not doubts.any(it => could_change_count(it, count.seats))
-  if sum_doubt(motion, count, is_certain) is some(doubt) { doubts.push(doubt) }
+  if count.is_tally_known and sum_doubt(motion, count, is_certain) is some(doubt) {
+    doubts.push(doubt)
+  }
 
   if tie_doubt(meeting, motion, count) is some(doubt) { doubts.push(doubt) }
   doubts
