@@ -39,7 +39,7 @@ The brief left these open, and the owner has settled them:
 
 - The quorum is the greater of a fixed number and an optional share of the trustees in office, rounded up. Interested trustees are among those in office, so an interest never lowers the quorum.
 - A term includes the whole of its first and last days, so someone who's appointed or retires at the meeting is in office for all of it. Each trustee has one term, so enter the one that matters for this meeting.
-- A first day more than 365 days after the meeting's date is a doubt about that trustee, as is one more than 100 years before it. A slip that stays within those limits isn't noticed, and nor is a last day that's too early but still follows the first. Either can take a trustee out of office, and so lower the quorum.
+- A first day more than 365 days after the meeting's date is a doubt about that trustee, as is one whose year is more than 100 before the meeting's. A slip that stays within those limits isn't noticed, and nor is a last day that's too early but still follows the first. Either can take a trustee out of office, and so lower the quorum.
 - Presence is judged at the minute of the vote. Someone who came or went in that very minute isn't counted, and the motion is in doubt until the times show which came first.
 - Each motion has its own majority: more than half, two thirds, three quarters or unanimous. A unanimous motion needs a vote for it from every trustee who counts, so one abstention loses it. For the others, the church's rules say whether abstentions are part of the number that it's measured against. A tie is lost, unless the chair's casting vote carries it.
 - A vote that's entered for someone who doesn't count is never tallied, and is a doubt. A proposer and a seconder are optional, but if they're named they have to count at the vote.
@@ -95,15 +95,21 @@ For both, a period, a quorum or a date that the form turns down stays a doubt un
 - If the chair doesn't count for the motion, nothing is asked, and it's lost. If no chair is chosen, it's in doubt.
 - An answer that no longer applies is kept, but isn't read or printed.
 - The overview, the workings and the full record give the answer. An extract says that the casting vote carried the resolution, names the chair, and cites the rules' source. The number of votes needed is shown as for any other motion, and the workings say when the casting vote made up the last one.
-
-These are my choices, for the owner to confirm:
-
 - Rule 8 outranks "for carries it". A tied property motion is still asked about, but is lost if it's short of a least majority of two thirds or more, or of the share of those in office who must vote for it. The casting vote isn't one more trustee towards that share.
 - If the least majority for property is just more than half, the casting vote meets it, as it meets the motion's own.
-- The answer belongs to the motion, so it stands if another chair is chosen who also counts.
+- The answer belongs to the motion, so it stands if another chair is chosen who also counts. The extract then names that chair.
 - The form has one choice for a chair who's "not recorded, or not a trustee". That's taken as no chair chosen, so a tie under an outside chair stays in doubt.
 
+**Limits**
+
 The page checks what it's told, and isn't legal advice. It can't know of an undeclared interest, of one person listed under two spellings, or of whose hands went up when only totals are entered. It doesn't check how notice was sent, whether a motion is rightly marked as ordinary, or any consent that a sale needs. An extract's reference is a digest of its words, for comparing a paper with the record, and isn't a signature.
+
+- A date of notice that's mistyped as too early, such as 2025 for 2026, can hide short notice. An extract gives only the latest date, so check the others in the full record.
+- A secretary who's a trustee is named to sign even if she's marked as absent.
+- Moving a motion changes its number, and so the references of its extract and of any others that are renumbered. There's no warning, and the page doesn't remember what was printed or signed.
+- A change to any meeting in another tab takes away this tab's Undo.
+- **Open a copy** refuses the text of an unreadable book, so even its sound meetings can't be got back from the page.
+- The printed chart is crowded with 20 or so motions, and its times and counts may overlap. Each motion's own figures are still given below it.
 
 ## What's proved
 
@@ -190,6 +196,8 @@ These hold for every record that could be entered, within the limits under **Whe
 
 - Verdicts, the doubts that are raised, and every name and figure on an extract are compared with a separate, plain model on thousands of generated meetings. Those have three motions, a chair, movers, interests, trustees who come and go several times, and slips in the votes. Thousands more have rules for notice and property too, where the model checks which motions a shared doubt holds up, but not its words. Thousands more are mostly ties, with and without a casting vote. A few without those rules are also read back from the page.
 - That the example, as it was saved before notice was checked and before the casting vote, keeps its verdicts and references.
+- That nothing gives or compares a sum while a total is unread, and that the workings report only the notice and waivers that were entered. Both are tried on generated meetings.
+- That a copy with a misspelt or extra key is refused, for each key and object in several copies.
 - When the casting vote is asked about, and how the overview, the workings and the full record give the answer.
 - That each sheet with lines to sign names the church, the date and the resolution. `test/sheets.py` has Chromium print the example to an A4 PDF, with the sale's wording from 1 to 30 times as long, and reads each sheet back. It needs Python 3.10 or later.
 - The doubts' words, and that their links put the focus on the right fields.
