@@ -34,6 +34,8 @@ Anything that's missing or contradictory is listed as a *doubt*, with a link to 
 8. A property motion is carried only if it meets every property rule, and would also have been carried as ordinary business.
 9. A casting vote changes nothing unless the rules allow one and the motion was tied.
 10. No motion is carried by the casting vote of a chair who didn't count for it.
+11. What's typed and what's clicked are both recorded, however quickly one follows the other.
+12. Names that differ only in case, spacing or punctuation never count twice, sign twice, or get round an interest.
 
 The brief left these open, and the owner has settled them:
 
