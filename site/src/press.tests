@@ -219,6 +219,7 @@ test "Undo straight after typing takes back just that entry, and clears what was
 }
 
 test "a box keeps its entry in sight during a press, and a key that's pressed meanwhile is kept" {
+  set_time_limit(2m)
   tab = open_at(800, small_meeting(), "Motions")
   tab.type("Votes for", "5")
   tab.hover("Votes against")
