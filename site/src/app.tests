@@ -1,8 +1,8 @@
 import test_tabs { BoundingBox, BrowserTab, css, open_tab, role }
+import ./page_helpers { box_ids, open_on }
 import ./rules/deed_meeting { sent_on }
 import ./rules/example { hall_meeting, pm }
 import ./rules/meeting { Meeting, Motion, MotionId, Totals, Trustee, TrusteeId }
-import ./saved { box_ids, open_on }
 
 with test_tabs
 

@@ -1,9 +1,9 @@
 import clock { FakeClock }
 import test_tabs { BrowserTab, css, open_tab, role, wait }
+import ./page_helpers { open_book, open_on, saved_copy, saved_book, store_book }
 import ./rules/example { pm }
 import ./rules/record_file
 import ./rules/small_meeting { sale, small_meeting }
-import ./saved { open_on }
 
 with test_tabs
 
@@ -82,11 +82,10 @@ test "an entry for a trustee whom another tab has just removed leaves nothing be
   first.click("Motions")
   second.click("Trustees")
   second.click("Remove Joan Whitlock")
-  first.store(:unsent, "minute-book", second.stored(:unsent, "minute-book"), is_heard: false)
+  store_book(first, saved_book(second), is_heard: false)
   first.type("Proposed by", "Joan Whitlock")
 
-  first.click("Save a copy")
-  expect record_file.read(first.downloads()[0].text()) is not none
+  expect record_file.read(saved_copy(first)) is not none
 
   // She's given Joan's id.
   first.click("Trustees")
@@ -139,9 +138,7 @@ fn clock_at(moment: Str) -> FakeClock {
 
 fn open_two_votes(zone: Str = "UTC") -> BrowserTab {
   motions: List<Motion> = [sale(1, pm(8, 0)), sale(2, pm(8, 30))]
-  tab = open_on(Meeting { ..small_meeting(), motions }, zone: zone)
-  tab.click("Extracts")
-  tab
+  open_on(Meeting { ..small_meeting(), motions }, part: "Extracts", zone: zone)
 }
 
 test "a vote is in doubt until its minute comes by the device's clock, with no reload" {
@@ -172,9 +169,7 @@ test "a vote in the current minute is no doubt, and nor is a closing time that's
 const book_before_notice: Str = embed "book_before_notice.json"
 
 test "a record from before notice was checked has the same verdicts and references" {
-  tab = open_tab("/")
-  tab.store(:unsent, "minute-book", book_before_notice)
-  tab.reload()
+  tab = open_book(book_before_notice)
   expect tab.texts(css(".outcomes .stamp"))
     == ["Carried", "Carried", "Lost", "In doubt", "No quorum"]
   expect tab.is_visible("1 doubt to settle")
@@ -188,9 +183,7 @@ test "a record from before notice was checked has the same verdicts and referenc
 const book_before_casting_vote: Str = embed "book_before_casting_vote.json"
 
 test "a record from before the casting vote has the same verdicts and references" {
-  tab = open_tab("/")
-  tab.store(:unsent, "minute-book", book_before_casting_vote)
-  tab.reload()
+  tab = open_book(book_before_casting_vote)
   expect tab.texts(css(".outcomes .stamp"))
     == ["Carried", "Carried", "Lost", "In doubt", "No quorum"]
   tab.click("Extracts")

@@ -2,21 +2,20 @@
 // the button or the finger down in between, as a person does.
 import test_tabs { BrowserTab, css, role, wait }
 import ./navigation { Part }
+import ./page_helpers { box_ids, open_on, saved_book, stamps, store_book, type_keys }
 import ./rules/deed_meeting { deed_meeting, sent_on }
 import ./rules/example { pm }
 import ./rules/meeting { Break, Meeting, Totals }
 import ./rules/small_meeting { ann, small_meeting }
-import ./saved { box_ids, open_on, stamps }
 
 with test_tabs
 
 const phone = 390
 const controls = css("main :is(input, select, textarea, button, a)")
 
-fn open_at(width: Int, meeting: Meeting, part: Str) -> BrowserTab {
-  tab = open_on(meeting, has_touch_screen: width == phone)
+fn open_at_width(width: Int, meeting: Meeting, part: Str) -> BrowserTab {
+  tab = open_on(meeting, part: part, has_touch_screen: width == phone)
   tab.resize(width, 800)
-  tab.click(role(:tab, part))
   tab
 }
 
@@ -41,7 +40,7 @@ test "an interest that's ticked straight after a total is typed puts the motion 
   width = each(phone, 800, 1366, 1920)
   var meeting = small_meeting()
   meeting.motions[0].totals = Totals {}
-  tab = open_at(width, meeting, "Motions")
+  tab = open_at_width(width, meeting, "Motions")
   tab.type("Votes for", "6")
   press(tab, width, "Bo has an interest")
   expect tab.is_checked("Bo has an interest") and tab.count(css(".interest :checked")) == 1
@@ -61,7 +60,7 @@ test "a rule that's tapped straight after the quorum is typed takes at the first
   var meeting = small_meeting()
   meeting.constitution.minimum = none
   meeting.motions[0].totals = Totals { in_favour: 3, against: 1, abstained: 2 }
-  tab = open_at(phone, meeting, "Meeting & rules")
+  tab = open_at_width(phone, meeting, "Meeting & rules")
   tab.type("Fewest who may decide", "3")
   press(tab, phone, role(:checkbox, rule))
   expect tab.is_checked(rule) and tab.count(css("input:checked")) == 1
@@ -81,19 +80,10 @@ fn meeting_of_two() -> Meeting {
   meeting
 }
 
-fn saved_book(tab: BrowserTab) -> Text {
-  tab.stored(:unsent, "minute-book") else panic("nothing is saved")
-}
-
 fn start_again(tab: BrowserTab, book: Str, part: Str) {
   tab.click(role(:tab, "Overview"))
-  tab.store(:unsent, "minute-book", book)
+  store_book(tab, book)
   tab.click(role(:tab, part))
-}
-
-fn type_keys(tab: BrowserTab, box: Str, keys: Str) {
-  tab.focus(box)
-  for key in keys.words() { tab.press(key) }
 }
 
 // Between them, the keys give each kind of box something that it reads, and something that it
@@ -101,7 +91,7 @@ fn type_keys(tab: BrowserTab, box: Str, keys: Str) {
 test "whatever was typed in whichever box, no control moves or goes while the button is down" {
   set_time_limit(5m)
   (width, keys) = (each(800, 1366), each("0", "backspace x"))
-  tab = open_at(width, meeting_of_two(), "Overview")
+  tab = open_at_width(width, meeting_of_two(), "Overview")
   untouched = saved_book(tab)
   var tried = 0
   for part in Part.all {
@@ -125,9 +115,8 @@ test "whatever was typed in whichever box, no control moves or goes while the bu
 test "whichever control is pressed after a number is typed, no other moves or goes" {
   set_time_limit(5m)
   (part, box) = each(("Meeting & rules", "Fewest who may decide"), ("Motions", "Votes for"))
-  tab = open_on(meeting_of_two())
+  tab = open_on(meeting_of_two(), part: part)
   tab.resize(800, 2400)
-  tab.click(role(:tab, part))
   untouched = saved_book(tab)
   aimed_at = tab.bounding_boxes(controls)
   for pressed, place in aimed_at {
@@ -164,7 +153,7 @@ test "a press straight after typing does just what it would have done after leav
     ("Motions", "Votes against", "ctrl+a x", "Ann has an interest"),
   )
 
-  tab = open_at(width, meeting_of_two(), part)
+  tab = open_at_width(width, meeting_of_two(), part)
   untouched = saved_book(tab)
   type_keys(tab, role(:field, box), keys)
   tab.click(css("h1"))
@@ -187,7 +176,7 @@ test "the notice about an entry that's turned down doesn't take a press on what 
   (width, tick) = (each(phone, 800), "The chair has a casting vote")
   var meeting = small_meeting()
   meeting.constitution.minimum = none
-  tab = open_at(width, meeting, "Meeting & rules")
+  tab = open_at_width(width, meeting, "Meeting & rules")
   type_keys(tab, role(:field, "Fewest who may decide"), "x")
 
   // This puts the tick at the foot of the window, where the notice will be.
@@ -208,7 +197,7 @@ test "Undo straight after typing takes back just that entry, and clears what was
   (part, box, keys, before) =
     each(("Motions", "Votes for", "ctrl+a 5", "6"), ("Attendance", "Bo: left at", "0 8", ""))
 
-  tab = open_at(800, small_meeting(), "Meeting & rules")
+  tab = open_at_width(800, small_meeting(), "Meeting & rules")
   tab.click("The chair has a casting vote")
   ticked = saved_book(tab)
   tab.click(role(:tab, part))
@@ -220,7 +209,7 @@ test "Undo straight after typing takes back just that entry, and clears what was
 
 test "a box keeps its entry in sight during a press, and a key that's pressed meanwhile is kept" {
   set_time_limit(2m)
-  tab = open_at(800, small_meeting(), "Motions")
+  tab = open_at_width(800, small_meeting(), "Motions")
   tab.type("Votes for", "5")
   tab.hover("Votes against")
   tab.pointer_down()

@@ -1,17 +1,11 @@
 import json
 import test_tabs { BrowserTab, css, open_tab, role, wait }
+import ../page_helpers { open_book, saved_book, store_book }
 import ../rules/book { first_book }
 
 with test_tabs
 
 fn damaged_book() -> Text { json.encode(first_book()).replace(`"David Pryce"`, "7") }
-
-fn open_damaged() -> BrowserTab {
-  tab = open_tab("/")
-  tab.store(:unsent, "minute-book", damaged_book())
-  tab.reload()
-  tab
-}
 
 fn start_record(tab: BrowserTab) {
   tab.click("Start your own record")
@@ -36,7 +30,7 @@ fn discard_first(tab: BrowserTab, answer: Str = "Discard") {
 }
 
 test "a damaged book can be downloaded until it's discarded" {
-  tab = open_damaged()
+  tab = open_book(damaged_book())
   start_record(tab)
   tab.reload()
   expect offered(tab) == [damaged_book()]
@@ -44,13 +38,13 @@ test "a damaged book can be downloaded until it's discarded" {
   discard_first(tab, answer: "Cancel")
   expect offered(tab) == [damaged_book()]
 
-  record = tab.stored(:unsent, "minute-book")
+  record = saved_book(tab)
   discard_first(tab)
   expect offered(tab).is_empty()
   tab.reload()
   wait(5s)
   expect offered(tab).is_empty() and tab.texts(css("h1")) == ["Zion Chapel"]
-  expect tab.stored(:unsent, "minute-book") == record
+  expect saved_book(tab) == record
 }
 
 type Event = damage(Text) | unheard_damage(Text) | change | reload | discard
@@ -68,7 +62,7 @@ test "every text that couldn't be read is offered in every tab, until it's disca
     tab = tabs[if is_first { 0 } else { 1 }]
     if event is :damage(noise) | :unheard_damage(noise) {
       text = "{noise} is no book\r\n"
-      tab.store(:unsent, "minute-book", text, is_heard: event is :damage(_))
+      store_book(tab, text, is_heard: event is :damage(_))
       in_place = text
     }
 
@@ -93,7 +87,7 @@ test "every text that couldn't be read is offered in every tab, until it's disca
 }
 
 test "discarding a text that there was no room to set aside keeps the new record" {
-  tab = open_damaged()
+  tab = open_book(damaged_book())
   tab.set_storage_full(true)
   start_record(tab)
   expect offered(tab) == [damaged_book()]

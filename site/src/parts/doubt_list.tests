@@ -1,10 +1,10 @@
 import test_tabs { BrowserTab, css, open_tab }
+import ../page_helpers { doubt_texts, open_on }
 import ../rules/any_meeting { likely_sketch }
 import ../rules/example { arthur, hall_meeting, helen, joan, pm, ruth, samuel, thomas }
 import ../rules/meeting { Break, Limit, Meeting, Motion, MotionId, Vote }
 import ../rules/plain_model
 import ../rules/small_meeting { sale_to_bo, small_meeting }
-import ../saved { open_on }
 
 with test_tabs
 
@@ -84,7 +84,7 @@ test "a real breach has advice on screen but not in print, and its motion can be
 
   tab = open_on(meeting)
   expect tab.texts(css(".outcomes .stamp")) == ["In doubt", "Carried"]
-  expect tab.texts(css(".doubts li p")) == ["{stayed} {leave_it}"]
+  expect doubt_texts(tab) == ["{stayed} {leave_it}"]
   tab.click("Go to Bo: interest")
   expect tab.texts(css(".notes p")) == ["{stayed} {leave_it}"]
   tab.click("Extracts")
@@ -108,7 +108,7 @@ test "in generated meetings, every breach has that advice, and no other doubt do
     sketch = likely_sketch(seed)
     queries = sketch.items.flat_map(item => plain_model.queries(sketch, item))
     tab = open_on(sketch.meeting())
-    advised = tab.texts(css(".doubts li p")).filter(it => it.ends_with(leave_it))
+    advised = doubt_texts(tab).filter(it => it.ends_with(leave_it))
     expect advised.size
       == queries.count(it => it is :stray_vote(_) | :stayed(_) | :proposer | :seconder)
     expect advised.all(doubt => deeds.any(deed => doubt.contains(deed)))
@@ -123,7 +123,7 @@ test "every kind of entry that can be unread has a doubt that says what to type"
   var meeting = small_meeting()
   meeting.trustees[2].unread = Set.of(Limit.all)
   meeting.motions[0].totals.unread = Set.of(Vote.all)
-  doubts = open_on(meeting).texts(css(".doubts li p"))
+  doubts = doubt_texts(open_on(meeting))
   expect doubts.size == Limit.all.size + Vote.all.size
   expect doubts.all(it => it.contains("couldn’t be read. Type "))
 }

@@ -1,10 +1,10 @@
 // These press the keys one at a time, since a date or a time passes through many half-typed states.
 import test_tabs { BrowserTab, css, open_tab, role, wait }
+import ../page_helpers { doubt_texts, open_on, saved_book, store_book, type_keys }
 import ../rules/constitution { Constitution }
 import ../rules/example { hall_meeting, pm }
 import ../rules/meeting { Meeting, Motion, Totals }
 import ../rules/small_meeting { small_meeting }
-import ../saved { open_on }
 
 with test_tabs
 
@@ -13,17 +13,13 @@ const type_a_time = "Type the whole time: the hour, the minutes and any am or pm
 const type_a_date =
   "Type the whole date: a day that the month has, the month and a four-digit year."
 
-fn press_keys(part: Str, field: Str, keys: Str) -> BrowserTab {
+// Opens the example, types in one box, and leaves it.
+fn example_after(part: Str, field: Str, keys: Str) -> BrowserTab {
   tab = open_tab("/")
-  press_in(tab, part, field, keys)
+  tab.click(role(:tab, part))
+  type_keys(tab, role(:field, field), keys)
   tab.click(css("h1"))
   tab
-}
-
-fn press_in(tab: BrowserTab, part: Str, field: Str, keys: Str) {
-  tab.click(role(:tab, part))
-  tab.focus(role(:field, field))
-  for key in keys.words() { tab.press(key) }
 }
 
 // Three trustees and a quorum of three, so that the one motion stands only if David counts.
@@ -56,17 +52,17 @@ fn advice_in(part: Str) -> Str {
   if part == "Trustees" { type_a_date } else { type_a_time }
 }
 
-fn first_doubt(tab: BrowserTab) -> Text { tab.texts(css(".doubts li p")).first() else "No doubts" }
+fn first_doubt(tab: BrowserTab) -> Text { doubt_texts(tab).first() else "No doubts" }
 
 test "a time that's typed key by key is one step to undo" {
-  tab = press_keys("Attendance", "Ruth Calloway: left at", "0 8 0 5")
+  tab = example_after("Attendance", "Ruth Calloway: left at", "0 8 0 5")
   expect tab.texts(css(".total")) == ["6", "6", "6", "5", "4"]
   tab.click("Undo")
   expect tab.value("Ruth Calloway: left at") == "20:37" and tab.is_disabled("Undo")
 }
 
 test "a departure that's left half typed is pointed out" {
-  tab = press_keys("Attendance", "David Pryce: left at", "0 8")
+  tab = example_after("Attendance", "David Pryce: left at", "0 8")
   expect tab.count(css("input:invalid")) == 1
   expect tab.screen().contains("David Pryce: left at: ")
   expect tab.texts(css(".total")) == ["5", "5", "6", "5", "3"]
@@ -74,7 +70,7 @@ test "a departure that's left half typed is pointed out" {
 }
 
 test "a date that's rubbed out a piece at a time is cleared in the record" {
-  tab = press_keys(
+  tab = example_after(
     "Trustees",
     "Arthur Penrose: last day in office",
     "backspace right backspace right backspace",
@@ -92,7 +88,8 @@ test "an entry that's turned down isn't taken for a blank, even after a reload" 
   )
 
   tab = open_bare_quorum()
-  press_in(tab, part, "David Pryce: {field}", keys)
+  tab.click(role(:tab, part))
+  type_keys(tab, role(:field, "David Pryce: {field}"), keys)
   expect extracts(tab) == 0
   tab.reload()
   expect first_doubt(tab) == "David Pryce’s {entry} couldn’t be read. {advice_in(part)}"
@@ -110,7 +107,8 @@ test "an entry that's turned down isn't taken for a blank, even after a reload" 
 
 test "a departure with no am or pm is a doubt at Enter, until it's finished" {
   tab = open_bare_quorum()
-  press_in(tab, "Attendance", "David Pryce: left at", "0 8 3 0 enter")
+  tab.click(role(:tab, "Attendance"))
+  type_keys(tab, role(:field, "David Pryce: left at"), "0 8 3 0 enter")
   expect first_doubt(tab) == "David Pryce’s time of leaving couldn’t be read. {type_a_time}"
   tab.press("p")
   expect first_doubt(tab) == "No doubts" and tab.value("David Pryce: left at") == "20:30"
@@ -118,7 +116,8 @@ test "a departure with no am or pm is a doubt at Enter, until it's finished" {
 
 test "taking back an unread entry clears what was half typed" {
   tab = open_bare_quorum()
-  press_in(tab, "Attendance", "David Pryce: left at", "0 7 3 0")
+  tab.click(role(:tab, "Attendance"))
+  type_keys(tab, role(:field, "David Pryce: left at"), "0 7 3 0")
   tab.click(css("h1"))
   expect tab.count(css("input:invalid")) == 1
   tab.click(each("Undo", "Leave it blank (David Pryce: left at)"))
@@ -152,7 +151,8 @@ test "an entry that's turned down doesn't leave an earlier value to be relied on
   )
 
   tab = open_bare_quorum()
-  press_in(tab, part, field, keys)
+  tab.click(role(:tab, part))
+  type_keys(tab, role(:field, field), keys)
   expect extracts(tab) == 0 and first_doubt(tab) == doubt
 }
 
@@ -204,13 +204,15 @@ test "an entry that's spoiled stays unread, however the box is left" {
   )
 
   tab = open_tab("/")
-  press_in(tab, part, field, "{keys} {each("enter", "enter enter", "tab tab tab tab")}")
+  tab.click(role(:tab, part))
+  type_keys(tab, role(:field, field), "{keys} {each("enter", "enter enter", "tab tab tab tab")}")
   expect extracts(tab) == 0 and first_doubt(tab).ends_with("couldn’t be read. {advice_in(part)}")
 }
 
 test "a departure that's half typed when the page is reloaded isn't taken for a blank" {
   tab = open_bare_quorum()
-  press_in(tab, "Attendance", "David Pryce: left at", "0 7 3 0")
+  tab.click(role(:tab, "Attendance"))
+  type_keys(tab, role(:field, "David Pryce: left at"), "0 7 3 0")
   tab.reload()
   expect extracts(tab) == 0
     and first_doubt(tab) == "David Pryce’s time of leaving couldn’t be read. {type_a_time}"
@@ -235,25 +237,23 @@ test "leaving the page records just what leaving the box would have" {
 
   tab = open_bare_quorum()
   untouched = saved_book(tab)
-  press_in(tab, part, field, keys)
+  tab.click(role(:tab, part))
+  type_keys(tab, role(:field, field), keys)
   tab.click(css("h1"))
   expected = saved_book(tab)
   expect expected != untouched
 
-  tab.store(:unsent, "minute-book", untouched)
+  store_book(tab, untouched)
   tab.reload()
-  press_in(tab, part, field, keys)
+  tab.click(role(:tab, part))
+  type_keys(tab, role(:field, field), keys)
   tab.reload()
   expect saved_book(tab) == expected
 }
 
-fn saved_book(tab: BrowserTab) -> Text {
-  tab.stored(:unsent, "minute-book") else panic("nothing is saved")
-}
-
 test "Undo never stops at a date that was only passed through on the way to a spoiled one" {
   field = "Helen Marsh: last day in office"
-  tab = press_keys("Trustees", field, "0 9 tab shift+tab 3 0 2 6")
+  tab = example_after("Trustees", field, "0 9 tab shift+tab 3 0 2 6")
   expect first_doubt(tab) == "Helen Marsh’s last day in office couldn’t be read. {type_a_date}"
   tab.click("Undo")
   expect tab.value(field) == "2027-03-31" and tab.is_disabled("Undo")
@@ -261,15 +261,16 @@ test "Undo never stops at a date that was only passed through on the way to a sp
 
 test "the turn of a minute doesn't disturb a time that's half typed" {
   tab = open_bare_quorum()
-  press_in(tab, "Attendance", "David Pryce: left at", "0 8")
+  tab.click(role(:tab, "Attendance"))
+  type_keys(tab, role(:field, "David Pryce: left at"), "0 8")
   wait(61s)
   for key in ["3", "0", "p"] { tab.press(key) }
   expect tab.value("David Pryce: left at") == "20:30"
 }
 
 test "the votes aren't said to be wrong until it's known whether Cy had left" {
-  tab = open_on(small_meeting())
-  press_in(tab, "Attendance", "Cy: left at", "0 8 3 0")
+  tab = open_on(small_meeting(), part: "Attendance")
+  type_keys(tab, role(:field, "Cy: left at"), "0 8 3 0")
   expect extracts(tab) == 0
   expect tab.count(css(".doubts li")) == 1 and first_doubt(tab).starts_with("Cy’s time of leaving")
 
@@ -280,13 +281,12 @@ test "the votes aren't said to be wrong until it's known whether Cy had left" {
   tab.click("Attendance")
   tab.type(role(:field, "Cy: left at"), "19:30")
   expect extracts(tab) == 0
-  expect tab.texts(css(".doubts li p"))
-    == ["The votes add up to 6, but 5 eligible trustees were present."]
+  expect doubt_texts(tab) == ["The votes add up to 6, but 5 eligible trustees were present."]
 }
 
 test "a time with no am or pm has a doubt that says what to type" {
-  tab = open_on(small_meeting())
-  press_in(tab, "Attendance", "Cy: left at", "0 8 3 0")
+  tab = open_on(small_meeting(), part: "Attendance")
+  type_keys(tab, role(:field, "Cy: left at"), "0 8 3 0")
   tab.click(css("h1"))
   expect first_doubt(tab) == "Cy’s time of leaving couldn’t be read. {type_a_time}"
 }

@@ -1,11 +1,7 @@
 import test_tabs { BrowserTab, css, open_tab }
+import ../page_helpers { open_copy, saved_copy, saved_book }
 
 with test_tabs
-
-fn open_file(tab: BrowserTab, contents: [u8]) {
-  tab.add_file("record.json", "application/json", contents)
-  tab.type(css("input[type=file]"), "record.json")
-}
 
 test "a copy opens in another browser, with the same extracts" {
   tab = open_tab("/")
@@ -17,7 +13,7 @@ test "a copy opens in another browser, with the same extracts" {
   expect file.name == "trustees-meeting-2026-11-17.json"
 
   lawyer = open_tab("/", browser: "lawyer")
-  open_file(lawyer, file.body)
+  open_copy(lawyer, file.text())
   lawyer.click("Extracts")
   expect lawyer.texts(css(".paper h2")) == ["Zion Chapel", "Zion Chapel"]
   expect lawyer.texts(css(".paper footer b")) == tab.texts(css(".paper footer b"))
@@ -25,7 +21,7 @@ test "a copy opens in another browser, with the same extracts" {
 
 test "a file that isn't a record changes nothing" {
   tab = open_tab("/")
-  open_file(tab, `{"name":"shopping list"}`.bytes)
+  open_copy(tab, `{"name":"shopping list"}`)
   expect tab.is_visible("That isn’t a record from this page, or it’s damaged.")
   expect tab.texts(css(".score")) == ["2 of 5 motions carried"]
 }
@@ -33,17 +29,16 @@ test "a file that isn't a record changes nothing" {
 test "a copy with a misspelt key is refused, and the open meeting is as it was" {
   (key, misspelt) = each((`"interests"`, `"interest"`), (`"term_end"`, `"term_ends"`))
   tab = open_tab("/")
-  tab.click("Save a copy")
-  sound = tab.downloads()[0].text()
+  sound = saved_copy(tab)
   tab.click("Meeting & rules")
   tab.type("Church", "Zion Chapel")
-  book = tab.stored(:unsent, "minute-book")
+  book = saved_book(tab)
 
-  open_file(tab, sound.replace(key, misspelt).bytes)
+  open_copy(tab, sound.replace(key, misspelt))
   expect tab.is_visible("That isn’t a record from this page, or it’s damaged.")
-  expect tab.stored(:unsent, "minute-book") == book and tab.value("Church") == "Zion Chapel"
+  expect saved_book(tab) == book and tab.value("Church") == "Zion Chapel"
 
-  open_file(tab, sound.bytes)
+  open_copy(tab, sound)
   expect tab.is_visible("Opened, and added to your meetings.")
   tab.click("Extracts")
   expect tab.texts(css(".paper footer b")) == ["7260-9C40-5D1E", "899B-7207-14D5"]

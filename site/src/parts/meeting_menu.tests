@@ -1,7 +1,7 @@
 import test_tabs { BrowserTab, css, open_tab, role }
 import time
+import ../page_helpers { doubt_texts, open_book, open_on }
 import ../rules/example { hall_meeting }
-import ../saved { open_on }
 
 with test_tabs
 
@@ -62,9 +62,7 @@ test "two tabs keep their own places, and each other's work" {
 }
 
 test "saved text that can't be read is reported" {
-  tab = open_tab("/")
-  tab.store(:unsent, "minute-book", `{"filed":[],"next_id":1}`)
-  tab.reload()
+  tab = open_book(`{"filed":[],"next_id":1}`)
   expect tab.has_text(css(".alert"), "couldn’t be read")
 }
 
@@ -76,7 +74,7 @@ test "a last day that couldn't be read is still a doubt at the next meeting, but
   choose(tab, "Next meeting of these trustees")
   tab.click("Attendance")
   tab.click("Mark the rest present")
-  expect tab.texts(css(".doubts li p")).filter(it => it.contains("David")) == [
+  expect doubt_texts(tab).filter(it => it.contains("David")) == [
     "David Pryce’s last day in office couldn’t be read. Type the whole date: a day that the month has, the month and a four-digit year.",
   ]
 }
@@ -84,13 +82,7 @@ test "a last day that couldn't be read is still a doubt at the next meeting, but
 test "a saved book in which two trustees share an id is reported, and isn't used" {
   (second_id, alerts) = each((2, 0), (1, 1))
   trustees = `[{"id":1},{"id":` + "{second_id}" + `}]`
-  tab = open_tab("/")
-  tab.store(
-    :unsent,
-    "minute-book",
-    `{"filed":[{"id":1,"meeting":{"trustees":` + trustees + `}}],"next_id":2}`,
-  )
-  tab.reload()
+  tab = open_book(`{"filed":[{"id":1,"meeting":{"trustees":` + trustees + `}}],"next_id":2}`)
   expect tab.count(css(".alert")) == alerts
 }
 
@@ -144,8 +136,6 @@ test "an example that an earlier version saved is judged by its church's name" {
   (church, is_example) =
     each(("Zion Chapel", false), ("", false), ("st aldhelm's Free Church, Marlbrook ", true))
   filed = `{"id":1,"is_example":true,"meeting":{"church":"` + church + `"}}`
-  tab = open_tab("/")
-  tab.store(:unsent, "minute-book", `{"filed":[` + filed + `],"next_id":2}`)
-  tab.reload()
+  tab = open_book(`{"filed":[` + filed + `],"next_id":2}`)
   expect is_welcomed(tab) == is_example and tab.count(css(".alert")) == 0
 }

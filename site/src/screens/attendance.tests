@@ -1,6 +1,6 @@
 import test_tabs { css, open_tab }
+import ../page_helpers { open_on }
 import ../rules/example { hall_meeting }
-import ../saved { open_on }
 
 with test_tabs
 

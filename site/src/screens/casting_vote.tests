@@ -1,9 +1,9 @@
 import test_tabs { BrowserTab, css, open_tab, role }
 import ../navigation { Part }
+import ../page_helpers { doubt_list, doubt_texts, open_copy, open_on, saved_copy, stamps }
 import ../rules/constitution { PropertyRules }
 import ../rules/meeting { CastingVote, Meeting, Totals }
 import ../rules/small_meeting { ann, tied_meeting }
-import ../saved { doubt_list, open_on, stamps }
 
 with test_tabs
 
@@ -162,10 +162,8 @@ test "the tick and the answer survive a reload and a copy, and the next meeting 
   tab.reload()
   expect clauses(tab).has(carried_by_ann)
 
-  tab.click("Save a copy")
   lawyer = open_tab("/", browser: "lawyer")
-  lawyer.add_file("record.json", "application/json", tab.downloads()[0].body)
-  lawyer.type(css("input[type=file]"), "record.json")
+  open_copy(lawyer, saved_copy(tab))
   expect clauses(lawyer).has(carried_by_ann)
 
   tab.click("Meetings")
@@ -188,8 +186,7 @@ test "nothing speaks of a tie until the votes add up, and an answer is kept mean
   var meeting = tied_meeting(answer: answer)
   meeting.motions[0].totals = Totals { in_favour: 2, against: 2 }
   tab = open_on(meeting)
-  expect tab.texts(css(".doubts li p"))
-    == ["The votes add up to 4, but 6 eligible trustees were present."]
+  expect doubt_texts(tab) == ["The votes add up to 4, but 6 eligible trustees were present."]
   for part in Part.all {
     tab.click(role(:tab, part.label))
     words = tab.screen().replace(tick, "").lower_ascii().replace(".", " ")
@@ -205,7 +202,7 @@ test "with a total that's unread, that's the only doubt, and no sum is given" {
   meeting.motions[0].totals = each(Totals {}, Totals { in_favour: 2, against: 2, abstained: 2 })
   tab = open_on(meeting)
   enter(tab, [("Votes for", "x")])
-  expect tab.texts(css(".doubts li p"))
+  expect doubt_texts(tab)
     == ["The number of votes for couldn’t be read. Type a whole number from 0 to 9999, in digits."]
 
   for part in ["Motions", "Full record"] {

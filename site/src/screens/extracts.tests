@@ -1,11 +1,11 @@
 import test_tabs { BrowserTab, css, open_tab }
+import ../page_helpers { open_on }
 import ../rules/any_meeting { likely_sketch }
 import ../rules/deed_meeting { deed_meeting, deed_meeting_with, sent_on }
 import ../rules/example { hall_meeting, helen, pm }
 import ../rules/meeting { Meeting, Motion, Totals }
 import ../rules/plain_model
 import ../rules/small_meeting { sale, sale_to_bo, small_meeting }
-import ../saved { open_on }
 
 with test_tabs
 
@@ -138,18 +138,12 @@ test "a resolution whose wording can't be seen has no extract" {
   expect titles(tab) == ["Resolution 2: Sell the church hall"]
 }
 
-fn open_extracts(meeting: Meeting) -> BrowserTab {
-  tab = open_on(meeting)
-  tab.click("Extracts")
-  tab
-}
-
 test "a unanimous motion is lost if anyone abstains" {
   var meeting = small_meeting()
   in_favour = each(1, 5)
   meeting.motions[0].majority = :unanimous
   meeting.motions[0].totals = Totals { in_favour, abstained: 6 - in_favour }
-  tab = open_extracts(meeting)
+  tab = open_on(meeting, part: "Extracts")
   expect titles(tab).is_empty() and tab.texts(css(".withheld .stamp")) == ["Lost"]
 }
 
@@ -158,7 +152,7 @@ test "a unanimous motion needs no vote from a trustee who doesn't count" {
   in_favour = each(5, 6)
   if in_favour == 5 { meeting.motions = [sale_to_bo(1, pm(8, 0))] }
   meeting.motions[0].majority = :unanimous
-  expect open_extracts(meeting).is_visible(
+  expect open_on(meeting, part: "Extracts").is_visible(
     "The resolution needed all of the eligible trustees present, and was carried with {in_favour} for, 0 against and 0 abstaining."
   )
 }
@@ -167,7 +161,7 @@ test "abstentions are still left out of the other majorities" {
   var meeting = small_meeting()
   meeting.motions[0].majority = :two_thirds
   meeting.motions[0].totals = Totals { in_favour: 2, against: 1, abstained: 3 }
-  expect titles(open_extracts(meeting)) == ["Resolution 1: Sell the hall"]
+  expect titles(open_on(meeting, part: "Extracts")) == ["Resolution 1: Sell the hall"]
 }
 
 const another = "Another person who was at the meeting and has no interest in this resolution"
@@ -176,18 +170,18 @@ fn signers(tab: BrowserTab) -> List<Text> { tab.texts(css(".signature div:first-
 
 test "a secretary who signs as chair doesn't sign again" {
   var meeting = Meeting { ..small_meeting(), secretary: "ANN" }
-  expect signers(open_extracts(meeting))
+  expect signers(open_on(meeting, part: "Extracts"))
     == ["Ann, Chair of the meeting", "{another} (sign, and print your name)"]
 
   meeting.trustees[0].left = pm(7, 30)
   meeting.motions[0].totals.in_favour = 5
-  expect signers(open_extracts(meeting))
+  expect signers(open_on(meeting, part: "Extracts"))
     == ["A trustee who was counted (sign, and print your name)", "ANN, Secretary"]
 }
 
 test "a secretary doesn't certify her own sale, on paper or in the copied text" {
   motions: List<Motion> = [sale_to_bo(1, pm(8, 0)), sale(2, pm(8, 30))]
-  tab = open_extracts(Meeting { ..small_meeting(), secretary: "Bo", motions })
+  tab = open_on(Meeting { ..small_meeting(), secretary: "Bo", motions }, part: "Extracts")
   expect tab.is_visible("No doubts")
   expect signers(tab) == [
     "Ann, Chair of the meeting", "{another} (sign, and print your name)",
@@ -205,12 +199,12 @@ test "a secretary whose initials are spaced another way doesn't sign twice, or f
   blank = "{another} (sign, and print your name)"
   var six = Meeting { ..small_meeting(), secretary: "A.B. Lee" }
   six.trustees[0].name = "A. B. Lee"
-  expect signers(open_extracts(six)) == ["A. B. Lee, Chair of the meeting", blank]
+  expect signers(open_on(six, part: "Extracts")) == ["A. B. Lee, Chair of the meeting", blank]
 
   var hall = Meeting { ..hall_meeting(), secretary: "H.M. Marsh" }
   hall.trustees[2].name = "H. M. Marsh"
   chair = "Margaret Okafor, Chair of the meeting"
-  expect signers(open_extracts(hall)) == [chair, "H.M. Marsh, Secretary", chair, blank]
+  expect signers(open_on(hall, part: "Extracts")) == [chair, "H.M. Marsh, Secretary", chair, blank]
 }
 
 fn clauses_of(tab: BrowserTab, number: Int) -> List<Text> {
@@ -221,7 +215,7 @@ const seven_days = "Under rule 9, the meeting needed notice of 7 clear days."
 const three_weeks = "Under clause 20, property business needed notice of 21 clear days."
 
 test "an extract cites each rule that applied to it and how it was met, as does its copied text" {
-  tab = open_extracts(deed_meeting())
+  tab = open_on(deed_meeting(), part: "Extracts")
   given = "Every trustee in office was given notice on 26 October 2026, which left 21 clear days."
   expect clauses_of(tab, 1)[0] == "{seven_days} {given}"
   expect not tab.texts(css(".paper"))[0].contains("clause 20")
@@ -248,12 +242,12 @@ test "an extract cites each rule that applied to it and how it was met, as does 
 test "it gives the latest date that was relied on, and who waived" {
   var meeting = deed_meeting()
   (meeting.trustees[6].notice, meeting.trustees[6].notice_date) = (:own_date, sent_on("2026-11-09"))
-  expect clauses_of(open_extracts(meeting), 1)[0]
+  expect clauses_of(open_on(meeting, part: "Extracts"), 1)[0]
     == "{seven_days} Every trustee in office was given notice on or before 9 November 2026, which left 7 clear days."
 
   meeting.trustees[6].notice = :waived
   waived = "Gus waived notice. Every other trustee in office was given notice on 26 October 2026"
-  expect open_extracts(meeting).count(css(".paper li"), showing: waived) == 2
+  expect open_on(meeting, part: "Extracts").count(css(".paper li"), showing: waived) == 2
 }
 
 test "if everyone waived, it doesn't say that notice was given or that it named anything" {
@@ -264,13 +258,15 @@ test "if everyone waived, it doesn't say that notice was given or that it named 
   }
 
   waived = "Every trustee in office waived notice: Ann, Bo, Cy, Di, Ed, Flo, Gus, Hal and Ivy."
-  expect open_extracts(meeting).texts(css(".paper li")).filter(it => it.contains("notice"))
+  expect open_on(meeting, part: "Extracts")
+      .texts(css(".paper li"))
+      .filter(it => it.contains("notice"))
     == ["{seven_days} {waived}", "{seven_days} {three_weeks} {waived}"]
 }
 
 test "only an extract whose notice was checked says duly convened" {
-  papers =
-    open_extracts(deed_meeting_with(it => it.constitution.notice = :blank)).texts(css(".paper"))
+  papers = open_on(deed_meeting_with(it => it.constitution.notice = :blank), part: "Extracts")
+    .texts(css(".paper"))
   expect papers.map(it => it.contains("duly convened")) == [false, true]
   expect papers.map(it => it.contains("notice")) == [false, true]
 }

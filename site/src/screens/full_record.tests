@@ -1,11 +1,11 @@
 import test_tabs { css, open_tab }
 import time { Date }
+import ../page_helpers { open_on }
 import ../rules/constitution { Business }
 import ../rules/deed_meeting { deed_meeting_with, sent_on }
 import ../rules/example { hall_meeting, pm }
 import ../rules/meeting { Totals }
 import ../rules/small_meeting { small_meeting }
-import ../saved { open_on }
 
 with test_tabs
 

@@ -1,4 +1,5 @@
 import test_tabs { BrowserTab, css, open_tab, role }
+import ../page_helpers { type_keys }
 
 with test_tabs
 
@@ -117,8 +118,7 @@ test "the workings give the notice, the quorum, the sum and the majority" {
 test "moving a motion down the agenda renumbers it, and keeps it open" {
   tab = open_tab("/")
   tab.click("Motions")
-  tab.focus("Move Accept the surveyor’s report")
-  for key in ["space", "right", "right", "space"] { tab.press(key) }
+  type_keys(tab, "Move Accept the surveyor’s report", "space right right space")
   expect tab.texts(css(".agenda .title"))[..3]
     == ["Sell the church hall", "Lease the car park", "Accept the surveyor’s report"]
   expect tab.is_visible("Motion 3") and tab.value("Title") == "Accept the surveyor’s report"

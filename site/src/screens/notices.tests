@@ -1,21 +1,15 @@
 import test_tabs { BrowserTab, css, open_tab, role }
+import ../page_helpers { doubt_list, open_copy, open_on, saved_copy, stamps, type_keys }
 import ../rules/deed_meeting { deed_meeting, deed_meeting_with, sent_on }
 import ../rules/record_file
 import ../rules/small_meeting { small_meeting }
-import ../saved { doubt_list, open_on, stamps }
 
 with test_tabs
 
 const leave_it = "If that is what happened, leave it as it is. The motion can be put again at a properly called meeting."
 
-fn open_notice(meeting: Meeting) -> BrowserTab {
-  tab = open_on(meeting)
-  tab.click(role(:tab, "Notice"))
-  tab
-}
-
 test "with no period there's nothing to enter, but a way to add one" {
-  tab = open_notice(small_meeting())
+  tab = open_on(small_meeting(), part: "Notice")
   expect not tab.is_visible("Date of notice")
   tab.click("Enter a notice period")
   expect tab.is_focused(css("#meeting-period"))
@@ -29,7 +23,7 @@ test "with no period there's nothing to enter, but a way to add one" {
 
 test "a short notice has advice on screen, but not in print" {
   short = "The notice on 27 October 2026 was short: 21 clear days were needed and 20 given."
-  tab = open_notice(deed_meeting())
+  tab = open_on(deed_meeting(), part: "Notice")
   tab.type("Date of notice", "2026-10-27")
   expect stamps(tab) == ["Carried", "In doubt"]
   expect doubt_list(tab) == ["Holding up motion 2", "{short} {leave_it}"]
@@ -40,7 +34,7 @@ test "a short notice has advice on screen, but not in print" {
 }
 
 test "a trustee is entered as having had no notice, another date, and then a waiver" {
-  tab = open_notice(deed_meeting())
+  tab = open_on(deed_meeting(), part: "Notice")
   tab.type("Gus: notice", "None was given")
   expect stamps(tab) == ["In doubt", "In doubt"] and tab.texts(css(".pending")) == ["1"]
   expect doubt_list(tab) == ["Holding up motions 1 and 2", "Gus was given no notice. {leave_it}"]
@@ -123,24 +117,19 @@ test "so does one that's typed into an empty box, which Leave it blank then clea
 
 test "31 September isn't taken for a blank, or for the common date" {
   set_time_limit(2m)
-  tab = open_notice(
+  tab = open_on(
     deed_meeting_with(
       it => (it.trustees[6].notice, it.trustees[6].notice_date) = (:own_date, it.notice_date)
-    )
+    ),
+    part: "Notice",
   )
   (label, whose) = each(("Date of notice", ""), ("Gus: date of notice", " to Gus"))
-  tab.focus(role(:field, label))
-  for key in "0 9 3 1 2 0 2 6".words() { tab.press(key) }
+  type_keys(tab, role(:field, label), "0 9 3 1 2 0 2 6")
   if each(true, false) { tab.click(css("h1")) }
   tab.reload()
   expect stamps(tab) == ["In doubt", "In doubt"]
   expect doubt_list(tab)[1]
     .starts_with("The date of notice{whose} couldn’t be read. Type the whole date")
-}
-
-fn saved_copy(tab: BrowserTab) -> Text {
-  tab.click("Save a copy")
-  (tab.downloads().last() else panic("nothing was downloaded")).text()
 }
 
 fn varied_meeting() -> Meeting {
@@ -154,8 +143,7 @@ fn varied_meeting() -> Meeting {
 
 test "a copy loses none of the rules, dates or waivers" {
   lawyer = open_tab("/", browser: "lawyer")
-  lawyer.add_file("record.json", "application/json", saved_copy(open_on(varied_meeting())).bytes)
-  lawyer.type(css("input[type=file]"), "record.json")
+  open_copy(lawyer, saved_copy(open_on(varied_meeting())))
   expect record_file.read(saved_copy(lawyer)) == varied_meeting()
 }
 

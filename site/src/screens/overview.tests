@@ -1,8 +1,8 @@
 import test_tabs { css, open_tab }
+import ../page_helpers { open_on }
 import ../rules/deed_meeting { deed_meeting }
 import ../rules/example { hall_meeting }
 import ../rules/small_meeting { bo }
-import ../saved { open_on }
 
 with test_tabs
 

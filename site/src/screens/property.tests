@@ -1,8 +1,8 @@
 import test_tabs { css, role }
+import ../page_helpers { doubt_list, open_on, saved_copy, stamps }
 import ../rules/deed_meeting { deed_meeting, deed_meeting_with }
 import ../rules/meeting { Motion, MotionId, Totals }
 import ../rules/record_file
-import ../saved { doubt_list, open_on, stamps }
 
 with test_tabs
 
@@ -30,8 +30,7 @@ test "the deed's rules are entered, and then each motion is marked" {
   expect tab.is_visible("1 doubt to settle")
   tab.click("The notice named this business")
 
-  tab.click("Save a copy")
-  expect record_file.read(tab.downloads()[0].text()) == deed_meeting()
+  expect record_file.read(saved_copy(tab)) == deed_meeting()
 }
 
 test "the workings tick or cross each rule by itself" {

@@ -1,6 +1,6 @@
 import test_tabs { css, open_tab }
+import ../page_helpers { doubt_list, open_on, stamps }
 import ../rules/small_meeting { small_meeting }
-import ../saved { doubt_list, open_on, stamps }
 
 with test_tabs
 
