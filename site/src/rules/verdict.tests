@@ -1,14 +1,11 @@
 import time { Date }
 import ./any_meeting { likely_sketch, weeks_later }
+import ./deed_meeting { outcomes_of }
 import ./example { arthur, david, grace, hall_meeting, helen, joan, pm, ruth, samuel, thomas }
 import ./field { Field }
 import ./meeting { Break, MotionId, Totals, Trustee, TrusteeId }
 
 const sale = MotionId(2)
-
-fn outcomes(meeting: Meeting) -> List<Outcome> {
-  judge_all(meeting, weeks_later).map(it => it.outcome)
-}
 
 // The doubts that one change brings to the sale of the hall.
 fn sale_doubts(change: fn(edit Motion)) -> List<Doubt> {
@@ -18,11 +15,11 @@ fn sale_doubts(change: fn(edit Motion)) -> List<Doubt> {
 }
 
 test "the example's motions end in every way" {
-  expect outcomes(hall_meeting()) == [:carried, :carried, :lost, :in_doubt, :no_quorum]
+  expect outcomes_of(hall_meeting()) == [:carried, :carried, :lost, :in_doubt, :no_quorum]
 }
 
 test "a doubt about the meeting holds up every motion" {
-  expect outcomes(Meeting { ..hall_meeting(), church: "" }).all(it => it == :in_doubt)
+  expect outcomes_of(Meeting { ..hall_meeting(), church: "" }).all(it => it == :in_doubt)
 }
 
 test "leaving in the minute of a vote is a doubt, which a minute either way settles" {
@@ -36,7 +33,7 @@ test "leaving in the minute of a vote is a doubt, which a minute either way sett
   ]
 
   meeting.trustees[4].left = pm(8, 29)
-  expect outcomes(meeting)[3] == :carried
+  expect outcomes_of(meeting)[3] == :carried
 
   meeting.trustees[4].left = pm(8, 27)
   expect judge(meeting, 3, weeks_later).doubts == [
@@ -82,7 +79,7 @@ test "votes that don't add up are queried" {
 test "a motion with no quorum needs no votes" {
   var meeting = hall_meeting()
   meeting.motions[4].votes = Map()
-  expect outcomes(meeting)[4] == :no_quorum
+  expect outcomes_of(meeting)[4] == :no_quorum
 }
 
 test "a proposer and a seconder have to be two trustees who count" {
@@ -129,7 +126,7 @@ test "an interested trustee who came or went in the minute of the vote may not h
     == [Field.spell(helen, 0, :came_back)]
 
   meeting.constitution.requires_withdrawal = false
-  expect outcomes(meeting)[1] == :carried
+  expect outcomes_of(meeting)[1] == :carried
 }
 
 test "a vote has to fall within the meeting" {
@@ -142,7 +139,7 @@ test "a vote has to fall within the meeting" {
 test "votes by name raise no doubts once the totals are used in their place" {
   var meeting = hall_meeting()
   meeting.motions[0].votes[arthur] = :against
-  expect outcomes(meeting)[0] == :carried
+  expect outcomes_of(meeting)[0] == :carried
 }
 
 test "a vote is compared with the clock by its day, and then by its minute" {
@@ -191,7 +188,7 @@ test "totals that are right are never queried for a slip that hides who counted"
   for seed in 0..300 {
     var meeting = likely_sketch(seed).meeting()
     meeting.motions[0].method = :by_totals
-    if outcomes(meeting)[0] == :in_doubt { continue }
+    if outcomes_of(meeting)[0] == :in_doubt { continue }
     spoil(edit meeting, seed % 6, slip)
     expect not states_the_number(meeting, 0)
     tried += 1

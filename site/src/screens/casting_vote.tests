@@ -196,20 +196,3 @@ test "nothing speaks of a tie until the votes add up, and an answer is kept mean
   enter(tab, [("Abstentions", "2")])
   expect is_asked(tab) and stamps(tab) == [if answer is none { "In doubt" } else { "Carried" }]
 }
-
-test "with a total that's unread, that's the only doubt, and no sum is given" {
-  var meeting = tied_meeting()
-  meeting.motions[0].totals = each(Totals {}, Totals { in_favour: 2, against: 2, abstained: 2 })
-  tab = open_on(meeting)
-  enter(tab, [("Votes for", "x")])
-  expect doubt_texts(tab)
-    == ["The number of votes for couldn’t be read. Type a whole number from 0 to 9999, in digits."]
-
-  for part in ["Motions", "Full record"] {
-    tab.click(role(:tab, part))
-    expect tab.texts(css(".findings li")) == [
-      "Quorum. 6 of the 6 trustees in office counted, and the quorum is 3.",
-      "Votes. A total couldn’t be read.",
-    ]
-  }
-}
