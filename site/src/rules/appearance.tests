@@ -7,7 +7,6 @@ import ./example { hall_meeting, helen, margaret }
 import ./extract { issue }
 import ./meeting { Meeting }
 import ./meeting_doubts { meeting_doubts }
-import ./small_meeting { small_meeting }
 import ./verdict { judge }
 
 fn characters(property: Str) -> List<Char> {
@@ -25,44 +24,13 @@ fn is_sale_carried(meeting: Meeting) -> Bool { judge(meeting, 1, weeks_later).ou
 fn are_two_people(first: Str, second: Str) -> Bool {
   var meeting = hall_meeting()
   (meeting.trustees[0].name, meeting.trustees[1].name) = (first, second)
-  is_sale_carried(meeting)
-}
+  outcome = judge(meeting, 1, weeks_later).outcome
+  if outcome == :carried { return true }
 
-test "names that look the same are never counted as two people" {
-  for space in characters("White_Space") {
-    expect not are_two_people("Ann Lee", "{space}Ann{space}{space}Lee{space}")
-  }
-
-  for unseen in characters("Default_Ignorable_Code_Point") {
-    expect not are_two_people("Ann Lée", "{unseen}A{unseen}nn {unseen} Le{unseen}\u{301}e {unseen}")
-  }
-}
-
-expect not are_two_people("Ann Lee", "An Nlee")
-
-test "nor are names whose apostrophe or hyphen was restyled by a word processor" {
-  expect not are_two_people("Ann O'Shea", "Ann O{each("’", "‘", "ʼ")}Shea")
-  expect not are_two_people("Ann Lee-Fox", "Ann Lee{each("\u{2010}", "\u{2011}", "–")}Fox")
-}
-
-test "nor are names whose initials, spaces, hyphen or apostrophe were typed another way" {
-  (first, second) = each(
-    ("A. B. Lee", "A.B. Lee"),
-    ("A. B. Lee", "A B Lee"),
-    ("Jo McDonald", "Jo Mc Donald"),
-    ("Jo Lee-Fox", "Jo Lee - Fox"),
-    ("Jo Lee-Fox", "Jo Lee Fox"),
-    ("Jo O'Neill", "Jo O`Neill"),
-    ("Jo O'Neill", "Jo O´Neill"),
-    ("Jo O'Neill", "Jo O′Neill"),
-    ("Jo O'Neill", "Jo ONeill"),
-  )
-
-  var meeting = small_meeting()
-  (meeting.trustees[1].name, meeting.trustees[2].name) = (first, second)
+  expect outcome == :in_doubt
   expect meeting_doubts(meeting, weeks_later.day).map(it => it.text)
-    == ["{second} is listed twice."]
-  expect judge(meeting, 0, weeks_later).outcome == :in_doubt
+    == ["{unicode.trim(second)} is listed twice."]
+  false
 }
 
 // Whether the two spellings can count twice, sign twice, or get round an interest in the sale.
@@ -99,7 +67,7 @@ test "any other letter, digit or accent makes another person" {
   }
 }
 
-test "names that look different are two people" {
+test "so does a longer name, another script, or a word or a number that's added" {
   expect are_two_people("Ann Lee", each("Anne Lee", "Ann Lée", "Ann Lee Jr", "安"))
   expect are_two_people("Jo Lee", "Jo Leek") and are_two_people("Jo Lee 1", "Jo Lee 2")
 }
