@@ -23,6 +23,18 @@ test "Undo brings back a trustee with their votes, and shows where" {
   expect tab.texts(css(".total")) == ["5", "5", "6", "5", "4"]
 }
 
+test "Ctrl+Shift+Z makes the change again, and shows where it was undone" {
+  tab = open_tab("/")
+  tab.click("Trustees")
+  tab.click("Remove Samuel Ito")
+  tab.click("Undo")
+  expect tab.is_visible("Remove Samuel Ito")
+  tab.click("Overview")
+  tab.press("ctrl+shift+z")
+  expect tab.texts(css("[role=tab][aria-selected=true]")) == ["Trustees"]
+  expect tab.count(css(".roll .badge")) == 8 and not tab.is_visible("Remove Samuel Ito")
+}
+
 test "typing in one field is one step, and each vote is a step of its own" {
   tab = open_tab("/")
   tab.click("Lease the car park")

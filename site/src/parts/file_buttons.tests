@@ -19,6 +19,13 @@ test "a copy opens in another browser, with the same extracts" {
   expect lawyer.texts(css(".paper footer b")) == tab.texts(css(".paper footer b"))
 }
 
+test "a copy of a meeting that has no date is named as undated" {
+  tab = open_tab("/")
+  tab.click("Start your own record")
+  tab.click("Save a copy")
+  expect tab.downloads().map(it => it.name) == ["trustees-meeting-undated.json"]
+}
+
 test "a file that isn't a record changes nothing" {
   tab = open_tab("/")
   open_copy(tab, `{"name":"shopping list"}`)

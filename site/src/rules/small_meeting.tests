@@ -23,7 +23,7 @@ pub fn small_meeting() -> Meeting {
     trustees: List.filled_by(names.size, at => Trustee {
       id: TrusteeId(at + 1),
       name: names[at],
-      term_start: Date { year: 2025, month: 1, day: 1 },
+      term_start: Date { year: 2020, month: 1, day: 1 },
       attendance: :present,
     }),
     motions: [sale(1, pm(8, 0))],

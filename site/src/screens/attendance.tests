@@ -1,5 +1,5 @@
-import test_tabs { css, open_tab }
-import ../page_helpers { open_on }
+import test_tabs { css, open_tab, role }
+import ../page_helpers { doubt_texts, open_on }
 import ../rules/example { hall_meeting }
 
 with test_tabs
@@ -35,6 +35,16 @@ test "a break counts nobody until it has both its times, and can be taken away a
 
   tab.click("Remove break 1 for David Pryce")
   expect tab.texts(css(".total")) == ["6", "6", "7", "6", "4"]
+}
+
+test "a second break is numbered, in its box's label and in its doubt's link" {
+  label = "Helen Marsh: stepped out at (break 2)"
+  tab = open_tab("/")
+  tab.click("Attendance")
+  tab.click("Add a break for Helen Marsh")
+  expect tab.is_focused(role(:field, label))
+  expect doubt_texts(tab)[0] == "Helen Marsh steps out, but no time is given."
+  expect tab.texts(css(".doubts a"))[0] == label
 }
 
 test "marking the rest present leaves alone those who are marked, or out of office" {

@@ -5,7 +5,7 @@ import ../rules/deed_meeting { deed_meeting, deed_meeting_with, sent_on }
 import ../rules/example { hall_meeting, helen, pm }
 import ../rules/meeting { Meeting, Motion, Totals }
 import ../rules/plain_model
-import ../rules/small_meeting { sale, sale_to_bo, small_meeting }
+import ../rules/small_meeting { bo, sale, sale_to_bo, small_meeting }
 
 with test_tabs
 
@@ -136,6 +136,13 @@ test "a resolution whose wording can't be seen has no extract" {
   tab.type("Exact wording", "\u{200b}")
   tab.click("Extracts")
   expect titles(tab) == ["Resolution 2: Sell the church hall"]
+}
+
+test "an interest is quoted without its outer spaces or its own full stop" {
+  var meeting = Meeting { ..small_meeting(), motions: [sale_to_bo(1, pm(8, 0))] }
+  meeting.motions[0].interests[bo] = " Bo is the buyer. "
+  expect open_on(meeting, part: "Extracts").texts(css(".paper li"))[2]
+    == "The others were not counted, in the quorum or in the vote. Bo had a personal interest, and stayed in the room. The interest declared was: “Bo is the buyer”."
 }
 
 test "a unanimous motion is lost if anyone abstains" {

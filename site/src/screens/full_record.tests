@@ -90,6 +90,18 @@ test "the record gives the rules for notice and property, and each trustee's not
   expect tab.is_visible("Property business. Put to the meeting at 8:00 pm.")
 }
 
+test "the record says which of the rules for property couldn't be read" {
+  var meeting = small_meeting()
+  (meeting.constitution.property.source, meeting.motions[0].business) = ("clause 20", :property)
+  tab = open_on(meeting, part: "Meeting & rules")
+  tab.type("Clear days’ notice for property", "x")
+  tab.type("Fewest who may decide on property", "x")
+  tab.click("Full record")
+  expect tab.texts(css(".property-rules")) == [
+    "Property business has rules of its own as well, taken from clause 20. It needs a period of notice that couldn’t be read. Its quorum is a number that couldn’t be read.",
+  ]
+}
+
 test "a period for property alone doesn't pass as a check of the other motions" {
   (business, said) = each(
     (Business.property, "Notice was checked only for property business."),

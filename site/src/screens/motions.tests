@@ -1,5 +1,7 @@
 import test_tabs { BrowserTab, css, open_tab, role }
-import ../page_helpers { type_keys }
+import ../page_helpers { open_on, type_keys }
+import ../rules/meeting { Totals }
+import ../rules/small_meeting { small_meeting }
 
 with test_tabs
 
@@ -113,6 +115,24 @@ test "the workings give the notice, the quorum, the sum and the majority" {
     "Notice. It needed notice of 7 clear days. {given}",
     "Quorum. 4 of the 8 trustees in office counted, but the quorum is 5.",
   ]
+}
+
+test "until the quorum is entered, the workings give only the count" {
+  var meeting = small_meeting()
+  meeting.constitution.minimum = none
+  tab = open_on(meeting)
+  expect tab.texts(css(".outcomes p")) == ["Waiting on the doubts about the meeting."]
+  tab.click("Motions")
+  expect tab.texts(css(".findings li"))
+    == ["Quorum. 6 of the 6 trustees in office counted. The quorum hasn’t been entered."]
+}
+
+test "if everyone abstains, the motion is lost because nobody voted for or against" {
+  var meeting = small_meeting()
+  meeting.motions[0].totals = Totals { abstained: 6 }
+  tab = open_on(meeting, part: "Motions")
+  expect outcomes(tab) == ["Lost"]
+  expect tab.texts(css(".findings .no")) == ["Majority. Nobody voted for or against."]
 }
 
 test "moving a motion down the agenda renumbers it, and keeps it open" {

@@ -1,5 +1,7 @@
 import test_tabs { BrowserTab, css, open_tab, role }
-import ../page_helpers { doubt_list, open_copy, open_on, saved_copy, stamps, type_keys }
+import ../page_helpers {
+  doubt_list, doubt_texts, open_copy, open_on, saved_copy, stamps, type_keys,
+}
 import ../rules/deed_meeting { deed_meeting, deed_meeting_with, sent_on }
 import ../rules/record_file
 import ../rules/small_meeting { small_meeting }
@@ -130,6 +132,25 @@ test "31 September isn't taken for a blank, or for the common date" {
   expect stamps(tab) == ["In doubt", "In doubt"]
   expect doubt_list(tab)[1]
     .starts_with("The date of notice{whose} couldn’t be read. Type the whole date")
+}
+
+test "Leave it blank clears a date of notice that was turned down, and then the date is missing" {
+  set_time_limit(2m)
+  (label, whose) = each(("Date of notice", ""), ("Bo: date of notice", " to Bo"))
+  var meeting = small_meeting()
+  (meeting.constitution.notice, meeting.notice_date) = (:given(7), sent_on("2026-10-26"))
+  if whose != "" {
+    (meeting.trustees[1].notice, meeting.trustees[1].notice_date) = (:own_date, meeting.notice_date)
+  }
+
+  tab = open_on(meeting, part: "Notice")
+  type_keys(tab, role(:field, label), "0 9 3 1 2 0 2 6 enter")
+  tab.click("Leave it blank ({label})")
+  expect tab.value(role(:field, label)) == "" and tab.count(css("input:invalid")) == 0
+  expect not tab.is_visible("Leave it blank ({label})")
+  expect doubt_texts(tab) == ["No notice{whose} is recorded, as its date is blank. {leave_it}"]
+  tab.click(role(:tab, "Overview"))
+  expect tab.texts(css(".outcomes p")) == ["Waiting on 1 doubt about notice or the rules."]
 }
 
 fn varied_meeting() -> Meeting {

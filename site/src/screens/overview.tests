@@ -62,3 +62,10 @@ test "the chart and the round tables show what each motion needed" {
     and short.texts(css(".total.short")) == ["5"]
   expect short.texts(css(".caption")) == ["quorum 3", "4 to carry", "quorum 6"]
 }
+
+test "a blank record says what the chart needs" {
+  tab = open_tab("/")
+  tab.click("Start your own record")
+  tab.click("Overview")
+  expect tab.is_visible("Enter the meeting’s times and its trustees, and they’ll be charted here.")
+}
