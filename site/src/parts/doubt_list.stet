@@ -2,8 +2,8 @@
 import icons { Icon }
 import ../desk
 import ../navigation
-import ../rules/certificate { listed }
 import ../rules/field { Doubt, Field }
+import ../rules/phrases { listed }
 
 pub view DoubtList() {
   live count = desk.doubts.size

@@ -4,12 +4,11 @@ import sha256
 import unicode
 import ./count { Hurdle }
 import ./extract { Extract }
-import ./findings { hurdle_text, tally_text }
-import ./meeting { Meeting, Motion, Vote, name_key }
+import ./meeting { Meeting, Motion, name_key }
 import ./notice_words { how_notice_was_met, period_text }
+import ./phrases { hurdle_text, movers_clause, names, roll_call, tally_text }
 import ./promises { is_eligible, votes_of }
 import ./reasons { exclusion }
-import ./seats { Seat }
 import ./when { date_text, time_text }
 
 pub const heading = "Extract from the record of a meeting of the trustees"
@@ -133,16 +132,6 @@ fn left_out_clause(extract: Extract) -> Text? {
   "The others were not counted, in the quorum or in the vote. {reasons}"
 }
 
-pub fn movers_clause(meeting: Meeting, motion: Motion) -> Text? {
-  match (motion.proposer, motion.seconder) {
-    (some(first), some(second)) =>
-      "Proposed by {meeting.name_of(first)} and seconded by {meeting.name_of(second)}."
-    (some(first), none) => "Proposed by {meeting.name_of(first)}."
-    (none, some(second)) => "Seconded by {meeting.name_of(second)}."
-    (none, none) => none
-  }
-}
-
 fn vote_clause(extract: Extract) -> Text {
   spec in_favour = votes_of(extract.meeting, extract.motion, :in_favour)
   spec against = votes_of(extract.meeting, extract.motion, :against)
@@ -165,18 +154,6 @@ fn casting_vote_clause(extract: Extract) -> Text? {
 fn property_vote_clause(extract: Extract, hurdle: Hurdle) -> Text {
   source = unicode.trim(extract.meeting.constitution.property.source)
   "Under {source}, as property business, it {hurdle_text(hurdle, extract.tally)}."
-}
-
-// Who voted each way. This is none if no names were taken.
-pub fn roll_call(motion: Motion, seats: [Seat]) -> Text? {
-  if motion.method != :by_name { return none }
-  var sides = List<Text>()
-  for vote in Vote.all {
-    voters = seats.filter(seat => seat.counts() and seat.vote == vote)
-    if not voters.is_empty() { sides.push("{vote.label}: {names(voters)}.") }
-  }
-
-  if sides.is_empty() { none } else { sides.join(" ") }
 }
 
 // A chair who was out of the room, or had an interest, isn't the one to vouch for the vote.
@@ -204,13 +181,6 @@ fn second_signer(extract: Extract) -> Signer {
     role: "Another person who was at the meeting and has no interest in this resolution",
     name: none,
   }
-}
-
-pub fn names(seats: [Seat]) -> Text { listed(seats.map(seat => Text(seat.trustee.shown_name()))) }
-
-pub fn listed(all: [Text]) -> Text {
-  if all.size < 2 { return all.join("") }
-  "{all[..all.size - 1].join(", ")} and {all[all.size - 1]}"
 }
 
 fn Certificate.body(self) -> Text {

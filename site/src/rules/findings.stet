@@ -3,6 +3,7 @@ import ./constitution { Constitution }
 import ./count { Count, Hurdle, Tally, Tie }
 import ./meeting { Meeting }
 import ./notice_words { how_notice_was_met, period_text }
+import ./phrases { hurdle_text, tally_text }
 import ./verdict { Verdict }
 
 pub type Answer = yes | no | open
@@ -74,10 +75,6 @@ fn vote_sum(count: Count) -> Text {
   }
 }
 
-pub fn tally_text(tally: Tally) -> Text {
-  "{tally.in_favour} for, {tally.against} against and {tally.abstained} abstaining"
-}
-
 table tie_text(tie: Tie) -> Str {
   :no_chair                       => "No chair is chosen to have the casting vote."
   :chair_left_out                 => "The chair didn’t count, so had no casting vote."
@@ -90,11 +87,6 @@ table tie_text(tie: Tie) -> Str {
 fn majority_sum(hurdle: Hurdle, tally: Tally) -> Text {
   if hurdle.whole == 0 { return "Nobody voted for or against." }
   "It {hurdle_text(hurdle, tally)}."
-}
-
-pub fn hurdle_text(hurdle: Hurdle, tally: Tally) -> Text {
-  casting = if hurdle.is_met_by_casting_vote { " and the chair’s casting vote" } else { "" }
-  "needed {hurdle.needed} in favour, being {hurdle.rule()} ({hurdle.whole}), and had {tally.in_favour}{casting}"
 }
 
 // One line on what became of a motion.

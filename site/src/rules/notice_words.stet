@@ -1,7 +1,7 @@
 // How a motion's notice is put, in its workings and on its extract.
-import ./certificate { listed }
 import ./constitution { ClearDays }
 import ./meeting { Meeting, Motion }
+import ./phrases { listed }
 import ./reading { Reading }
 import ./seats { office_on }
 import ./when { clear_days, date_text, days_text }

@@ -4,11 +4,11 @@ import ../desk
 import ../parts/finding_list { FindingList }
 import ../parts/timeline_chart { TimelineChart }
 import ../parts/trustee_table { TrusteeTable, column }
-import ../rules/certificate { movers_clause, names, roll_call }
 import ../rules/constitution { Constitution, PropertyRules, unanimity_rule }
 import ../rules/field { Doubt }
 import ../rules/meeting { Meeting, is_empty_entry }
 import ../rules/notice_words { period_text }
+import ../rules/phrases { movers_clause, names, roll_call }
 import ../rules/reasons { exclusion }
 import ../rules/register { attendance_text, notice_text, term_text, time_or_gap }
 import ../rules/seats { office_on }
