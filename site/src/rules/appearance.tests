@@ -1,6 +1,5 @@
 // A reader judges an entry by how it looks, so what can't be seen mustn't change a verdict. The
 // claims can't say so, since they share the code's idea of a blank and of the same name.
-import unicode
 import ./any_meeting { weeks_later }
 import ./certificate { certify }
 import ./example { hall_meeting, helen, margaret }
@@ -79,6 +78,11 @@ test "an entry that has to be filled in needs something that can be seen" {
   for unseen in characters("White_Space") + characters("Default_Ignorable_Code_Point") {
     expect not is_sale_carried(with_entry(entry, "{unseen} {unseen}"))
   }
+}
+
+test "a control or format character that may be drawn fills an entry in, but makes no other name" {
+  mark = each("\u{1}", "\u{600}")
+  expect not is_empty_entry(mark) and name_key("Jo{mark} Lee") == name_key("Jo Lee")
 }
 
 fn with_entry(entry: Int, text: Str) -> Meeting {

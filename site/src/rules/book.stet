@@ -1,9 +1,10 @@
 // The minute book, which holds every meeting that's been recorded in this browser.
 import json { Json }
 import time { Date }
+import ./appearance { name_key }
 import ./edits { forget_unlisted, mentions_only_listed }
 import ./example { hall_meeting }
-import ./meeting { Limit, Meeting, Numbered, Trustee, name_key }
+import ./meeting { Limit, Meeting, Numbered, Trustee }
 import ./seats { office_on }
 
 pub type Filed { pub key id: Int, pub meeting: Meeting, began_as_example: Bool = false }

@@ -1,8 +1,9 @@
 // Doubts about notice and the rules for property. Each holds up the kinds of business that depend
 // on its entry.
+import ./appearance { is_empty_entry }
 import ./constitution { Business, PropertyRules }
 import ./field { Doubt }
-import ./meeting { Meeting, is_empty_entry }
+import ./meeting { Meeting }
 import ./notice { notice_doubts, unread_dates }
 import ./settled { business_is_settled, property_rules_are_settled }
 

@@ -2,9 +2,10 @@
 import codec
 import sha256
 import unicode
+import ./appearance { name_key }
 import ./count { Hurdle }
 import ./extract { Extract }
-import ./meeting { Meeting, Motion, name_key }
+import ./meeting { Meeting, Motion }
 import ./notice_words { how_notice_was_met, period_text }
 import ./phrases { hurdle_text, movers_clause, names, roll_call, tally_text }
 import ./promises { is_eligible, votes_of }

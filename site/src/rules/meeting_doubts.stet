@@ -1,8 +1,9 @@
 // Doubts about the meeting as a whole, and about its trustees. Any one of them holds up every
 // motion.
 import time { Date }
+import ./appearance { is_empty_entry, name_key }
 import ./field { Doubt, Field, MeetingEntry }
-import ./meeting { Meeting, Trustee, TrusteeId, is_empty_entry, name_key }
+import ./meeting { Meeting, Trustee, TrusteeId }
 import ./seats { office_on }
 import ./settled {
   attendance_is_settled, break_is_settled, breaks_are_apart, details_are_settled, is_during,

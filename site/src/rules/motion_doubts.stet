@@ -1,7 +1,8 @@
 // Doubts about one motion. They hold up that motion, and no other.
+import ./appearance { is_empty_entry }
 import ./count { Count, count_motion }
 import ./field { Doubt, Field, MotionEntry, total_entry }
-import ./meeting { Meeting, Motion, TrusteeId, Vote, is_empty_entry }
+import ./meeting { Meeting, Motion, TrusteeId, Vote }
 import ./meeting_doubts { outside_meeting }
 import ./notice { relies_on_notice }
 import ./promises { totals_were_read }

@@ -1,8 +1,9 @@
 // What a record has to show before anything is decided from it, as README.md lists it. The doubts
 // are proved to be raised exactly when one of these is false. The page never runs them.
 import time { Date }
+import ./appearance { is_empty_entry, name_key }
 import ./constitution { Business, PropertyRules }
-import ./meeting { Break, Meeting, Motion, Trustee, TrusteeId, is_empty_entry, name_key }
+import ./meeting { Break, Meeting, Motion, Trustee, TrusteeId }
 import ./promises {
   chair_counts, eligible_present, had_notice, has_chair, has_quorum, held_office, is_eligible,
   is_tied, totals_were_read, votes_add_up, votes_of, was_in_the_room,

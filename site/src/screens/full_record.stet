@@ -4,9 +4,10 @@ import ../desk
 import ../parts/finding_list { FindingList }
 import ../parts/timeline_chart { TimelineChart }
 import ../parts/trustee_table { TrusteeTable, column }
+import ../rules/appearance { is_empty_entry }
 import ../rules/constitution { Constitution, PropertyRules, unanimity_rule }
 import ../rules/field { Doubt }
-import ../rules/meeting { Meeting, is_empty_entry }
+import ../rules/meeting { Meeting }
 import ../rules/notice_words { period_text }
 import ../rules/phrases { movers_clause, names, roll_call }
 import ../rules/reasons { exclusion }

@@ -7,9 +7,10 @@ import ../desk
 import ../navigation
 import ../parts/entries { DateEntry, Labelled, LeaveBlank, Notes, TextEntry }
 import ../parts/trustee_table { TrusteeTable, column }
+import ../rules/appearance { is_empty_entry }
 import ../rules/edits
 import ../rules/field { Field }
-import ../rules/meeting { Trustee, is_empty_entry }
+import ../rules/meeting { Trustee }
 import ../rules/seats { office_on }
 
 pub view Trustees() {
