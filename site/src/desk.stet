@@ -7,9 +7,9 @@ import extra/undo { History }
 import ./navigation { Part }
 import ./rules/field { Field }
 import ./rules/book { first_book }
+import ./rules/doubt_groups { group_business_doubts }
 import ./rules/edits
 import ./rules/extract { issue_all }
-import ./rules/holds { holds_on }
 import ./rules/meeting { Meeting, Motion, MotionId, Numbered, Trustee, TrusteeId }
 import ./rules/meeting_doubts { meeting_doubts }
 import ./rules/verdict { judge_all }
@@ -53,12 +53,12 @@ pub live box_being_left = @still?.box
 
 pub live verdicts = judge_all(@meeting, @now)
 pub live extracts = issue_all(@meeting, @now)
-pub live general_doubts = meeting_doubts(@meeting, @now.day)
-pub live holds = holds_on(@meeting, @verdicts)
+pub live doubts_of_meeting = meeting_doubts(@meeting, @now.day)
+pub live doubts_of_business = group_business_doubts(@meeting, @verdicts)
 
-pub live doubts = @general_doubts
-  + @holds.flat_map(hold => hold.doubts)
-  + @verdicts.flat_map(verdict => verdict.doubts)
+pub live doubts = @doubts_of_meeting
+  + @doubts_of_business.flat_map(group => group.doubts)
+  + @verdicts.flat_map(verdict => verdict.motion_doubts)
 
 pub live can_undo = @history.can_undo()
 pub live can_redo = @history.can_redo()

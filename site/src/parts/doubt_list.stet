@@ -2,7 +2,8 @@
 import icons { Icon }
 import ../desk
 import ../navigation
-import ../rules/field { Doubt, Field }
+import ../rules/doubt { Doubt }
+import ../rules/field { Field }
 import ../rules/phrases { listed }
 
 pub view DoubtList() {
@@ -17,14 +18,14 @@ pub view DoubtList() {
       <p class="muted">"The entries are complete, and they agree with one another."</p>
     } else {
       <div class="groups">
-        <Group heading="Holding up every motion" doubts={desk.general_doubts}/>
-        for hold in desk.holds key hold.numbers {
-          <Group heading={holding_up(hold.numbers)} doubts={hold.doubts}/>
+        <Group heading="Holding up every motion" doubts={desk.doubts_of_meeting}/>
+        for group in desk.doubts_of_business key group.held_up {
+          <Group heading={holding_up(group.held_up)} doubts={group.doubts}/>
         }
         for verdict in desk.verdicts key verdict.motion.id {
           <Group
             heading="Motion {verdict.number}: {verdict.motion.shown_title()}"
-            doubts={verdict.doubts}
+            doubts={verdict.motion_doubts}
           />
         }
       </div>

@@ -3,7 +3,8 @@
 import browser
 import time { Date, TimeOfDay }
 import ../desk
-import ../rules/field { Doubt, Field }
+import ../rules/doubt { Doubt }
+import ../rules/field { Field }
 import ../rules/meeting { TrusteeId }
 import ../rules/reading { Reading, reading_of }
 import ../rules/when { Minute, clock_of, minute_of }

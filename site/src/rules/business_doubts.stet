@@ -1,13 +1,12 @@
-// Doubts about notice and the rules for property. Each holds up the kinds of business that depend
-// on its entry.
+// The doubts that hold up one kind of business (see doubt.stet). They're about notice and the rules
+// for property.
 import ./appearance { is_empty_entry }
 import ./constitution { Business, PropertyRules }
-import ./field { Doubt }
+import ./doubt { Doubt }
 import ./meeting { Meeting }
-import ./notice { notice_doubts, unread_dates }
+import ./notice_doubts { notice_doubts, unread_dates }
 import ./settled { business_is_settled, property_rules_are_settled }
 
-// The doubts that hold up every motion of this kind.
 pub fn business_doubts(meeting: Meeting, business: Business?) -> List<Doubt> {
   claim result.is_empty() == business_is_settled(meeting, business)
 
@@ -23,8 +22,8 @@ pub fn business_doubts(meeting: Meeting, business: Business?) -> List<Doubt> {
     + notice_doubts(meeting, business)
 }
 
-// The doubts that stand even if no motion depends on them.
-pub fn standing_doubts(meeting: Meeting) -> List<Doubt> {
+// The business doubts that are listed even if they hold up no motion.
+pub fn always_listed(meeting: Meeting) -> List<Doubt> {
   // Notice is entered before the motions, so a fault that will hold them all up is shown at once.
   foreseen: List<Doubt> = if meeting.motions.is_empty() {
     business_doubts(meeting, :ordinary)

@@ -24,7 +24,7 @@ const chair_decides: List<Outcome> = [:in_doubt, :carried, :lost, :lost]
 fn always(outcome: Outcome) -> List<Outcome> { List.filled(4, outcome) }
 
 fn doubted_fields(meeting: Meeting) -> List<Field> {
-  judge(meeting, 0, weeks_later).doubts.map(it => it.field)
+  judge(meeting, 0, weeks_later).motion_doubts.map(it => it.field)
 }
 
 fn enter_names(edit meeting: Meeting, votes: [Vote]) {

@@ -84,23 +84,3 @@ pub fn Field.label(self, meeting: Meeting) -> Text {
     :seat(_, id, entry) => "{meeting.name_of(id)}: {entry.name}"
   }
 }
-
-// What the secretary should do about a doubt. It's for her alone, so it's never printed.
-pub table Advice | words: Str {
-  breach         | "If that is what happened, leave it as it is. This motion gets no extract, and can be put again."
-  bad_notice     | "If that is what happened, leave it as it is. The motion can be put again at a properly called meeting."
-  own_notice     | "Enter the date when they had notice, that none was given, or that they waived it."
-  whole_time     | "Type the whole time: the hour, the minutes and any am or pm, as in 8:30 pm."
-  whole_date     | "Type the whole date: a day that the month has, the month and a four-digit year."
-  whole_number   | "Type a whole number from 0 to 9999, in digits."
-  headcount      | "Type a whole number of at least 1, in digits."
-  clear_days     | "Type a whole number from 1 to 365, in digits."
-}
-
-// Something that a careful reader would query. Where two entries disagree, either may be the wrong
-// one, so the doubt names both.
-pub data Doubt { text: Text, field: Field, other: Field? = none, advice: Advice? = none }
-
-pub fn Doubt.new(text: Str, field: Field, other: Field? = none, advice: Advice? = none) -> Doubt {
-  Doubt { text, field, other, advice }
-}

@@ -101,9 +101,9 @@ pub fn summary(verdict: Verdict) -> Text {
       "{votes} It needed {count.votes_needed()} in favour."
     :carried | :lost => votes
     :no_quorum => quorum_sum(count)
-    :in_doubt if not verdict.doubts.is_empty() =>
-      "Waiting on {verdict.doubts.size.with_noun("doubt", "doubts")} of its own."
-    :in_doubt if not verdict.shared_doubts.is_empty() => "Waiting on {verdict.shared_doubts.size.with_noun("doubt", "doubts")} about notice or the rules."
+    :in_doubt if not verdict.motion_doubts.is_empty() =>
+      "Waiting on {verdict.motion_doubts.size.with_noun("doubt", "doubts")} of its own."
+    :in_doubt if not verdict.business_doubts.is_empty() => "Waiting on {verdict.business_doubts.size.with_noun("doubt", "doubts")} about notice or the rules."
     :in_doubt => "Waiting on the doubts about the meeting."
   }
 }

@@ -28,7 +28,7 @@ test "the workings report just the notice and the waivers of those in office, ho
 // All that's worked out and shown about the first motion's votes.
 fn said_of(meeting: Meeting) -> List<Text> {
   verdict = judge(meeting, 0, weeks_later)
-  verdict.doubts.map(it => it.text)
+  verdict.motion_doubts.map(it => it.text)
     + findings(meeting, verdict).map(it => "{it.topic}. {it.text}")
     + [summary(verdict), "{verdict.count.votes_to_carry() else 0} to carry"]
 }

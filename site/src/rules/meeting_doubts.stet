@@ -1,8 +1,9 @@
-// Doubts about the meeting as a whole, and about its trustees. Any one of them holds up every
-// motion.
+// The doubts that hold up every motion (see doubt.stet). They're about the meeting as a whole, and
+// its trustees.
 import time { Date }
 import ./appearance { is_empty_entry, name_key }
-import ./field { Doubt, Field, MeetingEntry }
+import ./doubt { Doubt }
+import ./field { Field, MeetingEntry }
 import ./meeting { Meeting, Trustee, TrusteeId }
 import ./seats { office_on }
 import ./settled {

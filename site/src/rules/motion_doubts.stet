@@ -1,10 +1,11 @@
-// Doubts about one motion. They hold up that motion, and no other.
+// The doubts that hold up one motion, and no other (see doubt.stet).
 import ./appearance { is_empty_entry }
 import ./count { Count, count_motion }
-import ./field { Doubt, Field, MotionEntry, total_entry }
+import ./doubt { Doubt }
+import ./field { Field, MotionEntry, total_entry }
 import ./meeting { Meeting, Motion, TrusteeId, Vote }
 import ./meeting_doubts { outside_meeting }
-import ./notice { relies_on_notice }
+import ./notice_doubts { relies_on_notice }
 import ./promises { totals_were_read }
 import ./reasons { cause, doorway_move, reason }
 import ./seats { Seat, seat_of }
@@ -14,20 +15,22 @@ import ./settled {
 }
 import ./when { Now, date_text, time_text }
 
-// `general` has the doubts about the meeting as a whole.
+// A wrong sum waits for any of the `meeting_doubts` that could change who counts.
 pub fn motion_doubts(
   meeting: Meeting,
   motion: Motion,
   count: Count,
-  general: [Doubt],
+  meeting_doubts: [Doubt],
   now: Now,
 ) -> List<Doubt> {
   proved require identical(count, count_motion(meeting, motion))
-  claim if general.is_empty() or sum_is_settled(meeting, motion) {
+  claim if meeting_doubts.is_empty() or sum_is_settled(meeting, motion) {
     result.is_empty() == motion_is_settled(meeting, motion, now)
   }
 
-  claim if general.is_empty() and result.is_empty() and count.is_quorate() { count.adds_up() }
+  claim if meeting_doubts.is_empty() and result.is_empty() and count.is_quorate() {
+    count.adds_up()
+  }
 
   var doubts = blank_entries(motion)
   if kind_doubt(meeting, motion) is some(doubt) { doubts.push(doubt) }
@@ -41,7 +44,7 @@ pub fn motion_doubts(
   doubts.append(count.seats.flat_map(seat => seat_doubts(meeting, motion, seat)))
   doubts.append(unread_totals(motion))
 
-  is_certain = not general.any(it => could_change_count(it, count.seats))
+  is_certain = not meeting_doubts.any(it => could_change_count(it, count.seats))
     and not doubts.any(it => could_change_count(it, count.seats))
   if count.is_tally_known and sum_doubt(motion, count, is_certain) is some(doubt) {
     doubts.push(doubt)

@@ -1,7 +1,7 @@
 // Decides what became of each motion.
 import ./business_doubts { business_doubts }
 import ./count { Count, count_motion }
-import ./field { Doubt }
+import ./doubt { Doubt }
 import ./meeting { Meeting, Motion }
 import ./meeting_doubts { meeting_doubts }
 import ./motion_doubts { motion_doubts }
@@ -21,10 +21,9 @@ pub data Verdict {
   number: Int,
   motion: Motion,
   count: Count,
-  // These are the motion's own. It's also in doubt while the meeting has any.
-  doubts: List<Doubt>,
-  // These hold up every motion of its kind.
-  shared_doubts: List<Doubt>,
+  // The meeting's doubts hold it up too, but are the same for every motion, so aren't kept here.
+  business_doubts: List<Doubt>,
+  motion_doubts: List<Doubt>,
   outcome: Outcome,
 }
 
@@ -36,11 +35,14 @@ pub fn judge(meeting: Meeting, index: Size, now: Now) -> Verdict {
 
   // A motion is held up by a doubt that's on the list, and by nothing else.
   claim (result.outcome == :in_doubt)
-    == (result.doubts.size + result.shared_doubts.size + meeting_doubts(meeting, now.day).size > 0)
+    == (result.motion_doubts.size
+        + result.business_doubts.size
+        + meeting_doubts(meeting, now.day).size
+      > 0)
 
   // A wrong sum is the only doubt that may wait for those about the meeting.
   claim if meeting_is_settled(meeting, now.day) or sum_is_settled(meeting, moved) {
-    result.doubts.is_empty() == motion_is_settled(meeting, moved, now)
+    result.motion_doubts.is_empty() == motion_is_settled(meeting, moved, now)
   }
 
   claim (result.outcome != :in_doubt)
@@ -64,12 +66,19 @@ pub fn judge(meeting: Meeting, index: Size, now: Now) -> Verdict {
 
   motion = meeting.motions[index]
   count = count_motion(meeting, motion)
-  general = meeting_doubts(meeting, now.day)
-  doubts = motion_doubts(meeting, motion, count, general, now)
-  shared_doubts = business_doubts(meeting, motion.business)
-  is_clear = doubts.is_empty() and shared_doubts.is_empty() and general.is_empty()
+  of_meeting = meeting_doubts(meeting, now.day)
+  of_business = business_doubts(meeting, motion.business)
+  of_motion = motion_doubts(meeting, motion, count, of_meeting, now)
+  is_clear = of_meeting.is_empty() and of_business.is_empty() and of_motion.is_empty()
   outcome = outcome_of(is_clear, count.is_quorate(), count.has_majority())
-  Verdict { number: index + 1, motion, count, doubts, shared_doubts, outcome }
+  Verdict {
+    number: index + 1,
+    motion,
+    count,
+    business_doubts: of_business,
+    motion_doubts: of_motion,
+    outcome,
+  }
 }
 
 table outcome_of(is_clear: Bool, is_quorate: Bool, is_won: Bool) -> Outcome {

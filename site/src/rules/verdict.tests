@@ -11,7 +11,7 @@ const sale = MotionId(2)
 fn sale_doubts(change: fn(edit Motion)) -> List<Doubt> {
   var meeting = hall_meeting()
   change(edit meeting.motions[1])
-  judge(meeting, 1, weeks_later).doubts
+  judge(meeting, 1, weeks_later).motion_doubts
 }
 
 test "the example's motions end in every way" {
@@ -24,7 +24,7 @@ test "a doubt about the meeting holds up every motion" {
 
 test "leaving in the minute of a vote is a doubt, which a minute either way settles" {
   var meeting = hall_meeting()
-  expect judge(meeting, 3, weeks_later).doubts == [
+  expect judge(meeting, 3, weeks_later).motion_doubts == [
     Doubt(
       "Grace Adeyemi left in the very minute of the vote on “Instruct solicitors”. Which came first?",
       :trustee(grace, :left),
@@ -36,7 +36,7 @@ test "leaving in the minute of a vote is a doubt, which a minute either way sett
   expect outcomes_of(meeting)[3] == :carried
 
   meeting.trustees[4].left = pm(8, 27)
-  expect judge(meeting, 3, weeks_later).doubts == [
+  expect judge(meeting, 3, weeks_later).motion_doubts == [
     Doubt(
       "Grace Adeyemi has a vote entered, but had left at 8:27 pm.",
       :seat(MotionId(4), grace, :vote),
@@ -101,7 +101,7 @@ test "a proposer or a seconder who is no longer listed is queried" {
 test "an interested trustee may stay in the room only if the rules allow it" {
   var meeting = hall_meeting()
   meeting.trustees[2].breaks = []
-  expect judge(meeting, 1, weeks_later).doubts.map(it => it.text)
+  expect judge(meeting, 1, weeks_later).motion_doubts.map(it => it.text)
     == ["Helen Marsh had a personal interest and stayed in the room, which the rules forbid."]
 
   meeting.constitution.requires_withdrawal = false
@@ -119,10 +119,10 @@ test "blank entries in a motion are queried" {
 test "an interested trustee who came or went in the minute of the vote may not have withdrawn" {
   var meeting = hall_meeting()
   meeting.motions[1].voted_at = pm(7, 30)
-  expect judge(meeting, 1, weeks_later).doubts.map(it => it.field)
+  expect judge(meeting, 1, weeks_later).motion_doubts.map(it => it.field)
     == [Field.spell(helen, 0, :went_out)]
   meeting.motions[1].voted_at = pm(7, 56)
-  expect judge(meeting, 1, weeks_later).doubts.map(it => it.field)
+  expect judge(meeting, 1, weeks_later).motion_doubts.map(it => it.field)
     == [Field.spell(helen, 0, :came_back)]
 
   meeting.constitution.requires_withdrawal = false
@@ -132,7 +132,7 @@ test "an interested trustee who came or went in the minute of the vote may not h
 test "a vote has to fall within the meeting" {
   var meeting = hall_meeting()
   meeting.motions[0].voted_at = 7 * 60 + 15
-  expect judge(meeting, 0, weeks_later).doubts.map(it => it.text)
+  expect judge(meeting, 0, weeks_later).motion_doubts.map(it => it.text)
     == ["The vote is at 7:15 am, before the meeting opens."]
 }
 
@@ -150,7 +150,7 @@ test "a vote is compared with the clock by its day, and then by its minute" {
     (18, pm(1, 0), false),
   )
   now = Now { day: Date { year: 2026, month: 11, day }, minute }
-  expect judge(hall_meeting(), 0, now).doubts.is_empty() != is_to_come
+  expect judge(hall_meeting(), 0, now).motion_doubts.is_empty() != is_to_come
 }
 
 // Each of these hides whether someone counted, and raises a doubt of its own.
@@ -178,7 +178,7 @@ fn spoil(edit meeting: Meeting, place: Int, slip: Int) {
 }
 
 fn states_the_number(meeting: Meeting, index: Size) -> Bool {
-  judge(meeting, index, weeks_later).doubts.any(it => it.text.contains("eligible trustee"))
+  judge(meeting, index, weeks_later).motion_doubts.any(it => it.text.contains("eligible trustee"))
 }
 
 test "totals that are right are never queried for a slip that hides who counted" {

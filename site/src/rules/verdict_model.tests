@@ -5,7 +5,7 @@ import ./any_meeting {
   weeks_later,
 }
 import ./extract { issue_all }
-import ./field { Doubt }
+import ./doubt { Doubt }
 import ./meeting { MotionId, TrusteeId }
 import ./plain_model { Query }
 import ./verdict { Outcome, judge_all }
@@ -39,7 +39,7 @@ fn compare_with_model(sketch: Sketch) {
   verdicts = judge_all(meeting, weeks_later)
   for index, item in sketch.items {
     (found, expected) =
-      (verdicts[index].doubts.map(it => query_of(it)), plain_model.queries(sketch, item))
+      (verdicts[index].motion_doubts.map(it => query_of(it)), plain_model.queries(sketch, item))
     expect found.size == expected.size and Set.of(found) == Set.of(expected)
     expect verdicts[index].outcome == plain_model.outcome(sketch, item)
     if verdicts[index].outcome == :carried { carried.push((index + 1, motion_id(index))) }

@@ -6,7 +6,7 @@ import ../parts/timeline_chart { TimelineChart }
 import ../parts/trustee_table { TrusteeTable, column }
 import ../rules/appearance { is_empty_entry }
 import ../rules/constitution { Constitution, PropertyRules, unanimity_rule }
-import ../rules/field { Doubt }
+import ../rules/doubt { Doubt }
 import ../rules/meeting { Meeting }
 import ../rules/notice_words { period_text }
 import ../rules/phrases { movers_clause, names, roll_call }
@@ -40,10 +40,10 @@ pub view FullRecord() {
         </p>
       }
     </header>
-    <Queries doubts={desk.general_doubts}/>
-    // The other holds are given under their motions.
-    if desk.holds.first_where(it => it.numbers.is_empty()) is some(hold) {
-      <Queries doubts={hold.doubts}/>
+    <Queries doubts={desk.doubts_of_meeting}/>
+    // The other business doubts are given under the motions that they hold up.
+    if desk.doubts_of_business.first_where(it => it.held_up.is_empty()) is some(group) {
+      <Queries doubts={group.doubts}/>
     }
     <Particulars meeting={meeting}/>
     <h3>"The rules applied"</h3>
@@ -165,7 +165,7 @@ view Minute(meeting: Meeting, verdict: Verdict) {
     }
     if verdict.count.is_quorate() and roll_call(motion, seats) is some(roll) { <p>{roll}</p> }
     <FindingList meeting={meeting} verdict={verdict}/>
-    <Queries doubts={verdict.shared_doubts + verdict.doubts}/>
+    <Queries doubts={verdict.business_doubts + verdict.motion_doubts}/>
   </section>
 }
 

@@ -1,17 +1,17 @@
 import ./any_meeting { weeks_later }
 import ./constitution { PropertyRules }
 import ./deed_meeting { deed_meeting, deed_meeting_with, outcomes_of, sent_on }
-import ./holds { holds_on }
+import ./doubt_groups { group_business_doubts }
 import ./meeting { Notice }
 import ./small_meeting { bo }
 import ./verdict { Outcome, judge_all }
 
 fn after(change: fn(edit Meeting)) -> List<Outcome> { outcomes_of(deed_meeting_with(change)) }
 
-// Each shared doubt, after the numbers of the motions that it holds up.
-fn holds(meeting: Meeting) -> List<Text> {
-  holds_on(meeting, judge_all(meeting, weeks_later)).flat_map(
-    hold => hold.doubts.map(doubt => "{hold.numbers.map(it => "{it} ").join("")}{doubt.text}")
+// Each business doubt, after the numbers of the motions that it holds up.
+fn listed_doubts(meeting: Meeting) -> List<Text> {
+  group_business_doubts(meeting, judge_all(meeting, weeks_later)).flat_map(
+    group => group.doubts.map(doubt => "{group.held_up.map(it => "{it} ").join("")}{doubt.text}")
   )
 }
 
@@ -30,9 +30,9 @@ test "a leap day is a clear day" {
 }
 
 test "a short notice gives the days needed and the days given" {
-  expect holds(deed_meeting_with(it => it.notice_date = sent_on("2026-10-27")))
+  expect listed_doubts(deed_meeting_with(it => it.notice_date = sent_on("2026-10-27")))
     == ["2 The notice on 27 October 2026 was short: 21 clear days were needed and 20 given."]
-  expect holds(deed_meeting_with(it => it.notice_date = sent_on("2026-11-18"))) == [
+  expect listed_doubts(deed_meeting_with(it => it.notice_date = sent_on("2026-11-18"))) == [
     "1 The notice on 18 November 2026 came after the meeting: 7 clear days were needed and 0 given.",
     "2 The notice on 18 November 2026 came after the meeting: 21 clear days were needed and 0 given.",
   ]
@@ -52,20 +52,20 @@ test "everyone in office is owed notice, whether present, absent, interested or 
   (place, name) = each((0, "Ann"), (1, "Bo"), (6, "Gus"), (8, "Ivy"))
   meeting.trustees[place].notice = :not_given
   expect outcomes_of(meeting) == [:in_doubt, :in_doubt]
-  expect holds(meeting) == ["1 2 {name} was given no notice."]
+  expect listed_doubts(meeting) == ["1 2 {name} was given no notice."]
 }
 
 test "nobody else is" {
   var meeting = deed_meeting()
   (meeting.trustees[6].notice, meeting.trustees[6].term_end) = (:not_given, Date.of(2026, 11, 16))
-  expect outcomes_of(meeting) == [:carried, :carried] and holds(meeting).is_empty()
+  expect outcomes_of(meeting) == [:carried, :carried] and listed_doubts(meeting).is_empty()
 }
 
 test "a trustee's own date takes the common date's place, and a waiver excuses it" {
   var meeting = deed_meeting()
   (meeting.trustees[6].notice, meeting.trustees[6].notice_date) = (:own_date, sent_on("2026-11-09"))
   expect outcomes_of(meeting) == [:carried, :in_doubt]
-  expect holds(meeting)
+  expect listed_doubts(meeting)
     == ["2 The notice to Gus on 9 November 2026 was short: 21 clear days were needed and 7 given."]
 
   meeting.trustees[6].notice = :waived
@@ -81,23 +81,23 @@ test "a trustee whose term began after the common date can't rely on it" {
   expect outcomes_of(meeting) == [:carried]
 
   meeting.trustees[5].term_start = Date.of(2026, 10, 27)
-  expect outcomes_of(meeting) == [:in_doubt] and holds(meeting) == ["1 {new_flo}"]
+  expect outcomes_of(meeting) == [:in_doubt] and listed_doubts(meeting) == ["1 {new_flo}"]
 
   (meeting.trustees[5].notice, meeting.trustees[5].notice_date) = each(
     (Notice.waived, sent_on("2026-11-16")),
     (Notice.own_date, sent_on("2026-10-26")),
     (Notice.own_date, sent_on("2026-11-09")),
   )
-  expect outcomes_of(meeting) == [:carried] and holds(meeting).is_empty()
+  expect outcomes_of(meeting) == [:carried] and listed_doubts(meeting).is_empty()
 }
 
 test "that holds up only the motions that need notice, and only if they're in office" {
   var meeting = deed_meeting_with(it => it.trustees[5].term_start = it.date)
-  expect holds(meeting) == ["1 2 {new_flo}"]
+  expect listed_doubts(meeting) == ["1 2 {new_flo}"]
   meeting.constitution.notice = :blank
-  expect holds(meeting) == ["2 {new_flo}"]
+  expect listed_doubts(meeting) == ["2 {new_flo}"]
   meeting.constitution.property.notice = :blank
-  expect outcomes_of(meeting) == [:carried, :carried] and holds(meeting).is_empty()
+  expect outcomes_of(meeting) == [:carried, :carried] and listed_doubts(meeting).is_empty()
 
   expect after(it => it.trustees[8].term_start = Date.of(2026, 11, 18)) == [:carried, :carried]
 }
@@ -106,7 +106,7 @@ test "a common date that nobody can rely on isn't measured" {
   var meeting = deed_meeting_with(it => it.notice_date = sent_on("2026-11-15"))
   for edit trustee in meeting.trustees { trustee.notice = :waived }
   (meeting.trustees[5].notice, meeting.trustees[5].term_start) = (:common, meeting.date)
-  expect holds(meeting) == ["1 2 {new_flo}"]
+  expect listed_doubts(meeting) == ["1 2 {new_flo}"]
 }
 
 test "business that wasn't named needs everyone's waiver, and then no date is needed" {
@@ -117,10 +117,10 @@ test "business that wasn't named needs everyone's waiver, and then no date is ne
   }
 
   meeting.notice_date = :blank
-  expect outcomes_of(meeting) == [:carried, :carried] and holds(meeting).is_empty()
+  expect outcomes_of(meeting) == [:carried, :carried] and listed_doubts(meeting).is_empty()
 
   meeting.trustees[8].notice = :common
-  expect holds(meeting) == ["1 2 No notice is recorded, as its date is blank."]
+  expect listed_doubts(meeting) == ["1 2 No notice is recorded, as its date is blank."]
 }
 
 test "property business needs the longer period, and naming if there's either" {
@@ -138,7 +138,7 @@ test "property business needs the longer period, and naming if there's either" {
   expect outcomes_of(meeting) == [:carried, :in_doubt]
   (meeting.constitution.notice, meeting.constitution.property.notice) = (:blank, :blank)
   (meeting.notice_date, meeting.trustees[6].notice) = (:unread, :not_given)
-  expect outcomes_of(meeting) == [:carried, :carried] and holds(meeting).is_empty()
+  expect outcomes_of(meeting) == [:carried, :carried] and listed_doubts(meeting).is_empty()
 }
 
 test "an unread date that nobody relies on is a doubt, but holds up nothing" {
@@ -152,12 +152,12 @@ test "an unread date that nobody relies on is a doubt, but holds up nothing" {
   }
 
   expect outcomes_of(meeting) == [:carried, :carried]
-  expect holds(meeting)
+  expect listed_doubts(meeting)
     == ["The date of notice couldn’t be read.", "The date of notice to Gus couldn’t be read."]
 }
 
 test "a fault that will hold up every motion is shown before there are any" {
-  expect holds(Meeting { ..deed_meeting(), motions: [], notice_date: :blank })
+  expect listed_doubts(Meeting { ..deed_meeting(), motions: [], notice_date: :blank })
     == ["No notice is recorded, as its date is blank."]
 }
 
@@ -173,7 +173,7 @@ test "no doubt about notice hides a wrong sum" {
   }
 
   for verdict in judge_all(meeting, weeks_later) {
-    expect verdict.doubts.any(
+    expect verdict.motion_doubts.any(
       it => it.text == "The votes add up to 5, but 6 eligible trustees were present."
     )
   }

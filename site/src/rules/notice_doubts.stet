@@ -1,7 +1,8 @@
-// Who was owed notice of a meeting, and whether they had it.
+// The business doubts that are about notice: who was owed it, and whether they had it in time.
 import time { Date }
 import ./constitution { Business, ClearDays }
-import ./field { Doubt, Field }
+import ./doubt { Doubt }
+import ./field { Field }
 import ./meeting { Meeting, Trustee }
 import ./reading { Reading }
 import ./seats { office_on }
