@@ -27,7 +27,7 @@ pub view RoundTable(rules: Constitution, verdict: Verdict) {
     <circle class="top" r="56"/>
     <text class="figure" y="{6 - lift}">"{count.eligible}"</text>
     <text class="caption" y="{28 - lift}">
-      if count.quorum is some(quorum) { "quorum {quorum}" } else { "counted" }
+      if count.quorum_needed is some(quorum) { "quorum {quorum}" } else { "counted" }
     </text>
     if votes is some(needed) { <text class="caption" y="36">"{needed} to carry"</text> }
     for index, seat in count.seats key seat.trustee.id {

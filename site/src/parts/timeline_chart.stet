@@ -29,7 +29,7 @@ pub view TimelineChart(meeting: Meeting, verdicts: [Verdict]) {
           }
           <Totals scale={scale} timed={@timed} has_one_quorum={not @do_needs_vary}/>
           if @do_needs_vary and not @timed.is_empty() {
-            <Needs scale={scale} label="Quorum" figures={@timed.map(it => it.count.quorum)}/>
+            <Needs scale={scale} label="Quorum" figures={@timed.map(it => it.count.quorum_needed)}/>
             <Needs
               scale={scale}
               label="Votes needed"
@@ -93,13 +93,13 @@ view Totals(scale: Scale, timed: [Verdict], has_one_quorum: Bool) {
     <div class="lane totals">
       <div class="who">
         "Counted "
-        if has_one_quorum and first.count.quorum is some(quorum) {
+        if has_one_quorum and first.count.quorum_needed is some(quorum) {
           <span class="muted">"(quorum {quorum})"</span>
         }
       </div>
       <div class="track">
         for rank, verdict in timed key verdict.motion.id {
-          is_short = verdict.count.quorum is not none and not verdict.count.is_quorate()
+          is_short = verdict.count.quorum_needed is not none and not verdict.count.is_quorate()
           <b class="total" class.short={is_short} style.left="{scale.column(rank)}%">
             "{verdict.count.eligible}"
           </b>

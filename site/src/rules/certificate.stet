@@ -110,7 +110,7 @@ fn quorum_clause(extract: Extract) -> Text {
   rules = extract.meeting.constitution
   rule = rules.quorum_rule() else panic("a carried motion has no quorum rule")
   in_office = extract.in_office.with_noun("trustee", "trustees")
-  "Under {unicode.trim(rules.source)}, the quorum is {rule}. With {in_office} in office, it was {extract.quorum}."
+  "Under {unicode.trim(rules.source)}, the quorum is {rule}. With {in_office} in office, it was {extract.ordinary_quorum}."
 }
 
 fn property_quorum_clause(extract: Extract) -> Text? {

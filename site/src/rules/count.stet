@@ -34,15 +34,9 @@ pub fn Hurdle.is_met_by(self, tally: Tally) -> Bool {
 // Where a tie stands, under rules that give the chair a casting vote.
 pub type Tie = no_chair | chair_left_out | put_to_chair(CastingVote?)
 
-pub data Count {
-  seats: List<Seat>,
-  in_office: Size,
-  eligible: Size,
-  // For a property motion, this is the greater of the two quorums.
-  quorum: Int?,
+// The votes, and all that's worked out from them.
+pub data Poll {
   tally: Tally,
-  // This is false while a total is unread. The tally then has 0 for it, so no sum can be relied on.
-  is_tally_known: Bool,
   // This is none unless the motion is tied and the rules give the chair a casting vote.
   tie: Tie?,
   majority: Hurdle,
@@ -51,39 +45,54 @@ pub data Count {
   support: Hurdle?,
 }
 
-pub fn Count.votes_needed(self) -> Int {
+pub fn Poll.votes_needed(self) -> Int {
   max(@majority.needed, max(@least_majority?.needed else 0, @support?.needed else 0))
 }
 
-pub fn Count.is_quorate(self) -> Bool { @quorum is some(quorum) and @eligible >= quorum }
-
-// Without a quorum, no number of votes would do. With one, it may depend on how many were cast.
-pub fn Count.votes_to_carry(self) -> Int? {
-  if @is_quorate() and @is_tally_known { @votes_needed() } else { none }
-}
-
-pub fn Count.adds_up(self) -> Bool { @tally.total() == @eligible }
-
-pub fn Count.has_majority(self) -> Bool {
+pub fn Poll.has_majority(self) -> Bool {
   @majority.is_met_by(@tally)
     and (@least_majority.map(it => it.is_met_by(@tally)) else true)
     and (@support.map(it => it.is_met_by(@tally)) else true)
+}
+
+pub data Count {
+  seats: List<Seat>,
+  in_office: Size,
+  eligible: Size,
+  // For a property motion, this is the greater of the ordinary quorum and the one for property.
+  quorum_needed: Int?,
+  // This is none while a total is unread, so that nothing can be worked out from the others.
+  poll: Poll? = none,
+}
+
+pub fn Count.is_quorate(self) -> Bool { @quorum_needed is some(quorum) and @eligible >= quorum }
+
+pub fn Count.adds_up(self, tally: Tally) -> Bool { tally.total() == @eligible }
+
+// Without a quorum, no number of votes would do. With one, it may depend on how many were cast.
+pub fn Count.votes_to_carry(self) -> Int? {
+  if @is_quorate() { @poll.map(it => it.votes_needed()) } else { none }
 }
 
 pub fn count_motion(meeting: Meeting, motion: Motion) -> Count {
   claim identical(result.seats, meeting.trustees.map(it => seat_of(meeting, motion, it)))
   claim result.in_office == meeting.trustees.count(it => held_office(meeting, it))
   claim result.eligible == promises.eligible_present(meeting, motion)
-  claim result.quorum == meeting.constitution.quorum_for(motion.business, result.in_office)
+  claim result.quorum_needed == meeting.constitution.quorum_for(motion.business, result.in_office)
   claim result.is_quorate() == promises.has_quorum(meeting, motion)
-  claim result.tally.in_favour == votes_of(meeting, motion, :in_favour)
-  claim result.tally.against == votes_of(meeting, motion, :against)
-  claim result.tally.abstained == votes_of(meeting, motion, :abstained)
-  claim result.is_tally_known == promises.totals_were_read(motion)
-  claim result.has_majority() == promises.has_majority(meeting, motion)
-  claim (result.tie is not none)
+  claim (result.poll is not none) == promises.totals_were_read(motion)
+
+  spec tally = result.poll?.tally
+  claim if tally is some(votes) { votes.in_favour == votes_of(meeting, motion, :in_favour) }
+  claim if tally is some(votes) { votes.against == votes_of(meeting, motion, :against) }
+  claim if tally is some(votes) { votes.abstained == votes_of(meeting, motion, :abstained) }
+  claim if result.poll is some(poll) {
+    poll.has_majority() == promises.has_majority(meeting, motion)
+  }
+
+  claim (result.poll?.tie is not none)
     == (meeting.constitution.has_casting_vote and promises.is_tied(meeting, motion))
-  claim if result.tie is some(tie) {
+  claim if result.poll?.tie is some(tie) {
     match tie {
       :no_chair => not promises.has_chair(meeting)
       :chair_left_out => promises.has_chair(meeting) and not promises.chair_counts(meeting, motion)
@@ -93,50 +102,55 @@ pub fn count_motion(meeting: Meeting, motion: Motion) -> Count {
   }
 
   // All that's said or asked about a tie comes from this, so no vote may be unaccounted for.
-  claim if result.tie is not none {
-    result.tally.total() == result.eligible and promises.totals_were_read(motion)
+  claim if result.poll is some(poll) and poll.tie is not none {
+    poll.tally.total() == result.eligible and promises.totals_were_read(motion)
   }
 
-  claim result.majority.is_met_by_casting_vote == promises.has_casting_vote_for(meeting, motion)
+  claim (result.poll is some(poll) and poll.majority.is_met_by_casting_vote)
+    == promises.has_casting_vote_for(meeting, motion)
 
   seats = meeting.trustees.map(trustee => seat_of(meeting, motion, trustee))
   in_office = seats.count(seat => seat.office == :in_office)
   eligible = seats.count(seat => seat.counts())
-  tally = tally_of(motion, seats)
+  quorum_needed = meeting.constitution.quorum_for(motion.business, in_office)
+  var count = Count { seats, in_office, eligible, quorum_needed }
+  count.poll = poll_of(meeting, motion, count)
+  count
+}
+
+fn poll_of(meeting: Meeting, motion: Motion, count: Count) -> Poll? {
+  tally = try tally_of(motion, count.seats)
+  tie = tie_of(meeting, motion, count, tally)
   rules = meeting.constitution
   extra = rules.extra_for(motion.business)
-  quorum = rules.quorum_for(motion.business, in_office)
-  is_quorate = quorum is some(fewest) and eligible >= fewest
-  is_tally_known = motion.method == :by_name or Vote.all.all(it => not motion.totals.unread.has(it))
-  is_complete = is_tally_known and tally.total() == eligible
-  tie = if is_quorate and is_complete { tie_of(meeting, motion, seats, tally) } else { none }
 
-  Count {
-    seats,
-    in_office,
-    eligible,
-    quorum,
+  Poll {
     tally,
-    is_tally_known,
     tie,
-    majority: majority_hurdle(rules, motion.majority, eligible, tally, tie),
-    least_majority: extra.majority.map(it => majority_hurdle(rules, it, eligible, tally, tie)),
+    majority: majority_hurdle(rules, motion.majority, count.eligible, tally, tie),
+    least_majority: extra.majority.map(
+      it => majority_hurdle(rules, it, count.eligible, tally, tie)
+    ),
     support: extra.support.map(share => Hurdle {
       share,
       base: :in_office,
-      whole: in_office,
-      needed: share.fewest_of(in_office),
+      whole: count.in_office,
+      needed: share.fewest_of(count.in_office),
     }),
   }
 }
 
-// This is only for a motion that has a quorum, and whose votes add up.
-fn tie_of(meeting: Meeting, motion: Motion, seats: [Seat], tally: Tally) -> Tie? {
+fn tie_of(meeting: Meeting, motion: Motion, count: Count, tally: Tally) -> Tie? {
   rules = meeting.constitution
-  if not rules.has_casting_vote or motion.majority != :simple { return none }
-  if tally.in_favour != tally.against or tally.in_favour == 0 { return none }
-  if rules.counts_abstentions and tally.abstained > 0 { return none }
+  is_tied = count.is_quorate()
+    and count.adds_up(tally)
+    and motion.majority == :simple
+    and tally.in_favour == tally.against
+    and tally.in_favour > 0
+    and not (rules.counts_abstentions and tally.abstained > 0)
+  if not is_tied or not rules.has_casting_vote { return none }
 
+  seats = count.seats
   if not seats.any(it => it.trustee.id == meeting.chair) { return :no_chair }
   if not seats.any(it => it.trustee.id == meeting.chair and it.counts()) { return :chair_left_out }
   :put_to_chair(motion.casting_vote)
@@ -160,13 +174,14 @@ fn majority_hurdle(
   }
 }
 
-fn tally_of(motion: Motion, seats: [Seat]) -> Tally {
+fn tally_of(motion: Motion, seats: [Seat]) -> Tally? {
   match motion.method {
     :by_name => Tally {
       in_favour: valid_votes(seats, :in_favour),
       against: valid_votes(seats, :against),
       abstained: valid_votes(seats, :abstained),
     }
+    :by_totals if Vote.all.any(it => motion.totals.unread.has(it)) => none
     :by_totals => Tally {
       in_favour: motion.totals.in_favour,
       against: motion.totals.against,

@@ -6,28 +6,32 @@ import ./small_meeting { bo }
 
 fn counts(meeting: Meeting) -> List<Count> { meeting.motions.map(it => count_motion(meeting, it)) }
 
+fn polls(meeting: Meeting) -> List<Poll> {
+  counts(meeting).map(it => it.poll else panic("a total is unread"))
+}
+
 test "the example's motions are counted as they were by hand" {
   found = counts(hall_meeting())
   expect found.all(it => it.in_office == 8)
-  expect found.filter_map(it => it.quorum) == [5, 6, 6, 5, 5]
+  expect found.filter_map(it => it.quorum_needed) == [5, 6, 6, 5, 5]
   expect found.map(it => it.eligible) == [6, 6, 7, 6, 4]
   expect found.map(it => it.is_quorate()) == [true, true, true, true, false]
-  expect found.map(it => it.votes_needed()) == [4, 4, 4, 4, 3]
-  expect found[1].tally == Tally { in_favour: 4, against: 1, abstained: 1 }
+  expect polls(hall_meeting()).map(it => it.votes_needed()) == [4, 4, 4, 4, 3]
+  expect polls(hall_meeting())[1].tally == Tally { in_favour: 4, against: 1, abstained: 1 }
 }
 
 test "a vote from someone interested, out of office or absent is never tallied" {
   var meeting = hall_meeting()
   meeting.motions[1].votes[each(helen, arthur, joan)] = :in_favour
-  expect counts(meeting)[1].tally == Tally { in_favour: 4, against: 1, abstained: 1 }
+  expect polls(meeting)[1].tally == Tally { in_favour: 4, against: 1, abstained: 1 }
 }
 
 test "an abstention can lose a motion, if the church's rules count it" {
   var meeting = hall_meeting()
   meeting.motions[1].majority = :three_quarters
-  expect counts(meeting)[1].has_majority()  // That's 4 out of 5.
+  expect polls(meeting)[1].has_majority()  // That's 4 out of 5.
   meeting.constitution.counts_abstentions = true
-  expect not counts(meeting)[1].has_majority()  // That's 4 out of 6.
+  expect not polls(meeting)[1].has_majority()  // That's 4 out of 6.
 }
 
 test "a property motion needs the votes of its share of all those in office" {
@@ -37,7 +41,7 @@ test "a property motion needs the votes of its share of all those in office" {
 
   for edit motion in meeting.motions { motion.totals = Totals { in_favour: 4, abstained: 2 } }
   expect outcomes_of(meeting) == [:carried, :lost]
-  expect counts(meeting).map(it => it.votes_needed()) == [3, 5]
+  expect polls(meeting).map(it => it.votes_needed()) == [3, 5]
 }
 
 test "it needs the deed's majority, though its own is less" {
@@ -65,7 +69,7 @@ test "an interest can leave a quorum for ordinary business, but not for property
   meeting.motions[1].interests[bo] = "Bo is the buyer"
   meeting.motions[1].totals.in_favour = 5
   expect outcomes_of(meeting)[1] == :no_quorum
-  expect counts(meeting).map(it => (it.eligible, it.quorum else 0)) == [(6, 3), (5, 6)]
+  expect counts(meeting).map(it => (it.eligible, it.quorum_needed else 0)) == [(6, 3), (5, 6)]
 
   meeting.motions[1].business = :ordinary
   expect outcomes_of(meeting)[1] == :carried

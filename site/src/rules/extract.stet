@@ -18,7 +18,7 @@ pub type Extract {
   pub readonly counted: List<Seat>,
   pub readonly left_out: List<Seat>,
   pub readonly in_office: Size,
-  pub readonly quorum: Int,
+  pub readonly ordinary_quorum: Int,
   pub readonly tally: Tally,
   pub readonly majority: Hurdle,
   pub readonly least_majority: Hurdle?,
@@ -50,15 +50,15 @@ pub type Extract {
   }
   // The ordinary quorum that's stated is the fewest that the church's rule allows.
   claim @in_office == @meeting.trustees.count(it => held_office(@meeting, it))
-  claim @meeting.constitution.is_quorum(@quorum, @in_office)
-  claim not @meeting.constitution.is_quorum(@quorum - 1, @in_office)
+  claim @meeting.constitution.is_quorum(@ordinary_quorum, @in_office)
+  claim not @meeting.constitution.is_quorum(@ordinary_quorum - 1, @in_office)
   // The votes are the ones that were entered, and add up exactly to those counted.
   claim @tally.in_favour == votes_of(@meeting, @motion, :in_favour)
   claim @tally.against == votes_of(@meeting, @motion, :against)
   claim @tally.abstained == votes_of(@meeting, @motion, :abstained)
   claim @tally.in_favour + @tally.against + @tally.abstained == @counted.size
   // Whatever rules are entered, nobody is asked to sign for an empty room or a minority.
-  claim @counted.size >= @quorum >= 1 and @tally.in_favour >= @tally.against
+  claim @counted.size >= @ordinary_quorum >= 1 and @tally.in_favour >= @tally.against
   // It rests on the chair's casting vote exactly when the votes were equal.
   claim @majority.is_met_by_casting_vote == (@tally.in_favour == @tally.against)
   claim @majority.is_met_by_casting_vote == has_casting_vote_for(@meeting, @motion)
@@ -76,6 +76,7 @@ pub fn issue(meeting: Meeting, index: Size, now: Now) -> Extract? {
   if verdict.outcome != :carried { return none }
 
   count = verdict.count
+  poll = try count.poll
 
   // These steps only make the proof of the two lists quicker.
   prove identical(count.seats.map(it => it.trustee), meeting.trustees)
@@ -90,11 +91,11 @@ pub fn issue(meeting: Meeting, index: Size, now: Now) -> Extract? {
     counted: count.seats.filter(seat => seat.counts()),
     left_out: count.seats.filter(seat => not seat.counts()),
     in_office: count.in_office,
-    quorum: try meeting.constitution.quorum(count.in_office),
-    tally: count.tally,
-    majority: count.majority,
-    least_majority: count.least_majority,
-    support: count.support,
+    ordinary_quorum: try meeting.constitution.quorum(count.in_office),
+    tally: poll.tally,
+    majority: poll.majority,
+    least_majority: poll.least_majority,
+    support: poll.support,
     issued_at: now,
   }
 }

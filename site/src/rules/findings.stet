@@ -22,26 +22,30 @@ pub fn findings(meeting: Meeting, verdict: Verdict) -> List<Finding> {
 
   quorum = quorum_sum(count) + both_quorums(rules, verdict)
   found.push(finding("Quorum", is_settled, count.is_quorate(), quorum))
-  if count.is_quorate() and not count.is_tally_known {
-    found.push(Finding { topic: "Votes", answer: :open, text: "A total couldn’t be read." })
-  } else if count.is_quorate() {
-    found.push(finding("Votes", is_settled, count.adds_up(), vote_sum(count)))
-    if count.tie is some(tie) {
-      is_for = count.majority.is_met_by_casting_vote
-      found.push(finding("Tie", is_settled, is_for, tie_text(tie)))
-    }
+  if count.is_quorate() { found.append(vote_findings(count, is_settled)) }
+  found
+}
 
-    hurdles: List<(Str, Hurdle?)> = [
-      ("Majority", count.majority),
-      ("Majority for property", count.least_majority),
-      ("Support for property", count.support),
-    ]
+fn vote_findings(count: Count, is_settled: Bool) -> List<Finding> {
+  poll = count.poll
+    else return [Finding { topic: "Votes", answer: :open, text: "A total couldn’t be read." }]
+  tally = poll.tally
 
-    for (topic, rule) in hurdles {
-      hurdle = rule else continue
-      is_met = hurdle.is_met_by(count.tally)
-      found.push(finding(topic, is_settled, is_met, majority_sum(hurdle, count.tally)))
-    }
+  var found = List<Finding>()
+  found.push(finding("Votes", is_settled, count.adds_up(tally), vote_sum(count, tally)))
+  if poll.tie is some(tie) {
+    found.push(finding("Tie", is_settled, poll.majority.is_met_by_casting_vote, tie_text(tie)))
+  }
+
+  hurdles: List<(Str, Hurdle?)> = [
+    ("Majority", poll.majority),
+    ("Majority for property", poll.least_majority),
+    ("Support for property", poll.support),
+  ]
+
+  for (topic, rule) in hurdles {
+    hurdle = rule else continue
+    found.push(finding(topic, is_settled, hurdle.is_met_by(tally), majority_sum(hurdle, tally)))
   }
 
   found
@@ -54,7 +58,7 @@ fn finding(topic: Str, is_settled: Bool, holds: Bool, text: Str) -> Finding {
 fn quorum_sum(count: Count) -> Text {
   counted =
     "{count.eligible} of the {count.in_office.with_noun("trustee", "trustees")} in office counted"
-  quorum = count.quorum else return "{counted}. The quorum hasn’t been entered."
+  quorum = count.quorum_needed else return "{counted}. The quorum hasn’t been entered."
   "{counted}, {if count.is_quorate() { "and" } else { "but" }} the quorum is {quorum}."
 }
 
@@ -66,9 +70,9 @@ fn both_quorums(rules: Constitution, verdict: Verdict) -> Text {
   " Any business needs {ordinary}, and property business needs {property}."
 }
 
-fn vote_sum(count: Count) -> Text {
-  sum = "{tally_text(count.tally)} make {count.tally.total()}"
-  if count.adds_up() {
+fn vote_sum(count: Count, tally: Tally) -> Text {
+  sum = "{tally_text(tally)} make {tally.total()}"
+  if count.adds_up(tally) {
     "{sum}, the number who counted."
   } else {
     "{sum}, but {count.eligible} counted."
@@ -91,19 +95,25 @@ fn majority_sum(hurdle: Hurdle, tally: Tally) -> Text {
 
 // One line on what became of a motion.
 pub fn summary(verdict: Verdict) -> Text {
-  count = verdict.count
-  tie = count.tie.map(it => " {tie_text(it)}") else ""
-  votes = "{tally_text(count.tally)}.{tie}"
   match verdict.outcome {
-    :lost if count.majority.is_met_by_casting_vote =>
-      "{votes} That isn’t enough under the rules for property."
-    :lost if verdict.motion.business == :property =>
-      "{votes} It needed {count.votes_needed()} in favour."
-    :carried | :lost => votes
-    :no_quorum => quorum_sum(count)
+    :carried | :lost => vote_summary(verdict)
+    :no_quorum => quorum_sum(verdict.count)
     :in_doubt if not verdict.motion_doubts.is_empty() =>
       "Waiting on {verdict.motion_doubts.size.with_noun("doubt", "doubts")} of its own."
     :in_doubt if not verdict.business_doubts.is_empty() => "Waiting on {verdict.business_doubts.size.with_noun("doubt", "doubts")} about notice or the rules."
     :in_doubt => "Waiting on the doubts about the meeting."
+  }
+}
+
+fn vote_summary(verdict: Verdict) -> Text {
+  poll = verdict.count.poll else panic("a motion was decided while a total was unread")
+  tie = poll.tie.map(it => " {tie_text(it)}") else ""
+  votes = "{tally_text(poll.tally)}.{tie}"
+  match verdict.outcome {
+    :lost if poll.majority.is_met_by_casting_vote =>
+      "{votes} That isn’t enough under the rules for property."
+    :lost if verdict.motion.business == :property =>
+      "{votes} It needed {poll.votes_needed()} in favour."
+    else => votes
   }
 }

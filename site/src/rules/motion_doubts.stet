@@ -1,6 +1,6 @@
 // The doubts that hold up one motion, and no other (see doubt.stet).
 import ./appearance { is_empty_entry }
-import ./count { Count, count_motion }
+import ./count { Count, Tally, count_motion }
 import ./doubt { Doubt }
 import ./field { Field, MotionEntry, total_entry }
 import ./meeting { Meeting, Motion, TrusteeId, Vote }
@@ -29,7 +29,7 @@ pub fn motion_doubts(
   }
 
   claim if meeting_doubts.is_empty() and result.is_empty() and count.is_quorate() {
-    count.adds_up()
+    count.poll is some(poll) and count.adds_up(poll.tally)
   }
 
   var doubts = blank_entries(motion)
@@ -46,7 +46,7 @@ pub fn motion_doubts(
 
   is_certain = not meeting_doubts.any(it => could_change_count(it, count.seats))
     and not doubts.any(it => could_change_count(it, count.seats))
-  if count.is_tally_known and sum_doubt(motion, count, is_certain) is some(doubt) {
+  if count.poll is some(poll) and sum_doubt(motion, count, poll.tally, is_certain) is some(doubt) {
     doubts.push(doubt)
   }
 
@@ -196,17 +196,17 @@ fn could_change_count(doubt: Doubt, seats: [Seat]) -> Bool {
 }
 
 // Without a quorum there may have been no vote at all, so too few votes are then no surprise.
-fn sum_doubt(motion: Motion, count: Count, is_certain: Bool) -> Doubt? {
+fn sum_doubt(motion: Motion, count: Count, tally: Tally, is_certain: Bool) -> Doubt? {
   spec is_right = if count.is_quorate() {
-    count.adds_up()
+    count.adds_up(tally)
   } else {
-    count.tally.total() <= count.eligible
+    tally.total() <= count.eligible
   }
 
   claim if is_certain or is_right { (result is none) == is_right }
 
-  total = count.tally.total()
-  if count.adds_up() or (total < count.eligible and not count.is_quorate()) { return none }
+  total = tally.total()
+  if count.adds_up(tally) or (total < count.eligible and not count.is_quorate()) { return none }
 
   silent = count.seats.filter(seat => seat.is_yet_to_vote())
   if motion.method == :by_name and silent.first() is some(first) {
@@ -231,7 +231,7 @@ fn tie_doubt(meeting: Meeting, motion: Motion, count: Count) -> Doubt? {
   proved require identical(count, count_motion(meeting, motion))
   claim (result is none) == tie_is_settled(meeting, motion)
 
-  match try count.tie {
+  match try count.poll?.tie {
     :no_chair => Doubt(
       "The vote on “{motion.shown_title()}” was tied, but no chair is chosen to have the casting vote.",
       :meeting(:chair),

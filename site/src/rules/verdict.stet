@@ -57,6 +57,7 @@ pub fn judge(meeting: Meeting, index: Size, now: Now) -> Verdict {
   }
 
   claim if result.outcome is :carried | :lost { votes_add_up(meeting, moved) }
+  claim if result.outcome != :in_doubt { result.count.poll is not none }
 
   // Whatever rules are entered, a minority can't bind the church, and a tie needs the chair.
   spec lead = votes_of(meeting, moved, :in_favour) - votes_of(meeting, moved, :against)
@@ -70,7 +71,8 @@ pub fn judge(meeting: Meeting, index: Size, now: Now) -> Verdict {
   of_business = business_doubts(meeting, motion.business)
   of_motion = motion_doubts(meeting, motion, count, of_meeting, now)
   is_clear = of_meeting.is_empty() and of_business.is_empty() and of_motion.is_empty()
-  outcome = outcome_of(is_clear, count.is_quorate(), count.has_majority())
+  is_won = count.poll is some(poll) and poll.has_majority()
+  outcome = outcome_of(is_clear, count.is_quorate(), is_won)
   Verdict {
     number: index + 1,
     motion,

@@ -35,7 +35,7 @@ pub view Motions() {
   if @open is some(verdict) {
     <MotionForm key={verdict.motion.id} number={verdict.number} motion={verdict.motion}/>
     <Votes key={verdict.motion.id} verdict={verdict}/>
-    if verdict.count.tie is some(:put_to_chair(_)) {
+    if verdict.count.poll?.tie is some(:put_to_chair(_)) {
       <TieForm key={verdict.motion.id} motion={verdict.motion}/>
     }
     <Workings verdict={verdict}/>
