@@ -7,6 +7,9 @@ import widgets/tabs
 import widgets/toasts
 import widgets/tooltips
 import ./desk
+import ./desk/damaged
+import ./desk/history
+import ./desk/shelf
 import ./navigation { Part }
 import ./parts/damaged_books { DamagedBooks }
 import ./parts/doubt_list { DoubtList }
@@ -24,8 +27,12 @@ import ./screens/overview { Overview }
 const config = site.Config { base: "./", language: "en-GB" }
 
 // A meeting is never deleted without a yes, even one that can't be read.
-claim before desk.delete_meeting(_) { dialog.confirm returned true }
-claim before desk.discard_damaged(_) { dialog.confirm returned true }
+claim before shelf.delete_meeting(_) { dialog.confirm returned true }
+claim before damaged.discard(_) { dialog.confirm returned true }
+
+// No screen goes round the desk to change a meeting, or writes over the whole book.
+claim never uses shelf.change_open_meeting except [desk.change, desk.undo, desk.redo]
+claim never uses shelf.replace_book except [damaged.discard]
 
 type Shortcut = undo | redo
 
@@ -48,7 +55,7 @@ view Page() {
   <div
     class="page"
     on.keydown={press(event)}
-    on.focusout={desk.end_typing()}
+    on.focusout={history.end_typing()}
     on.mount={desk.watch_presses()}
     class.still={desk.box_being_left is not none}
   >
@@ -65,7 +72,7 @@ view Page() {
       >
         view label(part) { <TabLabel part={part}/> }
       </tabs.Tabs>
-      <div class="workspace" key={desk.open.id}>
+      <div class="workspace" key={shelf.open.id}>
         <tabs.Panel id="parts" class="part">
           match navigation.part {
             :overview => <Overview/>
@@ -101,7 +108,7 @@ view Masthead() {
         class="ghost icon"
         aria-label="Undo"
         data-tip="Undo"
-        disabled={not desk.can_undo}
+        disabled={not history.can_undo}
         on.click={desk.undo()}
       >
         <Icon name={icons.undo_2}/>
@@ -110,7 +117,7 @@ view Masthead() {
         class="ghost icon"
         aria-label="Redo"
         data-tip="Redo"
-        disabled={not desk.can_redo}
+        disabled={not history.can_redo}
         on.click={desk.redo()}
       >
         <Icon name={icons.redo_2}/>

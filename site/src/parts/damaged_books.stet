@@ -1,13 +1,13 @@
 // A notice for each saved book that couldn't be read, which stays until its text is discarded.
 import browser
 import widgets/dialog
-import ../desk
+import ../desk/damaged
 
 pub view DamagedBooks() {
-  for index, text in desk.damaged key text {
+  for index, text in damaged.texts key text {
     <div class="damaged alert danger screen-only" role="alert">
       <p>
-        if desk.damaged.size > 1 { <b>"{index + 1} of {desk.damaged.size}. "</b> }
+        if damaged.texts.size > 1 { <b>"{index + 1} of {damaged.texts.size}. "</b> }
         "Meetings that were saved in this browser couldn’t be read. Their text is kept until you discard it. If you have a copy in a file, use “Open a copy”."
       </p>
       <button on.click={Files.download(File([text], "unreadable-meetings.txt"))}>
@@ -27,6 +27,6 @@ action ask_to_discard(text: Text) {
     accept: "Discard",
     is_destructive: true,
   ) {
-    desk.discard_damaged(text)
+    damaged.discard(text)
   }
 }

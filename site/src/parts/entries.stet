@@ -3,6 +3,7 @@
 import browser
 import time { Date, TimeOfDay }
 import ../desk
+import ../desk/history
 import ../rules/doubt { Doubt }
 import ../rules/field { Field }
 import ../rules/meeting { TrusteeId }
@@ -38,7 +39,7 @@ pub view TextEntry(field: Field, text: Str, on.change: Text, ...input) {
     class.doubted={is_doubted(field)}
     autocomplete="off"
     value={text}
-    on.input={desk.type_in(field, () => on.change(value))}
+    on.input={history.type_in(field, () => on.change(value))}
     ...
   />
 }
@@ -63,7 +64,7 @@ helper entry<T: Copy + Owned + Equal>(field: Field, drawn: T?, on.change: Readin
 // Enter can send a change from an empty box, which mustn't turn an unread entry into a blank one.
 // So these three pass on only a value that differs.
 pub view DateEntry(field: Field, date: Date?, on.change: Reading<Date>) {
-  live box = entry<Date>(field, date, on.change: desk.type_in(field, () => on.change(value)))
+  live box = entry<Date>(field, date, on.change: history.type_in(field, () => on.change(value)))
 
   <input
     type="date"
@@ -82,7 +83,7 @@ pub view DateEntry(field: Field, date: Date?, on.change: Reading<Date>) {
 }
 
 pub view TimeEntry(field: Field, minute: Minute?, on.change: Reading<Minute>) {
-  live box = entry<Minute>(field, minute, on.change: desk.type_in(field, () => on.change(value)))
+  live box = entry<Minute>(field, minute, on.change: history.type_in(field, () => on.change(value)))
   live clock: TimeOfDay? = @box.value.map(it => clock_of(it))
 
   <input

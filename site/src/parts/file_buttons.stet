@@ -4,6 +4,7 @@ import icons { Icon }
 import uploads
 import widgets/toasts
 import ../desk
+import ../desk/shelf
 import ../navigation
 import ../rules/record_file
 
@@ -29,7 +30,7 @@ pub view FileButtons() {
 }
 
 fn save_copy() {
-  meeting = desk.open.meeting
+  meeting = shelf.open.meeting
   Files.download(File([record_file.write(meeting)], record_file.name_for(meeting)))
 }
 

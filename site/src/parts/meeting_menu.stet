@@ -3,6 +3,8 @@ import icons { Icon }
 import widgets/dialog
 import widgets/menus
 import ../desk
+import ../desk/device_clock
+import ../desk/shelf
 import ../navigation
 import ../rules/book { Filed, meeting_after }
 import ../rules/example { hall_meeting }
@@ -13,32 +15,32 @@ import ../rules/when { date_text }
 pub view MeetingMenu() {
   <menus.Menu>
     view label() { <Icon name={icons.book_open}/> "Meetings" }
-    for filed in desk.book.filed.reversed() {
-      <menus.RadioItem checked={filed.id == desk.open.id} on.click={desk.turn_to(filed.id)}>
+    for filed in shelf.book.filed.reversed() {
+      <menus.RadioItem checked={filed.id == shelf.open.id} on.click={desk.turn_to(filed.id)}>
         {describe(filed)}
       </menus.RadioItem>
     }
     <hr/>
-    if not desk.open.is_example() {
+    if not shelf.open.is_example() {
       <menus.MenuItem
-        on.click={start(meeting_after(desk.open.meeting, desk.now.day), :meeting(:date))}
+        on.click={start(meeting_after(shelf.open.meeting, device_clock.now.day), :meeting(:date))}
       >
         "Next meeting of these trustees"
       </menus.MenuItem>
     }
     <menus.MenuItem on.click={start_blank()}>"New blank record"</menus.MenuItem>
-    if not desk.book.filed.any(it => it.is_example()) {
+    if not shelf.book.filed.any(it => it.is_example()) {
       <menus.MenuItem on.click={show_example()}>"Show the example"</menus.MenuItem>
     }
     <hr/>
-    <menus.MenuItem class="danger" on.click={ask_to_delete(desk.open)}>
+    <menus.MenuItem class="danger" on.click={ask_to_delete(shelf.open)}>
       "Delete this meeting…"
     </menus.MenuItem>
   </menus.Menu>
 }
 
 pub view Welcome() {
-  if desk.open.is_example() {
+  if shelf.open.is_example() {
     <div class="welcome screen-only">
       <p>
         <b>"Will the trustees’ decisions stand? "</b>
@@ -76,6 +78,6 @@ action ask_to_delete(filed: Filed) {
     accept: "Delete",
     is_destructive: true,
   ) {
-    desk.delete_meeting(filed.id)
+    shelf.delete_meeting(filed.id)
   }
 }

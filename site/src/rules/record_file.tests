@@ -50,8 +50,8 @@ test "a copy is refused if any key is misspelt, or any object has one too many" 
   expect read(sound) is not none and tried >= 100
 }
 
-const before_notice: Str = embed "../book_before_notice.json"
-const before_casting_vote: Str = embed "../book_before_casting_vote.json"
+const before_notice: Str = embed "../desk/book_before_notice.json"
+const before_casting_vote: Str = embed "../desk/book_before_casting_vote.json"
 
 test "a copy from an earlier version, which lacks the newer keys, opens as its book does" {
   for book in [before_notice, before_casting_vote] {

@@ -3,6 +3,7 @@ import icons { Icon }
 import extra/sortable { Sortable }
 import widgets/toasts
 import ../desk
+import ../desk/history
 import ../navigation
 import ../parts/entries { Labelled, Notes, TextEntry, TimeEntry, TrusteePicker, is_doubted }
 import ../parts/finding_list { FindingList }
@@ -200,7 +201,10 @@ view Wording(motion: Motion) {
       class.doubted={is_doubted(field)}
       placeholder="That the…"
       value={motion.wording}
-      on.input={desk.type_in(field, () => desk.change_motion(motion.id, it => it.wording = value))}
+      on.input={history.type_in(
+        field,
+        () => desk.change_motion(motion.id, it => it.wording = value),
+      )}
     ></textarea>
   </Labelled>
 }
