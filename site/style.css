@@ -44,8 +44,6 @@ h2 { font-size: 1.35rem }
 .entries :is(input:not([type=checkbox]), select, textarea) { width: 100%; max-width: none }
 input.blank:not(:focus) { color: var(--muted-foreground) }
 input:invalid:not(:focus) { border-color: var(--destructive); background-color: var(--destructive-soft) }
-/* The notice about such a box comes as it's left, and mustn't take the press from a control that it covers. */
-.still ~ #notices:not(:active), .still ~ #notices:not(:active) * { pointer-events: none }
 .doubted { border-color: var(--warning-mark); box-shadow: inset 4px 0 0 var(--gold) }
 .roll .doubted { background-color: var(--warning-soft) }
 .notes { color: var(--warning); font-size: .82rem; line-height: 1.3; white-space: normal }

@@ -9,6 +9,7 @@ import widgets/tooltips
 import ./desk
 import ./desk/damaged
 import ./desk/history
+import ./desk/press
 import ./desk/shelf
 import ./navigation { Part }
 import ./parts/damaged_books { DamagedBooks }
@@ -44,7 +45,7 @@ const commands: List<Command<Shortcut>> = [
 view Page() {
   var listener = shortcuts.Listener()
 
-  fn press(key: KeyEvent) {
+  fn take_shortcut(key: KeyEvent) {
     shortcut = @listener.press(key, commands) else return
     match shortcut {
       :undo => desk.undo()
@@ -52,13 +53,7 @@ view Page() {
     }
   }
 
-  <div
-    class="page"
-    on.keydown={press(event)}
-    on.focusout={history.end_typing()}
-    on.mount={desk.watch_presses()}
-    class.still={desk.box_being_left is not none}
-  >
+  <press.Frame class="page" on.keydown={take_shortcut(event)} on.focusout={history.end_typing()}>
     <Masthead/>
     <main>
       <DamagedBooks/>
@@ -78,7 +73,7 @@ view Page() {
             :overview => <Overview/>
             :details => <Details/>
             :trustees => <Trustees/>
-            :notice => <Notices meeting={desk.meeting}/>
+            :notice => <Notices meeting={desk.shown}/>
             :attendance => <AttendanceSheet/>
             :motions => <Motions/>
             :extracts => <Extracts/>
@@ -92,7 +87,7 @@ view Page() {
     <dialog.ConfirmDialog/>
     <toasts.ToastList/>
     <tooltips.Tooltips/>
-  </div>
+  </press.Frame>
 }
 
 view Masthead() {
@@ -100,8 +95,8 @@ view Masthead() {
     <img src="window.svg" alt="" width="44" height="72"/>
     <hgroup>
       <p class="eyebrow">"Trustees’ Resolution Record"</p>
-      <h1>{desk.meeting.shown_church()}</h1>
-      <p>{desk.meeting.dateline()}</p>
+      <h1>{desk.shown.shown_church()}</h1>
+      <p>{desk.shown.dateline()}</p>
     </hgroup>
     <div class="row">
       <button

@@ -64,9 +64,9 @@ pub view DoubtText(doubt: Doubt) {
 view FieldLink(field: Field) {
   <a
     href="#{field.id()}"
-    aria-label="Go to {field.label(desk.meeting)}"
+    aria-label="Go to {field.label(desk.shown)}"
     on.click.prevent={navigation.go_to(field)}
   >
-    <Icon name={icons.corner_down_right}/>{field.label(desk.meeting)}
+    <Icon name={icons.corner_down_right}/>{field.label(desk.shown)}
   </a>
 }

@@ -4,6 +4,7 @@ import browser
 import time { Date, TimeOfDay }
 import ../desk
 import ../desk/history
+import ../desk/press { steady_box }
 import ../rules/doubt { Doubt }
 import ../rules/field { Field }
 import ../rules/meeting { TrusteeId }
@@ -18,7 +19,7 @@ pub fn is_doubted(field: Field) -> Bool { desk.doubts.any(doubt => doubt.field =
 // A control with its label above it, and its hint and its doubts below.
 pub view Labelled(field: Field, hint: Str = "", children: view(), ...div) {
   <div class="entry" ...>
-    <label for={field.id()}>{field.label(desk.meeting)}</label>
+    <label for={field.id()}>{field.label(desk.shown)}</label>
     children()
     if not hint.is_empty() { <small class="muted">{hint}</small> }
     <Notes field={field}/>
@@ -34,7 +35,7 @@ pub view Notes(field: Field) {
 pub view TextEntry(field: Field, text: Str, on.change: Text, ...input) {
   <input
     id={field.id()}
-    aria-label={field.label(desk.meeting)}
+    aria-label={field.label(desk.shown)}
     aria-describedby="notes-{field.id()}"
     class.doubted={is_doubted(field)}
     autocomplete="off"
@@ -44,82 +45,67 @@ pub view TextEntry(field: Field, text: Str, on.change: Text, ...input) {
   />
 }
 
-// What the boxes for a date, a time and a number share. Each may send its entry as it's left.
-helper entry<T: Copy + Owned + Equal>(field: Field, drawn: T?, on.change: Reading<T>) {
-  var sent: T? = none
-
-  // The rest of the page waits for the end of a press, but the box mustn't go back meanwhile.
-  pub live value = if desk.box_being_left == field { @sent } else { drawn }
-
-  pub fn send(reading: Reading<T>) {
-    @sent = reading.value()
-    desk.leave_box(field, () => on.change(reading))
-  }
-
-  pub fn check() {
-    if is_turned_down(field) { send(:unread) }
-  }
-}
-
 // Enter can send a change from an empty box, which mustn't turn an unread entry into a blank one.
 // So these three pass on only a value that differs.
 pub view DateEntry(field: Field, date: Date?, on.change: Reading<Date>) {
-  live box = entry<Date>(field, date, on.change: history.type_in(field, () => on.change(value)))
+  live box =
+    steady_box<Date>(field, date, on.change: history.type_in(field, () => on.change(value)))
 
   <input
     type="date"
     max="9999-12-31"
     id={field.id()}
-    aria-label={field.label(desk.meeting)}
+    aria-label={field.label(desk.shown)}
     aria-describedby="notes-{field.id()}"
     class.doubted={is_doubted(field)}
     class.blank={date is none}
     value={@box.value}
     on.change={if value != @box.value { @box.send(reading_of(value)) }}
-    on.blur={@box.check()}
-    on.keyup.enter={@box.check()}
-    on.mount={window.on_pagehide(_ => @box.check())}
+    on.blur={check(field, @box)}
+    on.keyup.enter={check(field, @box)}
+    on.mount={window.on_pagehide(_ => check(field, @box))}
   />
 }
 
 pub view TimeEntry(field: Field, minute: Minute?, on.change: Reading<Minute>) {
-  live box = entry<Minute>(field, minute, on.change: history.type_in(field, () => on.change(value)))
+  live box =
+    steady_box<Minute>(field, minute, on.change: history.type_in(field, () => on.change(value)))
   live clock: TimeOfDay? = @box.value.map(it => clock_of(it))
 
   <input
     type="time"
     id={field.id()}
-    aria-label={field.label(desk.meeting)}
+    aria-label={field.label(desk.shown)}
     aria-describedby="notes-{field.id()}"
     class.doubted={is_doubted(field)}
     class.blank={minute is none}
     value={@clock}
     on.change={if value != @clock { @box.send(reading_of(value.map(it => minute_of(it)))) }}
-    on.blur={@box.check()}
-    on.keyup.enter={@box.check()}
-    on.mount={window.on_pagehide(_ => @box.check())}
+    on.blur={check(field, @box)}
+    on.keyup.enter={check(field, @box)}
+    on.mount={window.on_pagehide(_ => check(field, @box))}
   />
 }
 
 pub view NumberEntry(field: Field, number: Int?, on.change: Reading<Int>) {
-  live box = entry<Int>(field, number, on.change: on.change(value))
+  live box = steady_box<Int>(field, number, on.change: on.change(value))
 
   // Unlike a date or a time, a number isn't sent at each key.
   fn leave(input: HTMLElement) {
-    @box.check()
+    check(field, @box)
     input.blur()
   }
 
   <input
     id={field.id()}
     inputmode="numeric"
-    aria-label={field.label(desk.meeting)}
+    aria-label={field.label(desk.shown)}
     aria-describedby="notes-{field.id()}"
     class.doubted={is_doubted(field)}
     value={@box.value}
     on.change={if value != @box.value { @box.send(reading_of(value)) }}
-    on.blur={@box.check()}
-    on.keyup.enter={@box.check()}
+    on.blur={check(field, @box)}
+    on.keyup.enter={check(field, @box)}
     on.mount={window.on_pagehide(_ => leave(element))}
   />
 }
@@ -138,6 +124,10 @@ pub view OptionalNumber(
   </Labelled>
 }
 
+fn check<T: Copy + Owned + Equal>(field: Field, box: steady_box<T>) {
+  if is_turned_down(field) { box.send(:unread) }
+}
+
 // A box's `on.change` never hears of text that doesn't read, so the box has to be asked. That's
 // done as the page goes too, since a box gets no `on.blur` when the page is reloaded or closed.
 fn is_turned_down(field: Field) -> Bool {
@@ -146,7 +136,7 @@ fn is_turned_down(field: Field) -> Bool {
 
 // An unread entry looks blank once its text has gone, so it takes a button to say that it is.
 pub view LeaveBlank(field: Field, is_unread: Bool, on.click) {
-  live may_be_unread = is_unread or desk.box_being_left == field
+  live may_be_unread = is_unread or press.box_being_left == field
 
   // The box's value is none before and after, so nothing else would clear what's half typed in it.
   task clear_box {
@@ -160,7 +150,7 @@ pub view LeaveBlank(field: Field, is_unread: Bool, on.click) {
   if is_unread {
     <button
       class="ghost small"
-      aria-label="Leave it blank ({field.label(desk.meeting)})"
+      aria-label="Leave it blank ({field.label(desk.shown)})"
       on.click={on.click()}
     >
       "Leave it blank"
@@ -173,14 +163,14 @@ pub view TrusteePicker(field: Field, chosen: TrusteeId?, nobody: Str, on.change:
 
   <select
     id={field.id()}
-    aria-label={field.label(desk.meeting)}
+    aria-label={field.label(desk.shown)}
     aria-describedby="notes-{field.id()}"
     class.doubted={is_doubted(field)}
     value={@number}
     on.change={on.change(value.map(it => TrusteeId(it)))}
   >
     <option value="">{nobody}</option>
-    for trustee in desk.meeting.trustees {
+    for trustee in desk.shown.trustees {
       <option value="{Int(trustee.id)}">{trustee.shown_name()}</option>
     }
   </select>

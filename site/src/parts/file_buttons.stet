@@ -4,7 +4,6 @@ import icons { Icon }
 import uploads
 import widgets/toasts
 import ../desk
-import ../desk/shelf
 import ../navigation
 import ../rules/record_file
 
@@ -30,7 +29,7 @@ pub view FileButtons() {
 }
 
 fn save_copy() {
-  meeting = shelf.open.meeting
+  meeting = desk.latest
   Files.download(File([record_file.write(meeting)], record_file.name_for(meeting)))
 }
 

@@ -23,7 +23,7 @@ pub view MeetingMenu() {
     <hr/>
     if not shelf.open.is_example() {
       <menus.MenuItem
-        on.click={start(meeting_after(shelf.open.meeting, device_clock.now.day), :meeting(:date))}
+        on.click={start(meeting_after(desk.latest, device_clock.now.day), :meeting(:date))}
       >
         "Next meeting of these trustees"
       </menus.MenuItem>

@@ -25,22 +25,17 @@ pub view AttendanceSheet() {
         <h2>"Arrivals and departures"</h2>
         <p>"Leave the times blank for anyone who was there from the opening to the close."</p>
       </hgroup>
-      if desk.meeting.trustees.any(it => is_unmarked(desk.meeting.date, it)) {
+      if desk.shown.trustees.any(it => is_unmarked(desk.shown.date, it)) {
         <button on.click={desk.change(it => edits.mark_the_rest_present(edit it))}>
           "Mark the rest present"
         </button>
       }
     </header>
-    <TrusteeTable
-      label="Attendance"
-      trustees={desk.meeting.trustees}
-      columns={@columns}
-      cell={Cell}
-    />
+    <TrusteeTable label="Attendance" trustees={desk.shown.trustees} columns={@columns} cell={Cell}/>
   </section>
   <section class="panel">
     <h2>"Who was in the room"</h2>
-    <TimelineChart meeting={desk.meeting} verdicts={desk.verdicts}/>
+    <TimelineChart meeting={desk.shown} verdicts={desk.verdicts}/>
   </section>
 }
 
@@ -88,7 +83,7 @@ view Mark(trustee: Trustee) {
 
   <select
     id={field.id()}
-    aria-label={field.label(desk.meeting)}
+    aria-label={field.label(desk.shown)}
     aria-describedby="notes-{field.id()}"
     class.doubted={is_doubted(field)}
     value={trustee.attendance}

@@ -10,17 +10,17 @@ import ../rules/seats { office_on }
 import ./property { PropertyForm }
 
 pub view Details() {
-  <Particulars meeting={desk.meeting}/>
+  <Particulars meeting={desk.shown}/>
   <section class="panel">
     <hgroup>
       <h2>"The church’s rules"</h2>
       <p>"Copy these from the trust deed or constitution. Nothing is assumed about the quorum."</p>
     </hgroup>
-    <QuorumRule rules={desk.meeting.constitution}/>
-    <VotingRules rules={desk.meeting.constitution}/>
-    <NoticeRule rules={desk.meeting.constitution}/>
+    <QuorumRule rules={desk.shown.constitution}/>
+    <VotingRules rules={desk.shown.constitution}/>
+    <NoticeRule rules={desk.shown.constitution}/>
   </section>
-  <PropertyForm rules={desk.meeting.constitution.property}/>
+  <PropertyForm rules={desk.shown.constitution.property}/>
 }
 
 view Particulars(meeting: Meeting) {
@@ -122,7 +122,7 @@ view QuorumRule(rules: Constitution) {
       <small class="muted">"Fractions of a trustee are rounded up."</small>
     </div>
   </div>
-  <QuorumSum meeting={desk.meeting}/>
+  <QuorumSum meeting={desk.shown}/>
 }
 
 view QuorumSum(meeting: Meeting) {

@@ -16,7 +16,7 @@ import ../rules/seats { office_on }
 import ../rules/verdict { Verdict }
 
 pub view FullRecord() {
-  meeting = desk.meeting
+  meeting = desk.shown
 
   <section class="panel screen-only">
     <header>

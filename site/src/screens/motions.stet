@@ -45,7 +45,7 @@ pub view Motions() {
 
 fn add_motion() {
   desk.change(it => edits.add_motion(edit it))
-  added = desk.meeting.motions.last() else return
+  added = desk.latest.motions.last() else return
   navigation.show_motion(added.id)
   navigation.focus(:motion(added.id, :title))
 }
@@ -94,7 +94,7 @@ view AgendaItem(verdict: Verdict, is_open: Bool) {
 }
 
 view MotionForm(number: Int, motion: Motion) {
-  (id, rules) = (motion.id, desk.meeting.constitution)
+  (id, rules) = (motion.id, desk.shown.constitution)
 
   fn at(entry: MotionEntry) -> Field { :motion(motion.id, entry) }
 
@@ -159,7 +159,7 @@ view Kind(motion: Motion) {
   <Labelled field={field} class="half">
     <select
       id={field.id()}
-      aria-label={field.label(desk.meeting)}
+      aria-label={field.label(desk.shown)}
       aria-describedby="notes-{field.id()}"
       class.doubted={is_doubted(field)}
       value={motion.business}
@@ -184,7 +184,7 @@ view Naming(motion: Motion) {
         checked={motion.was_named_in_notice}
         on.change={desk.change_motion(motion.id, it => it.was_named_in_notice = checked)}
       />
-      {field.label(desk.meeting)}
+      {field.label(desk.shown)}
     </label>
     <Notes field={field}/>
   </div>
@@ -196,7 +196,7 @@ view Wording(motion: Motion) {
   <Labelled field={field} class="whole">
     <textarea
       id={field.id()}
-      aria-label={field.label(desk.meeting)}
+      aria-label={field.label(desk.shown)}
       aria-describedby="notes-{field.id()}"
       class.doubted={is_doubted(field)}
       placeholder="That the…"
@@ -218,7 +218,7 @@ view TieForm(motion: Motion) {
       <Labelled field={field} class="half" hint="Leave the casting vote out of the votes above.">
         <select
           id={field.id()}
-          aria-label={field.label(desk.meeting)}
+          aria-label={field.label(desk.shown)}
           aria-describedby="notes-{field.id()}"
           class.doubted={is_doubted(field)}
           value={motion.casting_vote}
@@ -234,10 +234,10 @@ view TieForm(motion: Motion) {
 
 view Workings(verdict: Verdict) {
   <section class="panel workings {verdict.outcome.name}" aria-label="Outcome">
-    <RoundTable rules={desk.meeting.constitution} verdict={verdict}/>
+    <RoundTable rules={desk.shown.constitution} verdict={verdict}/>
     <div class="stack">
       <h2 aria-live="polite">{verdict.outcome.label}</h2>
-      <FindingList meeting={desk.meeting} verdict={verdict}/>
+      <FindingList meeting={desk.shown} verdict={verdict}/>
       match verdict.outcome {
         :carried => <button on.click={navigation.jump_to(:extracts)}>"See the extracts"</button>
         :lost | :no_quorum => <p class="muted">"The motion failed, so it has no extract."</p>

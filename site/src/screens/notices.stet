@@ -70,7 +70,7 @@ view Cell(trustee: Trustee, name: Text) {
       <Notes field={:trustee(trustee.id, :notice)}/>
       <Notes field={:trustee(trustee.id, :notice_date)}/>
     }
-    else => <span class="muted">{notice_text(desk.meeting, trustee)}</span>
+    else => <span class="muted">{notice_text(desk.shown, trustee)}</span>
   }
 }
 
@@ -79,7 +79,7 @@ view Choice(trustee: Trustee) {
 
   <select
     id={field.id()}
-    aria-label={field.label(desk.meeting)}
+    aria-label={field.label(desk.shown)}
     aria-describedby="notes-{field.id()}"
     class.doubted={is_doubted(field)}
     value={trustee.notice}

@@ -18,7 +18,7 @@ pub view Overview() {
         "At each vote, a trustee counts only if in office, in the room and free of any personal interest."
       </p>
     </hgroup>
-    <TimelineChart meeting={desk.meeting} verdicts={desk.verdicts}/>
+    <TimelineChart meeting={desk.shown} verdicts={desk.verdicts}/>
   </section>
   if @total > 0 {
     <section class="panel">
@@ -35,7 +35,7 @@ view Outcome(verdict: Verdict) {
   motion = verdict.motion
 
   <li class="{verdict.outcome.name}">
-    <RoundTable rules={desk.meeting.constitution} verdict={verdict}/>
+    <RoundTable rules={desk.shown.constitution} verdict={verdict}/>
     <div>
       <small class="muted">
         "Motion {verdict.number}" if motion.voted_at is some(minute) { " · {time_text(minute)}" }

@@ -29,7 +29,7 @@ pub view Trustees() {
         "List every trustee, whether or not they came. A term includes its first and last days."
       </p>
     </hgroup>
-    <TrusteeTable label="Trustees" trustees={desk.meeting.trustees} columns={@columns} cell={Cell}/>
+    <TrusteeTable label="Trustees" trustees={desk.shown.trustees} columns={@columns} cell={Cell}/>
     <NewTrustee/>
   </section>
 }
@@ -71,7 +71,7 @@ view Cell(trustee: Trustee, name: Text) {
       />
     }
     "office" => {
-      office = office_on(desk.meeting.date, trustee)
+      office = office_on(desk.shown.date, trustee)
       <span class="badge" class.success={office == :in_office} class.warning={office == :unknown}>
         {office.label}
       </span>
@@ -94,7 +94,7 @@ view RemoveButton(trustee: Trustee) {
 }
 
 view NewTrustee() {
-  live name = desk.meeting.new_trustee
+  live name = desk.shown.new_trustee
 
   fn add() {
     if is_empty_entry(@name) { return }

@@ -23,7 +23,7 @@ pub view Votes(verdict: Verdict) {
   <section class="panel">
     <header><h2>"Interests and votes"</h2><Tools verdict={verdict}/></header>
     if not @is_by_name { <TotalsForm motion={@motion}/> }
-    <TrusteeTable label="Interests and votes" trustees={desk.meeting.trustees} columns={@columns}>
+    <TrusteeTable label="Interests and votes" trustees={desk.shown.trustees} columns={@columns}>
       view cell(trustee, name) {
         seat = verdict.count.seats.first_where(it => it.trustee.id == trustee.id) else return
         match name {
@@ -136,7 +136,7 @@ view VoteCell(motion: Motion, seat: Seat) {
       role="group"
       tabindex="-1"
       id={field.id()}
-      aria-label={field.label(desk.meeting)}
+      aria-label={field.label(desk.shown)}
       aria-describedby="notes-{field.id()}"
       class.doubted={is_doubted(field)}
     >

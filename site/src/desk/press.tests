@@ -1,12 +1,12 @@
 // A press takes the focus from a box as it begins, but only becomes a click as it ends. These hold
 // the button or the finger down in between, as a person does.
 import test_tabs { BrowserTab, css, role, wait }
-import ./navigation { Part }
-import ./page_helpers { box_ids, open_on, saved_book, stamps, store_book, type_keys }
-import ./rules/deed_meeting { deed_meeting, sent_on }
-import ./rules/example { pm }
-import ./rules/meeting { Break, Meeting, Totals }
-import ./rules/small_meeting { ann, small_meeting }
+import ../navigation { Part }
+import ../page_helpers { box_ids, open_on, saved_book, stamps, store_book, type_keys }
+import ../rules/deed_meeting { deed_meeting, sent_on }
+import ../rules/example { pm }
+import ../rules/meeting { Break, Meeting, Totals }
+import ../rules/small_meeting { ann, small_meeting }
 
 with test_tabs
 
