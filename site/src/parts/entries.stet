@@ -1,43 +1,18 @@
-// The form's controls. Each takes its id and its label from its Field, which is how a doubt finds
-// it.
+// The boxes and pickers for each kind of entry.
 import browser
 import time { Date, TimeOfDay }
 import ../desk
 import ../desk/history
 import ../desk/press { steady_box }
-import ../rules/doubt { Doubt }
 import ../rules/field { Field }
 import ../rules/meeting { TrusteeId }
 import ../rules/reading { Reading, reading_of }
 import ../rules/when { Minute, clock_of, minute_of }
-import ./doubt_list { DoubtText }
-
-fn doubts_at(field: Field) -> List<Doubt> { desk.doubts.filter(doubt => doubt.field == field) }
-
-pub fn is_doubted(field: Field) -> Bool { desk.doubts.any(doubt => doubt.field == field) }
-
-// A control with its label above it, and its hint and its doubts below.
-pub view Labelled(field: Field, hint: Str = "", children: view(), ...div) {
-  <div class="entry" ...>
-    <label for={field.id()}>{field.label(desk.shown)}</label>
-    children()
-    if not hint.is_empty() { <small class="muted">{hint}</small> }
-    <Notes field={field}/>
-  </div>
-}
-
-pub view Notes(field: Field) {
-  <div class="notes" id="notes-{field.id()}">
-    for index, doubt in doubts_at(field) key index { <p><DoubtText doubt={doubt}/></p> }
-  </div>
-}
+import ./controls { Input, Labelled, Select }
 
 pub view TextEntry(field: Field, text: Str, on.change: Text, ...input) {
-  <input
-    id={field.id()}
-    aria-label={field.label(desk.shown)}
-    aria-describedby="notes-{field.id()}"
-    class.doubted={is_doubted(field)}
+  <Input
+    field={field}
     autocomplete="off"
     value={text}
     on.input={history.type_in(field, () => on.change(value))}
@@ -51,13 +26,10 @@ pub view DateEntry(field: Field, date: Date?, on.change: Reading<Date>) {
   live box =
     steady_box<Date>(field, date, on.change: history.type_in(field, () => on.change(value)))
 
-  <input
+  <Input
+    field={field}
     type="date"
     max="9999-12-31"
-    id={field.id()}
-    aria-label={field.label(desk.shown)}
-    aria-describedby="notes-{field.id()}"
-    class.doubted={is_doubted(field)}
     class.blank={date is none}
     value={@box.value}
     on.change={if value != @box.value { @box.send(reading_of(value)) }}
@@ -72,12 +44,9 @@ pub view TimeEntry(field: Field, minute: Minute?, on.change: Reading<Minute>) {
     steady_box<Minute>(field, minute, on.change: history.type_in(field, () => on.change(value)))
   live clock: TimeOfDay? = @box.value.map(it => clock_of(it))
 
-  <input
+  <Input
+    field={field}
     type="time"
-    id={field.id()}
-    aria-label={field.label(desk.shown)}
-    aria-describedby="notes-{field.id()}"
-    class.doubted={is_doubted(field)}
     class.blank={minute is none}
     value={@clock}
     on.change={if value != @clock { @box.send(reading_of(value.map(it => minute_of(it)))) }}
@@ -96,12 +65,9 @@ pub view NumberEntry(field: Field, number: Int?, on.change: Reading<Int>) {
     input.blur()
   }
 
-  <input
-    id={field.id()}
+  <Input
+    field={field}
     inputmode="numeric"
-    aria-label={field.label(desk.shown)}
-    aria-describedby="notes-{field.id()}"
-    class.doubted={is_doubted(field)}
     value={@box.value}
     on.change={if value != @box.value { @box.send(reading_of(value)) }}
     on.blur={check(field, @box)}
@@ -161,17 +127,10 @@ pub view LeaveBlank(field: Field, is_unread: Bool, on.click) {
 pub view TrusteePicker(field: Field, chosen: TrusteeId?, nobody: Str, on.change: TrusteeId?) {
   live number = chosen.map(id => Int(id))
 
-  <select
-    id={field.id()}
-    aria-label={field.label(desk.shown)}
-    aria-describedby="notes-{field.id()}"
-    class.doubted={is_doubted(field)}
-    value={@number}
-    on.change={on.change(value.map(it => TrusteeId(it)))}
-  >
+  <Select field={field} value={@number} on.change={on.change(value.map(it => TrusteeId(it)))}>
     <option value="">{nobody}</option>
     for trustee in desk.shown.trustees {
       <option value="{Int(trustee.id)}">{trustee.shown_name()}</option>
     }
-  </select>
+  </Select>
 }

@@ -2,7 +2,8 @@
 import icons { Icon }
 import ../desk
 import ../navigation
-import ../parts/entries { LeaveBlank, Notes, TimeEntry, is_doubted }
+import ../parts/controls { Notes, Select }
+import ../parts/entries { LeaveBlank, TimeEntry }
 import ../parts/timeline_chart { TimelineChart }
 import ../parts/trustee_table { TrusteeTable, column }
 import ../rules/edits
@@ -81,17 +82,14 @@ view Cell(trustee: Trustee, name: Text) {
 view Mark(trustee: Trustee) {
   field = Field.trustee(trustee.id, :attendance)
 
-  <select
-    id={field.id()}
-    aria-label={field.label(desk.shown)}
-    aria-describedby="notes-{field.id()}"
-    class.doubted={is_doubted(field)}
+  <Select
+    field={field}
     value={trustee.attendance}
     on.change={desk.change_trustee(trustee.id, it => it.attendance = value)}
   >
     <option value="">"Not marked"</option>
     for choice in Attendance.all { <option value={choice.name}>{choice.label}</option> }
-  </select>
+  </Select>
   <Notes field={field}/>
 }
 

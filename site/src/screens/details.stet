@@ -1,7 +1,8 @@
 // The meeting's particulars, and the church's own rules.
 import ../desk
+import ../parts/controls { Labelled }
 import ../parts/entries {
-  DateEntry, Labelled, NumberEntry, OptionalNumber, TextEntry, TimeEntry, TrusteePicker,
+  DateEntry, NumberEntry, OptionalNumber, TextEntry, TimeEntry, TrusteePicker,
 }
 import ../rules/constitution { ClearDays, Constitution, Share, unanimity_rule }
 import ../rules/field { Field }

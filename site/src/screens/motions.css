@@ -6,7 +6,7 @@
 .item .title { overflow: hidden; text-overflow: ellipsis; white-space: nowrap; font-weight: 600 }
 .item small { color: var(--tone) }
 .naming { padding-top: 2rem }
-textarea { min-height: 4rem; font: 1.05rem/1.45 var(--font-heading) }
+.wording { min-height: 4rem; font: 1.05rem/1.45 var(--font-heading) }
 
 .panel.workings { grid-template-columns: 12rem minmax(0, 1fr); gap: 1.6rem; align-items: center }
 .workings h2 { color: var(--tone); font-size: 1.6rem }

@@ -5,7 +5,8 @@ import widgets/toasts
 import ../desk
 import ../desk/history
 import ../navigation
-import ../parts/entries { Labelled, Notes, TextEntry, TimeEntry, TrusteePicker, is_doubted }
+import ../parts/controls { Input, Labelled, Notes, Select, TextArea }
+import ../parts/entries { TextEntry, TimeEntry, TrusteePicker }
 import ../parts/finding_list { FindingList }
 import ../parts/round_table { RoundTable }
 import ../rules/constitution { Business, Majority, unanimity_rule }
@@ -157,17 +158,14 @@ view Kind(motion: Motion) {
   field = Field.motion(motion.id, :business)
 
   <Labelled field={field} class="half">
-    <select
-      id={field.id()}
-      aria-label={field.label(desk.shown)}
-      aria-describedby="notes-{field.id()}"
-      class.doubted={is_doubted(field)}
+    <Select
+      field={field}
       value={motion.business}
       on.change={desk.change_motion(motion.id, it => it.business = value)}
     >
       <option value="">"Not marked"</option>
       for business in Business.all { <option value={business.name}>{business.label}</option> }
-    </select>
+    </Select>
   </Labelled>
 }
 
@@ -176,11 +174,9 @@ view Naming(motion: Motion) {
 
   <div class="entry half naming">
     <label>
-      <input
+      <Input
+        field={field}
         type="checkbox"
-        id={field.id()}
-        aria-describedby="notes-{field.id()}"
-        class.doubted={is_doubted(field)}
         checked={motion.was_named_in_notice}
         on.change={desk.change_motion(motion.id, it => it.was_named_in_notice = checked)}
       />
@@ -194,18 +190,16 @@ view Wording(motion: Motion) {
   field = Field.motion(motion.id, :wording)
 
   <Labelled field={field} class="whole">
-    <textarea
-      id={field.id()}
-      aria-label={field.label(desk.shown)}
-      aria-describedby="notes-{field.id()}"
-      class.doubted={is_doubted(field)}
+    <TextArea
+      field={field}
+      class="wording"
       placeholder="That the…"
       value={motion.wording}
       on.input={history.type_in(
         field,
         () => desk.change_motion(motion.id, it => it.wording = value),
       )}
-    ></textarea>
+    />
   </Labelled>
 }
 
@@ -216,17 +210,14 @@ view TieForm(motion: Motion) {
     <h2>"The vote was tied"</h2>
     <div class="entries">
       <Labelled field={field} class="half" hint="Leave the casting vote out of the votes above.">
-        <select
-          id={field.id()}
-          aria-label={field.label(desk.shown)}
-          aria-describedby="notes-{field.id()}"
-          class.doubted={is_doubted(field)}
+        <Select
+          field={field}
           value={motion.casting_vote}
           on.change={desk.change_motion(motion.id, it => it.casting_vote = value)}
         >
           <option value="">"Not answered"</option>
           for answer in CastingVote.all { <option value={answer.name}>{answer.label}</option> }
-        </select>
+        </Select>
       </Labelled>
     </div>
   </section>

@@ -1,7 +1,8 @@
 // When notice of the meeting was given, and who had it on another day, had none or waived it.
 import ../desk
 import ../navigation
-import ../parts/entries { DateEntry, Labelled, LeaveBlank, Notes, is_doubted }
+import ../parts/controls { Labelled, Notes, Select }
+import ../parts/entries { DateEntry, LeaveBlank }
 import ../parts/trustee_table { TrusteeTable, column }
 import ../rules/field { Field }
 import ../rules/meeting { Meeting, Notice, Trustee }
@@ -77,16 +78,13 @@ view Cell(trustee: Trustee, name: Text) {
 view Choice(trustee: Trustee) {
   field = Field.trustee(trustee.id, :notice)
 
-  <select
-    id={field.id()}
-    aria-label={field.label(desk.shown)}
-    aria-describedby="notes-{field.id()}"
-    class.doubted={is_doubted(field)}
+  <Select
+    field={field}
     value={trustee.notice}
     on.change={desk.change_trustee(trustee.id, it => it.notice = value)}
   >
     for choice in Notice.all { <option value={choice.name}>{choice.label}</option> }
-  </select>
+  </Select>
 }
 
 view OwnDate(trustee: Trustee) {

@@ -1,6 +1,7 @@
 // The deed's stricter rules for property business.
 import ../desk
-import ../parts/entries { Labelled, OptionalNumber, TextEntry }
+import ../parts/controls { Labelled }
+import ../parts/entries { OptionalNumber, TextEntry }
 import ../rules/constitution { ClearDays, Headcount, Majority, PropertyRules, Share }
 
 fn change(make_change: pure fn(edit PropertyRules)) {

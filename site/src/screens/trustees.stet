@@ -5,7 +5,8 @@ import extra/data_table
 import widgets/toasts
 import ../desk
 import ../navigation
-import ../parts/entries { DateEntry, Labelled, LeaveBlank, Notes, TextEntry }
+import ../parts/controls { Labelled, Notes }
+import ../parts/entries { DateEntry, LeaveBlank, TextEntry }
 import ../parts/trustee_table { TrusteeTable, column }
 import ../rules/appearance { is_empty_entry }
 import ../rules/edits

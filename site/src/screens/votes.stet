@@ -2,7 +2,8 @@
 import extra/data_table { Column }
 import ../desk
 import ../navigation
-import ../parts/entries { Labelled, Notes, NumberEntry, TextEntry, is_doubted }
+import ../parts/controls { ButtonGroup, Labelled, Notes }
+import ../parts/entries { NumberEntry, TextEntry }
 import ../parts/trustee_table { TrusteeTable, column }
 import ../rules/edits
 import ../rules/field { Field, total_entry }
@@ -131,15 +132,7 @@ view VoteCell(motion: Motion, seat: Seat) {
   }
 
   if not seat.is_ruled_out() {
-    <div
-      class="segmented vote"
-      role="group"
-      tabindex="-1"
-      id={field.id()}
-      aria-label={field.label(desk.shown)}
-      aria-describedby="notes-{field.id()}"
-      class.doubted={is_doubted(field)}
-    >
+    <ButtonGroup field={field} class="segmented vote">
       for vote in Vote.all {
         <button
           class="{vote.name}"
@@ -150,7 +143,7 @@ view VoteCell(motion: Motion, seat: Seat) {
           {vote.label}
         </button>
       }
-    </div>
+    </ButtonGroup>
   } else if seat.vote is some(vote) {
     <button
       id={field.id()}
