@@ -181,11 +181,10 @@ fn tally_of(motion: Motion, seats: [Seat]) -> Tally? {
       against: valid_votes(seats, :against),
       abstained: valid_votes(seats, :abstained),
     }
-    :by_totals if Vote.all.any(it => motion.totals.unread.has(it)) => none
     :by_totals => Tally {
-      in_favour: motion.totals.in_favour,
-      against: motion.totals.against,
-      abstained: motion.totals.abstained,
+      in_favour: try motion.totals.known(:in_favour),
+      against: try motion.totals.known(:against),
+      abstained: try motion.totals.known(:abstained),
     }
   }
 }

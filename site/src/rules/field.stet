@@ -84,3 +84,30 @@ pub fn Field.label(self, meeting: Meeting) -> Text {
     :seat(_, id, entry) => "{meeting.name_of(id)}: {entry.name}"
   }
 }
+
+// These are the boxes in which a blank has a meaning, such as that a trustee stayed to the close.
+pub fn Field.is_optional(self) -> Bool {
+  self is :meeting(:period | :property_period | :property_minimum | :notice_date)
+    | :trustee(_, :term_end | :arrived | :left | :notice_date)
+}
+
+// Whether an optional entry is one that the form turned down. Some are saved as a Reading, and some
+// as a value beside an `unread` set. The form asks here, and needn't know which.
+pub fn Field.is_left_unread(self, meeting: Meeting) -> Bool {
+  claim if result { @is_optional() }
+
+  match self {
+    :meeting(:period) => meeting.constitution.notice is :unread
+    :meeting(:property_period) => meeting.constitution.property.notice is :unread
+    :meeting(:property_minimum) => meeting.constitution.property.minimum is :unread
+    :meeting(:notice_date) => meeting.notice_date is :unread
+    :trustee(id, entry) if meeting.trustee(id) is some(trustee) => match entry {
+      :term_end => trustee.unread.has(:term_end)
+      :arrived => trustee.unread.has(:arrived)
+      :left => trustee.unread.has(:left)
+      :notice_date => trustee.notice_date is :unread
+      :name | :term_start | :attendance | :notice => false
+    }
+    else => false
+  }
+}

@@ -159,6 +159,10 @@ pub fn Totals.of(self, vote: Vote) -> Hands {
   }
 }
 
+pub fn Totals.known(self, vote: Vote) -> Hands? {
+  if @unread.has(vote) { none } else { @of(vote) }
+}
+
 pub fn Totals.enter(edit self, vote: Vote, reading: Reading<Int>) {
   claim match reading {
     :blank => @of(vote) == 0 and not @unread.has(vote)

@@ -3,7 +3,7 @@ import icons { Icon }
 import ../desk
 import ../navigation
 import ../parts/controls { Notes, Select }
-import ../parts/entries { LeaveBlank, TimeEntry }
+import ../parts/entries { TimeEntry }
 import ../parts/timeline_chart { TimelineChart }
 import ../parts/trustee_table { TrusteeTable, column }
 import ../rules/edits
@@ -53,13 +53,9 @@ view Cell(trustee: Trustee, name: Text) {
         field={field}
         minute={trustee.arrived}
         on.change={desk.change_trustee(id, it => it.enter_arrival(value))}
-      />
-      <Notes field={field}/>
-      <LeaveBlank
-        field={field}
-        is_unread={trustee.unread.has(:arrived)}
-        on.click={desk.change_trustee(id, it => it.enter_arrival(:blank))}
-      />
+      >
+        <Notes field={field}/>
+      </TimeEntry>
     }
     "out" => {
       field = Field.trustee(id, :left)
@@ -67,13 +63,9 @@ view Cell(trustee: Trustee, name: Text) {
         field={field}
         minute={trustee.left}
         on.change={desk.change_trustee(id, it => it.enter_departure(value))}
-      />
-      <Notes field={field}/>
-      <LeaveBlank
-        field={field}
-        is_unread={trustee.unread.has(:left)}
-        on.click={desk.change_trustee(id, it => it.enter_departure(:blank))}
-      />
+      >
+        <Notes field={field}/>
+      </TimeEntry>
     }
     else => <Breaks trustee={trustee}/>
   }

@@ -1,9 +1,7 @@
 // The meeting's particulars, and the church's own rules.
 import ../desk
 import ../parts/controls { Labelled }
-import ../parts/entries {
-  DateEntry, NumberEntry, OptionalNumber, TextEntry, TimeEntry, TrusteePicker,
-}
+import ../parts/entries { DateEntry, NumberEntry, TextEntry, TimeEntry, TrusteePicker }
 import ../rules/constitution { ClearDays, Constitution, Share, unanimity_rule }
 import ../rules/field { Field }
 import ../rules/meeting { Meeting }
@@ -169,14 +167,18 @@ view VotingRules(rules: Constitution) {
 
 view NoticeRule(rules: Constitution) {
   <div class="entries">
-    <OptionalNumber
+    <Labelled
       field={:meeting(:period)}
-      number={rules.notice.value()}
-      is_unread={rules.notice is :unread}
+      class="half"
       hint="From 1 to 365, or blank if the rules set no period."
-      on.change={desk.change(
-        it => it.constitution.notice = value.checked(typed => ClearDays.of(typed))
-      )}
-    />
+    >
+      <NumberEntry
+        field={:meeting(:period)}
+        number={rules.notice.value()}
+        on.change={desk.change(
+          it => it.constitution.notice = value.checked(typed => ClearDays.of(typed))
+        )}
+      />
+    </Labelled>
   </div>
 }

@@ -2,7 +2,7 @@
 import ../desk
 import ../navigation
 import ../parts/controls { Labelled, Notes, Select }
-import ../parts/entries { DateEntry, LeaveBlank }
+import ../parts/entries { DateEntry }
 import ../parts/trustee_table { TrusteeTable, column }
 import ../rules/field { Field }
 import ../rules/meeting { Meeting, Notice, Trustee }
@@ -51,11 +51,6 @@ view CommonDate(meeting: Meeting) {
         date={meeting.notice_date.value()}
         on.change={desk.change(it => it.notice_date = value)}
       />
-      <LeaveBlank
-        field={field}
-        is_unread={meeting.notice_date is :unread}
-        on.click={desk.change(it => it.notice_date = :blank)}
-      />
     </Labelled>
   </div>
 }
@@ -88,16 +83,9 @@ view Choice(trustee: Trustee) {
 }
 
 view OwnDate(trustee: Trustee) {
-  (id, field) = (trustee.id, Field.trustee(trustee.id, :notice_date))
-
   <DateEntry
-    field={field}
+    field={:trustee(trustee.id, :notice_date)}
     date={trustee.notice_date.value()}
-    on.change={desk.change_trustee(id, it => it.notice_date = value)}
-  />
-  <LeaveBlank
-    field={field}
-    is_unread={trustee.notice_date is :unread}
-    on.click={desk.change_trustee(id, it => it.notice_date = :blank)}
+    on.change={desk.change_trustee(trustee.id, it => it.notice_date = value)}
   />
 }

@@ -1,7 +1,7 @@
 // The deed's stricter rules for property business.
 import ../desk
 import ../parts/controls { Labelled }
-import ../parts/entries { OptionalNumber, TextEntry }
+import ../parts/entries { NumberEntry, TextEntry }
 import ../rules/constitution { ClearDays, Headcount, Majority, PropertyRules, Share }
 
 fn change(make_change: pure fn(edit PropertyRules)) {
@@ -24,20 +24,28 @@ pub view PropertyForm(rules: PropertyRules) {
           on.change={change(it => it.source = value)}
         />
       </Labelled>
-      <OptionalNumber
+      <Labelled
         field={:meeting(:property_period)}
-        number={rules.notice.value()}
-        is_unread={rules.notice is :unread}
+        class="half"
         hint="From 1 to 365. A property motion needs the longer of the two periods."
-        on.change={change(it => it.notice = value.checked(typed => ClearDays.of(typed)))}
-      />
-      <OptionalNumber
+      >
+        <NumberEntry
+          field={:meeting(:property_period)}
+          number={rules.notice.value()}
+          on.change={change(it => it.notice = value.checked(typed => ClearDays.of(typed)))}
+        />
+      </Labelled>
+      <Labelled
         field={:meeting(:property_minimum)}
-        number={rules.minimum.value()}
-        is_unread={rules.minimum is :unread}
+        class="half"
         hint="The ordinary quorum still applies."
-        on.change={change(it => it.minimum = value.checked(typed => Headcount.of(typed)))}
-      />
+      >
+        <NumberEntry
+          field={:meeting(:property_minimum)}
+          number={rules.minimum.value()}
+          on.change={change(it => it.minimum = value.checked(typed => Headcount.of(typed)))}
+        />
+      </Labelled>
       <SharePicker
         id="property-share"
         label="Or this share for property, if that’s more"

@@ -6,7 +6,7 @@ import widgets/toasts
 import ../desk
 import ../navigation
 import ../parts/controls { Labelled, Notes }
-import ../parts/entries { DateEntry, LeaveBlank, TextEntry }
+import ../parts/entries { DateEntry, TextEntry }
 import ../parts/trustee_table { TrusteeTable, column }
 import ../rules/appearance { is_empty_entry }
 import ../rules/edits
@@ -63,13 +63,9 @@ view Cell(trustee: Trustee, name: Text) {
         field={field}
         date={trustee.term_end}
         on.change={desk.change_trustee(id, it => it.enter_term_end(value))}
-      />
-      <Notes field={field}/>
-      <LeaveBlank
-        field={field}
-        is_unread={trustee.unread.has(:term_end)}
-        on.click={desk.change_trustee(id, it => it.enter_term_end(:blank))}
-      />
+      >
+        <Notes field={field}/>
+      </DateEntry>
     }
     "office" => {
       office = office_on(desk.shown.date, trustee)

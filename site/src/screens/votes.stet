@@ -72,7 +72,7 @@ view Total(motion: Motion, vote: Vote) {
   field = Field.motion(motion.id, total_entry(vote))
 
   // An unread total shows nothing, so that typing 0 is a change and settles it.
-  shown: Int? = if motion.totals.unread.has(vote) { none } else { motion.totals.of(vote) }
+  shown: Int? = motion.totals.known(vote)
 
   <Labelled field={field}>
     <NumberEntry
