@@ -4,6 +4,7 @@ import time { Date, TimeOfDay }
 import ../desk
 import ../desk/history
 import ../desk/press { steady_box }
+import ../rules/constitution { Share }
 import ../rules/field { Field }
 import ../rules/meeting { TrusteeId }
 import ../rules/reading { Reading, reading_of }
@@ -144,4 +145,25 @@ pub view TrusteePicker(field: Field, chosen: TrusteeId?, nobody: Str, on.change:
       <option value="{Int(trustee.id)}">{trustee.shown_name()}</option>
     }
   </Select>
+}
+
+// No doubt links to a share, so it has no Field. `no_share` is the words for choosing none.
+pub view SharePicker(
+  id: HtmlName,
+  label: Str,
+  hint: Str,
+  no_share: Str = "No share",
+  chosen: Share?,
+  on.change: Share?,
+) {
+  <div class="entry half">
+    <label for={id}>{label}</label>
+    <select id={id} value={chosen} on.change={on.change(value)}>
+      <option value="">{no_share}</option>
+      for share in Share.all {
+        <option value={share.name}>"{share.words} of those in office"</option>
+      }
+    </select>
+    <small class="muted">{hint}</small>
+  </div>
 }

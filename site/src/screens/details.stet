@@ -1,8 +1,8 @@
 // The meeting's particulars, and the church's own rules.
 import ../desk
 import ../parts/controls { Labelled }
-import ../parts/entries { DateEntry, NumberEntry, TextEntry, TimeEntry, TrusteePicker }
-import ../rules/constitution { ClearDays, Constitution, Share, unanimity_rule }
+import ../parts/entries { DateEntry, NumberEntry, SharePicker, TextEntry, TimeEntry, TrusteePicker }
+import ../rules/constitution { ClearDays, Constitution, unanimity_rule }
 import ../rules/field { Field }
 import ../rules/meeting { Meeting }
 import ../rules/seats { office_on }
@@ -106,20 +106,14 @@ view QuorumRule(rules: Constitution) {
         on.change={desk.change(it => it.constitution.minimum = value.value())}
       />
     </Labelled>
-    <div class="entry half">
-      <label for="share">"Or this share, if that’s more"</label>
-      <select
-        id="share"
-        value={rules.share}
-        on.change={desk.change(it => it.constitution.share = value)}
-      >
-        <option value="">"No share: just the fixed number"</option>
-        for share in Share.all {
-          <option value={share.name}>"{share.words} of those in office"</option>
-        }
-      </select>
-      <small class="muted">"Fractions of a trustee are rounded up."</small>
-    </div>
+    <SharePicker
+      id="share"
+      label="Or this share, if that’s more"
+      hint="Fractions of a trustee are rounded up."
+      no_share="No share: just the fixed number"
+      chosen={rules.share}
+      on.change={desk.change(it => it.constitution.share = value)}
+    />
   </div>
   <QuorumSum meeting={desk.shown}/>
 }

@@ -1,8 +1,8 @@
 // The deed's stricter rules for property business.
 import ../desk
 import ../parts/controls { Labelled }
-import ../parts/entries { NumberEntry, TextEntry }
-import ../rules/constitution { ClearDays, Headcount, Majority, PropertyRules, Share }
+import ../parts/entries { NumberEntry, SharePicker, TextEntry }
+import ../rules/constitution { ClearDays, Headcount, Majority, PropertyRules }
 
 fn change(make_change: pure fn(edit PropertyRules)) {
   desk.change(it => make_change(edit it.constitution.property))
@@ -69,17 +69,4 @@ pub view PropertyForm(rules: PropertyRules) {
       />
     </div>
   </section>
-}
-
-view SharePicker(id: HtmlName, label: Str, hint: Str, chosen: Share?, on.change: Share?) {
-  <div class="entry half">
-    <label for={id}>{label}</label>
-    <select id={id} value={chosen} on.change={on.change(value)}>
-      <option value="">"No share"</option>
-      for share in Share.all {
-        <option value={share.name}>"{share.words} of those in office"</option>
-      }
-    </select>
-    <small class="muted">{hint}</small>
-  </div>
 }
