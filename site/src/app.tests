@@ -1,5 +1,5 @@
 import test_tabs { BoundingBox, BrowserTab, css, open_tab, role }
-import ./page_helpers { box_ids, open_on }
+import ./page_helpers { box_ids, doubt_texts, open_on }
 import ./rules/deed_meeting { sent_on }
 import ./rules/example { hall_meeting, pm }
 import ./rules/meeting { Meeting, Motion, MotionId, Totals, Trustee, TrusteeId }
@@ -10,6 +10,7 @@ fn fill(tab: BrowserTab, entries: [(Str, Str)]) {
   for (label, text) in entries { tab.type(role(:field, label), text) }
 }
 
+// This is the worked example in README.md, so change them together.
 test "a secretary goes from a blank record to an extract" {
   set_time_limit(2m)
   tab = open_tab("/")
@@ -17,7 +18,7 @@ test "a secretary goes from a blank record to an extract" {
   fill(tab, [
     ("Church", "Zion Chapel"),
     ("Place", "the schoolroom"),
-    ("Date", "2027-01-05"),
+    ("Date", "2026-01-05"),
     ("Opened at", "10:00"),
     ("Closed at", "12:30"),
     ("Secretary", "Eve Lamb"),
@@ -43,7 +44,9 @@ test "a secretary goes from a blank record to an extract" {
   ])
   tab.click("Cy has an interest")
   tab.type("Cy: interest", "He is the buyer")
+  expect doubt_texts(tab) == ["No vote is entered for Ann or 1 other."]
   tab.click("The rest voted for")
+  expect tab.is_visible("No doubts")
   tab.click("Next: Extracts")
 
   expect tab.texts(css(".paper li")) == [
@@ -53,6 +56,10 @@ test "a secretary goes from a blank record to an extract" {
     "The resolution needed more than half of the votes for and against, and was carried with 2 for, 0 against and 0 abstaining.",
     "For: Ann and Ben.",
   ]
+
+  // The reference is a digest of all the rest of the text.
+  tab.click("Copy resolution 1")
+  expect (tab.copied() else "").ends_with("\nReference 0138-A6B9-0C74\n")
 }
 
 test "every part fits a phone, whether it's full or empty" {
