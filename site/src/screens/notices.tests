@@ -1,5 +1,7 @@
 import test_tabs { BrowserTab, css, open_tab, role }
-import ../page_helpers { doubt_list, doubt_texts, open_copy, open_on, saved_copy, stamps, type_keys }
+import ../page_helpers {
+  doubt_list, doubt_texts, open_copy, open_on, saved_copy, stamps, type_keys,
+}
 import ../rules/deed_meeting { deed_meeting, deed_meeting_with, sent_on }
 import ../rules/record_file
 import ../rules/small_meeting { small_meeting }
